@@ -1,0 +1,13 @@
+# Notes
+
+## Open questions about the spec
+- **Does a score that equals the threshold "beat" it?** Here it doesn't. To include it, pass the next worse score.
+- **May two entries share a key?** The spec leaves it to the builder. Here they may not: `add` refuses the second, and `put` replaces the first and hands it back. Samples that can share a time need a key such as `(time, id)`.
+
+## Rules that must always hold
+1. The best entry in a range is the one that I'd find by scanning every entry.
+2. A threshold query gives me each entry in the range that beats the threshold, once, and nothing else.
+3. Of entries whose scores tie, the one with the first key wins, whatever order they were added in.
+4. An update touches only the entry that I named. Nothing else is lost, changed or brought back.
+5. If I add a new entry and then remove it, every answer is as it was.
+6. No order of keys or scores makes it slow. Each update and each search for the best takes logarithmic time, and a threshold query takes that plus the size of its output.
