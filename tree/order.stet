@@ -1,0 +1,47 @@
+// Entries, key ranges, and the only code that calls the user's two comparisons.
+
+pub data Entry<K: Owned + Copy, S: Owned, P: Owned> { key: K, score: S, payload: P }
+
+// One end of a range of keys.
+pub type Bound<K: Owned + Copy> = unbounded | inclusive(K) | exclusive(K)
+
+pub data Order<K: Owned + Copy, S: Owned> { keys: fn(K, K) -> Bool, scores: fn(S, S) -> Bool }
+
+pub fn Order.is_before(self, a: K, b: K) -> Bool { @keys(a, b) }
+
+pub fn Order.beats(self, a: S, b: S) -> Bool { @scores(a, b) }
+
+pub fn Order.is_same_key(self, a: K, b: K) -> Bool { not @is_before(a, b) and not @is_before(b, a) }
+
+// The better score wins, and the first key settles a tie. No two entries of a tree have the same
+// key, so this puts them all in one order, which owes nothing to the tree's shape.
+pub fn Order.outranks<K: Owned + Copy, S: Owned, P: Owned>(
+  self,
+  a: Entry<K, S, P>,
+  b: Entry<K, S, P>,
+) -> Bool {
+  @beats(a.score, b.score) or (not @beats(b.score, a.score) and @is_before(a.key, b.key))
+}
+
+pub fn Order.meets_low(self, key: K, low: Bound<K>) -> Bool {
+  match low {
+    :unbounded => true
+    :inclusive(limit) => not @is_before(key, limit)
+    :exclusive(limit) => @is_before(limit, key)
+  }
+}
+
+pub fn Order.meets_high(self, key: K, high: Bound<K>) -> Bool {
+  match high {
+    :unbounded => true
+    :inclusive(limit) => not @is_before(limit, key)
+    :exclusive(limit) => @is_before(key, limit)
+  }
+}
+
+// A comparison that puts smaller values first. Unlike a plain `<`, it's also safe for floats: a
+// value that doesn't equal itself, such as NaN, goes last.
+pub fn ascending<T: Ordered>(a: T, b: T) -> Bool { a == a and (a < b or b != b) }
+
+// A comparison that puts larger values first. NaN goes last here too.
+pub fn descending<T: Ordered>(a: T, b: T) -> Bool { a == a and (b < a or b != b) }
