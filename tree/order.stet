@@ -38,10 +38,3 @@ pub fn Order.meets_high(self, key: K, high: Bound<K>) -> Bool {
     :exclusive(limit) => @is_before(key, limit)
   }
 }
-
-// A comparison that puts smaller values first. Unlike a plain `<`, it's also safe for floats: a
-// value that doesn't equal itself, such as NaN, goes last.
-pub fn ascending<T: Ordered>(a: T, b: T) -> Bool { a == a and (a < b or b != b) }
-
-// A comparison that puts larger values first. NaN goes last here too.
-pub fn descending<T: Ordered>(a: T, b: T) -> Bool { a == a and (b < a or b != b) }

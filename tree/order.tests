@@ -1,4 +1,6 @@
-fn highest_wins() -> Order<Int, Int> { Order { keys: ascending, scores: descending } }
+fn is_less(a: Int, b: Int) -> Bool { a < b }
+fn is_greater(a: Int, b: Int) -> Bool { a > b }
+fn highest_wins() -> Order<Int, Int> { Order { keys: is_less, scores: is_greater } }
 
 fn entry(key: Int, score: Int) -> Entry<Int, Int, ()> { Entry { key, score, payload: () } }
 
@@ -16,12 +18,4 @@ test "a bound admits its own key only if it's inclusive" {
   expect order.meets_high(key, :inclusive(5)) == (key <= 5)
   expect order.meets_high(key, :exclusive(5)) == (key < 5)
   expect order.meets_low(key, :unbounded) and order.meets_high(key, :unbounded)
-}
-
-test "NaN goes last in both directions, and ties with itself" {
-  nan = 0.0 / 0.0
-  number = each(-F64.infinity(), 0.0, F64.infinity())
-  expect ascending(number, nan) and not ascending(nan, number)
-  expect descending(number, nan) and not descending(nan, number)
-  expect not ascending(nan, nan) and not descending(nan, nan)
 }

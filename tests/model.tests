@@ -1,0 +1,40 @@
+// Compares the tree with a plain list that's scanned for every answer. It uses only what a user
+// can.
+import prioritytree { DuplicateKey, Entry, PriorityTree, ascending, descending }
+
+type Row = Entry<Int, Int, Int>
+
+// With so few values, keys often collide and scores often tie.
+type SmallKey = Int where 0 <= it < 12
+type SmallScore = Int where 0 <= it < 4
+
+type Step = add(SmallKey, SmallScore)
+
+type Pair { tree: PriorityTree<Int, Int, Int>, rows: List<Row> = [], steps_taken: Int = 0 }
+
+fn Pair.new() -> Pair { Pair { tree: PriorityTree.new(ascending, descending) } }
+
+fn Pair.row(self, key: Int) -> Row? { @rows.first_where(row => row.key == key) }
+
+// The step's number is the payload, so an entry can't pass for an older one with the same key.
+fn Pair.add(edit self, key: Int, score: Int) {
+  @steps_taken += 1
+  if @row(key) is none {
+    @tree.add(key, score, @steps_taken)
+    @rows.push(Row { key, score, payload: @steps_taken })
+  } else {
+    expect @tree.add(key, score, @steps_taken) fails DuplicateKey {}
+  }
+}
+
+test "it agrees with a list after every step" (steps: List<Step>) {
+  var pair = Pair()
+  for step in steps {
+    match step {
+      :add(key, score) => pair.add(key, score)
+    }
+
+    expect pair.tree.size == pair.rows.size
+    for key in 0..12 { expect pair.tree.get(key) == pair.row(key) }
+  }
+}
