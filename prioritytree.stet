@@ -8,6 +8,24 @@ import ./tree/order as ordering { Order }
 
 pub type Entry<K: Owned + Copy, S: Owned, P: Owned> = ordering.Entry<K, S, P>
 
+// One end of a range of keys: `:unbounded`, `:inclusive(key)` or `:exclusive(key)`.
+pub type Bound<K: Owned + Copy> = ordering.Bound<K>
+
+// A range of keys, in the tree's own order. If it ends before it starts, it's empty.
+pub data KeyRange<K: Owned + Copy> { low: Bound<K> = :unbounded, high: Bound<K> = :unbounded }
+
+pub fn KeyRange.all() -> KeyRange<K> { KeyRange {} }
+
+// The keys from `first` to `last`, including both.
+pub fn KeyRange.closed(take first: K, take last: K) -> KeyRange<K> {
+  KeyRange { low: :inclusive(first), high: :inclusive(last) }
+}
+
+// The keys from `first` up to `end`, which is left out.
+pub fn KeyRange.half_open(take first: K, take end: K) -> KeyRange<K> {
+  KeyRange { low: :inclusive(first), high: :exclusive(end) }
+}
+
 // K is the type of the keys, S of the scores, and P of the payloads. No two entries have the same
 // key. Two keys count as the same if neither comes before the other.
 pub type PriorityTree<K: Owned + Copy, S: Owned, P: Owned> {
@@ -48,6 +66,14 @@ pub fn PriorityTree.get(self, key: K) -> read Entry<K, S, P>? {
 }
 
 pub fn PriorityTree.has(self, key: K) -> Bool { @get(key) is not none }
+
+// Returns the entry with the best score in the range, or none if the range has no entries. If
+// several tie, it's the one whose key comes first.
+pub fn PriorityTree.best(self, range: KeyRange<K>) -> read Entry<K, S, P>? {
+  from self
+
+  (try @root).best(@order, range.low, range.high)
+}
 
 // Adds an entry. If its key is taken, this fails and changes nothing.
 pub fn PriorityTree.add(edit self, take key: K, take score: S, take payload: P) fails DuplicateKey {

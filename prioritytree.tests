@@ -21,6 +21,23 @@ test "a key that's taken is refused, and nothing changes" {
   expect tree == towns()
 }
 
+test "the best entry is looked for only in the range" {
+  tree = towns()
+  expect tree.best(KeyRange.all())?.payload == "Dunmore"
+  expect tree.best(KeyRange.closed(30, 40))?.payload == "Dunmore"
+  expect tree.best(KeyRange.half_open(30, 40))?.payload == "Colne"
+  expect tree.best(KeyRange { low: :exclusive(40) })?.payload == "Elham"
+}
+
+test "the first key wins a tie" {
+  expect towns().best(KeyRange.closed(10, 30))?.payload == "Brill"
+}
+
+test "a range that's vacant, empty or backward has no best entry" {
+  range = each(KeyRange.closed(21, 29), KeyRange.half_open(30, 30), KeyRange.closed(40, 20))
+  expect towns().best(range) is none
+}
+
 test "NaN goes last in both directions, and ties with itself" {
   nan = 0.0 / 0.0
   number = each(-F64.infinity(), 0.0, F64.infinity())

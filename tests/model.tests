@@ -1,6 +1,6 @@
 // Compares the tree with a plain list that's scanned for every answer. It uses only what a user
 // can.
-import prioritytree { DuplicateKey, Entry, PriorityTree, ascending, descending }
+import prioritytree { Bound, DuplicateKey, Entry, KeyRange, PriorityTree, ascending, descending }
 
 type Row = Entry<Int, Int, Int>
 
@@ -27,7 +27,32 @@ fn Pair.add(edit self, key: Int, score: Int) {
   }
 }
 
-test "it agrees with a list after every step" (steps: List<Step>) {
+fn is_inside(key: Int, range: KeyRange<Int>) -> Bool {
+  if range.low is :inclusive(first) and key < first { return false }
+  if range.low is :exclusive(start) and key <= start { return false }
+  if range.high is :inclusive(last) and key > last { return false }
+  not (range.high is :exclusive(end) and key >= end)
+}
+
+fn Pair.check_queries(self, range: KeyRange<Int>) {
+  inside = @rows.filter(row => is_inside(row.key, range))
+  expect @tree.best(range) == inside.min_by(row => (-row.score, row.key))
+}
+
+fn every_bound(key_count: Int) -> List<Bound<Int>> {
+  var bounds: List<Bound<Int>> = [:unbounded]
+  for key in -1..=key_count { bounds.extend([:inclusive(key), :exclusive(key)]) }
+  bounds
+}
+
+fn Pair.check_every_range(self, key_count: Int) {
+  bounds = every_bound(key_count)
+  for low in bounds {
+    for high in bounds { @check_queries(KeyRange { low, high }) }
+  }
+}
+
+test "it agrees with a list after any steps" (steps: List<Step>) {
   var pair = Pair()
   for step in steps {
     match step {
@@ -37,4 +62,6 @@ test "it agrees with a list after every step" (steps: List<Step>) {
     expect pair.tree.size == pair.rows.size
     for key in 0..12 { expect pair.tree.get(key) == pair.row(key) }
   }
+
+  pair.check_every_range(12)
 }

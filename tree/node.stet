@@ -4,7 +4,7 @@
 // its score has earned: every node holds the best entry of its subtree that no node above it holds.
 part heap, shape, search
 
-import ./order { Entry, Order }
+import ./order { Bound, Entry, Order }
 
 pub type Node<K: Owned + Copy, S: Owned, P: Owned> {
   // In a branch, the keys before this one are on the left and the rest are on the right. It may be

@@ -23,6 +23,10 @@ pub fn Order.outranks<K: Owned + Copy, S: Owned, P: Owned>(
   @beats(a.score, b.score) or (not @beats(b.score, a.score) and @is_before(a.key, b.key))
 }
 
+pub fn Order.is_within(self, key: K, low: Bound<K>, high: Bound<K>) -> Bool {
+  @meets_low(key, low) and @meets_high(key, high)
+}
+
 pub fn Order.meets_low(self, key: K, low: Bound<K>) -> Bool {
   match low {
     :unbounded => true
@@ -36,5 +40,13 @@ pub fn Order.meets_high(self, key: K, high: Bound<K>) -> Bool {
     :unbounded => true
     :inclusive(limit) => not @is_before(limit, key)
     :exclusive(limit) => @is_before(key, limit)
+  }
+}
+
+// Whether a range that starts at `low` may have keys that come before this one.
+pub fn Order.starts_before(self, low: Bound<K>, key: K) -> Bool {
+  match low {
+    :unbounded => true
+    :inclusive(limit) | :exclusive(limit) => @is_before(limit, key)
   }
 }
