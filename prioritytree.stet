@@ -75,6 +75,19 @@ pub fn PriorityTree.best(self, range: KeyRange<K>) -> read Entry<K, S, P>? {
   (try @root).best(@order, range.low, range.high)
 }
 
+// Returns every entry in the range whose score is better than the threshold. One that only ties
+// with it is left out. The list borrows the entries, and is in no particular order.
+pub fn PriorityTree.beating(self, range: KeyRange<K>, threshold: S) -> List<read Entry<K, S, P>> {
+  from self
+
+  var found = List<read Entry<K, S, P>>()
+  if @root is some(root) {
+    root.collect(@order, range.low, range.high, threshold, edit found)
+  }
+
+  found
+}
+
 // Adds an entry. If its key is taken, this fails and changes nothing.
 pub fn PriorityTree.add(edit self, take key: K, take score: S, take payload: P) fails DuplicateKey {
   if @has(key) { fail DuplicateKey {} }

@@ -38,6 +38,13 @@ test "a range that's vacant, empty or backward has no best entry" {
   expect towns().best(range) is none
 }
 
+test "a score has to do better than tie with the threshold" {
+  tree = towns()
+  expect tree.beating(KeyRange.all(), 700).map(town => town.key) == [40]
+  expect tree.beating(KeyRange.closed(10, 30), 699).map(town => town.key).sorted() == [20, 30]
+  expect tree.beating(KeyRange.closed(40, 20), 0).is_empty()
+}
+
 test "NaN goes last in both directions, and ties with itself" {
   nan = 0.0 / 0.0
   number = each(-F64.infinity(), 0.0, F64.infinity())

@@ -34,9 +34,14 @@ fn is_inside(key: Int, range: KeyRange<Int>) -> Bool {
   not (range.high is :exclusive(end) and key >= end)
 }
 
-fn Pair.check_queries(self, range: KeyRange<Int>) {
+fn Pair.check_queries(self, range: KeyRange<Int>, thresholds: [Int]) {
   inside = @rows.filter(row => is_inside(row.key, range))
   expect @tree.best(range) == inside.min_by(row => (-row.score, row.key))
+  for threshold in thresholds {
+    found = @tree.beating(range, threshold).map(row => Row { ..row })
+    expected = inside.filter(row => row.score > threshold)
+    expect found.sorted_by(row => row.key) == expected.sorted_by(row => row.key)
+  }
 }
 
 fn every_bound(key_count: Int) -> List<Bound<Int>> {
@@ -48,7 +53,7 @@ fn every_bound(key_count: Int) -> List<Bound<Int>> {
 fn Pair.check_every_range(self, key_count: Int) {
   bounds = every_bound(key_count)
   for low in bounds {
-    for high in bounds { @check_queries(KeyRange { low, high }) }
+    for high in bounds { @check_queries(KeyRange { low, high }, [-1, 0, 1, 2, 3]) }
   }
 }
 

@@ -28,3 +28,30 @@ pub fn Node.best(self, order: Order<K, S>, low: Bound<K>, high: Bound<K>) -> rea
   b = on_right else return on_left
   if order.outranks(a, b) { a } else { b }
 }
+
+// Adds to `found` the entries in the range that beat the threshold. Bounds are dropped as they are
+// in `best`, so away from the two paths, each node is either reported or ends its branch of the
+// walk.
+pub fn Node.collect(
+  self,
+  order: Order<K, S>,
+  low: Bound<K>,
+  high: Bound<K>,
+  threshold: S,
+  edit found: List<read Entry<K, S, P>>,
+) {
+  from self
+
+  top = @top else return
+  if not order.beats(top.score, threshold) { return }
+  if order.is_within(top.key, low, high) { found.push(top) }
+  children = @children else return
+  if not order.starts_before(low, @key) {
+    children[right].collect(order, low, high, threshold, edit found)
+  } else if not order.meets_high(@key, high) {
+    children[left].collect(order, low, high, threshold, edit found)
+  } else {
+    children[left].collect(order, low, :unbounded, threshold, edit found)
+    children[right].collect(order, :unbounded, high, threshold, edit found)
+  }
+}
