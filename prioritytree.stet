@@ -94,6 +94,22 @@ pub fn PriorityTree.add(edit self, take key: K, take score: S, take payload: P) 
   @insert(Entry { key, score, payload })
 }
 
+// Adds an entry in place of any that has the same key, and returns the one that it replaced.
+pub fn PriorityTree.put(edit self, take key: K, take score: S, take payload: P) -> Entry<K, S, P>? {
+  replaced = @remove(key)
+  @insert(Entry { key, score, payload })
+  replaced
+}
+
+// Removes the entry that has this key and returns it, or returns none if there isn't one.
+pub fn PriorityTree.remove(edit self, key: K) -> Entry<K, S, P>? {
+  edit root = try @root
+  removed = try root.extract(@order, key)
+  if root.is_leaf() { @root = none } else { root.remove_leaf(@order, key) }
+  @size -= 1
+  removed
+}
+
 // Adds an entry whose key is free.
 fn PriorityTree.insert(edit self, take entry: Entry<K, S, P>) {
   if edit @root is some(root) {

@@ -45,6 +45,20 @@ test "a score has to do better than tie with the threshold" {
   expect tree.beating(KeyRange.closed(40, 20), 0).is_empty()
 }
 
+test "removing the best entry uncovers the next" {
+  var tree = towns(), names = List<Text>()
+  while tree.best(KeyRange.all())?.key is some(key) { names.push((try tree.remove(key)).payload) }
+  expect names == ["Dunmore", "Brill", "Colne", "Ashby", "Elham"]
+  expect tree.is_empty() and tree.remove(40) is none
+}
+
+test "put hands back the entry that it replaces" {
+  var tree = towns()
+  expect tree.put(40, 5, "Derelict") == Entry { key: 40, score: 900, payload: "Dunmore" }
+  expect tree.put(60, 6, "Frome") is none
+  expect tree.size == 6 and tree.best(KeyRange.all())?.payload == "Brill"
+}
+
 test "NaN goes last in both directions, and ties with itself" {
   nan = 0.0 / 0.0
   number = each(-F64.infinity(), 0.0, F64.infinity())

@@ -1,6 +1,7 @@
 // Compares the tree with a plain list that's scanned for every answer. It uses only what a user
 // can.
 import prioritytree { Bound, DuplicateKey, Entry, KeyRange, PriorityTree, ascending, descending }
+import random
 
 type Row = Entry<Int, Int, Int>
 
@@ -8,7 +9,7 @@ type Row = Entry<Int, Int, Int>
 type SmallKey = Int where 0 <= it < 12
 type SmallScore = Int where 0 <= it < 4
 
-type Step = add(SmallKey, SmallScore)
+type Step = add(SmallKey, SmallScore) | put(SmallKey, SmallScore) | remove(SmallKey)
 
 type Pair { tree: PriorityTree<Int, Int, Int>, rows: List<Row> = [], steps_taken: Int = 0 }
 
@@ -25,6 +26,18 @@ fn Pair.add(edit self, key: Int, score: Int) {
   } else {
     expect @tree.add(key, score, @steps_taken) fails DuplicateKey {}
   }
+}
+
+fn Pair.put(edit self, key: Int, score: Int) {
+  @steps_taken += 1
+  expect @tree.put(key, score, @steps_taken) == @row(key)
+  @rows.retain(row => row.key != key)
+  @rows.push(Row { key, score, payload: @steps_taken })
+}
+
+fn Pair.remove(edit self, key: Int) {
+  expect @tree.remove(key) == @row(key)
+  @rows.retain(row => row.key != key)
 }
 
 fn is_inside(key: Int, range: KeyRange<Int>) -> Bool {
@@ -62,6 +75,8 @@ test "it agrees with a list after any steps" (steps: List<Step>) {
   for step in steps {
     match step {
       :add(key, score) => pair.add(key, score)
+      :put(key, score) => pair.put(key, score)
+      :remove(key) => pair.remove(key)
     }
 
     expect pair.tree.size == pair.rows.size
@@ -69,4 +84,37 @@ test "it agrees with a list after any steps" (steps: List<Step>) {
   }
 
   pair.check_every_range(12)
+}
+
+test "adding a new entry and removing it leaves every answer as it was" (
+  entries: List<(SmallKey, SmallScore)>,
+  new_key: SmallKey,
+  new_score: SmallScore,
+) {
+  var pair = Pair()
+  for (key, score) in entries {
+    if key != new_key { pair.put(key, score) }
+  }
+
+  // The list hears of neither step.
+  pair.tree.add(new_key, new_score, -1)
+  expect pair.tree.remove(new_key) == Row { key: new_key, score: new_score, payload: -1 }
+  pair.check_every_range(12)
+}
+
+test "it agrees with a list as it grows to hundreds of entries and shrinks again" (seed: u64) {
+  var pair = Pair(), rng = random.new(seed)
+  score_count = [1, 5, 1000][rng.below(3)]
+  for step in 0..1200 {
+    (key, score) = (rng.below(400), rng.below(score_count))
+    if step >= 600 and pair.rows.size > 0 {
+      pair.remove(pair.rows[rng.below(pair.rows.size)].key)
+    } else if rng.below(4) == 0 {
+      pair.remove(key)
+    } else {
+      pair.put(key, score)
+    }
+
+    pair.check_queries(KeyRange.half_open(key - rng.below(99), key + rng.below(99)), [score - 1])
+  }
 }

@@ -12,28 +12,31 @@ pub fn Node.push(edit self, order: Order<K, S>, take entry: Entry<K, S, P>) {
   }
 
   edit children = @children else panic("the comparison for keys isn't a consistent order")
-  children[side_of(order, loser.key, @key)].push(order, loser)
+  children.on(side_of(order, loser.key, @key)).push(order, loser)
 }
 
 // Removes the best entry of this subtree.
 fn Node.pop(edit self, order: Order<K, S>) -> Entry<K, S, P>? {
   best = try @top.take()
   if edit @children is some(children) {
-    @top = children[leading_side(order, children[left].top, children[right].top)].pop(order)
+    @top = children.on(children.leading_side(order)).pop(order)
   }
 
   best
 }
 
+// Removes the entry that has this key, and leaves its leaf behind.
+pub fn Node.extract(edit self, order: Order<K, S>, key: K) -> Entry<K, S, P>? {
+  if order.is_same_key((try @top).key, key) { return @pop(order) }
+  edit children = try @children
+  children.on(side_of(order, key, @key)).extract(order, key)
+}
+
 // Says which of two children's tops should move up.
-fn leading_side<K: Owned + Copy, S: Owned, P: Owned>(
-  order: Order<K, S>,
-  on_left: Entry<K, S, P>?,
-  on_right: Entry<K, S, P>?,
-) -> Side {
-  a = on_left else return right
-  b = on_right else return left
+fn Children.leading_side(self, order: Order<K, S>) -> Side {
+  a = @left.top else return :right
+  b = @right.top else return :left
 
   // The left one has the first key, so it wins a tie.
-  if order.beats(b.score, a.score) { right } else { left }
+  if order.beats(b.score, a.score) { :right } else { :left }
 }

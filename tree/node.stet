@@ -13,17 +13,21 @@ pub type Node<K: Owned + Copy, S: Owned, P: Owned> {
   // If this is none, then so is every top below it.
   top: Entry<K, S, P>?,
   // A leaf has none.
-  children: Box<[Node<K, S, P>; 2]>?,
+  children: Box<Children<K, S, P>>?,
 }
 
-// An index into a branch's children, so that one piece of code serves for both mirror images.
-type Side = Int where 0 <= it <= 1
+// Siblings share an allocation, since a move up the heap reads them both.
+type Children<K: Owned + Copy, S: Owned, P: Owned> { left: Node<K, S, P>, right: Node<K, S, P> }
 
-const left: Side = 0
-const right: Side = 1
+// Lets one piece of code serve for both mirror images.
+type Side = left | right
+
+fn Children.on(self, side: Side) -> edit Node<K, S, P> {
+  if side is :left { @left } else { @right }
+}
 
 fn side_of<K: Owned + Copy, S: Owned>(order: Order<K, S>, key: K, split: K) -> Side {
-  if order.is_before(key, split) { left } else { right }
+  if order.is_before(key, split) { :left } else { :right }
 }
 
 // Makes a leaf, whose entry has yet to be pushed.
@@ -33,3 +37,5 @@ pub fn Node.single(take entry: Entry<K, S, P>) -> Node<K, S, P> {
   key = copy entry.key
   Node { key, top: entry, children: none }
 }
+
+pub fn Node.is_leaf(self) -> Bool { @children is none }

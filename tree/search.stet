@@ -7,7 +7,7 @@ pub fn Node.find(self, order: Order<K, S>, key: K) -> read Entry<K, S, P>? {
   top = try @top
   if order.is_same_key(top.key, key) { return top }
   children = try @children
-  children[side_of(order, key, @key)].find(order, key)
+  children.on(side_of(order, key, @key)).find(order, key)
 }
 
 // Where the range covers part of both children, each of them can only cross one of its bounds, so
@@ -19,11 +19,11 @@ pub fn Node.best(self, order: Order<K, S>, low: Bound<K>, high: Bound<K>) -> rea
   top = try @top
   if order.is_within(top.key, low, high) { return top }
   children = try @children
-  if not order.starts_before(low, @key) { return children[right].best(order, low, high) }
-  if not order.meets_high(@key, high) { return children[left].best(order, low, high) }
+  if not order.starts_before(low, @key) { return children.right.best(order, low, high) }
+  if not order.meets_high(@key, high) { return children.left.best(order, low, high) }
 
-  on_left = children[left].best(order, low, :unbounded)
-  on_right = children[right].best(order, :unbounded, high)
+  on_left = children.left.best(order, low, :unbounded)
+  on_right = children.right.best(order, :unbounded, high)
   a = on_left else return on_right
   b = on_right else return on_left
   if order.outranks(a, b) { a } else { b }
@@ -47,11 +47,11 @@ pub fn Node.collect(
   if order.is_within(top.key, low, high) { found.push(top) }
   children = @children else return
   if not order.starts_before(low, @key) {
-    children[right].collect(order, low, high, threshold, edit found)
+    children.right.collect(order, low, high, threshold, edit found)
   } else if not order.meets_high(@key, high) {
-    children[left].collect(order, low, high, threshold, edit found)
+    children.left.collect(order, low, high, threshold, edit found)
   } else {
-    children[left].collect(order, low, :unbounded, threshold, edit found)
-    children[right].collect(order, :unbounded, high, threshold, edit found)
+    children.left.collect(order, low, :unbounded, threshold, edit found)
+    children.right.collect(order, :unbounded, high, threshold, edit found)
   }
 }
