@@ -15,7 +15,8 @@ fn Node.join(
   }
 
   top = children.on(children.leading_side(order)).pop(order)
-  Node { key: split, top, children: Box.of(children) }
+  rank = max(children.left.rank, children.right.rank) + 1
+  Node { key: split, rank, top, children: Box.of(children) }
 }
 
 // Undoes a join. It moves a branch's top down, and takes out its children, starting with the one
@@ -30,13 +31,16 @@ fn Node.detach(edit self, order: Order<K, S>, side: Side) -> (Node<K, S, P>, Nod
 // Adds a leaf for a key that has none.
 pub fn Node.add_leaf(edit self, order: Order<K, S>, key: K) {
   if edit @children is some(children) {
-    children.on(side_of(order, key, @key)).add_leaf(order, key)
+    edit child = children.on(side_of(order, key, @key))
+    rank_before = child.rank
+    child.add_leaf(order, key)
+    if child.rank != rank_before { @rebalance(order) }
     return
   }
 
   side = side_of(order, key, @key)
   split = if side is :left { @key } else { key }
-  neighbor = Node { key: @key, top: @top.take(), children: none }
+  neighbor = Node { key: @key, rank: 0, top: @top.take(), children: none }
   self = Node.join(order, split, side, Node.leaf(key), neighbor)
 }
 
@@ -51,5 +55,46 @@ pub fn Node.remove_leaf(edit self, order: Order<K, S>, key: K) {
     return
   }
 
-  children.on(side).remove_leaf(order, key)
+  edit child = children.on(side)
+  rank_before = child.rank
+  child.remove_leaf(order, key)
+  if child.rank != rank_before { @rebalance(order) }
+}
+
+// Restores the rule for ranks in a branch, after one child's rank has gone up or down by one.
+fn Node.rebalance(edit self, order: Order<K, S>) {
+  edit children = @children else panic("a leaf has nothing to balance")
+  side: Side = if children.left.rank > children.right.rank { :left } else { :right }
+  gap = (children.left.rank - children.right.rank).abs()
+  edit taller = children.on(side)
+  if gap <= 1 {
+    @rank = taller.rank + 1
+  } else if taller.has_rank_to_spare() {
+    taller.rank -= 1
+    @rank = taller.rank + 1
+  } else {
+    // With its rank unchanged, the branch looks the same from above, so nothing there rotates.
+    rank = @rank
+    @rotate(order, side)
+    @rank = rank
+  }
+}
+
+fn Node.has_rank_to_spare(self) -> Bool {
+  @children is some(children) and max(children.left.rank, children.right.rank) + 1 < @rank
+}
+
+// Lifts the taller child, which is on the given side, or else that child's inner child.
+fn Node.rotate(edit self, order: Order<K, S>, side: Side) {
+  var (taller, shorter) = @detach(order, side)
+  var (outer, inner) = taller.detach(order, side)
+  if outer.rank >= inner.rank {
+    lowered = Node.join(order, @key, side, inner, shorter)
+    self = Node.join(order, taller.key, side, outer, lowered)
+  } else {
+    (inner_near, inner_far) = inner.detach(order, side)
+    near = Node.join(order, taller.key, side, outer, inner_near)
+    far = Node.join(order, @key, side, inner_far, shorter)
+    self = Node.join(order, inner.key, side, near, far)
+  }
 }
