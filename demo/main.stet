@@ -1,0 +1,44 @@
+// A monitor that finds the worst latencies in a window of time, and forgets old requests.
+import prioritytree { KeyRange, PriorityTree, ascending, descending }
+
+// Keys have to differ, and two requests can arrive in the same second, so each has an id as well.
+type Arrival = (Int, Int)
+
+// The scores are milliseconds, and the payloads are paths.
+type Requests = PriorityTree<Arrival, Int, Text>
+
+// The requests from one second up to another, which is left out. Ids start at 0.
+fn window(start: Int, end: Int) -> KeyRange<Arrival> { KeyRange.half_open((start, 0), (end, 0)) }
+
+fn report(requests: Requests, start: Int, end: Int) {
+  worst =
+    requests.best(window(start, end)) else return Console.print("{start}s to {end}s: no requests")
+
+  Console.print("{start}s to {end}s: the worst was {worst.payload}, at {worst.score} ms")
+  var slow = requests.beating(window(start, end), 200)
+  slow.sort_by(request => request.key)
+  for request in slow {
+    Console.print("  over 200 ms: {request.payload} at {request.key.0}s, {request.score} ms")
+  }
+}
+
+fn main() {
+  samples = [
+    (2, 35, "/home"),
+    (11, 950, "/export"),
+    (11, 240, "/search"),
+    (38, 200, "/cart"),
+    (64, 410, "/checkout"),
+    (97, 28, "/home"),
+  ]
+
+  // Earlier keys come first, and a higher latency counts as the better score.
+  var requests = Requests.new(ascending, descending)
+  for id, (second, latency, path) in samples { requests.add((second, id), latency, path) }
+  report(requests, 0, 60)
+  report(requests, 30, 120)
+
+  while requests.best(window(0, 60))?.key is some(key) { _ = requests.remove(key) }
+  Console.print("After forgetting the first minute, {requests.size} requests are left.")
+  report(requests, 0, 60)
+}
