@@ -1,0 +1,41 @@
+// Tries the tree with types and comparisons of a user's own.
+import prioritytree { DuplicateKey, KeyRange, PriorityTree, ascending, descending }
+
+fn ignoring_case(a: Text, b: Text) -> Bool { a.lower_ascii() < b.lower_ascii() }
+
+fn is_nearer(a: Int, b: Int, target: Int) -> Bool { (a - target).abs() < (b - target).abs() }
+
+test "keys are the same, and scores tie, when the comparisons say so" {
+  var tree = PriorityTree<Text, Int, ()>.new(ignoring_case, is_nearer(_, _, 20))
+  tree.add("Colne", 23, ())
+  tree.add("brill", 17, ())
+  tree.add("Ashby", 30, ())
+  expect tree.add("COLNE", 20, ()) fails DuplicateKey {}
+  expect tree.best(KeyRange.all())?.key == "brill"
+  expect tree.beating(KeyRange.closed("a", "BRILL"), 10).map(town => town.score) == [17]
+  expect tree.remove("BRILL")?.key == "brill"
+}
+
+test "ranges and ties follow the tree's own order of keys" {
+  var tree = PriorityTree<Int, Int, ()>.new(descending, ascending)
+  for key in [Int.min_value(), 1, 2, Int.max_value()] { tree.add(key, 0, ()) }
+  expect tree.best(KeyRange.all())?.key == Int.max_value()
+  expect tree.best(KeyRange.closed(2, Int.min_value()))?.key == 2
+  expect tree.best(KeyRange.closed(1, 2)) is none
+}
+
+test "a NaN score hides no other entry" {
+  var tree = PriorityTree<Int, F64, ()>.new(ascending, descending)
+  for key, score in [0.0 / 0.0, 1.5, 0.0 / 0.0, 2.5] { tree.add(key, score, ()) }
+  expect tree.best(KeyRange.all())?.key == 3
+  expect tree.beating(KeyRange.all(), 0.0).map(entry => entry.key).sorted() == [1, 3]
+}
+
+unique type Ticket { number: Int }
+
+test "a payload needn't be copyable" {
+  var tree = PriorityTree<Int, Int, Ticket>.new(ascending, descending)
+  for number in 0..9 { tree.add(number, number, Ticket { number }) }
+  expect tree.best(KeyRange.half_open(0, 5))?.payload.number == 4
+  expect tree.remove(7)?.payload.number == 7
+}
