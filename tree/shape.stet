@@ -39,7 +39,7 @@ pub fn Node.add_leaf(edit self, order: Order<K, S>, key: K) {
   }
 
   side = side_of(order, key, @key)
-  split = if side is :left { @key } else { key }
+  split = if side is :left { copy @key } else { copy key }
   neighbor = Node { key: @key, rank: 0, top: @top.take(), children: none }
   self = Node.join(order, split, side, Node.leaf(key), neighbor)
 }
