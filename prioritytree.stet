@@ -62,6 +62,14 @@ pub fn PriorityTree.is_empty(self) -> Bool { @size == 0 }
 pub fn PriorityTree.get(self, key: K) -> read Entry<K, S, P>? {
   from self
 
+  // It returns the entry that has this key, if there is one.
+  claim if result is some(found) { @holds(found) and @order.matches(found.key, key) }
+  claim if @is_valid() {
+    every entry: Entry<K, S, P> {
+      if @holds(entry) and @order.matches(entry.key, key) { identical(result, some(entry)) }
+    }
+  }
+
   (try @root).find(@order, key)
 }
 
@@ -72,6 +80,16 @@ pub fn PriorityTree.has(self, key: K) -> Bool { @get(key) is not none }
 pub fn PriorityTree.best(self, range: KeyRange<K>) -> read Entry<K, S, P>? {
   from self
 
+  // The answer is an entry in the range, and it wins against every other one there.
+  claim if @is_valid() and result is some(best) { @holds_in(range, best) }
+  claim if @is_valid() {
+    every entry: Entry<K, S, P> {
+      if @holds_in(range, entry) {
+        result is some(best) and (identical(best, entry) or @order.prefers(best, entry))
+      }
+    }
+  }
+
   (try @root).best(@order, range.low, range.high)
 }
 
@@ -79,6 +97,14 @@ pub fn PriorityTree.best(self, range: KeyRange<K>) -> read Entry<K, S, P>? {
 // with it is left out. The list borrows the entries, and is in no particular order.
 pub fn PriorityTree.beating(self, range: KeyRange<K>, threshold: S) -> List<read Entry<K, S, P>> {
   from self
+
+  // Each entry in the range that beats the threshold is listed once, and nothing else is.
+  claim if @is_valid() {
+    every entry: Entry<K, S, P> {
+      is_wanted = @holds_in(range, entry) and @order.scores(entry.score, threshold)
+      node.times_listed(result, entry) == Int(is_wanted)
+    }
+  }
 
   var found = List<read Entry<K, S, P>>()
   if @root is some(root) {
@@ -120,4 +146,19 @@ fn PriorityTree.insert(edit self, take entry: Entry<K, S, P>) {
   }
 
   @size += 1
+}
+
+// The claims above are written in terms of these definitions, which are never compiled.
+
+pub spec fn PriorityTree.holds(self, entry: Entry<K, S, P>) -> Bool {
+  @root is some(root) and root.holds(entry)
+}
+
+pub spec fn PriorityTree.holds_in(self, range: KeyRange<K>, entry: Entry<K, S, P>) -> Bool {
+  @holds(entry) and @order.admits(entry.key, range.low, range.high)
+}
+
+// The comparisons are strict weak orders, and the tree is sound.
+pub spec fn PriorityTree.is_valid(self) -> Bool {
+  @order.is_lawful() and if @root is some(root) { root.is_ordered(@order) }
 }

@@ -50,3 +50,49 @@ pub fn Order.starts_before(self, low: Bound<K>, key: K) -> Bool {
     :inclusive(limit) | :exclusive(limit) => @is_before(limit, key)
   }
 }
+
+// The definitions below are only for claims. They call none of the code above, so that a slip in
+// it can't be on both sides of a claim.
+
+// Both comparisons are strict weak orders: no two values each come first, and if a is ahead of c,
+// then any b is behind a or ahead of c.
+pub spec fn Order.is_lawful(self) -> Bool {
+  (every a: K {
+    every b: K { not (@keys(a, b) and @keys(b, a)) }
+  })
+    and (every a: S {
+      every b: S { not (@scores(a, b) and @scores(b, a)) }
+    })
+    and (every a: K {
+      every b: K {
+        every c: K {
+          if @keys(a, c) { @keys(a, b) or @keys(b, c) }
+        }
+      }
+    })
+    and (every a: S {
+      every b: S {
+        every c: S {
+          if @scores(a, c) { @scores(a, b) or @scores(b, c) }
+        }
+      }
+    })
+}
+
+pub spec fn Order.matches(self, a: K, b: K) -> Bool { not (@keys(a, b) or @keys(b, a)) }
+
+pub spec fn Order.prefers<K: Owned + Copy, S: Owned, P: Owned>(
+  self,
+  a: Entry<K, S, P>,
+  b: Entry<K, S, P>,
+) -> Bool {
+  is_tie = not (@scores(a.score, b.score) or @scores(b.score, a.score))
+  if is_tie { @keys(a.key, b.key) } else { @scores(a.score, b.score) }
+}
+
+pub spec fn Order.admits(self, key: K, low: Bound<K>, high: Bound<K>) -> Bool {
+  (if low is :inclusive(first) { not @keys(key, first) })
+    and (if low is :exclusive(start) { @keys(start, key) })
+    and (if high is :inclusive(last) { not @keys(last, key) })
+    and (if high is :exclusive(end) { @keys(key, end) })
+}

@@ -3,7 +3,14 @@ part of node
 
 pub fn Node.find(self, order: Order<K, S>, key: K) -> read Entry<K, S, P>? {
   from self
+  claim if result is some(found) { @holds(found) and order.matches(found.key, key) }
+  claim if order.is_lawful() and @is_ordered(order) {
+    every entry: Entry<K, S, P> {
+      if @holds(entry) and order.matches(entry.key, key) { identical(result, some(entry)) }
+    }
+  }
 
+  proof entries_are_split(self, order)
   top = try @top
   if order.is_same_key(top.key, key) { return top }
   children = try @children
@@ -15,7 +22,18 @@ pub fn Node.find(self, order: Order<K, S>, key: K) -> read Entry<K, S, P>? {
 // down the two paths that lead to the range's ends.
 pub fn Node.best(self, order: Order<K, S>, low: Bound<K>, high: Bound<K>) -> read Entry<K, S, P>? {
   from self
+  spec is_sound = order.is_lawful() and @is_ordered(order)
 
+  claim if is_sound and result is some(best) { @holds(best) and order.admits(best.key, low, high) }
+  claim if is_sound {
+    every entry: Entry<K, S, P> {
+      if @holds(entry) and order.admits(entry.key, low, high) {
+        result is some(best) and (identical(best, entry) or order.prefers(best, entry))
+      }
+    }
+  }
+
+  proof entries_are_split(self, order)
   top = try @top
   if order.is_within(top.key, low, high) { return top }
   children = try @children
@@ -41,7 +59,16 @@ pub fn Node.collect(
   edit found: List<read Entry<K, S, P>>,
 ) {
   from self
+  claim if order.is_lawful() and @is_ordered(order) {
+    every entry: Entry<K, S, P> {
+      is_wanted = @holds(entry)
+        and order.admits(entry.key, low, high)
+        and order.scores(entry.score, threshold)
+      times_listed(found, entry) == times_listed(old found, entry) + Int(is_wanted)
+    }
+  }
 
+  proof entries_are_split(self, order)
   top = @top else return
   if not order.beats(top.score, threshold) { return }
   if order.is_within(top.key, low, high) { found.push(top) }
