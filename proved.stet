@@ -18,3 +18,8 @@ pub fn with_any_comparisons(keys: [(AnyKey, AnyKey)], scores: [(AnyScore, AnySco
 pub fn query(tree: Tree, key: AnyKey, range: KeyRange<AnyKey>, threshold: AnyScore) -> Bool {
   tree.has(key) and tree.best(range) is none and tree.beating(range, threshold).is_empty()
 }
+
+pub fn update(edit tree: Tree, row: Row) {
+  _ = tree.put(row.key, row.score, row.payload)
+  tree.add(row.key, row.score, row.payload)
+}

@@ -3,6 +3,19 @@ part of node
 
 // Adds an entry whose leaf is already in this subtree.
 pub fn Node.push(edit self, order: Order<K, S>, take entry: Entry<K, S, P>) {
+  claim identical(@shape(), (old self).shape())
+  claim every other: Entry<K, S, P> {
+    @holds(other) == ((old self).holds(other) or identical(other, old entry))
+  }
+
+  claim if order.is_lawful()
+      and (old self).is_ordered(order)
+      and (old self).has_leaf(order, (old entry).key)
+      and not (old self).uses_key(order, (old entry).key) {
+    @is_ordered(order)
+  }
+
+  proof entries_are_split(self, order)
   var loser = entry
   if edit @top is some(top) {
     if order.outranks(loser, top) { swap(edit loser, edit top) }
@@ -17,6 +30,12 @@ pub fn Node.push(edit self, order: Order<K, S>, take entry: Entry<K, S, P>) {
 
 // Removes the best entry of this subtree.
 fn Node.pop(edit self, order: Order<K, S>) -> Entry<K, S, P>? {
+  claim identical(@shape(), (old self).shape()) and identical(result, old @top)
+  claim if order.is_lawful() and (old self).is_ordered(order) {
+    @is_ordered(order) and is_removal(old self, self, result)
+  }
+
+  proof entries_are_split(self, order)
   best = try @top.take()
   if edit @children is some(children) {
     @top = children.on(children.leading_side(order)).pop(order)
@@ -27,6 +46,14 @@ fn Node.pop(edit self, order: Order<K, S>) -> Entry<K, S, P>? {
 
 // Removes the entry that has this key, and leaves its leaf behind.
 pub fn Node.extract(edit self, order: Order<K, S>, key: K) -> Entry<K, S, P>? {
+  spec is_sound = order.is_lawful() and (old self).is_ordered(order)
+
+  claim identical(@shape(), (old self).shape())
+  claim if result is some(found) { (old self).holds(found) and order.matches(found.key, key) }
+  claim if is_sound { @is_ordered(order) and is_removal(old self, self, result) }
+  claim if is_sound { not @uses_key(order, key) }
+
+  proof entries_are_split(self, order)
   if order.is_same_key((try @top).key, key) { return @pop(order) }
   edit children = try @children
   children.on(side_of(order, key, @key)).extract(order, key)

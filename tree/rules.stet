@@ -7,9 +7,28 @@ pub spec fn Node.holds(self, entry: Entry<K, S, P>) -> Bool {
     or (@children is some(children) and (children.left.holds(entry) or children.right.holds(entry)))
 }
 
+// Whether some entry in this subtree has the key.
+pub spec fn Node.uses_key(self, order: Order<K, S>, key: K) -> Bool {
+  any entry: Entry<K, S, P> { @holds(entry) and order.matches(entry.key, key) }
+}
+
+// A tree without its entries: each node's key and rank, and then its children.
+spec type Shape<K: Owned + Copy> = leaf(K, Int) | branch(K, Int, Shape<K>, Shape<K>)
+
+spec fn Node.shape(self) -> Shape<K> {
+  children = @children else return :leaf(@key, @rank)
+  :branch(@key, @rank, children.left.shape(), children.right.shape())
+}
+
+spec fn Shape.has_leaf<K: Owned + Copy, S: Owned>(self, order: Order<K, S>, key: K) -> Bool {
+  match self {
+    :leaf(own_key, _) => order.matches(own_key, key)
+    :branch(_, _, left, right) => left.has_leaf(order, key) or right.has_leaf(order, key)
+  }
+}
+
 pub spec fn Node.has_leaf(self, order: Order<K, S>, key: K) -> Bool {
-  children = @children else return order.matches(@key, key)
-  children.left.has_leaf(order, key) or children.right.has_leaf(order, key)
+  @shape().has_leaf(order, key)
 }
 
 // It's a search tree by key and a heap by score, and each entry has a leaf to itself.
@@ -47,6 +66,17 @@ spec fn is_above<K: Owned + Copy, S: Owned, P: Owned>(
     if child.holds(entry) {
       top is some(best) and order.prefers(best, entry) and not order.matches(best.key, entry.key)
     }
+  }
+}
+
+// The second tree has the first one's entries, apart from the one that was removed, if any.
+spec fn is_removal<K: Owned + Copy, S: Owned, P: Owned>(
+  before: Node<K, S, P>,
+  after: Node<K, S, P>,
+  removed: Entry<K, S, P>?,
+) -> Bool {
+  every entry: Entry<K, S, P> {
+    after.holds(entry) == (before.holds(entry) and not identical(removed, some(entry)))
   }
 }
 
