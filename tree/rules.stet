@@ -80,6 +80,39 @@ spec fn is_removal<K: Owned + Copy, S: Owned, P: Owned>(
   }
 }
 
+// The whole has just the entries and the leaves of the two parts.
+spec fn is_union<K: Owned + Copy, S: Owned, P: Owned>(
+  order: Order<K, S>,
+  whole: Node<K, S, P>,
+  a: Node<K, S, P>,
+  b: Node<K, S, P>,
+) -> Bool {
+  (every entry: Entry<K, S, P> { whole.holds(entry) == (a.holds(entry) or b.holds(entry)) })
+    and every key: K {
+      whole.has_leaf(order, key) == (a.has_leaf(order, key) or b.has_leaf(order, key))
+    }
+}
+
+spec fn have_same_entries<K: Owned + Copy, S: Owned, P: Owned>(
+  a: Node<K, S, P>,
+  b: Node<K, S, P>,
+) -> Bool {
+  every entry: Entry<K, S, P> { a.holds(entry) == b.holds(entry) }
+}
+
+// If the first tree is ordered then so is the second, and it has the same entries and leaves.
+spec fn is_rearrangement<K: Owned + Copy, S: Owned, P: Owned>(
+  order: Order<K, S>,
+  before: Node<K, S, P>,
+  after: Node<K, S, P>,
+) -> Bool {
+  if order.is_lawful() and before.is_ordered(order) {
+    after.is_ordered(order)
+      and have_same_entries(before, after)
+      and every key: K { after.has_leaf(order, key) == before.has_leaf(order, key) }
+  }
+}
+
 proof fn entries_have_leaves<K: Owned + Copy, S: Owned, P: Owned>(
   node: Node<K, S, P>,
   order: Order<K, S>,
@@ -114,6 +147,20 @@ proof fn entries_are_split<K: Owned + Copy, S: Owned, P: Owned>(
     entries_have_leaves(children.left, order)
     entries_have_leaves(children.right, order)
   }
+}
+
+spec fn Shape.first_key(self) -> K {
+  match self {
+    :leaf(key, _) => key
+    :branch(_, _, left, _) => left.first_key()
+  }
+}
+
+// No subtree is without a leaf. That's what puts the keys of two branches in order.
+proof fn has_first_key<K: Owned + Copy, S: Owned>(shape: Shape<K>, order: Order<K, S>) {
+  claim if order.is_lawful() { shape.has_leaf(order, shape.first_key()) }
+
+  if shape is :branch(_, _, left, _) { has_first_key(left, order) }
 }
 
 // How many times the entry is in the list.

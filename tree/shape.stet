@@ -9,6 +9,26 @@ fn Node.join(
   take near: Node<K, S, P>,
   take far: Node<K, S, P>,
 ) -> Node<K, S, P> {
+  spec on_left = if side is :left { old near } else { old far }
+  spec on_right = if side is :left { old far } else { old near }
+
+  claim result.rank == max(on_left.rank, on_right.rank) + 1
+  claim identical(
+    result.shape(),
+    :branch(old split, result.rank, on_left.shape(), on_right.shape()),
+  )
+  claim if order.is_lawful()
+      and on_left.is_ordered(order)
+      and on_right.is_ordered(order)
+      and is_split(order, old split, on_left, on_right) {
+    result.is_ordered(order) and is_union(order, result, on_left, on_right)
+  }
+
+  proof {
+    entries_have_leaves(near, order)
+    entries_have_leaves(far, order)
+  }
+
   var children = match side {
     :left => Children { left: near, right: far }
     :right => Children { left: far, right: near }
@@ -22,6 +42,17 @@ fn Node.join(
 // Undoes a join. It moves a branch's top down, and takes out its children, starting with the one
 // on the given side. The branch that's left has to be overwritten or dropped.
 fn Node.detach(edit self, order: Order<K, S>, side: Side) -> (Node<K, S, P>, Node<K, S, P>) {
+  spec on_left = if side is :left { result.0 } else { result.1 }
+  spec on_right = if side is :left { result.1 } else { result.0 }
+
+  claim identical((old self).shape(), :branch(@key, old @rank, on_left.shape(), on_right.shape()))
+  claim if order.is_lawful() and (old self).is_ordered(order) {
+    on_left.is_ordered(order)
+      and on_right.is_ordered(order)
+      and is_split(order, @key, on_left, on_right)
+      and is_union(order, old self, on_left, on_right)
+  }
+
   var children = @children.take() else panic("a leaf has no children to detach")
   if @top.take() is some(top) { children.on(side_of(order, top.key, @key)).push(order, top) }
   Children { left, right } = take children.value
@@ -30,6 +61,14 @@ fn Node.detach(edit self, order: Order<K, S>, side: Side) -> (Node<K, S, P>, Nod
 
 // Adds a leaf for a key that has none.
 pub fn Node.add_leaf(edit self, order: Order<K, S>, key: K) {
+  claim if order.is_lawful()
+      and (old self).is_ordered(order)
+      and not (old self).has_leaf(order, key) {
+    @is_ordered(order) and have_same_entries(old self, self) and every other: K {
+      @has_leaf(order, other) == ((old self).has_leaf(order, other) or order.matches(other, key))
+    }
+  }
+
   if edit @children is some(children) {
     edit child = children.on(side_of(order, key, @key))
     rank_before = child.rank
@@ -47,6 +86,16 @@ pub fn Node.add_leaf(edit self, order: Order<K, S>, key: K) {
 // Removes a key's leaf from a branch, once its entry has been extracted. The leaf's sibling takes
 // their parent's place.
 pub fn Node.remove_leaf(edit self, order: Order<K, S>, key: K) {
+  claim if order.is_lawful()
+      and (old self).is_ordered(order)
+      and (old self).has_leaf(order, key)
+      and not (old self).uses_key(order, key) {
+    @is_ordered(order) and have_same_entries(old self, self) and every other: K {
+      @has_leaf(order, other)
+        == ((old self).has_leaf(order, other) and not order.matches(other, key))
+    }
+  }
+
   side = side_of(order, key, @key)
   edit children = @children else panic("a leaf has no leaves to remove")
   if children.on(side).is_leaf() {
@@ -63,6 +112,8 @@ pub fn Node.remove_leaf(edit self, order: Order<K, S>, key: K) {
 
 // Restores the rule for ranks in a branch, after one child's rank has gone up or down by one.
 fn Node.rebalance(edit self, order: Order<K, S>) {
+  claim is_rearrangement(order, old self, self)
+
   edit children = @children else panic("a leaf has nothing to balance")
   side: Side = if children.left.rank > children.right.rank { :left } else { :right }
   gap = (children.left.rank - children.right.rank).abs()
@@ -86,15 +137,26 @@ fn Node.has_rank_to_spare(self) -> Bool {
 
 // Lifts the taller child, which is on the given side, or else that child's inner child.
 fn Node.rotate(edit self, order: Order<K, S>, side: Side) {
+  spec is_sound = order.is_lawful() and (old self).is_ordered(order)
+
+  claim is_rearrangement(order, old self, self)
+
   var (taller, shorter) = @detach(order, side)
   var (outer, inner) = taller.detach(order, side)
+  proof has_first_key(inner.shape(), order)
   if outer.rank >= inner.rank {
     lowered = Node.join(order, @key, side, inner, shorter)
     self = Node.join(order, taller.key, side, outer, lowered)
   } else {
     (inner_near, inner_far) = inner.detach(order, side)
+    proof {
+      has_first_key(inner_near.shape(), order)
+      has_first_key(inner_far.shape(), order)
+    }
+
     near = Node.join(order, taller.key, side, outer, inner_near)
     far = Node.join(order, @key, side, inner_far, shorter)
+    prove if is_sound { near.is_ordered(order) and far.is_ordered(order) }
     self = Node.join(order, inner.key, side, near, far)
   }
 }
