@@ -33,6 +33,10 @@ pub type PriorityTree<K: Owned + Copy, S: Owned, P: Owned> {
   root: Node<K, S, P>?,
   pub readonly size: Size,
 }
+  claim every method { identical(@order, old @order) }
+  claim every pub method {
+    if (old self).is_valid() { @is_valid() }
+  }
 
 pub data DuplicateKey {}
 
@@ -54,6 +58,11 @@ pub fn PriorityTree.new(
   take key_order: fn(K, K) -> Bool,
   take score_order: fn(S, S) -> Bool,
 ) -> PriorityTree<K, S, P> {
+  claim identical(result.order.keys, old key_order)
+    and identical(result.order.scores, old score_order)
+  claim if result.order.is_lawful() { result.is_valid() }
+  claim every entry: Entry<K, S, P> { not result.holds(entry) }
+
   PriorityTree { order: Order { keys: key_order, scores: score_order }, root: none, size: 0 }
 }
 
@@ -116,12 +125,24 @@ pub fn PriorityTree.beating(self, range: KeyRange<K>, threshold: S) -> List<read
 
 // Adds an entry. If its key is taken, this fails and changes nothing.
 pub fn PriorityTree.add(edit self, take key: K, take score: S, take payload: P) fails DuplicateKey {
+  spec added = Entry { key: old key, score: old score, payload: old payload }
+
+  claim if (old self).is_valid() { fails == (old self).uses_key(added.key) }
+  claim if fails { identical(self, old self) }
+  claim if (old self).is_valid() and succeeds { @differs_by(old self, none, added) }
+
   if @has(key) { fail DuplicateKey {} }
   @insert(Entry { key, score, payload })
 }
 
 // Adds an entry in place of any that has the same key, and returns the one that it replaced.
 pub fn PriorityTree.put(edit self, take key: K, take score: S, take payload: P) -> Entry<K, S, P>? {
+  spec added = Entry { key: old key, score: old score, payload: old payload }
+
+  claim if (old self).is_valid() {
+    identical(result, (old self).get(added.key)) and @differs_by(old self, result, added)
+  }
+
   replaced = @remove(key)
   @insert(Entry { key, score, payload })
   replaced
@@ -129,7 +150,14 @@ pub fn PriorityTree.put(edit self, take key: K, take score: S, take payload: P) 
 
 // Removes the entry that has this key and returns it, or returns none if there isn't one.
 pub fn PriorityTree.remove(edit self, key: K) -> Entry<K, S, P>? {
+  claim if (old self).is_valid() {
+    identical(result, (old self).get(key)) and @differs_by(old self, result, none)
+  }
+
+  claim if (old self).is_valid() { not @uses_key(key) }
+
   edit root = try @root
+  proof node.used_key_has_leaf(root, @order, key)
   removed = try root.extract(@order, key)
   if root.is_leaf() { @root = none } else { root.remove_leaf(@order, key) }
   @size -= 1
@@ -138,6 +166,10 @@ pub fn PriorityTree.remove(edit self, key: K) -> Entry<K, S, P>? {
 
 // Adds an entry whose key is free.
 fn PriorityTree.insert(edit self, take entry: Entry<K, S, P>) {
+  claim if (old self).is_valid() and not (old self).uses_key((old entry).key) {
+    @is_valid() and @differs_by(old self, none, old entry)
+  }
+
   if edit @root is some(root) {
     root.add_leaf(@order, entry.key)
     root.push(@order, entry)
@@ -158,7 +190,26 @@ pub spec fn PriorityTree.holds_in(self, range: KeyRange<K>, entry: Entry<K, S, P
   @holds(entry) and @order.admits(entry.key, range.low, range.high)
 }
 
+pub spec fn PriorityTree.uses_key(self, key: K) -> Bool {
+  any entry: Entry<K, S, P> { @holds(entry) and @order.matches(entry.key, key) }
+}
+
+// Compared with an earlier tree, this one has lost `removed` and gained `added`, and that's all.
+pub spec fn PriorityTree.differs_by(
+  self,
+  earlier: PriorityTree<K, S, P>,
+  removed: Entry<K, S, P>?,
+  added: Entry<K, S, P>?,
+) -> Bool {
+  @size == earlier.size - Int(removed is not none) + Int(added is not none)
+    and every entry: Entry<K, S, P> {
+      is_kept = earlier.holds(entry) and not identical(removed, some(entry))
+      @holds(entry) == (is_kept or identical(added, some(entry)))
+    }
+}
+
 // The comparisons are strict weak orders, and the tree is sound.
 pub spec fn PriorityTree.is_valid(self) -> Bool {
-  @order.is_lawful() and if @root is some(root) { root.is_ordered(@order) }
+  @order.is_lawful()
+    and if @root is some(root) { root.is_ordered(@order) and root.has_no_spare_leaf(@order) }
 }

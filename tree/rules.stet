@@ -31,6 +31,13 @@ pub spec fn Node.has_leaf(self, order: Order<K, S>, key: K) -> Bool {
   @shape().has_leaf(order, key)
 }
 
+// This only holds at the root, since a subtree's entries may sit above it.
+pub spec fn Node.has_no_spare_leaf(self, order: Order<K, S>) -> Bool {
+  every key: K {
+    if @has_leaf(order, key) { @uses_key(order, key) }
+  }
+}
+
 // It's a search tree by key and a heap by score, and each entry has a leaf to itself.
 pub spec fn Node.is_ordered(self, order: Order<K, S>) -> Bool {
   (if @top is some(top) { @has_leaf(order, top.key) })
@@ -146,6 +153,41 @@ proof fn entries_are_split<K: Owned + Copy, S: Owned, P: Owned>(
   if node.children is some(children) {
     entries_have_leaves(children.left, order)
     entries_have_leaves(children.right, order)
+  }
+}
+
+pub proof fn used_key_has_leaf<K: Owned + Copy, S: Owned, P: Owned>(
+  node: Node<K, S, P>,
+  order: Order<K, S>,
+  key: K,
+) {
+  claim if order.is_lawful() and node.is_ordered(order) and node.uses_key(order, key) {
+    node.has_leaf(order, key)
+  }
+
+  entries_have_leaves(node, order)
+  prove every entry: Entry<K, S, P> {
+    if order.is_lawful() and order.matches(entry.key, key) {
+      node.has_leaf(order, entry.key) == node.has_leaf(order, key)
+    }
+  } by {
+    matching_keys_share_a_leaf(node.shape(), order, entry.key, key)
+  }
+}
+
+proof fn matching_keys_share_a_leaf<K: Owned + Copy, S: Owned>(
+  shape: Shape<K>,
+  order: Order<K, S>,
+  a: K,
+  b: K,
+) {
+  claim if order.is_lawful() and order.matches(a, b) {
+    shape.has_leaf(order, a) == shape.has_leaf(order, b)
+  }
+
+  if shape is :branch(_, _, left, right) {
+    matching_keys_share_a_leaf(left, order, a, b)
+    matching_keys_share_a_leaf(right, order, a, b)
   }
 }
 
