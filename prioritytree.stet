@@ -208,8 +208,12 @@ pub spec fn PriorityTree.differs_by(
     }
 }
 
-// The comparisons are strict weak orders, and the tree is sound.
+// The comparisons are strict weak orders, and the tree is sound and balanced.
 pub spec fn PriorityTree.is_valid(self) -> Bool {
+  root = @root else return @order.is_lawful() and @size == 0
   @order.is_lawful()
-    and if @root is some(root) { root.is_ordered(@order) and root.has_no_spare_leaf(@order) }
+    and root.is_ordered(@order)
+    and root.has_no_spare_leaf(@order)
+    and root.is_balanced()
+    and @size == root.leaf_count()
 }

@@ -6,7 +6,7 @@
 // It's balanced as a weak AVL tree (Haeupler, Sen and Tarjan, 2015). A rotation has to move entries
 // along whole paths, so it takes logarithmic time. An ordinary AVL tree may rotate at every level
 // for one removal, but a weak one stops after a single or a double rotation.
-part heap, shape, search, rules
+part heap, shape, search, rules, balance_rules
 
 import ./order { Bound, Entry, Order }
 

@@ -16,6 +16,8 @@ pub spec fn Node.uses_key(self, order: Order<K, S>, key: K) -> Bool {
 spec type Shape<K: Owned + Copy> = leaf(K, Int) | branch(K, Int, Shape<K>, Shape<K>)
 
 spec fn Node.shape(self) -> Shape<K> {
+  claim result.rank() == @rank
+
   children = @children else return :leaf(@key, @rank)
   :branch(@key, @rank, children.left.shape(), children.right.shape())
 }

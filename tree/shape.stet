@@ -61,18 +61,28 @@ fn Node.detach(edit self, order: Order<K, S>, side: Side) -> (Node<K, S, P>, Nod
 
 // Adds a leaf for a key that has none.
 pub fn Node.add_leaf(edit self, order: Order<K, S>, key: K) {
-  claim if order.is_lawful()
-      and (old self).is_ordered(order)
-      and not (old self).has_leaf(order, key) {
+  spec is_sound =
+    order.is_lawful() and (old self).is_ordered(order) and not (old self).has_leaf(order, key)
+
+  claim if is_sound {
     @is_ordered(order) and have_same_entries(old self, self) and every other: K {
       @has_leaf(order, other) == ((old self).has_leaf(order, other) or order.matches(other, key))
     }
   }
 
+  claim @leaf_count() == (old self).leaf_count() + 1
+  claim if (old self).is_balanced() {
+    @is_balanced()
+      and (@rank == old @rank or (@rank == old @rank + 1 and (@rank == 1 or @shape().tilt() != 0)))
+  }
+
   if edit @children is some(children) {
     edit child = children.on(side_of(order, key, @key))
     rank_before = child.rank
+    prove if is_sound { child.is_ordered(order) and not child.has_leaf(order, key) }
     child.add_leaf(order, key)
+    prove if is_sound { is_split(order, @key, children.left, children.right) }
+    prove if is_sound { @is_ordered(order) and have_same_entries(old self, self) }
     if child.rank != rank_before { @rebalance(order) }
     return
   }
@@ -86,20 +96,28 @@ pub fn Node.add_leaf(edit self, order: Order<K, S>, key: K) {
 // Removes a key's leaf from a branch, once its entry has been extracted. The leaf's sibling takes
 // their parent's place.
 pub fn Node.remove_leaf(edit self, order: Order<K, S>, key: K) {
-  claim if order.is_lawful()
-      and (old self).is_ordered(order)
-      and (old self).has_leaf(order, key)
-      and not (old self).uses_key(order, key) {
+  spec is_sound = order.is_lawful()
+    and (old self).is_ordered(order)
+    and (old self).has_leaf(order, key)
+    and not (old self).uses_key(order, key)
+
+  claim if is_sound {
     @is_ordered(order) and have_same_entries(old self, self) and every other: K {
       @has_leaf(order, other)
         == ((old self).has_leaf(order, other) and not order.matches(other, key))
     }
   }
 
+  claim @leaf_count() == (old self).leaf_count() - 1
+  claim if (old self).is_balanced() { @is_balanced() and old @rank - 1 <= @rank <= old @rank }
+
   side = side_of(order, key, @key)
   edit children = @children else panic("a leaf has no leaves to remove")
+  prove if is_sound { children.on(side).has_leaf(order, key) }
+  prove if is_sound { not children.on(side).uses_key(order, key) }
   if children.on(side).is_leaf() {
-    (_, sibling) = @detach(order, side)
+    (_leaf, sibling) = @detach(order, side)
+    prove if is_sound { _leaf.children is none and _leaf.top is none }
     self = sibling
     return
   }
@@ -113,6 +131,17 @@ pub fn Node.remove_leaf(edit self, order: Order<K, S>, key: K) {
 // Restores the rule for ranks in a branch, after one child's rank has gone up or down by one.
 fn Node.rebalance(edit self, order: Order<K, S>) {
   claim is_rearrangement(order, old self, self)
+  claim @leaf_count() == (old self).leaf_count()
+  claim if (old self).shape().can_be_rebalanced() and (old self).children is some(before) {
+    tilt = before.left.rank - before.right.rank
+    tallest = max(before.left.rank, before.right.rank)
+    @is_balanced()
+      and if -1 <= tilt <= 1 {
+        @rank == tallest + 1 and @shape().tilt() == tilt
+      } else {
+        tallest <= @rank <= old @rank
+      }
+  }
 
   edit children = @children else panic("a leaf has nothing to balance")
   side: Side = if children.left.rank > children.right.rank { :left } else { :right }
@@ -124,10 +153,7 @@ fn Node.rebalance(edit self, order: Order<K, S>) {
     taller.rank -= 1
     @rank = taller.rank + 1
   } else {
-    // With its rank unchanged, the branch looks the same from above, so nothing there rotates.
-    rank = @rank
     @rotate(order, side)
-    @rank = rank
   }
 }
 
@@ -135,12 +161,21 @@ fn Node.has_rank_to_spare(self) -> Bool {
   @children is some(children) and max(children.left.rank, children.right.rank) + 1 < @rank
 }
 
-// Lifts the taller child, which is on the given side, or else that child's inner child.
+// Lifts the taller child, which is on the given side, or else that child's inner child. The
+// branch keeps its rank, so it looks the same from above, and nothing there has to rotate.
 fn Node.rotate(edit self, order: Order<K, S>, side: Side) {
   spec is_sound = order.is_lawful() and (old self).is_ordered(order)
 
   claim is_rearrangement(order, old self, self)
+  claim @rank == old @rank and @leaf_count() == (old self).leaf_count()
+  claim if (old self).shape().can_be_rebalanced()
+      and (old self).shape().tilt() == (if side is :left { 2 } else { -2 })
+      and (old self).children is some(children)
+      and not children.on(side).has_rank_to_spare() {
+    @is_balanced()
+  }
 
+  rank = @rank
   var (taller, shorter) = @detach(order, side)
   var (outer, inner) = taller.detach(order, side)
   proof has_first_key(inner.shape(), order)
@@ -159,4 +194,6 @@ fn Node.rotate(edit self, order: Order<K, S>, side: Side) {
     prove if is_sound { near.is_ordered(order) and far.is_ordered(order) }
     self = Node.join(order, inner.key, side, near, far)
   }
+
+  @rank = rank
 }
