@@ -4,7 +4,7 @@
 pub module
 
 import ./tree/node { Node }
-import ./tree/order as ordering { Order }
+import ./tree/order as ordering { Order, comparisons }
 
 pub type Entry<K: Owned + Copy, S: Owned, P: Owned> = ordering.Entry<K, S, P>
 
@@ -79,6 +79,9 @@ pub fn PriorityTree.get(self, key: K) -> read Entry<K, S, P>? {
     }
   }
 
+  claim if @is_valid() { comparisons() <= 6 * @size_bits() }
+
+  proof if @root is some(root) { node.rank_is_logarithmic(root) }
   (try @root).find(@order, key)
 }
 
@@ -99,6 +102,9 @@ pub fn PriorityTree.best(self, range: KeyRange<K>) -> read Entry<K, S, P>? {
     }
   }
 
+  claim if @is_valid() { comparisons() <= 20 * @size_bits() }
+
+  proof if @root is some(root) { node.rank_is_logarithmic(root) }
   (try @root).best(@order, range.low, range.high)
 }
 
@@ -115,6 +121,9 @@ pub fn PriorityTree.beating(self, range: KeyRange<K>, threshold: S) -> List<read
     }
   }
 
+  claim if @is_valid() { comparisons() <= 16 * @size_bits() + 2 * result.size }
+
+  proof if @root is some(root) { node.rank_is_logarithmic(root) }
   var found = List<read Entry<K, S, P>>()
   if @root is some(root) {
     root.collect(@order, range.low, range.high, threshold, edit found)
@@ -130,6 +139,8 @@ pub fn PriorityTree.add(edit self, take key: K, take score: S, take payload: P) 
   claim if (old self).is_valid() { fails == (old self).uses_key(added.key) }
   claim if fails { identical(self, old self) }
   claim if (old self).is_valid() and succeeds { @differs_by(old self, none, added) }
+  claim if (old self).is_valid() and succeeds { comparisons() <= 46 * (old self).size_bits() }
+  claim if (old self).is_valid() and fails { comparisons() <= 6 * (old self).size_bits() }
 
   if @has(key) { fail DuplicateKey {} }
   @insert(Entry { key, score, payload })
@@ -143,7 +154,10 @@ pub fn PriorityTree.put(edit self, take key: K, take score: S, take payload: P) 
     identical(result, (old self).get(added.key)) and @differs_by(old self, result, added)
   }
 
+  claim if (old self).is_valid() and succeeds { comparisons() <= 78 * (old self).size_bits() }
+
   replaced = @remove(key)
+  proof node.log2_never_falls(@size, old @size)
   @insert(Entry { key, score, payload })
   replaced
 }
@@ -155,7 +169,9 @@ pub fn PriorityTree.remove(edit self, key: K) -> Entry<K, S, P>? {
   }
 
   claim if (old self).is_valid() { not @uses_key(key) }
+  claim if (old self).is_valid() and succeeds { comparisons() <= 38 * (old self).size_bits() }
 
+  proof if @root is some(root) { node.rank_is_logarithmic(root) }
   edit root = try @root
   proof node.used_key_has_leaf(root, @order, key)
   removed = try root.extract(@order, key)
@@ -170,6 +186,9 @@ fn PriorityTree.insert(edit self, take entry: Entry<K, S, P>) {
     @is_valid() and @differs_by(old self, none, old entry)
   }
 
+  claim if (old self).is_valid() and succeeds { comparisons() <= 40 * (old self).size_bits() }
+
+  proof if @root is some(root) { node.rank_is_logarithmic(root) }
   if edit @root is some(root) {
     root.add_leaf(@order, entry.key)
     root.push(@order, entry)
@@ -207,6 +226,9 @@ pub spec fn PriorityTree.differs_by(
       @holds(entry) == (is_kept or identical(added, some(entry)))
     }
 }
+
+// The number of binary digits in the tree's size, or 1 if it's empty.
+pub spec fn PriorityTree.size_bits(self) -> Int { node.log2(@size) + 1 }
 
 // The comparisons are strict weak orders, and the tree is sound and balanced.
 pub spec fn PriorityTree.is_valid(self) -> Bool {

@@ -46,6 +46,23 @@ spec fn Shape.can_be_rebalanced(self) -> Bool {
     and (-1 <= @tilt() <= 1 or (-2 <= @tilt() <= 2 and (has_grown or has_shrunk)))
 }
 
+// The child on this side is too tall, and has no rank to spare.
+spec fn Shape.needs_rotating(self, side: Side) -> Bool {
+  :branch(_, _, left, right) = self else return false
+  (taller, shorter) = if side is :left { (left, right) } else { (right, left) }
+  :branch(_, rank, a, b) = taller else return false
+  @can_be_rebalanced() and rank == shorter.rank() + 2 and rank == max(a.rank(), b.rank()) + 1
+}
+
+// The comparisons that an update may spend on rotating. A subtree whose rank has changed hasn't
+// rotated, and only such a subtree can make its parent rotate, so this is paid just once.
+spec fn rotation_cost<K: Owned + Copy, S: Owned, P: Owned>(
+  before: Node<K, S, P>,
+  after: Node<K, S, P>,
+) -> Int {
+  if after.rank == before.rank { 15 * after.rank + 5 } else { 0 }
+}
+
 // The logarithm to base 2, rounded down, or 0 for 0.
 pub spec fn log2(n: Int) -> Int {
   claim result >= 0

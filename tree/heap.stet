@@ -15,6 +15,8 @@ pub fn Node.push(edit self, order: Order<K, S>, take entry: Entry<K, S, P>) {
     @is_ordered(order)
   }
 
+  claim if (old self).is_balanced() { comparisons() <= 4 * (@rank + 1) }
+
   proof entries_are_split(self, order)
   var loser = entry
   if edit @top is some(top) {
@@ -35,6 +37,8 @@ fn Node.pop(edit self, order: Order<K, S>) -> Entry<K, S, P>? {
     @is_ordered(order) and is_removal(old self, self, result)
   }
 
+  claim if (old self).is_balanced() { comparisons() <= @rank }
+
   proof entries_are_split(self, order)
   best = try @top.take()
   if edit @children is some(children) {
@@ -52,6 +56,7 @@ pub fn Node.extract(edit self, order: Order<K, S>, key: K) -> Entry<K, S, P>? {
   claim if result is some(found) { (old self).holds(found) and order.matches(found.key, key) }
   claim if is_sound { @is_ordered(order) and is_removal(old self, self, result) }
   claim if is_sound { not @uses_key(order, key) }
+  claim if (old self).is_balanced() { comparisons() <= 3 * @rank + 2 }
 
   proof entries_are_split(self, order)
   if order.is_same_key((try @top).key, key) { return @pop(order) }

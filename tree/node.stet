@@ -8,7 +8,7 @@
 // for one removal, but a weak one stops after a single or a double rotation.
 part heap, shape, search, rules, balance_rules
 
-import ./order { Bound, Entry, Order }
+import ./order { Bound, Entry, Order, bound_count, comparisons }
 
 pub type Node<K: Owned + Copy, S: Owned, P: Owned> {
   // In a branch, the keys before this one are on the left and the rest are on the right. It may be

@@ -96,3 +96,10 @@ pub spec fn Order.admits(self, key: K, low: Bound<K>, high: Bound<K>) -> Bool {
     and (if high is :inclusive(last) { not @keys(last, key) })
     and (if high is :exclusive(end) { @keys(key, end) })
 }
+
+// How many times a call has used either comparison. Only `is_before` and `beats` use them directly.
+pub spec fn comparisons() -> Int { Order.is_before.calls.size + Order.beats.calls.size }
+
+pub spec fn bound_count<K: Owned + Copy>(low: Bound<K>, high: Bound<K>) -> Int {
+  Int(low is not :unbounded) + Int(high is not :unbounded)
+}

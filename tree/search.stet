@@ -10,6 +10,8 @@ pub fn Node.find(self, order: Order<K, S>, key: K) -> read Entry<K, S, P>? {
     }
   }
 
+  claim if @is_balanced() { comparisons() <= 3 * @rank + 2 }
+
   proof entries_are_split(self, order)
   top = try @top
   if order.is_same_key(top.key, key) { return top }
@@ -32,6 +34,8 @@ pub fn Node.best(self, order: Order<K, S>, low: Bound<K>, high: Bound<K>) -> rea
       }
     }
   }
+
+  claim if @is_balanced() { comparisons() <= bound_count(low, high) * 5 * (@rank + 1) }
 
   proof entries_are_split(self, order)
   top = try @top
@@ -67,6 +71,13 @@ pub fn Node.collect(
       times_listed(found, entry) == times_listed(old found, entry) + Int(is_wanted)
     }
   }
+
+  claim if @is_balanced() {
+    comparisons()
+      <= bound_count(low, high) * 4 * (@rank + 1) + 2 * (found.size - old found.size) + 1
+  }
+
+  claim found.size >= old found.size
 
   proof entries_are_split(self, order)
   top = @top else return

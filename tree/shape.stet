@@ -24,6 +24,8 @@ fn Node.join(
     result.is_ordered(order) and is_union(order, result, on_left, on_right)
   }
 
+  claim if on_left.is_balanced() and on_right.is_balanced() { comparisons() <= result.rank }
+
   proof {
     entries_have_leaves(near, order)
     entries_have_leaves(far, order)
@@ -53,6 +55,10 @@ fn Node.detach(edit self, order: Order<K, S>, side: Side) -> (Node<K, S, P>, Nod
       and is_union(order, old self, on_left, on_right)
   }
 
+  claim if on_left.is_balanced() and on_right.is_balanced() {
+    comparisons() <= 4 * max(on_left.rank, on_right.rank) + 5
+  }
+
   var children = @children.take() else panic("a leaf has no children to detach")
   if @top.take() is some(top) { children.on(side_of(order, top.key, @key)).push(order, top) }
   Children { left, right } = take children.value
@@ -74,6 +80,10 @@ pub fn Node.add_leaf(edit self, order: Order<K, S>, key: K) {
   claim if (old self).is_balanced() {
     @is_balanced()
       and (@rank == old @rank or (@rank == old @rank + 1 and (@rank == 1 or @shape().tilt() != 0)))
+  }
+
+  claim if (old self).is_balanced() {
+    comparisons() <= old @rank + 2 + rotation_cost(old self, self)
   }
 
   if edit @children is some(children) {
@@ -110,6 +120,9 @@ pub fn Node.remove_leaf(edit self, order: Order<K, S>, key: K) {
 
   claim @leaf_count() == (old self).leaf_count() - 1
   claim if (old self).is_balanced() { @is_balanced() and old @rank - 1 <= @rank <= old @rank }
+  claim if (old self).is_balanced() {
+    comparisons() <= old @rank + 9 + rotation_cost(old self, self)
+  }
 
   side = side_of(order, key, @key)
   edit children = @children else panic("a leaf has no leaves to remove")
@@ -143,6 +156,8 @@ fn Node.rebalance(edit self, order: Order<K, S>) {
       }
   }
 
+  claim if (old self).shape().can_be_rebalanced() { comparisons() <= rotation_cost(old self, self) }
+
   edit children = @children else panic("a leaf has nothing to balance")
   side: Side = if children.left.rank > children.right.rank { :left } else { :right }
   gap = (children.left.rank - children.right.rank).abs()
@@ -165,15 +180,12 @@ fn Node.has_rank_to_spare(self) -> Bool {
 // branch keeps its rank, so it looks the same from above, and nothing there has to rotate.
 fn Node.rotate(edit self, order: Order<K, S>, side: Side) {
   spec is_sound = order.is_lawful() and (old self).is_ordered(order)
+  spec needs_rotating = (old self).shape().needs_rotating(side)
 
   claim is_rearrangement(order, old self, self)
   claim @rank == old @rank and @leaf_count() == (old self).leaf_count()
-  claim if (old self).shape().can_be_rebalanced()
-      and (old self).shape().tilt() == (if side is :left { 2 } else { -2 })
-      and (old self).children is some(children)
-      and not children.on(side).has_rank_to_spare() {
-    @is_balanced()
-  }
+  claim if needs_rotating { @is_balanced() }
+  claim if needs_rotating { comparisons() <= 15 * @rank + 5 }
 
   rank = @rank
   var (taller, shorter) = @detach(order, side)
