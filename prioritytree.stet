@@ -58,10 +58,9 @@ pub fn PriorityTree.new(
   take key_order: fn(K, K) -> Bool,
   take score_order: fn(S, S) -> Bool,
 ) -> PriorityTree<K, S, P> {
-  claim identical(result.order.keys, old key_order)
-    and identical(result.order.scores, old score_order)
+  claim identical(result.order, Order { keys: old key_order, scores: old score_order })
   claim if result.order.is_lawful() { result.is_valid() }
-  claim every entry: Entry<K, S, P> { not result.holds(entry) }
+  claim result.size == 0 and every entry: Entry<K, S, P> { not result.holds(entry) }
 
   PriorityTree { order: Order { keys: key_order, scores: score_order }, root: none, size: 0 }
 }
@@ -211,6 +210,15 @@ pub spec fn PriorityTree.holds_in(self, range: KeyRange<K>, entry: Entry<K, S, P
 
 pub spec fn PriorityTree.uses_key(self, key: K) -> Bool {
   any entry: Entry<K, S, P> { @holds(entry) and @order.matches(entry.key, key) }
+}
+
+pub spec fn PriorityTree.has_same_order(self, other: PriorityTree<K, S, P>) -> Bool {
+  identical(@order, other.order)
+}
+
+// Both have the same comparisons and the same entries, whatever their shapes.
+pub spec fn PriorityTree.has_same_contents(self, other: PriorityTree<K, S, P>) -> Bool {
+  @has_same_order(other) and every entry: Entry<K, S, P> { @holds(entry) == other.holds(entry) }
 }
 
 // Compared with an earlier tree, this one has lost `removed` and gained `added`, and that's all.
