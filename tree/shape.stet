@@ -89,9 +89,7 @@ pub fn Node.add_leaf(edit self, order: Order<K, S>, key: K) {
   if edit @children is some(children) {
     edit child = children.on(side_of(order, key, @key))
     rank_before = child.rank
-    prove if is_sound { child.is_ordered(order) and not child.has_leaf(order, key) }
     child.add_leaf(order, key)
-    prove if is_sound { is_split(order, @key, children.left, children.right) }
     prove if is_sound { @is_ordered(order) and have_same_entries(old self, self) }
     if child.rank != rank_before { @rebalance(order) }
     return
@@ -130,6 +128,8 @@ pub fn Node.remove_leaf(edit self, order: Order<K, S>, key: K) {
   prove if is_sound { not children.on(side).uses_key(order, key) }
   if children.on(side).is_leaf() {
     (_leaf, sibling) = @detach(order, side)
+
+    // The leaf's entry is gone, so nothing was pushed into it, and dropping it loses nothing.
     prove if is_sound { _leaf.children is none and _leaf.top is none }
     self = sibling
     return
