@@ -53,7 +53,8 @@ pub fn descending<T: Ordered>(a: T, b: T) -> Bool { a == a and (b < a or b != b)
 
 // Makes an empty tree. `key_order(a, b)` says whether key a comes before b, and `score_order(a, b)`
 // whether score a is better than b. Each has to be a strict order that you could sort by, as `<` is
-// and `<=` isn't. Different values may tie.
+// and `<=` isn't. Different values may tie. Adding an entry panics if a comparison puts its key
+// or its score ahead of itself.
 pub fn PriorityTree.new(
   take key_order: fn(K, K) -> Bool,
   take score_order: fn(S, S) -> Bool,
@@ -188,6 +189,12 @@ fn PriorityTree.insert(edit self, take entry: Entry<K, S, P>) {
   claim if (old self).is_valid() and succeeds { comparisons() <= 40 * (old self).size_bits() }
 
   proof if @root is some(root) { node.rank_is_logarithmic(root) }
+
+  // Writing <= for < is the likeliest mistake, and would otherwise give wrong answers silently.
+  if @order.is_before(entry.key, entry.key) or @order.beats(entry.score, entry.score) {
+    panic("a comparison has to be strict: it put a value ahead of itself")
+  }
+
   if edit @root is some(root) {
     root.add_leaf(@order, entry.key)
     root.push(@order, entry)

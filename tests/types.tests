@@ -1,5 +1,7 @@
 // Tries the tree with types and comparisons of a user's own.
 import prioritytree { DuplicateKey, KeyRange, PriorityTree, ascending, descending }
+import sim
+import tasks
 
 fn ignoring_case(a: Text, b: Text) -> Bool { a.lower_ascii() < b.lower_ascii() }
 
@@ -38,4 +40,18 @@ test "a payload needn't be copyable" {
   for number in 0..9 { tree.add(number, number, Ticket { number }) }
   expect tree.best(KeyRange.half_open(0, 5))?.payload.number == 4
   expect tree.remove(7)?.payload.number == 7
+}
+
+fn is_at_most(a: Int, b: Int) -> Bool { a <= b }
+
+fn add_one(take key_order: fn(Int, Int) -> Bool, take score_order: fn(Int, Int) -> Bool) {
+  var tree = PriorityTree<Int, Int, ()>.new(key_order, score_order)
+  _ = tree.put(1, 1, ())
+}
+
+test "a comparison that isn't strict is caught at the first entry" {
+  sim.allow_panics(2)
+  expect tasks.isolated(() => add_one(ascending, descending)) succeeds
+  expect tasks.isolated(() => add_one(is_at_most, descending)) fails tasks.StopReport { .. }
+  expect tasks.isolated(() => add_one(ascending, is_at_most)) fails tasks.StopReport { .. }
 }
