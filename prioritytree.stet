@@ -68,10 +68,10 @@ pub fn PriorityTree.new(
 
 pub fn PriorityTree.is_empty(self) -> Bool { @size == 0 }
 
+// Returns the entry that has this key, or none if there isn't one.
 pub fn PriorityTree.get(self, key: K) -> read Entry<K, S, P>? {
   from self
 
-  // It returns the entry that has this key, if there is one.
   claim if result is some(found) { @holds(found) and @order.matches(found.key, key) }
   claim if @is_valid() {
     every entry: Entry<K, S, P> {
@@ -85,7 +85,11 @@ pub fn PriorityTree.get(self, key: K) -> read Entry<K, S, P>? {
   (try @root).find(@order, key)
 }
 
-pub fn PriorityTree.has(self, key: K) -> Bool { @get(key) is not none }
+pub fn PriorityTree.has(self, key: K) -> Bool {
+  claim if @is_valid() { result == @uses_key(key) }
+
+  @get(key) is not none
+}
 
 // Returns the entry with the best score in the range, or none if the range has no entries. If
 // several tie, it's the one whose key comes first.
@@ -137,7 +141,7 @@ pub fn PriorityTree.add(edit self, take key: K, take score: S, take payload: P) 
   spec added = Entry { key: old key, score: old score, payload: old payload }
 
   claim if (old self).is_valid() { fails == (old self).uses_key(added.key) }
-  claim if fails { identical(self, old self) }
+  claim if fails { identical(self, old self) } else { @size == old @size + 1 }
   claim if (old self).is_valid() and succeeds { @differs_by(old self, none, added) }
   claim if (old self).is_valid() and succeeds { comparisons() <= 46 * (old self).size_bits() }
   claim if (old self).is_valid() and fails { comparisons() <= 6 * (old self).size_bits() }
@@ -182,6 +186,7 @@ pub fn PriorityTree.remove(edit self, key: K) -> Entry<K, S, P>? {
 
 // Adds an entry whose key is free.
 fn PriorityTree.insert(edit self, take entry: Entry<K, S, P>) {
+  claim @size == old @size + 1
   claim if (old self).is_valid() and not (old self).uses_key((old entry).key) {
     @is_valid() and @differs_by(old self, none, old entry)
   }

@@ -3,7 +3,7 @@ part of node
 
 // Adds an entry whose leaf is already in this subtree.
 pub fn Node.push(edit self, order: Order<K, S>, take entry: Entry<K, S, P>) {
-  claim identical(@shape(), (old self).shape())
+  claim identical(@shape(), (old self).shape()) and @holds(old entry)
   claim every other: Entry<K, S, P> {
     @holds(other) == ((old self).holds(other) or identical(other, old entry))
   }
