@@ -11,3 +11,9 @@
 4. An update touches only the entry that I named. Nothing else is lost, changed or brought back.
 5. If I add a new entry and then remove it, every answer is as it was.
 6. No order of keys or scores makes it slow. Each update and each search for the best takes logarithmic time, and a threshold query takes that plus the size of its output.
+
+## Other rules that a user would notice
+- Two keys are the same if neither comes before the other, even if they aren't `==`. `put` then keeps the new key.
+- A range's bounds, and the "first" key of a tie, follow the tree's own key order. With `descending` keys, a range starts at its larger key.
+- A refused `add` drops the score and the payload that it was given. Ask `has` first if a payload can't be made again.
+- A copy of a removed key may stay in the tree as a signpost. There are never more signposts than entries.
