@@ -138,6 +138,15 @@ pub fn Node.remove_leaf(edit self, order: Order<K, S>, key: K) {
   edit child = children.on(side)
   rank_before = child.rank
   child.remove_leaf(order, key)
+
+  // Only the ranks can be wrong now. Saying so keeps the proof's search short.
+  prove if is_sound { is_split(order, @key, children.left, children.right) }
+
+  // The top's own leaf is still there, since it isn't the removed key's.
+  prove if is_sound and @top is some(top) { @has_leaf(order, top.key) }
+
+  // The entries are as they were.
+  prove if is_sound { have_same_entries(old self, self) and @is_ordered(order) }
   if child.rank != rank_before { @rebalance(order) }
 }
 
