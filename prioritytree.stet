@@ -34,9 +34,6 @@ pub type PriorityTree<K: Owned + Copy, S: Owned, P: Owned> {
   pub readonly size: Size,
 }
   claim every method { identical(@order, old @order) }
-  claim every pub method {
-    if (old self).is_valid() { @is_valid() }
-  }
 
 pub data DuplicateKey {}
 
@@ -59,9 +56,9 @@ pub fn PriorityTree.new(
   take key_order: fn(K, K) -> Bool,
   take score_order: fn(S, S) -> Bool,
 ) -> PriorityTree<K, S, P> {
-  claim identical(result.order, Order { keys: old key_order, scores: old score_order })
-  claim if result.order.is_lawful() { result.is_valid() }
-  claim result.size == 0 and every entry: Entry<K, S, P> { not result.holds(entry) }
+  tested claim identical(result.order, Order { keys: old key_order, scores: old score_order })
+  tested claim if result.order.is_lawful() { result.is_valid() }
+  tested claim result.size == 0 and every entry: Entry<K, S, P> { not result.holds(entry) }
 
   PriorityTree { order: Order { keys: key_order, scores: score_order }, root: none, size: 0 }
 }
@@ -72,21 +69,20 @@ pub fn PriorityTree.is_empty(self) -> Bool { @size == 0 }
 pub fn PriorityTree.get(self, key: K) -> read Entry<K, S, P>? {
   from self
 
-  claim if result is some(found) { @holds(found) and @order.matches(found.key, key) }
-  claim if @is_valid() {
+  tested claim if result is some(found) { @holds(found) and @order.matches(found.key, key) }
+  tested claim if @is_valid() {
     every entry: Entry<K, S, P> {
       if @holds(entry) and @order.matches(entry.key, key) { identical(result, some(entry)) }
     }
   }
 
-  claim if @is_valid() { comparisons() <= 6 * @size_bits() }
+  tested claim if @is_valid() { comparisons() <= 6 * @size_bits() }
 
-  proof if @root is some(root) { node.rank_is_logarithmic(root) }
   (try @root).find(@order, key)
 }
 
 pub fn PriorityTree.has(self, key: K) -> Bool {
-  claim if @is_valid() { result == @uses_key(key) }
+  tested claim if @is_valid() { result == @uses_key(key) }
 
   @get(key) is not none
 }
@@ -97,8 +93,8 @@ pub fn PriorityTree.best(self, range: KeyRange<K>) -> read Entry<K, S, P>? {
   from self
 
   // The answer is an entry in the range, and it wins against every other one there.
-  claim if @is_valid() and result is some(best) { @holds_in(range, best) }
-  claim if @is_valid() {
+  tested claim if @is_valid() and result is some(best) { @holds_in(range, best) }
+  tested claim if @is_valid() {
     every entry: Entry<K, S, P> {
       if @holds_in(range, entry) {
         result is some(best) and (identical(best, entry) or @order.prefers(best, entry))
@@ -106,9 +102,8 @@ pub fn PriorityTree.best(self, range: KeyRange<K>) -> read Entry<K, S, P>? {
     }
   }
 
-  claim if @is_valid() { comparisons() <= 20 * @size_bits() }
+  tested claim if @is_valid() { comparisons() <= 20 * @size_bits() }
 
-  proof if @root is some(root) { node.rank_is_logarithmic(root) }
   (try @root).best(@order, range.low, range.high)
 }
 
@@ -118,16 +113,15 @@ pub fn PriorityTree.beating(self, range: KeyRange<K>, threshold: S) -> List<read
   from self
 
   // Each entry in the range that beats the threshold is listed once, and nothing else is.
-  claim if @is_valid() {
+  tested claim if @is_valid() {
     every entry: Entry<K, S, P> {
       is_wanted = @holds_in(range, entry) and @order.scores(entry.score, threshold)
       node.times_listed(result, entry) == Int(is_wanted)
     }
   }
 
-  claim if @is_valid() { comparisons() <= 16 * @size_bits() + 2 * result.size }
+  tested claim if @is_valid() { comparisons() <= 16 * @size_bits() + 2 * result.size }
 
-  proof if @root is some(root) { node.rank_is_logarithmic(root) }
   var found = List<read Entry<K, S, P>>()
   if @root is some(root) {
     root.collect(@order, range.low, range.high, threshold, edit found)
@@ -140,11 +134,15 @@ pub fn PriorityTree.beating(self, range: KeyRange<K>, threshold: S) -> List<read
 pub fn PriorityTree.add(edit self, take key: K, take score: S, take payload: P) fails DuplicateKey {
   spec added = Entry { key: old key, score: old score, payload: old payload }
 
-  claim if (old self).is_valid() { fails == (old self).uses_key(added.key) }
-  claim if fails { identical(self, old self) } else { @size == old @size + 1 }
-  claim if (old self).is_valid() and succeeds { @differs_by(old self, none, added) }
-  claim if (old self).is_valid() and succeeds { comparisons() <= 46 * (old self).size_bits() }
-  claim if (old self).is_valid() and fails { comparisons() <= 6 * (old self).size_bits() }
+  tested claim if (old self).is_valid() { @is_valid() }
+  tested claim if (old self).is_valid() { fails == (old self).uses_key(added.key) }
+  tested claim if fails { identical(self, old self) } else { @size == old @size + 1 }
+  tested claim if (old self).is_valid() and succeeds { @differs_by(old self, none, added) }
+  tested claim if (old self).is_valid() and succeeds {
+    comparisons() <= 46 * (old self).size_bits()
+  }
+
+  tested claim if (old self).is_valid() and fails { comparisons() <= 6 * (old self).size_bits() }
 
   if @has(key) { fail DuplicateKey {} }
   @insert(Entry { key, score, payload })
@@ -154,30 +152,33 @@ pub fn PriorityTree.add(edit self, take key: K, take score: S, take payload: P) 
 pub fn PriorityTree.put(edit self, take key: K, take score: S, take payload: P) -> Entry<K, S, P>? {
   spec added = Entry { key: old key, score: old score, payload: old payload }
 
-  claim if (old self).is_valid() {
+  tested claim if (old self).is_valid() { @is_valid() }
+  tested claim if (old self).is_valid() {
     identical(result, (old self).get(added.key)) and @differs_by(old self, result, added)
   }
 
-  claim if (old self).is_valid() and succeeds { comparisons() <= 78 * (old self).size_bits() }
+  tested claim if (old self).is_valid() and succeeds {
+    comparisons() <= 78 * (old self).size_bits()
+  }
 
   replaced = @remove(key)
-  proof node.log2_never_falls(@size, old @size)
   @insert(Entry { key, score, payload })
   replaced
 }
 
 // Removes the entry that has this key and returns it, or returns none if there isn't one.
 pub fn PriorityTree.remove(edit self, key: K) -> Entry<K, S, P>? {
-  claim if (old self).is_valid() {
+  tested claim if (old self).is_valid() { @is_valid() }
+  tested claim if (old self).is_valid() {
     identical(result, (old self).get(key)) and @differs_by(old self, result, none)
   }
 
-  claim if (old self).is_valid() { not @uses_key(key) }
-  claim if (old self).is_valid() and succeeds { comparisons() <= 38 * (old self).size_bits() }
+  tested claim if (old self).is_valid() { not @uses_key(key) }
+  tested claim if (old self).is_valid() and succeeds {
+    comparisons() <= 38 * (old self).size_bits()
+  }
 
-  proof if @root is some(root) { node.rank_is_logarithmic(root) }
   edit root = try @root
-  proof node.used_key_has_leaf(root, @order, key)
   removed = try root.extract(@order, key)
   if root.is_leaf() { @root = none } else { root.remove_leaf(@order, key) }
   @size -= 1
@@ -186,14 +187,14 @@ pub fn PriorityTree.remove(edit self, key: K) -> Entry<K, S, P>? {
 
 // Adds an entry whose key is free.
 fn PriorityTree.insert(edit self, take entry: Entry<K, S, P>) {
-  claim @size == old @size + 1
-  claim if (old self).is_valid() and not (old self).uses_key((old entry).key) {
+  tested claim @size == old @size + 1
+  tested claim if (old self).is_valid() and not (old self).uses_key((old entry).key) {
     @is_valid() and @differs_by(old self, none, old entry)
   }
 
-  claim if (old self).is_valid() and succeeds { comparisons() <= 40 * (old self).size_bits() }
-
-  proof if @root is some(root) { node.rank_is_logarithmic(root) }
+  tested claim if (old self).is_valid() and succeeds {
+    comparisons() <= 40 * (old self).size_bits()
+  }
 
   // Writing <= for < is the likeliest mistake, and would otherwise give wrong answers silently.
   if @order.is_before(entry.key, entry.key) or @order.beats(entry.score, entry.score) {

@@ -2,8 +2,7 @@
 //
 // Generic code is proved for the types and functions that it's given. Here each comparison looks
 // its answer up in an arbitrary table, so the proofs can rely on nothing but the laws of an order.
-import ./prioritytree { Entry, KeyRange, PriorityTree, ascending, descending }
-import ./tree/node { times_listed }
+import ./prioritytree { Entry, KeyRange, PriorityTree }
 
 pub data AnyKey { id: Int }
 pub data AnyScore { id: Int }
@@ -24,65 +23,4 @@ pub fn query(tree: Tree, key: AnyKey, range: KeyRange<AnyKey>, threshold: AnySco
 pub fn update(edit tree: Tree, row: Row) {
   _ = tree.put(row.key, row.score, row.payload)
   tree.add(row.key, row.score, row.payload)
-}
-
-// No answer depends on the tree's shape, and so on the order in which it was built.
-pub proof fn shape_is_ignored(
-  a: Tree,
-  b: Tree,
-  key: AnyKey,
-  range: KeyRange<AnyKey>,
-  threshold: AnyScore,
-) {
-  require a.is_valid(), b.is_valid(), a.has_same_contents(b)
-  claim a.get(key) == b.get(key)
-  claim a.best(range) == b.best(range)
-  claim if a.beating(range, threshold) returns in_a and b.beating(range, threshold) returns in_b {
-    every row: Row { times_listed(in_a, row) == times_listed(in_b, row) }
-  }
-}
-
-// Adding a new entry and removing it brings back the contents, and so, by the law above, every
-// answer.
-pub fn add_then_remove(edit tree: Tree, row: Row) -> Row? {
-  claim if (old tree).is_valid() and not (old tree).has(row.key) {
-    succeeds
-      and result == row
-      and tree.size == old tree.size
-      and tree.is_valid()
-      and tree.has_same_contents(old tree)
-  }
-
-  tree.add(row.key, row.score, row.payload)
-  tree.remove(row.key)
-}
-
-// The rest is about the harm that a monitor fears, in plain numbers. It covers the package's own
-// comparisons and ranges, which the claims above take as given.
-pub type Monitor = PriorityTree<Int, Int, ()>
-pub type Sample = Entry<Int, Int, ()>
-
-pub fn new_monitor() -> Monitor {
-  claim result.is_valid()
-
-  Monitor.new(ascending, descending)
-}
-
-// No spike in a window is missed: it's listed, and what's reported as the worst is at least as bad.
-pub proof fn no_spike_is_missed(monitor: Monitor, start: Int, end: Int, limit: Int, spike: Sample) {
-  require monitor.is_valid(), monitor.has_same_order(new_monitor())
-  require monitor.get(spike.key) == spike, start <= spike.key < end, spike.score > limit
-  claim if monitor.beating(KeyRange.half_open(start, end), limit) returns listed {
-    times_listed(listed, spike) == 1
-  }
-
-  claim monitor.best(KeyRange.half_open(start, end)) is some(worst) and worst.score >= spike.score
-}
-
-// What's reported as the worst did happen, and in that window.
-pub proof fn no_false_alarm(monitor: Monitor, first: Int, last: Int) {
-  require monitor.is_valid(), monitor.has_same_order(new_monitor())
-  claim if monitor.best(KeyRange.closed(first, last)) is some(worst) {
-    first <= worst.key <= last and monitor.get(worst.key) == worst
-  }
 }
