@@ -1,0 +1,109 @@
+// The order by score of a node's items, which themselves stay in order of key.
+//
+// A ranking is one vector of bytes. It takes a few instructions and no comparisons to update it, or
+// to pick out the best items in any range of indexes.
+import arrays
+import masks
+
+// The most items that a ranking can hold.
+pub const capacity = 32
+
+// `indexes[rank]` is the index of the item with that rank, and rank 0 is the best. A ranking
+// doesn't know how many items there are. Each unused rank holds its own number, as if a worse item
+// were there.
+pub type Ranking { indexes: [u8; capacity] = unused }
+
+const unused: [u8; capacity] = arrays.filled_by(rank => u8(rank))
+
+// A set of ranks, which are taken out best first.
+pub type Ranks { bits: u32 }
+
+pub fn Ranking.new() -> Ranking { Ranking {} }
+
+pub fn Ranking.at(self, rank: Int) -> Int { @indexes[rank] }
+
+pub fn Ranking.rank_of(self, index: Int) -> Int {
+  wanted = u8(index)
+  masks.bitmask_x32(rank => @indexes[rank] == wanted).trailing_zeros()
+}
+
+// The ranks of the items from `first` up to `end`, which is left out.
+pub fn Ranking.ranks_in(self, first: Int, end: Int) -> Ranks {
+  (low, high) = (u8(first), u8(end))
+  Ranks { bits: masks.bitmask_x32(rank => (low <= @indexes[rank]) & (@indexes[rank] < high)) }
+}
+
+pub fn Ranks.take_best(edit self) -> Int? {
+  if @bits == 0 { return none }
+  best = @bits.trailing_zeros()
+  @bits &= @bits - 1
+  best
+}
+
+// Follows the insertion of an item into the node's list.
+pub fn Ranking.insert(edit self, index: Int, rank: Int) {
+  (new_index, new_rank) = (u8(index), u8(rank))
+  var kept = [u8(0); capacity], shifted = [u8(0); capacity]
+  for k in 0..capacity { kept[k] = @indexes[k] + u8(Int(@indexes[k] >= new_index)) }
+  for k in 0..capacity {
+    shifted[k] = if k == 0 { 0 } else { kept[k - 1] }
+  }
+
+  for k in 0..capacity {
+    @indexes[k] = if u8(k) < new_rank {
+      kept[k]
+    } else if u8(k) == new_rank {
+      new_index
+    } else {
+      shifted[k]
+    }
+  }
+}
+
+// Follows the removal of an item from the node's list.
+pub fn Ranking.remove(edit self, index: Int) {
+  (old_index, old_rank) = (u8(index), u8(@rank_of(index)))
+  var kept = [u8(0); capacity], shifted = [u8(0); capacity]
+  for k in 0..capacity { kept[k] = @indexes[k] - u8(Int(@indexes[k] > old_index)) }
+  for k in 0..capacity {
+    shifted[k] = if k == capacity - 1 { capacity - 1 } else { kept[k + 1] }
+  }
+
+  for k in 0..capacity {
+    @indexes[k] = if u8(k) < old_rank { kept[k] } else { shifted[k] }
+  }
+}
+
+// The ranking of just the items from `first` up to `end`, which are numbered again from 0.
+pub fn Ranking.slice(self, first: Int, end: Int) -> Ranking {
+  var part = Ranking(), ranks = @ranks_in(first, end), size = 0
+  while ranks.take_best() is some(rank) {
+    part.indexes[size] = u8(@at(rank) - first)
+    size += 1
+  }
+
+  part
+}
+
+// The ranking of one list followed by another. `overtakes(b, a)` says whether the second list's
+// item b is better than the first one's item a.
+pub fn Ranking.joined(
+  self,
+  size: Int,
+  next: Ranking,
+  next_size: Int,
+  overtakes: fn(Int, Int) -> Bool,
+) -> Ranking {
+  var whole = Ranking(), a = 0, b = 0
+  for rank in 0..size + next_size {
+    if a == size or (b < next_size and overtakes(next.at(b), @at(a))) {
+      whole.indexes[rank] = u8(size + next.at(b))
+      b += 1
+    } else {
+      whole.indexes[rank] = u8(@at(a))
+      a += 1
+    }
+  }
+
+  whole
+}
