@@ -3,7 +3,8 @@
 
 pub module
 
-import ./tree/node { Node }
+import ./tree/branch { Branch }
+import ./tree/leaf { OnDuplicate }
 import ./tree/order as ordering { Order, comparisons }
 
 pub type Entry<K: Owned + Copy, S: Owned, P: Owned> = ordering.Entry<K, S, P>
@@ -30,7 +31,9 @@ pub fn KeyRange.half_open(take first: K, take end: K) -> KeyRange<K> {
 // key. Two keys count as the same if neither comes before the other.
 pub type PriorityTree<K: Owned + Copy, S: Owned, P: Owned> {
   order: Order<K, S>,
-  root: Node<K, S, P>?,
+  root: Branch<K, S, P>,
+  // The number of levels of branches.
+  height: Int,
   pub readonly size: Size,
 }
   claim every method { identical(@order, old @order) }
@@ -60,7 +63,12 @@ pub fn PriorityTree.new(
   tested claim if result.order.is_lawful() { result.is_valid() }
   tested claim result.size == 0 and every entry: Entry<K, S, P> { not result.holds(entry) }
 
-  PriorityTree { order: Order { keys: key_order, scores: score_order }, root: none, size: 0 }
+  PriorityTree {
+    order: Order { keys: key_order, scores: score_order },
+    root: Branch(),
+    height: 1,
+    size: 0,
+  }
 }
 
 pub fn PriorityTree.is_empty(self) -> Bool { @size == 0 }
@@ -78,7 +86,7 @@ pub fn PriorityTree.get(self, key: K) -> read Entry<K, S, P>? {
 
   tested claim if @is_valid() { comparisons() <= 6 * @size_bits() }
 
-  (try @root).find(@order, key)
+  if @is_empty() { none } else { @root.find(@order, key) }
 }
 
 pub fn PriorityTree.has(self, key: K) -> Bool {
@@ -104,7 +112,9 @@ pub fn PriorityTree.best(self, range: KeyRange<K>) -> read Entry<K, S, P>? {
 
   tested claim if @is_valid() { comparisons() <= 20 * @size_bits() }
 
-  (try @root).best(@order, range.low, range.high)
+  var best: read Entry<K, S, P>? = none
+  if not @is_empty() { @root.find_best(@order, range.low, range.high, edit best) }
+  best
 }
 
 // Returns every entry in the range whose score is better than the threshold. One that only ties
@@ -116,15 +126,15 @@ pub fn PriorityTree.beating(self, range: KeyRange<K>, threshold: S) -> List<read
   tested claim if @is_valid() {
     every entry: Entry<K, S, P> {
       is_wanted = @holds_in(range, entry) and @order.scores(entry.score, threshold)
-      node.times_listed(result, entry) == Int(is_wanted)
+      result.count(listed => identical(listed, entry)) == Int(is_wanted)
     }
   }
 
   tested claim if @is_valid() { comparisons() <= 16 * @size_bits() + 2 * result.size }
 
   var found = List<read Entry<K, S, P>>()
-  if @root is some(root) {
-    root.collect(@order, range.low, range.high, threshold, edit found)
+  if not @is_empty() {
+    @root.collect(@order, range.low, range.high, threshold, edit found)
   }
 
   found
@@ -144,8 +154,7 @@ pub fn PriorityTree.add(edit self, take key: K, take score: S, take payload: P) 
 
   tested claim if (old self).is_valid() and fails { comparisons() <= 6 * (old self).size_bits() }
 
-  if @has(key) { fail DuplicateKey {} }
-  @insert(Entry { key, score, payload })
+  if @insert(Entry { key, score, payload }, :refuse) is not none { fail DuplicateKey {} }
 }
 
 // Adds an entry in place of any that has the same key, and returns the one that it replaced.
@@ -161,9 +170,7 @@ pub fn PriorityTree.put(edit self, take key: K, take score: S, take payload: P) 
     comparisons() <= 78 * (old self).size_bits()
   }
 
-  replaced = @remove(key)
-  @insert(Entry { key, score, payload })
-  replaced
+  @insert(Entry { key, score, payload }, :replace)
 }
 
 // Removes the entry that has this key and returns it, or returns none if there isn't one.
@@ -178,44 +185,34 @@ pub fn PriorityTree.remove(edit self, key: K) -> Entry<K, S, P>? {
     comparisons() <= 38 * (old self).size_bits()
   }
 
-  edit root = try @root
-  removed = try root.extract(@order, key)
-  if root.is_leaf() { @root = none } else { root.remove_leaf(@order, key) }
+  if @is_empty() { return none }
+  removed = try @root.remove(@order, @height, key)
+  @root.mend_root(@order, edit @height)
   @size -= 1
   removed
 }
 
-// Adds an entry whose key is free.
-fn PriorityTree.insert(edit self, take entry: Entry<K, S, P>) {
-  tested claim @size == old @size + 1
-  tested claim if (old self).is_valid() and not (old self).uses_key((old entry).key) {
-    @is_valid() and @differs_by(old self, none, old entry)
-  }
-
-  tested claim if (old self).is_valid() and succeeds {
-    comparisons() <= 40 * (old self).size_bits()
-  }
-
+// Adds an entry. If its key is taken, this returns the entry that was refused or replaced.
+fn PriorityTree.insert(
+  edit self,
+  take entry: Entry<K, S, P>,
+  on_duplicate: OnDuplicate,
+) -> Entry<K, S, P>? {
   // Writing <= for < is the likeliest mistake, and would otherwise give wrong answers silently.
   if @order.is_before(entry.key, entry.key) or @order.beats(entry.score, entry.score) {
     panic("a comparison has to be strict: it put a value ahead of itself")
   }
 
-  if edit @root is some(root) {
-    root.add_leaf(@order, entry.key)
-    root.push(@order, entry)
-  } else {
-    @root = Node.single(entry)
-  }
-
-  @size += 1
+  if @root.is_bare() { @root.sprout() }
+  left_out = @root.insert(@order, @height, entry, on_duplicate)
+  @root.mend_root(@order, edit @height)
+  if left_out is none { @size += 1 }
+  left_out
 }
 
 // The claims above are written in terms of these definitions, which are never compiled.
 
-pub spec fn PriorityTree.holds(self, entry: Entry<K, S, P>) -> Bool {
-  @root is some(root) and root.holds(entry)
-}
+pub spec fn PriorityTree.holds(self, entry: Entry<K, S, P>) -> Bool { @root.holds(entry) }
 
 pub spec fn PriorityTree.holds_in(self, range: KeyRange<K>, entry: Entry<K, S, P>) -> Bool {
   @holds(entry) and @order.admits(entry.key, range.low, range.high)
@@ -249,14 +246,9 @@ pub spec fn PriorityTree.differs_by(
 }
 
 // The number of binary digits in the tree's size, or 1 if it's empty.
-pub spec fn PriorityTree.size_bits(self) -> Int { node.log2(@size) + 1 }
+pub spec fn PriorityTree.size_bits(self) -> Int { max(u64(@size).bit_width(), 1) }
 
 // The comparisons are strict weak orders, and the tree is sound and balanced.
 pub spec fn PriorityTree.is_valid(self) -> Bool {
-  root = @root else return @order.is_lawful() and @size == 0
-  @order.is_lawful()
-    and root.is_ordered(@order)
-    and root.has_no_spare_leaf(@order)
-    and root.is_balanced()
-    and @size == root.leaf_count()
+  @root.is_sound_root(@order, @height, @size) and @order.is_lawful()
 }

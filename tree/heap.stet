@@ -1,74 +1,162 @@
-// Moves entries up and down the tree, whose shape stays as it is. Each call follows one path.
-part of node
+// Moves entries in and out of the tree, and up and down it. Each call follows one path.
+//
+// An update is told the tree's `height`, which is its number of levels of branches, since that
+// decides how full a leaf may get.
+part of branch
 
-// Adds an entry whose leaf is already in this subtree.
-pub fn Node.push(edit self, order: Order<K, S>, take entry: Entry<K, S, P>) {
-  claim identical(@shape(), (old self).shape()) and @holds(old entry)
-  claim every other: Entry<K, S, P> {
-    @holds(other) == ((old self).holds(other) or identical(other, old entry))
+// Adds an entry. If its key is taken, this returns the entry that was refused or replaced.
+pub fn Branch.insert(
+  edit self,
+  order: Order<K, S>,
+  height: Int,
+  take entry: Entry<K, S, P>,
+  on_duplicate: OnDuplicate,
+) -> Entry<K, S, P>? {
+  index = @child_for(order, entry.key)
+  sinks = @tops[index] is some(top)
+    and order.outranks(top, entry)
+    and not order.is_same_key(top.key, entry.key)
+  if not sinks {
+    return @insert_as_top(order, height, index, entry, on_duplicate)
   }
 
-  claim if order.is_lawful()
-      and (old self).is_ordered(order)
-      and (old self).has_leaf(order, (old entry).key)
-      and not (old self).uses_key(order, (old entry).key) {
-    @is_ordered(order)
+  left_out = match edit @children {
+    :leaves(leaves) => leaves[index].insert(order, entry, on_duplicate)
+    :branches(branches) => branches[index].insert(order, height, entry, on_duplicate)
   }
 
-  claim if (old self).is_balanced() { comparisons() <= 4 * (@rank + 1) }
+  if left_out is none or on_duplicate is :replace { @mend(order, height, index) }
+  left_out
+}
 
-  proof entries_are_split(self, order)
-  var loser = entry
-  if edit @top is some(top) {
-    if order.outranks(loser, top) { swap(edit loser, edit top) }
+// Inserts an entry that has the same key as a child's top, or else outranks it.
+fn Branch.insert_as_top(
+  edit self,
+  order: Order<K, S>,
+  height: Int,
+  index: Int,
+  take entry: Entry<K, S, P>,
+  on_duplicate: OnDuplicate,
+) -> Entry<K, S, P>? {
+  if on_duplicate is :refuse and @find_in_child(order, index, entry.key) is not none {
+    return entry
+  }
+
+  if @tops[index] is some(top) and order.is_same_key(top.key, entry.key) {
+    former = @take_top(order, index)
+    _ = @insert(order, height, entry, :refuse)
+    return former
+  }
+
+  replaced = if on_duplicate is :replace {
+    @children.remove(order, height, index, entry.key)
   } else {
-    @top = loser
-    return
+    none
   }
 
-  edit children = @children else panic("the comparison for keys isn't a consistent order")
-  children.on(side_of(order, loser.key, @key)).push(order, loser)
+  if @tops[index].take() is some(loser) { @children.demote(order, index, loser) }
+  if replaced is none { @children.mend_path(order, height, index, entry.key) }
+  @tops[index] = entry
+  @rank_again(order, index)
+  @mend(order, height, index)
+  replaced
 }
 
-// Removes the best entry of this subtree.
-fn Node.pop(edit self, order: Order<K, S>) -> Entry<K, S, P>? {
-  claim identical(@shape(), (old self).shape()) and identical(result, old @top)
-  claim if order.is_lawful() and (old self).is_ordered(order) {
-    @is_ordered(order) and is_removal(old self, self, result)
+// Removes the entry that has this key, if there is one.
+pub fn Branch.remove(edit self, order: Order<K, S>, height: Int, key: K) -> Entry<K, S, P>? {
+  index = @child_for(order, key)
+  if order.is_same_key((try @tops[index]).key, key) {
+    return @remove_top(order, height, index, key)
   }
 
-  claim if (old self).is_balanced() { comparisons() <= @rank }
+  removed = @children.remove(order, height, index, key)
+  if removed is not none { @mend(order, height, index) }
+  removed
+}
 
-  proof entries_are_split(self, order)
-  best = try @top.take()
-  if edit @children is some(children) {
-    @top = children.on(children.leading_side(order)).pop(order)
+inline fn Children.remove(
+  edit self,
+  order: Order<K, S>,
+  height: Int,
+  index: Int,
+  key: K,
+) -> Entry<K, S, P>? {
+  match edit self {
+    :leaves(leaves) => leaves[index].remove(order, key)
+    :branches(branches) => branches[index].remove(order, height, key)
   }
-
-  best
 }
 
-// Removes the entry that has this key, and leaves its leaf behind.
-pub fn Node.extract(edit self, order: Order<K, S>, key: K) -> Entry<K, S, P>? {
-  spec is_sound = order.is_lawful() and (old self).is_ordered(order)
-
-  claim identical(@shape(), (old self).shape())
-  claim if result is some(found) { (old self).holds(found) and order.matches(found.key, key) }
-  claim if is_sound { @is_ordered(order) and is_removal(old self, self, result) }
-  claim if is_sound { not @uses_key(order, key) }
-  claim if (old self).is_balanced() { comparisons() <= 3 * @rank + 2 }
-
-  proof entries_are_split(self, order)
-  if order.is_same_key((try @top).key, key) { return @pop(order) }
-  edit children = try @children
-  children.on(side_of(order, key, @key)).extract(order, key)
+fn Branch.remove_top(
+  edit self,
+  order: Order<K, S>,
+  height: Int,
+  index: Int,
+  key: K,
+) -> Entry<K, S, P>? {
+  removed = @take_top(order, index)
+  @children.mend_path(order, height, index, key)
+  @mend(order, height, index)
+  removed
 }
 
-// Says which of two children's tops should move up.
-fn Children.leading_side(self, order: Order<K, S>) -> Side {
-  a = @left.top else return :right
-  b = @right.top else return :left
+// Removes a child's top, and moves the child's best entry up in its place.
+fn Branch.take_top(edit self, order: Order<K, S>, index: Int) -> Entry<K, S, P>? {
+  top = try @tops[index].take()
+  @tops[index] = @children.pop(order, index)
+  @rank_again(order, index)
+  top
+}
 
-  // The left one has the first key, so it wins a tie.
-  if order.beats(b.score, a.score) { :right } else { :left }
+// Removes a child's best entry.
+fn Children.pop(edit self, order: Order<K, S>, index: Int) -> Entry<K, S, P>? {
+  match edit self {
+    :leaves(leaves) => leaves[index].pop()
+    :branches(branches) => {
+      edit child = branches[index]
+      child.take_top(order, child.ranking.at(0))
+    }
+  }
+}
+
+// Moves a child's former top into it. That outranks all that's there, and so does each top that it
+// displaces on the way down, so no scores are compared.
+fn Children.demote(edit self, order: Order<K, S>, index: Int, take entry: Entry<K, S, P>) {
+  match edit self {
+    :leaves(leaves) => leaves[index].demote(order, entry)
+    :branches(branches) => branches[index].demote(order, entry)
+  }
+}
+
+fn Branch.demote(edit self, order: Order<K, S>, take entry: Entry<K, S, P>) {
+  index = @child_for(order, entry.key)
+  if replace(edit @tops[index], entry) is some(loser) { @children.demote(order, index, loser) }
+  @ranking.remove(index)
+  @ranking.insert(index, 0)
+}
+
+fn Branch.rank_again(edit self, order: Order<K, S>, index: Int) {
+  @ranking.remove(index)
+  @rank_new(order, index)
+}
+
+// Ranks a top that's in the list, but not yet in the ranking.
+fn Branch.rank_new(edit self, order: Order<K, S>, index: Int) {
+  rank = @ranking.count_leading(@tops.size - 1, ranked => {
+    other = ranked + Int(ranked >= index)
+    overtakes(order, @tops[max(index, other)], @tops[min(index, other)]) == (other > index)
+  })
+
+  @ranking.insert(index, rank)
+}
+
+// Whether a top outranks that of an earlier child, which has the first key and so wins a tie.
+fn overtakes<K: Owned + Copy, S: Owned, P: Owned>(
+  order: Order<K, S>,
+  later: Entry<K, S, P>?,
+  earlier: Entry<K, S, P>?,
+) -> Bool {
+  challenger = later else return false
+  holder = earlier else return true
+  order.beats(challenger.score, holder.score)
 }

@@ -1,6 +1,6 @@
 // The bottom of the tree, where most entries are. A leaf keeps them side by side in order of key.
 import ./order { Bound, Entry, Order }
-import ./ranking { Ranking, Ranks }
+import ./ranking { Ranking, Ranks, capacity }
 
 pub type Leaf<K: Owned + Copy, S: Owned, P: Owned> {
   pub readonly entries: List<Entry<K, S, P>> = [],
@@ -114,4 +114,10 @@ pub fn Leaf.append(edit self, order: Order<K, S>, take next: Leaf<K, S, P>) {
   })
 
   @entries.append(take next.entries)
+}
+
+pub spec fn Leaf.is_sound(self, order: Order<K, S>) -> Bool {
+  @entries.size <= capacity
+    and (every i in 1..@entries.size { order.keys(@entries[i - 1].key, @entries[i].key) })
+    and @ranking.sorts(@entries.size, (a, b) => order.prefers(@entries[a], @entries[b]))
 }

@@ -43,14 +43,6 @@ pub fn Order.meets_high(self, key: K, high: Bound<K>) -> Bool {
   }
 }
 
-// Whether a range that starts at `low` may have keys that come before this one.
-pub fn Order.starts_before(self, low: Bound<K>, key: K) -> Bool {
-  match low {
-    :unbounded => true
-    :inclusive(limit) | :exclusive(limit) => @is_before(limit, key)
-  }
-}
-
 // The definitions below are only for claims. They call none of the code above, so that a slip in
 // it can't be on both sides of a claim.
 
@@ -99,7 +91,3 @@ pub spec fn Order.admits(self, key: K, low: Bound<K>, high: Bound<K>) -> Bool {
 
 // How many times a call has used either comparison. Only `is_before` and `beats` use them directly.
 pub spec fn comparisons() -> Int { Order.is_before.calls.size + Order.beats.calls.size }
-
-pub spec fn bound_count<K: Owned + Copy>(low: Bound<K>, high: Bound<K>) -> Int {
-  Int(low is not :unbounded) + Int(high is not :unbounded)
-}

@@ -27,6 +27,11 @@ pub fn Ranking.rank_of(self, index: Int) -> Int {
   masks.bitmask_x32(rank => @indexes[rank] == wanted).trailing_zeros()
 }
 
+// Of the first `size` ranks, counts those whose item `leads`. They have to come before the rest.
+pub inline fn Ranking.count_leading(self, size: Int, leads: fn(Int) -> Bool) -> Int {
+  @indexes[..size].partition_point(index => leads(index))
+}
+
 // The ranks of the items from `first` up to `end`, which is left out.
 pub fn Ranking.ranks_in(self, first: Int, end: Int) -> Ranks {
   (low, high) = (u8(first), u8(end))
@@ -106,4 +111,11 @@ pub fn Ranking.joined(
   }
 
   whole
+}
+
+// Whether this ranks `size` items in the order that `outranks` puts their indexes in.
+pub spec fn Ranking.sorts(self, size: Int, outranks: fn(Int, Int) -> Bool) -> Bool {
+  (every rank in 0..size { @indexes[rank] < size })
+    and (every rank in 1..size { outranks(@indexes[rank - 1], @indexes[rank]) })
+    and every rank in size..capacity { @indexes[rank] == rank }
 }

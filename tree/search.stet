@@ -1,60 +1,105 @@
 // The queries, which only read the tree.
-part of node
+part of branch
 
-pub fn Node.find(self, order: Order<K, S>, key: K) -> read Entry<K, S, P>? {
+pub fn Branch.find(self, order: Order<K, S>, key: K) -> read Entry<K, S, P>? {
   from self
-  claim if result is some(found) { @holds(found) and order.matches(found.key, key) }
-  claim if order.is_lawful() and @is_ordered(order) {
-    every entry: Entry<K, S, P> {
-      if @holds(entry) and order.matches(entry.key, key) { identical(result, some(entry)) }
-    }
-  }
 
-  claim if @is_balanced() { comparisons() <= 3 * @rank + 2 }
+  @find_in_child(order, @child_for(order, key), key)
+}
 
-  proof entries_are_split(self, order)
-  top = try @top
+fn Branch.find_in_child(self, order: Order<K, S>, index: Int, key: K) -> read Entry<K, S, P>? {
+  from self
+
+  top = try @tops[index]
   if order.is_same_key(top.key, key) { return top }
-  children = try @children
-  children.on(side_of(order, key, @key)).find(order, key)
+  match @children {
+    :leaves(leaves) => leaves[index].find(order, key)
+    :branches(branches) => branches[index].find(order, key)
+  }
 }
 
-// Where the range covers part of both children, each of them can only cross one of its bounds, so
-// the other is dropped. A subtree with no bounds left answers with its top. So the search only goes
-// down the two paths that lead to the range's ends.
-pub fn Node.best(self, order: Order<K, S>, low: Bound<K>, high: Bound<K>) -> read Entry<K, S, P>? {
-  from self
-  spec is_sound = order.is_lawful() and @is_ordered(order)
+// The first and the last child that may have keys in a range.
+fn Branch.span(self, order: Order<K, S>, low: Bound<K>, high: Bound<K>) -> (Int, Int) {
+  first = match low {
+    :unbounded => 0
+    :inclusive(limit) | :exclusive(limit) => @child_for(order, limit)
+  }
 
-  claim if is_sound and result is some(best) { @holds(best) and order.admits(best.key, low, high) }
-  claim if is_sound {
-    every entry: Entry<K, S, P> {
-      if @holds(entry) and order.admits(entry.key, low, high) {
-        result is some(best) and (identical(best, entry) or order.prefers(best, entry))
-      }
+  last = match high {
+    :unbounded => @splits.size
+    :inclusive(limit) => @child_for(order, limit)
+    :exclusive(limit) => @splits.partition_point(split => order.is_before(split, limit))
+  }
+
+  (first, last)
+}
+
+// Improves on `best` with any entry in the range that outranks it. Only the first and the last
+// child can cross a bound, so the search only goes down the two paths that lead to the range's
+// ends.
+pub fn Branch.find_best(
+  self,
+  order: Order<K, S>,
+  low: Bound<K>,
+  high: Bound<K>,
+  edit best: read Entry<K, S, P>?,
+) {
+  from self
+
+  (first, last) = @span(order, low, high)
+  var ranks = @ranking.ranks_in(first, last + 1), opens_first = false, opens_last = false
+  while ranks.take_best() is some(rank) {
+    index = @ranking.at(rank)
+    top = @tops[index] else break
+    if best is some(rival) and order.outranks(rival, top) { break }
+    if index == first and not order.meets_low(top.key, low) {
+      opens_first = true
+    } else if index == last and not order.meets_high(top.key, high) {
+      opens_last = true
+    } else {
+      best = top
+      break
     }
   }
 
-  claim if @is_balanced() { comparisons() <= bound_count(low, high) * 5 * (@rank + 1) }
+  if first == last {
+    if opens_first or opens_last { @children.find_best(order, first, low, high, edit best) }
+    return
+  }
 
-  proof entries_are_split(self, order)
-  top = try @top
-  if order.is_within(top.key, low, high) { return top }
-  children = try @children
-  if not order.starts_before(low, @key) { return children.right.best(order, low, high) }
-  if not order.meets_high(@key, high) { return children.left.best(order, low, high) }
+  if opens_first {
+    @children.find_best(order, first, low, :unbounded, edit best)
+  }
 
-  on_left = children.left.best(order, low, :unbounded)
-  on_right = children.right.best(order, :unbounded, high)
-  a = on_left else return on_right
-  b = on_right else return on_left
-  if order.outranks(a, b) { a } else { b }
+  if opens_last {
+    @children.find_best(order, last, :unbounded, high, edit best)
+  }
 }
 
-// Adds to `found` the entries in the range that beat the threshold. Bounds are dropped as they are
-// in `best`, so away from the two paths, each node is either reported or ends its branch of the
-// walk.
-pub fn Node.collect(
+fn Children.find_best(
+  self,
+  order: Order<K, S>,
+  index: Int,
+  low: Bound<K>,
+  high: Bound<K>,
+  edit best: read Entry<K, S, P>?,
+) {
+  from self
+
+  match self {
+    :branches(branches) => branches[index].find_best(order, low, high, edit best)
+    :leaves(leaves) => {
+      leaf = leaves[index]
+      var ranks = leaf.ranks_in(order, low, high)
+      entry = leaf.ranked(ranks.take_best() else return)
+      if best is not some(rival) or order.outranks(entry, rival) { best = entry }
+    }
+  }
+}
+
+// Adds to `found` the entries in the range that beat the threshold. A node's items are tried best
+// first, so away from the range's two ends, each comparison either reports an entry or ends a node.
+pub fn Branch.collect(
   self,
   order: Order<K, S>,
   low: Bound<K>,
@@ -63,33 +108,28 @@ pub fn Node.collect(
   edit found: List<read Entry<K, S, P>>,
 ) {
   from self
-  claim if order.is_lawful() and @is_ordered(order) {
-    every entry: Entry<K, S, P> {
-      is_wanted = @holds(entry)
-        and order.admits(entry.key, low, high)
-        and order.scores(entry.score, threshold)
-      times_listed(found, entry) == times_listed(old found, entry) + Int(is_wanted)
+
+  (first, last) = @span(order, low, high)
+  var ranks = @ranking.ranks_in(first, last + 1)
+  while ranks.take_best() is some(rank) {
+    index = @ranking.at(rank)
+    top = @tops[index] else break
+    if not order.beats(top.score, threshold) { break }
+    own_low = if index == first { low } else { :unbounded }
+    own_high = if index == last { high } else { :unbounded }
+    if order.is_within(top.key, own_low, own_high) { found.push(top) }
+    match @children {
+      :branches(branches) =>
+        branches[index].collect(order, own_low, own_high, threshold, edit found)
+      :leaves(leaves) => {
+        leaf = leaves[index]
+        var entries = leaf.ranks_in(order, own_low, own_high)
+        while entries.take_best() is some(entry_rank) {
+          entry = leaf.ranked(entry_rank)
+          if not order.beats(entry.score, threshold) { break }
+          found.push(entry)
+        }
+      }
     }
-  }
-
-  claim if @is_balanced() {
-    comparisons()
-      <= bound_count(low, high) * 4 * (@rank + 1) + 2 * (found.size - old found.size) + 1
-  }
-
-  claim found.size >= old found.size
-
-  proof entries_are_split(self, order)
-  top = @top else return
-  if not order.beats(top.score, threshold) { return }
-  if order.is_within(top.key, low, high) { found.push(top) }
-  children = @children else return
-  if not order.starts_before(low, @key) {
-    children.right.collect(order, low, high, threshold, edit found)
-  } else if not order.meets_high(@key, high) {
-    children.left.collect(order, low, high, threshold, edit found)
-  } else {
-    children.left.collect(order, low, :unbounded, threshold, edit found)
-    children.right.collect(order, :unbounded, high, threshold, edit found)
   }
 }

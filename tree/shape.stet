@@ -1,220 +1,155 @@
-// Changes the tree's shape, and keeps each entry on the path to its leaf.
-part of node
+// Splits and merges nodes, and keeps each entry on the path to its leaf.
+//
+// Every leaf is at the same depth, and every branch but the root has 8 to 31 children.
+part of branch
 
-// Puts two subtrees under a new branch. `near` goes on the given side, and `far` on the other.
-fn Node.join(
-  order: Order<K, S>,
-  take split: K,
-  side: Side,
-  take near: Node<K, S, P>,
-  take far: Node<K, S, P>,
-) -> Node<K, S, P> {
-  spec on_left = if side is :left { old near } else { old far }
-  spec on_right = if side is :left { old far } else { old near }
+const fewest_children = 8
+const most_children = capacity - 1
 
-  claim result.rank == max(on_left.rank, on_right.rank) + 1
-  claim identical(
-    result.shape(),
-    :branch(old split, result.rank, on_left.shape(), on_right.shape()),
-  )
-  claim if order.is_lawful()
-      and on_left.is_ordered(order)
-      and on_right.is_ordered(order)
-      and is_split(order, old split, on_left, on_right) {
-    result.is_ordered(order) and is_union(order, result, on_left, on_right)
+// A leaf with so few entries is merged, if a neighbor has room to spare.
+const few_entries = 6
+
+// A leaf has to keep room for its entries that are tops, since those can come down at any time.
+// There's at most one on each level.
+fn most_entries(height: Int) -> Int { capacity - height }
+
+// The number of entries in a leaf, or of children in a branch.
+fn Children.size_of(self, index: Int) -> Int {
+  match self {
+    :leaves(leaves) => leaves[index].entries.size
+    :branches(branches) => branches[index].tops.size
   }
-
-  claim if on_left.is_balanced() and on_right.is_balanced() { comparisons() <= result.rank }
-
-  proof {
-    entries_have_leaves(near, order)
-    entries_have_leaves(far, order)
-  }
-
-  var children = match side {
-    :left => Children { left: near, right: far }
-    :right => Children { left: far, right: near }
-  }
-
-  top = children.on(children.leading_side(order)).pop(order)
-  rank = max(children.left.rank, children.right.rank) + 1
-  Node { key: split, rank, top, children: Box.of(children) }
 }
 
-// Undoes a join. It moves a branch's top down, and takes out its children, starting with the one
-// on the given side. The branch that's left has to be overwritten or dropped.
-fn Node.detach(edit self, order: Order<K, S>, side: Side) -> (Node<K, S, P>, Node<K, S, P>) {
-  spec on_left = if side is :left { result.0 } else { result.1 }
-  spec on_right = if side is :left { result.1 } else { result.0 }
-
-  claim identical((old self).shape(), :branch(@key, old @rank, on_left.shape(), on_right.shape()))
-  claim if order.is_lawful() and (old self).is_ordered(order) {
-    on_left.is_ordered(order)
-      and on_right.is_ordered(order)
-      and is_split(order, @key, on_left, on_right)
-      and is_union(order, old self, on_left, on_right)
-  }
-
-  claim if on_left.is_balanced() and on_right.is_balanced() {
-    comparisons() <= 4 * max(on_left.rank, on_right.rank) + 5
-  }
-
-  var children = @children.take() else panic("a leaf has no children to detach")
-  if @top.take() is some(top) { children.on(side_of(order, top.key, @key)).push(order, top) }
-  Children { left, right } = take children.value
-  if side is :left { (left, right) } else { (right, left) }
+// Gives an empty tree the leaf that its first entry belongs to.
+pub fn Branch.sprout(edit self) {
+  @tops = [none]
+  @children = :leaves([Leaf()])
 }
 
-// Adds a leaf for a key that has none.
-pub fn Node.add_leaf(edit self, order: Order<K, S>, key: K) {
-  spec is_sound =
-    order.is_lawful() and (old self).is_ordered(order) and not (old self).has_leaf(order, key)
+// Adds a level above a root that's too large, or drops a root that has a single branch below it.
+pub fn Branch.mend_root(edit self, order: Order<K, S>, edit height: Int) {
+  if @tops.size > most_children {
+    below = replace(edit self, Branch())
+    @children = :branches([below])
+    @tops = [@children.pop(order, 0)]
+    @split(order, 0)
+    height += 1
+  } else if @tops.size == 1 and @children is :branches(_) {
+    if @tops[0].take() is some(top) { @children.demote(order, 0, top) }
+    if edit @children is :branches(branches) { self = branches.remove(0) }
+    height -= 1
+  }
+}
 
-  claim if is_sound {
-    @is_ordered(order) and have_same_entries(old self, self) and every other: K {
-      @has_leaf(order, other) == ((old self).has_leaf(order, other) or order.matches(other, key))
+// Mends each node below a child on the path to a key's leaf, from the bottom up.
+fn Children.mend_path(edit self, order: Order<K, S>, height: Int, index: Int, key: K) {
+  :branches(branches) = edit self else return
+  edit child = branches[index]
+  below = child.child_for(order, key)
+  child.children.mend_path(order, height, below, key)
+  child.mend(order, height, below)
+}
+
+// Splits or merges a child, if an update has left it too large or too small.
+inline fn Branch.mend(edit self, order: Order<K, S>, height: Int, index: Int) {
+  size = @children.size_of(index)
+  has_leaves = @children is :leaves(_)
+  most = if has_leaves { most_entries(height) } else { most_children }
+  if size > most {
+    @split(order, index)
+  } else if size <= if has_leaves { few_entries } else { fewest_children - 1 } {
+    @merge_with_neighbor(order, index, most)
+  }
+}
+
+fn Branch.merge_with_neighbor(edit self, order: Order<K, S>, index: Int, most: Int) {
+  if @tops.size == 1 { return }
+  prefers_next = index == 0
+    or (index + 1 < @tops.size and @children.size_of(index + 1) < @children.size_of(index - 1))
+  neighbor = if prefers_next { index + 1 } else { index - 1 }
+  total = @children.size_of(index) + @children.size_of(neighbor)
+
+  // A leaf only has to go once it's empty. Until then, a merge shouldn't lead straight to a split.
+  is_optional = @children is :leaves(_) and @tops[index] is not none
+  if is_optional and total >= most - few_entries { return }
+
+  if total > most { @split(order, neighbor) }
+  @merge(order, if prefers_next or total > most { index } else { neighbor })
+}
+
+// Cuts a child in two. Its top stays with one part, and the other's best entry moves up.
+fn Branch.split(edit self, order: Order<K, S>, index: Int) {
+  at = @children.size_of(index) / 2
+  split = @children.split(index, at)
+  goes_left = @tops[index] is some(top) and order.is_before(top.key, split)
+  vacant = index + Int(goes_left)
+  @splits.insert(index, split)
+  @tops.insert(vacant, @children.pop(order, vacant))
+  @rank_new(order, vacant)
+}
+
+// Moves a child's items from `at` on to a new child, and returns the key that divides the two.
+fn Children.split(edit self, index: Int, at: Int) -> K {
+  match edit self {
+    :leaves(leaves) => {
+      next = leaves[index].split_off(at)
+      split = copy next.entries[0].key
+      leaves.insert(index + 1, next)
+      split
+    }
+    :branches(branches) => {
+      next = branches[index].split_off(at)
+      split = branches[index].splits.remove(at - 1)
+      branches.insert(index + 1, next)
+      split
     }
   }
-
-  claim @leaf_count() == (old self).leaf_count() + 1
-  claim if (old self).is_balanced() {
-    @is_balanced()
-      and (@rank == old @rank or (@rank == old @rank + 1 and (@rank == 1 or @shape().tilt() != 0)))
-  }
-
-  claim if (old self).is_balanced() {
-    comparisons() <= old @rank + 2 + rotation_cost(old self, self)
-  }
-
-  if edit @children is some(children) {
-    edit child = children.on(side_of(order, key, @key))
-    rank_before = child.rank
-    child.add_leaf(order, key)
-    prove if is_sound { @is_ordered(order) and have_same_entries(old self, self) }
-    if child.rank != rank_before { @rebalance(order) }
-    return
-  }
-
-  side = side_of(order, key, @key)
-  split = if side is :left { copy @key } else { copy key }
-  neighbor = Node { key: @key, rank: 0, top: @top.take(), children: none }
-  self = Node.join(order, split, side, Node.leaf(key), neighbor)
 }
 
-// Removes a key's leaf from a branch, once its entry has been extracted. The leaf's sibling takes
-// their parent's place.
-pub fn Node.remove_leaf(edit self, order: Order<K, S>, key: K) {
-  spec is_sound = order.is_lawful()
-    and (old self).is_ordered(order)
-    and (old self).has_leaf(order, key)
-    and not (old self).uses_key(order, key)
+// Moves the children from this index on to a new branch. The split before them is left behind.
+fn Branch.split_off(edit self, at: Int) -> Branch<K, S, P> {
+  ranking = @ranking.slice(at, @tops.size)
+  @ranking = @ranking.slice(0, at)
+  children: Children<K, S, P> = match edit @children {
+    :leaves(leaves) => :leaves(leaves.split_off(at))
+    :branches(branches) => :branches(branches.split_off(at))
+  }
 
-  claim if is_sound {
-    @is_ordered(order) and have_same_entries(old self, self) and every other: K {
-      @has_leaf(order, other)
-        == ((old self).has_leaf(order, other) and not order.matches(other, key))
+  Branch { splits: @splits.split_off(at), tops: @tops.split_off(at), ranking, children }
+}
+
+// Joins a child and the next one. The better of their tops stays, and the other moves down.
+fn Branch.merge(edit self, order: Order<K, S>, index: Int) {
+  loser = index + Int(@ranking.rank_of(index) < @ranking.rank_of(index + 1))
+  @ranking.remove(loser)
+  if @tops.remove(loser) is some(top) { @children.demote(order, loser, top) }
+  split = @splits.remove(index)
+  match edit @children {
+    :leaves(leaves) => {
+      next = leaves.remove(index + 1)
+      leaves[index].append(order, next)
+    }
+    :branches(branches) => {
+      next = branches.remove(index + 1)
+      branches[index].append(order, split, next)
     }
   }
-
-  claim @leaf_count() == (old self).leaf_count() - 1
-  claim if (old self).is_balanced() { @is_balanced() and old @rank - 1 <= @rank <= old @rank }
-  claim if (old self).is_balanced() {
-    comparisons() <= old @rank + 9 + rotation_cost(old self, self)
-  }
-
-  side = side_of(order, key, @key)
-  edit children = @children else panic("a leaf has no leaves to remove")
-  prove if is_sound { children.on(side).has_leaf(order, key) }
-  prove if is_sound { not children.on(side).uses_key(order, key) }
-  if children.on(side).is_leaf() {
-    (_leaf, sibling) = @detach(order, side)
-
-    // The leaf's entry is gone, so nothing was pushed into it, and dropping it loses nothing.
-    prove if is_sound { _leaf.children is none and _leaf.top is none }
-    self = sibling
-    return
-  }
-
-  edit child = children.on(side)
-  rank_before = child.rank
-  child.remove_leaf(order, key)
-
-  // Only the ranks can be wrong now. Saying so keeps the proof's search short.
-  prove if is_sound { is_split(order, @key, children.left, children.right) }
-
-  // The top's own leaf is still there, since it isn't the removed key's.
-  prove if is_sound and @top is some(top) { @has_leaf(order, top.key) }
-
-  // The entries are as they were.
-  prove if is_sound { have_same_entries(old self, self) and @is_ordered(order) }
-  if child.rank != rank_before { @rebalance(order) }
 }
 
-// Restores the rule for ranks in a branch, after one child's rank has gone up or down by one.
-fn Node.rebalance(edit self, order: Order<K, S>) {
-  claim is_rearrangement(order, old self, self)
-  claim @leaf_count() == (old self).leaf_count()
-  claim if (old self).shape().can_be_rebalanced() and (old self).children is some(before) {
-    tilt = before.left.rank - before.right.rank
-    tallest = max(before.left.rank, before.right.rank)
-    @is_balanced()
-      and if -1 <= tilt <= 1 {
-        @rank == tallest + 1 and @shape().tilt() == tilt
-      } else {
-        tallest <= @rank <= old @rank
-      }
+// Takes over the children of the next branch in order of key.
+fn Branch.append(edit self, order: Order<K, S>, take split: K, take next: Branch<K, S, P>) {
+  @ranking = @ranking.joined(@tops.size, next.ranking, next.tops.size, (later, earlier) => {
+    overtakes(order, next.tops[later], @tops[earlier])
+  })
+
+  Branch { splits, tops, children, .. } = take next
+  @splits.push(split)
+  @splits.append(splits)
+  @tops.append(tops)
+  match take children {
+    :leaves(more) if edit @children is :leaves(leaves) => leaves.append(more)
+    :branches(more) if edit @children is :branches(branches) => branches.append(more)
+    else => panic("siblings have to be of the same height")
   }
-
-  claim if (old self).shape().can_be_rebalanced() { comparisons() <= rotation_cost(old self, self) }
-
-  edit children = @children else panic("a leaf has nothing to balance")
-  side: Side = if children.left.rank > children.right.rank { :left } else { :right }
-  gap = (children.left.rank - children.right.rank).abs()
-  edit taller = children.on(side)
-  if gap <= 1 {
-    @rank = taller.rank + 1
-  } else if taller.has_rank_to_spare() {
-    taller.rank -= 1
-    @rank = taller.rank + 1
-  } else {
-    @rotate(order, side)
-  }
-}
-
-fn Node.has_rank_to_spare(self) -> Bool {
-  @children is some(children) and max(children.left.rank, children.right.rank) + 1 < @rank
-}
-
-// Lifts the taller child, which is on the given side, or else that child's inner child. The
-// branch keeps its rank, so it looks the same from above, and nothing there has to rotate.
-fn Node.rotate(edit self, order: Order<K, S>, side: Side) {
-  spec is_sound = order.is_lawful() and (old self).is_ordered(order)
-  spec needs_rotating = (old self).shape().needs_rotating(side)
-
-  claim is_rearrangement(order, old self, self)
-  claim @rank == old @rank and @leaf_count() == (old self).leaf_count()
-  claim if needs_rotating { @is_balanced() }
-  claim if needs_rotating { comparisons() <= 15 * @rank + 5 }
-
-  rank = @rank
-  var (taller, shorter) = @detach(order, side)
-  var (outer, inner) = taller.detach(order, side)
-  proof has_first_key(inner.shape(), order)
-  if outer.rank >= inner.rank {
-    lowered = Node.join(order, @key, side, inner, shorter)
-    self = Node.join(order, taller.key, side, outer, lowered)
-  } else {
-    (inner_near, inner_far) = inner.detach(order, side)
-    proof {
-      has_first_key(inner_near.shape(), order)
-      has_first_key(inner_far.shape(), order)
-    }
-
-    near = Node.join(order, taller.key, side, outer, inner_near)
-    far = Node.join(order, @key, side, inner_far, shorter)
-    prove if is_sound { near.is_ordered(order) and far.is_ordered(order) }
-    self = Node.join(order, inner.key, side, near, far)
-  }
-
-  @rank = rank
 }

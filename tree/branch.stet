@@ -1,0 +1,37 @@
+// The tree itself, which is a search tree by key and a heap by score at once (McCreight, 1985).
+//
+// It's shaped like a B-tree, since a wide node costs far fewer cache misses than five levels of
+// narrow ones. Each key belongs to a leaf. Its entry sits somewhere on the path from the root to
+// that leaf, as high as its score has earned: for each child, a branch holds a *top*, which is the
+// best entry of that child's keys that no branch above it holds.
+part heap, shape, search, rules
+
+import ./leaf { Leaf, OnDuplicate }
+import ./order { Bound, Entry, Order }
+import ./ranking { Ranking, Ranks, capacity }
+
+pub type Branch<K: Owned + Copy, S: Owned, P: Owned> {
+  // Child i has the keys from split i - 1 up to split i, which is left out. A split may be the key
+  // of an entry that has since been removed.
+  splits: List<K> = [],
+  // If a child's top is none, then the child holds nothing.
+  tops: List<Entry<K, S, P>?> = [],
+  // Ranks the tops. Any that are none come last.
+  ranking: Ranking = Ranking(),
+  children: Children<K, S, P> = :leaves([]),
+}
+
+// The children are stored inline, so that only their own lists are a pointer away.
+type Children<K: Owned + Copy, S: Owned, P: Owned> =
+  | leaves(List<Leaf<K, S, P>>)
+  | branches(List<Branch<K, S, P>>)
+
+// Makes the root of an empty tree.
+pub fn Branch.new() -> Branch<K, S, P> { Branch {} }
+
+pub fn Branch.is_bare(self) -> Bool { @tops.is_empty() }
+
+// The index of the child that this key belongs to.
+fn Branch.child_for(self, order: Order<K, S>, key: K) -> Int {
+  @splits.partition_point(split => not order.is_before(key, split))
+}
