@@ -6,6 +6,7 @@
 // best entry of that child's keys that no branch above it holds.
 part heap, shape, search, rules
 
+import hint
 import ./leaf { Leaf, OnDuplicate }
 import ./order { Bound, Entry, Order }
 import ./ranking { Ranking, Ranks, capacity }

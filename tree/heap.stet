@@ -13,24 +13,27 @@ pub fn Branch.insert(
   on_duplicate: OnDuplicate,
 ) -> Entry<K, S, P>? {
   index = @child_for(order, entry.key)
-  sinks = @tops[index] is some(top)
-    and order.outranks(top, entry)
-    and not order.is_same_key(top.key, entry.key)
-  if not sinks {
-    return @insert_as_top(order, height, index, entry, on_duplicate)
+  if not @goes_below_top(order, index, entry) {
+    return @insert_at_top(order, height, index, entry, on_duplicate)
   }
 
-  left_out = match edit @children {
-    :leaves(leaves) => leaves[index].insert(order, entry, on_duplicate)
-    :branches(branches) => branches[index].insert(order, height, entry, on_duplicate)
-  }
-
+  left_out = @children.insert(order, height, index, entry, on_duplicate)
   if left_out is none or on_duplicate is :replace { @mend(order, height, index) }
   left_out
 }
 
-// Inserts an entry that has the same key as a child's top, or else outranks it.
-fn Branch.insert_as_top(
+inline fn Branch.goes_below_top(
+  self,
+  order: Order<K, S>,
+  index: Int,
+  entry: Entry<K, S, P>,
+) -> Bool {
+  @tops[index] is some(top)
+    and order.outranks(top, entry)
+    and not order.is_same_key(top.key, entry.key)
+}
+
+inline fn Children.insert(
   edit self,
   order: Order<K, S>,
   height: Int,
@@ -38,26 +41,41 @@ fn Branch.insert_as_top(
   take entry: Entry<K, S, P>,
   on_duplicate: OnDuplicate,
 ) -> Entry<K, S, P>? {
-  if on_duplicate is :refuse and @find_in_child(order, index, entry.key) is not none {
-    return entry
+  match edit self {
+    :leaves(leaves) => leaves[index].insert(order, entry, on_duplicate)
+    :branches(branches) => branches[index].insert(order, height, entry, on_duplicate)
   }
+}
 
-  if @tops[index] is some(top) and order.is_same_key(top.key, entry.key) {
-    former = @take_top(order, index)
-    _ = @insert(order, height, entry, :refuse)
-    return former
-  }
+// Inserts an entry that has the same key as a child's top, or else outranks it.
+fn Branch.insert_at_top(
+  edit self,
+  order: Order<K, S>,
+  height: Int,
+  index: Int,
+  take entry: Entry<K, S, P>,
+  on_duplicate: OnDuplicate,
+) -> Entry<K, S, P>? {
+  hint.no_inline()
 
-  replaced = if on_duplicate is :replace {
-    @children.remove(order, height, index, entry.key)
+  var replaced: Entry<K, S, P>? = none
+  if on_duplicate is :refuse {
+    if @find_in_child(order, index, entry.key) is not none { return entry }
+  } else if @tops[index] is some(top) and order.is_same_key(top.key, entry.key) {
+    replaced = @take_top(order, index)
   } else {
-    none
+    replaced = @children.remove(order, height, index, entry.key)
   }
 
-  if @tops[index].take() is some(loser) { @children.demote(order, index, loser) }
-  if replaced is none { @children.mend_path(order, height, index, entry.key) }
-  @tops[index] = entry
-  @rank_again(order, index)
+  if @goes_below_top(order, index, entry) {
+    _ = @children.insert(order, height, index, entry, :refuse)
+  } else {
+    if @tops[index].take() is some(loser) { @children.demote(order, index, loser) }
+    if replaced is none { @children.mend_path(order, height, index, entry.key) }
+    @tops[index] = entry
+    @rank_again(order, index)
+  }
+
   @mend(order, height, index)
   replaced
 }

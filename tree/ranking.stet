@@ -22,7 +22,7 @@ pub fn Ranking.new() -> Ranking { Ranking {} }
 
 pub fn Ranking.at(self, rank: Int) -> Int { @indexes[rank] }
 
-pub fn Ranking.rank_of(self, index: Int) -> Int {
+pub inline fn Ranking.rank_of(self, index: Int) -> Int {
   wanted = u8(index)
   masks.bitmask_x32(rank => @indexes[rank] == wanted).trailing_zeros()
 }
@@ -45,11 +45,15 @@ pub fn Ranks.take_best(edit self) -> Int? {
   best
 }
 
-// Follows the insertion of an item into the node's list.
-pub fn Ranking.insert(edit self, index: Int, rank: Int) {
+// Follows the insertion of an item into the node's list. The last index is unused, and drops out.
+pub simd fn Ranking.insert(edit self, index: Int, rank: Int) {
   (new_index, new_rank) = (u8(index), u8(rank))
   var kept = [u8(0); capacity], shifted = [u8(0); capacity]
-  for k in 0..capacity { kept[k] = @indexes[k] + u8(Int(@indexes[k] >= new_index)) }
+  for k in 0..capacity {
+    item = @indexes[k]
+    kept[k] = if new_index <= item < capacity - 1 { item + 1 } else { item }
+  }
+
   for k in 0..capacity {
     shifted[k] = if k == 0 { 0 } else { kept[k - 1] }
   }
@@ -66,10 +70,14 @@ pub fn Ranking.insert(edit self, index: Int, rank: Int) {
 }
 
 // Follows the removal of an item from the node's list.
-pub fn Ranking.remove(edit self, index: Int) {
+pub simd fn Ranking.remove(edit self, index: Int) {
   (old_index, old_rank) = (u8(index), u8(@rank_of(index)))
   var kept = [u8(0); capacity], shifted = [u8(0); capacity]
-  for k in 0..capacity { kept[k] = @indexes[k] - u8(Int(@indexes[k] > old_index)) }
+  for k in 0..capacity {
+    item = @indexes[k]
+    kept[k] = if item > old_index { item - 1 } else { item }
+  }
+
   for k in 0..capacity {
     shifted[k] = if k == capacity - 1 { capacity - 1 } else { kept[k + 1] }
   }
