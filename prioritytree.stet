@@ -3,7 +3,7 @@
 
 pub module
 
-import ./tree/branch { Branch }
+import ./tree/branch { Root }
 import ./tree/leaf { OnDuplicate }
 import ./tree/order as ordering { Order, comparisons }
 
@@ -31,9 +31,7 @@ pub fn KeyRange.half_open(take first: K, take end: K) -> KeyRange<K> {
 // key. Two keys count as the same if neither comes before the other.
 pub type PriorityTree<K: Owned + Copy, S: Owned, P: Owned> {
   order: Order<K, S>,
-  root: Branch<K, S, P>,
-  // The number of levels of branches.
-  height: Int,
+  root: Root<K, S, P>,
   pub readonly size: Size,
 }
   claim every method { identical(@order, old @order) }
@@ -63,12 +61,7 @@ pub fn PriorityTree.new(
   tested claim if result.order.is_lawful() { result.is_valid() }
   tested claim result.size == 0 and every entry: Entry<K, S, P> { not result.holds(entry) }
 
-  PriorityTree {
-    order: Order { keys: key_order, scores: score_order },
-    root: Branch(),
-    height: 1,
-    size: 0,
-  }
+  PriorityTree { order: Order { keys: key_order, scores: score_order }, root: Root(), size: 0 }
 }
 
 pub fn PriorityTree.is_empty(self) -> Bool { @size == 0 }
@@ -86,7 +79,7 @@ pub fn PriorityTree.get(self, key: K) -> read Entry<K, S, P>? {
 
   tested claim if @is_valid() { comparisons() <= 6 * @size_bits() }
 
-  if @is_empty() { none } else { @root.find(@order, key) }
+  @root.find(@order, key)
 }
 
 pub fn PriorityTree.has(self, key: K) -> Bool {
@@ -112,9 +105,7 @@ pub fn PriorityTree.best(self, range: KeyRange<K>) -> read Entry<K, S, P>? {
 
   tested claim if @is_valid() { comparisons() <= 20 * @size_bits() }
 
-  var best: read Entry<K, S, P>? = none
-  if not @is_empty() { @root.find_best(@order, range.low, range.high, edit best) }
-  best
+  @root.best(@order, range.low, range.high)
 }
 
 // Returns every entry in the range whose score is better than the threshold. One that only ties
@@ -132,12 +123,7 @@ pub fn PriorityTree.beating(self, range: KeyRange<K>, threshold: S) -> List<read
 
   tested claim if @is_valid() { comparisons() <= 16 * @size_bits() + 2 * result.size }
 
-  var found = List<read Entry<K, S, P>>()
-  if not @is_empty() {
-    @root.collect(@order, range.low, range.high, threshold, edit found)
-  }
-
-  found
+  @root.beating(@order, range.low, range.high, threshold)
 }
 
 // Adds an entry. If its key is taken, this fails and changes nothing.
@@ -185,9 +171,7 @@ pub fn PriorityTree.remove(edit self, key: K) -> Entry<K, S, P>? {
     comparisons() <= 38 * (old self).size_bits()
   }
 
-  if @is_empty() { return none }
-  removed = try @root.remove(@order, @height, key)
-  @root.mend_root(@order, edit @height)
+  removed = try @root.remove(@order, key)
   @size -= 1
   removed
 }
@@ -203,9 +187,7 @@ fn PriorityTree.insert(
     panic("a comparison has to be strict: it put a value ahead of itself")
   }
 
-  if @root.is_bare() { @root.sprout() }
-  left_out = @root.insert(@order, @height, entry, on_duplicate)
-  @root.mend_root(@order, edit @height)
+  left_out = @root.insert(@order, entry, on_duplicate)
   if left_out is none { @size += 1 }
   left_out
 }
@@ -250,5 +232,5 @@ pub spec fn PriorityTree.size_bits(self) -> Int { max(u64(@size).bit_width(), 1)
 
 // The comparisons are strict weak orders, and the tree is sound and balanced.
 pub spec fn PriorityTree.is_valid(self) -> Bool {
-  @root.is_sound_root(@order, @height, @size) and @order.is_lawful()
+  @root.is_sound(@order, @size) and @order.is_lawful()
 }

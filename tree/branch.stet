@@ -4,14 +4,14 @@
 // narrow ones. Each key belongs to a leaf. Its entry sits somewhere on the path from the root to
 // that leaf, as high as its score has earned: for each child, a branch holds a *top*, which is the
 // best entry of that child's keys that no branch above it holds.
-part heap, shape, search, rules
+part root, heap, shape, ends, search, rules
 
 import hint
 import ./leaf { Leaf, OnDuplicate }
 import ./order { Bound, Entry, Order }
 import ./ranking { Ranking, Ranks, capacity }
 
-pub type Branch<K: Owned + Copy, S: Owned, P: Owned> {
+type Branch<K: Owned + Copy, S: Owned, P: Owned> {
   // Child i has the keys from split i - 1 up to split i, which is left out. A split may be the key
   // of an entry that has since been removed.
   splits: List<K> = [],
@@ -26,11 +26,6 @@ pub type Branch<K: Owned + Copy, S: Owned, P: Owned> {
 type Children<K: Owned + Copy, S: Owned, P: Owned> =
   | leaves(List<Leaf<K, S, P>>)
   | branches(List<Branch<K, S, P>>)
-
-// Makes the root of an empty tree.
-pub fn Branch.new() -> Branch<K, S, P> { Branch {} }
-
-pub fn Branch.is_bare(self) -> Bool { @tops.is_empty() }
 
 // The index of the child that this key belongs to.
 fn Branch.child_for(self, order: Order<K, S>, key: K) -> Int {

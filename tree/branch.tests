@@ -5,10 +5,9 @@ type Row = Entry<Int, Int, Int>
 
 // `rows` is indexed by key.
 type Pair {
-  root: Branch<Int, Int, Int>,
+  root: Root<Int, Int, Int>,
   rows: List<Row?>,
   rng: random.Rng,
-  height: Int = 1,
   size: Int = 0,
   steps_taken: Int = 0,
 }
@@ -17,15 +16,13 @@ fn is_less(a: Int, b: Int) -> Bool { a < b }
 fn lowest_wins() -> Order<Int, Int> { Order { keys: is_less, scores: is_less } }
 
 fn Pair.new(key_count: Size, seed: u64) -> Pair {
-  var root = Branch<Int, Int, Int>.new()
-  root.sprout()
-  Pair { root, rows: List.filled(key_count, none), rng: random.new(seed) }
+  Pair { root: Root(), rows: List.filled(key_count, none), rng: random.new(seed) }
 }
 
 fn Pair.insert(edit self, key: Int, score: Int, on_duplicate: OnDuplicate) {
   (row, taken) = (Row { key, score, payload: @steps_taken }, @rows[key])
   is_refused = taken is not none and on_duplicate is :refuse
-  left_out = @root.insert(lowest_wins(), @height, row, on_duplicate)
+  left_out = @root.insert(lowest_wins(), row, on_duplicate)
   expect left_out == if is_refused { some(row) } else { taken }
   if not is_refused { @rows[key] = row }
   @size += Int(taken is none)
@@ -34,19 +31,18 @@ fn Pair.insert(edit self, key: Int, score: Int, on_duplicate: OnDuplicate) {
 
 fn Pair.remove(edit self, key: Int) {
   taken = @rows[key].take()
-  expect @root.remove(lowest_wins(), @height, key) == taken
+  expect @root.remove(lowest_wins(), key) == taken
   @size -= Int(taken is not none)
   @end_step()
 }
 
 fn Pair.end_step(edit self) {
-  @root.mend_root(lowest_wins(), edit @height)
   @steps_taken += 1
   if @steps_taken % (@rows.size / 10) == 0 { @check() }
 }
 
 fn Pair.check(edit self) {
-  tested claim @root.is_sound_root(lowest_wins(), @height, @size)
+  tested claim @root.is_sound(lowest_wins(), @size)
 
   for scale in 0..8 {
     first = @rng.below(@rows.size)
@@ -58,10 +54,9 @@ fn Pair.check(edit self) {
 fn Pair.check_queries(self, first: Int, end: Int, threshold: Int) {
   expect @root.find(lowest_wins(), first) == @rows[first]
   inside = @rows[first..end].filter_map(row => row)
-  var best: read Row? = none, found = List<read Row>()
-  @root.find_best(lowest_wins(), :inclusive(first), :exclusive(end), edit best)
+  best = @root.best(lowest_wins(), :inclusive(first), :exclusive(end))
   expect best == inside.min_by(row => (row.score, row.key))
-  @root.collect(lowest_wins(), :exclusive(first - 1), :inclusive(end - 1), threshold, edit found)
+  found = @root.beating(lowest_wins(), :exclusive(first - 1), :inclusive(end - 1), threshold)
   expected = inside.filter(row => row.score < threshold)
   expect found.map(row => Row { ..row }).sorted_by(row => row.key) == expected
 }
@@ -101,7 +96,7 @@ fn Pair.fill_and_empty(edit self, arrivals: Sequence, departures: Sequence, scor
     }
   }
 
-  full_height = @height
+  full_height = @root.height
   for key in @keys_in(departures) {
     @remove(key)
     other = @rng.below(@rows.size)
@@ -112,7 +107,7 @@ fn Pair.fill_and_empty(edit self, arrivals: Sequence, departures: Sequence, scor
     }
   }
 
-  expect @root.tops == [none] and @height == 1
+  expect @root == Root()
   full_height
 }
 

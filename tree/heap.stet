@@ -5,7 +5,7 @@
 part of branch
 
 // Adds an entry. If its key is taken, this returns the entry that was refused or replaced.
-pub fn Branch.insert(
+fn Branch.insert(
   edit self,
   order: Order<K, S>,
   height: Int,
@@ -81,7 +81,7 @@ fn Branch.insert_at_top(
 }
 
 // Removes the entry that has this key, if there is one.
-pub fn Branch.remove(edit self, order: Order<K, S>, height: Int, key: K) -> Entry<K, S, P>? {
+fn Branch.remove(edit self, order: Order<K, S>, height: Int, key: K) -> Entry<K, S, P>? {
   index = @child_for(order, key)
   if order.is_same_key((try @tops[index]).key, key) {
     return @remove_top(order, height, index, key)

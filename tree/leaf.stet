@@ -12,6 +12,12 @@ pub type OnDuplicate = refuse | replace
 
 pub fn Leaf.new() -> Leaf<K, S, P> { Leaf {} }
 
+pub fn Leaf.with_room_for(size: Int) -> Leaf<K, S, P> {
+  var leaf = Leaf<K, S, P> {}
+  leaf.entries.reserve_exact(size)
+  leaf
+}
+
 // The index where this key is, or would go.
 fn Leaf.position(self, order: Order<K, S>, key: K) -> Int {
   @entries.partition_point(entry => order.is_before(entry.key, key))
@@ -68,6 +74,13 @@ pub fn Leaf.insert(
   replace(edit @entries[index], entry)
 }
 
+// Adds an entry whose key comes after all that are here.
+pub fn Leaf.push(edit self, order: Order<K, S>, take entry: Entry<K, S, P>) {
+  index = @entries.size
+  @ranking.insert(index, @rank_for(order, entry.score, index, index))
+  @entries.push(entry)
+}
+
 // Counts the entries that outrank a score. Those before `tie_end` win a tie with it, those from
 // `rest` on lose one, and any between are left out. This is quicker than a binary search of the
 // ranking, since no comparison waits for another.
@@ -95,7 +108,7 @@ pub fn Leaf.remove(edit self, order: Order<K, S>, key: K) -> Entry<K, S, P>? {
   if @has_at(order, index, key) { @remove_at(index) } else { none }
 }
 
-fn Leaf.remove_at(edit self, index: Int) -> Entry<K, S, P> {
+pub fn Leaf.remove_at(edit self, index: Int) -> Entry<K, S, P> {
   @ranking.remove(index)
   @entries.remove(index)
 }

@@ -1,20 +1,22 @@
 // What the claims mean by a sound tree. None of this is compiled.
 part of branch
 
-// Whether the entry is somewhere in this subtree.
-pub spec fn Branch.holds(self, entry: Entry<K, S, P>) -> Bool {
+pub spec fn Root.holds(self, entry: Entry<K, S, P>) -> Bool { @branch.holds(entry) }
+
+spec fn Branch.holds(self, entry: Entry<K, S, P>) -> Bool {
   @tops.any(top => identical(top, some(entry))) or match @children {
     :leaves(leaves) => leaves.any(leaf => leaf.entries.any(held => identical(held, entry)))
     :branches(branches) => branches.any(child => child.holds(entry))
   }
 }
 
-// The root of a tree with this many levels of branches and this many entries.
-pub spec fn Branch.is_sound_root(self, order: Order<K, S>, height: Int, size: Int) -> Bool {
-  if identical(self, Branch<K, S, P> {}) { return height == 1 and size == 0 }
-  @tops.size >= (if height == 1 { 1 } else { 2 })
-    and @is_sound(order, height, :unbounded, :unbounded, [])
-    and @entry_count() == size
+// It's a sound tree of this many entries.
+pub spec fn Root.is_sound(self, order: Order<K, S>, size: Int) -> Bool {
+  ceiling = @ceiling else return size == 0 and identical(self, Root<K, S, P> {})
+  size > 0
+    and @branch.tops.size >= (if @height == 1 { 1 } else { 2 })
+    and @branch.is_sound(order, @height, :unbounded, :inclusive(ceiling), [])
+    and @branch.entry_count() == size
 }
 
 spec fn Branch.entry_count(self) -> Int {
@@ -81,7 +83,7 @@ spec fn Branch.has_sound_child(
         height == 1
           and leaf.is_sound(order)
           and leaf.entries.size + raised.size <= capacity
-          and (@tops.size == 1 or leaf.entries.size + raised.size > 0)
+          and leaf.entries.size + raised.size > 0
           and leaf.entries.all(entry => {
             order.admits(entry.key, low, high)
               and is_above(order, top, entry)

@@ -1,7 +1,7 @@
 // The queries, which only read the tree.
 part of branch
 
-pub fn Branch.find(self, order: Order<K, S>, key: K) -> read Entry<K, S, P>? {
+fn Branch.find(self, order: Order<K, S>, key: K) -> read Entry<K, S, P>? {
   from self
 
   @find_in_child(order, @child_for(order, key), key)
@@ -37,7 +37,7 @@ fn Branch.span(self, order: Order<K, S>, low: Bound<K>, high: Bound<K>) -> (Int,
 // Improves on `best` with any entry in the range that outranks it. Only the first and the last
 // child can cross a bound, so the search only goes down the two paths that lead to the range's
 // ends.
-pub fn Branch.find_best(
+fn Branch.find_best(
   self,
   order: Order<K, S>,
   low: Bound<K>,
@@ -99,7 +99,7 @@ fn Children.find_best(
 
 // Adds to `found` the entries in the range that beat the threshold. A node's items are tried best
 // first, so away from the range's two ends, each comparison either reports an entry or ends a node.
-pub fn Branch.collect(
+fn Branch.collect(
   self,
   order: Order<K, S>,
   low: Bound<K>,

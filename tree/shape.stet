@@ -21,27 +21,6 @@ fn Children.size_of(self, index: Int) -> Int {
   }
 }
 
-// Gives an empty tree the leaf that its first entry belongs to.
-pub fn Branch.sprout(edit self) {
-  @tops = [none]
-  @children = :leaves([Leaf()])
-}
-
-// Adds a level above a root that's too large, or drops a root that has a single branch below it.
-pub fn Branch.mend_root(edit self, order: Order<K, S>, edit height: Int) {
-  if @tops.size > most_children {
-    below = replace(edit self, Branch())
-    @children = :branches([below])
-    @tops = [@children.pop(order, 0)]
-    @split(order, 0)
-    height += 1
-  } else if @tops.size == 1 and @children is :branches(_) {
-    if @tops[0].take() is some(top) { @children.demote(order, 0, top) }
-    if edit @children is :branches(branches) { self = branches.remove(0) }
-    height -= 1
-  }
-}
-
 // Mends each node below a child on the path to a key's leaf, from the bottom up.
 fn Children.mend_path(edit self, order: Order<K, S>, height: Int, index: Int, key: K) {
   :branches(branches) = edit self else return
