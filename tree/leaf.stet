@@ -18,6 +18,11 @@ pub fn Leaf.with_room_for(size: Int) -> Leaf<K, S, P> {
   leaf
 }
 
+// Starts to load every entry into the cache. A binary search would wait for them one at a time.
+pub fn Leaf.prefetch(self) {
+  for index in 0..@entries.size { @entries.prefetch(index) }
+}
+
 // The index where this key is, or would go.
 fn Leaf.position(self, order: Order<K, S>, key: K) -> Int {
   @entries.partition_point(entry => order.is_before(entry.key, key))
@@ -31,6 +36,7 @@ fn Leaf.has_at(self, order: Order<K, S>, position: Int, key: K) -> Bool {
 pub fn Leaf.find(self, order: Order<K, S>, key: K) -> read Entry<K, S, P>? {
   from self
 
+  @prefetch()
   index = @position(order, key)
   if @has_at(order, index, key) { @entries[index] } else { none }
 }
@@ -61,6 +67,7 @@ pub fn Leaf.insert(
   take entry: Entry<K, S, P>,
   on_duplicate: OnDuplicate,
 ) -> Entry<K, S, P>? {
+  @prefetch()
   index = @position(order, entry.key)
   if not @has_at(order, index, entry.key) {
     @ranking.insert(index, @rank_for(order, entry.score, index, index))
@@ -104,6 +111,7 @@ pub fn Leaf.pop(edit self) -> Entry<K, S, P>? {
 }
 
 pub fn Leaf.remove(edit self, order: Order<K, S>, key: K) -> Entry<K, S, P>? {
+  @prefetch()
   index = @position(order, key)
   if @has_at(order, index, key) { @remove_at(index) } else { none }
 }

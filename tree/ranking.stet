@@ -38,6 +38,12 @@ pub fn Ranking.ranks_in(self, first: Int, end: Int) -> Ranks {
   Ranks { bits: masks.bitmask_x32(rank => (low <= @indexes[rank]) & (@indexes[rank] < high)) }
 }
 
+// Starts to load into the cache the best few of the items from `first` up to `end`.
+pub inline fn Ranking.prefetch<T>(self, items: [T], first: Int, end: Int, count: Int) {
+  var ranks = @ranks_in(first, end)
+  for _ in 0..count { items.prefetch(@at(ranks.take_best() else return)) }
+}
+
 pub fn Ranks.take_best(edit self) -> Int? {
   if @bits == 0 { return none }
   best = @bits.trailing_zeros()

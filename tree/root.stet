@@ -37,9 +37,7 @@ pub fn Root.beating(
 ) -> List<read Entry<K, S, P>> {
   from self
 
-  var found = List<read Entry<K, S, P>>()
-  if not @is_empty() { @branch.collect(order, low, high, threshold, edit found) }
-  found
+  if @is_empty() { [] } else { @branch.beating(order, low, high, threshold) }
 }
 
 // Adds an entry. If its key is taken, this returns the entry that was refused or replaced.

@@ -1,4 +1,4 @@
-// The queries, which only read the tree.
+// Finds the entry with a key, or the best one in a range.
 part of branch
 
 fn Branch.find(self, order: Order<K, S>, key: K) -> read Entry<K, S, P>? {
@@ -18,20 +18,21 @@ fn Branch.find_in_child(self, order: Order<K, S>, index: Int, key: K) -> read En
   }
 }
 
-// The first and the last child that may have keys in a range.
-fn Branch.span(self, order: Order<K, S>, low: Bound<K>, high: Bound<K>) -> (Int, Int) {
-  first = match low {
+// The first child that may have keys in a range.
+inline fn Branch.first_child(self, order: Order<K, S>, low: Bound<K>) -> Int {
+  match low {
     :unbounded => 0
     :inclusive(limit) | :exclusive(limit) => @child_for(order, limit)
   }
+}
 
-  last = match high {
+// The last child that may have keys in a range.
+inline fn Branch.last_child(self, order: Order<K, S>, high: Bound<K>) -> Int {
+  match high {
     :unbounded => @splits.size
     :inclusive(limit) => @child_for(order, limit)
     :exclusive(limit) => @splits.partition_point(split => order.is_before(split, limit))
   }
-
-  (first, last)
 }
 
 // Improves on `best` with any entry in the range that outranks it. Only the first and the last
@@ -46,7 +47,7 @@ fn Branch.find_best(
 ) {
   from self
 
-  (first, last) = @span(order, low, high)
+  (first, last) = (@first_child(order, low), @last_child(order, high))
   var ranks = @ranking.ranks_in(first, last + 1), opens_first = false, opens_last = false
   while ranks.take_best() is some(rank) {
     index = @ranking.at(rank)
@@ -93,43 +94,6 @@ fn Children.find_best(
       var ranks = leaf.ranks_in(order, low, high)
       entry = leaf.ranked(ranks.take_best() else return)
       if best is not some(rival) or order.outranks(entry, rival) { best = entry }
-    }
-  }
-}
-
-// Adds to `found` the entries in the range that beat the threshold. A node's items are tried best
-// first, so away from the range's two ends, each comparison either reports an entry or ends a node.
-fn Branch.collect(
-  self,
-  order: Order<K, S>,
-  low: Bound<K>,
-  high: Bound<K>,
-  threshold: S,
-  edit found: List<read Entry<K, S, P>>,
-) {
-  from self
-
-  (first, last) = @span(order, low, high)
-  var ranks = @ranking.ranks_in(first, last + 1)
-  while ranks.take_best() is some(rank) {
-    index = @ranking.at(rank)
-    top = @tops[index] else break
-    if not order.beats(top.score, threshold) { break }
-    own_low = if index == first { low } else { :unbounded }
-    own_high = if index == last { high } else { :unbounded }
-    if order.is_within(top.key, own_low, own_high) { found.push(top) }
-    match @children {
-      :branches(branches) =>
-        branches[index].collect(order, own_low, own_high, threshold, edit found)
-      :leaves(leaves) => {
-        leaf = leaves[index]
-        var entries = leaf.ranks_in(order, own_low, own_high)
-        while entries.take_best() is some(entry_rank) {
-          entry = leaf.ranked(entry_rank)
-          if not order.beats(entry.score, threshold) { break }
-          found.push(entry)
-        }
-      }
     }
   }
 }
