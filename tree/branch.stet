@@ -4,9 +4,10 @@
 // narrow ones. Each key belongs to a leaf. Its entry sits somewhere on the path from the root to
 // that leaf, as high as its score has earned: for each child, a branch holds a *top*, which is the
 // best entry of that child's keys that no branch above it holds.
-part root, heap, shape, ends, search, sweep, rules
+part root, heap, standings, shape, ends, search, sweep, rules
 
 import hint
+import ./leads { Leads }
 import ./leaf { Leaf, OnDuplicate }
 import ./order { Bound, Entry, Order }
 import ./ranking { Ranking, Ranks, capacity }
@@ -19,6 +20,7 @@ type Branch<K: Owned + Copy, S: Owned, P: Owned> {
   tops: List<Entry<K, S, P>?> = [],
   // Ranks the tops. Any that are none come last.
   ranking: Ranking = Ranking(),
+  leads: Leads = Leads(),
   children: Children<K, S, P> = :leaves([]),
 }
 

@@ -11,6 +11,9 @@ fn Branch.try_append(
   take entry: Entry<K, S, P>,
 ) -> Entry<K, S, P>? {
   last = @splits.size
+
+  // The last child's lead keeps changing, so it's only measured once there's a child after it.
+  @leads.set(last, 0)
   goes_below = @tops[last] is some(top) and not order.beats(entry.score, top.score)
   match edit @children {
     :branches(branches) => {
@@ -24,12 +27,10 @@ fn Branch.try_append(
       @splits.push(entry.key)
       @tops.push(entry)
       @rank_new(order, last + 1)
+      @measure_lead(order, last)
     }
     :leaves(leaves) if goes_below => leaves[last].push(order, entry)
-    :leaves(leaves) => {
-      if replace(edit @tops[last], entry) is some(loser) { leaves[last].demote(order, loser) }
-      @rank_again(order, last)
-    }
+    :leaves(_) => @displace_top(order, last, entry)
   }
 
   none
@@ -45,7 +46,7 @@ fn Branch.try_remove_first(edit self, order: Order<K, S>, key: K) -> Entry<K, S,
       // The leaf mustn't be left with nothing, since it would then have to be merged.
       first = try leaves[0].entries.first()
       if order.is_same_key(first.key, key) { return leaves[0].remove_at(0) }
-      if order.is_same_key((try @tops[0]).key, key) { @take_top(order, 0) } else { none }
+      if order.is_same_key((try @tops[0]).key, key) { @take_top_unmeasured(order, 0) } else { none }
     }
   }
 }

@@ -17,8 +17,11 @@ fn Branch.insert(
     return @insert_at_top(order, height, index, entry, on_duplicate)
   }
 
+  cuts_lead = @cuts_lead(order, index, entry)
   left_out = @children.insert(order, height, index, entry, on_duplicate)
-  if left_out is none or on_duplicate is :replace { @mend(order, height, index) }
+  if left_out is not none and on_duplicate is :refuse { return left_out }
+  if cuts_lead { @measure_lead(order, index) }
+  @mend(order, height, index)
   left_out
 }
 
@@ -69,11 +72,12 @@ fn Branch.insert_at_top(
 
   if @goes_below_top(order, index, entry) {
     _ = @children.insert(order, height, index, entry, :refuse)
+    @measure_lead(order, index)
   } else {
-    if @tops[index].take() is some(loser) { @children.demote(order, index, loser) }
-    if replaced is none { @children.mend_path(order, height, index, entry.key) }
-    @tops[index] = entry
-    @rank_again(order, index)
+    @displace_top(order, index, entry)
+    if replaced is none and @tops[index] is some(top) {
+      @children.mend_path(order, height, index, top.key)
+    }
   }
 
   @mend(order, height, index)
@@ -118,11 +122,27 @@ fn Branch.remove_top(
   removed
 }
 
+// Makes an entry a child's top. It has to outrank the present one, which moves down.
+fn Branch.displace_top(edit self, order: Order<K, S>, index: Int, take entry: Entry<K, S, P>) {
+  if replace(edit @tops[index], entry) is some(loser) { @children.demote(order, index, loser) }
+  former_rank = @unrank(index)
+  @rank_new(order, index)
+  @leads.set(index, former_rank + 1)
+}
+
 // Removes a child's top, and moves the child's best entry up in its place.
 fn Branch.take_top(edit self, order: Order<K, S>, index: Int) -> Entry<K, S, P>? {
+  top = @take_top_unmeasured(order, index)
+  @measure_lead(order, index)
+  top
+}
+
+// The same, but it leaves the child with a lead of 0.
+fn Branch.take_top_unmeasured(edit self, order: Order<K, S>, index: Int) -> Entry<K, S, P>? {
   top = try @tops[index].take()
   @tops[index] = @children.pop(order, index)
-  @rank_again(order, index)
+  _ = @unrank(index)
+  @rank_new(order, index)
   top
 }
 
@@ -149,32 +169,7 @@ fn Children.demote(edit self, order: Order<K, S>, index: Int, take entry: Entry<
 fn Branch.demote(edit self, order: Order<K, S>, take entry: Entry<K, S, P>) {
   index = @child_for(order, entry.key)
   if replace(edit @tops[index], entry) is some(loser) { @children.demote(order, index, loser) }
-  @ranking.remove(index)
-  @ranking.insert(index, 0)
-}
-
-fn Branch.rank_again(edit self, order: Order<K, S>, index: Int) {
-  @ranking.remove(index)
-  @rank_new(order, index)
-}
-
-// Ranks a top that's in the list, but not yet in the ranking.
-fn Branch.rank_new(edit self, order: Order<K, S>, index: Int) {
-  rank = @ranking.count_leading(@tops.size - 1, ranked => {
-    other = ranked + Int(ranked >= index)
-    overtakes(order, @tops[max(index, other)], @tops[min(index, other)]) == (other > index)
-  })
-
-  @ranking.insert(index, rank)
-}
-
-// Whether a top outranks that of an earlier child, which has the first key and so wins a tie.
-fn overtakes<K: Owned + Copy, S: Owned, P: Owned>(
-  order: Order<K, S>,
-  later: Entry<K, S, P>?,
-  earlier: Entry<K, S, P>?,
-) -> Bool {
-  challenger = later else return false
-  holder = earlier else return true
-  order.beats(challenger.score, holder.score)
+  former_rank = @unrank(index)
+  @rank_at(index, 0)
+  @leads.set(index, former_rank + 1)
 }

@@ -44,6 +44,10 @@ pub inline fn Ranking.prefetch<T>(self, items: [T], first: Int, end: Int, count:
   for _ in 0..count { items.prefetch(@at(ranks.take_best() else return)) }
 }
 
+pub fn Ranks.count_below(self, rank: Int) -> Int {
+  (u64(@bits) & ((u64(1) << rank) - 1)).count_ones()
+}
+
 pub fn Ranks.take_best(edit self) -> Int? {
   if @bits == 0 { return none }
   best = @bits.trailing_zeros()

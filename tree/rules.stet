@@ -49,6 +49,7 @@ spec fn Branch.is_sound(
     } else {
       is_above(order, @tops[a], @tops[b])
     })
+    and (every i in 0..@tops.size { @has_safe_lead(order, i) })
     and every i in 0..@tops.size {
       own_low = if i == 0 { low } else { :inclusive(@splits[i - 1]) }
       own_high = if i == @splits.size { high } else { :exclusive(@splits[i]) }
@@ -61,6 +62,17 @@ spec fn Branch.is_sound(
         above.filter(key => order.admits(key, own_low, own_high)),
       )
     }
+}
+
+spec fn Branch.has_safe_lead(self, order: Order<K, S>, index: Int) -> Bool {
+  lead = @leads.of(index)
+  if lead == 0 { return true }
+  if lead > @tops.size { return false }
+  last_leader = @tops[@ranking.at(lead - 1)]
+  match @children {
+    :leaves(leaves) => leaves[index].entries.all(entry => is_above(order, last_leader, entry))
+    :branches(branches) => branches[index].tops.all(top => is_above(order, last_leader, top))
+  }
 }
 
 spec fn Branch.has_sound_child(

@@ -49,20 +49,32 @@ fn Branch.find_best(
 
   (first, last) = (@first_child(order, low), @last_child(order, high))
   var ranks = @ranking.ranks_in(first, last + 1), opens_first = false, opens_last = false
+
+  // The rank of the top that ended the walk. Nothing that it outranks is of any use.
+  var cutoff = capacity
   while ranks.take_best() is some(rank) {
     index = @ranking.at(rank)
     top = @tops[index] else break
-    if best is some(rival) and order.outranks(rival, top) { break }
-    if index == first and not order.meets_low(top.key, low) {
-      opens_first = true
-    } else if index == last and not order.meets_high(top.key, high) {
-      opens_last = true
-    } else {
+    if best is not some(rival) or order.outranks(top, rival) {
+      if index == first and not order.meets_low(top.key, low) {
+        opens_first = true
+        continue
+      }
+
+      if index == last and not order.meets_high(top.key, high) {
+        opens_last = true
+        continue
+      }
+
       best = top
-      break
     }
+
+    cutoff = rank
+    break
   }
 
+  opens_first = opens_first and @leads.of(first) <= cutoff
+  opens_last = opens_last and @leads.of(last) <= cutoff
   if first == last {
     if opens_first or opens_last { @children.find_best(order, first, low, high, edit best) }
     return

@@ -66,6 +66,8 @@ fn Branch.split(edit self, order: Order<K, S>, index: Int) {
   @splits.insert(index, split)
   @tops.insert(vacant, @children.pop(order, vacant))
   @rank_new(order, vacant)
+  @measure_lead(order, index)
+  @measure_lead(order, index + 1)
 }
 
 // Moves a child's items from `at` on to a new child, and returns the key that divides the two.
@@ -89,19 +91,21 @@ fn Children.split(edit self, index: Int, at: Int) -> K {
 // Moves the children from this index on to a new branch. The split before them is left behind.
 fn Branch.split_off(edit self, at: Int) -> Branch<K, S, P> {
   ranking = @ranking.slice(at, @tops.size)
+  leads = @leads_within(at, @tops.size)
+  @leads = @leads_within(0, at)
   @ranking = @ranking.slice(0, at)
   children: Children<K, S, P> = match edit @children {
     :leaves(leaves) => :leaves(leaves.split_off(at))
     :branches(branches) => :branches(branches.split_off(at))
   }
 
-  Branch { splits: @splits.split_off(at), tops: @tops.split_off(at), ranking, children }
+  Branch { splits: @splits.split_off(at), tops: @tops.split_off(at), ranking, leads, children }
 }
 
 // Joins a child and the next one. The better of their tops stays, and the other moves down.
 fn Branch.merge(edit self, order: Order<K, S>, index: Int) {
   loser = index + Int(@ranking.rank_of(index) < @ranking.rank_of(index + 1))
-  @ranking.remove(loser)
+  _ = @unrank(loser)
   if @tops.remove(loser) is some(top) { @children.demote(order, loser, top) }
   split = @splits.remove(index)
   match edit @children {
@@ -114,13 +118,20 @@ fn Branch.merge(edit self, order: Order<K, S>, index: Int) {
       branches[index].append(order, split, next)
     }
   }
+
+  @measure_lead(order, index)
 }
 
 // Takes over the children of the next branch in order of key.
 fn Branch.append(edit self, order: Order<K, S>, take split: K, take next: Branch<K, S, P>) {
-  @ranking = @ranking.joined(@tops.size, next.ranking, next.tops.size, (later, earlier) => {
+  ranking = @ranking.joined(@tops.size, next.ranking, next.tops.size, (later, earlier) => {
     overtakes(order, next.tops[later], @tops[earlier])
   })
+
+  var leads = Leads()
+  @carry_leads(ranking, 0, edit leads)
+  next.carry_leads(ranking, @tops.size, edit leads)
+  (@ranking, @leads) = (ranking, leads)
 
   Branch { splits, tops, children, .. } = take next
   @splits.push(split)

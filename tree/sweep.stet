@@ -103,17 +103,25 @@ inline fn Sweep.take_tops(
 
   branch = visit.node
   var ranks = branch.ranking.ranks_in(visit.first, Int(visit.last) + 1)
+  var passed: u32 = 0
   while ranks.take_best() is some(rank) {
     index = branch.ranking.at(rank)
-    top = branch.tops[index] else break
-    if not order.beats(top.score, threshold) { break }
-    crosses_low = visit.crosses_low and index == visit.first
-    crosses_high = visit.crosses_high and index == visit.last
-    if (not crosses_low or order.meets_low(top.key, low))
-        and (not crosses_high or order.meets_high(top.key, high)) {
-      @found.push(top)
+    if branch.tops[index] is not some(top) or not order.beats(top.score, threshold) {
+      passed &= branch.leads.may_outrank(rank)
+      break
     }
 
+    passed |= u32(1) << index
+    is_outside = (visit.crosses_low and index == visit.first and not order.meets_low(top.key, low))
+      or (visit.crosses_high and index == visit.last and not order.meets_high(top.key, high))
+    if not is_outside { @found.push(top) }
+  }
+
+  while passed != 0 {
+    index = passed.trailing_zeros()
+    passed &= passed - 1
+    crosses_low = visit.crosses_low and index == visit.first
+    crosses_high = visit.crosses_high and index == visit.last
     match branch.children {
       :leaves(leaves) => {
         leaves.prefetch(index)
