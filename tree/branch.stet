@@ -33,3 +33,16 @@ type Children<K: Owned + Copy, S: Owned, P: Owned> =
 fn Branch.child_for(self, order: Order<K, S>, key: K) -> Int {
   @splits.partition_point(split => not order.is_before(key, split))
 }
+
+// Starts to load all that a search for a key could read in a child, which would otherwise wait for
+// one cache line at a time.
+inline fn Children.prefetch_keys(self, index: Int) {
+  match self {
+    :leaves(leaves) => leaves[index].prefetch()
+    :branches(branches) => {
+      splits = branches[index].splits
+      for i in 0..splits.size by 4 { splits.prefetch(i) }
+      splits.prefetch(splits.size - 1)
+    }
+  }
+}

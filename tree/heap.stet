@@ -13,6 +13,9 @@ fn Branch.insert(
   on_duplicate: OnDuplicate,
 ) -> Entry<K, S, P>? {
   index = @child_for(order, entry.key)
+  @tops.prefetch(index)
+  @tops.prefetch(@ranking.at(max(@leads.of(index) - 1, 0)))
+  @children.prefetch_keys(index)
   if not @goes_below_top(order, index, entry) {
     return @insert_at_top(order, height, index, entry, on_duplicate)
   }
@@ -87,6 +90,8 @@ fn Branch.insert_at_top(
 // Removes the entry that has this key, if there is one.
 fn Branch.remove(edit self, order: Order<K, S>, height: Int, key: K) -> Entry<K, S, P>? {
   index = @child_for(order, key)
+  @tops.prefetch(index)
+  @children.prefetch_keys(index)
   if order.is_same_key((try @tops[index]).key, key) {
     return @remove_top(order, height, index, key)
   }

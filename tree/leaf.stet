@@ -36,7 +36,6 @@ fn Leaf.has_at(self, order: Order<K, S>, position: Int, key: K) -> Bool {
 pub fn Leaf.find(self, order: Order<K, S>, key: K) -> read Entry<K, S, P>? {
   from self
 
-  @prefetch()
   index = @position(order, key)
   if @has_at(order, index, key) { @entries[index] } else { none }
 }
@@ -67,7 +66,6 @@ pub fn Leaf.insert(
   take entry: Entry<K, S, P>,
   on_duplicate: OnDuplicate,
 ) -> Entry<K, S, P>? {
-  @prefetch()
   index = @position(order, entry.key)
   if not @has_at(order, index, entry.key) {
     @ranking.insert(index, @rank_for(order, entry.score, index, index))
@@ -111,7 +109,6 @@ pub fn Leaf.pop(edit self) -> Entry<K, S, P>? {
 }
 
 pub fn Leaf.remove(edit self, order: Order<K, S>, key: K) -> Entry<K, S, P>? {
-  @prefetch()
   index = @position(order, key)
   if @has_at(order, index, key) { @remove_at(index) } else { none }
 }

@@ -10,6 +10,8 @@ fn Branch.find(self, order: Order<K, S>, key: K) -> read Entry<K, S, P>? {
 fn Branch.find_in_child(self, order: Order<K, S>, index: Int, key: K) -> read Entry<K, S, P>? {
   from self
 
+  @tops.prefetch(index)
+  @children.prefetch_keys(index)
   top = try @tops[index]
   if order.is_same_key(top.key, key) { return top }
   match @children {
