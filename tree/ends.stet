@@ -1,23 +1,58 @@
 // Shortcuts for the two ends of the tree, since keys such as times are mostly added after all the
 // others and removed oldest first. Each goes straight down the tree's edge, and leaves anything
 // that reaches above the lowest branch to the general update.
+//
+// The lead of a child at either end keeps changing, so these leave it at 0 and don't measure it.
 part of branch
 
 // Adds an entry whose key comes after every key and split in the tree, or else hands it back.
-fn Branch.try_append(
+inline fn Branch.try_append(
+  edit self,
+  order: Order<K, S>,
+  height: Int,
+  take entry: Entry<K, S, P>,
+) -> Entry<K, S, P>? {
+  handed_back = try @try_append_to_leaf(order, height, entry)
+  @try_append_above_leaf(order, height, handed_back)
+}
+
+// Most entries lose to their leaf's top, and so to every top above it, which needn't be read.
+fn Branch.try_append_to_leaf(
   edit self,
   order: Order<K, S>,
   height: Int,
   take entry: Entry<K, S, P>,
 ) -> Entry<K, S, P>? {
   last = @splits.size
+  match edit @children {
+    :branches(branches) => branches[last].try_append_to_leaf(order, height, entry)
+    :leaves(leaves) => {
+      top = @tops[last] else return entry
+      if order.beats(entry.score, top.score) or leaves[last].entries.size >= most_entries(height) {
+        return entry
+      }
 
-  // The last child's lead keeps changing, so it's only measured once there's a child after it.
+      @leads.set(last, 0)
+      leaves[last].push(order, entry)
+      none
+    }
+  }
+}
+
+// Makes the entry the top of the last leaf, or of a new one if that's full.
+fn Branch.try_append_above_leaf(
+  edit self,
+  order: Order<K, S>,
+  height: Int,
+  take entry: Entry<K, S, P>,
+) -> Entry<K, S, P>? {
+  last = @splits.size
   @leads.set(last, 0)
-  goes_below = @tops[last] is some(top) and not order.beats(entry.score, top.score)
   match edit @children {
     :branches(branches) => {
-      return if goes_below { branches[last].try_append(order, height, entry) } else { entry }
+      top = @tops[last] else return entry
+      if order.beats(entry.score, top.score) { return entry }
+      return branches[last].try_append_above_leaf(order, height, entry)
     }
     :leaves(leaves) if leaves[last].entries.size >= most_entries(height) => {
       if @tops.size == most_children { return entry }
@@ -29,7 +64,6 @@ fn Branch.try_append(
       @rank_new(order, last + 1)
       @measure_lead(order, last)
     }
-    :leaves(leaves) if goes_below => leaves[last].push(order, entry)
     :leaves(_) => @displace_top(order, last, entry)
   }
 

@@ -127,6 +127,11 @@ pub fn Leaf.split_off(edit self, at: Int) -> Leaf<K, S, P> {
 
 // Takes over the entries of the next leaf in order of key.
 pub fn Leaf.append(edit self, order: Order<K, S>, take next: Leaf<K, S, P>) {
+  if @entries.is_empty() {
+    self = next
+    return
+  }
+
   @ranking = @ranking.joined(@entries.size, next.ranking, next.entries.size, (later, earlier) => {
     order.beats(next.entries[later].score, @entries[earlier].score)
   })

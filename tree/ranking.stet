@@ -29,7 +29,17 @@ pub inline fn Ranking.rank_of(self, index: Int) -> Int {
 
 // Of the first `size` ranks, counts those whose item `leads`. They have to come before the rest.
 pub inline fn Ranking.count_leading(self, size: Int, leads: fn(Int) -> Bool) -> Int {
-  @indexes[..size].partition_point(index => leads(index))
+  if size == 0 { return 0 }
+
+  // This is a binary search with no branch to mispredict, which partition_point would have here.
+  var first = 0, left = size
+  while left > 1 {
+    half = left >> 1
+    first += half & -Int(leads(@indexes[first + half - 1]))
+    left -= half
+  }
+
+  first + Int(leads(@indexes[first]))
 }
 
 // The ranks of the items from `first` up to `end`, which is left out.
