@@ -31,18 +31,29 @@ type Children<K: Owned + Copy, S: Owned, P: Owned> =
 
 // The index of the child that this key belongs to.
 fn Branch.child_for(self, order: Order<K, S>, key: K) -> Int {
+  @prefetch_splits()
   @splits.partition_point(split => not order.is_before(key, split))
 }
 
-// Starts to load all that a search for a key could read in a child, which would otherwise wait for
-// one cache line at a time.
+// The rest only start to load memory into the cache, so that misses overlap instead of coming one
+// after another.
+
+inline fn Branch.prefetch_splits(self) {
+  for eighths in [1, 4, 7] { @splits.prefetch((@splits.size * eighths) >> 3) }
+}
+
+// Asks for a child's own record, which says where its lists are.
+inline fn Children.prefetch(self, index: Int) {
+  match self {
+    :leaves(leaves) => leaves.prefetch(index)
+    :branches(branches) => branches.prefetch(index)
+  }
+}
+
+// Asks for what a search for a key would read in a child.
 inline fn Children.prefetch_keys(self, index: Int) {
   match self {
     :leaves(leaves) => leaves[index].prefetch()
-    :branches(branches) => {
-      splits = branches[index].splits
-      for i in 0..splits.size by 4 { splits.prefetch(i) }
-      splits.prefetch(splits.size - 1)
-    }
+    :branches(branches) => branches[index].prefetch_splits()
   }
 }

@@ -14,7 +14,6 @@ fn Branch.insert(
 ) -> Entry<K, S, P>? {
   index = @child_for(order, entry.key)
   @tops.prefetch(index)
-  @tops.prefetch(@ranking.at(max(@leads.of(index) - 1, 0)))
   @children.prefetch_keys(index)
   if not @goes_below_top(order, index, entry) {
     return @insert_at_top(order, height, index, entry, on_duplicate)

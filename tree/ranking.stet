@@ -50,8 +50,15 @@ pub fn Ranking.ranks_in(self, first: Int, end: Int) -> Ranks {
 
 // Starts to load into the cache the best few of the items from `first` up to `end`.
 pub inline fn Ranking.prefetch<T>(self, items: [T], first: Int, end: Int, count: Int) {
-  var ranks = @ranks_in(first, end)
-  for _ in 0..count { items.prefetch(@at(ranks.take_best() else return)) }
+  var bits = @ranks_in(first, end).bits
+  if bits == 0 { return }
+
+  // If there are too few, the last is asked for again, which costs less than a mispredicted exit.
+  for _ in 0..count {
+    items.prefetch(@at(bits.trailing_zeros()))
+    rest = bits & (bits - 1)
+    bits = if rest == 0 { bits } else { rest }
+  }
 }
 
 pub fn Ranks.count_below(self, rank: Int) -> Int {

@@ -33,7 +33,10 @@ inline fn Branch.last_child(self, order: Order<K, S>, high: Bound<K>) -> Int {
   match high {
     :unbounded => @splits.size
     :inclusive(limit) => @child_for(order, limit)
-    :exclusive(limit) => @splits.partition_point(split => order.is_before(split, limit))
+    :exclusive(limit) => {
+      @prefetch_splits()
+      @splits.partition_point(split => order.is_before(split, limit))
+    }
   }
 }
 
@@ -50,6 +53,8 @@ fn Branch.find_best(
   from self
 
   (first, last) = (@first_child(order, low), @last_child(order, high))
+  @children.prefetch(first)
+  @children.prefetch(last)
   var ranks = @ranking.ranks_in(first, last + 1), opens_first = false, opens_last = false
 
   // The rank of the top that ended the walk. Nothing that it outranks is of any use.
@@ -77,6 +82,8 @@ fn Branch.find_best(
 
   opens_first = opens_first and @leads.of(first) <= cutoff
   opens_last = opens_last and @leads.of(last) <= cutoff
+  if opens_first { @children.prefetch_keys(first) }
+  if opens_last { @children.prefetch_keys(last) }
   if first == last {
     if opens_first or opens_last { @children.find_best(order, first, low, high, edit best) }
     return

@@ -122,15 +122,11 @@ inline fn Sweep.take_tops(
     passed &= passed - 1
     crosses_low = visit.crosses_low and index == visit.first
     crosses_high = visit.crosses_high and index == visit.last
+    branch.children.prefetch(index)
     match branch.children {
-      :leaves(leaves) => {
-        leaves.prefetch(index)
-        @leaves.push(Visit { node: leaves[index], crosses_low, crosses_high })
-      }
-      :branches(branches) => {
-        branches.prefetch(index)
+      :leaves(leaves) => @leaves.push(Visit { node: leaves[index], crosses_low, crosses_high })
+      :branches(branches) =>
         @branches.push(Visit { node: branches[index], crosses_low, crosses_high })
-      }
     }
   }
 }
