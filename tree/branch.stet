@@ -11,6 +11,7 @@ import ./leads { Leads }
 import ./leaf { Leaf, OnDuplicate }
 import ./order { Bound, Entry, Order }
 import ./ranking { Ranking, Ranks, capacity }
+import ./room { append_snugly, insert_snugly, split_snugly }
 
 type Branch<K: Owned + Copy, S: Owned, P: Owned> {
   // Child i has the keys from split i - 1 up to split i, which is left out. A split may be the key

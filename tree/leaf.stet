@@ -1,6 +1,7 @@
 // The bottom of the tree, where most entries are. A leaf keeps them side by side in order of key.
 import ./order { Bound, Entry, Order }
 import ./ranking { Ranking, Ranks, capacity }
+import ./room { append_snugly, insert_snugly, split_snugly }
 
 pub type Leaf<K: Owned + Copy, S: Owned, P: Owned> {
   pub readonly entries: List<Entry<K, S, P>> = [],
@@ -69,7 +70,7 @@ pub fn Leaf.insert(
   index = @position(order, entry.key)
   if not @has_at(order, index, entry.key) {
     @ranking.insert(index, @rank_for(order, entry.score, index, index))
-    @entries.insert(index, entry)
+    insert_snugly(edit @entries, index, entry)
     return none
   }
 
@@ -100,7 +101,7 @@ fn Leaf.rank_for(self, order: Order<K, S>, score: S, tie_end: Int, rest: Int) ->
 pub fn Leaf.demote(edit self, order: Order<K, S>, take entry: Entry<K, S, P>) {
   index = @position(order, entry.key)
   @ranking.insert(index, 0)
-  @entries.insert(index, entry)
+  insert_snugly(edit @entries, index, entry)
 }
 
 // Removes the best entry.
@@ -122,7 +123,7 @@ pub fn Leaf.remove_at(edit self, index: Int) -> Entry<K, S, P> {
 pub fn Leaf.split_off(edit self, at: Int) -> Leaf<K, S, P> {
   ranking = @ranking.slice(at, @entries.size)
   @ranking = @ranking.slice(0, at)
-  Leaf { entries: @entries.split_off(at), ranking }
+  Leaf { entries: split_snugly(edit @entries, at), ranking }
 }
 
 // Takes over the entries of the next leaf in order of key.
@@ -136,7 +137,7 @@ pub fn Leaf.append(edit self, order: Order<K, S>, take next: Leaf<K, S, P>) {
     order.beats(next.entries[later].score, @entries[earlier].score)
   })
 
-  @entries.append(take next.entries)
+  append_snugly(edit @entries, take next.entries)
 }
 
 pub spec fn Leaf.is_sound(self, order: Order<K, S>) -> Bool {

@@ -63,8 +63,9 @@ fn Branch.split(edit self, order: Order<K, S>, index: Int) {
   split = @children.split(index, at)
   goes_left = @tops[index] is some(top) and order.is_before(top.key, split)
   vacant = index + Int(goes_left)
-  @splits.insert(index, split)
-  @tops.insert(vacant, @children.pop(order, vacant))
+  insert_snugly(edit @splits, index, split)
+  promoted = @children.pop(order, vacant)
+  insert_snugly(edit @tops, vacant, promoted)
   @rank_new(order, vacant)
   @measure_lead(order, index)
   @measure_lead(order, index + 1)
@@ -76,13 +77,13 @@ fn Children.split(edit self, index: Int, at: Int) -> K {
     :leaves(leaves) => {
       next = leaves[index].split_off(at)
       split = copy next.entries[0].key
-      leaves.insert(index + 1, next)
+      insert_snugly(edit leaves, index + 1, next)
       split
     }
     :branches(branches) => {
       next = branches[index].split_off(at)
       split = branches[index].splits.remove(at - 1)
-      branches.insert(index + 1, next)
+      insert_snugly(edit branches, index + 1, next)
       split
     }
   }
@@ -95,11 +96,17 @@ fn Branch.split_off(edit self, at: Int) -> Branch<K, S, P> {
   @leads = @leads_within(0, at)
   @ranking = @ranking.slice(0, at)
   children: Children<K, S, P> = match edit @children {
-    :leaves(leaves) => :leaves(leaves.split_off(at))
-    :branches(branches) => :branches(branches.split_off(at))
+    :leaves(leaves) => :leaves(split_snugly(edit leaves, at))
+    :branches(branches) => :branches(split_snugly(edit branches, at))
   }
 
-  Branch { splits: @splits.split_off(at), tops: @tops.split_off(at), ranking, leads, children }
+  Branch {
+    splits: split_snugly(edit @splits, at),
+    tops: split_snugly(edit @tops, at),
+    ranking,
+    leads,
+    children,
+  }
 }
 
 // Joins a child and the next one. The better of their tops stays, and the other moves down.
@@ -134,12 +141,12 @@ fn Branch.append(edit self, order: Order<K, S>, take split: K, take next: Branch
   (@ranking, @leads) = (ranking, leads)
 
   Branch { splits, tops, children, .. } = take next
-  @splits.push(split)
-  @splits.append(splits)
-  @tops.append(tops)
+  insert_snugly(edit @splits, @splits.size, split)
+  append_snugly(edit @splits, splits)
+  append_snugly(edit @tops, tops)
   match take children {
-    :leaves(more) if edit @children is :leaves(leaves) => leaves.append(more)
-    :branches(more) if edit @children is :branches(branches) => branches.append(more)
+    :leaves(more) if edit @children is :leaves(leaves) => append_snugly(edit leaves, more)
+    :branches(more) if edit @children is :branches(branches) => append_snugly(edit branches, more)
     else => panic("siblings have to be of the same height")
   }
 }
