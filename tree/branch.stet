@@ -6,7 +6,6 @@
 // best entry of that child's keys that no branch above it holds.
 part root, heap, standings, shape, ends, search, sweep, rules
 
-import hint
 import ./leads { Leads }
 import ./leaf { Leaf, OnDuplicate }
 import ./order { Bound, Entry, Order }

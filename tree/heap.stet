@@ -16,6 +16,7 @@ fn Branch.insert(
   @tops.prefetch(index)
   @children.prefetch_keys(index)
   if not @goes_below_top(order, index, entry) {
+    // allow(may-not-terminate): insert_at_top only calls back for a child, which is a level lower.
     return @insert_at_top(order, height, index, entry, on_duplicate)
   }
 
@@ -61,8 +62,6 @@ fn Branch.insert_at_top(
   take entry: Entry<K, S, P>,
   on_duplicate: OnDuplicate,
 ) -> Entry<K, S, P>? {
-  hint.no_inline()
-
   var replaced: Entry<K, S, P>? = none
   if on_duplicate is :refuse {
     if @find_in_child(order, index, entry.key) is not none { return entry }

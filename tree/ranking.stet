@@ -2,7 +2,6 @@
 //
 // A ranking is one vector of bytes. It takes a few instructions and no comparisons to update it, or
 // to pick out the best items in any range of indexes.
-import arrays
 import masks
 
 // The most items that a ranking can hold.
@@ -13,7 +12,13 @@ pub const capacity = 32
 // were there.
 pub type Ranking { indexes: [u8; capacity] = unused }
 
-const unused: [u8; capacity] = arrays.filled_by(rank => u8(rank))
+const unused = own_numbers()
+
+fn own_numbers() -> [u8; capacity] {
+  var indexes = [u8(0); capacity]
+  for rank in 0..capacity { indexes[rank] = u8(rank) }
+  indexes
+}
 
 // A set of ranks, which are taken out best first.
 pub type Ranks { bits: u32 }
