@@ -57,9 +57,9 @@ pub fn PriorityTree.new(
   take key_order: fn(K, K) -> Bool,
   take score_order: fn(S, S) -> Bool,
 ) -> PriorityTree<K, S, P> {
-  tested claim identical(result.order, Order { keys: old key_order, scores: old score_order })
-  tested claim if result.order.is_lawful() { result.is_valid() }
-  tested claim result.size == 0 and every entry: Entry<K, S, P> { not result.holds(entry) }
+  claim identical(result.order, Order { keys: old key_order, scores: old score_order })
+  claim if result.order.is_lawful() { result.is_valid() }
+  claim result.size == 0 and every entry: Entry<K, S, P> { not result.holds(entry) }
 
   PriorityTree { order: Order { keys: key_order, scores: score_order }, root: Root(), size: 0 }
 }
