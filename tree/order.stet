@@ -23,10 +23,6 @@ pub fn Order.outranks<K: Owned + Copy, S: Owned, P: Owned>(
   @beats(a.score, b.score) or (not @beats(b.score, a.score) and @is_before(a.key, b.key))
 }
 
-pub fn Order.is_within(self, key: K, low: Bound<K>, high: Bound<K>) -> Bool {
-  @meets_low(key, low) and @meets_high(key, high)
-}
-
 pub fn Order.meets_low(self, key: K, low: Bound<K>) -> Bool {
   match low {
     :unbounded => true
