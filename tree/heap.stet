@@ -129,7 +129,7 @@ fn Branch.remove_top(
 fn Branch.displace_top(edit self, order: Order<K, S>, index: Int, take entry: Entry<K, S, P>) {
   if replace(edit @tops[index], entry) is some(loser) { @children.demote(order, index, loser) }
   former_rank = @unrank(index)
-  @rank_new(order, index)
+  @rank_between(order, index, 0, former_rank)
   @leads.set(index, former_rank + 1)
 }
 
@@ -144,8 +144,11 @@ fn Branch.take_top(edit self, order: Order<K, S>, index: Int) -> Entry<K, S, P>?
 fn Branch.take_top_unmeasured(edit self, order: Order<K, S>, index: Int) -> Entry<K, S, P>? {
   top = try @tops[index].take()
   @tops[index] = @children.pop(order, index)
-  _ = @unrank(index)
-  @rank_new(order, index)
+
+  // The tops that led the child's best entry still lead it, apart from the one that has left.
+  still_leading = if @tops[index] is none { 0 } else { @leads.of(index) - 1 }
+  former_rank = @unrank(index)
+  @rank_between(order, index, max(former_rank, still_leading), @tops.size - 1)
   top
 }
 

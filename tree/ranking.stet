@@ -32,19 +32,20 @@ pub inline fn Ranking.rank_of(self, index: Int) -> Int {
   masks.bitmask_x32(rank => @indexes[rank] == wanted).trailing_zeros()
 }
 
-// Of the first `size` ranks, counts those whose item `leads`. They have to come before the rest.
-pub inline fn Ranking.count_leading(self, size: Int, leads: fn(Int) -> Bool) -> Int {
-  if size == 0 { return 0 }
+// Counts the ranks whose item `leads`, which have to come before the rest. The caller knows that
+// there are from `least` to `most`. It's often just `least`, so that's tried first.
+pub inline fn Ranking.count_leading(self, least: Int, most: Int, leads: fn(Int) -> Bool) -> Int {
+  if least == most or not leads(@indexes[least]) { return least }
 
   // This is a binary search with no branch to mispredict, which partition_point would have here.
-  var first = 0, left = size
-  while left > 1 {
-    half = left >> 1
-    first += half & -Int(leads(@indexes[first + half - 1]))
-    left -= half
+  var count = least + 1, choices = most - least
+  while choices > 1 {
+    half = choices >> 1
+    count += half & -Int(leads(@indexes[count + half - 1]))
+    choices -= half
   }
 
-  first + Int(leads(@indexes[first]))
+  count
 }
 
 // The ranks of the items from `first` up to `end`, which is left out.

@@ -16,7 +16,12 @@ fn Branch.rank_at(edit self, index: Int, rank: Int) {
 
 // Ranks a top that's in the list, but not yet in the ranking.
 fn Branch.rank_new(edit self, order: Order<K, S>, index: Int) {
-  rank = @ranking.count_leading(@tops.size - 1, ranked => {
+  @rank_between(order, index, 0, @tops.size - 1)
+}
+
+// The same, for a top whose rank is known to be from `least` to `most`.
+fn Branch.rank_between(edit self, order: Order<K, S>, index: Int, least: Int, most: Int) {
+  rank = @ranking.count_leading(least, most, ranked => {
     other = ranked + Int(ranked >= index)
     overtakes(order, @tops[max(index, other)], @tops[min(index, other)]) == (other > index)
   })
@@ -49,7 +54,11 @@ inline fn Branch.top_outranks(self, order: Order<K, S>, index: Int, child: Int, 
 
 fn Branch.measure_lead(edit self, order: Order<K, S>, index: Int) {
   lead = if @children.best(index) is some(best) {
-    @ranking.count_leading(@tops.size, other => @top_outranks(order, other, index, best.score))
+    @ranking.count_leading(
+      @ranking.rank_of(index) + 1,
+      @tops.size,
+      other => @top_outranks(order, other, index, best.score),
+    )
   } else {
     @tops.size
   }
