@@ -44,27 +44,28 @@ demo/main.stet is a longer one, which finds the worst latencies in a window of t
 - **Ties.** Of entries whose scores tie, the one whose key comes first is the best. A score that ties with a threshold doesn't beat it.
 - **Keys are unique.** If yours can repeat, use a pair such as `(time, id)`, as the demo does.
 - **Ranges** are `KeyRange.closed(a, b)`, `KeyRange.half_open(a, b)`, `KeyRange.all()`, or any two bounds, as in `KeyRange { low: :exclusive(a), high: :unbounded }`. One that ends before it starts is empty.
-- **Copies.** The tree keeps about three copies of each key. Scores and payloads are never copied, and queries lend their entries, so finish with an answer before you change the tree.
+- **Copies.** The tree keeps each key once, and a copy of about one in twenty. Scores and payloads are never copied, and queries lend their entries, so finish with an answer before you change the tree. An update may move a few dozen entries, so put a very large payload in a `Box`.
 
-With a million entries of three Ints, the tree takes about 130 bytes an entry. An update takes 0.2 to 2 µs, and `best` up to 1.5 µs (test/scale.stet).
+With a million entries, the tree takes about 10 bytes an entry beyond the entries themselves. An update takes up to 1 µs, or under 0.1 µs if keys arrive in order and leave oldest first with scores that don't trend. `best` takes up to 0.7 µs. test/scale.stet and test/load.stet print these times.
 
 ## What's proved
-These hold for calls that return, if both comparisons are strict weak orders.
+Very little, since the tree was rewritten for speed and its proofs have yet to be redone.
+- A new tree is empty and has the comparisons that it was given, and it's sound if both are strict weak orders.
+- No call that returns changes a tree's comparisons.
+
+## What's only tested
+These are meant to hold if both comparisons are strict weak orders. prioritytree.stet states most of them as `tested` claims, but a test can only try those on a few values. So the tests also compare the tree with a plain scan, through generated updates and in trees of up to 24,000 entries, whose structure they check too.
 - `best` returns an entry in the range that wins against every other one there, by score and then by key. It returns none only if the range has no entries.
 - `beating` lists each entry in the range that beats the threshold, once, and nothing else.
 - `get` and `has` find an entry exactly when one has the key.
 - `add`, `put` and `remove` change only the entry that they name, and `size` goes up or down to match. `add` fails exactly when the key is taken, and then changes nothing.
 - Two trees with the same comparisons and entries give the same answers, apart from the order of `beating`'s list. Adding a new entry and then removing it brings back the same entries, and so the same answers.
-- The tree stays balanced. If its size has b binary digits (1 if it's empty), `get` makes at most 6b comparisons, `best` 20b, `remove` 38b, `add` 46b and `put` 78b. `beating` makes at most 16b, and 2 more for each entry that it lists.
-
-The proofs are checked for keys and scores whose comparisons are arbitrary tables, and for Ints with `ascending` and `descending` (proved.stet). The code can do nothing with other types but compare, move and copy them in the same way.
-
-## What's only tested
-- That the calls return, without a panic, and the time that they take apart from comparisons. test/scale.stet runs a million entries in sorted, tied and shuffled orders.
-- `ascending` and `descending` on floats, and `KeyRange.all` and `is_empty`.
+- The tree stays balanced. If its size has b binary digits (1 if it's empty), `get` makes at most 6b comparisons, `best` 20b, `remove` 38b, `add` 46b and `put` 78b. `beating` makes at most 16b, and 2 more for each entry that it lists. tests/cost.tests counts them.
+- The calls return, without a panic, and quickly. test/scale.stet runs a million entries in sorted, tied and shuffled orders, and test/load.stet checks millions of answers against those of the earlier, proved tree.
+- `ascending` and `descending`, also on floats, and the ways to make a `KeyRange`.
 - Text keys, and payloads that can't be copied.
 
-The tests also compare the tree with a plain list, through generated updates.
-
 ## How it works
-It's McCreight's tree, which is a search tree by key and a heap by score at once. It's balanced as a weak AVL tree, which needs at most a double rotation for any update. tree/node.stet is the place to start reading.
+It's McCreight's tree, which is a search tree by key and a heap by score at once, in the shape of a B-tree with nodes up to 32 wide. A branch holds the best remaining entry of each child, and each node ranks its entries by score in one vector of bytes, so a query reads little besides what it reports. tree/branch.stet is the place to start reading.
+
+An update follows one path, and now and then splits or merges nodes on it. Each of those moves entries along one more path, so the rare update that does it on all h levels makes about h²/2 moves. A tree that fits in memory has at most 16 levels, and that's then at most 3b moves.

@@ -15,7 +15,7 @@ pub fn with_any_comparisons(keys: [(AnyKey, AnyKey)], scores: [(AnyScore, AnySco
   Tree.new(is_listed(_, _, keys), is_listed(_, _, scores))
 }
 
-// These two have every call of the package proved for those comparisons.
+// These two have each claim of the package that isn't marked `tested` proved for those comparisons.
 pub fn query(tree: Tree, key: AnyKey, range: KeyRange<AnyKey>, threshold: AnyScore) -> Bool {
   tree.has(key) and tree.best(range) is none and tree.beating(range, threshold).is_empty()
 }
