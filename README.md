@@ -46,7 +46,7 @@ demo/main.stet is a longer one, which finds the worst latencies in a window of t
 - **Ranges** are `KeyRange.closed(a, b)`, `KeyRange.half_open(a, b)`, `KeyRange.all()`, or any two bounds, as in `KeyRange { low: :exclusive(a), high: :unbounded }`. One that ends before it starts is empty.
 - **Copies.** The tree keeps each key once, and a copy of about one in twenty. Scores and payloads are never copied, and queries lend their entries, so finish with an answer before you change the tree. An update may move a few dozen entries, so put a very large payload in a `Box`.
 
-With a million entries, the tree takes about 10 bytes an entry beyond the entries themselves. An update takes up to 1 µs, or under 0.1 µs if keys arrive in order and leave oldest first with scores that don't trend. `best` takes up to 0.7 µs. test/scale.stet and test/load.stet print these times.
+With a million entries, the tree takes 10 to 13 bytes an entry beyond the entries themselves. An update takes up to 1 µs, or under 0.1 µs if keys arrive in order and leave oldest first with scores that don't trend. `best` takes up to 0.7 µs. test/scale.stet and test/load.stet print these times.
 
 ## What's proved
 Very little, since the tree was rewritten for speed and its proofs have yet to be redone.

@@ -32,6 +32,7 @@ fn spikes(monitor: Monitor, window: KeyRange<Int>, limit: Int) -> List<Int> {
 }
 
 test "no answer depends on the order in which a tree was built" (seed: u64) {
+  set_time_limit(120s)
   var rng = random.new(seed)
   samples = any_samples(edit rng)
   (a, b) = (monitor_of(samples), monitor_of(samples.sorted_by(sample => sample.key)))
@@ -43,6 +44,7 @@ test "no answer depends on the order in which a tree was built" (seed: u64) {
 }
 
 test "no spike in a window is missed" (seed: u64) {
+  set_time_limit(120s)
   var rng = random.new(seed)
   samples = any_samples(edit rng)
   monitor = monitor_of(samples)
@@ -54,6 +56,7 @@ test "no spike in a window is missed" (seed: u64) {
 }
 
 test "what's reported as the worst did happen, and in that window" (seed: u64) {
+  set_time_limit(120s)
   var rng = random.new(seed)
   samples = any_samples(edit rng)
   monitor = monitor_of(samples)

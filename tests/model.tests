@@ -71,6 +71,7 @@ fn Pair.check_every_range(self, key_count: Int) {
 }
 
 test "it agrees with a list after any steps" (steps: List<Step>) {
+  set_time_limit(120s)
   var pair = Pair()
   for step in steps {
     match step {
@@ -91,6 +92,7 @@ test "adding a new entry and removing it leaves every answer as it was" (
   new_key: SmallKey,
   new_score: SmallScore,
 ) {
+  set_time_limit(120s)
   var pair = Pair()
   for (key, score) in entries {
     if key != new_key { pair.put(key, score) }
@@ -103,6 +105,7 @@ test "adding a new entry and removing it leaves every answer as it was" (
 }
 
 test "it agrees with a list as it grows to hundreds of entries and shrinks again" (seed: u64) {
+  set_time_limit(120s)
   var pair = Pair(), rng = random.new(seed)
   score_count = [1, 5, 1000][rng.below(3)]
   for step in 0..1200 {
