@@ -121,3 +121,18 @@ test "it agrees with a list as it grows to hundreds of entries and shrinks again
     pair.check_queries(KeyRange.half_open(key - rng.below(99), key + rng.below(99)), [score - 1])
   }
 }
+
+// The put once merged away the leaf that its key belonged to. The full leaf beside it then had no
+// room for that entry when it came back down, and both queries missed 10985.
+test "an entry that's put back with a better score still has room in its leaf" {
+  var pair = Pair()
+  for key in 0..13_000 by 10 { pair.add(key, 0) }
+  pair.add(10_995, 100)
+  for key in 11_020..=11_310 by 10 { pair.remove(key) }
+  pair.put(11_010, 200)
+  pair.add(12_505, 300)
+  pair.add(10_985, -1)
+  pair.check_queries(KeyRange.closed(10_985, 10_985), [-5])
+  pair.check_queries(KeyRange.closed(10_980, 10_990), [-5])
+  pair.check_queries(KeyRange.all(), [-5, 0])
+}

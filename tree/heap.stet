@@ -63,12 +63,10 @@ fn Branch.insert_at_top(
   on_duplicate: OnDuplicate,
 ) -> Entry<K, S, P>? {
   var replaced: Entry<K, S, P>? = none
-  if on_duplicate is :refuse {
-    if @find_in_child(order, index, entry.key) is not none { return entry }
-  } else if @tops[index] is some(top) and order.is_same_key(top.key, entry.key) {
-    replaced = @take_top(order, index)
-  } else {
-    replaced = @children.remove(order, height, index, entry.key)
+  if on_duplicate is :replace {
+    replaced = @withdraw(order, index, entry.key)
+  } else if @find_in_child(order, index, entry.key) is not none {
+    return entry
   }
 
   if @goes_below_top(order, index, entry) {
@@ -76,13 +74,28 @@ fn Branch.insert_at_top(
     @measure_lead(order, index)
   } else {
     @displace_top(order, index, entry)
-    if replaced is none and @tops[index] is some(top) {
-      @children.mend_path(order, height, index, top.key)
-    }
+    if @tops[index] is some(top) { @children.mend_path(order, height, index, top.key) }
   }
 
   @mend(order, height, index)
   replaced
+}
+
+// Takes out an entry that's about to be replaced, from a child or its top. Unlike `remove` it
+// merges nothing, since the key still needs its room in its leaf.
+fn Branch.withdraw(edit self, order: Order<K, S>, index: Int, key: K) -> Entry<K, S, P>? {
+  if order.is_same_key((try @tops[index]).key, key) { return @take_top(order, index) }
+  @children.withdraw(order, index, key)
+}
+
+fn Children.withdraw(edit self, order: Order<K, S>, index: Int, key: K) -> Entry<K, S, P>? {
+  match edit self {
+    :leaves(leaves) => leaves[index].remove(order, key)
+    :branches(branches) => {
+      edit child = branches[index]
+      child.withdraw(order, child.child_for(order, key), key)
+    }
+  }
 }
 
 // Removes the entry that has this key, if there is one.
