@@ -1,4 +1,4 @@
-// Grows trees to three levels of branches and empties them again, beside a plain table of entries.
+// Updates trees of up to five levels beside a plain table of entries, and checks their structure.
 import random
 
 type Row = Entry<Int, Int, Int>
@@ -41,9 +41,86 @@ fn Pair.end_step(edit self) {
   if @steps_taken % (@rows.size / 10) == 0 { @check() }
 }
 
-fn Pair.check(edit self) {
-  tested claim @root.is_sound(lowest_wins(), @size)
+// What a walk has counted so far, and the tops on its path.
+type Survey { height: Int, above: List<Row?> = [], entries: Int = 0, splits: Int = 0 }
 
+// A row's place in the order of scores. Having no row is the worst.
+fn standing(row: Row?) -> (Int, Int) {
+  if row is some(held) { (held.score, held.key) } else { (Int.max_value(), 0) }
+}
+
+// Checks a row that has to have a key from `first` up to `end`.
+fn Survey.check_row(edit self, row: Row, first: Int, end: Int) {
+  @entries += 1
+  expect first <= row.key < end
+  for top in @above { expect top?.key != row.key }
+}
+
+// Checks a ranking of these rows, and returns the best.
+fn check_ranking(ranking: Ranking, rows: [Row?]) -> Row? {
+  for rank in 1..rows.size {
+    (a, b) = (ranking.at(rank - 1), ranking.at(rank))
+    expect (standing(rows[a]), a) < (standing(rows[b]), b)
+  }
+
+  for rank in rows.size..capacity { expect ranking.at(rank) == rank }
+  if rows.is_empty() { none } else { rows[ranking.at(0)] }
+}
+
+// This and the next check a node, and return its best row.
+fn Survey.check_leaf(edit self, leaf: Leaf<Int, Int, Int>, first: Int, end: Int) -> Row? {
+  raised = @above.count(top => top is some(row) and first <= row.key < end)
+  expect @above.size == @height and 1 <= leaf.entries.size + raised <= capacity
+  for index, row in leaf.entries {
+    @check_row(row, if index == 0 { first } else { leaf.entries[index - 1].key + 1 }, end)
+  }
+
+  check_ranking(leaf.ranking, leaf.entries.map(row => some(row)))
+}
+
+fn Survey.check_branch(edit self, branch: Branch<Int, Int, Int>, first: Int, end: Int) -> Row? {
+  width = branch.tops.size
+  expect (if @above.is_empty() { min(@height, 2) } else { 8 }) <= width <= 31
+  expect branch.splits.size + 1 == width == match branch.children {
+    :leaves(leaves) => leaves.size
+    :branches(branches) => branches.size
+  }
+
+  @splits += branch.splits.size
+  limits = [first] + branch.splits + [end]
+  for index, top in branch.tops {
+    (low, high) = (limits[index], limits[index + 1])
+    if top is some(row) { @check_row(row, low, high) }
+    @above.push(top)
+    inside = match branch.children {
+      :leaves(leaves) => @check_leaf(leaves[index], low, high)
+      :branches(branches) => @check_branch(branches[index], low, high)
+    }
+
+    _ = @above.pop()
+    lead = branch.leads.of(index)
+    expect lead <= width
+    if inside is none { continue }
+    expect standing(top) < standing(inside)
+    expect lead == 0 or standing(branch.tops[branch.ranking.at(lead - 1)]) < standing(inside)
+  }
+
+  check_ranking(branch.ranking, branch.tops)
+}
+
+fn Pair.check_structure(self) {
+  ceiling = @root.ceiling else {
+    expect @size == 0 and @root == Root()
+    return
+  }
+
+  var survey = Survey { height: @root.height }
+  _ = survey.check_branch(@root.branch, 0, ceiling + 1)
+  expect survey.splits < survey.entries == @size
+}
+
+fn Pair.check(edit self) {
+  @check_structure()
   for scale in 0..8 {
     first = @rng.below(@rows.size)
     end = min(first + @rng.below(2 + (@rows.size >> scale)), @rows.size)
@@ -133,4 +210,127 @@ test "the tree stays sound through generated updates" (
 ) {
   var pair = Pair(100 + Int(seed % 900), seed)
   expect pair.fill_and_empty(arrivals, departures, scores) <= 2
+}
+
+// The rest start from trees whose nodes are nearly all about to split or merge. It would take
+// millions of drawn updates to make one.
+
+const keys_per_leaf = 40
+
+// Makes the leaf whose keys start at `first`. It has one or two entries, unless it's about full.
+fn Pair.strained_leaf(edit self, first: Int, is_full: Bool, scores: Scores) -> Leaf<Int, Int, Int> {
+  var leaf = Leaf<Int, Int, Int>.new()
+  size = if is_full { capacity - @rng.below(3) } else { 1 + Int(@rng.chance(0.2)) }
+  for key in first..first + size {
+    row = Row { key, score: @next_score(scores), payload: -1 }
+    leaf.push(lowest_wins(), row)
+    @rows[key] = row
+  }
+
+  @size += size
+  leaf
+}
+
+// Makes a branch, and adds its keys to the end of `rows`. `crowding` is the chance that a node
+// below it is as large as it may be, and not as small.
+fn Pair.strained_branch(
+  edit self,
+  level: Int,
+  width: Int,
+  crowding: F64,
+  scores: Scores,
+) -> Branch<Int, Int, Int> {
+  var branch = Branch<Int, Int, Int> {}
+  if level > 1 { branch.children = :branches([]) }
+  for index in 0..width {
+    (first, is_full) = (@rows.size, @rng.chance(crowding))
+    if index > 0 { branch.splits.push(first) }
+    match edit branch.children {
+      :leaves(leaves) => {
+        @rows.grow_by(keys_per_leaf, none)
+        leaves.push(@strained_leaf(first, is_full, scores))
+      }
+      :branches(branches) => {
+        child_width = if is_full { most_children } else { fewest_children }
+        branches.push(@strained_branch(level - 1, child_width, crowding, scores))
+      }
+    }
+
+    branch.tops.push(branch.children.pop(lowest_wins(), index))
+    branch.rank_new(lowest_wins(), index)
+  }
+
+  for index in 0..width { branch.measure_lead(lowest_wins(), index) }
+  branch
+}
+
+fn Pair.strained(height: Int, width: Int, crowding: F64, scores: Scores, seed: u64) -> Pair {
+  var pair = Pair(0, seed)
+  branch = pair.strained_branch(height, width, crowding, scores)
+  pair.root = Root { branch, height, ceiling: pair.rows.size - keys_per_leaf + capacity - 1 }
+  pair.check()
+  pair
+}
+
+// Updates a few leaves side by side, and checks the whole tree after each step. Half of the scores
+// are the best so far, so that tops keep coming down.
+fn Pair.disturb(edit self, steps: Int, scores: Scores) {
+  leaf_count = @rows.size / keys_per_leaf
+  first_leaf = if @rng.chance(0.25) { leaf_count - 1 } else { @rng.below(leaf_count) }
+  for _ in 0..steps {
+    leaf = (first_leaf + @rng.below(4)) % leaf_count
+    key = leaf * keys_per_leaf + [0, 0, 1, capacity + @rng.below(8)][@rng.below(4)]
+    score = @next_score(if @rng.chance(0.5) { :improving } else { scores })
+    match @rng.below(3) {
+      0 => @insert(key, score, :refuse)
+      1 => @insert(key, score, :replace)
+      else => @remove(key)
+    }
+
+    @check_structure()
+    @check_queries(max(key - 50, 0), min(key + 50, @rows.size), score + 1)
+  }
+}
+
+test "a tree whose nodes are at their limits is sound after every step" (
+  seed: u64,
+  scores: Scores,
+) {
+  set_time_limit(120s)
+  for (height, width, crowding) in [(1, 2, 0.5), (1, 31, 0.5), (2, 2, 0.5), (3, 2, 0.05)] {
+    var pair = Pair.strained(height, width, crowding, scores, seed)
+    pair.disturb(12, scores)
+  }
+}
+
+test "a tree of four levels is sound after every step" {
+  set_time_limit(120s)
+  scores = each(Scores.few, Scores.varied)
+  var pair = Pair.strained(4, 3, 0.1, scores, 4)
+  for _ in 0..10 { pair.disturb(8, scores) }
+}
+
+test "a removal can merge nodes on every level" {
+  set_time_limit(120s)
+  height = each(2..=5)
+  var pair = Pair.strained(height, 2, 0.0, :varied, 5)
+  first = each(0, pair.rows.size / 2, pair.rows.size - keys_per_leaf)
+  for key in [first, first + 1] {
+    pair.remove(key)
+    pair.check()
+  }
+
+  expect pair.root.height == height - 1
+}
+
+test "a tree is sound as it gains its fourth level" {
+  set_time_limit(120s)
+  var pair = Pair.strained(3, most_children, 0.0, :varied, 6)
+  while pair.root.height == 3 {
+    pair.rows.push(none)
+    pair.insert(pair.rows.size - 1, pair.next_score(:varied), :refuse)
+  }
+
+  pair.check()
+  pair.disturb(20, :varied)
 }
