@@ -138,7 +138,7 @@ pub fn PriorityTree.add(edit self, take key: K, take score: S, take payload: P) 
     comparisons() <= 46 * (old self).size_bits()
   }
 
-  tested claim if (old self).is_valid() and fails { comparisons() <= 12 * (old self).size_bits() }
+  tested claim if (old self).is_valid() and fails { comparisons() <= 6 * (old self).size_bits() }
 
   if @insert(Entry { key, score, payload }, :refuse) is not none { fail DuplicateKey {} }
 }

@@ -58,7 +58,7 @@ fn check_queries(tree: Tree, a: Row, b: Row) {
 fn check_duplicates(edit tree: Tree, row: Row) {
   bits = size_bits(tree)
   expect comparisons_in(() => expect tree.add(row.key, row.score, ()) fails DuplicateKey {})
-    <= 12 * bits
+    <= 6 * bits
   expect comparisons_in(() => expect tree.put(row.key, row.score, ()) is not none) <= 78 * bits
 }
 
@@ -79,5 +79,22 @@ test "no call goes over its limit" {
   for row in rows {
     bits = size_bits(tree)
     expect comparisons_in(() => expect tree.remove(row.key) is not none) <= 38 * bits
+  }
+}
+
+// The limits are tightest here, since each call makes a few comparisons whatever the size.
+test "no call goes over its limit in a small tree, whichever entry it names" {
+  set_time_limit(120s)
+  rows = rows_in(each(Sequence.all))
+  var tree = Tree.new(is_less, is_less)
+  for last, row in rows[..33] {
+    tree.add(row.key, row.score, ())
+    for a in rows[..=last] {
+      for b in rows[..=last] {
+        check_queries(tree, a, b)
+        var trial = copy tree
+        check_duplicates(edit trial, Row { ..a, score: b.score })
+      }
+    }
   }
 }

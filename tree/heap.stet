@@ -15,7 +15,10 @@ fn Branch.insert(
   index = @child_for(order, entry.key)
   @tops.prefetch(index)
   @children.prefetch_keys(index)
-  if not @goes_below_top(order, index, entry) {
+  placing = @placing(order, index, entry)
+  if placing is not :below {
+    if placing is :same_key and on_duplicate is :refuse { return entry }
+
     // allow(may-not-terminate): insert_at_top only calls back for a child, which is a level lower.
     return @insert_at_top(order, height, index, entry, on_duplicate)
   }
@@ -28,15 +31,19 @@ fn Branch.insert(
   left_out
 }
 
-inline fn Branch.goes_below_top(
-  self,
-  order: Order<K, S>,
-  index: Int,
-  entry: Entry<K, S, P>,
-) -> Bool {
-  @tops[index] is some(top)
-    and order.outranks(top, entry)
-    and not order.is_same_key(top.key, entry.key)
+// How an entry stands to a child's top.
+type Placing = below | above | same_key
+
+// The keys are compared first. That says who'd win a tie, so one comparison of scores is enough.
+inline fn Branch.placing(self, order: Order<K, S>, index: Int, entry: Entry<K, S, P>) -> Placing {
+  top = @tops[index] else return :above
+  if order.is_before(top.key, entry.key) {
+    if order.beats(entry.score, top.score) { :above } else { :below }
+  } else if order.is_before(entry.key, top.key) {
+    if order.beats(top.score, entry.score) { :below } else { :above }
+  } else {
+    :same_key
+  }
 }
 
 inline fn Children.insert(
@@ -69,7 +76,7 @@ fn Branch.insert_at_top(
     return entry
   }
 
-  if @goes_below_top(order, index, entry) {
+  if @placing(order, index, entry) is :below {
     _ = @children.insert(order, height, index, entry, :refuse)
     @measure_lead(order, index)
   } else {
