@@ -55,3 +55,20 @@ test "a comparison that isn't strict is caught at the first entry" {
   expect tasks.isolated(() => add_one(is_at_most, descending)) fails tasks.StopReport { .. }
   expect tasks.isolated(() => add_one(ascending, is_at_most)) fails tasks.StopReport { .. }
 }
+
+unique type Bid { cents: Int }
+
+fn is_higher(a: Bid, b: Bid) -> Bool { a.cents > b.cents }
+
+test "a score needn't be copyable, even as nodes split and merge" {
+  var tree = PriorityTree<Int, Bid, Ticket>.new(ascending, is_higher)
+  for number in 0..2000 {
+    tree.add(number * 7 % 2000, Bid { cents: number }, Ticket { number })
+  }
+
+  expect tree.put(7, Bid { cents: 5000 }, Ticket { number: -1 })?.score.cents == 1
+  expect tree.best(KeyRange.all())?.payload.number == -1
+  expect tree.beating(KeyRange.all(), Bid { cents: 1998 }).map(bid => bid.key).sorted() == [7, 1993]
+  for number in 2..2000 { expect tree.remove(number * 7 % 2000)?.score.cents == number }
+  expect tree.size == 2
+}
