@@ -2,6 +2,8 @@
 //
 // A ranking is one vector of bytes. It takes a few instructions and no comparisons to update it, or
 // to pick out the best items in any range of indexes.
+part proofs/ranking
+
 import masks
 
 // The most items that a ranking can hold.
@@ -23,11 +25,18 @@ fn own_numbers() -> [u8; capacity] {
 // A set of ranks, which are taken out best first.
 pub type Ranks { bits: u32 }
 
-pub fn Ranking.new() -> Ranking { Ranking {} }
+pub fn Ranking.new() -> Ranking {
+  claim every rank in 0..capacity { result.item(rank) == rank }
+  claim result.is_for(0) and result.is_for(1)
+
+  Ranking {}
+}
 
 pub fn Ranking.at(self, rank: Int) -> Int { @indexes[rank] }
 
 pub inline fn Ranking.rank_of(self, index: Int) -> Int {
+  claim result == @place(index)
+
   wanted = u8(index)
   masks.bitmask_x32(rank => @indexes[rank] == wanted).trailing_zeros()
 }
@@ -35,13 +44,28 @@ pub inline fn Ranking.rank_of(self, index: Int) -> Int {
 // Counts the ranks whose item `leads`, which have to come before the rest. The caller knows that
 // there are from `least` to `most`. It's often just `least`, so that's tried first.
 pub inline fn Ranking.count_leading(self, least: Int, most: Int, leads: fn(Int) -> Bool) -> Int {
+  claim if least <= most { least <= result <= most }
+  claim if least < result <= most { leads(@item(result - 1)) }
+  claim if least <= result < most { not leads(@item(result)) }
+
   if least == most or not leads(@indexes[least]) { return least }
 
   // This is a binary search with no branch to mispredict, which partition_point would have here.
   var count = least + 1, choices = most - least
+  spec var limit = most
   while choices > 1 {
+    invariant if least < most {
+      least < count and 1 <= choices and count + choices - 1 <= most
+    }
+
+    invariant if least < most { leads(@item(count - 1)) }
+    invariant if least < most { max(count, count + choices - 2) <= limit < count + choices }
+    invariant if least < limit < most { not leads(@item(limit)) }
+
     half = choices >> 1
-    count += half & -Int(leads(@indexes[count + half - 1]))
+    is_leading = leads(@indexes[count + half - 1])
+    spec limit = if is_leading { limit } else { count + half - 1 }
+    count += half & -Int(is_leading)
     choices -= half
   }
 
@@ -50,6 +74,8 @@ pub inline fn Ranking.count_leading(self, least: Int, most: Int, leads: fn(Int) 
 
 // The ranks of the items from `first` up to `end`, which is left out.
 pub fn Ranking.ranks_in(self, first: Int, end: Int) -> Ranks {
+  claim every rank in 0..capacity { result.has(rank) == (first <= @item(rank) < end) }
+
   (low, high) = (u8(first), u8(end))
   Ranks { bits: masks.bitmask_x32(rank => (low <= @indexes[rank]) & (@indexes[rank] < high)) }
 }
@@ -72,6 +98,13 @@ pub fn Ranks.count_below(self, rank: Int) -> Int {
 }
 
 pub fn Ranks.take_best(edit self) -> Int? {
+  claim if result is some(best) { 0 <= best < capacity and (old self).has(best) }
+  claim every rank in 0..capacity {
+    if (old self).has(rank) { result is some(best) and best <= rank }
+  }
+
+  claim every rank in 0..capacity { @has(rank) == ((old self).has(rank) and result != rank) }
+
   if @bits == 0 { return none }
   best = @bits.trailing_zeros()
   @bits &= @bits - 1
@@ -80,6 +113,8 @@ pub fn Ranks.take_best(edit self) -> Int? {
 
 // Follows the insertion of an item into the node's list. The last index is unused, and drops out.
 pub simd fn Ranking.insert(edit self, index: Int, rank: Int) {
+  claim every k in 0..capacity { @item(k) == (old self).item_after_insert(index, rank, k) }
+
   (new_index, new_rank) = (u8(index), u8(rank))
   var kept = [u8(0); capacity], shifted = [u8(0); capacity]
   for k in 0..capacity {
@@ -104,6 +139,8 @@ pub simd fn Ranking.insert(edit self, index: Int, rank: Int) {
 
 // Follows the removal of an item from the node's list.
 pub simd fn Ranking.remove(edit self, index: Int) {
+  claim every k in 0..capacity { @item(k) == (old self).item_after_remove(index, k) }
+
   (old_index, old_rank) = (u8(index), u8(@rank_of(index)))
   var kept = [u8(0); capacity], shifted = [u8(0); capacity]
   for k in 0..capacity {
@@ -122,10 +159,39 @@ pub simd fn Ranking.remove(edit self, index: Int) {
 
 // The ranking of just the items from `first` up to `end`, which are numbered again from 0.
 pub fn Ranking.slice(self, first: Int, end: Int) -> Ranking {
+  spec is_ready = @is_for(capacity) and 0 <= first <= end <= capacity
+
+  claim if is_ready { result.is_slice_of(self, first, end) }
+
   var part = Ranking(), ranks = @ranks_in(first, end), size = 0
+  spec var done = 0
+  proof if is_ready { leaders_are_counted(self, first, end) }
   while ranks.take_best() is some(rank) {
+    invariant 0 <= done <= capacity
+    invariant every r in 0..capacity { ranks.has(r) == (r >= done and first <= @item(r) < end) }
+    invariant size == @leaders(first, end, done)
+    invariant every r in size..capacity { part.item(r) == r }
+    invariant if is_ready {
+      every r in 0..size {
+        part.item(r) < end - first and @leaders(first, end, @place(part.item(r) + first)) == r
+      }
+    }
+
+    invariant if is_ready {
+      every i in first..end {
+        if @place(i) < done { part.item(@leaders(first, end, @place(i))) == i - first }
+      }
+    }
+
+    proof leaders_skip(self, first, end, done, rank)
     part.indexes[size] = u8(@at(rank) - first)
     size += 1
+    spec done = rank + 1
+  }
+
+  proof if is_ready {
+    leaders_skip(self, first, end, done, capacity)
+    slice_is_complete(self, part, first, end)
   }
 
   part
@@ -140,13 +206,53 @@ pub fn Ranking.joined(
   next_size: Int,
   overtakes: fn(Int, Int) -> Bool,
 ) -> Ranking {
+  spec is_ready = @is_for(size) and next.is_for(next_size) and size + next_size <= capacity
+
+  claim if is_ready { result.is_for(size + next_size) }
+  claim if is_ready {
+    result.follows(self, 0, size) and result.follows(next, size, next_size)
+  }
+
+  claim if is_ready {
+    every rank in 1..size + next_size {
+      (x, y) = (result.item(rank - 1), result.item(rank))
+      (if x < size <= y { not overtakes(y - size, x) })
+        and if y < size <= x { overtakes(x - size, y) }
+    }
+  }
+
   var whole = Ranking(), a = 0, b = 0
   for rank in 0..size + next_size {
+    invariant if is_ready { a + b == rank and 0 <= a <= size and 0 <= b <= next_size }
+    invariant if is_ready { whole.interleaves(self, size, next, next_size, a, b) }
+    invariant if is_ready and rank > 0 {
+      x = whole.item(rank - 1)
+      (if x < size and b < next_size { not overtakes(next.item(b), x) })
+        and if x >= size and a < size { overtakes(x - size, @item(a)) }
+    }
+
+    invariant if is_ready {
+      every r in 1..rank {
+        (x, y) = (whole.item(r - 1), whole.item(r))
+        (if x < size <= y { not overtakes(y - size, x) })
+          and if y < size <= x { overtakes(x - size, y) }
+      }
+    }
+
+    spec before = whole
     if a == size or (b < next_size and overtakes(next.at(b), @at(a))) {
       whole.indexes[rank] = u8(size + next.at(b))
+      proof if is_ready {
+        one_more_is_joined(before, whole, self, size, next, next_size, a, b, true)
+      }
+
       b += 1
     } else {
       whole.indexes[rank] = u8(@at(a))
+      proof if is_ready {
+        one_more_is_joined(before, whole, self, size, next, next_size, a, b, false)
+      }
+
       a += 1
     }
   }
@@ -159,4 +265,76 @@ pub spec fn Ranking.sorts(self, size: Int, outranks: fn(Int, Int) -> Bool) -> Bo
   (every rank in 0..size { @indexes[rank] < size })
     and (every rank in 1..size { outranks(@indexes[rank - 1], @indexes[rank]) })
     and every rank in size..capacity { @indexes[rank] == rank }
+}
+
+// The rest is only for claims.
+
+pub spec fn Ranks.has(self, rank: Int) -> Bool {
+  opaque
+  has_bit32(@bits, rank)
+}
+
+// The index of the item that has this rank.
+pub spec fn Ranking.item(self, rank: Int) -> Int {
+  if 0 <= rank < capacity { @indexes[rank] } else { 0 }
+}
+
+// The rank of the item that has this index.
+pub spec fn Ranking.place(self, index: Int) -> Int {
+  opaque
+
+  claim 0 <= result <= capacity
+
+  @indexes.find_where(item => item == index) else capacity
+}
+
+// It gives each of this many items a rank of its own.
+pub spec fn Ranking.is_for(self, size: Int) -> Bool {
+  0 <= size <= capacity
+    and (every rank in 0..size { @item(rank) < size and @place(@item(rank)) == rank })
+    and (every index in 0..size { @place(index) < size and @item(@place(index)) == index })
+    and every rank in size..capacity { @item(rank) == rank }
+}
+
+pub spec fn Ranking.item_after_insert(self, index: Int, rank: Int, k: Int) -> Int {
+  item = @item(k - Int(k > rank))
+  if k == rank { index } else { item + Int(index <= item < capacity - 1) }
+}
+
+pub spec fn Ranking.item_after_remove(self, index: Int, k: Int) -> Int {
+  from = k + Int(k >= @place(index))
+  if from == capacity { capacity - 1 } else { @item(from) - Int(@item(from) > index) }
+}
+
+// It ranks the `size` items of `smaller` in the same order, and one more at this index.
+pub spec fn Ranking.extends(self, smaller: Ranking, size: Int, index: Int) -> Bool {
+  @is_for(size + 1) and smaller.is_for(size) and 0 <= index <= size and every i in 0..size {
+    @place(i + Int(i >= index)) == smaller.place(i) + Int(smaller.place(i) >= @place(index))
+  }
+}
+
+// How many of the items from `first` up to `end` have a better rank than this one.
+pub spec fn Ranking.leaders(self, first: Int, end: Int, rank: Int) -> Int {
+  claim result >= 0
+
+  if rank <= 0 {
+    0
+  } else {
+    @leaders(first, end, rank - 1) + Int(first <= @item(rank - 1) < end)
+  }
+}
+
+pub spec fn Ranking.is_slice_of(self, whole: Ranking, first: Int, end: Int) -> Bool {
+  @is_for(end - first) and whole.follows(self, first, end - first) and every i in 0..end - first {
+    @place(i) == whole.leaders(first, end, whole.place(first + i))
+  }
+}
+
+// It has the `size` items of `part`, from index `first` on, in the same order.
+pub spec fn Ranking.follows(self, part: Ranking, first: Int, size: Int) -> Bool {
+  every i in 0..size {
+    every j in 0..size {
+      (@place(first + i) < @place(first + j)) == (part.place(i) < part.place(j))
+    }
+  }
 }

@@ -1,0 +1,220 @@
+// Lemmas about rankings.
+part of ranking
+
+proof fn place_is_first(ranking: Ranking, index: Int, rank: Int) {
+  require 0 <= rank < capacity, ranking.item(rank) == index
+  claim ranking.place(index) <= rank and ranking.item(ranking.place(index)) == index
+}
+
+pub proof fn unused_ranks_are_filled(ranking: Ranking, size: Int) {
+  require ranking.is_for(size)
+  claim ranking.is_for(capacity)
+
+  prove every i in size..capacity { ranking.place(i) == i } by { place_is_first(ranking, i, i) }
+}
+
+pub proof fn insertion_extends(before: Ranking, after: Ranking, size: Int, index: Int, rank: Int) {
+  require before.is_for(size), size < capacity, 0 <= index <= size, 0 <= rank <= size
+  require every k in 0..capacity { after.item(k) == before.item_after_insert(index, rank, k) }
+  claim after.extends(before, size, index) and after.place(index) == rank
+
+  prove after.place(index) == rank by { place_is_first(after, index, rank) }
+  prove every i in 0..size {
+    after.place(i + Int(i >= index)) == before.place(i) + Int(before.place(i) >= rank)
+  } by {
+    place_is_first(after, i + Int(i >= index), before.place(i) + Int(before.place(i) >= rank))
+  }
+
+  prove every i in 0..size + 1 { after.place(i) <= size and after.item(after.place(i)) == i } by {
+    if i != index { prove before.place(i - Int(i > index)) < size }
+  }
+}
+
+pub proof fn removal_shrinks(before: Ranking, after: Ranking, size: Int, index: Int) {
+  require before.is_for(size + 1), 0 <= index <= size
+  require every k in 0..capacity { after.item(k) == before.item_after_remove(index, k) }
+  claim before.extends(after, size, index)
+
+  rank = before.place(index)
+  unused_ranks_are_filled(before, size + 1)
+  prove every i in 0..size {
+    place = before.place(i + Int(i >= index))
+    after.place(i) == place - Int(place > rank) and after.item(after.place(i)) == i
+  } by {
+    former = before.place(i + Int(i >= index))
+    place_is_first(after, i, former - Int(former > rank))
+  }
+}
+
+proof fn leaders_skip(ranking: Ranking, first: Int, end: Int, start: Int, rank: Int) {
+  require 0 <= start <= rank, every r in start..rank { not (first <= ranking.item(r) < end) }
+  claim ranking.leaders(first, end, rank) == ranking.leaders(first, end, start)
+
+  if start < rank { leaders_skip(ranking, first, end, start, rank - 1) }
+}
+
+proof fn leaders_grow(ranking: Ranking, first: Int, end: Int, a: Int, b: Int) {
+  claim if a <= b {
+    ranking.leaders(first, end, a) <= ranking.leaders(first, end, b)
+  }
+
+  if a < b and b > 0 { leaders_grow(ranking, first, end, a, b - 1) }
+}
+
+proof fn leaders_widen(ranking: Ranking, first: Int, end: Int, rank: Int) {
+  require ranking.is_for(capacity), 0 <= first <= end <= capacity, 0 <= rank <= capacity
+  claim ranking.leaders(first, end, rank)
+    == if first == end {
+      0
+    } else {
+      ranking.leaders(first, end - 1, rank) + Int(ranking.place(end - 1) < rank)
+    }
+
+  if rank > 0 { leaders_widen(ranking, first, end, rank - 1) }
+}
+
+proof fn all_lead(ranking: Ranking, first: Int, end: Int) {
+  require ranking.is_for(capacity), 0 <= first <= end <= capacity
+  claim ranking.leaders(first, end, capacity) == end - first
+
+  leaders_widen(ranking, first, end, capacity)
+  if first < end { all_lead(ranking, first, end - 1) }
+}
+
+// Counting leaders numbers the items of a range from 0, in their order of rank.
+pub proof fn leaders_are_counted(ranking: Ranking, first: Int, end: Int) {
+  require ranking.is_for(capacity), 0 <= first <= end <= capacity
+  claim ranking.leaders(first, end, capacity) == end - first
+  claim every rank in 0..=capacity { ranking.leaders(first, end, rank) <= end - first }
+  claim every i in first..end {
+    every rank in 0..=capacity {
+      (ranking.leaders(first, end, ranking.place(i)) < ranking.leaders(first, end, rank))
+        == (ranking.place(i) < rank)
+    }
+  } by {
+    leaders_grow(ranking, first, end, ranking.place(i) + 1, rank)
+    leaders_grow(ranking, first, end, rank, ranking.place(i))
+  }
+
+  all_lead(ranking, first, end)
+  prove every r in 0..=capacity { ranking.leaders(first, end, r) <= end - first } by {
+    leaders_grow(ranking, first, end, r, capacity)
+  }
+}
+
+proof fn slice_is_complete(whole: Ranking, part: Ranking, first: Int, end: Int) {
+  require whole.is_for(capacity), 0 <= first <= end <= capacity
+  require every r in end - first..capacity { part.item(r) == r }
+  require every r in 0..end - first {
+    part.item(r) < end - first and whole.leaders(first, end, whole.place(part.item(r) + first)) == r
+  }
+
+  require every i in first..end {
+    part.item(whole.leaders(first, end, whole.place(i))) == i - first
+  }
+
+  claim part.is_slice_of(whole, first, end)
+
+  leaders_are_counted(whole, first, end)
+  prove every i in 0..end - first {
+    part.place(i) == whole.leaders(first, end, whole.place(first + i)) < end - first
+  } by {
+    place_is_first(part, i, whole.leaders(first, end, whole.place(first + i)))
+  }
+}
+
+proof fn count_below_steps(ranks: Ranks, rank: Int) {
+  require 0 <= rank <= capacity
+  claim if rank == 0 { ranks.count_below(rank) == 0 }
+  claim if rank > 0 {
+    ranks.count_below(rank) == ranks.count_below(rank - 1) + Int(ranks.has(rank - 1))
+  }
+}
+
+pub proof fn count_below_counts_leaders(
+  ranking: Ranking,
+  ranks: Ranks,
+  first: Int,
+  end: Int,
+  rank: Int,
+) {
+  require 0 <= rank <= capacity
+  require every r in 0..capacity { ranks.has(r) == (first <= ranking.item(r) < end) }
+  claim ranks.count_below(rank) == ranking.leaders(first, end, rank)
+
+  count_below_steps(ranks, rank)
+  if rank > 0 {
+    count_below_counts_leaders(ranking, ranks, first, end, rank - 1)
+  }
+}
+
+// So far, it has the best `a` items of one ranking and the best `b` of the next, each in order.
+spec fn Ranking.interleaves(
+  self,
+  first: Ranking,
+  size: Int,
+  next: Ranking,
+  next_size: Int,
+  a: Int,
+  b: Int,
+) -> Bool {
+  opaque
+  (every rank in a + b..capacity { @item(rank) == rank })
+    and (every rank in 0..a + b {
+      x = @item(rank)
+      @place(x) == rank
+        and x < size + next_size
+        and if x < size { first.place(x) < a } else { next.place(x - size) < b }
+    })
+    and @has_best_of(first, 0, size, a, a + b)
+    and @has_best_of(next, size, next_size, b, a + b)
+}
+
+// Its ranks up to `end` have the best `count` items of `part`, in order.
+spec fn Ranking.has_best_of(
+  self,
+  part: Ranking,
+  first: Int,
+  size: Int,
+  count: Int,
+  end: Int,
+) -> Bool {
+  every i in 0..size {
+    if part.place(i) < count {
+      @place(first + i) < end and @item(@place(first + i)) == first + i and every j in 0..size {
+        if part.place(j) < part.place(i) { @place(first + j) < @place(first + i) }
+      }
+    }
+  }
+}
+
+proof fn one_more_is_joined(
+  before: Ranking,
+  after: Ranking,
+  first: Ranking,
+  size: Int,
+  next: Ranking,
+  next_size: Int,
+  a: Int,
+  b: Int,
+  is_next: Bool,
+) {
+  require first.is_for(size), next.is_for(next_size), size + next_size <= capacity
+  require 0 <= a <= size, 0 <= b <= next_size, if is_next { b < next_size } else { a < size }
+  require before.interleaves(first, size, next, next_size, a, b)
+  require after.item(a + b) == if is_next { size + next.item(b) } else { first.item(a) }
+  require every r in 0..capacity { r == a + b or after.item(r) == before.item(r) }
+  claim after.interleaves(first, size, next, next_size, a + Int(not is_next), b + Int(is_next))
+
+  unfold before.interleaves(first, size, next, next_size, a, b)
+  prove every r in 0..a + b { after.place(before.item(r)) == r } by {
+    place_is_first(after, before.item(r), r)
+  }
+
+  prove after.place(after.item(a + b)) == a + b by {
+    place_is_first(after, after.item(a + b), a + b)
+  }
+
+  prove after.has_best_of(first, 0, size, a + Int(not is_next), a + b + 1)
+  prove after.has_best_of(next, size, next_size, b + Int(is_next), a + b + 1)
+}
