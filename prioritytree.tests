@@ -15,10 +15,17 @@ test "an entry is found by its key" {
   expect tree.get(35) is none and not tree.has(35)
 }
 
+// A tree has fields that only proofs use, so it has no `==`. This compares all the others.
+fn check_identical(a: PriorityTree<Int, Int, Text>, b: PriorityTree<Int, Int, Text>) {
+  tested claim identical(a, b)
+
+  expect a.size == b.size and a.beating(KeyRange.all(), 0) == b.beating(KeyRange.all(), 0)
+}
+
 test "a key that's taken is refused, and nothing changes" {
   var tree = towns()
   expect tree.add(30, 5, "Crewe") fails DuplicateKey {}
-  expect tree == towns()
+  check_identical(tree, towns())
 }
 
 test "the best entry is looked for only in the range" {

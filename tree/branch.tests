@@ -110,7 +110,10 @@ fn Survey.check_branch(edit self, branch: Branch<Int, Int, Int>, first: Int, end
 
 fn Pair.check_structure(self) {
   ceiling = @root.ceiling else {
-    expect @size == 0 and @root == Root()
+    branch = @root.branch
+    expect @size == 0 and @root.height == 1 and branch.children is :leaves([])
+    expect branch.splits.is_empty() and branch.tops.is_empty()
+    expect branch.ranking == Ranking() and branch.leads == Leads()
     return
   }
 
@@ -184,7 +187,8 @@ fn Pair.fill_and_empty(edit self, arrivals: Sequence, departures: Sequence, scor
     }
   }
 
-  expect @root == Root()
+  expect @root.is_empty()
+  @check_structure()
   full_height
 }
 

@@ -58,7 +58,8 @@ fn Branch.try_append_above_leaf(
       if @tops.size == most_children { return entry }
 
       // Starting a new leaf leaves the last one full, where a split would leave it half empty.
-      leaves.push(Leaf.with_room_for(most_entries(height)))
+      next = leaves[last].start_next(entry.key, most_entries(height))
+      leaves.push(next)
       @splits.push(entry.key)
       @tops.push(entry)
       @rank_new(order, last + 1)

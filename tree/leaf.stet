@@ -1,11 +1,16 @@
 // The bottom of the tree, where most entries are. A leaf keeps them side by side in order of key.
-import ./order { Bound, Entry, Order }
-import ./ranking { Ranking, Ranks, capacity }
+part proofs/leaf
+
+import ./order { Bound, Entry, Order, Span }
+import ./probe { Probe }
+import ./proofs/ranked { is_ranked }
+import ./ranking as rankings { Ranking, Ranks, capacity }
 import ./room { append_snugly, insert_snugly, split_snugly }
 
 pub type Leaf<K: Owned + Copy, S: Owned, P: Owned> {
   pub readonly entries: List<Entry<K, S, P>> = [],
   pub readonly ranking: Ranking = Ranking(),
+  pub readonly span: ProofOnly<Span<K>> = proof_only(Span {}),
 }
 
 // What an insertion does if the key is taken.
@@ -13,10 +18,12 @@ pub type OnDuplicate = refuse | replace
 
 pub fn Leaf.new() -> Leaf<K, S, P> { Leaf {} }
 
-pub fn Leaf.with_room_for(size: Int) -> Leaf<K, S, P> {
-  var leaf = Leaf<K, S, P> {}
-  leaf.entries.reserve_exact(size)
-  leaf
+// Makes an empty leaf, for the keys from `_first` on. They have to come after all that are here.
+pub fn Leaf.start_next(edit self, _first: K, room: Int) -> Leaf<K, S, P> {
+  var next = Leaf<K, S, P> { span: proof_only(Span { low: _first, high: @span.high }) }
+  next.entries.reserve_exact(room)
+  @span = proof_only(Span { low: @span.low, high: _first })
+  next
 }
 
 // Starts to load every entry into the cache. A binary search would wait for them one at a time.
@@ -26,7 +33,23 @@ pub fn Leaf.prefetch(self) {
 
 // The index where this key is, or would go.
 fn Leaf.position(self, order: Order<K, S>, key: K) -> Int {
+  claim 0 <= result <= @entries.size
+  claim if result < @entries.size { not order.keys(@entries[result].key, key) }
+  claim if @is_sound(order) {
+    every i in 0..@entries.size { (i < result) == order.keys(@entries[i].key, key) }
+  }
+
   @entries.partition_point(entry => order.is_before(entry.key, key))
+}
+
+// The index of the first entry that comes after this key.
+fn Leaf.position_after(self, order: Order<K, S>, key: K) -> Int {
+  claim 0 <= result <= @entries.size
+  claim if @is_sound(order) {
+    every i in 0..@entries.size { (i >= result) == order.keys(key, @entries[i].key) }
+  }
+
+  @entries.partition_point(entry => not order.is_before(key, entry.key))
 }
 
 // Whether the key is at its position.
@@ -36,22 +59,32 @@ fn Leaf.has_at(self, order: Order<K, S>, position: Int, key: K) -> Bool {
 
 pub fn Leaf.find(self, order: Order<K, S>, key: K) -> read Entry<K, S, P>? {
   from self
+  claim if result is some(found) { @holds(order, found) and order.matches(found.key, key) }
+  claim if @is_sound(order) and result is none { @lacks(order, key) }
 
+  proof entries_are_held(order, self)
   index = @position(order, key)
   if @has_at(order, index, key) { @entries[index] } else { none }
 }
 
 // The ranks of the entries in a range of keys.
 pub fn Leaf.ranks_in(self, order: Order<K, S>, low: Bound<K>, high: Bound<K>) -> Ranks {
+  claim if @is_sound(order) {
+    every rank in 0..capacity {
+      result.has(rank)
+        == (rank < @entries.size and order.admits(@entries[@ranking.item(rank)].key, low, high))
+    }
+  }
+
   first = match low {
     :unbounded => 0
     :inclusive(limit) => @position(order, limit)
-    :exclusive(limit) => @entries.partition_point(entry => not order.is_before(limit, entry.key))
+    :exclusive(limit) => @position_after(order, limit)
   }
 
   end = match high {
     :unbounded => @entries.size
-    :inclusive(limit) => @entries.partition_point(entry => not order.is_before(limit, entry.key))
+    :inclusive(limit) => @position_after(order, limit)
     :exclusive(limit) => @position(order, limit)
   }
 
@@ -67,30 +100,76 @@ pub fn Leaf.insert(
   take entry: Entry<K, S, P>,
   on_duplicate: OnDuplicate,
 ) -> Entry<K, S, P>? {
+  spec is_ready = (old self).has_room_for(order, (old entry).key)
+
+  claim if on_duplicate is :refuse and result is not none { identical(self, old self) }
+  claim if is_ready and result is none { (old self).lacks(order, (old entry).key) }
+  claim if is_ready and result is not none { not (old self).lacks(order, (old entry).key) }
+  claim if is_ready and on_duplicate is :replace and result is some(replaced) {
+    (old self).holds(order, replaced) and order.matches(replaced.key, (old entry).key)
+  }
+
+  claim if is_ready and (result is none or on_duplicate is :replace) {
+    @differs_by(order, old self, result, old entry)
+  }
+
+  proof entries_are_held(order, self)
   index = @position(order, entry.key)
   if not @has_at(order, index, entry.key) {
-    @ranking.insert(index, @rank_for(order, entry.score, index, index))
+    rank = @rank_for(order, entry.score, index, index)
+    @ranking.insert(index, rank)
     insert_snugly(edit @entries, index, entry)
+    proof if is_ready {
+      counted_rank_fits(order, old self, old entry, index, rank)
+      insertion_is_sound(order, old self, self, old entry, index, rank)
+    }
+
     return none
   }
 
   if on_duplicate is :refuse { return entry }
   @ranking.remove(index)
-  @ranking.insert(index, @rank_for(order, entry.score, index, index + 1))
-  replace(edit @entries[index], entry)
+  spec between = Leaf { entries: @entries.without(index), ranking: @ranking, span: @span }
+  proof if is_ready { removal_is_sound(order, old self, between, index) }
+  rank = @rank_for(order, entry.score, index, index + 1)
+  prove identical(between.entries[..index], @entries[..index]),
+    identical(between.entries[index..], @entries[index + 1..])
+  @ranking.insert(index, rank)
+  replaced = replace(edit @entries[index], entry)
+  proof if is_ready {
+    counted_rank_fits(order, between, old entry, index, rank)
+    insertion_is_sound(order, between, self, old entry, index, rank)
+  }
+
+  replaced
 }
 
 // Adds an entry whose key comes after all that are here.
 pub fn Leaf.push(edit self, order: Order<K, S>, take entry: Entry<K, S, P>) {
+  spec is_ready = (old self).has_room_for(order, (old entry).key)
+    and (old self).ends_before(order, (old entry).key)
+
+  claim if is_ready { @differs_by(order, old self, none, old entry) }
+
   index = @entries.size
-  @ranking.insert(index, @rank_for(order, entry.score, index, index))
+  rank = @rank_for(order, entry.score, index, index)
+  @ranking.insert(index, rank)
   @entries.push(entry)
+  proof if is_ready {
+    entries_are_held(order, old self)
+    counted_rank_fits(order, old self, old entry, index, rank)
+    insertion_is_sound(order, old self, self, old entry, index, rank)
+  }
 }
 
 // Counts the entries that outrank a score. Those before `tie_end` win a tie with it, those from
 // `rest` on lose one, and any between are left out. This is quicker than a binary search of the
 // ranking, since no comparison waits for another.
 fn Leaf.rank_for(self, order: Order<K, S>, score: S, tie_end: Int, rest: Int) -> Int {
+  claim 0 <= tie_end <= @entries.size
+    and 0 <= rest <= @entries.size
+    and result == rank_among(order, score, @entries[..tie_end], @entries[rest..])
+
   var rank = tie_end
   for entry in @entries[..tie_end] { rank -= Int(order.beats(score, entry.score)) }
   for entry in @entries[rest..] { rank += Int(order.beats(entry.score, score)) }
@@ -99,49 +178,204 @@ fn Leaf.rank_for(self, order: Order<K, S>, score: S, tie_end: Int, rest: Int) ->
 
 // Adds an entry whose key is free, and which outranks all that are here.
 pub fn Leaf.demote(edit self, order: Order<K, S>, take entry: Entry<K, S, P>) {
+  spec is_ready =
+    (old self).has_room_for(order, (old entry).key) and (old self).is_under(order, old entry)
+
+  claim if is_ready { @differs_by(order, old self, none, old entry) }
+
   index = @position(order, entry.key)
   @ranking.insert(index, 0)
   insert_snugly(edit @entries, index, entry)
+  proof if is_ready {
+    entries_are_held(order, old self)
+    insertion_is_sound(order, old self, self, old entry, index, 0)
+  }
 }
 
 // Removes the best entry.
 pub fn Leaf.pop(edit self) -> Entry<K, S, P>? {
+  claim every order: Order<K, S> {
+    if (old self).is_sound(order) {
+      @differs_by(order, old self, result, none) and @is_under(order, result)
+    }
+  } by {
+    entries_are_held(order, self)
+  }
+
   if @entries.is_empty() { none } else { @remove_at(@ranking.at(0)) }
 }
 
 pub fn Leaf.remove(edit self, order: Order<K, S>, key: K) -> Entry<K, S, P>? {
+  claim if (old self).is_sound(order) { @differs_by(order, old self, result, none) }
+  claim if (old self).is_sound(order) and result is none { @lacks(order, key) }
+  claim if result is some(removed) {
+    order.matches(removed.key, key)
+  } else {
+    identical(self, old self)
+  }
+
+  proof entries_are_held(order, self)
   index = @position(order, key)
   if @has_at(order, index, key) { @remove_at(index) } else { none }
 }
 
 pub fn Leaf.remove_at(edit self, index: Int) -> Entry<K, S, P> {
+  claim 0 <= index < old @entries.size
+    and identical(result, (old @entries)[index])
+    and identical(@entries, (old @entries).without(index))
+  claim every order: Order<K, S> {
+    if (old self).is_sound(order) { @differs_by(order, old self, result, none) }
+  } by {
+    removal_is_sound(order, old self, self, index)
+  }
+
   @ranking.remove(index)
   @entries.remove(index)
 }
 
 // Moves the entries from this index on to a new leaf.
 pub fn Leaf.split_off(edit self, at: Int) -> Leaf<K, S, P> {
+  claim @entries.size == at and result.entries.size == old @entries.size - at
+  claim if result.entries.size > 0 { identical(result.span.low, some(result.entries[0].key)) }
+  claim every order: Order<K, S> {
+    if (old self).is_sound(order) and 0 < at < old @entries.size {
+      (old self).is_union_of(order, self, result)
+    }
+  } by {
+    split_is_sound(order, old self, self, result, at)
+  }
+
+  spec split = @entries.get(at)?.key
   ranking = @ranking.slice(at, @entries.size)
   @ranking = @ranking.slice(0, at)
-  Leaf { entries: split_snugly(edit @entries, at), ranking }
+  @span = proof_only(Span { low: @span.low, high: split })
+  Leaf {
+    entries: split_snugly(edit @entries, at),
+    ranking,
+    span: proof_only(Span { low: split, high: (old @span).high }),
+  }
 }
 
 // Takes over the entries of the next leaf in order of key.
 pub fn Leaf.append(edit self, order: Order<K, S>, take next: Leaf<K, S, P>) {
+  spec is_ready = (old self).is_beside(order, old next)
+    and old @entries.size + (old next).entries.size <= capacity
+
+  claim @entries.size == old @entries.size + (old next).entries.size
+  claim if is_ready { @is_union_of(order, old self, old next) }
+
   if @entries.is_empty() {
     self = next
-    return
+  } else {
+    @ranking = @ranking.joined(@entries.size, next.ranking, next.entries.size, (later, earlier) => {
+      order.beats(next.entries[later].score, @entries[earlier].score)
+    })
+
+    append_snugly(edit @entries, take next.entries)
+    proof if is_ready {
+      ranked.join_is_ranked(
+        order,
+        old @ranking,
+        (old self).items(),
+        (old next).ranking,
+        (old next).items(),
+        @ranking,
+        @items(),
+      )
+    }
   }
 
-  @ranking = @ranking.joined(@entries.size, next.ranking, next.entries.size, (later, earlier) => {
-    order.beats(next.entries[later].score, @entries[earlier].score)
-  })
-
-  append_snugly(edit @entries, take next.entries)
+  @span = proof_only(Span { low: (old @span).low, high: (old next).span.high })
+  proof if is_ready { join_is_sound(order, old self, old next, self) }
 }
 
+// The rest is only for claims.
+
 pub spec fn Leaf.is_sound(self, order: Order<K, S>) -> Bool {
-  @entries.size <= capacity
-    and (every i in 1..@entries.size { order.keys(@entries[i - 1].key, @entries[i].key) })
-    and @ranking.sorts(@entries.size, (a, b) => order.prefers(@entries[a], @entries[b]))
+  opaque
+
+  claim if result {
+    order.is_lawful() and order.is_proper(@span) and @entries.size <= capacity
+  }
+
+  order.is_lawful()
+    and order.is_proper(@span)
+    and is_ranked(order, @ranking, @items())
+    and (every i in 0..@entries.size { order.spans(@span, @entries[i].key) })
+    and every j in 0..@entries.size {
+      every i in 0..j { order.keys(@entries[i].key, @entries[j].key) }
+    }
+}
+
+pub spec fn Leaf.items(self) -> [Entry<K, S, P>?] { @entries.map(entry => some(entry)) }
+
+pub spec fn Leaf.count(self, order: Order<K, S>, probe: Probe<K, S, P>) -> Int {
+  opaque
+
+  claim result >= 0
+
+  @entries.count(entry => probe.finds(order, entry)) + Int(probe.finds_leaf(@span))
+}
+
+pub spec fn Leaf.holds(self, order: Order<K, S>, entry: Entry<K, S, P>) -> Bool {
+  @count(order, :entry(entry)) > 0
+}
+
+pub spec fn Leaf.lacks(self, order: Order<K, S>, key: K) -> Bool {
+  every entry: Entry<K, S, P> {
+    if @holds(order, entry) { not order.matches(entry.key, key) }
+  }
+}
+
+pub spec fn Leaf.ends_before(self, order: Order<K, S>, key: K) -> Bool {
+  every entry: Entry<K, S, P> {
+    if @holds(order, entry) { order.keys(entry.key, key) }
+  }
+}
+
+// The top outranks every entry here, and has a key of its own.
+pub spec fn Leaf.is_under(self, order: Order<K, S>, top: Entry<K, S, P>?) -> Bool {
+  every entry: Entry<K, S, P> {
+    if @holds(order, entry) { order.tops(top, entry) }
+  }
+}
+
+pub spec fn Leaf.has_room_for(self, order: Order<K, S>, key: K) -> Bool {
+  @is_sound(order) and order.spans(@span, key) and @entries.size < capacity
+}
+
+// It's sound, and compared with an earlier leaf it has lost `removed` and gained `added`.
+pub spec fn Leaf.differs_by(
+  self,
+  order: Order<K, S>,
+  earlier: Leaf<K, S, P>,
+  removed: Entry<K, S, P>?,
+  added: Entry<K, S, P>?,
+) -> Bool {
+  @is_sound(order) and identical(@span, earlier.span) and every probe: Probe<K, S, P> {
+    @count(order, probe)
+      == earlier.count(order, probe) - probe.hits(order, removed) + probe.hits(order, added)
+  }
+}
+
+pub spec fn Leaf.is_beside(self, order: Order<K, S>, next: Leaf<K, S, P>) -> Bool {
+  @is_sound(order)
+    and next.is_sound(order)
+    and @span.high is not none
+    and identical(@span.high, next.span.low)
+}
+
+pub spec fn Leaf.is_union_of(
+  self,
+  order: Order<K, S>,
+  left: Leaf<K, S, P>,
+  right: Leaf<K, S, P>,
+) -> Bool {
+  @is_sound(order)
+    and left.is_beside(order, right)
+    and identical(@span, Span { low: left.span.low, high: right.span.high })
+    and every probe: Probe<K, S, P> {
+      @count(order, probe) + probe.gain_from_cut(left.span, right.span)
+        == left.count(order, probe) + right.count(order, probe)
+    }
 }

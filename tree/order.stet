@@ -1,9 +1,13 @@
 // Entries, key ranges, and the only code that calls the user's two comparisons.
+part proofs/order
 
 pub data Entry<K: Owned + Copy, S: Owned, P: Owned> { key: K, score: S, payload: P }
 
 // One end of a range of keys.
 pub type Bound<K: Owned + Copy> = unbounded | inclusive(K) | exclusive(K)
+
+// The keys that belong to a node, from `low` up to `high`, which is left out. Only proofs keep one.
+pub data Span<K: Owned + Copy> { low: K? = none, high: K? = none }
 
 pub data Order<K: Owned + Copy, S: Owned> { keys: fn(K, K) -> Bool, scores: fn(S, S) -> Bool }
 
@@ -45,6 +49,7 @@ pub fn Order.meets_high(self, key: K, high: Bound<K>) -> Bool {
 // Both comparisons are strict weak orders: no two values each come first, and if a is ahead of c,
 // then any b is behind a or ahead of c.
 pub spec fn Order.is_lawful(self) -> Bool {
+  opaque
   (every a: K {
     every b: K { not (@keys(a, b) and @keys(b, a)) }
   })
@@ -83,6 +88,44 @@ pub spec fn Order.admits(self, key: K, low: Bound<K>, high: Bound<K>) -> Bool {
     and (if low is :exclusive(start) { @keys(start, key) })
     and (if high is :inclusive(last) { not @keys(last, key) })
     and (if high is :exclusive(end) { @keys(key, end) })
+}
+
+// The first outranks the second, unless there is no second.
+pub spec fn Order.is_above<K: Owned + Copy, S: Owned, P: Owned>(
+  self,
+  upper: Entry<K, S, P>?,
+  lower: Entry<K, S, P>?,
+) -> Bool {
+  if lower is some(worse) { upper is some(better) and @prefers(better, worse) }
+}
+
+// The top may sit above the entry: it outranks it, and has another key.
+pub spec fn Order.tops<K: Owned + Copy, S: Owned, P: Owned>(
+  self,
+  top: Entry<K, S, P>?,
+  entry: Entry<K, S, P>,
+) -> Bool {
+  top is some(better) and @prefers(better, entry) and not @matches(better.key, entry.key)
+}
+
+pub spec fn Order.spans(self, span: Span<K>, key: K) -> Bool {
+  (if span.low is some(low) { not @keys(key, low) })
+    and if span.high is some(high) { @keys(key, high) }
+}
+
+pub spec fn Order.encloses(self, outer: Span<K>, inner: Span<K>) -> Bool {
+  (if outer.low is some(limit) { inner.low is some(low) and not @keys(low, limit) })
+    and if outer.high is some(limit) { inner.high is some(high) and not @keys(limit, high) }
+}
+
+// The first span ends where the second starts, or before.
+pub spec fn Order.precedes(self, first: Span<K>, second: Span<K>) -> Bool {
+  first.high is some(end) and second.low is some(start) and not @keys(start, end)
+}
+
+// The span starts before it ends.
+pub spec fn Order.is_proper(self, span: Span<K>) -> Bool {
+  if span.low is some(low) and span.high is some(high) { @keys(low, high) }
 }
 
 // How many times a call has used either comparison. Only `is_before` and `beats` use them directly.

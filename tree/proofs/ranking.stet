@@ -218,3 +218,32 @@ proof fn one_more_is_joined(
   prove after.has_best_of(first, 0, size, a + Int(not is_next), a + b + 1)
   prove after.has_best_of(next, size, next_size, b + Int(is_next), a + b + 1)
 }
+
+// If whatever outranks a winner wins too, then counting the winners tells which ranks they have.
+pub proof fn winners_come_first(ranking: Ranking, wins: [Bool], end: Int) {
+  require ranking.is_for(wins.size), 0 <= end <= wins.size
+  require every i in 0..wins.size {
+    if wins[i] { ranking.place(i) < end }
+  }
+
+  require every i in 0..wins.size {
+    every j in 0..wins.size {
+      if ranking.place(i) < ranking.place(j) and wins[j] { wins[i] }
+    }
+  }
+
+  decreases end
+  claim every i in 0..wins.size {
+    wins[i] == (ranking.place(i) < wins.count(has_won => has_won))
+  }
+
+  claim wins.count(has_won => has_won) <= end
+
+  if end > 0 {
+    last = ranking.item(end - 1)
+    others = wins.with_item_at(last, false)
+    winners_come_first(ranking, others, end - 1)
+    count_with(wins, last, false, has_won => has_won)
+    if wins[last] and end > 1 { prove others[ranking.item(end - 2)] }
+  }
+}
