@@ -70,11 +70,13 @@ pub fn PriorityTree.is_empty(self) -> Bool { @size == 0 }
 pub fn PriorityTree.get(self, key: K) -> read Entry<K, S, P>? {
   from self
 
-  tested claim if result is some(found) { @holds(found) and @order.matches(found.key, key) }
-  tested claim if @is_valid() {
+  claim if result is some(found) { @holds(found) and @order.matches(found.key, key) }
+  claim if @is_valid() {
     every entry: Entry<K, S, P> {
       if @holds(entry) and @order.matches(entry.key, key) { identical(result, some(entry)) }
     }
+  } by {
+    branch.answer_is_unique(@order, @root, key, result)
   }
 
   tested claim if @is_valid() { comparisons() <= 6 * @size_bits() }
@@ -83,7 +85,7 @@ pub fn PriorityTree.get(self, key: K) -> read Entry<K, S, P>? {
 }
 
 pub fn PriorityTree.has(self, key: K) -> Bool {
-  tested claim if @is_valid() { result == @uses_key(key) }
+  claim if @is_valid() { result == @uses_key(key) }
 
   @get(key) is not none
 }
@@ -194,7 +196,7 @@ fn PriorityTree.insert(
 
 // The claims above are written in terms of these definitions, which are never compiled.
 
-pub spec fn PriorityTree.holds(self, entry: Entry<K, S, P>) -> Bool { @root.holds(entry) }
+pub spec fn PriorityTree.holds(self, entry: Entry<K, S, P>) -> Bool { @root.holds(@order, entry) }
 
 pub spec fn PriorityTree.holds_in(self, range: KeyRange<K>, entry: Entry<K, S, P>) -> Bool {
   @holds(entry) and @order.admits(entry.key, range.low, range.high)
@@ -232,5 +234,5 @@ pub spec fn PriorityTree.size_bits(self) -> Int { max(u64(@size).bit_width(), 1)
 
 // The comparisons are strict weak orders, and the tree is sound and balanced.
 pub spec fn PriorityTree.is_valid(self) -> Bool {
-  @root.is_sound(@order, @size) and @order.is_lawful()
+  @order.is_lawful() and @root.is_sound(@order) and @root.size(@order) == @size
 }

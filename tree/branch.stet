@@ -5,10 +5,13 @@
 // that leaf, as high as its score has earned: for each child, a branch holds a *top*, which is the
 // best entry of that child's keys that no branch above it holds.
 part root, heap, standings, shape, ends, search, sweep, rules
+part proofs/layout
 
 import ./leads { Leads }
-import ./leaf { Leaf, OnDuplicate }
-import ./order { Bound, Entry, Order }
+import ./leaf as leaf_nodes { Leaf, OnDuplicate }
+import ./order { Bound, Entry, Order, Span }
+import ./probe { Probe }
+import ./proofs/ranked as sorting { is_ranked }
 import ./ranking { Ranking, Ranks, capacity }
 import ./room { append_snugly, insert_snugly, split_snugly }
 
@@ -22,6 +25,9 @@ type Branch<K: Owned + Copy, S: Owned, P: Owned> {
   ranking: Ranking = Ranking(),
   leads: Leads = Leads(),
   children: Children<K, S, P> = :leaves([]),
+  span: ProofOnly<Span<K>> = proof_only(Span {}),
+  // It's 1 if the children are leaves.
+  level: ProofOnly<Int> = proof_only(1),
 }
 
 // The children are stored inline, so that only their own lists are a pointer away.
@@ -31,6 +37,11 @@ type Children<K: Owned + Copy, S: Owned, P: Owned> =
 
 // The index of the child that this key belongs to.
 fn Branch.child_for(self, order: Order<K, S>, key: K) -> Int {
+  claim 0 <= result <= @splits.size
+  claim if result > 0 { not order.keys(key, @splits[result - 1]) }
+  claim if result < @splits.size { order.keys(key, @splits[result]) }
+  claim if @is_laid_out(order) and order.spans(@span, key) { @routes(order, key, result) }
+
   @prefetch_splits()
   @splits.partition_point(split => not order.is_before(key, split))
 }

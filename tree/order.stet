@@ -113,6 +113,8 @@ pub spec fn Order.spans(self, span: Span<K>, key: K) -> Bool {
     and if span.high is some(high) { @keys(key, high) }
 }
 
+pub spec fn Span.is_whole(self) -> Bool { @low is none and @high is none }
+
 pub spec fn Order.encloses(self, outer: Span<K>, inner: Span<K>) -> Bool {
   (if outer.low is some(limit) { inner.low is some(low) and not @keys(low, limit) })
     and if outer.high is some(limit) { inner.high is some(high) and not @keys(limit, high) }

@@ -33,3 +33,22 @@ pub spec fn Probe.gain_from_cut(self, left: Span<K>, right: Span<K>) -> Int {
     + Int(@finds_leaf(right))
     - Int(@finds_leaf(Span { low: left.low, high: right.high }))
 }
+
+// All that it counts is inside this span.
+pub spec fn Probe.is_inside(self, order: Order<K, S>, span: Span<K>) -> Bool {
+  match self {
+    :entry(entry) => order.spans(span, entry.key)
+    :entries_in(own) => order.encloses(span, own)
+    :leaf_for(own) => order.encloses(span, own) and order.is_proper(own)
+    :leaves => false
+  }
+}
+
+// No node with this span could have anything that it counts.
+pub spec fn Probe.misses(self, order: Order<K, S>, span: Span<K>) -> Bool {
+  match self {
+    :entry(_) | :leaf_for(_) => not @is_inside(order, span)
+    :entries_in(own) => order.precedes(own, span) or order.precedes(span, own)
+    :leaves => false
+  }
+}

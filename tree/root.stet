@@ -16,7 +16,9 @@ fn Root.is_empty(self) -> Bool { @ceiling is none }
 
 pub fn Root.find(self, order: Order<K, S>, key: K) -> read Entry<K, S, P>? {
   from self
+  claim if result is not none or @is_sound(order) { @answers(order, key, result) }
 
+  proof new_root_is_empty(order, self)
   if @is_empty() { none } else { @branch.find(order, key) }
 }
 

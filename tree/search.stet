@@ -3,12 +3,27 @@ part of branch
 
 fn Branch.find(self, order: Order<K, S>, key: K) -> read Entry<K, S, P>? {
   from self
+  claim if result is not none or (@is_laid_out(order) and order.spans(@span, key)) {
+    @node().answers(order, key, result)
+  }
 
   @find_in_child(order, @child_for(order, key), key)
 }
 
 fn Branch.find_in_child(self, order: Order<K, S>, index: Int, key: K) -> read Entry<K, S, P>? {
   from self
+  spec is_ready = @is_laid_out(order) and @routes(order, key, index)
+
+  claim if result is not none or is_ready { @node().answers(order, key, result) }
+
+  proof {
+    child_is_node(@children, index)
+    child_is_counted(order, self, index)
+    if is_ready {
+      child_is_sound(order, self, index)
+      key_is_local(order, self, index, key)
+    }
+  }
 
   @tops.prefetch(index)
   @children.prefetch_keys(index)

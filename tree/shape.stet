@@ -6,6 +6,9 @@ part of branch
 const fewest_children = 8
 const most_children = capacity - 1
 
+// A taller tree couldn't keep room in its leaves for their tops. It would have 2^50 entries.
+const most_levels = capacity / 2
+
 // A leaf with so few entries is merged, if a neighbor has room to spare.
 const few_entries = 6
 

@@ -18,8 +18,8 @@ type Sweep<K: Owned + Copy, S: Owned, P: Owned> {
 }
 
 // A node that the sweep has reached, and which of the range's bounds its keys may cross.
-type Visit<Node> {
-  node: read Node,
+type Visit<N> {
+  node: read N,
   crosses_low: Bool,
   crosses_high: Bool,
   // In a branch, the first and the last child that may have keys in the range, once they're known.

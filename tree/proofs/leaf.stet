@@ -175,3 +175,25 @@ proof fn join_is_sound<K: Owned + Copy, S: Owned, P: Owned>(
   unfold right.is_sound(order)
   prove whole.is_sound(order)
 }
+
+pub proof fn keys_are_unique<K: Owned + Copy, S: Owned, P: Owned>(
+  order: Order<K, S>,
+  leaf: Leaf<K, S, P>,
+  a: Entry<K, S, P>,
+  b: Entry<K, S, P>,
+) {
+  require leaf.is_sound(order),
+    leaf.holds(order, a),
+    leaf.holds(order, b),
+    order.matches(a.key, b.key)
+  claim identical(a, b) and leaf.count(order, :entry(a)) == 1
+
+  unfold leaf.is_sound(order)
+  entries_are_held(order, leaf)
+  probe = Probe<K, S, P>.entry(a)
+  if leaf.entries.find_where(entry => identical(entry, a)) is some(index) {
+    prove leaf.entries[..index].count(entry => probe.finds(order, entry)) == 0
+    prove leaf.entries[index + 1..].count(entry => probe.finds(order, entry)) == 0
+    prove leaf.entries.count(entry => probe.finds(order, entry)) == 1
+  }
+}
