@@ -96,8 +96,8 @@ pub fn PriorityTree.best(self, range: KeyRange<K>) -> read Entry<K, S, P>? {
   from self
 
   // The answer is an entry in the range, and it wins against every other one there.
-  tested claim if @is_valid() and result is some(best) { @holds_in(range, best) }
-  tested claim if @is_valid() {
+  claim if @is_valid() and result is some(best) { @holds_in(range, best) }
+  claim if @is_valid() {
     every entry: Entry<K, S, P> {
       if @holds_in(range, entry) {
         result is some(best) and (identical(best, entry) or @order.prefers(best, entry))

@@ -91,6 +91,31 @@ pub fn Leaf.ranks_in(self, order: Order<K, S>, low: Bound<K>, high: Bound<K>) ->
   @ranking.ranks_in(first, end)
 }
 
+// The best entry in a range of keys.
+pub inline fn Leaf.best(
+  self,
+  order: Order<K, S>,
+  low: Bound<K>,
+  high: Bound<K>,
+) -> read Entry<K, S, P>? {
+  from self
+  claim if @is_sound(order) and result is some(best) {
+    @holds(order, best) and order.admits(best.key, low, high)
+  }
+
+  claim if @is_sound(order) {
+    every entry: Entry<K, S, P> {
+      if @holds(order, entry) and order.admits(entry.key, low, high) {
+        order.is_no_worse(result, entry)
+      }
+    }
+  }
+
+  proof entries_are_held(order, self)
+  var ranks = @ranks_in(order, low, high)
+  @ranked(try ranks.take_best())
+}
+
 pub fn Leaf.ranked(self, rank: Int) -> edit Entry<K, S, P> { @entries[@ranking.at(rank)] }
 
 // Adds an entry. If its key is taken, this returns the entry that was refused or replaced.

@@ -99,6 +99,15 @@ pub spec fn Order.is_above<K: Owned + Copy, S: Owned, P: Owned>(
   if lower is some(worse) { upper is some(better) and @prefers(better, worse) }
 }
 
+// There's a `best`, and the entry doesn't outrank it.
+pub spec fn Order.is_no_worse<K: Owned + Copy, S: Owned, P: Owned>(
+  self,
+  best: Entry<K, S, P>?,
+  entry: Entry<K, S, P>,
+) -> Bool {
+  best is some(found) and not @prefers(entry, found)
+}
+
 // The top may sit above the entry: it outranks it, and has another key.
 pub spec fn Order.tops<K: Owned + Copy, S: Owned, P: Owned>(
   self,

@@ -24,9 +24,25 @@ pub fn Root.find(self, order: Order<K, S>, key: K) -> read Entry<K, S, P>? {
 
 pub fn Root.best(self, order: Order<K, S>, low: Bound<K>, high: Bound<K>) -> read Entry<K, S, P>? {
   from self
+  claim if @is_sound(order) and result is some(found) {
+    @holds(order, found) and order.admits(found.key, low, high)
+  }
+
+  claim if @is_sound(order) {
+    every entry: Entry<K, S, P> {
+      if @holds(order, entry) and order.admits(entry.key, low, high) {
+        result is some(found) and (identical(found, entry) or order.prefers(found, entry))
+      }
+    }
+  }
 
   var best: read Entry<K, S, P>? = none
   if not @is_empty() { @branch.find_best(order, low, high, edit best) }
+  proof if @is_sound(order) {
+    new_root_is_empty(order, self)
+    if best is some(found) { entry_is_alone(order, @branch.node(), found) }
+  }
+
   best
 }
 

@@ -37,6 +37,8 @@ fn Branch.find_in_child(self, order: Order<K, S>, index: Int, key: K) -> read En
 
 // The first child that may have keys in a range.
 inline fn Branch.first_child(self, order: Order<K, S>, low: Bound<K>) -> Int {
+  claim @starts_at(order, low, result)
+
   match low {
     :unbounded => 0
     :inclusive(limit) | :exclusive(limit) => @child_for(order, limit)
@@ -45,6 +47,8 @@ inline fn Branch.first_child(self, order: Order<K, S>, low: Bound<K>) -> Int {
 
 // The last child that may have keys in a range.
 inline fn Branch.last_child(self, order: Order<K, S>, high: Bound<K>) -> Int {
+  claim @ends_at(order, high, result)
+
   match high {
     :unbounded => @splits.size
     :inclusive(limit) => @child_for(order, limit)
@@ -66,6 +70,10 @@ fn Branch.find_best(
   edit best: read Entry<K, S, P>?,
 ) {
   from self
+  spec is_ready = @is_sound(order)
+
+  claim if is_ready { @node().improves(order, low, high, old best, best) }
+  claim if is_ready { @node().yields_to(order, low, high, best) }
 
   (first, last) = (@first_child(order, low), @last_child(order, high))
   @children.prefetch(first)
@@ -74,17 +82,41 @@ fn Branch.find_best(
 
   // The rank of the top that ended the walk. Nothing that it outranks is of any use.
   var cutoff = capacity
+  spec var done = 0
   while ranks.take_best() is some(rank) {
+    invariant 0 <= done <= capacity and cutoff == capacity and identical(best, old best)
+    invariant every r in 0..capacity {
+      ranks.has(r) == (r >= done and first <= @ranking.item(r) <= last)
+    }
+
+    invariant if opens_first or opens_last { first <= last }
+    invariant if is_ready {
+      every i in first..last + 1 {
+        if @ranking.place(i) < done {
+          ((i == first and opens_first) or (i == last and opens_last))
+            and @has_top_outside(order, low, high, i)
+        }
+      }
+    }
+
     index = @ranking.at(rank)
+    spec done = rank
+    proof if is_ready and @tops[index] is some(held) {
+      child_is_placed(order, self, index)
+      range_is_bracketed(order, self, low, high, first, last, index, held.key)
+    }
+
     top = @tops[index] else break
     if best is not some(rival) or order.outranks(top, rival) {
       if index == first and not order.meets_low(top.key, low) {
         opens_first = true
+        spec done = rank + 1
         continue
       }
 
       if index == last and not order.meets_high(top.key, high) {
         opens_last = true
+        spec done = rank + 1
         continue
       }
 
@@ -97,10 +129,32 @@ fn Branch.find_best(
 
   opens_first = opens_first and @leads.of(first) <= cutoff
   opens_last = opens_last and @leads.of(last) <= cutoff
+  spec leader = best
+  proof if is_ready {
+    child_is_counted(order, self, @ranking.item(done))
+    prove @node().improves(order, low, high, old best, best)
+    prove every i in first..last + 1 {
+      @top_yields_to(order, low, high, i, best)
+        and ((i == first and opens_first)
+          or (i == last and opens_last)
+          or @children.at(i).yields_to(order, low, high, best))
+    } by {
+      walk_settles(order, self, low, high, i, done, cutoff, best)
+    }
+
+    child_is_sound(order, self, first)
+    child_is_sound(order, self, last)
+  }
+
   if opens_first { @children.prefetch_keys(first) }
   if opens_last { @children.prefetch_keys(last) }
   if first == last {
     if opens_first or opens_last { @children.find_best(order, first, low, high, edit best) }
+    proof if is_ready {
+      child_improves(order, self, low, high, first, last, first, old best, leader, best)
+      search_is_complete(order, self, low, high, first, last, leader, best, best)
+    }
+
     return
   }
 
@@ -108,8 +162,18 @@ fn Branch.find_best(
     @children.find_best(order, first, low, :unbounded, edit best)
   }
 
+  spec runner_up = best
   if opens_last {
     @children.find_best(order, last, :unbounded, high, edit best)
+  }
+
+  proof if is_ready {
+    if first < last {
+      child_improves(order, self, low, high, first, last, first, old best, leader, runner_up)
+      child_improves(order, self, low, high, first, last, last, old best, runner_up, best)
+    }
+
+    search_is_complete(order, self, low, high, first, last, leader, runner_up, best)
   }
 }
 
@@ -122,13 +186,16 @@ fn Children.find_best(
   edit best: read Entry<K, S, P>?,
 ) {
   from self
+  spec is_ready = 0 <= index < @nodes().size and @at(index).is_sound(order)
 
+  claim if is_ready { @at(index).improves(order, low, high, old best, best) }
+  claim if is_ready { @at(index).yields_to(order, low, high, best) }
+
+  proof child_is_node(self, index)
   match self {
     :branches(branches) => branches[index].find_best(order, low, high, edit best)
     :leaves(leaves) => {
-      leaf = leaves[index]
-      var ranks = leaf.ranks_in(order, low, high)
-      entry = leaf.ranked(ranks.take_best() else return)
+      entry = leaves[index].best(order, low, high) else return
       if best is not some(rival) or order.outranks(entry, rival) { best = entry }
     }
   }

@@ -1,0 +1,250 @@
+// Why a search for the best may skip the children that it does.
+part of branch
+
+// A range's low bound falls in this child.
+spec fn Branch.starts_at(self, order: Order<K, S>, low: Bound<K>, index: Int) -> Bool {
+  0 <= index <= @splits.size and match low {
+    :unbounded => index == 0
+    :inclusive(limit) | :exclusive(limit) => (index == 0
+        or not order.keys(limit, @splits[index - 1]))
+      and (index == @splits.size or order.keys(limit, @splits[index]))
+  }
+}
+
+spec fn Branch.ends_at(self, order: Order<K, S>, high: Bound<K>, index: Int) -> Bool {
+  0 <= index <= @splits.size
+    and (index == 0 or order.admits(@splits[index - 1], :unbounded, high))
+    and (index == @splits.size or not order.admits(@splits[index], :unbounded, high))
+}
+
+proof fn range_is_bracketed<K: Owned + Copy, S: Owned, P: Owned>(
+  order: Order<K, S>,
+  branch: Branch<K, S, P>,
+  low: Bound<K>,
+  high: Bound<K>,
+  first: Int,
+  last: Int,
+  index: Int,
+  key: K,
+) {
+  require branch.is_laid_out(order), branch.routes(order, key, index)
+  require branch.starts_at(order, low, first), branch.ends_at(order, high, last)
+  claim if index != first { order.admits(key, low, :unbounded) == (index > first) }
+  claim if index != last { order.admits(key, :unbounded, high) == (index < last) }
+
+  if index != first {
+    spans_are_in_order(order, branch, min(index, first), max(index, first))
+  }
+
+  if index != last {
+    spans_are_in_order(order, branch, min(index, last), max(index, last))
+  }
+}
+
+// `after` is at least as good as `before`.
+spec fn is_progress<K: Owned + Copy, S: Owned, P: Owned>(
+  order: Order<K, S>,
+  before: Entry<K, S, P>?,
+  after: Entry<K, S, P>?,
+) -> Bool {
+  identical(before, after) or if before is some(earlier) { order.is_no_worse(after, earlier) }
+}
+
+// `after` is either `before`, or an entry here that's in the range and at least as good.
+spec fn Node.improves(
+  self,
+  order: Order<K, S>,
+  low: Bound<K>,
+  high: Bound<K>,
+  before: Entry<K, S, P>?,
+  after: Entry<K, S, P>?,
+) -> Bool {
+  opaque
+
+  claim if identical(before, after) { result }
+
+  identical(before, after)
+    or (after is some(best)
+      and @holds(order, best)
+      and order.admits(best.key, low, high)
+      and is_progress(order, before, after))
+}
+
+// No entry here that's in the range outranks `best`.
+spec fn Node.yields_to(
+  self,
+  order: Order<K, S>,
+  low: Bound<K>,
+  high: Bound<K>,
+  best: Entry<K, S, P>?,
+) -> Bool {
+  opaque
+  every entry: Entry<K, S, P> {
+    if @holds(order, entry) and order.admits(entry.key, low, high) {
+      order.is_no_worse(best, entry)
+    }
+  }
+}
+
+spec fn Branch.has_top_outside(
+  self,
+  order: Order<K, S>,
+  low: Bound<K>,
+  high: Bound<K>,
+  index: Int,
+) -> Bool {
+  0 <= index < @tops.size and @tops[index] is some(top) and not order.admits(top.key, low, high)
+}
+
+spec fn Branch.top_yields_to(
+  self,
+  order: Order<K, S>,
+  low: Bound<K>,
+  high: Bound<K>,
+  index: Int,
+  best: Entry<K, S, P>?,
+) -> Bool {
+  opaque
+  if 0 <= index < @tops.size and @tops[index] is some(top) and order.admits(top.key, low, high) {
+    order.is_no_worse(best, top)
+  }
+}
+
+// The walk stopped at rank `done`: at the last rank, at a vacant top, or at one that's no better
+// than `best`.
+proof fn walk_settles<K: Owned + Copy, S: Owned, P: Owned>(
+  order: Order<K, S>,
+  branch: Branch<K, S, P>,
+  low: Bound<K>,
+  high: Bound<K>,
+  index: Int,
+  done: Int,
+  cutoff: Int,
+  best: Entry<K, S, P>?,
+) {
+  spec stop = branch.ranking.item(done)
+
+  require branch.is_sound(order), 0 <= index < branch.tops.size, 0 <= done
+  require if branch.ranking.place(index) >= done and cutoff == capacity {
+    branch.tops.get(stop) is some(none)
+  }
+
+  require cutoff == capacity
+    or (cutoff == done < capacity
+      and stop < branch.tops.size
+      and branch.tops[stop] is some(top)
+      and order.is_no_worse(best, top))
+
+  claim if branch.ranking.place(index) >= done or branch.has_top_outside(order, low, high, index) {
+    branch.top_yields_to(order, low, high, index, best)
+  }
+
+  claim if branch.ranking.place(index) >= done or branch.leads.count(index) > cutoff {
+    branch.children.at(index).yields_to(order, low, high, best)
+  }
+
+  if done < branch.tops.size { rank_hides(order, branch, index, done) }
+}
+
+// What the top with this rank is known to be above.
+proof fn rank_hides<K: Owned + Copy, S: Owned, P: Owned>(
+  order: Order<K, S>,
+  branch: Branch<K, S, P>,
+  index: Int,
+  rank: Int,
+) {
+  require branch.is_ordered(order), 0 <= index < branch.tops.size, 0 <= rank < branch.tops.size
+
+  spec top = branch.tops[branch.ranking.item(rank)]
+
+  claim if rank < branch.ranking.place(index) { order.is_above(top, branch.tops[index]) }
+  claim if rank <= branch.ranking.place(index) or rank < branch.leads.count(index) {
+    branch.children.at(index).is_below(order, top)
+  }
+
+  child_is_sound(order, branch, index)
+  unfold is_ranked(order, branch.ranking, branch.tops)
+  unfold branch.children.at(index)
+    .trails(order, branch.ranking, branch.tops, branch.leads.count(index))
+}
+
+// A child is searched without any bound that it can't cross.
+proof fn child_improves<K: Owned + Copy, S: Owned, P: Owned>(
+  order: Order<K, S>,
+  branch: Branch<K, S, P>,
+  low: Bound<K>,
+  high: Bound<K>,
+  first: Int,
+  last: Int,
+  index: Int,
+  start: Entry<K, S, P>?,
+  before: Entry<K, S, P>?,
+  after: Entry<K, S, P>?,
+) {
+  require branch.is_laid_out(order),
+    branch.starts_at(order, low, first),
+    branch.ends_at(order, high, last),
+    first <= index <= last
+
+  spec child = branch.children.at(index)
+  spec own_low = if index == first { low } else { :unbounded }
+  spec own_high = if index == last { high } else { :unbounded }
+
+  require branch.node().improves(order, low, high, start, before),
+    child.improves(order, own_low, own_high, before, after)
+
+  claim branch.node().improves(order, low, high, start, after), is_progress(order, before, after)
+  claim if child.yields_to(order, own_low, own_high, after) {
+    child.yields_to(order, low, high, after)
+  }
+
+  unfold child.improves(order, own_low, own_high, before, after)
+  unfold branch.node().improves(order, low, high, start, before)
+  child_is_counted(order, branch, index)
+  if not identical(before, after) and after is some(best) {
+    child_is_sound(order, branch, index)
+    nothing_strays(order, child, :entry(best))
+    range_is_bracketed(order, branch, low, high, first, last, index, best.key)
+  }
+}
+
+// The best so far was `leader` after the walk, and `runner_up` after the first child's search.
+proof fn search_is_complete<K: Owned + Copy, S: Owned, P: Owned>(
+  order: Order<K, S>,
+  branch: Branch<K, S, P>,
+  low: Bound<K>,
+  high: Bound<K>,
+  first: Int,
+  last: Int,
+  leader: Entry<K, S, P>?,
+  runner_up: Entry<K, S, P>?,
+  best: Entry<K, S, P>?,
+) {
+  require branch.is_laid_out(order),
+    branch.starts_at(order, low, first),
+    branch.ends_at(order, high, last)
+  require is_progress(order, leader, runner_up), is_progress(order, runner_up, best)
+  require every i in first..last + 1 {
+    child = branch.children.at(i)
+    branch.top_yields_to(order, low, high, i, leader)
+      and (child.yields_to(order, low, high, leader)
+        or child.yields_to(order, low, high, runner_up)
+        or child.yields_to(order, low, high, best))
+  }
+
+  claim branch.node().yields_to(order, low, high, best)
+
+  prove every entry: Entry<K, S, P> {
+    if branch.node().holds(order, entry) and order.admits(entry.key, low, high) {
+      order.is_no_worse(best, entry)
+    }
+  } by {
+    entry_has_source(order, branch, entry)
+    index = branch.source_of(order, :entry(entry))
+    range_is_bracketed(order, branch, low, high, first, last, index, entry.key)
+    prove branch.top_yields_to(order, low, high, index, leader)
+    prove order.is_no_worse(leader, entry)
+      or order.is_no_worse(runner_up, entry)
+      or order.is_no_worse(best, entry)
+  }
+}
