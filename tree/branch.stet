@@ -5,14 +5,14 @@
 // that leaf, as high as its score has earned: for each child, a branch holds a *top*, which is the
 // best entry of that child's keys that no branch above it holds.
 part root, heap, standings, shape, ends, search, sweep, rules
-part proofs/layout, proofs/search
+part proofs/layout, proofs/search, proofs/standings
 
 import ./leads { Leads }
 import ./leaf as leaf_nodes { Leaf, OnDuplicate }
 import ./order { Bound, Entry, Order, Span }
 import ./probe { Probe }
 import ./proofs/ranked as sorting { is_ranked }
-import ./ranking { Ranking, Ranks, capacity }
+import ./ranking as rankings { Ranking, Ranks, capacity }
 import ./room { append_snugly, insert_snugly, split_snugly }
 
 type Branch<K: Owned + Copy, S: Owned, P: Owned> {
