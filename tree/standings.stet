@@ -45,7 +45,9 @@ fn Branch.rank_new(edit self, order: Order<K, S>, index: Int) {
 fn Branch.rank_between(edit self, order: Order<K, S>, index: Int, least: Int, most: Int) {
   spec is_ready = (old self).can_rank(order, index, least, most)
 
-  claim if is_ready { @has_sorted_in(order, old self, index) }
+  claim if is_ready {
+    @has_sorted_in(order, old self, index) and @ranking.place(index) <= most
+  }
 
   rank = @ranking.count_leading(
     least,

@@ -32,6 +32,7 @@ proof fn child_is_node<K: Owned + Copy, S: Owned, P: Owned>(
   children: Children<K, S, P>,
   index: Int,
 ) {
+  about children.at(index)
   claim if 0 <= index < children.nodes().size {
     match children {
       :leaves(leaves) => identical(children.at(index), :leaf(leaves[index]))
