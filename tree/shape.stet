@@ -62,20 +62,54 @@ fn Branch.merge_with_neighbor(edit self, order: Order<K, S>, index: Int, most: I
 
 // Cuts a child in two. Its top stays with one part, and the other's best entry moves up.
 fn Branch.split(edit self, order: Order<K, S>, index: Int) {
+  spec is_ready = (old self).can_split(order, index)
+
+  claim if is_ready { @is_ordered(order) and @is_split_of(order, old self, index) }
+  claim if is_ready {
+    width = (old @children).at(index).width()
+    @load(index) >= width / 2 and @load(index + 1) >= width - width / 2
+  }
+
+  proof if is_ready { child_is_sound(order, self, index) }
   at = @children.size_of(index) / 2
   split = @children.split(index, at)
+  spec halves = @children
+  prove if is_ready {
+    (old @children).at(index).is_cut_at(order, split, halves.at(index), halves.at(index + 1))
+  }
+
   goes_left = @tops[index] is some(top) and order.is_before(top.key, split)
   vacant = index + Int(goes_left)
   insert_snugly(edit @splits, index, split)
   promoted = @children.pop(order, vacant)
   insert_snugly(edit @tops, vacant, promoted)
+  spec unranked = self
+  proof if is_ready {
+    split_is_laid_out(order, old self, halves, self, index, vacant)
+    prove identical(@tops.without(vacant), old @tops)
+  }
+
   @rank_new(order, vacant)
+  proof if is_ready {
+    split_is_ranked(order, old self, unranked, self, index, vacant)
+    standings_are_ignored(order, unranked, self)
+  }
+
   @measure_lead(order, index)
+  proof standings_are_ignored(order, unranked, self)
   @measure_lead(order, index + 1)
+  proof standings_are_ignored(order, unranked, self)
 }
 
 // Moves a child's items from `at` on to a new child, and returns the key that divides the two.
 fn Children.split(edit self, index: Int, at: Int) -> K {
+  claim has_two_for_one(@nodes(), (old self).nodes(), index)
+  claim every order: Order<K, S> {
+    if (old self).is_sound_at(order, index) and 0 < at < (old self).at(index).width() {
+      (old self).at(index).is_cut_at(order, result, @at(index), @at(index + 1))
+    }
+  }
+
   match edit self {
     :leaves(leaves) => {
       next = leaves[index].split_off(at)
@@ -84,41 +118,90 @@ fn Children.split(edit self, index: Int, at: Int) -> K {
       split
     }
     :branches(branches) => {
-      next = branches[index].split_off(at)
-      split = branches[index].splits.remove(at - 1)
+      (split, next) = branches[index].split_off(at)
       insert_snugly(edit branches, index + 1, next)
       split
     }
   }
 }
 
-// Moves the children from this index on to a new branch. The split before them is left behind.
-fn Branch.split_off(edit self, at: Int) -> Branch<K, S, P> {
-  ranking = @ranking.slice(at, @tops.size)
-  leads = @leads_within(at, @tops.size)
-  @leads = @leads_within(0, at)
-  @ranking = @ranking.slice(0, at)
-  children: Children<K, S, P> = match edit @children {
-    :leaves(leaves) => :leaves(split_snugly(edit leaves, at))
-    :branches(branches) => :branches(split_snugly(edit branches, at))
+// Moves the children from this index on to a new branch, and returns it with the split before it.
+fn Branch.split_off(edit self, at: Int) -> (K, Branch<K, S, P>) {
+  claim every order: Order<K, S> {
+    if (old self).is_sound(order) and 0 < at < old @tops.size {
+      (old self).node().is_cut_at(order, result.0, @node(), result.1.node())
+    }
+  } by {
+    rankings.unused_ranks_are_filled(old @ranking, old @tops.size)
+    halves_are_sound(order, old self, self, result.1, at)
   }
 
-  Branch {
+  spec limit = @splits.get(at - 1)
+  next = Branch {
+    ranking: @ranking.slice(at, @tops.size),
+    leads: @leads_within(at, @tops.size),
     splits: split_snugly(edit @splits, at),
     tops: split_snugly(edit @tops, at),
-    ranking,
-    leads,
-    children,
+    children: @children.split_off(at),
+    span: proof_only(Span { low: limit, high: @span.high }),
+    level: @level,
+  }
+
+  @leads = @leads_within(0, at)
+  @ranking = @ranking.slice(0, at)
+  @span = proof_only(Span { low: @span.low, high: limit })
+  (@splits.remove(at - 1), next)
+}
+
+fn Children.split_off(edit self, at: Int) -> Children<K, S, P> {
+  claim 0 <= at <= (old self).nodes().size
+    and identical(@nodes(), (old self).nodes()[..at])
+    and identical(result.nodes(), (old self).nodes()[at..])
+
+  match edit self {
+    :leaves(leaves) => :leaves(split_snugly(edit leaves, at))
+    :branches(branches) => :branches(split_snugly(edit branches, at))
   }
 }
 
 // Joins a child and the next one. The better of their tops stays, and the other moves down.
 fn Branch.merge(edit self, order: Order<K, S>, index: Int) {
+  spec is_ready = (old self).can_merge(order, index)
+
+  claim if is_ready {
+    @is_ordered(order) and (old self).is_split_of(order, self, index)
+  }
+
   loser = index + Int(@ranking.rank_of(index) < @ranking.rank_of(index + 1))
   _ = @unrank(loser)
+  spec unranked = self
+  proof if is_ready { loser_can_come_down(order, old self, index, loser) }
   if @tops.remove(loser) is some(top) { @children.demote(order, loser, top) }
-  split = @splits.remove(index)
-  match edit @children {
+  spec halves = @children
+  proof if is_ready {
+    prove (old self).has_lowered(order, halves, loser)
+    halves_can_join(order, old self, halves, index, loser)
+  }
+
+  @children.join(order, index, @splits.remove(index))
+  spec unmeasured = self
+  proof if is_ready {
+    merge_is_laid_out(order, old self, halves, self, index, loser)
+    merge_is_ranked(order, old self, unranked, self, index, loser)
+  }
+
+  @measure_lead(order, index)
+  proof standings_are_ignored(order, unmeasured, self)
+}
+
+// Has a child take over the items of the next one. `split` is the key that divided them.
+fn Children.join(edit self, order: Order<K, S>, index: Int, take split: K) {
+  claim has_two_for_one((old self).nodes(), @nodes(), index)
+  claim if (old self).at(index).can_join(order, old split, (old self).at(index + 1)) {
+    @at(index).is_cut_at(order, old split, (old self).at(index), (old self).at(index + 1))
+  }
+
+  match edit self {
     :leaves(leaves) => {
       next = leaves.remove(index + 1)
       leaves[index].append(order, next)
@@ -128,28 +211,56 @@ fn Branch.merge(edit self, order: Order<K, S>, index: Int) {
       branches[index].append(order, split, next)
     }
   }
-
-  @measure_lead(order, index)
 }
 
 // Takes over the children of the next branch in order of key.
 fn Branch.append(edit self, order: Order<K, S>, take split: K, take next: Branch<K, S, P>) {
+  spec is_ready = (old self).node().can_join(order, old split, (old next).node())
+
+  claim if is_ready {
+    @node().is_cut_at(order, old split, (old self).node(), (old next).node())
+  }
+
   ranking = @ranking.joined(@tops.size, next.ranking, next.tops.size, (later, earlier) => {
     overtakes(order, next.tops[later], @tops[earlier])
   })
 
+  proof if is_ready {
+    neighbors_tops_are_in_order(order, self, next)
+    sorting.join_is_ranked(
+      order,
+      @ranking,
+      @tops,
+      next.ranking,
+      next.tops,
+      ranking,
+      @tops + next.tops,
+    )
+  }
+
   var leads = Leads()
   @carry_leads(ranking, 0, edit leads)
+  spec first_leads = leads
   next.carry_leads(ranking, @tops.size, edit leads)
   (@ranking, @leads) = (ranking, leads)
+  @span = proof_only(Span { low: @span.low, high: next.span.high })
 
   Branch { splits, tops, children, .. } = take next
   insert_snugly(edit @splits, @splits.size, split)
   append_snugly(edit @splits, splits)
   append_snugly(edit @tops, tops)
-  match take children {
-    :leaves(more) if edit @children is :leaves(leaves) => append_snugly(edit leaves, more)
-    :branches(more) if edit @children is :branches(branches) => append_snugly(edit branches, more)
+  @children.append(children)
+  proof if is_ready {
+    whole_is_sound(order, self, old split, old self, old next, first_leads)
+  }
+}
+
+fn Children.append(edit self, take next: Children<K, S, P>) {
+  claim identical(@nodes(), (old self).nodes() + (old next).nodes())
+
+  match take next {
+    :leaves(more) if edit self is :leaves(leaves) => append_snugly(edit leaves, more)
+    :branches(more) if edit self is :branches(branches) => append_snugly(edit branches, more)
     else => panic("siblings have to be of the same height")
   }
 }
