@@ -5,7 +5,7 @@
 // that leaf, as high as its score has earned: for each child, a branch holds a *top*, which is the
 // best entry of that child's keys that no branch above it holds.
 part root, heap, standings, shape, ends, search, sweep, rules
-part proofs/layout, proofs/search, proofs/standings, proofs/heap, proofs/shape
+part proofs/layout, proofs/search, proofs/standings, proofs/heap, proofs/shape, proofs/balance
 
 import ./leads { Leads }
 import ./leaf as leaf_nodes { Leaf, OnDuplicate }

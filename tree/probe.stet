@@ -52,3 +52,5 @@ pub spec fn Probe.misses(self, order: Order<K, S>, span: Span<K>) -> Bool {
     :leaves => false
   }
 }
+
+pub spec fn Probe.is_for_entries(self) -> Bool { self is :entry(_) | :entries_in(_) }

@@ -18,6 +18,8 @@ fn most_entries(height: Int) -> Int { capacity - height }
 
 // The number of entries in a leaf, or of children in a branch.
 fn Children.size_of(self, index: Int) -> Int {
+  claim 0 <= index < @nodes().size and result == @at(index).width()
+
   match self {
     :leaves(leaves) => leaves[index].entries.size
     :branches(branches) => branches[index].tops.size
@@ -26,15 +28,43 @@ fn Children.size_of(self, index: Int) -> Int {
 
 // Mends each node below a child on the path to a key's leaf, from the bottom up.
 fn Children.mend_path(edit self, order: Order<K, S>, height: Int, index: Int, key: K) {
-  :branches(branches) = edit self else return
-  edit child = branches[index]
-  below = child.child_for(order, key)
-  child.children.mend_path(order, height, below, key)
-  child.mend(order, height, below)
+  spec is_ready = (old self).can_update(order, height, index, key, none)
+
+  claim if is_ready {
+    @are_update_of(order, height, old self, index, key, none, none)
+  }
+
+  if edit self is :branches(branches) { branches[index].mend_path(order, height, key) }
+}
+
+fn Branch.mend_path(edit self, order: Order<K, S>, height: Int, key: K) {
+  spec is_ready = (old self).can_update(order, height, key, none)
+
+  claim if is_ready {
+    @node().is_update_of(order, height, (old self).node(), key, none, none)
+  }
+
+  index = @child_for(order, key)
+  proof if is_ready { child_can_update(order, height, self, index, key, none) }
+  @children.mend_path(order, height, index, key)
+  spec unmended = self
+  proof if is_ready {
+    child_was_updated(order, height, old self, self, index, key, none, none)
+  }
+
+  @mend(order, height, index)
+  proof if is_ready {
+    mending_completes(order, height, old self, unmended, self, index, key, none, none)
+  }
 }
 
 // Splits or merges a child, if an update has left it too large or too small.
 inline fn Branch.mend(edit self, order: Order<K, S>, height: Int, index: Int) {
+  spec is_ready = (old self).can_mend(order, height, index)
+
+  claim if is_ready { @has_mended(order, capacity - height, old self, index) }
+
+  proof if is_ready { child_is_placed(order, self, index) }
   size = @children.size_of(index)
   has_leaves = @children is :leaves(_)
   most = if has_leaves { most_entries(height) } else { most_children }
@@ -46,6 +76,10 @@ inline fn Branch.mend(edit self, order: Order<K, S>, height: Int, index: Int) {
 }
 
 fn Branch.merge_with_neighbor(edit self, order: Order<K, S>, index: Int, most: Int) {
+  spec is_ready = (old self).has_small_child(order, index, most)
+
+  claim if is_ready { @has_mended(order, most, old self, index) }
+
   if @tops.size == 1 { return }
   prefers_next = index == 0
     or (index + 1 < @tops.size and @children.size_of(index + 1) < @children.size_of(index - 1))
@@ -53,22 +87,33 @@ fn Branch.merge_with_neighbor(edit self, order: Order<K, S>, index: Int, most: I
   total = @children.size_of(index) + @children.size_of(neighbor)
 
   // A leaf only has to go once it's empty. Until then, a merge shouldn't lead straight to a split.
+  proof if is_ready {
+    child_is_placed(order, self, neighbor)
+    vacant_leaf_is_empty(order, self, index)
+  }
+
   is_optional = @children is :leaves(_) and @tops[index] is not none
   if is_optional and total >= most - few_entries { return }
 
-  if total > most { @split(order, neighbor) }
-  @merge(order, if prefers_next or total > most { index } else { neighbor })
+  if total > most {
+    @split(order, neighbor)
+    spec wide = self
+    proof if is_ready { half_can_merge(order, most, old self, wide, index, neighbor) }
+    @merge(order, index)
+    proof if is_ready {
+      borrowing_mends(order, most, old self, wide, self, index, neighbor)
+    }
+  } else {
+    @merge(order, min(index, neighbor))
+    proof if is_ready { merging_mends(order, most, old self, self, index, neighbor) }
+  }
 }
 
 // Cuts a child in two. Its top stays with one part, and the other's best entry moves up.
 fn Branch.split(edit self, order: Order<K, S>, index: Int) {
   spec is_ready = (old self).can_split(order, index)
 
-  claim if is_ready { @is_ordered(order) and @is_split_of(order, old self, index) }
-  claim if is_ready {
-    width = (old @children).at(index).width()
-    @load(index) >= width / 2 and @load(index + 1) >= width - width / 2
-  }
+  claim if is_ready { @has_halved(order, old self, index) }
 
   proof if is_ready { child_is_sound(order, self, index) }
   at = @children.size_of(index) / 2
