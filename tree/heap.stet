@@ -12,7 +12,19 @@ fn Branch.insert(
   take entry: Entry<K, S, P>,
   on_duplicate: OnDuplicate,
 ) -> Entry<K, S, P>? {
+  spec key = (old entry).key
+  spec is_ready = (old self).can_update(order, height, key, old entry)
+  spec is_refused = on_duplicate is :refuse and result is not none
+
+  claim if is_refused { identical(self, old self) }
+  claim if is_ready and is_refused { not (old self).node().lacks(order, key) }
+  claim if is_ready and not is_refused {
+    (old self).node().answers(order, key, result)
+      and @node().is_update_of(order, height, (old self).node(), key, result, old entry)
+  }
+
   index = @child_for(order, entry.key)
+  proof if is_ready { key_is_local(order, self, index, key) }
   @tops.prefetch(index)
   @children.prefetch_keys(index)
   placing = @placing(order, index, entry)
@@ -24,10 +36,24 @@ fn Branch.insert(
   }
 
   cuts_lead = @cuts_lead(order, index, entry)
+  proof if is_ready { child_can_update(order, height, self, index, key, entry) }
   left_out = @children.insert(order, height, index, entry, on_duplicate)
   if left_out is not none and on_duplicate is :refuse { return left_out }
+  proof if is_ready {
+    update_is_laid_out(order, height, old self, self, index, key, left_out, old entry)
+  }
+
   if cuts_lead { @measure_lead(order, index) }
+  spec unmended = self
+  proof if is_ready {
+    child_was_updated(order, height, old self, self, index, key, left_out, old entry)
+  }
+
   @mend(order, height, index)
+  proof if is_ready {
+    mending_completes(order, height, old self, unmended, self, index, key, left_out, old entry)
+  }
+
   left_out
 }
 
@@ -36,6 +62,15 @@ type Placing = below | above | same_key
 
 // The keys are compared first. That says who'd win a tie, so one comparison of scores is enough.
 inline fn Branch.placing(self, order: Order<K, S>, index: Int, entry: Entry<K, S, P>) -> Placing {
+  claim 0 <= index < @tops.size
+    and if order.is_lawful() {
+      match result {
+        :below => order.tops(@tops[index], entry)
+        :above => if @tops[index] is some(top) { order.tops(some(entry), top) }
+        :same_key => @tops[index] is some(top) and order.matches(top.key, entry.key)
+      }
+    }
+
   top = @tops[index] else return :above
   if order.is_before(top.key, entry.key) {
     if order.beats(entry.score, top.score) { :above } else { :below }
@@ -54,6 +89,17 @@ inline fn Children.insert(
   take entry: Entry<K, S, P>,
   on_duplicate: OnDuplicate,
 ) -> Entry<K, S, P>? {
+  spec key = (old entry).key
+  spec is_ready = (old self).can_update(order, height, index, key, old entry)
+  spec is_refused = on_duplicate is :refuse and result is not none
+
+  claim if is_refused { identical(self, old self) }
+  claim if is_ready and is_refused { not (old self).at(index).lacks(order, key) }
+  claim if is_ready and not is_refused {
+    (old self).at(index).answers(order, key, result)
+      and @are_update_of(order, height, old self, index, key, result, old entry)
+  }
+
   match edit self {
     :leaves(leaves) => leaves[index].insert(order, entry, on_duplicate)
     :branches(branches) => branches[index].insert(order, height, entry, on_duplicate)
@@ -69,23 +115,91 @@ fn Branch.insert_at_top(
   take entry: Entry<K, S, P>,
   on_duplicate: OnDuplicate,
 ) -> Entry<K, S, P>? {
-  var replaced: Entry<K, S, P>? = none
-  if on_duplicate is :replace {
-    replaced = @withdraw(order, index, entry.key)
-  } else if @find_in_child(order, index, entry.key) is not none {
+  spec key = (old entry).key
+  spec is_ready =
+    (old self).can_update(order, height, key, old entry) and (old self).routes(order, key, index)
+  spec is_refused = on_duplicate is :refuse and result is not none
+
+  claim if is_refused { identical(self, old self) }
+  claim if is_ready and is_refused { not (old self).node().lacks(order, key) }
+  claim if is_ready and not is_refused {
+    (old self).node().answers(order, key, result)
+      and @node().is_update_of(order, height, (old self).node(), key, result, old entry)
+  }
+
+  if on_duplicate is :refuse and @find_in_child(order, index, entry.key) is not none {
     return entry
   }
 
+  replaced = if on_duplicate is :replace { @withdraw(order, index, entry.key) } else { none }
+  spec vacated = self
+  proof if is_ready {
+    key_is_vacated(order, height, old self, self, entry, replaced)
+  }
+
   if @placing(order, index, entry) is :below {
+    proof if is_ready {
+      child_can_update(order, height, self, index, key, entry)
+      key_is_local(order, self, index, key)
+    }
+
     _ = @children.insert(order, height, index, entry, :refuse)
+    proof if is_ready {
+      update_is_laid_out(order, height, vacated, self, index, key, none, old entry)
+    }
+
     @measure_lead(order, index)
+    spec unmended = self
+    proof if is_ready {
+      child_was_updated(order, height, vacated, self, index, key, none, old entry)
+    }
+
+    @mend(order, height, index)
+    proof if is_ready {
+      mending_completes(order, height, vacated, unmended, self, index, key, none, old entry)
+    }
   } else {
-    @displace_top(order, index, entry)
-    if @tops[index] is some(top) { @children.mend_path(order, height, index, top.key) }
+    proof if is_ready { key_is_local(order, self, index, key) }
+    @add_top(order, height, index, entry)
+  }
+
+  proof if is_ready {
+    updates_compose(order, height, (old self).node(), vacated.node(), @node(), key)
+  }
+
+  replaced
+}
+
+// Adds an entry whose key is free, and which outranks a child's top.
+inline fn Branch.add_top(
+  edit self,
+  order: Order<K, S>,
+  height: Int,
+  index: Int,
+  take entry: Entry<K, S, P>,
+) {
+  spec key = (old entry).key
+  spec is_ready = (old self).can_update(order, height, key, old entry)
+    and (old self).can_swap(order, index, old entry)
+
+  claim if is_ready {
+    @node().is_update_of(order, height, (old self).node(), key, none, old entry)
+  }
+
+  @displace_top(order, index, entry)
+  spec displaced = self
+  proof if is_ready { child_can_update(order, height, self, index, key, none) }
+  if @tops[index] is some(top) { @children.mend_path(order, height, index, top.key) }
+  spec unmended = self
+  proof if is_ready {
+    child_was_updated(order, height, displaced, self, index, key, none, none)
   }
 
   @mend(order, height, index)
-  replaced
+  proof if is_ready {
+    mending_completes(order, height, displaced, unmended, self, index, key, none, none)
+    updates_compose(order, height, (old self).node(), displaced.node(), @node(), key)
+  }
 }
 
 // Takes out an entry that's about to be replaced, from a child or its top. Unlike `remove` it
@@ -132,15 +246,38 @@ fn Children.withdraw(edit self, order: Order<K, S>, index: Int, key: K) -> Entry
 
 // Removes the entry that has this key, if there is one.
 fn Branch.remove(edit self, order: Order<K, S>, height: Int, key: K) -> Entry<K, S, P>? {
+  spec is_ready = (old self).can_update(order, height, key, none)
+
+  claim if is_ready and result is none { identical(self, old self) }
+  claim if is_ready { (old self).node().answers(order, key, result) }
+  claim if is_ready and result is not none {
+    @node().is_update_of(order, height, (old self).node(), key, result, none)
+  }
+
   index = @child_for(order, key)
+  proof if is_ready {
+    child_is_sound(order, self, index)
+    key_is_local(order, self, index, key)
+  }
+
   @tops.prefetch(index)
   @children.prefetch_keys(index)
   if order.is_same_key((try @tops[index]).key, key) {
     return @remove_top(order, height, index, key)
   }
 
-  removed = @children.remove(order, height, index, key)
-  if removed is not none { @mend(order, height, index) }
+  proof if is_ready { child_can_update(order, height, self, index, key, none) }
+  removed = try @children.remove(order, height, index, key)
+  spec unmended = self
+  proof if is_ready {
+    child_was_updated(order, height, old self, self, index, key, removed, none)
+  }
+
+  @mend(order, height, index)
+  proof if is_ready {
+    mending_completes(order, height, old self, unmended, self, index, key, removed, none)
+  }
+
   removed
 }
 
@@ -151,6 +288,14 @@ inline fn Children.remove(
   index: Int,
   key: K,
 ) -> Entry<K, S, P>? {
+  spec is_ready = (old self).can_update(order, height, index, key, none)
+
+  claim if is_ready { (old self).at(index).answers(order, key, result) }
+  claim if is_ready and result is none { identical(self, old self) }
+  claim if is_ready and result is not none {
+    @are_update_of(order, height, old self, index, key, result, none)
+  }
+
   match edit self {
     :leaves(leaves) => leaves[index].remove(order, key)
     :branches(branches) => branches[index].remove(order, height, key)
@@ -164,9 +309,29 @@ fn Branch.remove_top(
   index: Int,
   key: K,
 ) -> Entry<K, S, P>? {
+  spec is_ready =
+    (old self).can_update(order, height, key, none) and (old self).routes(order, key, index)
+
+  claim if is_ready { identical(result, (old @tops)[index]) }
+  claim if is_ready {
+    @node().is_update_of(order, height, (old self).node(), key, result, none)
+  }
+
   removed = @take_top(order, index)
+  spec vacated = self
+  proof if is_ready { child_can_update(order, height, self, index, key, none) }
   @children.mend_path(order, height, index, key)
+  spec unmended = self
+  proof if is_ready {
+    child_was_updated(order, height, vacated, self, index, key, none, none)
+  }
+
   @mend(order, height, index)
+  proof if is_ready {
+    mending_completes(order, height, vacated, unmended, self, index, key, none, none)
+    updates_compose(order, height, (old self).node(), vacated.node(), @node(), key)
+  }
+
   removed
 }
 

@@ -634,3 +634,43 @@ proof fn mending_completes<K: Owned + Copy, S: Owned, P: Owned>(
     }
   }
 }
+
+// An update may begin by moving entries, since that leaves the same leaves.
+proof fn updates_compose<K: Owned + Copy, S: Owned, P: Owned>(
+  order: Order<K, S>,
+  height: Int,
+  before: Node<K, S, P>,
+  moved: Node<K, S, P>,
+  after: Node<K, S, P>,
+  key: K,
+) {
+  require every span: Span<K> {
+    if moved.has_leaf(order, span) { before.has_leaf(order, span) }
+  }
+
+  require after.is_mended(order, height, moved, key)
+  claim after.is_mended(order, height, before, key)
+
+  prove every span: Span<K> {
+    if after.has_leaf(order, span) { after.vouches_for(order, height, before, key, span) }
+  } by {
+    prove after.vouches_for(order, height, moved, key, span)
+    witnesses_carry_over(order, moved, before, span, key)
+  }
+}
+
+proof fn key_is_vacated<K: Owned + Copy, S: Owned, P: Owned>(
+  order: Order<K, S>,
+  height: Int,
+  before: Branch<K, S, P>,
+  after: Branch<K, S, P>,
+  entry: Entry<K, S, P>,
+  replaced: Entry<K, S, P>?,
+) {
+  require before.can_update(order, height, entry.key, entry),
+    before.node().answers(order, entry.key, replaced)
+  require after.node().differs_by(order, before.node(), replaced, none)
+  claim after.can_update(order, height, entry.key, entry), after.node().lacks(order, entry.key)
+
+  if replaced is some(held) { entry_is_alone(order, before.node(), held) }
+}
