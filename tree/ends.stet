@@ -12,6 +12,14 @@ inline fn Branch.try_append(
   height: Int,
   take entry: Entry<K, S, P>,
 ) -> Entry<K, S, P>? {
+  spec is_ready = (old self).can_append(order, height, old entry)
+
+  claim result is none or identical(result, some(old entry))
+  claim if is_ready and result is none { @has_appended(order, height, old self, old entry) }
+  claim if is_ready and result is not none {
+    @node().differs_by(order, (old self).node(), none, none)
+  }
+
   handed_back = try @try_append_to_leaf(order, height, entry)
   @try_append_above_leaf(order, height, handed_back)
 }
@@ -23,9 +31,22 @@ fn Branch.try_append_to_leaf(
   height: Int,
   take entry: Entry<K, S, P>,
 ) -> Entry<K, S, P>? {
+  spec is_ready = (old self).can_append(order, height, old entry)
+
+  claim result is none or identical(result, some(old entry))
+  claim if is_ready and result is none { @has_appended(order, height, old self, old entry) }
+  claim if is_ready and result is none { (old self).node().has_better_than(order, old entry) }
+  claim if result is not none {
+    identical(self, old self) and @needs_top(order, height, old entry)
+  }
+
   last = @splits.size
+  proof if is_ready { last_child_can_append(order, height, self, entry) }
   match edit @children {
-    :branches(branches) => branches[last].try_append_to_leaf(order, height, entry)
+    :branches(branches) => {
+      handed_back = branches[last].try_append_to_leaf(order, height, entry)
+      if handed_back is not none { return handed_back }
+    }
     :leaves(leaves) => {
       top = @tops[last] else return entry
       if order.beats(entry.score, top.score) or leaves[last].entries.size >= most_entries(height) {
@@ -34,9 +55,15 @@ fn Branch.try_append_to_leaf(
 
       @leads.set(last, 0)
       leaves[last].push(order, entry)
-      none
     }
   }
+
+  proof if is_ready {
+    if @level > 1 { better_entry_shields(order, old self, last, old entry) }
+    child_has_appended(order, height, old self, self, old entry)
+  }
+
+  none
 }
 
 // Makes the entry the top of the last leaf, or of a new one if that's full.
@@ -46,42 +73,133 @@ fn Branch.try_append_above_leaf(
   height: Int,
   take entry: Entry<K, S, P>,
 ) -> Entry<K, S, P>? {
+  spec is_ready = (old self).can_append(order, height, old entry)
+    and (old self).needs_top(order, height, old entry)
+
+  claim result is none or identical(result, some(old entry))
+  claim if is_ready and result is none { @has_appended(order, height, old self, old entry) }
+  claim if is_ready and result is not none {
+    @node().differs_by(order, (old self).node(), none, none)
+  }
+
   last = @splits.size
   @leads.set(last, 0)
-  match edit @children {
-    :branches(branches) => {
-      top = @tops[last] else return entry
-      if order.beats(entry.score, top.score) { return entry }
-      return branches[last].try_append_above_leaf(order, height, entry)
-    }
-    :leaves(leaves) if leaves[last].entries.size >= most_entries(height) => {
-      if @tops.size == most_children { return entry }
+  spec start = self
+  proof if is_ready {
+    standings_are_ignored(order, old self, self)
+    prove @node().differs_by(order, (old self).node(), none, none)
+    last_child_can_append(order, height, self, entry)
+  }
 
-      // Starting a new leaf leaves the last one full, where a split would leave it half empty.
-      next = leaves[last].start_next(entry.key, most_entries(height))
-      leaves.push(next)
-      @splits.push(entry.key)
-      @tops.push(entry)
-      @rank_new(order, last + 1)
-      @measure_lead(order, last)
+  if edit @children is :branches(branches) {
+    top = @tops[last] else return entry
+    if order.beats(entry.score, top.score) { return entry }
+    handed_back = branches[last].try_append_above_leaf(order, height, entry)
+    if handed_back is not none {
+      proof if is_ready {
+        child_shrank(order, start, self, last)
+        child_was_replaced(order, start, self, last)
+      }
+
+      return handed_back
     }
-    :leaves(_) => @displace_top(order, last, entry)
+
+    proof if is_ready { child_has_appended(order, height, start, self, old entry) }
+  } else if @children.size_of(last) >= most_entries(height) {
+    if @tops.size == most_children { return entry }
+    @start_leaf(order, height, entry)
+  } else {
+    @displace_top(order, last, entry)
+    proof if is_ready {
+      roomy_leaf_is_mended(order, height, start, self, last, old entry)
+    }
+  }
+
+  proof if is_ready {
+    updates_compose(order, height, (old self).node(), start.node(), @node(), (old entry).key)
   }
 
   none
 }
 
+// Makes the entry the top of a new leaf. That leaves the last one full, where a split would leave
+// it half empty.
+fn Branch.start_leaf(edit self, order: Order<K, S>, height: Int, take entry: Entry<K, S, P>) {
+  spec is_ready = (old self).can_start_leaf(order, height, old entry)
+
+  claim if is_ready { @has_appended(order, height, old self, old entry) }
+
+  last = @splits.size
+  if edit @children is :leaves(leaves) {
+    next = leaves[last].start_next(entry.key, most_entries(height))
+    leaves.push(next)
+  }
+
+  @splits.push(entry.key)
+  @tops.push(entry)
+  spec unranked = self
+  proof if is_ready {
+    last_child_can_append(order, height, old self, old entry)
+    prove has_two_for_one(@children.nodes(), (old @children).nodes(), last)
+    prove (old @children).at(last)
+      .is_cut_at(order, (old entry).key, @children.at(last), @children.at(last + 1))
+    prove identical(@tops.without(last + 1), old @tops)
+    new_leaf_is_laid_out(order, height, old self, self, old entry)
+  }
+
+  @rank_new(order, last + 1)
+  proof if is_ready {
+    split_is_ranked(order, old self, unranked, self, last, last + 1)
+    standings_are_ignored(order, unranked, self)
+  }
+
+  @measure_lead(order, last)
+  proof if is_ready {
+    new_leaf_is_laid_out(order, height, old self, self, old entry)
+    new_leaf_is_mended(order, height, old self, self, old entry)
+  }
+}
+
 // Removes the entry that has this key, if it's the first in the first leaf or that leaf's top.
 fn Branch.try_remove_first(edit self, order: Order<K, S>, key: K) -> Entry<K, S, P>? {
-  match edit @children {
+  spec is_ready = (old self).is_sound(order) and (old self).has_workable_width()
+
+  claim if result is none { identical(self, old self) }
+  claim if is_ready and result is some(removed) {
+    order.matches(removed.key, key)
+      and @node().differs_by(order, (old self).node(), result, none)
+      and @node().uses_leaf_of(order, removed.key)
+  }
+
+  proof if is_ready { child_is_sound(order, self, 0) }
+  removed = match edit @children {
     :branches(branches) => {
-      if order.is_before(key, @splits[0]) { branches[0].try_remove_first(order, key) } else { none }
+      if not order.is_before(key, @splits[0]) { return none }
+      try branches[0].try_remove_first(order, key)
     }
     :leaves(leaves) => {
       // The leaf mustn't be left with nothing, since it would then have to be merged.
       first = try leaves[0].entries.first()
-      if order.is_same_key(first.key, key) { return leaves[0].remove_at(0) }
-      if order.is_same_key((try @tops[0]).key, key) { @take_top_unmeasured(order, 0) } else { none }
+      if not order.is_same_key(first.key, key) {
+        if not order.is_same_key((try @tops[0]).key, key) { return none }
+        top = try @take_top_unmeasured(order, 0)
+        proof if is_ready { first_leaf_stays_used(order, old self, self, top) }
+        return top
+      }
+
+      leaves[0].remove_at(0)
     }
   }
+
+  proof if is_ready {
+    prove @children.differ_only_at(old @children, 0)
+    prove @children.at(0).differs_by(order, (old @children).at(0), removed, none)
+    prove (old @children).at(0).holds(order, removed)
+    child_shrank(order, old self, self, 0)
+    child_was_replaced(order, old self, self, 0)
+    nothing_strays(order, (old @children).at(0), :entry(removed))
+    first_leaf_stays_used(order, old self, self, removed)
+  }
+
+  removed
 }

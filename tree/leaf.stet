@@ -20,6 +20,22 @@ pub fn Leaf.new() -> Leaf<K, S, P> { Leaf {} }
 
 // Makes an empty leaf, for the keys from `_first` on. They have to come after all that are here.
 pub fn Leaf.start_next(edit self, _first: K, room: Int) -> Leaf<K, S, P> {
+  claim result.entries.size == 0
+  claim identical(result.span.low, some(_first))
+  claim every order: Order<K, S> {
+    if (old self).is_sound(order)
+        and (old self).ends_before(order, _first)
+        and order.spans(old @span, _first)
+        and @entries.size > 0 {
+      (old self).is_union_of(order, self, result)
+    }
+  } by {
+    entries_are_held(order, old self)
+    unfold (old self).is_sound(order)
+    prove order.spans(@span, @entries[0].key)
+    prove @is_sound(order), result.is_sound(order)
+  }
+
   var next = Leaf<K, S, P> { span: proof_only(Span { low: _first, high: @span.high }) }
   next.entries.reserve_exact(room)
   @span = proof_only(Span { low: @span.low, high: _first })
