@@ -35,6 +35,9 @@ pub type PriorityTree<K: Owned + Copy, S: Owned, P: Owned> {
   pub readonly size: Size,
 }
   claim every method { identical(@order, old @order) }
+  claim every pub method {
+    if (old self).is_valid() { @is_valid() }
+  }
 
 pub data DuplicateKey {}
 
@@ -132,10 +135,9 @@ pub fn PriorityTree.beating(self, range: KeyRange<K>, threshold: S) -> List<read
 pub fn PriorityTree.add(edit self, take key: K, take score: S, take payload: P) fails DuplicateKey {
   spec added = Entry { key: old key, score: old score, payload: old payload }
 
-  tested claim if (old self).is_valid() { @is_valid() }
-  tested claim if (old self).is_valid() { fails == (old self).uses_key(added.key) }
-  tested claim if fails { identical(self, old self) } else { @size == old @size + 1 }
-  tested claim if (old self).is_valid() and succeeds { @differs_by(old self, none, added) }
+  claim if (old self).is_valid() { fails == (old self).uses_key(added.key) }
+  claim if fails { identical(self, old self) } else { @size == old @size + 1 }
+  claim if (old self).is_valid() and succeeds { @differs_by(old self, none, added) }
   tested claim if (old self).is_valid() and succeeds {
     comparisons() <= 46 * (old self).size_bits()
   }
@@ -149,9 +151,10 @@ pub fn PriorityTree.add(edit self, take key: K, take score: S, take payload: P) 
 pub fn PriorityTree.put(edit self, take key: K, take score: S, take payload: P) -> Entry<K, S, P>? {
   spec added = Entry { key: old key, score: old score, payload: old payload }
 
-  tested claim if (old self).is_valid() { @is_valid() }
-  tested claim if (old self).is_valid() {
-    identical(result, (old self).get(added.key)) and @differs_by(old self, result, added)
+  claim if (old self).is_valid() {
+    (old self).finds(added.key, result) and @differs_by(old self, result, added)
+  } by {
+    branch.answer_is_unique(@order, old @root, added.key, result)
   }
 
   tested claim if (old self).is_valid() and succeeds {
@@ -163,12 +166,13 @@ pub fn PriorityTree.put(edit self, take key: K, take score: S, take payload: P) 
 
 // Removes the entry that has this key and returns it, or returns none if there isn't one.
 pub fn PriorityTree.remove(edit self, key: K) -> Entry<K, S, P>? {
-  tested claim if (old self).is_valid() { @is_valid() }
-  tested claim if (old self).is_valid() {
-    identical(result, (old self).get(key)) and @differs_by(old self, result, none)
+  claim if (old self).is_valid() {
+    (old self).finds(key, result) and @differs_by(old self, result, none)
+  } by {
+    branch.answer_is_unique(@order, old @root, key, result)
   }
 
-  tested claim if (old self).is_valid() { not @uses_key(key) }
+  claim if (old self).is_valid() { not @uses_key(key) }
   tested claim if (old self).is_valid() and succeeds {
     comparisons() <= 38 * (old self).size_bits()
   }
@@ -204,6 +208,13 @@ pub spec fn PriorityTree.holds_in(self, range: KeyRange<K>, entry: Entry<K, S, P
 
 pub spec fn PriorityTree.uses_key(self, key: K) -> Bool {
   any entry: Entry<K, S, P> { @holds(entry) and @order.matches(entry.key, key) }
+}
+
+// `found` is the one entry that has this key, or none if there isn't one. It's what `get` returns.
+pub spec fn PriorityTree.finds(self, key: K, found: Entry<K, S, P>?) -> Bool {
+  every entry: Entry<K, S, P> {
+    identical(found, some(entry)) == (@holds(entry) and @order.matches(entry.key, key))
+  }
 }
 
 pub spec fn PriorityTree.has_same_order(self, other: PriorityTree<K, S, P>) -> Bool {

@@ -22,5 +22,6 @@ pub fn query(tree: Tree, key: AnyKey, range: KeyRange<AnyKey>, threshold: AnySco
 
 pub fn update(edit tree: Tree, row: Row) {
   _ = tree.put(row.key, row.score, row.payload)
+  _ = tree.remove(row.key)
   tree.add(row.key, row.score, row.payload)
 }

@@ -6,7 +6,7 @@
 // best entry of that child's keys that no branch above it holds.
 part root, heap, standings, shape, ends, search, sweep, rules
 part proofs/layout, proofs/search, proofs/standings, proofs/heap, proofs/shape, proofs/balance
-part proofs/ends
+part proofs/ends, proofs/root
 
 import ./leads { Leads }
 import ./leaf as leaf_nodes { Leaf, OnDuplicate }

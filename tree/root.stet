@@ -65,20 +65,68 @@ pub inline fn Root.insert(
   take entry: Entry<K, S, P>,
   on_duplicate: OnDuplicate,
 ) -> Entry<K, S, P>? {
+  spec key = (old entry).key
+  spec is_ready = (old self).is_sound(order)
+  spec is_refused = on_duplicate is :refuse and result is not none
+
+  claim if is_refused { identical(self, old self) }
+  claim if is_ready and is_refused { not (old self).answers(order, key, none) }
+  claim if is_ready and not is_refused {
+    @is_sound(order)
+      and (old self).answers(order, key, result)
+      and @differs_by(order, old self, result, old entry)
+  }
+
   if @ceiling is some(ceiling) {
     if not order.is_before(ceiling, entry.key) {
-      return @insert_anywhere(order, entry, on_duplicate)
+      left_out = @insert_anywhere(order, entry, on_duplicate)
+      proof if is_ready and (left_out is none or on_duplicate is :replace) {
+        only_its_entry_changed(order, old self, self, key, left_out, old entry)
+      }
+
+      return left_out
     }
   } else {
     @branch = Branch { tops: [none], children: :leaves([Leaf()]) }
+    proof if is_ready { first_branch_is_sound(order, old self, self) }
   }
 
   @ceiling = entry.key
-  if @branch.try_append(order, @height, entry) is some(handed_back) {
-    _ = @insert_anywhere(order, handed_back, on_duplicate)
+  proof if is_ready and old @ceiling is not none { nothing_passes_ceiling(order, old self, key) }
+  @append(order, entry)
+  proof if is_ready {
+    only_its_entry_changed(order, old self, self, key, none, old entry)
   }
 
   none
+}
+
+// Adds an entry whose key comes after every key and split in the tree.
+inline fn Root.append(edit self, order: Order<K, S>, take entry: Entry<K, S, P>) {
+  spec is_ready =
+    (old self).can_update(order) and (old @branch).node().ends_before(order, (old entry).key)
+
+  claim if is_ready { @is_update_of(order, old self, none, old entry) }
+
+  if @branch.try_append(order, @height, entry) is some(handed_back) {
+    prove if is_ready {
+      @can_update(order) and @branch.node().lacks(order, handed_back.key)
+    }
+
+    _ = @insert_anywhere(order, handed_back, :refuse)
+  } else {
+    proof if is_ready {
+      leaves_stay_apt(
+        order,
+        @height,
+        (old @branch).node(),
+        @branch.node(),
+        (old entry).key,
+        none,
+        old entry,
+      )
+    }
+  }
 }
 
 fn Root.insert_anywhere(
@@ -87,35 +135,119 @@ fn Root.insert_anywhere(
   take entry: Entry<K, S, P>,
   on_duplicate: OnDuplicate,
 ) -> Entry<K, S, P>? {
+  spec key = (old entry).key
+  spec is_ready = (old self).can_update(order)
+  spec is_refused = on_duplicate is :refuse and result is not none
+
+  claim if is_refused { identical(self, old self) }
+  claim if is_ready and is_refused { not (old self).answers(order, key, none) }
+  claim if is_ready and not is_refused {
+    (old self).answers(order, key, result) and @is_update_of(order, old self, result, old entry)
+  }
+
   left_out = @branch.insert(order, @height, entry, on_duplicate)
-  if left_out is none or on_duplicate is :replace { @mend(order) }
+  if left_out is not none and on_duplicate is :refuse { return left_out }
+  proof if is_ready {
+    leaves_stay_apt(order, @height, (old @branch).node(), @branch.node(), key, left_out, old entry)
+  }
+
+  @mend(order)
   left_out
 }
 
 // Removes the entry that has this key, if there is one.
 pub inline fn Root.remove(edit self, order: Order<K, S>, key: K) -> Entry<K, S, P>? {
+  spec is_ready = (old self).is_sound(order)
+
+  claim if is_ready {
+    @is_sound(order)
+      and (old self).answers(order, key, result)
+      and @differs_by(order, old self, result, none)
+  }
+
+  proof new_root_is_empty(order, self)
   if @is_empty() { return none }
-  @branch.try_remove_first(order, key) else @remove_anywhere(order, key)
+  removed = @branch.try_remove_first(order, key) else return @remove_anywhere(order, key)
+  proof if is_ready {
+    unfold @branch.node().uses_leaf_of(order, removed.key)
+    prove @branch.count(order, :entry(removed)) >= 0 and (old self).holds(order, removed)
+    node_has_a_leaf_for(order, @branch.node(), removed.key)
+    used_leaf_has_entry(order, @branch.node())
+    only_its_entry_changed(order, old self, self, key, removed, none)
+  }
+
+  removed
 }
 
 fn Root.remove_anywhere(edit self, order: Order<K, S>, key: K) -> Entry<K, S, P>? {
+  spec is_ready = (old self).is_sound(order) and old @ceiling is not none
+
+  claim if is_ready {
+    @is_sound(order)
+      and (old self).answers(order, key, result)
+      and @differs_by(order, old self, result, none)
+  }
+
   removed = try @branch.remove(order, @height, key)
+  proof if is_ready {
+    leaves_stay_apt(order, @height, (old @branch).node(), @branch.node(), key, removed, none)
+  }
+
   @mend(order)
+  proof if is_ready {
+    only_its_entry_changed(order, old self, self, key, removed, none)
+    first_rank_is_best(order, @branch.node())
+  }
+
   if @branch.tops[@branch.ranking.at(0)] is none { self = Root {} }
+  proof new_root_is_empty(order, self)
   removed
 }
 
 // Adds a level above a branch that's too large, or drops one that has a single branch below it.
 fn Root.mend(edit self, order: Order<K, S>) {
+  claim if (old self).can_mend(order) { @has_mended(order, old self) }
+
   if @branch.tops.size > most_children {
-    below = replace(edit @branch, Branch {})
-    @branch.children = :branches([below])
-    @branch.tops = [@branch.children.pop(order, 0)]
-    @branch.split(order, 0)
-    @height += 1
+    @add_level(order)
   } else if @branch.tops.size == 1 and @height > 1 {
-    if @branch.tops[0].take() is some(top) { @branch.children.demote(order, 0, top) }
-    if edit @branch.children is :branches(branches) { @branch = branches.remove(0) }
-    @height -= 1
+    @drop_level(order)
   }
+}
+
+fn Root.add_level(edit self, order: Order<K, S>) {
+  spec is_ready = (old self).can_mend(order) and old @branch.tops.size > most_children
+
+  claim if is_ready { @has_mended(order, old self) }
+
+  if @height >= most_levels { panic("the tree can't grow any taller") }
+  @height += 1
+  below = replace(edit @branch, Branch { level: proof_only(@height) })
+  @branch.children = :branches([below])
+  prove identical(@branch.children.at(0), (old @branch).node())
+  @branch.tops = [@branch.children.pop(order, 0)]
+  spec narrow = @branch
+  proof if is_ready {
+    prove narrow.has_placed(order, 0)
+    prove narrow.is_laid_out(order), is_ranked(order, narrow.ranking, narrow.tops)
+    only_child_has_all(order, narrow)
+  }
+
+  @branch.split(order, 0)
+}
+
+fn Root.drop_level(edit self, order: Order<K, S>) {
+  spec is_ready = (old self).can_mend(order) and old @branch.tops.size == 1 and old @height > 1
+
+  claim if is_ready { @has_mended(order, old self) }
+
+  proof if is_ready {
+    child_is_sound(order, @branch, 0)
+    only_child_has_all(order, @branch)
+  }
+
+  if @branch.tops[0].take() is some(top) { @branch.children.demote(order, 0, top) }
+  prove if is_ready { (old @branch).has_lowered(order, @branch.children, 0) }
+  if edit @branch.children is :branches(branches) { @branch = branches.remove(0) }
+  @height -= 1
 }

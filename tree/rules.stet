@@ -227,3 +227,18 @@ spec fn Node.trails(
     if ranking.place(i) < lead { @is_below(order, tops[i]) }
   }
 }
+
+// Compared with an earlier tree, this one has lost `removed` and gained `added`, and that's all.
+pub spec fn Root.differs_by(
+  self,
+  order: Order<K, S>,
+  earlier: Root<K, S, P>,
+  removed: Entry<K, S, P>?,
+  added: Entry<K, S, P>?,
+) -> Bool {
+  @size(order) == earlier.size(order) - Int(removed is not none) + Int(added is not none)
+    and every entry: Entry<K, S, P> {
+      is_kept = earlier.holds(order, entry) and not identical(removed, some(entry))
+      @holds(order, entry) == (is_kept or identical(added, some(entry)))
+    }
+}

@@ -1,0 +1,212 @@
+// Why an update of the top branch leaves the whole tree sound.
+part of branch
+
+// Its leaves are apt, except that an only leaf may have no entry yet, or have lost its last.
+spec fn Node.has_nearly_apt_leaves(self, order: Order<K, S>) -> Bool {
+  every span: Span<K> {
+    if @has_leaf(order, span) {
+      Int(not span.is_whole()) <= @count(order, :entries_in(span)) <= capacity
+    }
+  }
+}
+
+spec fn Root.can_update(self, order: Order<K, S>) -> Bool {
+  @is_balanced(order) and @branch.node().has_nearly_apt_leaves(order)
+}
+
+spec fn Root.is_update_of(
+  self,
+  order: Order<K, S>,
+  earlier: Root<K, S, P>,
+  removed: Entry<K, S, P>?,
+  added: Entry<K, S, P>?,
+) -> Bool {
+  @can_update(order) and @branch.node().has_entries_of(order, earlier.branch.node(), removed, added)
+}
+
+spec fn Root.can_mend(self, order: Order<K, S>) -> Bool {
+  @branch.is_sound(order)
+    and @branch.span.is_whole()
+    and @branch.level == @height <= most_levels
+    and @branch.node().has_room(order, none, capacity)
+}
+
+spec fn Root.has_mended(self, order: Order<K, S>, earlier: Root<K, S, P>) -> Bool {
+  @is_balanced(order) and every probe: Probe<K, S, P> {
+    @branch.count(order, probe) == earlier.branch.count(order, probe)
+  }
+}
+
+proof fn only_child_has_all<K: Owned + Copy, S: Owned, P: Owned>(
+  order: Order<K, S>,
+  branch: Branch<K, S, P>,
+) {
+  require branch.has_matching_lists(), branch.tops.size == 1
+  claim every probe: Probe<K, S, P> {
+    branch.count(order, probe) == branch.count_at(order, 0, probe)
+  } by {
+    count_is_total(order, branch, probe)
+  }
+}
+
+proof fn first_branch_is_sound<K: Owned + Copy, S: Owned, P: Owned>(
+  order: Order<K, S>,
+  before: Root<K, S, P>,
+  after: Root<K, S, P>,
+) {
+  require order.is_lawful(), identical(before, Root<K, S, P> {})
+  require identical(after, Root<K, S, P> {
+    branch: Branch { tops: [none], children: :leaves([Leaf()]) },
+  })
+
+  claim after.is_update_of(order, before, none, none)
+  claim every key: K { after.branch.node().ends_before(order, key) }
+
+  prove after.branch.children.at(0).is_sound(order)
+  prove after.branch.has_placed(order, 0)
+  prove after.branch.is_sound(order)
+
+  only_child_has_all(order, after.branch)
+  prove every probe: Probe<K, S, P> {
+    before.branch.count(order, probe) == 0
+      and after.branch.count(order, probe) == Int(probe.finds_leaf(Span {}))
+  }
+}
+
+proof fn counted_entry_is_held<K: Owned + Copy, S: Owned, P: Owned>(
+  order: Order<K, S>,
+  node: Node<K, S, P>,
+  span: Span<K>,
+) {
+  require node.is_sound(order), node.count(order, :entries_in(span)) > 0
+  decreases max(node.level(), 0)
+  claim any entry: Entry<K, S, P> { node.holds(order, entry) and order.spans(span, entry.key) }
+
+  if node is :leaf(leaf) {
+    leaf_nodes.entries_are_held(order, leaf)
+    prove any entry in leaf.entries { order.spans(span, entry.key) }
+  }
+
+  if node is :branch(branch) {
+    count_has_source(order, branch, :entries_in(span))
+    index = branch.source_of(order, :entries_in(span))
+    child_is_sound(order, branch, index)
+    child_is_counted(order, branch, index)
+    if branch.tops[index] is some(top) and order.spans(span, top.key) {
+      prove node.holds(order, top)
+    } else {
+      counted_entry_is_held(order, branch.children.at(index), span)
+    }
+  }
+}
+
+proof fn nothing_passes_ceiling<K: Owned + Copy, S: Owned, P: Owned>(
+  order: Order<K, S>,
+  root: Root<K, S, P>,
+  key: K,
+) {
+  require root.is_sound(order), root.ceiling is some(ceiling) and order.keys(ceiling, key)
+  claim root.branch.node().ends_before(order, key)
+
+  prove every span: Span<K> {
+    if root.branch.node().has_leaf(order, span) and span.low is some(low) { order.keys(low, key) }
+  } by {
+    counted_entry_is_held(order, root.branch.node(), span)
+  }
+}
+
+proof fn node_has_a_leaf_for<K: Owned + Copy, S: Owned, P: Owned>(
+  order: Order<K, S>,
+  node: Node<K, S, P>,
+  key: K,
+) {
+  require node.is_sound(order), order.spans(node.span(), key)
+  decreases max(node.level(), 0)
+  claim any span: Span<K> { node.has_leaf(order, span) and order.spans(span, key) }
+
+  if node is :branch(branch) {
+    index = branch.splits.find_where(split => order.keys(key, split)) else branch.splits.size
+    prove branch.routes(order, key, index)
+    child_is_sound(order, branch, index)
+    child_is_counted(order, branch, index)
+    node_has_a_leaf_for(order, branch.children.at(index), key)
+  } else {
+    prove node.has_leaf(order, node.span())
+  }
+}
+
+proof fn used_leaf_has_entry<K: Owned + Copy, S: Owned, P: Owned>(
+  order: Order<K, S>,
+  node: Node<K, S, P>,
+) {
+  require node.is_sound(order)
+  claim every probe: Probe<K, S, P> {
+    if probe.is_for_entries() {
+      node.count(order, probe) <= node.count(order, :entries_in(Span {}))
+    }
+  } by {
+    counts_compare(order, node, probe, :entries_in(Span {}))
+  }
+}
+
+proof fn leaves_stay_apt<K: Owned + Copy, S: Owned, P: Owned>(
+  order: Order<K, S>,
+  height: Int,
+  before: Node<K, S, P>,
+  after: Node<K, S, P>,
+  key: K,
+  removed: Entry<K, S, P>?,
+  added: Entry<K, S, P>?,
+) {
+  require before.is_sound(order), before.has_nearly_apt_leaves(order), before.level() == height >= 1
+  require after.is_update_of(order, height, before, key, removed, added)
+  require if removed is some(entry) { order.matches(entry.key, key) }
+  require if added is some(entry) { identical(entry.key, key) }
+  claim after.has_nearly_apt_leaves(order)
+
+  prove after.has_room(order, none, capacity) by {
+    prove every span: Span<K> {
+      if after.has_leaf(order, span) { after.count(order, :entries_in(span)) <= capacity }
+    } by {
+      prove after.vouches_for(order, height, before, key, span)
+      part_of_leaf_has_room(order, before, span, none, capacity)
+    }
+  }
+
+  prove every span: Span<K> {
+    if after.has_leaf(order, span) and not span.is_whole() {
+      after.count(order, :entries_in(span)) >= 1
+    }
+  } by {
+    prove after.vouches_for(order, height, before, key, span)
+    prove every own: Span<K> {
+      if before.has_leaf(order, own) and order.encloses(span, own) and not order.spans(own, key) {
+        after.count(order, :entries_in(span)) >= 1
+      }
+    } by {
+      counts_compare(order, after, :entries_in(own), :entries_in(span))
+    }
+  }
+}
+
+proof fn only_its_entry_changed<K: Owned + Copy, S: Owned, P: Owned>(
+  order: Order<K, S>,
+  before: Root<K, S, P>,
+  after: Root<K, S, P>,
+  key: K,
+  removed: Entry<K, S, P>?,
+  added: Entry<K, S, P>?,
+) {
+  require before.is_sound(order),
+    before.answers(order, key, removed),
+    after.is_update_of(order, before, removed, added)
+  claim after.differs_by(order, before, removed, added)
+  claim (after.size(order) > 0) == any entry: Entry<K, S, P> { after.holds(order, entry) }
+  claim if after.size(order) > 0 or added is not none { after.branch.node().has_apt_leaves(order) }
+
+  new_root_is_empty(order, before)
+  if removed is some(entry) { keys_are_unique(order, before.branch.node(), entry, entry) }
+  if added is some(entry) { prove after.holds(order, entry) }
+  used_leaf_has_entry(order, after.branch.node())
+  if after.size(order) > 0 { counted_entry_is_held(order, after.branch.node(), Span {}) }
+}
