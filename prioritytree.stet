@@ -119,7 +119,7 @@ pub fn PriorityTree.beating(self, range: KeyRange<K>, threshold: S) -> List<read
   from self
 
   // Each entry in the range that beats the threshold is listed once, and nothing else is.
-  tested claim if @is_valid() {
+  claim if @is_valid() {
     every entry: Entry<K, S, P> {
       is_wanted = @holds_in(range, entry) and @order.scores(entry.score, threshold)
       result.count(listed => identical(listed, entry)) == Int(is_wanted)

@@ -6,11 +6,11 @@
 // best entry of that child's keys that no branch above it holds.
 part root, heap, standings, shape, ends, search, sweep, rules
 part proofs/layout, proofs/search, proofs/standings, proofs/heap, proofs/shape, proofs/balance
-part proofs/ends, proofs/root
+part proofs/ends, proofs/root, proofs/sweep
 
 import ./leads { Leads }
 import ./leaf as leaf_nodes { Leaf, OnDuplicate }
-import ./order { Bound, Entry, Order, Span }
+import ./order { Bound, Entry, Order, Span, times_listed }
 import ./probe { Probe }
 import ./proofs/ranked as sorting { is_ranked }
 import ./ranking as rankings { Ranking, Ranks, capacity }

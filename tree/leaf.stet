@@ -1,7 +1,7 @@
 // The bottom of the tree, where most entries are. A leaf keeps them side by side in order of key.
 part proofs/leaf
 
-import ./order { Bound, Entry, Order, Span }
+import ./order { Bound, Entry, Order, Span, times_listed }
 import ./probe { Probe }
 import ./proofs/ranked { is_ranked }
 import ./ranking as rankings { Ranking, Ranks, capacity }
@@ -130,6 +130,54 @@ pub inline fn Leaf.best(
   proof entries_are_held(order, self)
   var ranks = @ranks_in(order, low, high)
   @ranked(try ranks.take_best())
+}
+
+// Adds to `found` the entries in a range of keys that beat the threshold.
+pub inline fn Leaf.list_beating(
+  self,
+  order: Order<K, S>,
+  low: Bound<K>,
+  high: Bound<K>,
+  threshold: S,
+  edit found: List<read Entry<K, S, P>>,
+) {
+  from self
+  claim if @is_sound(order) {
+    every entry: Entry<K, S, P> {
+      is_wanted = @holds(order, entry)
+        and order.admits(entry.key, low, high)
+        and order.scores(entry.score, threshold)
+      times_listed(found, entry) == times_listed(old found, entry) + Int(is_wanted)
+    }
+  }
+
+  var ranks = @ranks_in(order, low, high)
+  spec var done = 0
+  proof if @is_sound(order) { entries_have_ranks(order, self) }
+  while ranks.take_best() is some(rank) {
+    invariant if @is_sound(order) {
+      every r in 0..capacity {
+        ranks.has(r)
+          == (done <= r < @entries.size and order.admits(@entries[@ranking.item(r)].key, low, high))
+      }
+    }
+
+    invariant if @is_sound(order) {
+      every entry: Entry<K, S, P> {
+        is_wanted = @holds(order, entry)
+          and order.admits(entry.key, low, high)
+          and order.scores(entry.score, threshold)
+        times_listed(found, entry)
+          == times_listed(old found, entry) + Int(is_wanted and @rank_of(entry) < done)
+      }
+    }
+
+    next = @ranked(rank)
+    proof if @is_sound(order) { rest_are_no_better(order, self, rank) }
+    if not order.beats(next.score, threshold) { return }
+    found.push(next)
+    spec done = rank + 1
+  }
 }
 
 pub fn Leaf.ranked(self, rank: Int) -> edit Entry<K, S, P> { @entries[@ranking.at(rank)] }

@@ -139,5 +139,12 @@ pub spec fn Order.is_proper(self, span: Span<K>) -> Bool {
   if span.low is some(low) and span.high is some(high) { @keys(low, high) }
 }
 
+pub spec fn times_listed<K: Owned + Copy, S: Owned, P: Owned>(
+  list: [read Entry<K, S, P>],
+  entry: Entry<K, S, P>,
+) -> Int {
+  list.count(listed => identical(listed, entry))
+}
+
 // How many times a call has used either comparison. Only `is_before` and `beats` use them directly.
 pub spec fn comparisons() -> Int { Order.is_before.calls.size + Order.beats.calls.size }

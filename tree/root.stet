@@ -54,7 +54,16 @@ pub fn Root.beating(
   threshold: S,
 ) -> List<read Entry<K, S, P>> {
   from self
+  claim if @is_sound(order) {
+    every entry: Entry<K, S, P> {
+      is_wanted = @holds(order, entry)
+        and order.admits(entry.key, low, high)
+        and order.scores(entry.score, threshold)
+      times_listed(result, entry) == Int(is_wanted)
+    }
+  }
 
+  proof new_root_is_empty(order, self)
   if @is_empty() { [] } else { @branch.beating(order, low, high, threshold) }
 }
 

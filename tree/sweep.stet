@@ -35,6 +35,14 @@ fn Branch.beating(
   threshold: S,
 ) -> List<read Entry<K, S, P>> {
   from self
+  spec query = Query { order, low, high, threshold }
+  spec is_ready = @is_sound(order)
+
+  claim if is_ready {
+    every entry: Entry<K, S, P> {
+      times_listed(result, entry) == query.due_from(@node(), entry)
+    }
+  }
 
   var sweep = Sweep<K, S, P> {}, done = 0
   sweep.found.reserve(starting_room)
@@ -42,10 +50,26 @@ fn Branch.beating(
   sweep.leaves.reserve(starting_room)
   sweep.branches.push(Visit { node: self, crosses_low: true, crosses_high: true })
   while done < sweep.branches.size {
+    invariant 0 <= done <= sweep.branches.size
+    invariant if is_ready { sweep.is_on_course(query, @node(), done) }
+
     end = sweep.branches.size
-    for edit visit in sweep.branches[done..] { aim(edit visit, order, low, high) }
+    spec unaimed = sweep
+    sweep.aim(done, order, low, high, threshold)
+    proof if is_ready { aiming_stays_on_course(query, @node(), unaimed, sweep, done) }
+    spec aimed = sweep.branches
     for i in done..end {
+      invariant if is_ready {
+        sweep.branches.size >= end and identical(sweep.branches[..end], aimed)
+      }
+
+      invariant if is_ready { sweep.is_on_course(query, @node(), i) }
+      invariant sweep.branches.size >= end
+
+      spec before = sweep
+      prove if is_ready { identical(sweep.branches[i], aimed[i]) }
       sweep.take_tops(sweep.branches[i], order, low, high, threshold)
+      proof if is_ready { visit_stays_on_course(query, @node(), before, sweep, i) }
     }
 
     done = end
@@ -60,34 +84,58 @@ fn Branch.beating(
     }
   }
 
-  for visit in sweep.leaves {
-    var ranks = visit.node.ranks_in(
+  var found = take sweep.found
+  leaves = take sweep.leaves
+  for at, visit in leaves {
+    invariant if is_ready {
+      every entry: Entry<K, S, P> {
+        times_listed(found, entry) + query.due_from_leaves(leaves[at..], entry)
+          == query.due_from(@node(), entry)
+      }
+    }
+
+    prove if is_ready {
+      query.can_visit(:leaf(visit.node), visit.crosses_low, visit.crosses_high)
+    }
+
+    visit.node.list_beating(
       order,
       if visit.crosses_low { low } else { :unbounded },
       if visit.crosses_high { high } else { :unbounded },
+      threshold,
+      edit found,
     )
-    while ranks.take_best() is some(rank) {
-      entry = visit.node.ranked(rank)
-      if not order.beats(entry.score, threshold) { break }
-      sweep.found.push(entry)
-    }
   }
 
-  take sweep.found
+  found
 }
 
-// Finds which of a branch's children the range covers, and asks for the best of their tops.
-inline fn aim<K: Owned + Copy, S: Owned, P: Owned>(
-  edit visit: Visit<Branch<K, S, P>>,
+// Finds which children the range covers in each branch from `done` on, and asks for the best of
+// their tops.
+inline fn Sweep.aim(
+  edit self,
+  done: Int,
   order: Order<K, S>,
   low: Bound<K>,
   high: Bound<K>,
+  _threshold: S,
 ) {
-  branch = visit.node
-  first = if visit.crosses_low { branch.first_child(order, low) } else { 0 }
-  last = if visit.crosses_high { branch.last_child(order, high) } else { branch.splits.size }
-  (visit.first, visit.last) = (u8(first), u8(last))
-  branch.ranking.prefetch(branch.tops, first, last + 1, lookahead)
+  spec query = Query { order, low, high, threshold: _threshold }
+
+  claim @branches.size == old @branches.size
+  claim if 0 <= done <= @branches.size { @has_aimed(query, old self, done, @branches.size) }
+
+  for i in done..@branches.size {
+    invariant @branches.size == old @branches.size
+    invariant if 0 <= done <= @branches.size { @has_aimed(query, old self, done, i) }
+
+    edit visit = @branches[i]
+    branch = visit.node
+    first = if visit.crosses_low { branch.first_child(order, low) } else { 0 }
+    last = if visit.crosses_high { branch.last_child(order, high) } else { branch.splits.size }
+    (visit.first, visit.last) = (u8(first), u8(last))
+    branch.ranking.prefetch(branch.tops, first, last + 1, lookahead)
+  }
 }
 
 // Reports a branch's tops that beat the threshold, and queues their children.
@@ -100,26 +148,153 @@ inline fn Sweep.take_tops(
   threshold: S,
 ) {
   from visit
+  spec query = Query { order, low, high, threshold }
+  spec is_ready = query.can_walk(visit) and (old self).is_sound(query)
+
+  claim @extends(old self)
+  claim if is_ready {
+    @is_sound(query) and every entry: Entry<K, S, P> {
+      @due(query, entry) == (old self).due(query, entry) + query.due_from(visit.node.node(), entry)
+    }
+  }
+
+  passed = report_tops(visit, order, low, high, threshold, edit @found)
+  @queue_children(visit, passed, proof_only(query))
+}
+
+// Reports a branch's tops that beat the threshold. It returns the children that may hold more such
+// entries, as a bit for each.
+inline fn report_tops<K: Owned + Copy, S: Owned, P: Owned>(
+  visit: Visit<Branch<K, S, P>>,
+  order: Order<K, S>,
+  low: Bound<K>,
+  high: Bound<K>,
+  threshold: S,
+  edit found: List<read Entry<K, S, P>>,
+) -> u32 {
+  from visit
+  spec query = Query { order, low, high, threshold }
+  spec is_ready = query.can_walk(visit)
+
+  claim if is_ready {
+    every i in 0..capacity {
+      if has_bit32(result, i) { visit.first <= i <= visit.last }
+    }
+  }
+
+  claim if is_ready {
+    every entry: Entry<K, S, P> {
+      times_listed(found, entry) + query.due_from_children(visit.node, result, entry)
+        == times_listed(old found, entry) + query.due_from(visit.node.node(), entry)
+    }
+  }
 
   branch = visit.node
   var ranks = branch.ranking.ranks_in(visit.first, Int(visit.last) + 1)
   var passed: u32 = 0
+  prove if is_ready {
+    branch.has_matching_lists() and branch.ranking.is_for(branch.tops.size)
+  }
+
+  spec var done = 0
   while ranks.take_best() is some(rank) {
-    index = branch.ranking.at(rank)
-    if branch.tops[index] is not some(top) or not order.beats(top.score, threshold) {
-      passed &= branch.leads.may_outrank(rank)
-      break
+    invariant 0 <= done <= capacity
+    invariant every r in 0..capacity {
+      ranks.has(r) == (r >= done and visit.first <= branch.ranking.item(r) <= visit.last)
     }
 
+    invariant if is_ready { has_passed(visit, passed, done) }
+    invariant if is_ready {
+      every entry: Entry<K, S, P> {
+        times_listed(found, entry)
+          == times_listed(old found, entry) + query.due_from_tops(branch, passed, entry)
+      }
+    }
+
+    index = branch.ranking.at(rank)
+    prove if is_ready { has_passed(visit, passed, rank) }
+    top = branch.top_beating(order, index, threshold) else {
+      promising = branch.leads.may_outrank(rank)
+      proof if is_ready {
+        prove every i in 0..capacity {
+          has_bit32(passed & promising, i) == (has_bit32(passed, i) and has_bit32(promising, i))
+        }
+
+        walk_misses_nothing(query, visit, passed, passed & promising, rank)
+      }
+
+      return passed & promising
+    }
+
+    proof if is_ready { top_is_passed(query, visit, passed, index, top) }
     passed |= u32(1) << index
     is_outside = (visit.crosses_low and index == visit.first and not order.meets_low(top.key, low))
       or (visit.crosses_high and index == visit.last and not order.meets_high(top.key, high))
-    if not is_outside { @found.push(top) }
+    if not is_outside { found.push(top) }
+    spec done = rank + 1
   }
 
-  while passed != 0 {
-    index = passed.trailing_zeros()
-    passed &= passed - 1
+  proof if is_ready { walk_misses_nothing(query, visit, passed, passed, capacity) }
+  passed
+}
+
+// A child's top, if it beats the threshold.
+inline fn Branch.top_beating(
+  self,
+  order: Order<K, S>,
+  index: Int,
+  threshold: S,
+) -> read Entry<K, S, P>? {
+  from self
+
+  top = try @tops[index]
+  if order.beats(top.score, threshold) { top } else { none }
+}
+
+// Queues each child that has a bit in `chosen`.
+inline fn Sweep.queue_children(
+  edit self,
+  visit: Visit<Branch<K, S, P>>,
+  chosen: u32,
+  query: ProofOnly<Query<K, S>>,
+) {
+  from visit
+  spec is_ready = query.can_walk(visit) and (old self).is_sound(query) and every i in 0..capacity {
+    if has_bit32(chosen, i) { visit.first <= i <= visit.last }
+  }
+
+  claim @extends(old self)
+  claim if is_ready {
+    @is_sound(query) and every entry: Entry<K, S, P> {
+      @due(query, entry)
+        == (old self).due(query, entry) + query.due_from_children(visit.node, chosen, entry)
+    }
+  }
+
+  branch = visit.node
+  var left = chosen
+  while left != 0 {
+    invariant @extends(old self)
+    invariant every i in 0..capacity {
+      if has_bit32(left, i) { has_bit32(chosen, i) }
+    }
+
+    invariant if is_ready {
+      @is_sound(query) and every entry: Entry<K, S, P> {
+        @due(query, entry) + query.due_from_children(branch, left, entry)
+          == (old self).due(query, entry) + query.due_from_children(branch, chosen, entry)
+      }
+    }
+
+    index = left.trailing_zeros()
+    proof {
+      lowest_bit_is_cleared(left)
+      if is_ready {
+        child_is_queued(query, visit, left, left & (left - 1), index)
+      }
+    }
+
+    left &= left - 1
     crosses_low = visit.crosses_low and index == visit.first
     crosses_high = visit.crosses_high and index == visit.last
     branch.children.prefetch(index)

@@ -197,3 +197,44 @@ pub proof fn keys_are_unique<K: Owned + Copy, S: Owned, P: Owned>(
     prove leaf.entries.count(entry => probe.finds(order, entry)) == 1
   }
 }
+
+spec fn Leaf.rank_of(self, entry: Entry<K, S, P>) -> Int {
+  opaque
+  @ranking.place(@entries.find_where(held => identical(held, entry)) else 0)
+}
+
+proof fn entries_have_ranks<K: Owned + Copy, S: Owned, P: Owned>(
+  order: Order<K, S>,
+  leaf: Leaf<K, S, P>,
+) {
+  require leaf.is_sound(order)
+  claim leaf.ranking.is_for(leaf.entries.size)
+  claim every entry: Entry<K, S, P> {
+    rank = leaf.rank_of(entry)
+    if leaf.holds(order, entry) {
+      0 <= rank < leaf.entries.size and identical(leaf.entries[leaf.ranking.item(rank)], entry)
+    }
+  }
+
+  unfold leaf.is_sound(order)
+  entries_are_held(order, leaf)
+}
+
+proof fn rest_are_no_better<K: Owned + Copy, S: Owned, P: Owned>(
+  order: Order<K, S>,
+  leaf: Leaf<K, S, P>,
+  rank: Int,
+) {
+  require leaf.is_sound(order), 0 <= rank < leaf.entries.size
+
+  spec next = leaf.entries[leaf.ranking.item(rank)]
+  claim leaf.holds(order, next), leaf.rank_of(next) == rank
+  claim every entry: Entry<K, S, P> {
+    if leaf.holds(order, entry) and leaf.rank_of(entry) > rank { order.prefers(next, entry) }
+  }
+
+  unfold leaf.is_sound(order)
+  unfold is_ranked(order, leaf.ranking, leaf.items())
+  entries_are_held(order, leaf)
+  entries_have_ranks(order, leaf)
+}
