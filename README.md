@@ -46,7 +46,7 @@ demo/main.stet is a longer one, which finds the worst latencies in a window of t
 - **Ranges** are `KeyRange.closed(a, b)`, `KeyRange.half_open(a, b)`, `KeyRange.all()`, or any two bounds, as in `KeyRange { low: :exclusive(a), high: :unbounded }`. One that ends before it starts is empty.
 - **Copies.** The tree keeps each key once, and a copy of about one in twenty. Scores and payloads are never copied, and queries lend their entries, so finish with an answer before you change the tree. An update may move a few dozen entries, so put a very large payload in a `Box`.
 
-With a million entries, the tree takes 10 to 13 bytes an entry beyond the entries themselves. An update takes up to 1 µs, or under 0.1 µs if keys arrive in order and leave oldest first with scores that don't trend. `best` takes up to 0.7 µs. test/scale.stet and test/load.stet print these times.
+With a million entries, the tree takes 10 to 13 bytes an entry beyond the entries themselves. An update takes up to 1 µs, or under 0.1 µs if keys arrive in order and leave oldest first with scores that don't trend. `best` takes up to 0.7 µs. bench/scale.stet and bench/load.stet print these times.
 
 ## What's proved
 Very little, since the tree was rewritten for speed and its proofs have yet to be redone.
@@ -61,7 +61,7 @@ These are meant to hold if both comparisons are strict weak orders. prioritytree
 - `add`, `put` and `remove` change only the entry that they name, and `size` goes up or down to match. `add` fails exactly when the key is taken, and then changes nothing.
 - Two trees with the same comparisons and entries give the same answers, apart from the order of `beating`'s list. Adding a new entry and then removing it brings back the same entries, and so the same answers.
 - The tree stays balanced. If its size has b binary digits (1 if it's empty), `get` makes at most 6b comparisons, `best` 20b, `remove` 38b, `add` 46b and `put` 78b. `beating` makes at most 16b, and 2 more for each entry that it lists. tests/cost.tests counts them.
-- The calls return, without a panic, and quickly. test/scale.stet runs a million entries in sorted, tied and shuffled orders, and test/load.stet checks millions of answers against those of the earlier, proved tree.
+- The calls return, without a panic, and quickly. bench/scale.stet runs a million entries in sorted, tied and shuffled orders, and bench/load.stet checks millions of answers against those of the earlier, proved tree.
 - `ascending` and `descending`, also on floats, and the ways to make a `KeyRange`.
 - Text keys, and payloads that can't be copied.
 

@@ -15,7 +15,11 @@ pub type Bound<K: Owned + Copy> = ordering.Bound<K>
 // A range of keys, in the tree's own order. If it ends before it starts, it's empty.
 pub data KeyRange<K: Owned + Copy> { low: Bound<K> = :unbounded, high: Bound<K> = :unbounded }
 
-pub fn KeyRange.all() -> KeyRange<K> { KeyRange {} }
+pub fn KeyRange.all() -> KeyRange<K> {
+  claim result.low is :unbounded and result.high is :unbounded
+
+  KeyRange {}
+}
 
 // The keys from `first` to `last`, including both.
 pub fn KeyRange.closed(take first: K, take last: K) -> KeyRange<K> {
@@ -67,7 +71,15 @@ pub fn PriorityTree.new(
   PriorityTree { order: Order { keys: key_order, scores: score_order }, root: Root(), size: 0 }
 }
 
-pub fn PriorityTree.is_empty(self) -> Bool { @size == 0 }
+pub fn PriorityTree.is_empty(self) -> Bool {
+  claim if @is_valid() {
+    result == not any entry: Entry<K, S, P> { @holds(entry) }
+  } by {
+    branch.size_counts_entries(@order, @root)
+  }
+
+  @size == 0
+}
 
 // Returns the entry that has this key, or none if there isn't one.
 pub fn PriorityTree.get(self, key: K) -> read Entry<K, S, P>? {

@@ -2,7 +2,8 @@
 //
 // Generic code is proved for the types and functions that it's given. Here each comparison looks
 // its answer up in an arbitrary table, so the proofs can rely on nothing but the laws of an order.
-import ./prioritytree { Entry, KeyRange, PriorityTree }
+import ./prioritytree { Entry, KeyRange, PriorityTree, ascending, descending }
+import ./tree/order { times_listed }
 
 pub data AnyKey { id: Int }
 pub data AnyScore { id: Int }
@@ -15,13 +16,84 @@ pub fn with_any_comparisons(keys: [(AnyKey, AnyKey)], scores: [(AnyScore, AnySco
   Tree.new(is_listed(_, _, keys), is_listed(_, _, scores))
 }
 
-// These two have each claim of the package that isn't marked `tested` proved for those comparisons.
+// These two have every call of the package proved for those comparisons.
 pub fn query(tree: Tree, key: AnyKey, range: KeyRange<AnyKey>, threshold: AnyScore) -> Bool {
   tree.has(key) and tree.best(range) is none and tree.beating(range, threshold).is_empty()
 }
 
 pub fn update(edit tree: Tree, row: Row) {
   _ = tree.put(row.key, row.score, row.payload)
-  _ = tree.remove(row.key)
   tree.add(row.key, row.score, row.payload)
+}
+
+// No answer depends on the tree's shape, and so on the order in which it was built.
+pub proof fn shape_is_ignored(
+  a: Tree,
+  b: Tree,
+  key: AnyKey,
+  range: KeyRange<AnyKey>,
+  threshold: AnyScore,
+) {
+  require a.is_valid(), b.is_valid(), a.has_same_contents(b)
+  claim if a.get(key) returns in_a and b.get(key) returns in_b { in_a == in_b }
+  claim if a.best(range) returns in_a and b.best(range) returns in_b { in_a == in_b }
+  claim if a.beating(range, threshold) returns in_a and b.beating(range, threshold) returns in_b {
+    every row: Row { times_listed(in_a, row) == times_listed(in_b, row) }
+  }
+}
+
+// Adding a new entry and removing it brings back the contents, and so, by the law above, every
+// answer.
+pub fn add_then_remove(edit tree: Tree, row: Row) -> Row? {
+  claim if (old tree).is_valid() and not (old tree).uses_key(row.key) {
+    succeeds
+      and result == row
+      and tree.size == old tree.size
+      and tree.is_valid()
+      and tree.has_same_contents(old tree)
+  }
+
+  tree.add(row.key, row.score, row.payload)
+  tree.remove(row.key)
+}
+
+// The widest range leaves nothing out, so it has a best entry unless the tree is empty.
+pub proof fn all_leaves_nothing_out(tree: Tree, row: Row) {
+  require tree.is_valid()
+  claim tree.holds_in(KeyRange.all(), row) == tree.holds(row)
+  claim if tree.best(KeyRange.all()) returns best { (best is none) == tree.is_empty() }
+}
+
+// The rest is about the harm that a monitor fears, in plain numbers. It covers the package's own
+// comparisons and ranges, which the claims above take as given.
+pub type Monitor = PriorityTree<Int, Int, Int>
+pub type Sample = Entry<Int, Int, Int>
+
+pub fn new_monitor() -> Monitor {
+  claim result.is_valid()
+
+  Monitor.new(ascending, descending)
+}
+
+// No spike in a window is missed: it's listed, and what's reported as the worst is at least as bad.
+pub proof fn no_spike_is_missed(monitor: Monitor, start: Int, end: Int, limit: Int, spike: Sample) {
+  require monitor.is_valid(), monitor.has_same_order(new_monitor())
+  require monitor.get(spike.key) == spike, start <= spike.key < end, spike.score > limit
+  claim if monitor.beating(KeyRange.half_open(start, end), limit) returns listed {
+    times_listed(listed, spike) == 1
+  }
+
+  claim if monitor.best(KeyRange.half_open(start, end)) returns best {
+    best is some(worst) and worst.score >= spike.score
+  }
+}
+
+// What's reported as the worst did happen, and in that window.
+pub proof fn no_false_alarm(monitor: Monitor, first: Int, last: Int) {
+  require monitor.is_valid(), monitor.has_same_order(new_monitor())
+  claim if monitor.best(KeyRange.closed(first, last)) is some(worst) {
+    first <= worst.key <= last
+      and monitor.holds(worst)
+      and if monitor.get(worst.key) returns found { found == worst }
+  }
 }

@@ -156,6 +156,11 @@ fn Branch.start_leaf(edit self, order: Order<K, S>, height: Int, take entry: Ent
   @measure_lead(order, last)
   proof if is_ready {
     new_leaf_is_laid_out(order, height, old self, self, old entry)
+    prove @is_ordered(order)
+    prove every i in 0..@tops.size { @children.at(i).is_fit() } by {
+      child_is_placed(order, self, i)
+    }
+
     new_leaf_is_mended(order, height, old self, self, old entry)
   }
 }

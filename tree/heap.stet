@@ -386,7 +386,7 @@ fn Branch.take_top(edit self, order: Order<K, S>, index: Int) -> Entry<K, S, P>?
   top = @take_top_unmeasured(order, index)
   spec unmeasured = self
   @measure_lead(order, index)
-  proof standings_are_ignored(order, unmeasured, self)
+  proof if is_ready { measuring_changes_nothing(order, unmeasured, self, index) }
   top
 }
 

@@ -181,7 +181,7 @@ pub inline fn Root.remove(edit self, order: Order<K, S>, key: K) -> Entry<K, S, 
     unfold @branch.node().uses_leaf_of(order, removed.key)
     prove @branch.count(order, :entry(removed)) >= 0 and (old self).holds(order, removed)
     node_has_a_leaf_for(order, @branch.node(), removed.key)
-    used_leaf_has_entry(order, @branch.node())
+    size_bounds_counts(order, @branch.node())
     only_its_entry_changed(order, old self, self, key, removed, none)
   }
 

@@ -88,16 +88,6 @@ proof fn vacant_leaf_is_empty<K: Owned + Copy, S: Owned, P: Owned>(
   }
 }
 
-proof fn children_are_level<K: Owned + Copy, S: Owned, P: Owned>(
-  order: Order<K, S>,
-  branch: Branch<K, S, P>,
-) {
-  require branch.is_laid_out(order)
-  claim every i in 0..branch.tops.size { branch.children.at(i).level() == branch.level - 1 } by {
-    child_is_placed(order, branch, i)
-  }
-}
-
 proof fn merging_mends<K: Owned + Copy, S: Owned, P: Owned>(
   order: Order<K, S>,
   most: Int,

@@ -357,3 +357,19 @@ proof fn displacing_is_sound<K: Owned + Copy, S: Owned, P: Owned>(
     }
   }
 }
+
+proof fn measuring_changes_nothing<K: Owned + Copy, S: Owned, P: Owned>(
+  order: Order<K, S>,
+  before: Branch<K, S, P>,
+  after: Branch<K, S, P>,
+  index: Int,
+) {
+  require before.is_sound(order),
+    identical(after, Branch { ..before, leads: after.leads }),
+    0 <= index < before.tops.size
+  require every i in 0..capacity { i == index or after.leads.count(i) == before.leads.count(i) }
+  require after.has_safe_lead(order, index, after.children.at(index))
+  claim after.node().differs_by(order, before.node(), none, none)
+
+  standings_are_ignored(order, before, after)
+}

@@ -172,24 +172,6 @@ proof fn nothing_strays<K: Owned + Copy, S: Owned, P: Owned>(
   }
 }
 
-proof fn all_is_inside<K: Owned + Copy, S: Owned, P: Owned>(
-  order: Order<K, S>,
-  node: Node<K, S, P>,
-) {
-  require node.is_sound(order)
-  claim every entry: Entry<K, S, P> {
-    if node.holds(order, entry) { order.spans(node.span(), entry.key) }
-  } by {
-    nothing_strays(order, node, :entry(entry))
-  }
-
-  claim every span: Span<K> {
-    if node.has_leaf(order, span) { order.encloses(node.span(), span) and order.is_proper(span) }
-  } by {
-    nothing_strays(order, node, :leaf_for(span))
-  }
-}
-
 proof fn sum_of_one<T: Exact>(items: [T], index: Int, f: fn(T) -> Int) {
   require 0 <= index < items.size, every i in 0..items.size { i == index or f(items[i]) == 0 }
   claim items.sum(f) == f(items[index])

@@ -135,7 +135,7 @@ proof fn node_has_a_leaf_for<K: Owned + Copy, S: Owned, P: Owned>(
   }
 }
 
-proof fn used_leaf_has_entry<K: Owned + Copy, S: Owned, P: Owned>(
+proof fn size_bounds_counts<K: Owned + Copy, S: Owned, P: Owned>(
   order: Order<K, S>,
   node: Node<K, S, P>,
 ) {
@@ -207,6 +207,20 @@ proof fn only_its_entry_changed<K: Owned + Copy, S: Owned, P: Owned>(
   new_root_is_empty(order, before)
   if removed is some(entry) { keys_are_unique(order, before.branch.node(), entry, entry) }
   if added is some(entry) { prove after.holds(order, entry) }
-  used_leaf_has_entry(order, after.branch.node())
+  size_bounds_counts(order, after.branch.node())
   if after.size(order) > 0 { counted_entry_is_held(order, after.branch.node(), Span {}) }
+}
+
+pub proof fn size_counts_entries<K: Owned + Copy, S: Owned, P: Owned>(
+  order: Order<K, S>,
+  root: Root<K, S, P>,
+) {
+  require root.is_sound(order)
+  claim (root.size(order) > 0) == any entry: Entry<K, S, P> { root.holds(order, entry) }
+
+  new_root_is_empty(order, root)
+  if root.ceiling is not none {
+    size_bounds_counts(order, root.branch.node())
+    if root.size(order) > 0 { counted_entry_is_held(order, root.branch.node(), Span {}) }
+  }
 }

@@ -268,6 +268,7 @@ proof fn whole_is_sound<K: Owned + Copy, S: Owned, P: Owned>(
   claim whole.node().is_cut_at(order, split, left.node(), right.node())
 
   at = left.tops.size
+  prove every i in 0..whole.tops.size { whole.children.at(i).is_fit() }
   prove left.is_part_of(whole, 0), right.is_part_of(whole, at)
   prove whole.is_laid_out(order) by {
     prove every i in 0..whole.tops.size { whole.has_placed(order, i) } by {

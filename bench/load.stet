@@ -1,6 +1,6 @@
 // Times two typical uses of the tree, a latency monitor and a map of towns, and then a tiny one and
 // an unusual one. It checks a digest of each one's answers. Pass names to run only those.
-import prioritytree { DuplicateKey, KeyRange, PriorityTree, ascending, descending }
+import local/prioritytree { DuplicateKey, KeyRange, PriorityTree, ascending, descending }
 import random
 
 const request_count = 5_000_000

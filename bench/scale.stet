@@ -1,6 +1,6 @@
 // Runs every call on a tree of a million entries, checks answers against a scan, and prints the
 // times. The orders that would unbalance a plain tree are among them, and would take it hours.
-import prioritytree { KeyRange, PriorityTree, ascending, descending }
+import local/prioritytree { KeyRange, PriorityTree, ascending, descending }
 import random
 
 const entry_count = 1_000_000
