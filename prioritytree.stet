@@ -94,8 +94,9 @@ pub fn PriorityTree.get(self, key: K) -> read Entry<K, S, P>? {
     branch.answer_is_unique(@order, @root, key, result)
   }
 
-  tested claim if @is_valid() { comparisons() <= 6 * @size_bits() }
+  claim if @is_valid() and succeeds { comparisons() <= 6 * @size_bits() }
 
+  proof branch.tree_is_shallow(@order, @root, @size)
   @root.find(@order, key)
 }
 
@@ -120,8 +121,9 @@ pub fn PriorityTree.best(self, range: KeyRange<K>) -> read Entry<K, S, P>? {
     }
   }
 
-  tested claim if @is_valid() { comparisons() <= 20 * @size_bits() }
+  claim if @is_valid() and succeeds { comparisons() <= 20 * @size_bits() }
 
+  proof branch.tree_is_shallow(@order, @root, @size)
   @root.best(@order, range.low, range.high)
 }
 

@@ -6,11 +6,12 @@
 // best entry of that child's keys that no branch above it holds.
 part root, heap, standings, shape, ends, search, sweep, rules
 part proofs/layout, proofs/search, proofs/standings, proofs/heap, proofs/shape, proofs/balance
-part proofs/ends, proofs/root, proofs/sweep
+part proofs/ends, proofs/root, proofs/sweep, proofs/cost
 
+import ./bisection { bisect, halvings }
 import ./leads { Leads }
 import ./leaf as leaf_nodes { Leaf, OnDuplicate }
-import ./order { Bound, Entry, Order, Span, times_listed }
+import ./order { Bound, Entry, Order, Span, comparisons, per_bound, times_listed }
 import ./probe { Probe }
 import ./proofs/ranked as sorting { is_ranked }
 import ./ranking as rankings { Ranking, Ranks, capacity }
@@ -38,13 +39,14 @@ type Children<K: Owned + Copy, S: Owned, P: Owned> =
 
 // The index of the child that this key belongs to.
 fn Branch.child_for(self, order: Order<K, S>, key: K) -> Int {
+  claim comparisons() <= halvings(@splits.size)
   claim 0 <= result <= @splits.size
   claim if result > 0 { not order.keys(key, @splits[result - 1]) }
   claim if result < @splits.size { order.keys(key, @splits[result]) }
   claim if @is_laid_out(order) and order.spans(@span, key) { @routes(order, key, result) }
 
   @prefetch_splits()
-  @splits.partition_point(split => not order.is_before(key, split))
+  bisect(@splits.size, index => not order.is_before(key, @splits[index]))
 }
 
 // The rest only start to load memory into the cache, so that misses overlap instead of coming one

@@ -1,7 +1,8 @@
 // The bottom of the tree, where most entries are. A leaf keeps them side by side in order of key.
 part proofs/leaf
 
-import ./order { Bound, Entry, Order, Span, times_listed }
+import ./bisection { bisect, halvings }
+import ./order { Bound, Entry, Order, Span, comparisons, per_bound, times_listed }
 import ./probe { Probe }
 import ./proofs/ranked { is_ranked }
 import ./ranking as rankings { Ranking, Ranks, capacity }
@@ -49,23 +50,25 @@ pub fn Leaf.prefetch(self) {
 
 // The index where this key is, or would go.
 fn Leaf.position(self, order: Order<K, S>, key: K) -> Int {
+  claim comparisons() <= halvings(@entries.size)
   claim 0 <= result <= @entries.size
   claim if result < @entries.size { not order.keys(@entries[result].key, key) }
   claim if @is_sound(order) {
     every i in 0..@entries.size { (i < result) == order.keys(@entries[i].key, key) }
   }
 
-  @entries.partition_point(entry => order.is_before(entry.key, key))
+  bisect(@entries.size, index => order.is_before(@entries[index].key, key))
 }
 
 // The index of the first entry that comes after this key.
 fn Leaf.position_after(self, order: Order<K, S>, key: K) -> Int {
+  claim comparisons() <= halvings(@entries.size)
   claim 0 <= result <= @entries.size
   claim if @is_sound(order) {
     every i in 0..@entries.size { (i >= result) == order.keys(key, @entries[i].key) }
   }
 
-  @entries.partition_point(entry => not order.is_before(key, entry.key))
+  bisect(@entries.size, index => not order.is_before(key, @entries[index].key))
 }
 
 // Whether the key is at its position.
@@ -75,6 +78,7 @@ fn Leaf.has_at(self, order: Order<K, S>, position: Int, key: K) -> Bool {
 
 pub fn Leaf.find(self, order: Order<K, S>, key: K) -> read Entry<K, S, P>? {
   from self
+  claim comparisons() <= halvings(@entries.size) + 1
   claim if result is some(found) { @holds(order, found) and order.matches(found.key, key) }
   claim if @is_sound(order) and result is none { @lacks(order, key) }
 
@@ -85,6 +89,7 @@ pub fn Leaf.find(self, order: Order<K, S>, key: K) -> read Entry<K, S, P>? {
 
 // The ranks of the entries in a range of keys.
 pub fn Leaf.ranks_in(self, order: Order<K, S>, low: Bound<K>, high: Bound<K>) -> Ranks {
+  claim comparisons() <= per_bound(low, high, halvings(@entries.size))
   claim if @is_sound(order) {
     every rank in 0..capacity {
       result.has(rank)
@@ -115,6 +120,7 @@ pub inline fn Leaf.best(
   high: Bound<K>,
 ) -> read Entry<K, S, P>? {
   from self
+  claim comparisons() <= per_bound(low, high, halvings(@entries.size))
   claim if @is_sound(order) and result is some(best) {
     @holds(order, best) and order.admits(best.key, low, high)
   }

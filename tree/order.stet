@@ -24,10 +24,14 @@ pub fn Order.outranks<K: Owned + Copy, S: Owned, P: Owned>(
   a: Entry<K, S, P>,
   b: Entry<K, S, P>,
 ) -> Bool {
+  claim comparisons() <= 3
+
   @beats(a.score, b.score) or (not @beats(b.score, a.score) and @is_before(a.key, b.key))
 }
 
 pub fn Order.meets_low(self, key: K, low: Bound<K>) -> Bool {
+  claim comparisons() <= Int(low is not :unbounded)
+
   match low {
     :unbounded => true
     :inclusive(limit) => not @is_before(key, limit)
@@ -36,6 +40,8 @@ pub fn Order.meets_low(self, key: K, low: Bound<K>) -> Bool {
 }
 
 pub fn Order.meets_high(self, key: K, high: Bound<K>) -> Bool {
+  claim comparisons() <= Int(high is not :unbounded)
+
   match high {
     :unbounded => true
     :inclusive(limit) => not @is_before(limit, key)
@@ -144,6 +150,11 @@ pub spec fn times_listed<K: Owned + Copy, S: Owned, P: Owned>(
   entry: Entry<K, S, P>,
 ) -> Int {
   list.count(listed => identical(listed, entry))
+}
+
+// A cost that's paid for each end of a range that has a bound.
+pub spec fn per_bound<K: Owned + Copy>(low: Bound<K>, high: Bound<K>, cost: Int) -> Int {
+  (if low is :unbounded { 0 } else { cost }) + if high is :unbounded { 0 } else { cost }
 }
 
 // How many times a call has used either comparison. Only `is_before` and `beats` use them directly.

@@ -53,7 +53,8 @@ pub inline fn Ranking.count_leading(self, least: Int, most: Int, leads: fn(Int) 
   // This is a binary search with no branch to mispredict, which partition_point would have here.
   var count = least + 1, choices = most - least
   spec var limit = most
-  while choices > 1 {
+  for _step in 0..u64(u8(choices - 1)).bit_width() {
+    invariant choices - 1 == Int(u8(most - least - 1)) >> _step
     invariant if least < most {
       least < count and 1 <= choices and count + choices - 1 <= most
     }
@@ -62,6 +63,7 @@ pub inline fn Ranking.count_leading(self, least: Int, most: Int, leads: fn(Int) 
     invariant if least < most { max(count, count + choices - 2) <= limit < count + choices }
     invariant if least < limit < most { not leads(@item(limit)) }
 
+    prove choices > 1
     half = choices >> 1
     is_leading = leads(@indexes[count + half - 1])
     spec limit = if is_leading { limit } else { count + half - 1 }
@@ -69,6 +71,7 @@ pub inline fn Ranking.count_leading(self, least: Int, most: Int, leads: fn(Int) 
     choices -= half
   }
 
+  prove choices == 1
   count
 }
 

@@ -16,6 +16,7 @@ fn Root.is_empty(self) -> Bool { @ceiling is none }
 
 pub fn Root.find(self, order: Order<K, S>, key: K) -> read Entry<K, S, P>? {
   from self
+  claim if @is_sound(order) and succeeds { comparisons() <= @descent_cost(2) + 1 }
   claim if result is not none or @is_sound(order) { @answers(order, key, result) }
 
   proof new_root_is_empty(order, self)
@@ -24,6 +25,7 @@ pub fn Root.find(self, order: Order<K, S>, key: K) -> read Entry<K, S, P>? {
 
 pub fn Root.best(self, order: Order<K, S>, low: Bound<K>, high: Bound<K>) -> read Entry<K, S, P>? {
   from self
+  claim if @is_sound(order) and succeeds { comparisons() <= 2 * @descent_cost(8) + 3 }
   claim if @is_sound(order) and result is some(found) {
     @holds(order, found) and order.admits(found.key, low, high)
   }

@@ -3,6 +3,10 @@ part of branch
 
 fn Branch.find(self, order: Order<K, S>, key: K) -> read Entry<K, S, P>? {
   from self
+  claim if @is_laid_out(order) and order.spans(@span, key) and succeeds {
+    comparisons() <= @node().descent_cost(2) + 1
+  }
+
   claim if result is not none or (@is_laid_out(order) and order.spans(@span, key)) {
     @node().answers(order, key, result)
   }
@@ -14,6 +18,10 @@ fn Branch.find_in_child(self, order: Order<K, S>, index: Int, key: K) -> read En
   from self
   spec is_ready = @is_laid_out(order) and @routes(order, key, index)
 
+  claim if is_ready and succeeds {
+    comparisons() <= @node().descent_cost(2) + 1 - halvings(@splits.size)
+  }
+
   claim if result is not none or is_ready { @node().answers(order, key, result) }
 
   proof {
@@ -21,6 +29,7 @@ fn Branch.find_in_child(self, order: Order<K, S>, index: Int, key: K) -> read En
     child_is_counted(order, self, index)
     if is_ready {
       child_is_sound(order, self, index)
+      path_cost_falls(order, self, index)
       key_is_local(order, self, index, key)
     }
   }
@@ -37,6 +46,7 @@ fn Branch.find_in_child(self, order: Order<K, S>, index: Int, key: K) -> read En
 
 // The first child that may have keys in a range.
 inline fn Branch.first_child(self, order: Order<K, S>, low: Bound<K>) -> Int {
+  claim comparisons() <= per_bound(low, :unbounded, halvings(@splits.size))
   claim @starts_at(order, low, result)
 
   match low {
@@ -47,6 +57,7 @@ inline fn Branch.first_child(self, order: Order<K, S>, low: Bound<K>) -> Int {
 
 // The last child that may have keys in a range.
 inline fn Branch.last_child(self, order: Order<K, S>, high: Bound<K>) -> Int {
+  claim comparisons() <= per_bound(:unbounded, high, halvings(@splits.size))
   claim @ends_at(order, high, result)
 
   match high {
@@ -54,7 +65,7 @@ inline fn Branch.last_child(self, order: Order<K, S>, high: Bound<K>) -> Int {
     :inclusive(limit) => @child_for(order, limit)
     :exclusive(limit) => {
       @prefetch_splits()
-      @splits.partition_point(split => order.is_before(split, limit))
+      bisect(@splits.size, index => order.is_before(@splits[index], limit))
     }
   }
 }
@@ -71,6 +82,10 @@ fn Branch.find_best(
 ) {
   from self
   spec is_ready = @is_sound(order)
+
+  claim if is_ready and succeeds {
+    comparisons() <= per_bound(low, high, @node().descent_cost(8)) + 3
+  }
 
   claim if is_ready { @node().improves(order, low, high, old best, best) }
   claim if is_ready { @node().yields_to(order, low, high, best) }
@@ -90,6 +105,21 @@ fn Branch.find_best(
     }
 
     invariant if opens_first or opens_last { first <= last }
+    invariant (not opens_first or low is not :unbounded)
+      and (not opens_last or high is not :unbounded)
+    invariant if is_ready {
+      (not opens_first or @ranking.place(first) < done)
+        and (not opens_last or @ranking.place(last) < done)
+    }
+
+    invariant if is_ready and opens_first and opens_last { first < last }
+    invariant if is_ready {
+      comparisons()
+        <= per_bound(low, high, halvings(@splits.size))
+          + 4 * (Int(opens_first) + Int(opens_last))
+          + Int(opens_last and first == last and low is not :unbounded)
+    }
+
     invariant if is_ready {
       every i in first..last + 1 {
         if @ranking.place(i) < done {
@@ -127,8 +157,13 @@ fn Branch.find_best(
     break
   }
 
+  prove if is_ready {
+    comparisons() <= per_bound(low, high, halvings(@splits.size) + 5) + 3
+  }
+
   opens_first = opens_first and @leads.of(first) <= cutoff
   opens_last = opens_last and @leads.of(last) <= cutoff
+  prove (not opens_first or low is not :unbounded) and (not opens_last or high is not :unbounded)
   spec leader = best
   proof if is_ready {
     child_is_counted(order, self, @ranking.item(done))
@@ -144,6 +179,8 @@ fn Branch.find_best(
 
     child_is_sound(order, self, first)
     child_is_sound(order, self, last)
+    path_cost_falls(order, self, first)
+    path_cost_falls(order, self, last)
   }
 
   if opens_first { @children.prefetch_keys(first) }
@@ -187,6 +224,10 @@ fn Children.find_best(
 ) {
   from self
   spec is_ready = 0 <= index < @nodes().size and @at(index).is_sound(order)
+
+  claim if is_ready and succeeds {
+    comparisons() <= per_bound(low, high, @at(index).descent_cost(8)) + 3
+  }
 
   claim if is_ready { @at(index).improves(order, low, high, old best, best) }
   claim if is_ready { @at(index).yields_to(order, low, high, best) }
