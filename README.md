@@ -49,23 +49,27 @@ demo/main.stet is a longer one, which finds the worst latencies in a window of t
 With a million entries, the tree takes 10 to 13 bytes an entry beyond the entries themselves. An update takes up to 1 µs, or under 0.1 µs if keys arrive in order and leave oldest first with scores that don't trend. `best` takes up to 0.7 µs. bench/scale.stet and bench/load.stet print these times.
 
 ## What's proved
-Very little, since the tree was rewritten for speed and its proofs have yet to be redone.
-- A new tree is empty and has the comparisons that it was given, and it's sound if both are strict weak orders.
-- No call that returns changes a tree's comparisons.
-
-## What's only tested
-These are meant to hold if both comparisons are strict weak orders. prioritytree.stet states most of them as `tested` claims, but a test can only try those on a few values. So the tests also compare the tree with a plain scan, through generated updates and in trees of up to 24,000 entries, whose structure they check too.
+These hold for calls that return, if both comparisons are strict weak orders. prioritytree.stet and proved.stet have the claims, and tree/proofs/ has the lemmas.
 - `best` returns an entry in the range that wins against every other one there, by score and then by key. It returns none only if the range has no entries.
 - `beating` lists each entry in the range that beats the threshold, once, and nothing else.
-- `get` and `has` find an entry exactly when one has the key.
-- `add`, `put` and `remove` change only the entry that they name, and `size` goes up or down to match. `add` fails exactly when the key is taken, and then changes nothing.
+- `get` and `has` find an entry exactly when one has the key. `is_empty` is true exactly when there are no entries, and `KeyRange.all()` leaves none out.
+- A new tree is empty. `add`, `put` and `remove` change only the entry that they name, and `size` goes up or down to match. `add` fails exactly when the key is taken, and then changes nothing.
 - Two trees with the same comparisons and entries give the same answers, apart from the order of `beating`'s list. Adding a new entry and then removing it brings back the same entries, and so the same answers.
-- The tree stays balanced. If its size has b binary digits (1 if it's empty), `get` makes at most 6b comparisons, `best` 20b, `remove` 38b, `add` 46b and `put` 78b. `beating` makes at most 16b, and 2 more for each entry that it lists. tests/cost.tests counts them.
-- The calls return, without a panic, and quickly. bench/scale.stet runs a million entries in sorted, tied and shuffled orders, and bench/load.stet checks millions of answers against those of the earlier, proved tree.
-- `ascending` and `descending`, also on floats, and the ways to make a `KeyRange`.
-- Text keys, and payloads that can't be copied.
+- With Int keys `ascending` and Int scores `descending`, no spike in a half-open window is missed, and the worst that's reported for a closed window did happen there.
+- The tree stays balanced, and never has more signposts than entries. If its size has b binary digits (1 if it's empty), `get` makes at most 6b comparisons, and `best` 20b.
+
+The proofs are made for keys and scores that are 64-bit ids, compared by any lawful table, with Int payloads. The code can't tell other types from those, but the proofs aren't run for them. If you rely on these claims in a proof of your own, use a payload other than `()`, for which a few steps don't go through.
+
+## What's only tested
+- The other limits on comparisons. `remove` makes at most 38b, `add` 46b (6b if it's refused) and `put` 78b. `beating` makes at most 16b, and 2 more for each entry that it lists. tests/cost.tests counts them in trees of up to 16,000 entries. The `tested` claims that state them are never run, since they read values that only proofs keep.
+- A removal that merges nodes on every level makes at most 3b moves, in trees of up to five levels.
+- The calls return, without a panic, and quickly. tree/branch.tests checks the whole structure after every step, in trees of up to five levels whose nodes are about to split or merge. bench/scale.stet runs a million entries in sorted, tied and shuffled orders, and bench/load.stet checks millions of answers against those of an earlier tree. `sh bench/run.sh load` runs one of those.
+- `ascending` and `descending` on types other than Int, such as floats.
+- Text keys, and scores and payloads that can't be copied.
+
+Two things are checked as it runs, and panic: that a comparison doesn't put a new key or score ahead of itself, and that the tree doesn't outgrow 16 levels, which would take 2^50 entries.
 
 ## How it works
 It's McCreight's tree, which is a search tree by key and a heap by score at once, in the shape of a B-tree with nodes up to 32 wide. A branch holds the best remaining entry of each child, and each node ranks its entries by score in one vector of bytes, so a query reads little besides what it reports. tree/branch.stet is the place to start reading.
 
-An update follows one path, and now and then splits or merges nodes on it. Each of those moves entries along one more path, so the rare update that does it on all h levels makes about h²/2 moves. A tree that fits in memory has at most 16 levels, and that's then at most 3b moves.
+An update follows one path, and now and then splits or merges nodes on it. Each of those moves entries along one more path, so the rare update that does it on all h levels makes about h²/2 moves. A tree has at most 16 levels, and that's then about 3b at most. If every one of those merges has to split a neighbor first, it's up to twice as many.

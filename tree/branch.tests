@@ -314,13 +314,20 @@ test "a tree of four levels is sound after every step" {
   for _ in 0..10 { pair.disturb(8, scores) }
 }
 
-test "a removal can merge nodes on every level" {
+// A move takes an entry up or down one level.
+fn Pair.remove_within(edit self, key: Int, _moves: Int) {
+  tested claim Children.pop.calls.size + Children.demote.calls.size <= _moves
+
+  @remove(key)
+}
+
+test "a removal can merge nodes on every level, within its limit on moves" {
   set_time_limit(120s)
   height = each(2..=5)
   var pair = Pair.strained(height, 2, 0.0, :varied, 5)
   first = each(0, pair.rows.size / 2, pair.rows.size - keys_per_leaf)
   for key in [first, first + 1] {
-    pair.remove(key)
+    pair.remove_within(key, 3 * u64(pair.size).bit_width())
     pair.check()
   }
 
