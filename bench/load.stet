@@ -1,7 +1,7 @@
 // Times two typical uses of the tree, a latency monitor and a map of towns, and then a tiny one and
 // an unusual one. It checks a digest of each one's answers. Pass names to run only those.
-import local/prioritytree { DuplicateKey, KeyRange, PriorityTree, ascending, descending }
 import random
+import local/prioritytree { DuplicateKey, KeyRange, PriorityTree, ascending, descending }
 
 const request_count = 5_000_000
 const requests_kept = 1_000_000

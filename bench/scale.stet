@@ -1,7 +1,7 @@
 // Runs every call on a tree of a million entries, checks answers against a scan, and prints the
 // times. The orders that would unbalance a plain tree are among them, and would take it hours.
-import local/prioritytree { KeyRange, PriorityTree, ascending, descending }
 import random
+import local/prioritytree { KeyRange, PriorityTree, ascending, descending }
 
 const entry_count = 1_000_000
 const query_count = 100_000
