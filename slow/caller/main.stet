@@ -1,0 +1,45 @@
+// A user's program, whose own claims rest on each of the package's. slow/callers.sh writes
+// types.stet, and proves it.
+import local/prioritytree { Entry, KeyRange, PriorityTree, ascending, descending }
+import ./types { Key, Payload, Score, sample }
+
+type Tree = PriorityTree<Key, Score, Payload>
+type Row = Entry<Key, Score, Payload>
+
+fn is_found_once_added(row: Row) -> Bool {
+  claim if succeeds { result }
+
+  var tree = Tree.new(ascending, descending)
+  tree.add(row.key, row.score, row.payload)
+  tree.has(row.key)
+}
+
+fn put_then_remove(edit tree: Tree, row: Row) {
+  claim if (old tree).is_valid() { tree.is_valid() and not tree.uses_key(row.key) }
+
+  _ = tree.put(row.key, row.score, row.payload)
+  _ = tree.remove(row.key)
+}
+
+fn has_a_best(tree: Tree, range: KeyRange<Key>, _row: Row) -> Bool {
+  claim if tree.is_valid() and tree.holds_in(range, _row) { result }
+
+  tree.best(range) is not none and not tree.is_empty()
+}
+
+fn rivals(tree: Tree, row: Row) -> List<read Row> {
+  from tree
+  claim if tree.is_valid() and not tree.holds(row) {
+    result.count(listed => identical(listed, row)) == 0
+  }
+
+  tree.beating(KeyRange.all(), row.score)
+}
+
+fn main() {
+  var tree = Tree.new(ascending, descending)
+  row = sample()
+  put_then_remove(edit tree, row)
+  Console.print("{is_found_once_added(row)} {has_a_best(tree, KeyRange.all(), row)}")
+  Console.print("{rivals(tree, row).size}")
+}
