@@ -26,6 +26,20 @@ pub fn update(edit tree: Tree, row: Row) {
   tree.add(row.key, row.score, row.payload)
 }
 
+// A user's release proves the claims again for its own types. `()` is the one that the prover
+// treats differently, so this has every call proved for it too. slow/callers.sh tries others.
+pub fn use_without_payloads(key: Int, score: Int) -> Bool {
+  var tree = PriorityTree<Int, Int, ()>.new(ascending, descending)
+  tree.add(key, score, ())
+  _ = tree.put(key, score, ())
+  _ = tree.remove(key)
+  range = KeyRange.closed(key, key)
+  tree.is_empty()
+    or tree.has(key)
+    or tree.best(range) is none
+    or tree.beating(range, score).size > 0
+}
+
 // No answer depends on the tree's shape, and so on the order in which it was built.
 pub proof fn shape_is_ignored(
   a: Tree,

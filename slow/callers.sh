@@ -1,7 +1,7 @@
 #!/bin/sh
 # Checks that a user can prove claims of their own about a tree. Stet proves the package's claims
 # again for each user's types, so a step that only goes through for some types would stop their
-# release. Each line at the end takes up to a minute.
+# release. Each line at the end takes a minute or two.
 set -eu
 package=$(cd "$(dirname "$0")/.." && pwd)
 projects=$(mktemp -d)
@@ -32,4 +32,7 @@ END
 }
 
 prove_for Int Int '()' 1 2 '()'
+prove_for Text '()' '()' '"a"' '()' '()'
+prove_for F64 F64 Text 1.5 2.5 '"a"'
+prove_for '(Int, Text)' '(u8, Bool)' 'List<Int>?' '(1, "a")' '(2, true)' none
 exit $status
