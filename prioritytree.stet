@@ -85,7 +85,10 @@ pub fn PriorityTree.is_empty(self) -> Bool {
 pub fn PriorityTree.get(self, key: K) -> read Entry<K, S, P>? {
   from self
 
-  claim if result is some(found) { @holds(found) and @order.matches(found.key, key) }
+  claim if result is some(found) { @holds(found) and @order.matches(found.key, key) } by {
+    branch.copies_are_held(@order, @root)
+  }
+
   claim if @is_valid() {
     every entry: Entry<K, S, P> {
       if @holds(entry) and @order.matches(entry.key, key) { identical(result, some(entry)) }

@@ -42,6 +42,7 @@ pub fn Root.best(self, order: Order<K, S>, low: Bound<K>, high: Bound<K>) -> rea
   if not @is_empty() { @branch.find_best(order, low, high, edit best) }
   proof if @is_sound(order) {
     new_root_is_empty(order, self)
+    copies_are_held(order, self)
     if best is some(found) { entry_is_alone(order, @branch.node(), found) }
   }
 

@@ -356,6 +356,10 @@ proof fn displacing_is_sound<K: Owned + Copy, S: Owned, P: Owned>(
       best_decides_lead(order, after, after.children.at(index), loser, lead)
     }
   }
+
+  // Without these two, the search is too long for a `()` payload.
+  prove every i in 0..after.tops.size { after.has_safe_lead(order, i, after.children.at(i)) }
+  prove after.is_sound(order)
 }
 
 proof fn measuring_changes_nothing<K: Owned + Copy, S: Owned, P: Owned>(

@@ -284,6 +284,30 @@ proof fn keys_are_unique<K: Owned + Copy, S: Owned, P: Owned>(
   }
 }
 
+proof fn copy_counts_alike<K: Owned + Copy, S: Owned, P: Owned>(
+  order: Order<K, S>,
+  branch: Branch<K, S, P>,
+  a: Entry<K, S, P>,
+  b: Entry<K, S, P>,
+) {
+  require identical(a, b)
+  claim branch.count(order, :entry(a)) == branch.count(order, :entry(b))
+}
+
+// If an entry has a `()` in it, the prover needs this to get from a lent entry to its value.
+pub proof fn copies_are_held<K: Owned + Copy, S: Owned, P: Owned>(
+  order: Order<K, S>,
+  root: Root<K, S, P>,
+) {
+  claim every a: Entry<K, S, P> {
+    every b: Entry<K, S, P> {
+      if identical(a, b) { root.holds(order, a) == root.holds(order, b) }
+    }
+  } by {
+    copy_counts_alike(order, root.branch, a, b)
+  }
+}
+
 // The entry is there once, and no other has its key.
 proof fn entry_is_alone<K: Owned + Copy, S: Owned, P: Owned>(
   order: Order<K, S>,

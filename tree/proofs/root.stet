@@ -189,6 +189,30 @@ proof fn leaves_stay_apt<K: Owned + Copy, S: Owned, P: Owned>(
   }
 }
 
+// This is a lemma of its own so that its proof stays short for any types, even a `()` payload.
+proof fn entry_is_kept_or_added<K: Owned + Copy, S: Owned, P: Owned>(
+  order: Order<K, S>,
+  before: Node<K, S, P>,
+  after: Node<K, S, P>,
+  removed: Entry<K, S, P>?,
+  added: Entry<K, S, P>?,
+  entry: Entry<K, S, P>,
+) {
+  require after.has_entries_of(order, before, removed, added)
+  require if removed is some(gone) { before.is_sound(order) and before.holds(order, gone) }
+
+  spec is_kept = before.holds(order, entry) and not identical(removed, some(entry))
+  claim after.holds(order, entry) == (is_kept or identical(added, some(entry)))
+
+  probe = Probe<K, S, P>.entry(entry)
+  prove after.count(order, probe)
+    == before.count(order, probe) - probe.hits(order, removed) + probe.hits(order, added)
+  if removed is some(gone) and identical(gone, entry) {
+    counts_compare(order, before, :entry(gone), probe)
+    keys_are_unique(order, before, entry, entry)
+  }
+}
+
 proof fn only_its_entry_changed<K: Owned + Copy, S: Owned, P: Owned>(
   order: Order<K, S>,
   before: Root<K, S, P>,
@@ -200,13 +224,30 @@ proof fn only_its_entry_changed<K: Owned + Copy, S: Owned, P: Owned>(
   require before.is_sound(order),
     before.answers(order, key, removed),
     after.is_update_of(order, before, removed, added)
-  claim after.differs_by(order, before, removed, added)
+  claim after.differs_by(order, before, removed, added) by {
+    prove every entry: Entry<K, S, P> {
+      is_kept = before.holds(order, entry) and not identical(removed, some(entry))
+      after.holds(order, entry) == (is_kept or identical(added, some(entry)))
+    } by {
+      entry_is_kept_or_added(
+        order,
+        before.branch.node(),
+        after.branch.node(),
+        removed,
+        added,
+        entry,
+      )
+    }
+  }
+
   claim (after.size(order) > 0) == any entry: Entry<K, S, P> { after.holds(order, entry) }
   claim if after.size(order) > 0 or added is not none { after.branch.node().has_apt_leaves(order) }
 
   new_root_is_empty(order, before)
-  if removed is some(entry) { keys_are_unique(order, before.branch.node(), entry, entry) }
-  if added is some(entry) { prove after.holds(order, entry) }
+  if added is some(entry) {
+    entry_is_kept_or_added(order, before.branch.node(), after.branch.node(), removed, added, entry)
+  }
+
   size_bounds_counts(order, after.branch.node())
   if after.size(order) > 0 { counted_entry_is_held(order, after.branch.node(), Span {}) }
 }
