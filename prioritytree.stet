@@ -143,8 +143,6 @@ pub fn PriorityTree.beating(self, range: KeyRange<K>, threshold: S) -> List<read
     }
   }
 
-  tested claim if @is_valid() { comparisons() <= 16 * @size_bits() + 2 * result.size }
-
   @root.beating(@order, range.low, range.high, threshold)
 }
 
@@ -155,11 +153,6 @@ pub fn PriorityTree.add(edit self, take key: K, take score: S, take payload: P) 
   claim if (old self).is_valid() { fails == (old self).uses_key(added.key) }
   claim if fails { identical(self, old self) } else { @size == old @size + 1 }
   claim if (old self).is_valid() and succeeds { @differs_by(old self, none, added) }
-  tested claim if (old self).is_valid() and succeeds {
-    comparisons() <= 46 * (old self).size_bits()
-  }
-
-  tested claim if (old self).is_valid() and fails { comparisons() <= 6 * (old self).size_bits() }
 
   if @insert(Entry { key, score, payload }, :refuse) is not none { fail DuplicateKey {} }
 }
@@ -174,10 +167,6 @@ pub fn PriorityTree.put(edit self, take key: K, take score: S, take payload: P) 
     branch.answer_is_unique(@order, old @root, added.key, result)
   }
 
-  tested claim if (old self).is_valid() and succeeds {
-    comparisons() <= 78 * (old self).size_bits()
-  }
-
   @insert(Entry { key, score, payload }, :replace)
 }
 
@@ -190,9 +179,6 @@ pub fn PriorityTree.remove(edit self, key: K) -> Entry<K, S, P>? {
   }
 
   claim if (old self).is_valid() { not @uses_key(key) }
-  tested claim if (old self).is_valid() and succeeds {
-    comparisons() <= 38 * (old self).size_bits()
-  }
 
   removed = try @root.remove(@order, key)
   @size -= 1

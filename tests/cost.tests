@@ -1,5 +1,5 @@
 // Counts the comparisons of each call as a tree grows to three levels and empties again. The limits
-// are those of the package's own claims, which are too slow to try on a tree of this size.
+// are those in README.md. tree/branch.tests tries them on taller trees.
 import prioritytree { DuplicateKey, Entry, KeyRange, PriorityTree }
 import random
 import sim

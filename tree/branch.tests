@@ -19,10 +19,36 @@ fn Pair.new(key_count: Size, seed: u64) -> Pair {
   Pair { root: Root(), rows: List.filled(key_count, none), rng: random.new(seed) }
 }
 
+spec fn Pair.size_bits(self) -> Int { u64(max(@size, 1)).bit_width() }
+
+// These three keep each call to README.md's limit on its comparisons.
+fn Pair.counted_insert(edit self, row: Row, on_duplicate: OnDuplicate) -> Row? {
+  // `add` and `put` make two more, to see that both comparisons are strict.
+  tested claim comparisons() + 2
+    <= old @size_bits() * match on_duplicate {
+      :refuse => if result is none { 46 } else { 6 }
+      :replace => 78
+    }
+
+  @root.insert(lowest_wins(), row, on_duplicate)
+}
+
+fn Pair.counted_remove(edit self, key: Int) -> Row? {
+  tested claim comparisons() <= 38 * old @size_bits()
+
+  @root.remove(lowest_wins(), key)
+}
+
+fn Pair.counted_beating(self, low: Bound<Int>, high: Bound<Int>, threshold: Int) -> List<Row> {
+  tested claim comparisons() <= 16 * @size_bits() + 2 * result.size
+
+  @root.beating(lowest_wins(), low, high, threshold).map(row => Row { ..row })
+}
+
 fn Pair.insert(edit self, key: Int, score: Int, on_duplicate: OnDuplicate) {
   (row, taken) = (Row { key, score, payload: @steps_taken }, @rows[key])
   is_refused = taken is not none and on_duplicate is :refuse
-  left_out = @root.insert(lowest_wins(), row, on_duplicate)
+  left_out = @counted_insert(row, on_duplicate)
   expect left_out == if is_refused { some(row) } else { taken }
   if not is_refused { @rows[key] = row }
   @size += Int(taken is none)
@@ -31,7 +57,7 @@ fn Pair.insert(edit self, key: Int, score: Int, on_duplicate: OnDuplicate) {
 
 fn Pair.remove(edit self, key: Int) {
   taken = @rows[key].take()
-  expect @root.remove(lowest_wins(), key) == taken
+  expect @counted_remove(key) == taken
   @size -= Int(taken is not none)
   @end_step()
 }
@@ -136,9 +162,9 @@ fn Pair.check_queries(self, first: Int, end: Int, threshold: Int) {
   inside = @rows[first..end].filter_map(row => row)
   best = @root.best(lowest_wins(), :inclusive(first), :exclusive(end))
   expect best == inside.min_by(row => (row.score, row.key))
-  found = @root.beating(lowest_wins(), :exclusive(first - 1), :inclusive(end - 1), threshold)
+  found = @counted_beating(:exclusive(first - 1), :inclusive(end - 1), threshold)
   expected = inside.filter(row => row.score < threshold)
-  expect found.map(row => Row { ..row }).sorted_by(row => row.key) == expected
+  expect found.sorted_by(row => row.key) == expected
 }
 
 type Sequence = rising | falling | outside_in | shuffled
@@ -193,6 +219,7 @@ fn Pair.fill_and_empty(edit self, arrivals: Sequence, departures: Sequence, scor
 }
 
 test "the tree stays sound in whatever order keys come and go" {
+  set_time_limit(120s)
   set_max_claim_steps(1_000_000_000)
   var pair = Pair(1500, 1)
   expect pair.fill_and_empty(each(Sequence.all), each(Sequence.all), each(Scores.all)) == 2
