@@ -58,7 +58,7 @@ These hold for calls that return, if both comparisons are strict weak orders. pr
 - With Int keys `ascending` and Int scores `descending`, no spike in a half-open window is missed, and the worst that's reported for a closed window did happen there.
 - The tree stays balanced, and never has more signposts than entries. If its size has b binary digits (1 if it's empty), `get` makes at most 6b comparisons, and `best` 20b.
 
-The proofs are made for keys and scores that are 64-bit ids, compared by any lawful table, with Int payloads. The code can't tell other types from those. If you rely on these claims in a proof of your own, Stet proves them again for your types. So each call is also proved with a `()` payload, and `sh slow/callers.sh` proves a user's program with floats, Text, tuples and optionals.
+The proofs are made for keys and scores that are 64-bit ids, compared by any table of ranks, with Int payloads. The code can't tell other types from those. If you rely on these claims in a proof of your own, Stet proves them again for your types. So each call is also proved with a `()` payload, and `sh slow/callers.sh` proves a user's program with floats, Text, tuples and optionals.
 
 ## What's only tested
 - The other limits on comparisons. `remove` makes at most 38b, `add` 46b (6b if it's refused) and `put` 78b. `beating` makes at most 16b, and 2 more for each entry that it lists. tests/cost.tests counts them in trees of up to 16,000 entries, and tree/branch.tests in trees of up to five levels whose nodes are about to split or merge.

@@ -1,7 +1,8 @@
 // This file is only here for its proofs, and the package's users can't import it.
 //
 // Generic code is proved for the types and functions that it's given. Here each comparison looks
-// its answer up in an arbitrary table, so the proofs can rely on nothing but the laws of an order.
+// up its values' ranks in an arbitrary table. Any strict weak order on finitely many values can be
+// written that way, ties included.
 import ./prioritytree { Entry, KeyRange, PriorityTree, ascending, descending }
 import ./tree/order { times_listed }
 
@@ -10,10 +11,22 @@ pub data AnyScore { id: Int }
 pub type Tree = PriorityTree<AnyKey, AnyScore, Int>
 pub type Row = Entry<AnyKey, AnyScore, Int>
 
-fn is_listed<T: Equal + Copy>(a: T, b: T, pairs: [(T, T)]) -> Bool { pairs.has((a, b)) }
+// The ids that a table leaves out all tie.
+fn rank_in(ranks: [Int], id: Int) -> Int { ranks.get(id) else 0 }
 
-pub fn with_any_comparisons(keys: [(AnyKey, AnyKey)], scores: [(AnyScore, AnyScore)]) -> Tree {
-  Tree.new(is_listed(_, _, keys), is_listed(_, _, scores))
+fn is_earlier(a: AnyKey, b: AnyKey, ranks: [Int]) -> Bool {
+  rank_in(ranks, a.id) < rank_in(ranks, b.id)
+}
+
+fn is_better(a: AnyScore, b: AnyScore, ranks: [Int]) -> Bool {
+  rank_in(ranks, a.id) < rank_in(ranks, b.id)
+}
+
+pub fn with_any_comparisons(key_ranks: [Int], score_ranks: [Int]) -> Tree {
+  // Nearly every claim asks for a valid tree, so this shows that no table is left out of them.
+  claim result.is_valid()
+
+  Tree.new(is_earlier(_, _, key_ranks), is_better(_, _, score_ranks))
 }
 
 // These two have every call of the package proved for those comparisons.
