@@ -55,7 +55,7 @@ These hold for calls that return, if both comparisons are strict weak orders. pr
 - `get` and `has` find an entry exactly when one has the key. `is_empty` is true exactly when there are no entries, and `KeyRange.all()` leaves none out.
 - A new tree is empty. `add`, `put` and `remove` change only the entry that they name, and `size` goes up or down to match. `add` fails exactly when the key is taken, and then changes nothing.
 - Two trees with the same comparisons and entries give the same answers, apart from the order of `beating`'s list. Adding a new entry and then removing it brings back the same entries, and so the same answers.
-- With Int keys `ascending` and Int scores `descending`, no spike in a half-open window is missed, and the worst that's reported for a closed window did happen there.
+- With Int keys `ascending` and Int scores `descending`, the spikes listed for a half-open window are exactly its samples that are over the limit. The worst that's reported for a closed window did happen there, and no sample there is worse, or as bad and earlier.
 - The tree stays balanced, and never has more signposts than entries. If its size has b binary digits (1 if it's empty), `get` makes at most 6b comparisons, and `best` 20b.
 
 The proofs are made for keys and scores that are 64-bit ids, compared by any table of ranks, with Int payloads. The code can't tell other types from those. If you rely on these claims in a proof of your own, Stet proves them again for your types. So each call is also proved with a `()` payload, and `sh slow/callers.sh` proves a user's program with floats, Text, tuples and optionals.

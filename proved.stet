@@ -124,3 +124,23 @@ pub proof fn no_false_alarm(monitor: Monitor, first: Int, last: Int) {
       and if monitor.get(worst.key) returns found { found == worst }
   }
 }
+
+// Nor is a spike listed unless it happened in the window, and was over the limit.
+pub proof fn no_false_spike(monitor: Monitor, start: Int, end: Int, limit: Int, sample: Sample) {
+  require monitor.is_valid(), monitor.has_same_order(new_monitor())
+  claim if monitor.beating(KeyRange.half_open(start, end), limit) returns listed {
+    times_listed(listed, sample) == 0
+      or (monitor.holds(sample) and start <= sample.key < end and sample.score > limit)
+  }
+}
+
+// Both ends of a closed window count. Of equally bad samples, the earliest is reported.
+pub proof fn earliest_worst_is_reported(monitor: Monitor, first: Int, last: Int, sample: Sample) {
+  require monitor.is_valid(), monitor.has_same_order(new_monitor())
+  require monitor.holds(sample), first <= sample.key <= last
+  claim if monitor.best(KeyRange.closed(first, last)) returns best {
+    best is some(worst)
+      and worst.score >= sample.score
+      and if worst.score == sample.score { worst.key <= sample.key }
+  }
+}
