@@ -40,7 +40,7 @@ demo/main.stet is a longer one, which finds the worst latencies in a window of t
 | `beating(range, threshold)` | Lists, unsorted, the entries in the range that score better than the threshold. | log n + output |
 | `size`, `is_empty()` | Counts the entries. | constant |
 
-- **Comparisons.** `key_order(a, b)` says whether a comes before b, and `score_order(a, b)` whether a is better. Pass `ascending`, `descending` or a named function of your own. It has to be a strict order that you could sort by, like `<`. Adding an entry panics if it's like `<=`, but other faults in a comparison can give wrong answers. For floats, use `ascending` or `descending`, which put NaN last.
+- **Comparisons.** `key_order(a, b)` says whether a comes before b, and `score_order(a, b)` whether a is better. Pass `ascending`, `descending` or a named function of your own. It has to be a strict order that you could sort by, like `<`. Adding an entry panics if it's like `<=`, but other faults in a comparison can give wrong answers. For floats, use `ascending` or `descending`, which put NaN last. They treat a pair or a record with a NaN in it as a NaN, whatever its other parts are, so `(1, NaN)` and `(2, NaN)` are the same key. If that matters, write a comparison that calls them on each part.
 - **Ties.** Of entries whose scores tie, the one whose key comes first is the best. A score that ties with a threshold doesn't beat it.
 - **Keys are unique.** If yours can repeat, use a pair such as `(time, id)`, as the demo does.
 - **Ranges** are `KeyRange.closed(a, b)`, `KeyRange.half_open(a, b)`, `KeyRange.all()`, or any two bounds, as in `KeyRange { low: :exclusive(a), high: :unbounded }`. One that ends before it starts is empty.

@@ -33,6 +33,16 @@ test "a NaN score hides no other entry" {
   expect tree.beating(KeyRange.all(), 0.0).map(entry => entry.key).sorted() == [1, 3]
 }
 
+test "pairs with a NaN anywhere in them go last, and tie" {
+  nan = 0.0 / 0.0
+  var tree = PriorityTree<(Int, F64), (Int, F64), Text>.new(ascending, descending)
+  tree.add((1, nan), (9, nan), "unmeasured")
+  tree.add((2, 0.5), (1, 0.5), "measured")
+  expect tree.best(KeyRange.all())?.payload == "measured"
+  expect tree.best(KeyRange { low: :exclusive((2, 0.5)) })?.payload == "unmeasured"
+  expect tree.add((3, nan), (0, 0.0), "another") fails DuplicateKey {}
+}
+
 unique type Ticket { number: Int }
 
 test "a payload needn't be copyable" {
