@@ -4,7 +4,7 @@
 - **Does a score that equals the threshold "beat" it?** Here it doesn't. To include it, pass the next worse score.
 - **May two entries share a key?** The spec leaves it to the builder. Here they may not: `add` refuses the second, and `put` replaces the first and hands it back. Samples that can share a time need a key such as `(time, id)`.
 - **Should a pair with a NaN in it be ordered by its other parts?** `ascending` and `descending` put all such values last and tie them, as Stet's own sort does. So a score of `(9, NaN)` loses to `(1, 0.5)`, and a `put` at the key `(2, NaN)` replaces the entry at `(1, NaN)`. Generic code can't look at the parts, so the alternative is to refuse such values.
-- **Does an update's "logarithmic time" have to hold for sizes beyond any memory?** Here it's taken not to. The rare update that splits or merges nodes on every level does work that grows with the square of the tree's height. The height is 4 at a million entries, and for any tree that fits in memory that work is within a fixed multiple of log n (README.md, How it works). Neither that multiple nor an update's limit on comparisons is proved, and a tree much taller than those tested might exceed them.
+- **Does an update's "logarithmic time" have to hold for sizes beyond any memory?** Here it's taken not to. The rare update that splits or merges nodes on every level does work that grows with the square of the tree's height. The height is usually 4 at a million entries, and at most 7. For any tree that fits in memory that work is within a fixed multiple of log n (README.md, How it works). Neither that multiple nor an update's limit on comparisons is proved, and a tree much taller than those tested might exceed them. In trees shaped to cause such an update, it made 10 comparisons for each binary digit of the size at 2 levels, and 15 at 7 levels, where the lowest limit is 38. The alternative is a red-black tree, which has no such update, but whose narrow nodes cost more cache misses in every call.
 
 ## Rules that must always hold
 1. The best entry in a range is the one that I'd find by scanning every entry.

@@ -54,9 +54,9 @@ These hold for calls that return, if both comparisons are strict weak orders. pr
 - `beating` lists each entry in the range that beats the threshold, once, and nothing else.
 - `get` and `has` find an entry exactly when one has the key. `is_empty` is true exactly when there are no entries, and `KeyRange.all()` leaves none out.
 - A new tree is empty. `add`, `put` and `remove` change only the entry that they name, and `size` goes up or down to match. `add` fails exactly when the key is taken, and then changes nothing.
-- Two trees with the same comparisons and entries give the same answers, apart from the order of `beating`'s list. Adding a new entry and then removing it brings back the same entries, and so the same answers.
+- Two trees with the same comparisons and entries give the same answers to `get`, `best` and `beating`, apart from the order of `beating`'s list. Adding a new entry and then removing it brings back the same entries, and so the same answers.
 - With Int keys `ascending` and Int scores `descending`, the spikes listed for a half-open window are exactly its samples that are over the limit. The worst that's reported for a closed window did happen there, and no sample there is worse, or as bad and earlier.
-- The tree stays balanced, and never has more signposts than entries. If its size has b binary digits (1 if it's empty), `get` makes at most 6b comparisons, and `best` 20b.
+- The tree stays balanced, and never has more signposts than entries. If its size has b binary digits (1 if it's empty), `get` makes at most 6b comparisons, and `best` 20b. The work between comparisons isn't counted.
 
 The proofs are made for keys and scores that are 64-bit ids, compared by any table of ranks, with Int payloads. The code can't tell other types from those. If you rely on these claims in a proof of your own, Stet proves them again for your types. So each call is also proved with a `()` payload, and `sh slow/callers.sh` proves a user's program with floats, Text, tuples and optionals.
 
@@ -72,4 +72,4 @@ Two things are checked as it runs, and panic: that a comparison doesn't put a ne
 ## How it works
 It's McCreight's tree, which is a search tree by key and a heap by score at once, in the shape of a B-tree with nodes up to 32 wide. A branch holds the best remaining entry of each child, and each node ranks its entries by score in one vector of bytes, so a query reads little besides what it reports. tree/branch.stet is the place to start reading.
 
-An update follows one path, and now and then splits or merges nodes on it. Each of those moves entries along one more path, so the rare update that does it on all h levels makes about h²/2 moves. A tree has at most 16 levels, and that's then about 3b at most. If every one of those merges has to split a neighbor first, it's up to twice as many.
+An update follows one path, and now and then splits or merges nodes on it. Each of those moves entries along one more path, so the rare update that does it on all h levels makes about h²/2 moves. A tree has at most 16 levels, and that's then about 3b at most. A merge may have to split a neighbor first, but that leaves its parent as wide as it was, so it's the last.
