@@ -1,7 +1,7 @@
 #!/bin/sh
 # Checks that a user can prove claims of their own about a tree. Stet proves the package's claims
 # again for each user's types, so a step that only goes through for some types would stop their
-# release. Each line at the end takes a minute or two.
+# release. It takes a minute or two.
 set -eu
 package=$(cd "$(dirname "$0")/.." && pwd)
 projects=$(mktemp -d)

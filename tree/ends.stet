@@ -143,7 +143,6 @@ fn Branch.start_leaf(edit self, order: Order<K, S>, height: Int, take entry: Ent
     prove has_two_for_one(@children.nodes(), (old @children).nodes(), last)
     prove (old @children).at(last)
       .is_cut_at(order, (old entry).key, @children.at(last), @children.at(last + 1))
-    prove identical(@tops.without(last + 1), old @tops)
     new_leaf_is_laid_out(order, height, old self, self, old entry)
   }
 
@@ -157,9 +156,7 @@ fn Branch.start_leaf(edit self, order: Order<K, S>, height: Int, take entry: Ent
   proof if is_ready {
     new_leaf_is_laid_out(order, height, old self, self, old entry)
     prove @is_ordered(order)
-    prove every i in 0..@tops.size { @children.at(i).is_fit() } by {
-      child_is_placed(order, self, i)
-    }
+    prove every i in 0..@tops.size { @children.at(i).is_fit() }
 
     new_leaf_is_mended(order, height, old self, self, old entry)
   }
@@ -197,13 +194,11 @@ fn Branch.try_remove_first(edit self, order: Order<K, S>, key: K) -> Entry<K, S,
   }
 
   proof if is_ready {
-    prove @children.differ_only_at(old @children, 0)
     prove @children.at(0).differs_by(order, (old @children).at(0), removed, none)
     prove (old @children).at(0).holds(order, removed)
     child_shrank(order, old self, self, 0)
     child_was_replaced(order, old self, self, 0)
     nothing_strays(order, (old @children).at(0), :entry(removed))
-    first_leaf_stays_used(order, old self, self, removed)
   }
 
   removed

@@ -255,10 +255,7 @@ fn Branch.remove(edit self, order: Order<K, S>, height: Int, key: K) -> Entry<K,
   }
 
   index = @child_for(order, key)
-  proof if is_ready {
-    child_is_sound(order, self, index)
-    key_is_local(order, self, index, key)
-  }
+  proof if is_ready { key_is_local(order, self, index, key) }
 
   @tops.prefetch(index)
   @children.prefetch_keys(index)
@@ -410,7 +407,6 @@ fn Branch.take_top_unmeasured(edit self, order: Order<K, S>, index: Int) -> Entr
   spec swapped = self
   proof if is_ready {
     child_was_replaced(order, old self, self, index)
-    prove unranked.has_unranked(old self, index)
     worse_top_can_rank(order, old self, unranked, self, index, max(former_rank, still_leading))
   }
 
@@ -476,7 +472,6 @@ fn Branch.demote(edit self, order: Order<K, S>, take entry: Entry<K, S, P>) {
   spec unranked = self
   proof if is_ready {
     child_is_counted(order, old self, index)
-    prove (old self).can_swap(order, index, entry)
     standings_are_ignored(order, old self, self)
   }
 

@@ -32,9 +32,6 @@ pub fn Leaf.start_next(edit self, _first: K, room: Int) -> Leaf<K, S, P> {
     }
   } by {
     entries_are_held(order, old self)
-    unfold (old self).is_sound(order)
-    prove order.spans(@span, @entries[0].key)
-    prove @is_sound(order), result.is_sound(order)
   }
 
   var next = Leaf<K, S, P> { span: proof_only(Span { low: _first, high: @span.high }) }
@@ -82,7 +79,6 @@ pub fn Leaf.find(self, order: Order<K, S>, key: K) -> read Entry<K, S, P>? {
   claim if result is some(found) { @holds(order, found) and order.matches(found.key, key) }
   claim if @is_sound(order) and result is none { @lacks(order, key) }
 
-  proof entries_are_held(order, self)
   index = @position(order, key)
   if @has_at(order, index, key) { @entries[index] } else { none }
 }
@@ -208,14 +204,12 @@ pub fn Leaf.insert(
     @differs_by(order, old self, result, old entry)
   }
 
-  proof entries_are_held(order, self)
   index = @position(order, entry.key)
   if not @has_at(order, index, entry.key) {
     rank = @rank_for(order, entry.score, index, index)
     @ranking.insert(index, rank)
     insert_snugly(edit @entries, index, entry)
     proof if is_ready {
-      counted_rank_fits(order, old self, old entry, index, rank)
       insertion_is_sound(order, old self, self, old entry, index, rank)
     }
 
@@ -227,8 +221,6 @@ pub fn Leaf.insert(
   spec between = Leaf { entries: @entries.without(index), ranking: @ranking, span: @span }
   proof if is_ready { removal_is_sound(order, old self, between, index) }
   rank = @rank_for(order, entry.score, index, index + 1)
-  prove identical(between.entries[..index], @entries[..index]),
-    identical(between.entries[index..], @entries[index + 1..])
   @ranking.insert(index, rank)
   replaced = replace(edit @entries[index], entry)
   proof if is_ready {
@@ -309,7 +301,6 @@ pub fn Leaf.remove(edit self, order: Order<K, S>, key: K) -> Entry<K, S, P>? {
     identical(self, old self)
   }
 
-  proof entries_are_held(order, self)
   index = @position(order, key)
   if @has_at(order, index, key) { @remove_at(index) } else { none }
 }
@@ -381,7 +372,6 @@ pub fn Leaf.append(edit self, order: Order<K, S>, take next: Leaf<K, S, P>) {
   }
 
   @span = proof_only(Span { low: (old @span).low, high: (old next).span.high })
-  proof if is_ready { join_is_sound(order, old self, old next, self) }
 }
 
 // The rest is only for claims.

@@ -174,6 +174,8 @@ pub fn Ranking.slice(self, first: Int, end: Int) -> Ranking {
     invariant every r in 0..capacity { ranks.has(r) == (r >= done and first <= @item(r) < end) }
     invariant size == @leaders(first, end, done)
     invariant every r in size..capacity { part.item(r) == r }
+
+    // An item's new rank is the number of the slice's items that ranked ahead of it.
     invariant if is_ready {
       every r in 0..size {
         part.item(r) < end - first and @leaders(first, end, @place(part.item(r) + first)) == r

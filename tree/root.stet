@@ -66,7 +66,6 @@ pub fn Root.beating(
     }
   }
 
-  proof new_root_is_empty(order, self)
   if @is_empty() { [] } else { @branch.beating(order, low, high, threshold) }
 }
 
@@ -121,10 +120,6 @@ inline fn Root.append(edit self, order: Order<K, S>, take entry: Entry<K, S, P>)
   claim if is_ready { @is_update_of(order, old self, none, old entry) }
 
   if @branch.try_append(order, @height, entry) is some(handed_back) {
-    prove if is_ready {
-      @can_update(order) and @branch.node().lacks(order, handed_back.key)
-    }
-
     _ = @insert_anywhere(order, handed_back, :refuse)
   } else {
     proof if is_ready {
@@ -177,14 +172,10 @@ pub inline fn Root.remove(edit self, order: Order<K, S>, key: K) -> Entry<K, S, 
       and @differs_by(order, old self, result, none)
   }
 
-  proof new_root_is_empty(order, self)
   if @is_empty() { return none }
   removed = @branch.try_remove_first(order, key) else return @remove_anywhere(order, key)
   proof if is_ready {
-    unfold @branch.node().uses_leaf_of(order, removed.key)
-    prove @branch.count(order, :entry(removed)) >= 0 and (old self).holds(order, removed)
     node_has_a_leaf_for(order, @branch.node(), removed.key)
-    size_bounds_counts(order, @branch.node())
     only_its_entry_changed(order, old self, self, key, removed, none)
   }
 
@@ -253,13 +244,9 @@ fn Root.drop_level(edit self, order: Order<K, S>) {
 
   claim if is_ready { @has_mended(order, old self) }
 
-  proof if is_ready {
-    child_is_sound(order, @branch, 0)
-    only_child_has_all(order, @branch)
-  }
+  proof if is_ready { only_child_has_all(order, @branch) }
 
   if @branch.tops[0].take() is some(top) { @branch.children.demote(order, 0, top) }
-  prove if is_ready { (old @branch).has_lowered(order, @branch.children, 0) }
   if edit @branch.children is :branches(branches) { @branch = branches.remove(0) }
   @height -= 1
 }

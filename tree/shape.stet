@@ -98,7 +98,6 @@ fn Branch.merge_with_neighbor(edit self, order: Order<K, S>, index: Int, most: I
   if total > most {
     @split(order, neighbor)
     spec wide = self
-    proof if is_ready { half_can_merge(order, most, old self, wide, index, neighbor) }
     @merge(order, index)
     proof if is_ready {
       borrowing_mends(order, most, old self, wide, self, index, neighbor)
@@ -223,20 +222,15 @@ fn Branch.merge(edit self, order: Order<K, S>, index: Int) {
   proof if is_ready { loser_can_come_down(order, old self, index, loser) }
   if @tops.remove(loser) is some(top) { @children.demote(order, loser, top) }
   spec halves = @children
-  proof if is_ready {
-    prove (old self).has_lowered(order, halves, loser)
-    halves_can_join(order, old self, halves, index, loser)
-  }
+  proof if is_ready { halves_can_join(order, old self, halves, index, loser) }
 
   @children.join(order, index, @splits.remove(index))
-  spec unmeasured = self
   proof if is_ready {
     merge_is_laid_out(order, old self, halves, self, index, loser)
     merge_is_ranked(order, old self, unranked, self, index, loser)
   }
 
   @measure_lead(order, index)
-  proof standings_are_ignored(order, unmeasured, self)
 }
 
 // Has a child take over the items of the next one. `split` is the key that divided them.

@@ -117,7 +117,6 @@ fn Branch.measure_lead(edit self, order: Order<K, S>, index: Int) {
   claim every i in 0..capacity { i == index or @leads.count(i) == (old @leads).count(i) }
   claim if is_ready { @has_safe_lead(order, index, @children.at(index)) }
 
-  proof if is_ready { child_is_sound(order, self, index) }
   best = @children.best(index) else {
     @leads.set(index, @tops.size)
     return
@@ -129,10 +128,8 @@ fn Branch.measure_lead(edit self, order: Order<K, S>, index: Int) {
     other => @top_outranks(order, other, index, best.score),
   )
   proof if is_ready {
-    prove @children.at(index).has_best(order, some(best))
     nothing_strays(order, @children.at(index), :entry(best))
     last_leader_decides(order, self, index, best, lead)
-    best_decides_lead(order, self, @children.at(index), best, lead)
   }
 
   @leads.set(index, lead)
@@ -148,7 +145,6 @@ fn Children.best(self, index: Int) -> read Entry<K, S, P>? {
     first_rank_is_best(order, @at(index))
   }
 
-  proof child_is_node(self, index)
   match self {
     :leaves(leaves) => leaves[index].entries.get(leaves[index].ranking.at(0))
     :branches(branches) => branches[index].tops[branches[index].ranking.at(0)]
@@ -180,8 +176,6 @@ fn Branch.carry_leads(self, whole: Ranking, first: Int, edit leads: Leads) {
   claim @has_carried(whole, first, old leads, leads)
 
   for index in 0..@tops.size {
-    invariant @has_carried(whole, first, old leads, leads)
-
     lead = @leads.of(index)
     if lead > 0 {
       leads.set(first + index, whole.rank_of(first + @ranking.at(lead - 1)) + 1)

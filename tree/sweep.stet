@@ -50,26 +50,14 @@ fn Branch.beating(
   sweep.leaves.reserve(starting_room)
   sweep.branches.push(Visit { node: self, crosses_low: true, crosses_high: true })
   while done < sweep.branches.size {
-    invariant 0 <= done <= sweep.branches.size
     invariant if is_ready { sweep.is_on_course(query, @node(), done) }
 
     end = sweep.branches.size
-    spec unaimed = sweep
     sweep.aim(done, order, low, high, threshold)
-    proof if is_ready { aiming_stays_on_course(query, @node(), unaimed, sweep, done) }
-    spec aimed = sweep.branches
     for i in done..end {
-      invariant if is_ready {
-        sweep.branches.size >= end and identical(sweep.branches[..end], aimed)
-      }
-
       invariant if is_ready { sweep.is_on_course(query, @node(), i) }
-      invariant sweep.branches.size >= end
 
-      spec before = sweep
-      prove if is_ready { identical(sweep.branches[i], aimed[i]) }
       sweep.take_tops(sweep.branches[i], order, low, high, threshold)
-      proof if is_ready { visit_stays_on_course(query, @node(), before, sweep, i) }
     }
 
     done = end
@@ -126,7 +114,6 @@ inline fn Sweep.aim(
   claim if 0 <= done <= @branches.size { @has_aimed(query, old self, done, @branches.size) }
 
   for i in done..@branches.size {
-    invariant @branches.size == old @branches.size
     invariant if 0 <= done <= @branches.size { @has_aimed(query, old self, done, i) }
 
     edit visit = @branches[i]
@@ -198,7 +185,6 @@ inline fn report_tops<K: Owned + Copy, S: Owned, P: Owned>(
 
   spec var done = 0
   while ranks.take_best() is some(rank) {
-    invariant 0 <= done <= capacity
     invariant every r in 0..capacity {
       ranks.has(r) == (r >= done and visit.first <= branch.ranking.item(r) <= visit.last)
     }
@@ -212,14 +198,9 @@ inline fn report_tops<K: Owned + Copy, S: Owned, P: Owned>(
     }
 
     index = branch.ranking.at(rank)
-    prove if is_ready { has_passed(visit, passed, rank) }
     top = branch.top_beating(order, index, threshold) else {
       promising = branch.leads.may_outrank(rank)
       proof if is_ready {
-        prove every i in 0..capacity {
-          has_bit32(passed & promising, i) == (has_bit32(passed, i) and has_bit32(promising, i))
-        }
-
         walk_misses_nothing(query, visit, passed, passed & promising, rank)
       }
 
@@ -274,7 +255,6 @@ inline fn Sweep.queue_children(
   branch = visit.node
   var left = chosen
   while left != 0 {
-    invariant @extends(old self)
     invariant every i in 0..capacity {
       if has_bit32(left, i) { has_bit32(chosen, i) }
     }
@@ -287,11 +267,8 @@ inline fn Sweep.queue_children(
     }
 
     index = left.trailing_zeros()
-    proof {
-      lowest_bit_is_cleared(left)
-      if is_ready {
-        child_is_queued(query, visit, left, left & (left - 1), index)
-      }
+    proof if is_ready {
+      child_is_queued(query, visit, left, left & (left - 1), index)
     }
 
     left &= left - 1

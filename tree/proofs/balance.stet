@@ -81,9 +81,7 @@ proof fn vacant_leaf_is_empty<K: Owned + Copy, S: Owned, P: Owned>(
   require branch.is_laid_out(order), 0 <= index < branch.tops.size
   claim if branch.level == 1 and branch.tops[index] is none { branch.load(index) == 0 }
 
-  child_is_sound(order, branch, index)
   if branch.children.at(index) is :leaf(leaf) and leaf.entries.size > 0 {
-    leaf_nodes.entries_are_held(order, leaf)
     prove branch.children.at(index).holds(order, leaf.entries[0])
   }
 }
@@ -118,23 +116,6 @@ spec fn Branch.has_halved(self, order: Order<K, S>, earlier: Branch<K, S, P>, in
     and @load(index + 1) >= (earlier.children.at(index).width() + 1) / 2
 }
 
-proof fn half_can_merge<K: Owned + Copy, S: Owned, P: Owned>(
-  order: Order<K, S>,
-  most: Int,
-  before: Branch<K, S, P>,
-  wide: Branch<K, S, P>,
-  index: Int,
-  neighbor: Int,
-) {
-  require before.has_small_child(order, index, most),
-    before.are_neighbors(index, neighbor),
-    wide.has_halved(order, before, neighbor)
-  claim wide.can_merge(order, index)
-
-  child_is_placed(order, before, neighbor)
-  prove wide.load(index + Int(neighbor < index)) == before.load(index)
-}
-
 proof fn borrowing_mends<K: Owned + Copy, S: Owned, P: Owned>(
   order: Order<K, S>,
   most: Int,
@@ -154,7 +135,6 @@ proof fn borrowing_mends<K: Owned + Copy, S: Owned, P: Owned>(
 
   child_is_placed(order, before, neighbor)
   prove wide.load(index + Int(neighbor < index)) == before.load(index)
-  prove after.load(neighbor) == wide.load(neighbor + Int(neighbor > index))
   prove fewest_children <= after.load(neighbor) <= capacity / 2 + Int(before.level == 1)
   prove fewest_children
     <= after.load(index)
@@ -343,8 +323,6 @@ proof fn counts_compare<K: Owned + Copy, S: Owned, P: Owned>(
     }
 
     count_is_total(order, branch, a)
-    count_is_total(order, branch, b)
-    sum_le(branch.tops, top => a.hits(order, top), top => b.hits(order, top))
     sum_le(branch.children.nodes(), child => child.count(order, a), child => child.count(order, b))
   }
 }
@@ -455,9 +433,6 @@ proof fn mending_rises<K: Owned + Copy, S: Owned, P: Owned>(
     source = after.source_of(order, :leaf_for(span))
     child_is_counted(order, before, source)
     if source == index {
-      child_is_placed(order, after, index)
-      prove after.children.at(index)
-        .vouches_for(order, height, before.children.at(index), key, span)
       witnesses_carry_over(order, before.children.at(index), before.node(), span, key)
     } else {
       key_has_one_route(order, before, key, index, source)
@@ -548,7 +523,6 @@ proof fn child_was_updated<K: Owned + Copy, S: Owned, P: Owned>(
         after.count(order, :entries_in(span)) <= capacity + 1
       }
     } by {
-      prove after.node().vouches_for(order, height, before.node(), key, span)
       part_of_leaf_has_room(order, before.node(), span, added, capacity + 1)
     }
   }
@@ -578,7 +552,6 @@ proof fn other_leaf_is_witness<K: Owned + Copy, S: Owned, P: Owned>(
   if is_other {
     load_is_counted(order, branch, other)
     key_has_one_route(order, branch, key, index, other)
-    leaf_is_witness(order, branch.node(), branch.span_of(other), span, key)
   }
 }
 
@@ -597,19 +570,17 @@ proof fn mending_completes<K: Owned + Copy, S: Owned, P: Owned>(
   require after.has_mended(order, capacity - height, unmended, index)
   claim after.node().is_update_of(order, height, before.node(), key, removed, added)
 
-  unfold unmended.awaits_mending(order, height, before, index, key, removed, added)
   prove every span: Span<K> {
     if after.node().has_leaf(order, span) {
       after.node().vouches_for(order, height, before.node(), key, span)
     }
   } by {
     if after.level > 1 {
+      // Splitting or merging branches changes no leaf.
       prove unmended.node().has_leaf(order, span)
-      prove unmended.node().vouches_for(order, height, before.node(), key, span)
     } else {
       leaf_has_source(order, after, span)
       source = after.source_of(order, :leaf_for(span))
-      prove after.has_settled(order, capacity - height, unmended, index, source)
       other_leaf_is_witness(order, before, index, key, source, span)
       other_leaf_is_witness(
         order,
@@ -640,13 +611,6 @@ proof fn updates_compose<K: Owned + Copy, S: Owned, P: Owned>(
 
   require after.is_mended(order, height, moved, key)
   claim after.is_mended(order, height, before, key)
-
-  prove every span: Span<K> {
-    if after.has_leaf(order, span) { after.vouches_for(order, height, before, key, span) }
-  } by {
-    prove after.vouches_for(order, height, moved, key, span)
-    witnesses_carry_over(order, moved, before, span, key)
-  }
 }
 
 proof fn key_is_vacated<K: Owned + Copy, S: Owned, P: Owned>(

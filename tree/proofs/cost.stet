@@ -37,9 +37,7 @@ proof fn path_cost_is_bounded<K: Owned + Copy, S: Owned, P: Owned>(
   require branch.is_laid_out(order)
   claim halvings(branch.splits.size) <= branch.node().path_cost() <= 5 * branch.level + 6
 
-  prove every i in 0..branch.tops.size { branch.children.at(i).width() <= capacity } by {
-    child_is_placed(order, branch, i)
-  }
+  prove every i in 0..branch.tops.size { branch.children.at(i).width() <= capacity }
 }
 
 proof fn path_cost_falls<K: Owned + Copy, S: Owned, P: Owned>(
@@ -52,8 +50,6 @@ proof fn path_cost_falls<K: Owned + Copy, S: Owned, P: Owned>(
     <= branch.node().path_cost()
   claim branch.children.at(index).level() == branch.level - 1
 
-  child_is_sound(order, branch, index)
-  unfold branch.node().path_cost()
   if branch.children.at(index) is :branch(child) { path_cost_is_bounded(order, child) }
 }
 
@@ -77,19 +73,10 @@ proof fn counts_add<K: Owned + Copy, S: Owned, P: Owned>(
       child = branch.children.at(i)
       child.count(order, a) + child.count(order, b) <= child.count(order, both)
     } by {
-      child_is_sound(order, branch, i)
       counts_add(order, branch.children.at(i), a, b, both)
     }
 
     count_is_total(order, branch, a)
-    count_is_total(order, branch, b)
-    count_is_total(order, branch, both)
-    sums_add(
-      branch.tops,
-      top => a.hits(order, top),
-      top => b.hits(order, top),
-      top => both.hits(order, top),
-    )
     sums_add(
       branch.children.nodes(),
       child => child.count(order, a),
@@ -209,19 +196,13 @@ proof fn leaves_are_many<K: Owned + Copy, S: Owned, P: Owned>(
   prove every i in 0..branch.tops.size {
     branch.children.at(i).signposts() + 1 == branch.children.at(i).count(order, :leaves) >= each
   } by {
-    child_is_sound(order, branch, i)
-    leaf_counts_itself(order, branch.children.at(i))
     if branch.children.at(i) is :branch(child) { leaves_are_many(order, child) }
   }
 
   nodes = branch.children.nodes()
-  prove leaves == nodes.sum(node => node.count(order, :leaves)) by {
-    count_is_total(order, branch, :leaves)
-  }
+  prove leaves == nodes.sum(node => node.count(order, :leaves))
 
-  prove branch.signposts() == branch.splits.size + nodes.sum(node => node.signposts()) by {
-    unfold branch.children.nodes()
-  }
+  prove branch.signposts() == branch.splits.size + nodes.sum(node => node.signposts())
 
   prove leaves == nodes.size + nodes.sum(node => node.signposts())
   sum_is_large(nodes, node => node.count(order, :leaves), each)
@@ -245,10 +226,7 @@ proof fn levels_take_digits(level: Int, size: Size) {
   decreases level
   claim u64(size).bit_width() >= 3 * level + 2
 
-  if level > 0 {
-    levels_take_digits(level - 1, size / 8)
-    prove u64(size).bit_width() == u64(size / 8).bit_width() + 3
-  }
+  if level > 0 { levels_take_digits(level - 1, size / 8) }
 }
 
 proof fn lone_branch_is_narrow<K: Owned + Copy, S: Owned, P: Owned>(
@@ -266,7 +244,6 @@ proof fn lone_branch_is_narrow<K: Owned + Copy, S: Owned, P: Owned>(
 
   prove branch.tops.sum(top => all.hits(order, top)) == branch.tops.size
   below = branch.children.nodes().sum(node => node.count(order, all))
-  prove below >= 0
   prove every i in 0..branch.tops.size { branch.children.at(i).width() <= below } by {
     child_is_placed(order, branch, i)
     prove branch.children.at(i).count(order, all) == branch.children.at(i).width()
@@ -293,17 +270,10 @@ pub proof fn tree_is_shallow<K: Owned + Copy, S: Owned, P: Owned>(
     path_cost_is_bounded(order, root.branch)
     if root.height == 1 {
       lone_branch_is_narrow(order, root)
-      unfold root.branch.node().path_cost()
-      two_searches_are_short(root.branch.splits.size, root.branch.widest_child(), size)
     } else {
       leaves_are_many(order, root.branch)
       leaves_have_entries(order, root.branch.node(), root.branch.node())
       levels_take_digits(root.height - 1, size)
     }
   }
-}
-
-proof fn two_searches_are_short(a: Int, b: Int, size: Size) {
-  require 0 <= a, 0 <= b, a + b < size
-  claim halvings(a) + halvings(b) <= 3 * (u64(size).bit_width() - 1)
 }

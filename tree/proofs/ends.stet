@@ -56,8 +56,6 @@ proof fn node_has_a_leaf<K: Owned + Copy, S: Owned, P: Owned>(
     child_is_sound(order, branch, 0)
     child_is_counted(order, branch, 0)
     node_has_a_leaf(order, branch.children.at(0))
-  } else {
-    prove node.has_leaf(order, node.span())
   }
 }
 
@@ -81,7 +79,6 @@ proof fn last_child_can_append<K: Owned + Copy, S: Owned, P: Owned>(
   child_is_sound(order, branch, last)
   child_is_counted(order, branch, last)
   prove branch.routes(order, entry.key, last) by { node_has_a_leaf(order, child) }
-  if branch.tops[last] is some(top) { prove branch.node().holds(order, top) }
   leaves_are_local(order, branch, last)
 }
 
@@ -98,8 +95,6 @@ proof fn better_entry_shields<K: Owned + Copy, S: Owned, P: Owned>(
   claim order.is_above(branch.tops[index], some(entry)),
     branch.is_behind(order, entry, branch.leads.count(index))
 
-  child_is_sound(order, branch, index)
-  unfold branch.children.at(index).has_better_than(order, entry)
   unfold branch.children.at(index)
     .trails(order, branch.ranking, branch.tops, branch.leads.count(index))
 }
@@ -126,7 +121,6 @@ proof fn child_has_appended<K: Owned + Copy, S: Owned, P: Owned>(
 
   child_was_updated(order, height, before, after, last, entry.key, none, entry)
   prove if before.level == 1 { after.load(last) == before.load(last) + 1 } by {
-    update_is_laid_out(order, height, before, after, last, entry.key, none, entry)
     load_is_counted(order, before, last)
     load_is_counted(order, after, last)
   }
@@ -294,7 +288,6 @@ proof fn first_leaf_stays_used<K: Owned + Copy, S: Owned, P: Owned>(
     } else {
       leaf_has_source(order, after, span)
       key_has_one_route(order, after, removed.key, 0, after.source_of(order, :leaf_for(span)))
-      unfold after.children.at(0).uses_leaf_of(order, removed.key)
     }
   }
 }

@@ -115,9 +115,6 @@ proof fn child_was_replaced<K: Owned + Copy, S: Owned, P: Owned>(
     count_is_total(order, before, probe)
     count_is_total(order, after, probe)
   }
-
-  prove child.is_sound_under(order, after.tops[index])
-  unfold before.is_laid_out(order)
 }
 
 proof fn child_shrank<K: Owned + Copy, S: Owned, P: Owned>(
@@ -140,7 +137,6 @@ proof fn child_shrank<K: Owned + Copy, S: Owned, P: Owned>(
   claim after.is_ordered(order), child.is_under(order, after.tops[index])
 
   child_is_sound(order, before, index)
-  child_was_replaced(order, before, after, index)
   prove before.has_safe_lead(order, index, earlier)
   prove after.has_safe_lead(order, index, child)
 }
@@ -151,8 +147,6 @@ proof fn tops_are_held<K: Owned + Copy, S: Owned, P: Owned>(
 ) {
   claim every i in 0..branch.tops.size {
     if branch.tops[i] is some(top) { branch.node().holds(order, top) }
-  } by {
-    child_is_counted(order, branch, i)
   }
 }
 
@@ -192,10 +186,8 @@ proof fn leaves_are_local<K: Owned + Copy, S: Owned, P: Owned>(
           == branch.count_at(order, index, :entries_in(span))
     }
   } by {
-    child_is_sound(order, branch, index)
     nothing_strays(order, branch.children.at(index), :leaf_for(span))
     count_is_local(order, branch, index, :leaf_for(span))
-    count_is_local(order, branch, index, :entries_in(span))
   }
 }
 
@@ -216,8 +208,6 @@ proof fn leaf_counts_itself<K: Owned + Copy, S: Owned, P: Owned>(
       and node.count(order, :leaves) == 1
       and every span: Span<K> { node.has_leaf(order, span) == identical(span, node.span()) }
   }
-
-  if node is :leaf(leaf) { unfold leaf.is_sound(order) }
 }
 
 proof fn load_is_counted<K: Owned + Copy, S: Owned, P: Owned>(
@@ -231,7 +221,6 @@ proof fn load_is_counted<K: Owned + Copy, S: Owned, P: Owned>(
 
   child_is_sound(order, branch, index)
   leaf_counts_itself(order, branch.children.at(index))
-  prove branch.children.at(index).has_leaf(order, branch.span_of(index))
   leaves_are_local(order, branch, index)
 }
 
@@ -245,7 +234,6 @@ proof fn top_can_come_down<K: Owned + Copy, S: Owned, P: Owned>(
   claim branch.children.is_sound_at(order, index)
   claim if branch.tops[index] is some(top) { branch.children.at(index).can_take(order, top) }
 
-  child_is_sound(order, branch, index)
   if branch.level == 1 {
     load_is_counted(order, branch, index)
   } else {
@@ -270,13 +258,10 @@ proof fn better_top_can_rank<K: Owned + Copy, S: Owned, P: Owned>(
 
   unranking_stays_ranked(order, before, unranked, index)
   prove identical(swapped.tops.without(index), unranked.tops.without(index))
-  unfold unranked.has_unranked(before, index)
   prove every i in 0..before.tops.size - 1 {
     if swapped.ranking.place(i) >= before.ranking.place(index) {
       order.is_above(swapped.tops[index], swapped.tops.without(index)[i])
     }
-  } by {
-    rank_hides(order, before, i + Int(i >= index), before.ranking.place(index))
   }
 }
 
@@ -296,10 +281,6 @@ proof fn worse_top_can_rank<K: Owned + Copy, S: Owned, P: Owned>(
   require 0 <= least <= max(before.ranking.place(index), before.leads.count(index) - 1)
   claim swapped.can_rank(order, index, least, swapped.tops.size - 1)
 
-  unranking_stays_ranked(order, before, unranked, index)
-  prove identical(swapped.tops.without(index), unranked.tops.without(index))
-  unfold unranked.has_unranked(before, index)
-  prove before.has_safe_lead(order, index, before.children.at(index))
   prove every i in 0..before.tops.size - 1 {
     if swapped.ranking.place(i) < least {
       order.is_above(swapped.tops.without(index)[i], swapped.tops[index])
@@ -338,7 +319,6 @@ proof fn displacing_is_sound<K: Owned + Copy, S: Owned, P: Owned>(
   claim after.node().differs_by(order, before.node(), none, entry)
 
   reranking_is_sound(order, before, unranked, swapped, reranked, index)
-  standings_are_ignored(order, swapped, after)
   prove identical(reranked.tops, swapped.tops)
   prove after.has_safe_lead(order, index, after.children.at(index)) by {
     if before.tops[index] is some(loser) {
@@ -346,14 +326,7 @@ proof fn displacing_is_sound<K: Owned + Copy, S: Owned, P: Owned>(
         if i != index and after.ranking.place(i) < lead {
           order.is_above(after.tops[i], some(loser))
         }
-      } by {
-        unfold unranked.has_unranked(before, index)
-        unfold reranked.has_ranked(swapped, index)
-        prove swapped.ranking.place(i - Int(i > index)) < lead - 1
-        rank_hides(order, before, index, before.ranking.place(i))
       }
-
-      best_decides_lead(order, after, after.children.at(index), loser, lead)
     }
   }
 

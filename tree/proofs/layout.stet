@@ -23,9 +23,6 @@ proof fn count_is_total<K: Owned + Copy, S: Owned, P: Owned>(
   probe: Probe<K, S, P>,
 ) {
   claim branch.count(order, probe) == total(order, branch.tops, branch.children.nodes(), probe)
-
-  unfold branch.count(order, probe)
-  unfold branch.children.nodes()
 }
 
 proof fn child_is_node<K: Owned + Copy, S: Owned, P: Owned>(
@@ -53,8 +50,6 @@ proof fn child_is_counted<K: Owned + Copy, S: Owned, P: Owned>(
       and if 0 <= index < branch.children.nodes().size {
         branch.count(order, probe) >= branch.children.at(index).count(order, probe)
       }
-  } by {
-    count_is_total(order, branch, probe)
   }
 }
 
@@ -73,10 +68,6 @@ proof fn child_is_placed<K: Owned + Copy, S: Owned, P: Owned>(
   claim (branch.children is :leaves(_)) == (branch.level == 1),
     (child is :leaf(_)) == (branch.level == 1)
   claim child.width() <= capacity
-
-  unfold branch.is_laid_out(order)
-  unfold child.is_sound_under(order, branch.tops[index])
-  child_is_node(branch.children, index)
 }
 
 proof fn child_is_sound<K: Owned + Copy, S: Owned, P: Owned>(
@@ -90,9 +81,6 @@ proof fn child_is_sound<K: Owned + Copy, S: Owned, P: Owned>(
 
   claim child.is_sound(order), child.is_under(order, branch.tops[index])
   claim child.level() == branch.level - 1, identical(child.span(), branch.span_of(index))
-
-  child_is_placed(order, branch, index)
-  unfold child.is_sound_under(order, branch.tops[index])
 }
 
 proof fn spans_are_in_order<K: Owned + Copy, S: Owned, P: Owned>(
@@ -146,7 +134,6 @@ proof fn count_has_source<K: Owned + Copy, S: Owned, P: Owned>(
     and if branch.count(order, probe) > 0 { branch.count_at(order, index, probe) > 0 }
 
   count_is_total(order, branch, probe)
-  unfold branch.source_of(order, probe)
 }
 
 proof fn nothing_strays<K: Owned + Copy, S: Owned, P: Owned>(
@@ -157,11 +144,6 @@ proof fn nothing_strays<K: Owned + Copy, S: Owned, P: Owned>(
   require node.is_sound(order)
   decreases max(node.level(), 0)
   claim if probe.misses(order, node.span()) { node.count(order, probe) == 0 }
-
-  if node is :leaf(leaf) {
-    unfold leaf.is_sound(order)
-    unfold leaf.count(order, probe)
-  }
 
   if node is :branch(branch) {
     count_has_source(order, branch, probe)
@@ -175,9 +157,6 @@ proof fn nothing_strays<K: Owned + Copy, S: Owned, P: Owned>(
 proof fn sum_of_one<T: Exact>(items: [T], index: Int, f: fn(T) -> Int) {
   require 0 <= index < items.size, every i in 0..items.size { i == index or f(items[i]) == 0 }
   claim items.sum(f) == f(items[index])
-
-  sum_without(items, index, f)
-  prove items.without(index).sum(f) == 0
 }
 
 proof fn sibling_adds_nothing<K: Owned + Copy, S: Owned, P: Owned>(
@@ -193,8 +172,6 @@ proof fn sibling_adds_nothing<K: Owned + Copy, S: Owned, P: Owned>(
     branch.children.at(sibling).count(order, probe) == 0
 
   spans_are_in_order(order, branch, min(index, sibling), max(index, sibling))
-  prove probe.misses(order, branch.span_of(sibling))
-  child_is_sound(order, branch, sibling)
   nothing_strays(order, branch.children.at(sibling), probe)
 }
 
@@ -215,13 +192,10 @@ proof fn count_is_local<K: Owned + Copy, S: Owned, P: Owned>(
 
   prove every i in 0..branch.tops.size {
     i == index or branch.children.at(i).count(order, probe) == 0
-  } by {
-    sibling_adds_nothing(order, branch, index, i, probe)
   }
 
   count_is_total(order, branch, probe)
   sum_of_one(branch.tops, index, top => probe.hits(order, top))
-  sum_of_one(branch.children.nodes(), index, node => node.count(order, probe))
 }
 
 // An entry with this key can only be in the child that the key belongs to, or be its top.
@@ -255,7 +229,6 @@ proof fn entry_has_source<K: Owned + Copy, S: Owned, P: Owned>(
       or (branch.children.at(index).holds(order, entry) and order.tops(branch.tops[index], entry)))
 
   count_has_source(order, branch, :entry(entry))
-  child_is_sound(order, branch, index)
   nothing_strays(order, branch.children.at(index), :entry(entry))
 }
 
@@ -318,8 +291,6 @@ proof fn entry_is_alone<K: Owned + Copy, S: Owned, P: Owned>(
   claim node.count(order, :entry(entry)) == 1 by { keys_are_unique(order, node, entry, entry) }
   claim every other: Entry<K, S, P> {
     if node.holds(order, other) and order.matches(entry.key, other.key) { identical(entry, other) }
-  } by {
-    keys_are_unique(order, node, entry, other)
   }
 }
 
@@ -343,6 +314,5 @@ pub proof fn answer_is_unique<K: Owned + Copy, S: Owned, P: Owned>(
     if root.holds(order, entry) and order.matches(entry.key, key) { identical(found, some(entry)) }
   }
 
-  new_root_is_empty(order, root)
   if found is some(held) { entry_is_alone(order, root.branch.node(), held) }
 }

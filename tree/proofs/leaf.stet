@@ -43,7 +43,6 @@ proof fn insertion_is_sound<K: Owned + Copy, S: Owned, P: Owned>(
 
   claim after.differs_by(order, before, none, entry)
 
-  unfold before.is_sound(order)
   rankings.insertion_extends(before.ranking, after.ranking, before.entries.size, index, rank)
   ranked.insertion_stays_ranked(
     order,
@@ -70,7 +69,6 @@ proof fn removal_is_sound<K: Owned + Copy, S: Owned, P: Owned>(
 
   claim after.differs_by(order, before, before.entries[index], none)
 
-  unfold before.is_sound(order)
   rankings.removal_shrinks(before.ranking, after.ranking, after.entries.size, index)
   ranked.removal_stays_ranked(
     order,
@@ -105,7 +103,6 @@ proof fn counted_rank_fits<K: Owned + Copy, S: Owned, P: Owned>(
   require rank == rank_among(order, entry.score, leaf.entries[..index], leaf.entries[index..])
   claim ranked.fits_at(order, leaf.ranking, leaf.items(), some(entry), rank)
 
-  unfold leaf.is_sound(order)
   count_same(
     leaf.entries[..index],
     held => order.prefers(held, entry),
@@ -116,9 +113,7 @@ proof fn counted_rank_fits<K: Owned + Copy, S: Owned, P: Owned>(
     held => order.prefers(held, entry),
     held => order.scores(held.score, entry.score),
   )
-  prove rank == leaf.entries.count(held => order.prefers(held, entry))
   wins = leaf.entries.map(held => order.prefers(held, entry))
-  prove rank == wins.count(has_won => has_won)
   prove every i in 0..wins.size {
     every j in 0..wins.size {
       if leaf.ranking.place(i) < leaf.ranking.place(j) and wins[j] { wins[i] }
@@ -149,31 +144,12 @@ proof fn split_is_sound<K: Owned + Copy, S: Owned, P: Owned>(
 
   claim whole.is_union_of(order, left, right)
 
-  unfold whole.is_sound(order)
   size = whole.entries.size
   rankings.unused_ranks_are_filled(whole.ranking, size)
   ranked.slice_stays_ranked(order, whole.ranking, whole.items(), left.ranking, 0, at)
-  ranked.slice_stays_ranked(order, whole.ranking, whole.items(), right.ranking, at, size)
   prove identical(left.items(), whole.items()[0..at]),
     identical(right.items(), whole.items()[at..size])
   prove left.is_sound(order)
-  prove right.is_sound(order)
-}
-
-proof fn join_is_sound<K: Owned + Copy, S: Owned, P: Owned>(
-  order: Order<K, S>,
-  left: Leaf<K, S, P>,
-  right: Leaf<K, S, P>,
-  whole: Leaf<K, S, P>,
-) {
-  require left.is_beside(order, right), is_ranked(order, whole.ranking, whole.items())
-  require identical(whole.entries, left.entries + right.entries)
-  require identical(whole.span, Span { low: left.span.low, high: right.span.high })
-  claim whole.is_union_of(order, left, right)
-
-  unfold left.is_sound(order)
-  unfold right.is_sound(order)
-  prove whole.is_sound(order)
 }
 
 pub proof fn keys_are_unique<K: Owned + Copy, S: Owned, P: Owned>(
@@ -187,15 +163,6 @@ pub proof fn keys_are_unique<K: Owned + Copy, S: Owned, P: Owned>(
     leaf.holds(order, b),
     order.matches(a.key, b.key)
   claim identical(a, b) and leaf.count(order, :entry(a)) == 1
-
-  unfold leaf.is_sound(order)
-  entries_are_held(order, leaf)
-  probe = Probe<K, S, P>.entry(a)
-  if leaf.entries.find_where(entry => identical(entry, a)) is some(index) {
-    prove leaf.entries[..index].count(entry => probe.finds(order, entry)) == 0
-    prove leaf.entries[index + 1..].count(entry => probe.finds(order, entry)) == 0
-    prove leaf.entries.count(entry => probe.finds(order, entry)) == 1
-  }
 }
 
 spec fn Leaf.rank_of(self, entry: Entry<K, S, P>) -> Int {
@@ -215,9 +182,6 @@ proof fn entries_have_ranks<K: Owned + Copy, S: Owned, P: Owned>(
       0 <= rank < leaf.entries.size and identical(leaf.entries[leaf.ranking.item(rank)], entry)
     }
   }
-
-  unfold leaf.is_sound(order)
-  entries_are_held(order, leaf)
 }
 
 proof fn rest_are_no_better<K: Owned + Copy, S: Owned, P: Owned>(
@@ -232,9 +196,4 @@ proof fn rest_are_no_better<K: Owned + Copy, S: Owned, P: Owned>(
   claim every entry: Entry<K, S, P> {
     if leaf.holds(order, entry) and leaf.rank_of(entry) > rank { order.prefers(next, entry) }
   }
-
-  unfold leaf.is_sound(order)
-  unfold is_ranked(order, leaf.ranking, leaf.items())
-  entries_are_held(order, leaf)
-  entries_have_ranks(order, leaf)
 }

@@ -140,7 +140,6 @@ proof fn steps_chain<K: Owned + Copy, S: Owned, P: Owned>(
   if ranking.place(i) + 1 < ranking.place(j) {
     between = ranking.item(ranking.place(j) - 1)
     steps_chain(order, ranking, items, i, between)
-    above_chains(order, items[i], items[between], items[j])
   }
 }
 
@@ -215,19 +214,6 @@ pub proof fn join_is_ranked<K: Owned + Copy, S: Owned, P: Owned>(
   }
 
   claim is_ranked(order, whole, items)
-
-  size = left.size
-  prove every i in 0..items.size {
-    every j in 0..items.size {
-      if whole.place(i) + 1 == whole.place(j) { order.is_above(items[i], items[j]) }
-    }
-  } by {
-    prove whole.item(whole.place(j) - 1) == i and whole.item(whole.place(j)) == j
-    if i < size <= j { overtaking_decides(order, right[j - size], left[i]) }
-    if j < size <= i { overtaking_decides(order, right[i - size], left[j]) }
-    if i < size and j < size { prove first.place(i) < first.place(j) }
-    if i >= size and j >= size { prove next.place(i - size) < next.place(j - size) }
-  }
 
   stepwise_is_ranked(order, whole, items)
 }

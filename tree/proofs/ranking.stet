@@ -9,8 +9,6 @@ proof fn place_is_first(ranking: Ranking, index: Int, rank: Int) {
 pub proof fn unused_ranks_are_filled(ranking: Ranking, size: Int) {
   require ranking.is_for(size)
   claim ranking.is_for(capacity)
-
-  prove every i in size..capacity { ranking.place(i) == i } by { place_is_first(ranking, i, i) }
 }
 
 pub proof fn insertion_extends(before: Ranking, after: Ranking, size: Int, index: Int, rank: Int) {
@@ -18,7 +16,7 @@ pub proof fn insertion_extends(before: Ranking, after: Ranking, size: Int, index
   require every k in 0..capacity { after.item(k) == before.item_after_insert(index, rank, k) }
   claim after.extends(before, size, index) and after.place(index) == rank
 
-  prove after.place(index) == rank by { place_is_first(after, index, rank) }
+  prove after.place(index) == rank
   prove every i in 0..size {
     after.place(i + Int(i >= index)) == before.place(i) + Int(before.place(i) >= rank)
   } by {
@@ -36,7 +34,6 @@ pub proof fn removal_shrinks(before: Ranking, after: Ranking, size: Int, index: 
   claim before.extends(after, size, index)
 
   rank = before.place(index)
-  unused_ranks_are_filled(before, size + 1)
   prove every i in 0..size {
     place = before.place(i + Int(i >= index))
     after.place(i) == place - Int(place > rank) and after.item(after.place(i)) == i
@@ -51,14 +48,6 @@ proof fn leaders_skip(ranking: Ranking, first: Int, end: Int, start: Int, rank: 
   claim ranking.leaders(first, end, rank) == ranking.leaders(first, end, start)
 
   if start < rank { leaders_skip(ranking, first, end, start, rank - 1) }
-}
-
-proof fn leaders_grow(ranking: Ranking, first: Int, end: Int, a: Int, b: Int) {
-  claim if a <= b {
-    ranking.leaders(first, end, a) <= ranking.leaders(first, end, b)
-  }
-
-  if a < b and b > 0 { leaders_grow(ranking, first, end, a, b - 1) }
 }
 
 proof fn leaders_widen(ranking: Ranking, first: Int, end: Int, rank: Int) {
@@ -91,15 +80,9 @@ pub proof fn leaders_are_counted(ranking: Ranking, first: Int, end: Int) {
       (ranking.leaders(first, end, ranking.place(i)) < ranking.leaders(first, end, rank))
         == (ranking.place(i) < rank)
     }
-  } by {
-    leaders_grow(ranking, first, end, ranking.place(i) + 1, rank)
-    leaders_grow(ranking, first, end, rank, ranking.place(i))
   }
 
   all_lead(ranking, first, end)
-  prove every r in 0..=capacity { ranking.leaders(first, end, r) <= end - first } by {
-    leaders_grow(ranking, first, end, r, capacity)
-  }
 }
 
 proof fn slice_is_complete(whole: Ranking, part: Ranking, first: Int, end: Int) {
@@ -206,17 +189,7 @@ proof fn one_more_is_joined(
   require every r in 0..capacity { r == a + b or after.item(r) == before.item(r) }
   claim after.interleaves(first, size, next, next_size, a + Int(not is_next), b + Int(is_next))
 
-  unfold before.interleaves(first, size, next, next_size, a, b)
-  prove every r in 0..a + b { after.place(before.item(r)) == r } by {
-    place_is_first(after, before.item(r), r)
-  }
-
-  prove after.place(after.item(a + b)) == a + b by {
-    place_is_first(after, after.item(a + b), a + b)
-  }
-
-  prove after.has_best_of(first, 0, size, a + Int(not is_next), a + b + 1)
-  prove after.has_best_of(next, size, next_size, b + Int(is_next), a + b + 1)
+  prove every r in 0..a + b { after.place(before.item(r)) == r }
 }
 
 // If whatever outranks a winner wins too, then counting the winners tells which ranks they have.
@@ -243,7 +216,6 @@ pub proof fn winners_come_first(ranking: Ranking, wins: [Bool], end: Int) {
     last = ranking.item(end - 1)
     others = wins.with_item_at(last, false)
     winners_come_first(ranking, others, end - 1)
-    count_with(wins, last, false, has_won => has_won)
     if wins[last] and end > 1 { prove others[ranking.item(end - 2)] }
   }
 }

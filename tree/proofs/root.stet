@@ -44,8 +44,6 @@ proof fn only_child_has_all<K: Owned + Copy, S: Owned, P: Owned>(
   require branch.has_matching_lists(), branch.tops.size == 1
   claim every probe: Probe<K, S, P> {
     branch.count(order, probe) == branch.count_at(order, 0, probe)
-  } by {
-    count_is_total(order, branch, probe)
   }
 }
 
@@ -62,11 +60,8 @@ proof fn first_branch_is_sound<K: Owned + Copy, S: Owned, P: Owned>(
   claim after.is_update_of(order, before, none, none)
   claim every key: K { after.branch.node().ends_before(order, key) }
 
-  prove after.branch.children.at(0).is_sound(order)
   prove after.branch.has_placed(order, 0)
-  prove after.branch.is_sound(order)
 
-  only_child_has_all(order, after.branch)
   prove every probe: Probe<K, S, P> {
     before.branch.count(order, probe) == 0
       and after.branch.count(order, probe) == Int(probe.finds_leaf(Span {}))
@@ -126,12 +121,9 @@ proof fn node_has_a_leaf_for<K: Owned + Copy, S: Owned, P: Owned>(
 
   if node is :branch(branch) {
     index = branch.splits.find_where(split => order.keys(key, split)) else branch.splits.size
-    prove branch.routes(order, key, index)
     child_is_sound(order, branch, index)
     child_is_counted(order, branch, index)
     node_has_a_leaf_for(order, branch.children.at(index), key)
-  } else {
-    prove node.has_leaf(order, node.span())
   }
 }
 
@@ -168,7 +160,6 @@ proof fn leaves_stay_apt<K: Owned + Copy, S: Owned, P: Owned>(
     prove every span: Span<K> {
       if after.has_leaf(order, span) { after.count(order, :entries_in(span)) <= capacity }
     } by {
-      prove after.vouches_for(order, height, before, key, span)
       part_of_leaf_has_room(order, before, span, none, capacity)
     }
   }
@@ -178,7 +169,6 @@ proof fn leaves_stay_apt<K: Owned + Copy, S: Owned, P: Owned>(
       after.count(order, :entries_in(span)) >= 1
     }
   } by {
-    prove after.vouches_for(order, height, before, key, span)
     prove every own: Span<K> {
       if before.has_leaf(order, own) and order.encloses(span, own) and not order.spans(own, key) {
         after.count(order, :entries_in(span)) >= 1
@@ -244,9 +234,6 @@ proof fn only_its_entry_changed<K: Owned + Copy, S: Owned, P: Owned>(
   claim if after.size(order) > 0 or added is not none { after.branch.node().has_apt_leaves(order) }
 
   new_root_is_empty(order, before)
-  if added is some(entry) {
-    entry_is_kept_or_added(order, before.branch.node(), after.branch.node(), removed, added, entry)
-  }
 
   size_bounds_counts(order, after.branch.node())
   if after.size(order) > 0 { counted_entry_is_held(order, after.branch.node(), Span {}) }
@@ -259,7 +246,6 @@ pub proof fn size_counts_entries<K: Owned + Copy, S: Owned, P: Owned>(
   require root.is_sound(order)
   claim (root.size(order) > 0) == any entry: Entry<K, S, P> { root.holds(order, entry) }
 
-  new_root_is_empty(order, root)
   if root.ceiling is not none {
     size_bounds_counts(order, root.branch.node())
     if root.size(order) > 0 { counted_entry_is_held(order, root.branch.node(), Span {}) }

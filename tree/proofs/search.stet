@@ -161,11 +161,6 @@ proof fn rank_hides<K: Owned + Copy, S: Owned, P: Owned>(
   claim if rank <= branch.ranking.place(index) or rank < branch.leads.count(index) {
     branch.children.at(index).is_below(order, top)
   }
-
-  child_is_sound(order, branch, index)
-  unfold is_ranked(order, branch.ranking, branch.tops)
-  unfold branch.children.at(index)
-    .trails(order, branch.ranking, branch.tops, branch.leads.count(index))
 }
 
 // A child is searched without any bound that it can't cross.
@@ -198,11 +193,8 @@ proof fn child_improves<K: Owned + Copy, S: Owned, P: Owned>(
     child.yields_to(order, low, high, after)
   }
 
-  unfold child.improves(order, own_low, own_high, before, after)
-  unfold branch.node().improves(order, low, high, start, before)
   child_is_counted(order, branch, index)
   if not identical(before, after) and after is some(best) {
-    child_is_sound(order, branch, index)
     nothing_strays(order, child, :entry(best))
     range_is_bracketed(order, branch, low, high, first, last, index, best.key)
   }
@@ -242,9 +234,5 @@ proof fn search_is_complete<K: Owned + Copy, S: Owned, P: Owned>(
     entry_has_source(order, branch, entry)
     index = branch.source_of(order, :entry(entry))
     range_is_bracketed(order, branch, low, high, first, last, index, entry.key)
-    prove branch.top_yields_to(order, low, high, index, leader)
-    prove order.is_no_worse(leader, entry)
-      or order.is_no_worse(runner_up, entry)
-      or order.is_no_worse(best, entry)
   }
 }

@@ -96,10 +96,7 @@ proof fn part_is_laid_out<K: Owned + Copy, S: Owned, P: Owned>(
   child_is_placed(order, whole, first)
   child_is_placed(order, whole, last)
   if first < last { spans_are_in_order(order, whole, first, last) }
-  prove order.is_proper(part.span)
-  prove every i in 0..part.tops.size { part.has_placed(order, i) } by {
-    child_is_placed(order, whole, first + i)
-  }
+  prove every i in 0..part.tops.size { part.has_placed(order, i) }
 }
 
 spec fn Branch.has_placed(self, order: Order<K, S>, index: Int) -> Bool {
@@ -126,10 +123,6 @@ proof fn slice_keeps_lead<K: Owned + Copy, S: Owned, P: Owned>(
     part.is_slice_of(whole, first, end)
   require lead >= 0, child.trails(order, whole, tops, lead)
   claim child.trails(order, part, tops[first..end], whole.leaders(first, end, lead))
-
-  rankings.unused_ranks_are_filled(whole, tops.size)
-  rankings.leaders_are_counted(whole, first, end)
-  unfold child.trails(order, whole, tops, lead)
 }
 
 proof fn slice_is_sound<K: Owned + Copy, S: Owned, P: Owned>(
@@ -170,8 +163,6 @@ proof fn parts_add_up<K: Owned + Copy, S: Owned, P: Owned>(
     whole.count(order, probe) == left.count(order, probe) + right.count(order, probe)
   } by {
     count_is_total(order, whole, probe)
-    count_is_total(order, left, probe)
-    count_is_total(order, right, probe)
   }
 }
 
@@ -188,7 +179,6 @@ proof fn halves_are_sound<K: Owned + Copy, S: Owned, P: Owned>(
   claim whole.node().is_cut_at(order, whole.splits[at - 1], left.node(), right.node())
 
   slice_is_sound(order, whole, left, 0, at)
-  slice_is_sound(order, whole, right, at, whole.tops.size)
   parts_add_up(order, whole, left, right)
 }
 
@@ -201,9 +191,7 @@ proof fn neighbors_tops_are_in_order<K: Owned + Copy, S: Owned, P: Owned>(
   claim every i in 0..left.tops.size {
     every j in 0..right.tops.size { sorting.are_in_order(order, left.tops[i], right.tops[j]) }
   } by {
-    child_is_placed(order, left, i)
     span_is_enclosed(order, left, i)
-    child_is_placed(order, right, j)
     span_is_enclosed(order, right, j)
   }
 }
@@ -226,27 +214,7 @@ proof fn carried_lead_is_safe<K: Owned + Copy, S: Owned, P: Owned>(
     part.children.at(index).trails(order, whole.ranking, whole.tops, whole.ranking.place(last) + 1)
   }
 
-  prove part.has_safe_lead(order, index, part.children.at(index))
-  if lead > 0 {
-    rank_hides(order, part, index, lead - 1)
-    leader_decides_lead(order, whole.ranking, whole.tops, part.children.at(index), last)
-  }
-}
-
-proof fn leader_decides_lead<K: Owned + Copy, S: Owned, P: Owned>(
-  order: Order<K, S>,
-  ranking: Ranking,
-  tops: [Entry<K, S, P>?],
-  child: Node<K, S, P>,
-  last: Int,
-) {
-  require order.is_lawful(),
-    is_ranked(order, ranking, tops),
-    0 <= last < tops.size,
-    child.is_below(order, tops[last])
-  claim child.trails(order, ranking, tops, ranking.place(last) + 1)
-
-  unfold is_ranked(order, ranking, tops)
+  if lead > 0 { rank_hides(order, part, index, lead - 1) }
 }
 
 proof fn whole_is_sound<K: Owned + Copy, S: Owned, P: Owned>(
@@ -300,7 +268,6 @@ proof fn other_children_count_alike<K: Owned + Copy, S: Owned, P: Owned>(
         - wide.count_at(order, index + 1, probe)
       == narrow.count(order, probe) - narrow.count_at(order, index, probe)
   } by {
-    count_is_total(order, wide, probe)
     count_is_total(order, narrow, probe)
   }
 }
@@ -376,14 +343,11 @@ proof fn split_is_ranked<K: Owned + Copy, S: Owned, P: Owned>(
     identical(unranked.tops, after.tops)
   require identical(after.tops.without(vacant), before.tops),
     after.has_sorted_in(order, unranked, vacant)
-  claim is_ranked(order, after.ranking, after.tops) by {
-    ranking_stays_ranked(order, unranked, after, vacant)
-  }
+  claim is_ranked(order, after.ranking, after.tops)
 
   claim every i in 0..after.tops.size {
     index <= i <= index + 1 or after.has_safe_lead(order, i, after.children.at(i))
   } by {
-    prove before.has_safe_lead(order, i - Int(i > index), before.children.at(i - Int(i > index)))
     ranking_keeps_lead(order, unranked, after, vacant, i, after.children.at(i))
   }
 }
@@ -398,7 +362,6 @@ proof fn loser_can_come_down<K: Owned + Copy, S: Owned, P: Owned>(
   claim branch.children.is_sound_at(order, loser)
   claim if branch.tops[loser] is some(top) { branch.children.at(loser).can_take(order, top) }
 
-  child_is_sound(order, branch, loser)
   leaves_are_local(order, branch, loser)
 }
 
@@ -427,7 +390,6 @@ proof fn halves_can_join<K: Owned + Copy, S: Owned, P: Owned>(
   claim halves.at(index).can_join(order, branch.splits[index], halves.at(index + 1))
 
   child_is_sound(order, branch, index)
-  child_is_sound(order, branch, index + 1)
   leaf_width_follows(order, branch.children.at(loser), halves.at(loser), none, branch.tops[loser])
 }
 
@@ -445,7 +407,6 @@ proof fn winner_tops_loser<K: Owned + Copy, S: Owned, P: Owned>(
     order.tops(branch.tops[winner], entry)
   }
 
-  rank_hides(order, branch, loser, branch.ranking.place(winner))
   child_is_placed(order, branch, winner)
   child_is_sound(order, branch, loser)
   nothing_strays(order, branch.children.at(loser), :entry(entry))
@@ -474,7 +435,6 @@ proof fn merge_is_laid_out<K: Owned + Copy, S: Owned, P: Owned>(
   claim after.is_laid_out(order), before.is_split_of(order, after, index)
 
   child_is_sound(order, before, winner)
-  child_is_sound(order, before, loser)
   prove identical(after.tops[index], before.tops[winner])
   prove every entry: Entry<K, S, P> {
     if after.children.at(index).holds(order, entry) { order.tops(after.tops[index], entry) }
@@ -483,7 +443,6 @@ proof fn merge_is_laid_out<K: Owned + Copy, S: Owned, P: Owned>(
   }
 
   child_is_placed(order, before, loser)
-  prove after.children.at(index).is_under(order, after.tops[index])
   prove after.has_placed(order, index)
   prove every i in 0..after.tops.size { after.has_placed(order, i) } by {
     child_is_placed(order, before, i + Int(i > index))
@@ -508,9 +467,7 @@ proof fn merge_is_ranked<K: Owned + Copy, S: Owned, P: Owned>(
     identical(after.leads, unranked.leads),
     identical(unranked.tops, before.tops)
   require identical(before.tops.without(loser), after.tops), unranked.has_unranked(before, loser)
-  claim is_ranked(order, after.ranking, after.tops) by {
-    unranking_stays_ranked(order, before, unranked, loser)
-  }
+  claim is_ranked(order, after.ranking, after.tops)
 
   claim every i in 0..after.tops.size {
     i == index or after.has_safe_lead(order, i, after.children.at(i))

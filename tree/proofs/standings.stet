@@ -75,8 +75,6 @@ proof fn tops_are_in_order<K: Owned + Copy, S: Owned, P: Owned>(
   claim sorting.are_in_order(order, branch.tops[i], branch.tops[j])
 
   spans_are_in_order(order, branch, i, j)
-  child_is_placed(order, branch, i)
-  child_is_placed(order, branch, j)
 }
 
 proof fn searched_rank_fits<K: Owned + Copy, S: Owned, P: Owned>(
@@ -95,28 +93,6 @@ proof fn searched_rank_fits<K: Owned + Copy, S: Owned, P: Owned>(
   require rank == most or order.is_above(branch.tops[index], others[branch.ranking.item(rank)])
 
   claim sorting.fits_at(order, branch.ranking, others, branch.tops[index], rank)
-
-  unfold is_ranked(order, branch.ranking, others)
-  prove every i in 0..others.size {
-    if branch.ranking.place(i) < rank { order.is_above(others[i], branch.tops[index]) }
-  } by {
-    if rank > least {
-      sorting.above_chains(
-        order,
-        others[i],
-        others[branch.ranking.item(rank - 1)],
-        branch.tops[index],
-      )
-    }
-  }
-
-  prove every i in 0..others.size {
-    if branch.ranking.place(i) >= rank { order.is_above(branch.tops[index], others[i]) }
-  } by {
-    if rank < most {
-      sorting.above_chains(order, branch.tops[index], others[branch.ranking.item(rank)], others[i])
-    }
-  }
 }
 
 // A lead is safe among the tops other than the one that the ranking lacks.
@@ -144,16 +120,6 @@ proof fn unranking_stays_ranked<K: Owned + Copy, S: Owned, P: Owned>(
 ) {
   require is_ranked(order, before.ranking, before.tops), after.has_unranked(before, index)
   claim is_ranked(order, after.ranking, after.tops.without(index))
-
-  unfold after.has_unranked(before, index)
-  sorting.removal_stays_ranked(
-    order,
-    before.ranking,
-    before.tops,
-    after.ranking,
-    after.tops.without(index),
-    index,
-  )
 }
 
 proof fn unranking_keeps_lead<K: Owned + Copy, S: Owned, P: Owned>(
@@ -167,9 +133,6 @@ proof fn unranking_keeps_lead<K: Owned + Copy, S: Owned, P: Owned>(
   require after.has_unranked(before, index), 0 <= other < after.tops.size, other != index
   require before.has_safe_lead(order, other, child)
   claim after.has_safe_lead_without(order, index, other, child)
-
-  unfold after.has_unranked(before, index)
-  unfold child.trails(order, before.ranking, before.tops, before.leads.count(other))
 }
 
 proof fn ranking_stays_ranked<K: Owned + Copy, S: Owned, P: Owned>(
@@ -181,16 +144,6 @@ proof fn ranking_stays_ranked<K: Owned + Copy, S: Owned, P: Owned>(
   require after.has_sorted_in(order, before, index),
     is_ranked(order, before.ranking, after.tops.without(index))
   claim is_ranked(order, after.ranking, after.tops)
-
-  unfold after.has_ranked(before, index)
-  sorting.insertion_stays_ranked(
-    order,
-    before.ranking,
-    after.tops.without(index),
-    after.ranking,
-    after.tops,
-    index,
-  )
 }
 
 proof fn ranking_keeps_lead<K: Owned + Copy, S: Owned, P: Owned>(
@@ -208,24 +161,13 @@ proof fn ranking_keeps_lead<K: Owned + Copy, S: Owned, P: Owned>(
   require before.has_safe_lead_without(order, index, other, child)
   claim after.has_safe_lead(order, other, child)
 
-  unfold after.has_ranked(before, index)
   (others, rank) = (before.tops.without(index), after.ranking.place(index))
   lead = before.leads.count(other - Int(other > index))
-  unfold child.trails(order, before.ranking, others, lead)
-  prove after.leads.count(other) <= lead + Int(lead > rank)
 
   // The new top only counts if it's above one that already did.
   if rank < lead {
     prove child.is_below(order, others[before.ranking.item(rank)])
     prove child.is_below(order, after.tops[index])
-  }
-
-  prove every i in 0..after.tops.size {
-    if i != index and after.ranking.place(i) < after.leads.count(other) {
-      child.is_below(order, after.tops[i])
-    }
-  } by {
-    prove before.ranking.place(i - Int(i > index)) < lead
   }
 }
 
@@ -246,14 +188,9 @@ proof fn reranking_is_sound<K: Owned + Copy, S: Owned, P: Owned>(
   claim every i in 0..before.tops.size {
     i == index or after.has_safe_lead(order, i, before.children.at(i))
   } by {
-    unranking_keeps_lead(order, before, unranked, index, i, before.children.at(i))
     ranking_keeps_lead(order, swapped, after, index, i, before.children.at(i))
   }
 
-  prove identical(unranked.tops, before.tops), identical(after.tops, swapped.tops)
-  prove identical(swapped.tops.without(index), unranked.tops.without(index))
-
-  unranking_stays_ranked(order, before, unranked, index)
   ranking_stays_ranked(order, swapped, after, index)
 }
 
@@ -306,13 +243,10 @@ proof fn last_leader_decides<K: Owned + Copy, S: Owned, P: Owned>(
 
   if last == index or branch.is_leader(order, last, index, entry.score) {
     prove order.is_above(branch.tops[last], some(entry)) by {
-      child_is_placed(order, branch, last)
       if last != index {
         spans_are_in_order(order, branch, min(last, index), max(last, index))
       }
     }
-
-    unfold is_ranked(order, branch.ranking, branch.tops)
   }
 }
 
@@ -321,20 +255,6 @@ spec fn Node.has_best(self, order: Order<K, S>, best: Entry<K, S, P>?) -> Bool {
   (if best is some(entry) { @holds(order, entry) }) and every entry: Entry<K, S, P> {
     if @holds(order, entry) { order.is_no_worse(best, entry) }
   }
-}
-
-proof fn best_decides_lead<K: Owned + Copy, S: Owned, P: Owned>(
-  order: Order<K, S>,
-  branch: Branch<K, S, P>,
-  child: Node<K, S, P>,
-  best: Entry<K, S, P>,
-  lead: Int,
-) {
-  require order.is_lawful(),
-    child.has_best(order, some(best)),
-    branch.is_behind(order, best, lead),
-    lead <= branch.tops.size
-  claim child.trails(order, branch.ranking, branch.tops, lead)
 }
 
 spec fn Node.first_ranked(self) -> Entry<K, S, P>? {
@@ -355,14 +275,9 @@ proof fn first_rank_is_best<K: Owned + Copy, S: Owned, P: Owned>(
   require node.is_sound(order)
   claim node.has_best(order, node.first_ranked())
 
-  if node is :leaf(leaf) {
-    unfold leaf.is_sound(order)
-    unfold is_ranked(order, leaf.ranking, leaf.items())
-    leaf_nodes.entries_are_held(order, leaf)
-  }
+  if node is :leaf(leaf) { leaf_nodes.entries_are_held(order, leaf) }
 
   if node is :branch(branch) {
-    child_is_counted(order, branch, branch.ranking.item(0))
     prove every entry: Entry<K, S, P> {
       if node.holds(order, entry) { order.is_no_worse(node.first_ranked(), entry) }
     } by {

@@ -176,49 +176,6 @@ spec fn Sweep.has_aimed(
     }
 }
 
-proof fn aiming_stays_on_course<K: Owned + Copy, S: Owned, P: Owned>(
-  query: Query<K, S>,
-  root: Node<K, S, P>,
-  before: Sweep<K, S, P>,
-  after: Sweep<K, S, P>,
-  done: Int,
-) {
-  require before.is_on_course(query, root, done),
-    after.has_aimed(query, before, done, after.branches.size)
-  claim after.is_on_course(query, root, done)
-
-  prove every entry: Entry<K, S, P> {
-    query.due_from_branches(after.branches, entry)
-      == query.due_from_branches(before.branches, entry)
-  }
-
-  prove every entry: Entry<K, S, P> {
-    query.due_from_branches(after.branches[..done], entry)
-      == query.due_from_branches(before.branches[..done], entry)
-  }
-}
-
-proof fn visit_stays_on_course<K: Owned + Copy, S: Owned, P: Owned>(
-  query: Query<K, S>,
-  root: Node<K, S, P>,
-  before: Sweep<K, S, P>,
-  after: Sweep<K, S, P>,
-  done: Int,
-) {
-  require before.is_on_course(query, root, done),
-    done < before.branches.size,
-    after.extends(before),
-    after.is_sound(query)
-  require every entry: Entry<K, S, P> {
-    after.due(query, entry)
-      == before.due(query, entry) + query.due_from(:branch(before.branches[done].node), entry)
-  }
-
-  claim after.is_on_course(query, root, done + 1)
-
-  prove identical(after.branches[..done + 1], before.branches[..done] + [before.branches[done]])
-}
-
 // `passed` has a bit for each child in the range whose top has a better rank than `done`.
 spec fn has_passed<K: Owned + Copy, S: Owned, P: Owned>(
   visit: Visit<Branch<K, S, P>>,
@@ -227,14 +184,6 @@ spec fn has_passed<K: Owned + Copy, S: Owned, P: Owned>(
 ) -> Bool {
   every i in 0..capacity {
     has_bit32(passed, i) == (visit.first <= i <= visit.last and visit.node.ranking.place(i) < done)
-  }
-}
-
-proof fn lowest_bit_is_cleared(bits: u32) {
-  require bits != 0
-  claim has_bit32(bits, bits.trailing_zeros())
-  claim every i in 0..capacity {
-    has_bit32(bits & (bits - 1), i) == (has_bit32(bits, i) and i != bits.trailing_zeros())
   }
 }
 
@@ -262,7 +211,6 @@ proof fn entry_is_bracketed<K: Owned + Copy, S: Owned, P: Owned>(
   }
 
   branch = visit.node
-  unfold query.can_visit(:branch(branch), visit.crosses_low, visit.crosses_high)
   prove branch.node().holds(order, entry) by { child_is_counted(order, branch, index) }
   prove branch.routes(order, entry.key, index) by {
     child_is_sound(order, branch, index)
@@ -309,7 +257,6 @@ proof fn top_is_passed<K: Owned + Copy, S: Owned, P: Owned>(
   claim (visit.crosses_high and index == visit.last)
     or query.order.admits(top.key, :unbounded, query.high)
 
-  prove every i in 0..capacity { has_bit32(more, i) == (has_bit32(passed, i) or i == index) }
   entry_is_bracketed(query, visit, index, top)
 }
 
@@ -386,10 +333,6 @@ proof fn walk_misses_nothing<K: Owned + Copy, S: Owned, P: Owned>(
     if branch.count_at(order, index, :entry(entry)) > 0 and query.wants(entry) {
       entry_is_bracketed(query, visit, index, entry)
       if done < capacity { rank_hides(order, branch, index, done) }
-      prove has_bit32(passed, index)
-      prove if branch.children.at(index).holds(order, entry) {
-        has_bit32(chosen, index) and not identical(branch.tops[index], some(entry))
-      }
     }
   }
 }
