@@ -61,7 +61,7 @@ These hold for calls that return, if both comparisons are strict weak orders. pr
 The proofs are made for keys and scores that are 64-bit ids, compared by any table of ranks, with Int payloads. The code can't tell other types from those. If you rely on these claims in a proof of your own, Stet proves them again for your types. So each call is also proved with a `()` payload, and `sh slow/callers.sh` proves a user's program with floats, Text, tuples and optionals.
 
 ## What's only tested
-- The other limits on comparisons. `remove` makes at most 38b, `add` 46b (6b if it's refused) and `put` 78b. `beating` makes at most 16b, and 2 more for each entry that it lists. tests/cost.tests counts them in trees of up to 16,000 entries, and tree/branch.tests in trees of up to five levels whose nodes are about to split or merge.
+- The other limits on comparisons. `remove` makes at most 38b, `add` 46b (6b if it's refused) and `put` 78b. `beating` makes at most 16b, and 2 more for each entry that it lists. tests/cost.tests counts them in trees of up to 16,000 entries, and tree/branch.tests counts a sample of calls in trees of up to five levels whose nodes are about to split or merge.
 - A removal that merges nodes on every level makes at most 3b moves, in trees of up to five levels.
 - The calls return, without a panic, and quickly. tree/branch.tests checks the whole structure after every step, in trees of up to five levels whose nodes are about to split or merge. bench/scale.stet runs a million entries in sorted, tied and shuffled orders, and bench/load.stet checks millions of answers against those of an earlier tree. `sh bench/run.sh load` runs one of those.
 - `ascending` and `descending` on types other than Int, such as floats.
