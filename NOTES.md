@@ -1,10 +1,7 @@
 # Notes
 
 ## Open questions about the spec
-- **Does a score that equals the threshold "beat" it?** Here it doesn't. To include it, pass the next worse score.
-- **May two entries share a key?** The spec leaves it to the builder. Here they may not: `add` refuses the second, and `put` replaces the first and hands it back. Samples that can share a time need a key such as `(time, id)`.
-- **Should a pair with a NaN in it be ordered by its other parts?** `ascending` and `descending` put all such values last and tie them, as Stet's own sort does. So a score of `(9, NaN)` loses to `(1, 0.5)`, and a `put` at the key `(2, NaN)` replaces the entry at `(1, NaN)`. Generic code can't look at the parts, so the alternative is to refuse such values.
-- **Does an update's "logarithmic time" have to hold for sizes beyond any memory?** Here it's taken not to. The rare update that splits or merges nodes on every level does work that grows with the square of the tree's height. The height is usually 4 at a million entries, and at most 7. For any tree that fits in memory that work is within a fixed multiple of log n (README.md, How it works). Neither that multiple nor an update's limit on comparisons is proved, and a tree much taller than those tested might exceed them. In trees shaped to cause such an update, it made 10 comparisons for each binary digit of the size at 2 levels, and 15 at 7 levels, where the lowest limit is 38. The alternative is a red-black tree, which has no such update, but whose narrow nodes cost more cache misses in every call.
+None.
 
 ## Rules that must always hold
 1. The best entry in a range is the one that I'd find by scanning every entry.
@@ -13,8 +10,19 @@
 4. An update touches only the entry that I named. Nothing else is lost, changed or brought back.
 5. If I add a new entry and then remove it, every answer is as it was.
 6. No order of keys or scores makes it slow. Each update and each search for the best takes logarithmic time, and a threshold query takes that plus the size of its output.
+7. A list or a walk of a range's best entries gives exactly what I'd get by scanning the range, filtering, sorting by score and then key, and keeping the first so many, however the tree was built.
+8. Paging to the end gives me each qualifying entry once, provided that it stayed untouched, whatever else was added, removed or rescored between pages.
+9. No order of keys or scores makes the first few entries of a wide range slow to get. Starting takes logarithmic time, and so, at most, does each entry that's taken or that comes before the place. Working memory grows with those entries, and not with the range's size.
 
 ## Other rules that a user would notice
+- A score that ties with a threshold doesn't beat it.
+- Keys are unique: `add` refuses a second entry, and `put` replaces the first and hands it back.
+- `ascending` and `descending` put a pair with a NaN in it last, tied with any other such pair.
+- An update's logarithmic time need only hold for trees that fit in memory. README.md gives that limit.
+- A list of the best so many has all that qualify if there are fewer, and none if the count is zero or negative. A huge count costs no more than the entries that qualify.
+- A walk may be dropped at any point, and one that has ended stays ended. Walks don't disturb each other, or the tree.
+- A place keeps only the entries that come strictly after it, by score and then by key. It needn't be an entry's, or lie in the range. The entries that a place or a threshold leaves out don't use up the count.
+- An entry that's rescored between pages comes where its new score puts it, so it may be seen twice or not at all.
 - Two keys are the same if neither comes before the other, even if they aren't `==`. `put` then keeps the new key.
 - A range's bounds, and the "first" key of a tie, follow the tree's own key order. With `descending` keys, a range starts at its larger key.
 - A refused `add` drops the score and the payload that it was given. Ask `has` first if a payload can't be made again.
