@@ -1,9 +1,10 @@
 // A collection of keyed, scored entries. It finds the best score in any range of keys, or every
-// entry there that beats a threshold, in logarithmic time plus the size of the output.
+// entry there that beats a threshold, in logarithmic time plus the size of the output. It can also
+// hand out a range's entries best first, in logarithmic time each.
 
 pub module
 
-import ./tree/branch { Root }
+import ./tree/branch { Frontier, Root }
 import ./tree/leaf { OnDuplicate }
 import ./tree/order as ordering { Order, comparisons }
 
@@ -144,6 +145,22 @@ pub fn PriorityTree.beating(self, range: KeyRange<K>, threshold: S) -> List<read
   }
 
   @root.beating(@order, range.low, range.high, threshold)
+}
+
+// Starts a walk, which hands out the entries in the range best first. Of those whose scores tie,
+// the first key comes first. The tree can't change until the walk's last use.
+pub fn PriorityTree.walk(self, range: KeyRange<K>) -> Walk<K, S, P> {
+  from self
+
+  Walk { frontier: @root.frontier(@order, range.low, range.high) }
+}
+
+// Loop over one with `for`, or call `next`. It may be dropped at any point.
+pub type Walk<K: Owned + Copy, S: Owned, P: Owned> { frontier: Frontier<K, S, P> }
+
+pub Walk<K, S, P> is Iterator {
+  // Returns the best entry that the walk hasn't given yet, or none from then on if there isn't one.
+  fn next(edit self) -> read Entry<K, S, P>? { @frontier.take_best() }
 }
 
 // Adds an entry. If its key is taken, this fails and changes nothing.

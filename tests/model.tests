@@ -50,6 +50,8 @@ fn is_inside(key: Int, range: KeyRange<Int>) -> Bool {
 fn Pair.check_queries(self, range: KeyRange<Int>, thresholds: [Int]) {
   inside = @rows.filter(row => is_inside(row.key, range))
   expect @tree.best(range) == inside.min_by(row => (-row.score, row.key))
+  in_order = inside.sorted_by(row => (-row.score, row.key))
+  expect @tree.walk(range).map(row => Row { ..row }) == in_order
   for threshold in thresholds {
     found = @tree.beating(range, threshold).map(row => Row { ..row })
     expected = inside.filter(row => row.score > threshold)

@@ -4,7 +4,7 @@
 // narrow ones. Each key belongs to a leaf. Its entry sits somewhere on the path from the root to
 // that leaf, as high as its score has earned: for each child, a branch holds a *top*, which is the
 // best entry of that child's keys that no branch above it holds.
-part root, heap, standings, shape, ends, search, sweep, rules
+part root, heap, standings, shape, ends, search, sweep, walk, rules
 part proofs/layout, proofs/search, proofs/standings, proofs/heap, proofs/shape, proofs/balance
 part proofs/ends, proofs/root, proofs/sweep, proofs/cost
 

@@ -165,6 +165,11 @@ fn Pair.check_queries(self, first: Int, end: Int, threshold: Int) {
   found = @counted_beating(:exclusive(first - 1), :inclusive(end - 1), threshold)
   expected = inside.filter(row => row.score < threshold)
   expect found.sorted_by(row => row.key) == expected
+
+  order = lowest_wins()
+  var frontier = @root.frontier(order, :inclusive(first), :exclusive(end))
+  for row in inside.sorted_by(row => (row.score, row.key)) { expect frontier.take_best() == row }
+  expect frontier.take_best() is none
 }
 
 type Sequence = rising | falling | outside_in | shuffled

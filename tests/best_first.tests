@@ -1,0 +1,51 @@
+// Examples of taking a range's entries best first.
+import prioritytree { KeyRange, PriorityTree, Walk, ascending, descending }
+
+type Tree = PriorityTree<Int, Int, ()>
+
+fn filled(take tree: Tree) -> Tree {
+  for (key, score) in [(10, 50), (20, 90), (30, 50), (40, 70), (50, 90), (60, 20), (70, 50)] {
+    tree.add(key, score, ())
+  }
+
+  tree
+}
+
+fn sample() -> Tree { filled(Tree.new(ascending, descending)) }
+
+fn walked(take walk: Walk<Int, Int, ()>) -> List<Int> { (take walk).map(entry => entry.key) }
+
+test "a walk keeps to its range" {
+  tree = sample()
+  expect walked(tree.walk(KeyRange.half_open(30, 70))) == [50, 40, 30, 60]
+  expect walked(tree.walk(KeyRange.closed(60, 20))) == []
+  expect walked(Tree.new(ascending, descending).walk(KeyRange.all())) == []
+}
+
+test "a walk that has ended stays ended" {
+  tree = sample()
+  var walk = tree.walk(KeyRange { low: :exclusive(20), high: :inclusive(70) })
+  for key in [50, 40, 30, 70, 60] { expect walk.next()?.key == key }
+  for _ in 0..3 { expect walk.next() is none }
+}
+
+test "the order goes by the tree's own comparisons" {
+  tree = filled(Tree.new(descending, ascending))
+  expect walked(tree.walk(KeyRange.all())) == [60, 70, 30, 10, 40, 50, 20]
+}
+
+test "a map stops when its view is full, whatever other queries are under way" {
+  tree = sample()
+  var kept = List<Int>(), taken = 0, second: Walk<Int, Int, ()>? = none, seen = List<Int>()
+  for town in tree.walk(KeyRange.all()) {
+    taken += 1
+    if kept.all(key => (key - town.key).abs() > 10) { kept.push(town.key) }
+    if kept.size == 3 { break }
+    if taken == 2 { second = tree.walk(KeyRange.all()) }
+    if edit second is some(walk) { seen.push(try walk.next()?.key) }
+    expect tree.best(KeyRange.all())?.key == 20
+  }
+
+  expect taken == 6 and kept == [20, 50, 70]
+  expect seen == [20, 50, 40, 10]
+}
