@@ -147,8 +147,18 @@ pub fn PriorityTree.beating(self, range: KeyRange<K>, threshold: S) -> List<read
   @root.beating(@order, range.low, range.high, threshold)
 }
 
-// Starts a walk, which hands out the entries in the range best first. Of those whose scores tie,
-// the first key comes first. The tree can't change until the walk's last use.
+// Lists the best `count` entries in the range, best first, or all of them if there are fewer. Of
+// those whose scores tie, the first key comes first. The list borrows the entries.
+pub fn PriorityTree.best_few(self, range: KeyRange<K>, count: Int) -> List<read Entry<K, S, P>> {
+  from self
+
+  var frontier = @root.frontier(@order, range.low, range.high), found = List<read Entry<K, S, P>>()
+  while found.size < count and frontier.take_best() is some(entry) { found.push(entry) }
+  found
+}
+
+// Starts a walk, which hands out what `best_few` would list, one entry at a time and with no limit.
+// The tree can't change until the walk's last use.
 pub fn PriorityTree.walk(self, range: KeyRange<K>) -> Walk<K, S, P> {
   from self
 

@@ -1,5 +1,5 @@
 // Examples of taking a range's entries best first.
-import prioritytree { KeyRange, PriorityTree, Walk, ascending, descending }
+import prioritytree { Entry, KeyRange, PriorityTree, Walk, ascending, descending }
 
 type Tree = PriorityTree<Int, Int, ()>
 
@@ -13,7 +13,16 @@ fn filled(take tree: Tree) -> Tree {
 
 fn sample() -> Tree { filled(Tree.new(ascending, descending)) }
 
+fn keys(entries: [read Entry<Int, Int, ()>]) -> List<Int> { entries.map(entry => entry.key) }
 fn walked(take walk: Walk<Int, Int, ()>) -> List<Int> { (take walk).map(entry => entry.key) }
+
+test "a list has the best so many, or all if there are fewer" {
+  (tree, all) = (sample(), KeyRange<Int>.all())
+  expect keys(tree.best_few(all, 4)) == [20, 50, 40, 10]
+  expect keys(tree.best_few(all, Int.max_value())) == [20, 50, 40, 10, 30, 70, 60]
+  expect keys(tree.best_few(all, each(0, -1, Int.min_value()))) == []
+  expect keys(Tree.new(ascending, descending).best_few(all, 4)) == []
+}
 
 test "a walk keeps to its range" {
   tree = sample()

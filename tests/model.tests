@@ -52,6 +52,7 @@ fn Pair.check_queries(self, range: KeyRange<Int>, thresholds: [Int]) {
   expect @tree.best(range) == inside.min_by(row => (-row.score, row.key))
   in_order = inside.sorted_by(row => (-row.score, row.key))
   expect @tree.walk(range).map(row => Row { ..row }) == in_order
+  expect @tree.best_few(range, 3).map(row => Row { ..row }) == in_order.first_items(3)
   for threshold in thresholds {
     found = @tree.beating(range, threshold).map(row => Row { ..row })
     expected = inside.filter(row => row.score > threshold)
