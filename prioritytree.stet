@@ -149,28 +149,38 @@ pub fn PriorityTree.beating(self, range: KeyRange<K>, threshold: S) -> List<read
 
 // Lists the best `count` entries in the range, best first, or all of them if there are fewer. Of
 // those whose scores tie, the first key comes first. The list borrows the entries.
-pub fn PriorityTree.best_few(self, range: KeyRange<K>, count: Int) -> List<read Entry<K, S, P>> {
+//
+// A `threshold` keeps only the entries whose scores are better than it.
+pub fn PriorityTree.best_few(
+  self,
+  range: KeyRange<K>,
+  count: Int,
+  threshold: read S? = none,
+) -> List<read Entry<K, S, P>> {
   from self
 
   var frontier = @root.frontier(@order, range.low, range.high), found = List<read Entry<K, S, P>>()
-  while found.size < count and frontier.take_best() is some(entry) { found.push(entry) }
+  while found.size < count and frontier.take_best(threshold) is some(entry) { found.push(entry) }
   found
 }
 
 // Starts a walk, which hands out what `best_few` would list, one entry at a time and with no limit.
-// The tree can't change until the walk's last use.
-pub fn PriorityTree.walk(self, range: KeyRange<K>) -> Walk<K, S, P> {
-  from self
+// It borrows the tree and the threshold, so they can't change until its last use.
+pub fn PriorityTree.walk(self, range: KeyRange<K>, threshold: read S? = none) -> Walk<K, S, P> {
+  from self, threshold
 
-  Walk { frontier: @root.frontier(@order, range.low, range.high) }
+  Walk { frontier: @root.frontier(@order, range.low, range.high), threshold }
 }
 
 // Loop over one with `for`, or call `next`. It may be dropped at any point.
-pub type Walk<K: Owned + Copy, S: Owned, P: Owned> { frontier: Frontier<K, S, P> }
+pub type Walk<K: Owned + Copy, S: Owned, P: Owned> {
+  frontier: Frontier<K, S, P>,
+  threshold: read S?,
+}
 
 pub Walk<K, S, P> is Iterator {
   // Returns the best entry that the walk hasn't given yet, or none from then on if there isn't one.
-  fn next(edit self) -> read Entry<K, S, P>? { @frontier.take_best() }
+  fn next(edit self) -> read Entry<K, S, P>? { @frontier.take_best(@threshold) }
 }
 
 // Adds an entry. If its key is taken, this fails and changes nothing.

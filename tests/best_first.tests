@@ -58,3 +58,14 @@ test "a map stops when its view is full, whatever other queries are under way" {
   expect taken == 6 and kept == [20, 50, 70]
   expect seen == [20, 50, 40, 10]
 }
+
+test "a threshold keeps only the entries that beat it" {
+  (tree, all) = (sample(), KeyRange<Int>.all())
+  expect keys(tree.best_few(all, 5, threshold: 50)) == [20, 50, 40]
+  expect keys(tree.best_few(all, 5, threshold: 49)) == [20, 50, 40, 10, 30]
+  expect keys(tree.best_few(all, 5, threshold: 90)) == []
+
+  var walk = tree.walk(all, threshold: 70)
+  for key in [20, 50] { expect walk.next()?.key == key }
+  for _ in 0..3 { expect walk.next() is none }
+}

@@ -57,6 +57,10 @@ fn Pair.check_queries(self, range: KeyRange<Int>, thresholds: [Int]) {
     found = @tree.beating(range, threshold).map(row => Row { ..row })
     expected = inside.filter(row => row.score > threshold)
     expect found.sorted_by(row => row.key) == expected.sorted_by(row => row.key)
+
+    passing = in_order.filter(row => row.score > threshold)
+    expect @tree.walk(range, threshold).map(row => Row { ..row }) == passing
+    expect @tree.best_few(range, 3, threshold).map(row => Row { ..row }) == passing.first_items(3)
   }
 }
 

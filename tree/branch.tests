@@ -168,8 +168,11 @@ fn Pair.check_queries(self, first: Int, end: Int, threshold: Int) {
 
   order = lowest_wins()
   var frontier = @root.frontier(order, :inclusive(first), :exclusive(end))
-  for row in inside.sorted_by(row => (row.score, row.key)) { expect frontier.take_best() == row }
-  expect frontier.take_best() is none
+  for row in inside.sorted_by(row => (row.score, row.key)) {
+    expect frontier.take_best(none) == row
+  }
+
+  expect frontier.take_best(none) is none
 }
 
 type Sequence = rising | falling | outside_in | shuffled

@@ -114,9 +114,17 @@ fn Children.candidate(self, index: Int) -> Candidate<K, S, P>? {
   }
 }
 
-// Takes the best entry that's left.
-pub fn Frontier.take_best(edit self) -> read Entry<K, S, P>? {
+// Takes the best entry that's left, unless there's a threshold that it doesn't beat.
+//
+// The frontier doesn't keep the threshold, or its entries would count as borrowing that too.
+pub fn Frontier.take_best(edit self, threshold: read S?) -> read Entry<K, S, P>? {
+  from self
+
   order = @order
+  if threshold is some(limit) and not order.beats((try @candidates.peek()).entry.score, limit) {
+    return none
+  }
+
   best = try @candidates.pop((a, b) => order.outranks(a.entry, b.entry))
   match best.followers {
     :nobody => {}
