@@ -13,6 +13,10 @@ pub type Entry<K: Owned + Copy, S: Owned, P: Owned> = ordering.Entry<K, S, P>
 // One end of a range of keys: `:unbounded`, `:inclusive(key)` or `:exclusive(key)`.
 pub type Bound<K: Owned + Copy> = ordering.Bound<K>
 
+// Where a page ended, as in `Place { score: last.score, key: last.key }`. It needn't be an entry's.
+// It borrows both, so if they're not plain values, keep copies of them while the tree changes.
+pub type Place<K: Owned + Copy, S: Owned> = ordering.Place<K, S>
+
 // A range of keys, in the tree's own order. If it ends before it starts, it's empty.
 pub data KeyRange<K: Owned + Copy> { low: Bound<K> = :unbounded, high: Bound<K> = :unbounded }
 
@@ -150,26 +154,46 @@ pub fn PriorityTree.beating(self, range: KeyRange<K>, threshold: S) -> List<read
 // Lists the best `count` entries in the range, best first, or all of them if there are fewer. Of
 // those whose scores tie, the first key comes first. The list borrows the entries.
 //
-// A `threshold` keeps only the entries whose scores are better than it.
+// `threshold` keeps only the entries whose scores are better than it, and `after` only those that
+// come strictly after that place. Each entry that `after` leaves out costs as much as a listed one.
 pub fn PriorityTree.best_few(
   self,
   range: KeyRange<K>,
   count: Int,
   threshold: read S? = none,
+  after: Place<K, S>? = none,
 ) -> List<read Entry<K, S, P>> {
   from self
 
-  var frontier = @root.frontier(@order, range.low, range.high), found = List<read Entry<K, S, P>>()
+  var frontier = @frontier(range, threshold, after), found = List<read Entry<K, S, P>>()
   while found.size < count and frontier.take_best(threshold) is some(entry) { found.push(entry) }
   found
 }
 
 // Starts a walk, which hands out what `best_few` would list, one entry at a time and with no limit.
 // It borrows the tree and the threshold, so they can't change until its last use.
-pub fn PriorityTree.walk(self, range: KeyRange<K>, threshold: read S? = none) -> Walk<K, S, P> {
+pub fn PriorityTree.walk(
+  self,
+  range: KeyRange<K>,
+  threshold: read S? = none,
+  after: Place<K, S>? = none,
+) -> Walk<K, S, P> {
   from self, threshold
 
-  Walk { frontier: @root.frontier(@order, range.low, range.high), threshold }
+  Walk { frontier: @frontier(range, threshold, after), threshold }
+}
+
+fn PriorityTree.frontier(
+  self,
+  range: KeyRange<K>,
+  threshold: read S?,
+  after: Place<K, S>?,
+) -> Frontier<K, S, P> {
+  from self
+
+  var frontier = @root.frontier(@order, range.low, range.high)
+  if after is some(place) { frontier.skip_past(place, threshold) }
+  frontier
 }
 
 // Loop over one with `for`, or call `next`. It may be dropped at any point.

@@ -1,5 +1,5 @@
 // Examples of taking a range's entries best first.
-import prioritytree { Entry, KeyRange, PriorityTree, Walk, ascending, descending }
+import prioritytree { Entry, KeyRange, Place, PriorityTree, Walk, ascending, descending }
 
 type Tree = PriorityTree<Int, Int, ()>
 
@@ -41,6 +41,7 @@ test "a walk that has ended stays ended" {
 test "the order goes by the tree's own comparisons" {
   tree = filled(Tree.new(descending, ascending))
   expect walked(tree.walk(KeyRange.all())) == [60, 70, 30, 10, 40, 50, 20]
+  expect walked(tree.walk(KeyRange.all(), after: Place { score: 50, key: 30 })) == [10, 40, 50, 20]
 }
 
 test "a map stops when its view is full, whatever other queries are under way" {
@@ -68,4 +69,34 @@ test "a threshold keeps only the entries that beat it" {
   var walk = tree.walk(all, threshold: 70)
   for key in [20, 50] { expect walk.next()?.key == key }
   for _ in 0..3 { expect walk.next() is none }
+}
+
+fn end_of(page: [read Entry<Int, Int, ()>]) -> Place<Int, Int> {
+  from constants
+
+  last = page[page.size - 1]
+  Place { score: last.score, key: last.key }
+}
+
+test "the next page starts after the last entry that was seen, though the tree has changed" {
+  var tree = sample()
+  all = KeyRange<Int>.all()
+  place = end_of(tree.best_few(all, 4))
+  expect place.score == 50 and place.key == 10
+
+  _ = tree.remove(10)
+  for (key, score) in [(5, 50), (15, 50), (80, 95)] { tree.add(key, score, ()) }
+  _ = tree.put(20, 30, ())
+  second = tree.best_few(all, 4, after: place)
+  expect keys(second) == [15, 30, 70, 20]
+  third = tree.best_few(all, 4, after: end_of(second))
+  expect keys(third) == [60]
+  expect keys(tree.best_few(all, 4, after: end_of(third))) == []
+}
+
+test "a place needn't be in the range or be an entry's, and works with a threshold" {
+  tree = sample()
+  walk = tree.walk(KeyRange.closed(30, 70), threshold: 20, after: Place { score: 90, key: 20 })
+  expect walked(walk) == [50, 40, 30, 70]
+  expect keys(tree.best_few(KeyRange.all(), 2, after: Place { score: 60, key: 999 })) == [10, 30]
 }

@@ -1,6 +1,6 @@
 // Rules that take several calls to state. tests/model.tests has one more: that removing a new entry
 // undoes adding it.
-import prioritytree { Entry, KeyRange, PriorityTree, ascending, descending }
+import prioritytree { Entry, KeyRange, Place, PriorityTree, ascending, descending }
 import random
 
 type Monitor = PriorityTree<Int, Int, ()>
@@ -40,6 +40,7 @@ test "no answer depends on the order in which a tree was built" (seed: u64) {
     (window, limit) = (KeyRange.closed(start, rng.below(time_limit)), rng.below(20))
     expect a.get(start) == b.get(start) and a.best(window) == b.best(window)
     expect spikes(a, window, limit) == spikes(b, window, limit)
+    expect a.best_few(window, 10) == b.best_few(window, 10)
   }
 }
 
@@ -64,5 +65,33 @@ test "what's reported as the worst did happen, and in that window" (seed: u64) {
     last = first + rng.below(99)
     worst = monitor.best(KeyRange.closed(first, last)) else continue
     expect first <= worst.key <= last and samples.has(worst)
+  }
+}
+
+test "paging to the end gives each untouched sample once, whatever happens between pages" (
+  seed: u64,
+) {
+  set_time_limit(120s)
+  var rng = random.new(seed)
+  samples = any_samples(edit rng)
+  var monitor = monitor_of(samples), seen = List<Int>(), touched = Set<Int>()
+  var place: Place<Int, Int>? = none
+  (first, end, limit) = (rng.below(99), time_limit - rng.below(99), rng.below(10) - 1)
+  loop {
+    page = monitor.best_few(KeyRange.half_open(first, end), 1 + rng.below(9), limit, place)
+    last = page.last() else break
+    for sample in page { seen.push(sample.key) }
+    place = Place { score: last.score, key: last.key }
+
+    // The first of these is the entry that the place came from, half of the time.
+    for key in [if rng.chance(0.5) { last.key } else { -1 }, rng.below(time_limit)] {
+      touched.add(key)
+      _ = if rng.chance(0.5) { monitor.remove(key) } else { monitor.put(key, rng.below(20), ()) }
+    }
+  }
+
+  for sample in samples.filter(sample => not touched.has(sample.key)) {
+    qualifies = first <= sample.key < end and sample.score > limit
+    expect seen.count(key => key == sample.key) == Int(qualifies)
   }
 }

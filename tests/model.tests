@@ -1,6 +1,8 @@
 // Compares the tree with a plain list that's scanned for every answer. It uses only what a user
 // can.
-import prioritytree { Bound, DuplicateKey, Entry, KeyRange, PriorityTree, ascending, descending }
+import prioritytree {
+  Bound, DuplicateKey, Entry, KeyRange, Place, PriorityTree, ascending, descending,
+}
 import random
 
 type Row = Entry<Int, Int, Int>
@@ -64,6 +66,22 @@ fn Pair.check_queries(self, range: KeyRange<Int>, thresholds: [Int]) {
   }
 }
 
+fn Pair.check_page(
+  self,
+  range: KeyRange<Int>,
+  count: Int,
+  threshold: Int?,
+  after: Place<Int, Int>,
+) {
+  expected = @rows
+    .filter(row => is_inside(row.key, range) and row.score > (threshold else Int.min_value()))
+    .filter(row => (-row.score, row.key) > (-after.score, after.key))
+    .sorted_by(row => (-row.score, row.key))
+  page = @tree.best_few(range, count, threshold, after).map(row => Row { ..row })
+  expect page == expected.first_items(count)
+  expect @tree.walk(range, threshold, after).map(row => Row { ..row }) == expected
+}
+
 fn every_bound(key_count: Int) -> List<Bound<Int>> {
   var bounds: List<Bound<Int>> = [:unbounded]
   for key in -1..=key_count { bounds.extend([:inclusive(key), :exclusive(key)]) }
@@ -92,6 +110,23 @@ test "it agrees with a list after any steps" (steps: List<Step>) {
   }
 
   pair.check_every_range(12)
+}
+
+test "a page agrees with a list, after any place" (
+  entries: List<(SmallKey, SmallScore)>,
+  first: SmallKey,
+  last: SmallKey,
+  count: SmallKey,
+  threshold: SmallScore?,
+) {
+  var pair = Pair()
+  for (key, score) in entries { pair.put(key, score) }
+  for score in -1..=4 {
+    for key in -1..=12 {
+      pair.check_page(KeyRange.all(), count, threshold, Place { score, key })
+      pair.check_page(KeyRange.closed(first, last), count, threshold, Place { score, key })
+    }
+  }
 }
 
 test "adding a new entry and removing it leaves every answer as it was" (
@@ -125,7 +160,9 @@ test "it agrees with a list as it grows to hundreds of entries and shrinks again
       pair.put(key, score)
     }
 
-    pair.check_queries(KeyRange.half_open(key - rng.below(99), key + rng.below(99)), [score - 1])
+    range = KeyRange.half_open(key - rng.below(99), key + rng.below(99))
+    pair.check_queries(range, [score - 1])
+    pair.check_page(range, step % 20, score - step % 5, Place { score, key })
   }
 }
 

@@ -1,5 +1,5 @@
 // Tries the tree with types and comparisons of a user's own.
-import prioritytree { DuplicateKey, KeyRange, PriorityTree, ascending, descending }
+import prioritytree { DuplicateKey, KeyRange, Place, PriorityTree, ascending, descending }
 import sim
 import tasks
 
@@ -81,4 +81,51 @@ test "a score needn't be copyable, even as nodes split and merge" {
   expect tree.beating(KeyRange.all(), Bid { cents: 1998 }).map(bid => bid.key).sorted() == [7, 1993]
   for number in 2..2000 { expect tree.remove(number * 7 % 2000)?.score.cents == number }
   expect tree.size == 2
+}
+
+test "a threshold and a place can be scores that can't be copied, even the tree's own" {
+  var tree = PriorityTree<Int, Bid, Ticket>.new(ascending, is_higher)
+  for number in 0..100 {
+    tree.add(number, Bid { cents: number / 2 }, Ticket { number })
+  }
+
+  (all, third) = (KeyRange<Int>.all(), try tree.get(96))
+  expect tree.best_few(all, 9, threshold: third.score).map(bid => bid.key) == [98, 99]
+  page = tree.best_few(all, 2, after: Place { score: third.score, key: third.key })
+  expect page.map(bid => bid.payload.number) == [97, 94]
+
+  var walk = tree.walk(all, Bid { cents: 48 }, Place { score: Bid { cents: 49 }, key: 98 })
+  best = try walk.next()
+  expect walk.next() is none and best.payload.number == 99
+}
+
+test "a place is matched by the comparisons, and can be kept while the tree changes" {
+  var tree = PriorityTree<Text, Text, ()>.new(ignoring_case, ignoring_case)
+  for key, score in ["b", "A", "a", "B", "A"] { tree.add("Key {key}", score, ()) }
+  last = try tree.best_few(KeyRange.all(), 2).last()
+  (score, key) = (last.score.upper_ascii(), last.key.upper_ascii())
+  expect tree.remove("key 2") is not none
+  page = tree.best_few(KeyRange.all(), 9, after: Place { score, key })
+  expect page.map(entry => copy entry.key) == ["Key 4", "Key 0", "Key 3"]
+}
+
+test "NaN scores come last, and paging gets through them" {
+  nan = 0.0 / 0.0
+  var tree = PriorityTree<Int, F64, ()>.new(ascending, descending)
+  for key, score in [nan, 1.5, nan, 2.5] { tree.add(key, score, ()) }
+  all = KeyRange<Int>.all()
+  expect tree.walk(all).map(entry => entry.key) == [3, 1, 0, 2]
+  expect tree.walk(all, threshold: nan).map(entry => entry.key) == [3, 1]
+  expect tree.walk(all, after: Place { score: nan, key: 0 }).map(entry => entry.key) == [2]
+}
+
+fn is_rated_higher(a: Int?, b: Int?) -> Bool { (a else -1) > (b else -1) }
+
+test "a score that is none can be a threshold" {
+  var tree = PriorityTree<Int, Int?, ()>.new(ascending, is_rated_higher)
+  unrated: Int? = none
+  tree.add(1, unrated, ())
+  tree.add(2, 5, ())
+  expect tree.walk(KeyRange.all(), threshold: some(unrated)).map(entry => entry.key) == [2]
+  expect tree.walk(KeyRange.all()).map(entry => entry.key) == [2, 1]
 }

@@ -11,7 +11,7 @@ part proofs/ends, proofs/root, proofs/sweep, proofs/cost
 import ./bisection { bisect, halvings }
 import ./leads { Leads }
 import ./leaf as leaf_nodes { Leaf, OnDuplicate }
-import ./order { Bound, Entry, Order, Span, comparisons, per_bound, times_listed }
+import ./order { Bound, Entry, Order, Place, Span, comparisons, per_bound, times_listed }
 import ./probe { Probe }
 import ./proofs/ranked as sorting { is_ranked }
 import ./ranking as rankings { Ranking, Ranks, capacity }

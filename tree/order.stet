@@ -6,6 +6,9 @@ pub data Entry<K: Owned + Copy, S: Owned, P: Owned> { key: K, score: S, payload:
 // One end of a range of keys.
 pub type Bound<K: Owned + Copy> = unbounded | inclusive(K) | exclusive(K)
 
+// A point in the order that entries are ranked in, whether or not an entry is there.
+pub data Place<K: Owned + Copy, S: Owned> { score: read S, key: read K }
+
 // The keys that belong to a node, from `low` up to `high`, which is left out. Only proofs keep one.
 pub data Span<K: Owned + Copy> { low: K? = none, high: K? = none }
 
@@ -27,6 +30,16 @@ pub fn Order.outranks<K: Owned + Copy, S: Owned, P: Owned>(
   claim comparisons() <= 3
 
   @beats(a.score, b.score) or (not @beats(b.score, a.score) and @is_before(a.key, b.key))
+}
+
+// Whether an entry at this place would outrank this one.
+pub fn Order.is_past<K: Owned + Copy, S: Owned, P: Owned>(
+  self,
+  entry: Entry<K, S, P>,
+  place: Place<K, S>,
+) -> Bool {
+  @beats(place.score, entry.score)
+    or (not @beats(entry.score, place.score) and @is_before(place.key, entry.key))
 }
 
 pub fn Order.meets_low(self, key: K, low: Bound<K>) -> Bool {

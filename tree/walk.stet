@@ -138,6 +138,14 @@ pub fn Frontier.take_best(edit self, threshold: read S?) -> read Entry<K, S, P>?
   best.entry
 }
 
+// Drops the entries that don't come after a place. It stops early at one that fails the threshold,
+// since all that are left then do.
+pub fn Frontier.skip_past(edit self, place: Place<K, S>, threshold: read S?) {
+  while @candidates.peek() is some(best) and not @order.is_past(best.entry, place) {
+    if @take_best(threshold) is none { return }
+  }
+}
+
 fn Frontier.add(edit self, take candidate: Candidate<K, S, P>?) {
   order = @order
   if candidate is some(added) {
