@@ -1,6 +1,6 @@
 // Counts the comparisons of each call as a tree grows to three levels and empties again. The limits
 // are those in README.md. tree/branch.tests tries them on taller trees.
-import prioritytree { DuplicateKey, Entry, KeyRange, PriorityTree }
+import prioritytree { DuplicateKey, Entry, KeyRange, Place, PriorityTree, ascending }
 import random
 import sim
 
@@ -53,6 +53,27 @@ fn check_queries(tree: Tree, a: Row, b: Row) {
   var listed = 0
   used = comparisons_in(() => listed = tree.beating(range, a.score).size)
   expect used <= 16 * bits + 2 * listed
+
+  check_best_first(tree, range, 3, none)
+  check_best_first(tree, range, 3, a.score)
+}
+
+// Takes up to `count` entries one at a time, then as a list, and then skips them with a place.
+fn check_best_first(tree: Tree, range: KeyRange<Int>, count: Int, threshold: Int?) {
+  bits = size_bits(tree)
+  expect comparisons_in(() => _ = tree.walk(range, threshold)) <= 20 * bits
+
+  var walk = tree.walk(range, threshold), taken = 0, place: Place<Int, Int>? = none
+  for _ in 0..count {
+    expect comparisons_in(() => if walk.next() is some(row) {
+      taken += 1
+      place = Place { score: row.score, key: row.key }
+    }) <= 12 * bits
+  }
+
+  limit = 20 * bits + 12 * bits * taken
+  expect comparisons_in(() => expect tree.best_few(range, count, threshold).size == taken) <= limit
+  expect comparisons_in(() => _ = tree.walk(range, threshold, place)) <= limit
 }
 
 fn check_duplicates(edit tree: Tree, row: Row) {
@@ -97,4 +118,43 @@ test "no call goes over its limit in a small tree, whichever entry it names" {
       }
     }
   }
+}
+
+type Scores = tied | rising | falling | zigzag | shuffled
+
+fn tree_with(scores: Scores, take is_before: fn(Int, Int) -> Bool) -> Tree {
+  var tree = Tree.new(is_before, is_before), rng = random.new(3)
+  for key in 0..entry_count {
+    score = match scores {
+      :tied => 7
+      :rising => key
+      :falling => -key
+      :zigzag => key % 100
+      :shuffled => rng.below(entry_count)
+    }
+
+    _ = tree.put(key, score, ())
+  }
+
+  tree
+}
+
+test "no step of a long walk goes over its limit, even if every score ties" {
+  set_time_limit(120s)
+  tree = tree_with(each(Scores.all), is_less)
+  range = KeyRange.half_open(1234, entry_count - 1234)
+  for count in [0, 10, entry_count] { check_best_first(tree, range, count, none) }
+}
+
+// Just listing this range's entries would take over 100,000 bytes.
+test "working memory grows with the entries taken, and not with the range or the count" {
+  tree = tree_with(each(Scores.all), ascending)
+  range = KeyRange.half_open(1234, entry_count - 1234)
+  for count in [0, 3, 100] {
+    expect sim.bytes_allocated(() => _ = tree.best_few(range, count)) <= 2000 + 200 * count
+  }
+
+  expect sim.bytes_allocated(() => _ = tree.walk(range).first()) <= 2000
+  expect sim.bytes_allocated(() => _ = tree.best_few(KeyRange.closed(1, 3), Int.max_value()))
+    <= 2000
 }

@@ -21,7 +21,7 @@ fn Pair.new(key_count: Size, seed: u64) -> Pair {
 
 spec fn Pair.size_bits(self) -> Int { u64(max(@size, 1)).bit_width() }
 
-// These three keep each call to README.md's limit on its comparisons.
+// These five keep each call to README.md's limit on its comparisons.
 fn Pair.counted_insert(edit self, row: Row, on_duplicate: OnDuplicate) -> Row? {
   // `add` and `put` make two more, to see that both comparisons are strict.
   tested claim comparisons() + 2
@@ -43,6 +43,25 @@ fn Pair.counted_beating(self, low: Bound<Int>, high: Bound<Int>, threshold: Int)
   tested claim comparisons() <= 16 * @size_bits() + 2 * result.size
 
   @root.beating(lowest_wins(), low, high, threshold).map(row => Row { ..row })
+}
+
+fn Pair.counted_frontier(
+  self,
+  order: Order<Int, Int>,
+  low: Bound<Int>,
+  high: Bound<Int>,
+) -> Frontier<Int, Int, Int> {
+  // A threshold and a place make four more, for the first entry that's kept.
+  tested claim comparisons() + 4 <= 20 * @size_bits()
+
+  @root.frontier(order, low, high)
+}
+
+fn Pair.counted_take(self, edit frontier: Frontier<Int, Int, Int>) -> Row? {
+  // Those four are made for each entry that a place leaves out, too.
+  tested claim comparisons() + 4 <= 12 * @size_bits()
+
+  Row { ..(try frontier.take_best(none)) }
 }
 
 fn Pair.insert(edit self, key: Int, score: Int, on_duplicate: OnDuplicate) {
@@ -167,11 +186,13 @@ fn Pair.check_queries(self, first: Int, end: Int, threshold: Int) {
   expect found.sorted_by(row => row.key) == expected
 
   order = lowest_wins()
-  var frontier = @root.frontier(order, :inclusive(first), :exclusive(end))
-  for row in inside.sorted_by(row => (row.score, row.key)) {
-    expect frontier.take_best(none) == row
-  }
+  var frontier = @counted_frontier(order, :inclusive(first), :exclusive(end))
+  in_order = inside.sorted_by(row => (row.score, row.key))
 
+  // Counting every step would leave fewer of the updates counted.
+  counted = min(in_order.size, 3)
+  for row in in_order[..counted] { expect @counted_take(edit frontier) == row }
+  for row in in_order[counted..] { expect frontier.take_best(none) == row }
   expect frontier.take_best(none) is none
 }
 
