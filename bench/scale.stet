@@ -1,7 +1,7 @@
 // Runs every call on a tree of a million entries, checks answers against a scan, and prints the
 // times. The orders that would unbalance a plain tree are among them, and would take it hours.
 import random
-import local/prioritytree { KeyRange, PriorityTree, ascending, descending }
+import local/prioritytree { KeyRange, Place, PriorityTree, ascending, descending }
 
 const entry_count = 1_000_000
 const query_count = 100_000
@@ -43,6 +43,37 @@ fn compare_with_scan(tree: Tree, scores: [Int], edit rng: random.Rng) {
   ensure(tree.beating(range, threshold).map(entry => entry.key).sorted() == expected, "beating")
 }
 
+fn ensure_prompt(label: Str, work: fn()) {
+  start = Clock.monotonic()
+  timed(label, query_count, () => for _ in 0..query_count { work() })
+  if Clock.monotonic() - start > 5s { panic("{label} is too slow") }
+}
+
+fn take_best_first(tree: Tree, scores: [Int]) {
+  middle = KeyRange.half_open(250_000, 750_000)
+  in_order = List.filled_by(entry_count, key => key).sorted_by(key => (-scores[key], key))
+  best = in_order.filter(key => 250_000 <= key < 750_000)[..3]
+  ensure_prompt("best_few, for 3 of 500,000", () => {
+    ensure(tree.best_few(middle, 3).map(entry => entry.key) == best, "best_few")
+  })
+
+  ensure_prompt("walk, for 3 of 500,000", () => {
+    var walk = tree.walk(middle)
+    for key in best { ensure(walk.next()?.key == key, "walk") }
+  })
+
+  timed("best_few, for each of all", entry_count, () => {
+    all = tree.best_few(KeyRange.all(), Int.max_value())
+    ensure(all.map(entry => entry.key) == in_order, "best_few")
+  })
+
+  timed("walk, for each before the place", entry_count, () => {
+    key = in_order[entry_count - 2]
+    rest = tree.walk(KeyRange.all(), after: Place { score: scores[key], key }).list()
+    ensure(rest.size == 1 and rest[0].key == in_order[entry_count - 1], "walk")
+  })
+}
+
 fn run(workload: Workload) {
   Console.print(workload.name)
   var rng = random.new(1), tree = Tree.new(ascending, descending)
@@ -50,7 +81,7 @@ fn run(workload: Workload) {
   match workload {
     :rising => {}
     :falling => keys.reverse()
-    :all_tied => scores.fill(0)
+    :all_tied => scores.fill(7)
     :shuffled => {
       rng.shuffle(edit keys)
       rng.shuffle(edit scores)
@@ -81,6 +112,8 @@ fn run(workload: Workload) {
   timed("beating, for each of all found", entry_count, () => {
     ensure(tree.beating(KeyRange.all(), -1).size == entry_count, "beating")
   })
+
+  take_best_first(tree, scores)
 
   timed(
     "remove",
