@@ -1,5 +1,5 @@
 # prioritytree
-A priority search tree for Stet programs. Each entry has a key, a score and a payload, of types that you choose. It finds the best score in any range of keys, or everything there that beats a threshold, while entries come and go.
+A priority search tree for Stet programs. Each entry has a key, a score and a payload, of types that you choose. It finds the best score in any range of keys, or everything there that beats a threshold, or a range's entries best first, while entries come and go.
 
 Add it to your project, where DIR is this folder:
 
@@ -21,12 +21,21 @@ fn main() {
   in_view = KeyRange.closed(10, 50)
   if towns.best(in_view) is some(town) { Console.print(town.payload) }  // Brill
 
+  // Label the biggest first, skip any that would overlap, and stop when the view is full.
+  var labelled = List<Int>()
+  for town in towns.walk(KeyRange.closed(0, 100)) {
+    if labelled.any(km => (km - town.key).abs() < 18) { continue }
+    Console.print(town.payload)  // Dunmore, Brill, Ashby
+    labelled.push(town.key)
+    if labelled.size == 3 { break }
+  }
+
   _ = towns.remove(31)
   for town in towns.beating(in_view, 5_000) { Console.print(town.payload) }  // Colne
 }
 ```
 
-demo/main.stet is a longer one, which finds the worst latencies in a window of time.
+demo/main.stet is a longer one, which finds the worst latencies in a window of time, a page at a time.
 
 ## Calls
 | Call | What it does | Worst time |
@@ -38,15 +47,20 @@ demo/main.stet is a longer one, which finds the worst latencies in a window of t
 | `get(key)`, `has(key)` | Looks an entry up. | log n |
 | `best(range)` | Returns the entry with the best score in the range, if there is one. | log n |
 | `beating(range, threshold)` | Lists, unsorted, the entries in the range that score better than the threshold. | log n + output |
+| `best_few(range, count)` | Lists the best `count` entries in the range, best first, or all if there are fewer. A count below 1 gives none. | log n, and log n for each entry |
+| `walk(range)` | Returns a `Walk`, which hands out the range's entries best first, to a `for` loop or by `next()`. | log n, and log n for each entry |
 | `size`, `is_empty()` | Counts the entries. | constant |
 
 - **Comparisons.** `key_order(a, b)` says whether a comes before b, and `score_order(a, b)` whether a is better. Pass `ascending`, `descending` or a named function of your own. It has to be a strict order that you could sort by, like `<`. Adding an entry panics if it's like `<=`, but other faults in a comparison can give wrong answers. For floats, use `ascending` or `descending`, which put NaN last. They treat a pair or a record with a NaN in it as a NaN, whatever its other parts are, so `(1, NaN)` and `(2, NaN)` are the same key. If that matters, write a comparison that calls them on each part.
 - **Ties.** Of entries whose scores tie, the one whose key comes first is the best. A score that ties with a threshold doesn't beat it.
+- **Narrowing.** `best_few` and `walk` take two more arguments, alone or together. `threshold: score` keeps only the entries that beat it. `after: Place { score, key }` keeps only those that come strictly after that place, by score and then by key. The place needn't be an entry's, or lie in the range. Entries that are left out don't use up the count.
+- **Paging.** For the next page, pass the last score and key that you saw as the place. The tree may have changed since, and an entry that was rescored comes where its new score puts it. A `Place` borrows its score and key, so if they're not plain values such as numbers, make it from copies of your own. **Entries in the range that come before the place cost as much as if they had been taken,** in time and in memory, so page 100 costs as much as the first 100 together. To go far through a tree that isn't changing, keep one walk.
+- **Walks** can be dropped at any point, and stay ended once they've ended. Any number can be under way at once, beside other queries, but the tree can't change until the last use of each. A list's or a walk's working memory grows with the entries taken, and not with the range or the count. It's one list, so now and then a step also pays for that to grow.
 - **Keys are unique.** If yours can repeat, use a pair such as `(time, id)`, as the demo does.
 - **Ranges** are `KeyRange.closed(a, b)`, `KeyRange.half_open(a, b)`, `KeyRange.all()`, or any two bounds, as in `KeyRange { low: :exclusive(a), high: :unbounded }`. One that ends before it starts is empty.
 - **Copies.** The tree keeps each key once, and a copy of about one in twenty. Scores and payloads are never copied, and queries lend their entries, so finish with an answer before you change the tree. An update may move a few dozen entries, so put a very large payload in a `Box`.
 
-With a million entries, the tree takes 10 to 13 bytes an entry beyond the entries themselves. An update takes up to 1 µs, or under 0.1 µs if keys arrive in order and leave oldest first with scores that don't trend. `best` takes up to 0.7 µs. bench/scale.stet and bench/load.stet print these times.
+With a million entries, the tree takes 10 to 13 bytes an entry beyond the entries themselves. An update takes up to 1 µs, or under 0.1 µs if keys arrive in order and leave oldest first with scores that don't trend. `best` takes up to 0.7 µs. The best 3 of 500,000 take about 0.5 µs, and so at most does each entry of a long walk. bench/scale.stet and bench/load.stet print these times.
 
 ## What's proved
 These hold for calls that return, if both comparisons are strict weak orders. prioritytree.stet and proved.stet have the claims, and tree/proofs/ has the lemmas.
@@ -61,7 +75,8 @@ These hold for calls that return, if both comparisons are strict weak orders. pr
 The proofs are made for keys and scores that are 64-bit ids, compared by any table of ranks, with Int payloads. The code can't tell other types from those. If you rely on these claims in a proof of your own, Stet proves them again for your types. So each call is also proved with a `()` payload, and `sh slow/callers.sh` proves a user's program with floats, Text, tuples and optionals.
 
 ## What's only tested
-- The other limits on comparisons. `remove` makes at most 38b, `add` 46b (6b if it's refused) and `put` 78b. `beating` makes at most 16b, and 2 more for each entry that it lists. tests/cost.tests counts them in trees of up to 16,000 entries, and tree/branch.tests counts a sample of calls in trees of up to five levels whose nodes are about to split or merge.
+- The other limits on comparisons. `remove` makes at most 38b, `add` 46b (6b if it's refused) and `put` 78b. `beating` makes at most 16b, and 2 more for each entry that it lists. Starting a walk makes at most 20b, and each `next` 12b. `best_few` makes at most 20b, and 12b more for each entry that it lists. With a place, both make 12b more at the start for each entry in the range that doesn't come after it. tests/cost.tests counts them in trees of up to 16,000 entries, and tree/branch.tests counts a sample of calls in trees of up to five levels whose nodes are about to split or merge.
+- The working memory of `best_few` and `walk`, in tests/cost.tests.
 - A removal that merges nodes on every level makes at most 3b moves, in trees of up to five levels.
 - The calls return, without a panic, and quickly. tree/branch.tests checks the whole structure after every step, in trees of up to five levels whose nodes are about to split or merge. bench/scale.stet runs a million entries in sorted, tied and shuffled orders, and bench/load.stet checks millions of answers against those of an earlier tree. `sh bench/run.sh load` runs one of those.
 - `ascending` and `descending` on types other than Int, such as floats.
@@ -73,3 +88,5 @@ Two things are checked as it runs, and panic: that a comparison doesn't put a ne
 It's McCreight's tree, which is a search tree by key and a heap by score at once, in the shape of a B-tree with nodes up to 32 wide. A branch holds the best remaining entry of each child, and each node ranks its entries by score in one vector of bytes, so a query reads little besides what it reports. tree/branch.stet is the place to start reading.
 
 An update follows one path, and now and then splits or merges nodes on it. Each of those moves entries along one more path, so the rare update that does it on all h levels makes about h²/2 moves. A tree has at most 16 levels, and that's then about 3b at most. A merge may have to split a neighbor first, but that leaves its parent as wide as it was, so it's the last.
+
+A walk keeps a heap of candidates, each the best of some entries in one node and below it. It starts with a few from each level of the paths to the range's two ends, and taking one adds at most two more (tree/walk.stet).
