@@ -6,7 +6,7 @@ pub module
 
 import ./tree/branch { Frontier, Root }
 import ./tree/leaf { OnDuplicate }
-import ./tree/order as ordering { Order, comparisons }
+import ./tree/order as ordering { Order, comparisons, times_listed }
 
 pub type Entry<K: Owned + Copy, S: Owned, P: Owned> = ordering.Entry<K, S, P>
 
@@ -165,8 +165,56 @@ pub fn PriorityTree.best_few(
 ) -> List<read Entry<K, S, P>> {
   from self
 
+  // What's listed qualifies, and each entry wins against all that follow it, so none is repeated.
+  claim result.size <= max(count, 0)
+  claim if @is_valid() {
+    every i in 0..result.size { @offers(range, threshold, after, result[i]) }
+  }
+
+  claim if @is_valid() {
+    every j in 0..result.size {
+      every i in 0..j { @order.prefers(result[i], result[j]) }
+    }
+  }
+
+  // An entry that qualifies is only left out if the list is full of better ones.
+  claim if @is_valid() {
+    every entry: Entry<K, S, P> {
+      if @offers(range, threshold, after, entry) and times_listed(result, entry) == 0 {
+        result.size >= count and every i in 0..result.size { @order.prefers(result[i], entry) }
+      }
+    }
+  }
+
   var frontier = @frontier(range, threshold, after), found = List<read Entry<K, S, P>>()
-  while found.size < count and frontier.take_best(threshold) is some(entry) { found.push(entry) }
+  while found.size < count and frontier.take_best(threshold) is some(next) {
+    invariant found.size <= max(count, 0) and identical(frontier.order, @order)
+    invariant if @is_valid() { frontier.is_sound() }
+    invariant if @is_valid() {
+      every i in 0..found.size { @offers(range, threshold, after, found[i]) }
+    }
+
+    invariant if @is_valid() {
+      every j in 0..found.size {
+        every i in 0..j { @order.prefers(found[i], found[j]) }
+      }
+    }
+
+    invariant if @is_valid() {
+      every entry: Entry<K, S, P> {
+        if frontier.holds(entry) and @order.clears(entry.score, threshold) {
+          @offers(range, threshold, after, entry)
+            and every i in 0..found.size { @order.prefers(found[i], entry) }
+        } else {
+          if @offers(range, threshold, after, entry) { times_listed(found, entry) > 0 }
+        }
+      }
+    }
+
+    proof branch.copies_are_held(@order, @root)
+    found.push(next)
+  }
+
   found
 }
 
@@ -180,6 +228,13 @@ pub fn PriorityTree.walk(
 ) -> Walk<K, S, P> {
   from self, threshold
 
+  claim result.has_order_of(self)
+  claim if @is_valid() {
+    result.is_valid() and every entry: Entry<K, S, P> {
+      result.holds(entry) == @offers(range, threshold, after, entry)
+    }
+  }
+
   Walk { frontier: @frontier(range, threshold, after), threshold }
 }
 
@@ -190,6 +245,13 @@ fn PriorityTree.frontier(
   after: Place<K, S>?,
 ) -> Frontier<K, S, P> {
   from self
+  claim identical(result.order, @order)
+  claim if @is_valid() {
+    result.is_sound() and every entry: Entry<K, S, P> {
+      (result.holds(entry) and @order.clears(entry.score, threshold))
+        == @offers(range, threshold, after, entry)
+    }
+  }
 
   var frontier = @root.frontier(@order, range.low, range.high)
   if after is some(place) { frontier.skip_past(place, threshold) }
@@ -204,7 +266,26 @@ pub type Walk<K: Owned + Copy, S: Owned, P: Owned> {
 
 pub Walk<K, S, P> is Iterator {
   // Returns the best entry that the walk hasn't given yet, or none from then on if there isn't one.
-  fn next(edit self) -> read Entry<K, S, P>? { @frontier.take_best(@threshold) }
+  fn next(edit self) -> read Entry<K, S, P>? {
+    claim identical(@frontier.order, old @frontier.order)
+    claim if result is none { identical(self, old self) }
+
+    // The walk loses the entry that it returns, which wins against all that are left.
+    claim if (old self).is_valid() {
+      @is_valid() and if result is some(best) { (old self).holds(best) }
+    }
+
+    claim if (old self).is_valid() {
+      every entry: Entry<K, S, P> {
+        @holds(entry) == ((old self).holds(entry) and not identical(result, some(entry)))
+          and if @holds(entry) {
+            result is some(best) and @frontier.order.prefers(best, entry)
+          }
+      }
+    }
+
+    @frontier.take_best(@threshold)
+  }
 }
 
 // Adds an entry. If its key is taken, this fails and changes nothing.
@@ -270,6 +351,17 @@ pub spec fn PriorityTree.holds_in(self, range: KeyRange<K>, entry: Entry<K, S, P
   @holds(entry) and @order.admits(entry.key, range.low, range.high)
 }
 
+// The entry qualifies for a list or a walk that has these arguments.
+pub spec fn PriorityTree.offers(
+  self,
+  range: KeyRange<K>,
+  threshold: read S?,
+  after: Place<K, S>?,
+  entry: Entry<K, S, P>,
+) -> Bool {
+  @holds_in(range, entry) and @order.clears(entry.score, threshold) and @order.follows(entry, after)
+}
+
 pub spec fn PriorityTree.uses_key(self, key: K) -> Bool {
   any entry: Entry<K, S, P> { @holds(entry) and @order.matches(entry.key, key) }
 }
@@ -311,3 +403,14 @@ pub spec fn PriorityTree.size_bits(self) -> Int { max(u64(@size).bit_width(), 1)
 pub spec fn PriorityTree.is_valid(self) -> Bool {
   @order.is_lawful() and @root.is_sound(@order) and @root.size(@order) == @size
 }
+
+// The walk has yet to hand out this entry.
+pub spec fn Walk.holds(self, entry: Entry<K, S, P>) -> Bool {
+  @frontier.holds(entry) and @frontier.order.clears(entry.score, @threshold)
+}
+
+pub spec fn Walk.has_order_of(self, tree: PriorityTree<K, S, P>) -> Bool {
+  identical(@frontier.order, tree.order)
+}
+
+pub spec fn Walk.is_valid(self) -> Bool { @frontier.is_sound() }

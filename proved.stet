@@ -3,7 +3,7 @@
 // Generic code is proved for the types and functions that it's given. Here each comparison looks
 // up its values' ranks in an arbitrary table. Any strict weak order on finitely many values can be
 // written that way, ties included.
-import ./prioritytree { Entry, KeyRange, PriorityTree, ascending, descending }
+import ./prioritytree { Entry, KeyRange, Place, PriorityTree, ascending, descending }
 import ./tree/order { times_listed }
 
 pub data AnyKey { id: Int }
@@ -29,9 +29,15 @@ pub fn with_any_comparisons(key_ranks: [Int], score_ranks: [Int]) -> Tree {
   Tree.new(is_earlier(_, _, key_ranks), is_better(_, _, score_ranks))
 }
 
-// These two have every call of the package proved for those comparisons.
+// These three have every call of the package proved for those comparisons.
 pub fn query(tree: Tree, key: AnyKey, range: KeyRange<AnyKey>, threshold: AnyScore) -> Bool {
   tree.has(key) and tree.best(range) is none and tree.beating(range, threshold).is_empty()
+}
+
+pub fn rank(tree: Tree, range: KeyRange<AnyKey>, threshold: AnyScore, row: Row) -> Bool {
+  place = Place { score: row.score, key: row.key }
+  var walk = tree.walk(range, threshold, place)
+  walk.next() is none and tree.best_few(range, 1, threshold, place).is_empty()
 }
 
 pub fn update(edit tree: Tree, row: Row) {
@@ -47,10 +53,13 @@ pub fn use_without_payloads(key: Int, score: Int) -> Bool {
   _ = tree.put(key, score, ())
   _ = tree.remove(key)
   range = KeyRange.closed(key, key)
+  var walk = tree.walk(range)
   tree.is_empty()
     or tree.has(key)
     or tree.best(range) is none
     or tree.beating(range, score).size > 0
+    or tree.best_few(range, 1).size > 0
+    or walk.next() is none
 }
 
 // No answer depends on the tree's shape, and so on the order in which it was built.

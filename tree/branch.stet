@@ -6,7 +6,7 @@
 // best entry of that child's keys that no branch above it holds.
 part root, heap, standings, shape, ends, search, sweep, walk, rules
 part proofs/layout, proofs/search, proofs/standings, proofs/heap, proofs/shape, proofs/balance
-part proofs/ends, proofs/root, proofs/sweep, proofs/cost
+part proofs/ends, proofs/root, proofs/sweep, proofs/walk, proofs/cost
 
 import ./bisection { bisect, halvings }
 import ./leads { Leads }

@@ -109,6 +109,22 @@ pub spec fn Order.admits(self, key: K, low: Bound<K>, high: Bound<K>) -> Bool {
     and (if high is :exclusive(end) { @keys(key, end) })
 }
 
+// There's no threshold, or the entry beats it.
+pub spec fn Order.clears(self, score: S, threshold: read S?) -> Bool {
+  if threshold is some(limit) { @scores(score, limit) }
+}
+
+// There's no place, or the entry comes strictly after it.
+pub spec fn Order.follows<K: Owned + Copy, S: Owned, P: Owned>(
+  self,
+  entry: Entry<K, S, P>,
+  after: Place<K, S>?,
+) -> Bool {
+  place = after else return true
+  is_tie = not (@scores(place.score, entry.score) or @scores(entry.score, place.score))
+  if is_tie { @keys(place.key, entry.key) } else { @scores(place.score, entry.score) }
+}
+
 // The first outranks the second, unless there is no second.
 pub spec fn Order.is_above<K: Owned + Copy, S: Owned, P: Owned>(
   self,

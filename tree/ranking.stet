@@ -279,6 +279,19 @@ pub spec fn Ranks.has(self, rank: Int) -> Bool {
   has_bit32(@bits, rank)
 }
 
+pub spec fn Ranks.is_within(self, size: Int) -> Bool {
+  every rank in 0..capacity {
+    if @has(rank) { rank < size }
+  }
+}
+
+// `best` is the best of these ranks, and `rest` has the others.
+pub spec fn Ranks.starts_with(self, best: Int, rest: Ranks) -> Bool {
+  0 <= best < capacity and @has(best) and every rank in 0..capacity {
+    (if @has(rank) { best <= rank }) and rest.has(rank) == (@has(rank) and rank != best)
+  }
+}
+
 // The index of the item that has this rank.
 pub spec fn Ranking.item(self, rank: Int) -> Int {
   if 0 <= rank < capacity { @indexes[rank] } else { 0 }

@@ -7,7 +7,7 @@ part of branch
 
 // The entries of a range that are still to be handed out.
 pub type Frontier<K: Owned + Copy, S: Owned, P: Owned> {
-  order: read Order<K, S>,
+  pub readonly order: read Order<K, S>,
   candidates: Heap<Candidate<K, S, P>>,
 }
 
@@ -26,10 +26,38 @@ type Followers<K: Owned + Copy, S: Owned, P: Owned> =
 
 pub fn Root.frontier(self, order: Order<K, S>, low: Bound<K>, high: Bound<K>) -> Frontier<K, S, P> {
   from self, order
+  claim identical(result.order, order)
+  claim if @is_sound(order) {
+    result.is_sound() and every entry: Entry<K, S, P> {
+      result.holds(entry) == (@holds(order, entry) and order.admits(entry.key, low, high))
+    }
+  }
 
   var found = List<Candidate<K, S, P>>()
   if not @is_empty() { @branch.gather(order, low, high, edit found) }
-  Frontier { order, candidates: Heap.of(found, (a, b) => order.outranks(a.entry, b.entry)) }
+  proof if @is_sound(order) { candidates_can_be_sorted(order, found) }
+  frontier = Frontier {
+    order,
+    candidates: Heap.of(found, (a, b) => order.outranks(a.entry, b.entry)),
+  }
+
+  proof if @is_sound(order) {
+    new_root_is_empty(order, self)
+    prove frontier.is_ordered()
+    prove every entry: Entry<K, S, P> {
+      frontier.count(entry) == Int(@holds(order, entry) and order.admits(entry.key, low, high))
+    }
+
+    prove every a: Entry<K, S, P> {
+      every b: Entry<K, S, P> {
+        if @holds(order, a) and @holds(order, b) and order.matches(a.key, b.key) { identical(a, b) }
+      }
+    } by {
+      keys_are_unique(order, @branch.node(), a, b)
+    }
+  }
+
+  frontier
 }
 
 // Adds candidates that stand for just the entries in a range. It follows both ends of the range all
@@ -42,11 +70,42 @@ fn Branch.gather(
   edit found: List<Candidate<K, S, P>>,
 ) {
   from self
+  spec is_ready = @is_sound(order) and are_sound(order, old found)
+
+  claim if is_ready {
+    are_sound(order, found) and every entry: Entry<K, S, P> {
+      is_wanted = @node().holds(order, entry) and order.admits(entry.key, low, high)
+      count_among(order, found, entry) == count_among(order, old found, entry) + Int(is_wanted)
+    }
+  }
 
   (first, last) = (@first_child(order, low), @last_child(order, high))
   (has_low, has_high) = (low is not :unbounded, high is not :unbounded)
   inner = @ranking.ranks_in(first + Int(has_low), last + 1 - Int(has_high))
-  if @candidate(inner) is some(candidate) { found.push(candidate) }
+  proof if is_ready {
+    all_ranks_hold_all(order, self, inner, first + Int(has_low), last + 1 - Int(has_high))
+    prove every entry: Entry<K, S, P> {
+      index = @source_of(order, :entry(entry))
+      if @node().holds(order, entry) {
+        (if index != first { order.admits(entry.key, low, :unbounded) == (index > first) })
+          and if index != last { order.admits(entry.key, :unbounded, high) == (index < last) }
+      }
+    } by {
+      entry_has_source(order, self, entry)
+      range_is_bracketed(
+        order,
+        self,
+        low,
+        high,
+        first,
+        last,
+        @source_of(order, :entry(entry)),
+        entry.key,
+      )
+    }
+  }
+
+  if @candidate(order, inner) is some(candidate) { found.push(candidate) }
   if first < last {
     if has_low { @gather_child(order, first, low, :unbounded, edit found) }
     if has_high { @gather_child(order, last, :unbounded, high, edit found) }
@@ -65,6 +124,27 @@ fn Branch.gather_child(
   edit found: List<Candidate<K, S, P>>,
 ) {
   from self
+  spec is_ready = @is_sound(order) and 0 <= index < @tops.size and are_sound(order, old found)
+
+  claim if is_ready {
+    are_sound(order, found) and every entry: Entry<K, S, P> {
+      count_among(order, found, entry)
+        == count_among(order, old found, entry) + @due_at(order, index, low, high, entry)
+    }
+  }
+
+  proof if is_ready {
+    child_is_node(@children, index)
+    child_is_sound(order, self, index)
+    prove every entry: Entry<K, S, P> {
+      is_admitted = order.admits(entry.key, low, high)
+      @due_at(order, index, low, high, entry)
+        == Int(is_admitted and identical(@tops[index], some(entry)))
+          + Int(is_admitted and @children.at(index).holds(order, entry))
+    } by {
+      entry_is_in_one_child(order, self, index, entry)
+    }
+  }
 
   @children.prefetch_keys(index)
   top = @tops[index] else return
@@ -76,40 +156,83 @@ fn Branch.gather_child(
     :branches(branches) => branches[index].gather(order, low, high, edit found)
     :leaves(leaves) => {
       leaf = leaves[index]
-      if leaf_candidate(leaf, leaf.ranks_in(order, low, high)) is some(candidate) {
-        found.push(candidate)
-      }
+      ranks = leaf.ranks_in(order, low, high)
+      proof if is_ready { leaf_nodes.ranks_name_entries(order, leaf, ranks) }
+      if leaf_candidate(order, leaf, ranks) is some(candidate) { found.push(candidate) }
     }
   }
 }
 
 // The candidate for the tops that have these ranks, and their children, unless they hold nothing.
-fn Branch.candidate(self, ranks: Ranks) -> Candidate<K, S, P>? {
+fn Branch.candidate(self, _order: Order<K, S>, ranks: Ranks) -> Candidate<K, S, P>? {
+  from self
+  spec is_ready = @is_sound(_order) and ranks.is_within(@tops.size)
+
+  claim if is_ready and result is some(found) { found.is_sound(_order) }
+  claim if is_ready {
+    every entry: Entry<K, S, P> {
+      count_for(_order, result, entry) == Int(@holds_under(_order, ranks, entry))
+    }
+  }
+
   var rest = ranks
-  index = @ranking.at(try rest.take_best())
+  rank = try rest.take_best()
+  proof if is_ready { best_top_leads(_order, self, ranks, rank, rest) }
+  index = @ranking.at(rank)
   Candidate { entry: try @tops[index], followers: :in_branch(self, index, rest) }
 }
 
 // The candidate for the entries that have these ranks, if there are any.
 fn leaf_candidate<K: Owned + Copy, S: Owned, P: Owned>(
+  _order: Order<K, S>,
   leaf: Leaf<K, S, P>,
   ranks: Ranks,
 ) -> Candidate<K, S, P>? {
+  from leaf
+  spec is_ready = leaf.is_sound(_order) and ranks.is_within(leaf.entries.size)
+
+  claim if is_ready and result is some(found) { found.is_sound(_order) }
+  claim if is_ready {
+    every entry: Entry<K, S, P> {
+      count_for(_order, result, entry) == Int(leaf.holds_among(_order, ranks, entry))
+    }
+  }
+
   var rest = ranks
-  entry = leaf.ranked(try rest.take_best())
-  Candidate { entry, followers: :in_leaf(leaf, rest) }
+  proof if is_ready { leaf_nodes.ranks_name_entries(_order, leaf, ranks) }
+  rank = try rest.take_best()
+  proof if is_ready { leaf_nodes.best_entry_leads(_order, leaf, ranks, rank, rest) }
+  Candidate { entry: leaf.ranked(rank), followers: :in_leaf(leaf, rest) }
 }
 
 // The candidate for all that a child holds, if it holds anything.
-fn Children.candidate(self, index: Int) -> Candidate<K, S, P>? {
+fn Children.candidate(self, order: Order<K, S>, index: Int) -> Candidate<K, S, P>? {
+  from self
+  spec is_ready = 0 <= index < @nodes().size and @at(index).is_sound(order)
+
+  claim if is_ready and result is some(found) { found.is_sound(order) }
+  claim if is_ready {
+    every entry: Entry<K, S, P> {
+      count_for(order, result, entry) == Int(@at(index).holds(order, entry))
+    }
+  }
+
+  proof child_is_node(self, index)
   match self {
     :leaves(leaves) => {
       leaf = leaves[index]
-      leaf_candidate(leaf, leaf.ranking.ranks_in(0, leaf.entries.size))
+      ranks = leaf.ranking.ranks_in(0, leaf.entries.size)
+      proof if is_ready { leaf_nodes.ranks_name_entries(order, leaf, ranks) }
+      leaf_candidate(order, leaf, ranks)
     }
     :branches(branches) => {
       branch = branches[index]
-      branch.candidate(branch.ranking.ranks_in(0, branch.tops.size))
+      ranks = branch.ranking.ranks_in(0, branch.tops.size)
+      proof if is_ready {
+        all_ranks_hold_all(order, branch, ranks, 0, branch.tops.size)
+      }
+
+      branch.candidate(order, ranks)
     }
   }
 }
@@ -119,36 +242,129 @@ fn Children.candidate(self, index: Int) -> Candidate<K, S, P>? {
 // The frontier doesn't keep the threshold, or its entries would count as borrowing that too.
 pub fn Frontier.take_best(edit self, threshold: read S?) -> read Entry<K, S, P>? {
   from self
+  spec is_ready = (old self).is_sound()
 
-  order = @order
-  if threshold is some(limit) and not order.beats((try @candidates.peek()).entry.score, limit) {
+  claim identical(@order, old @order)
+  claim if result is none { identical(self, old self) }
+  claim if is_ready { @is_sound() }
+  claim if is_ready and result is some(best) {
+    (old self).holds(best) and @order.clears(best.score, threshold)
+  }
+
+  claim if is_ready {
+    every entry: Entry<K, S, P> {
+      @holds(entry) == ((old self).holds(entry) and not identical(result, some(entry)))
+    }
+  }
+
+  claim if is_ready {
+    every entry: Entry<K, S, P> {
+      if @holds(entry) {
+        if result is some(best) {
+          @order.prefers(best, entry)
+        } else {
+          not @order.clears(entry.score, threshold)
+        }
+      }
+    }
+  }
+
+  proof if is_ready { first_is_best(self) }
+  if threshold is some(limit) and not @order.beats((try @candidates.peek()).entry.score, limit) {
     return none
   }
 
+  @pop()
+}
+
+fn Frontier.pop(edit self) -> read Entry<K, S, P>? {
+  spec is_ready = (old self).is_ordered()
+
+  claim identical(@order, old @order)
+  claim if result is some(best) {
+    old @candidates.size > 0 and identical(best, (old @candidates).items()[0].entry)
+  } else {
+    old @candidates.size == 0 and identical(self, old self)
+  }
+
+  claim if is_ready {
+    @is_ordered() and every entry: Entry<K, S, P> {
+      @count(entry) == (old self).count(entry) - Int(identical(result, some(entry)))
+    }
+  }
+
+  order = @order
+  proof if is_ready { candidates_can_be_sorted(order, @candidates.items()) }
   best = try @candidates.pop((a, b) => order.outranks(a.entry, b.entry))
+  prove if is_ready {
+    best.is_sound(order) and @is_ordered() and every entry: Entry<K, S, P> {
+      @count(entry) == (old self).count(entry) - best.count(order, entry)
+    }
+  }
+
   match best.followers {
     :nobody => {}
-    :in_leaf(leaf, ranks) => @add(leaf_candidate(leaf, ranks))
+    :in_leaf(leaf, ranks) => @add(leaf_candidate(order, leaf, ranks))
     :in_branch(branch, index, ranks) => {
-      @add(branch.candidate(ranks))
-      @add(branch.children.candidate(index))
+      proof if is_ready { child_is_sound(order, branch, index) }
+      @add(branch.candidate(order, ranks))
+      @add(branch.children.candidate(order, index))
     }
   }
 
   best.entry
 }
 
-// Drops the entries that don't come after a place. It stops early at one that fails the threshold,
-// since all that are left then do.
-pub fn Frontier.skip_past(edit self, place: Place<K, S>, threshold: read S?) {
-  while @candidates.peek() is some(best) and not @order.is_past(best.entry, place) {
-    if @take_best(threshold) is none { return }
+fn Frontier.add(edit self, take candidate: Candidate<K, S, P>?) {
+  spec is_ready = (old self).is_ordered()
+    and if old candidate is some(added) { added.is_sound(old @order) }
+
+  claim identical(@order, old @order)
+  claim if is_ready {
+    @is_ordered() and every entry: Entry<K, S, P> {
+      @count(entry) == (old self).count(entry) + count_for(@order, old candidate, entry)
+    }
+  }
+
+  order = @order
+  if candidate is some(added) {
+    proof if is_ready {
+      candidates_can_be_sorted(order, @candidates.items() + [added])
+    }
+
+    @candidates.push(added, (a, b) => order.outranks(a.entry, b.entry))
   }
 }
 
-fn Frontier.add(edit self, take candidate: Candidate<K, S, P>?) {
-  order = @order
-  if candidate is some(added) {
-    @candidates.push(added, (a, b) => order.outranks(a.entry, b.entry))
+// Drops the entries that don't come after a place. It stops early at one that fails the threshold,
+// since all that are left then do.
+pub fn Frontier.skip_past(edit self, place: Place<K, S>, threshold: read S?) {
+  spec is_ready = (old self).is_sound()
+
+  claim identical(@order, old @order)
+  claim if is_ready {
+    @is_sound() and every entry: Entry<K, S, P> {
+      if @order.clears(entry.score, threshold) {
+        @holds(entry) == ((old self).holds(entry) and @order.follows(entry, place))
+      }
+    }
   }
+
+  while @candidates.peek() is some(best) and not @order.is_past(best.entry, place) {
+    invariant identical(@order, old @order)
+    invariant if is_ready {
+      @is_sound() and every entry: Entry<K, S, P> {
+        if @holds(entry) {
+          (old self).holds(entry)
+        } else {
+          not ((old self).holds(entry) and @order.follows(entry, place))
+        }
+      }
+    }
+
+    proof if is_ready { first_is_best(self) }
+    if @take_best(threshold) is none { return }
+  }
+
+  proof if is_ready { first_is_best(self) }
 }

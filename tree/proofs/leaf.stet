@@ -197,3 +197,57 @@ proof fn rest_are_no_better<K: Owned + Copy, S: Owned, P: Owned>(
     if leaf.holds(order, entry) and leaf.rank_of(entry) > rank { order.prefers(next, entry) }
   }
 }
+
+// The entry is here, and has one of these ranks.
+pub spec fn Leaf.holds_among(
+  self,
+  order: Order<K, S>,
+  ranks: Ranks,
+  entry: Entry<K, S, P>,
+) -> Bool {
+  opaque
+  @holds(order, entry) and ranks.has(@rank_of(entry))
+}
+
+pub proof fn best_entry_leads<K: Owned + Copy, S: Owned, P: Owned>(
+  order: Order<K, S>,
+  leaf: Leaf<K, S, P>,
+  ranks: Ranks,
+  rank: Int,
+  rest: Ranks,
+) {
+  require leaf.is_sound(order), ranks.is_within(leaf.entries.size), ranks.starts_with(rank, rest)
+
+  spec best = leaf.entries[leaf.ranking.item(rank)]
+  claim every entry: Entry<K, S, P> {
+    is_later = leaf.holds_among(order, rest, entry)
+    Int(leaf.holds_among(order, ranks, entry)) == Int(identical(entry, best)) + Int(is_later)
+      and if is_later { order.prefers(best, entry) }
+  }
+
+  entries_have_ranks(order, leaf)
+  rest_are_no_better(order, leaf, rank)
+}
+
+pub proof fn ranks_name_entries<K: Owned + Copy, S: Owned, P: Owned>(
+  order: Order<K, S>,
+  leaf: Leaf<K, S, P>,
+  ranks: Ranks,
+) {
+  require leaf.is_sound(order)
+  claim leaf.ranking.is_for(leaf.entries.size)
+  claim every entry: Entry<K, S, P> {
+    if leaf.holds_among(order, ranks, entry) { leaf.holds(order, entry) }
+  }
+
+  claim every entry: Entry<K, S, P> {
+    if leaf.holds(order, entry) {
+      any rank in 0..leaf.entries.size {
+        identical(leaf.entries[leaf.ranking.item(rank)], entry)
+          and leaf.holds_among(order, ranks, entry) == ranks.has(rank)
+      }
+    }
+  }
+
+  entries_have_ranks(order, leaf)
+}
