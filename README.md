@@ -66,10 +66,14 @@ With a million entries, the tree takes 10 to 13 bytes an entry beyond the entrie
 These hold for calls that return, if both comparisons are strict weak orders. prioritytree.stet and proved.stet have the claims, and tree/proofs/ has the lemmas.
 - `best` returns an entry in the range that wins against every other one there, by score and then by key. It returns none only if the range has no entries.
 - `beating` lists each entry in the range that beats the threshold, once, and nothing else.
+- `best_few` lists only entries that are in the range, beat any threshold and come after any place. Each wins against all that follow it, by score and then by key. It lists no more than the count, and leaves out an entry that qualifies only if it's full of better ones.
+- A walk starts with just the entries that qualify. Each `next` takes out the best that's left, and returns none only if there are none, which changes nothing. So a walk gives them in the same order as the list, and stays ended.
+- With no threshold or place, a list starts with what `best` gives. With a threshold and room to spare, it has the entries that `beating` lists.
+- Paging loses and repeats nothing, however the tree changes between pages. An untouched entry that's still to come is either on this page, once, or still to come after it. One that has been passed stays passed, and no page of one or more is empty while an entry is still to come.
 - `get` and `has` find an entry exactly when one has the key. `is_empty` is true exactly when there are no entries, and `KeyRange.all()` leaves none out.
 - A new tree is empty. `add`, `put` and `remove` change only the entry that they name, and `size` goes up or down to match. `add` fails exactly when the key is taken, and then changes nothing.
-- Two trees with the same comparisons and entries give the same answers to `get`, `best` and `beating`, apart from the order of `beating`'s list. Adding a new entry and then removing it brings back the same entries, and so the same answers.
-- With Int keys `ascending` and Int scores `descending`, the spikes listed for a half-open window are exactly its samples that are over the limit. The worst that's reported for a closed window did happen there, and no sample there is worse, or as bad and earlier.
+- Two trees with the same comparisons and entries give the same answers to `get`, `best`, `best_few` and `beating`, apart from the order of `beating`'s list. Adding a new entry and then removing it brings back the same entries, and so the same answers.
+- With Int keys `ascending` and Int scores `descending`, the spikes listed for a half-open window are exactly its samples that are over the limit. The worst that's reported for a closed window did happen there, and no sample there is worse, or as bad and earlier. A page of a half-open window has only its samples that are over the limit and milder than the last one seen (or as bad and later), worst first, and passes over none of them.
 - The tree stays balanced, and never has more signposts than entries. If its size has b binary digits (1 if it's empty), `get` makes at most 6b comparisons, and `best` 20b. The work between comparisons isn't counted.
 
 The proofs are made for keys and scores that are 64-bit ids, compared by any table of ranks, with Int payloads. The code can't tell other types from those. If you rely on these claims in a proof of your own, Stet proves them again for your types. So each call is also proved with a `()` payload, and `sh slow/callers.sh` proves a user's program with floats, Text, tuples and optionals.

@@ -373,6 +373,11 @@ pub spec fn PriorityTree.finds(self, key: K, found: Entry<K, S, P>?) -> Bool {
   }
 }
 
+// The first entry has the better score, or ties and has the first key.
+pub spec fn PriorityTree.prefers(self, a: Entry<K, S, P>, b: Entry<K, S, P>) -> Bool {
+  @order.prefers(a, b)
+}
+
 pub spec fn PriorityTree.has_same_order(self, other: PriorityTree<K, S, P>) -> Bool {
   identical(@order, other.order)
 }

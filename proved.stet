@@ -100,6 +100,97 @@ pub proof fn all_leaves_nothing_out(tree: Tree, row: Row) {
   claim if tree.best(KeyRange.all()) returns best { (best is none) == tree.is_empty() }
 }
 
+pub type AnyPlace = Place<AnyKey, AnyScore>
+
+// A list of the best few owes nothing to the tree's shape either.
+pub proof fn list_ignores_shape(
+  a: Tree,
+  b: Tree,
+  range: KeyRange<AnyKey>,
+  count: Int,
+  threshold: read AnyScore?,
+  after: AnyPlace?,
+) {
+  require a.is_valid(), b.is_valid(), a.has_same_contents(b)
+  claim if a.best_few(range, count, threshold, after) returns in_a
+      and b.best_few(range, count, threshold, after) returns in_b {
+    in_a.size == in_b.size and every i in 0..in_a.size { identical(in_a[i], in_b[i]) }
+  }
+
+  if a.best_few(range, count, threshold, after) returns in_a
+      and b.best_few(range, count, threshold, after) returns in_b {
+    lists_start_alike(a, in_a, in_b, min(in_a.size, in_b.size))
+  }
+}
+
+// The list is best first, and anything that only the other list has would come after all of it.
+spec fn rules_out(tree: Tree, list: [read Row], other: [read Row]) -> Bool {
+  (every j in 0..list.size {
+    every i in 0..j { tree.prefers(list[i], list[j]) }
+  })
+    and every j in 0..other.size {
+      times_listed(list, other[j]) > 0
+        or every i in 0..list.size { tree.prefers(list[i], other[j]) }
+    }
+}
+
+proof fn lists_start_alike(tree: Tree, a: [read Row], b: [read Row], size: Int) {
+  require tree.is_valid(), rules_out(tree, a, b), rules_out(tree, b, a)
+  require 0 <= size <= min(a.size, b.size)
+  decreases size
+  claim every i in 0..size { identical(a[i], b[i]) }
+
+  if size > 0 { lists_start_alike(tree, a, b, size - 1) }
+}
+
+// A list starts with what `best` gives. If it isn't cut short, it has what `beating` lists.
+pub proof fn list_agrees_with_other_queries(
+  tree: Tree,
+  range: KeyRange<AnyKey>,
+  count: Int,
+  threshold: AnyScore,
+  row: Row,
+) {
+  require tree.is_valid(), count > 0
+  claim if tree.best_few(range, count) returns listed and tree.best(range) returns best {
+    if best is some(first) {
+      listed.size > 0 and identical(listed[0], first)
+    } else {
+      listed.size == 0
+    }
+  }
+
+  claim if tree.best_few(range, count, threshold) returns listed
+      and tree.beating(range, threshold) returns unsorted
+      and listed.size < count {
+    (times_listed(listed, row) > 0) == (times_listed(unsorted, row) > 0)
+  }
+}
+
+// Paging loses nothing and repeats nothing. The tree may become any other between two pages, so
+// long as it keeps this row. If the row was still to come, it's either on this page or still to
+// come after it, and not both. If it wasn't, it's neither. No page is empty while it's to come.
+pub proof fn paging_gives_each_once(
+  now: Tree,
+  later: Tree,
+  range: KeyRange<AnyKey>,
+  count: Int,
+  threshold: read AnyScore?,
+  after: AnyPlace?,
+  row: Row,
+) {
+  require now.is_valid(), later.has_same_order(now), now.holds(row), later.holds(row), count > 0
+  claim if now.best_few(range, count, threshold, after) returns page {
+    is_due = now.offers(range, threshold, after, row)
+    if page.last() is some(last) {
+      next = AnyPlace { score: last.score, key: last.key }
+      Int(is_due) == times_listed(page, row) + Int(later.offers(range, threshold, next, row))
+    } else {
+      not is_due
+    }
+  }
+}
+
 // The rest is about the harm that a monitor fears, in plain numbers. It covers the package's own
 // comparisons and ranges, which the claims above take as given.
 pub type Monitor = PriorityTree<Int, Int, Int>
@@ -152,4 +243,54 @@ pub proof fn earliest_worst_is_reported(monitor: Monitor, first: Int, last: Int,
       and worst.score >= sample.score
       and if worst.score == sample.score { worst.key <= sample.key }
   }
+}
+
+// A page only shows samples that happened in the window, were over the limit, and are milder than
+// the last one seen, or as bad and later. They come worst first, and the earliest of a tie first.
+pub proof fn page_shows_nothing_false(
+  monitor: Monitor,
+  start: Int,
+  end: Int,
+  count: Int,
+  limit: Int,
+  seen: Sample,
+) {
+  require monitor.is_valid(), monitor.has_same_order(new_monitor())
+
+  spec place = Place { score: seen.score, key: seen.key }
+  claim if monitor.best_few(KeyRange.half_open(start, end), count, limit, place) returns page {
+    every i in 0..page.size {
+      monitor.holds(page[i])
+        and start <= page[i].key < end
+        and page[i].score > limit
+        and if i == 0 { is_milder(page[i], seen) } else { is_milder(page[i], page[i - 1]) }
+    }
+  }
+}
+
+// Nor does it pass over such a sample to show a milder one, or leave it out when there's room.
+pub proof fn page_hides_no_spike(
+  monitor: Monitor,
+  start: Int,
+  end: Int,
+  count: Int,
+  limit: Int,
+  seen: Sample,
+  spike: Sample,
+) {
+  require monitor.is_valid(), monitor.has_same_order(new_monitor())
+  require monitor.holds(spike),
+    start <= spike.key < end,
+    spike.score > limit,
+    is_milder(spike, seen)
+
+  spec place = Place { score: seen.score, key: seen.key }
+  claim if monitor.best_few(KeyRange.half_open(start, end), count, limit, place) returns page {
+    times_listed(page, spike) > 0
+      or (page.size >= count and every i in 0..page.size { is_milder(spike, page[i]) })
+  }
+}
+
+spec fn is_milder(a: Sample, b: Sample) -> Bool {
+  a.score < b.score or (a.score == b.score and a.key > b.key)
 }

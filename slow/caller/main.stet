@@ -1,6 +1,6 @@
 // A user's program, whose own claims rest on each of the package's. slow/callers.sh writes
 // types.stet, and proves it.
-import local/prioritytree { Entry, KeyRange, PriorityTree, ascending, descending }
+import local/prioritytree { Entry, KeyRange, Place, PriorityTree, ascending, descending }
 import ./types { Key, Payload, Score, sample }
 
 type Tree = PriorityTree<Key, Score, Payload>
@@ -36,10 +36,20 @@ fn rivals(tree: Tree, row: Row) -> List<read Row> {
   tree.beating(KeyRange.all(), row.score)
 }
 
+fn has_a_next_page(tree: Tree, seen: Row, _row: Row) -> Bool {
+  claim if tree.is_valid() and tree.offers(KeyRange.all(), none, Place { score: seen.score, key: seen.key }, _row) {
+    result
+  }
+
+  place = Place { score: seen.score, key: seen.key }
+  var walk = tree.walk(KeyRange.all(), after: place)
+  walk.next() is not none and not tree.best_few(KeyRange.all(), 1, after: place).is_empty()
+}
+
 fn main() {
   var tree = Tree.new(ascending, descending)
   row = sample()
   put_then_remove(edit tree, row)
   Console.print("{is_found_once_added(row)} {has_a_best(tree, KeyRange.all(), row)}")
-  Console.print("{rivals(tree, row).size}")
+  Console.print("{rivals(tree, row).size} {has_a_next_page(tree, row, row)}")
 }
