@@ -35,7 +35,6 @@ pub fn Root.frontier(self, order: Order<K, S>, low: Bound<K>, high: Bound<K>) ->
 
   var found = List<Candidate<K, S, P>>()
   if not @is_empty() { @branch.gather(order, low, high, edit found) }
-  proof if @is_sound(order) { candidates_can_be_sorted(order, found) }
   frontier = Frontier {
     order,
     candidates: Heap.of(found, (a, b) => order.outranks(a.entry, b.entry)),
@@ -44,6 +43,8 @@ pub fn Root.frontier(self, order: Order<K, S>, low: Bound<K>, high: Bound<K>) ->
   proof if @is_sound(order) {
     new_root_is_empty(order, self)
     prove frontier.is_ordered()
+
+    // Each entry in the range is counted once, and the tree's keys are unique.
     prove every entry: Entry<K, S, P> {
       frontier.count(entry) == Int(@holds(order, entry) and order.admits(entry.key, low, high))
     }
@@ -83,7 +84,7 @@ fn Branch.gather(
   (has_low, has_high) = (low is not :unbounded, high is not :unbounded)
   inner = @ranking.ranks_in(first + Int(has_low), last + 1 - Int(has_high))
   proof if is_ready {
-    all_ranks_hold_all(order, self, inner, first + Int(has_low), last + 1 - Int(has_high))
+    ranks_name_children(order, self, inner, first + Int(has_low), last + 1 - Int(has_high))
     prove every entry: Entry<K, S, P> {
       index = @source_of(order, :entry(entry))
       if @node().holds(order, entry) {
@@ -199,7 +200,6 @@ fn leaf_candidate<K: Owned + Copy, S: Owned, P: Owned>(
   }
 
   var rest = ranks
-  proof if is_ready { leaf_nodes.ranks_name_entries(_order, leaf, ranks) }
   rank = try rest.take_best()
   proof if is_ready { leaf_nodes.best_entry_leads(_order, leaf, ranks, rank, rest) }
   Candidate { entry: leaf.ranked(rank), followers: :in_leaf(leaf, rest) }
@@ -227,12 +227,7 @@ fn Children.candidate(self, order: Order<K, S>, index: Int) -> Candidate<K, S, P
     }
     :branches(branches) => {
       branch = branches[index]
-      ranks = branch.ranking.ranks_in(0, branch.tops.size)
-      proof if is_ready {
-        all_ranks_hold_all(order, branch, ranks, 0, branch.tops.size)
-      }
-
-      branch.candidate(order, ranks)
+      branch.candidate(order, branch.ranking.ranks_in(0, branch.tops.size))
     }
   }
 }
@@ -294,7 +289,6 @@ fn Frontier.pop(edit self) -> read Entry<K, S, P>? {
   }
 
   order = @order
-  proof if is_ready { candidates_can_be_sorted(order, @candidates.items()) }
   best = try @candidates.pop((a, b) => order.outranks(a.entry, b.entry))
   prove if is_ready {
     best.is_sound(order) and @is_ordered() and every entry: Entry<K, S, P> {
@@ -328,10 +322,6 @@ fn Frontier.add(edit self, take candidate: Candidate<K, S, P>?) {
 
   order = @order
   if candidate is some(added) {
-    proof if is_ready {
-      candidates_can_be_sorted(order, @candidates.items() + [added])
-    }
-
     @candidates.push(added, (a, b) => order.outranks(a.entry, b.entry))
   }
 }
@@ -351,7 +341,6 @@ pub fn Frontier.skip_past(edit self, place: Place<K, S>, threshold: read S?) {
   }
 
   while @candidates.peek() is some(best) and not @order.is_past(best.entry, place) {
-    invariant identical(@order, old @order)
     invariant if is_ready {
       @is_sound() and every entry: Entry<K, S, P> {
         if @holds(entry) {

@@ -226,7 +226,6 @@ pub proof fn best_entry_leads<K: Owned + Copy, S: Owned, P: Owned>(
   }
 
   entries_have_ranks(order, leaf)
-  rest_are_no_better(order, leaf, rank)
 }
 
 pub proof fn ranks_name_entries<K: Owned + Copy, S: Owned, P: Owned>(
@@ -248,6 +247,4 @@ pub proof fn ranks_name_entries<K: Owned + Copy, S: Owned, P: Owned>(
       }
     }
   }
-
-  entries_have_ranks(order, leaf)
 }

@@ -148,7 +148,7 @@ proof fn entry_is_in_one_child<K: Owned + Copy, S: Owned, P: Owned>(
   }
 }
 
-proof fn all_ranks_hold_all<K: Owned + Copy, S: Owned, P: Owned>(
+proof fn ranks_name_children<K: Owned + Copy, S: Owned, P: Owned>(
   order: Order<K, S>,
   branch: Branch<K, S, P>,
   ranks: Ranks,
@@ -165,8 +165,6 @@ proof fn all_ranks_hold_all<K: Owned + Copy, S: Owned, P: Owned>(
     branch.holds_under(order, ranks, entry)
       == (branch.node().holds(order, entry)
         and first <= branch.source_of(order, :entry(entry)) < end)
-  } by {
-    count_has_source(order, branch, :entry(entry))
   }
 }
 
@@ -186,7 +184,7 @@ spec fn Branch.due_at(
   )
 }
 
-// The first candidate outranks every other entry that's left.
+// The heap's first candidate is no worse than any other, and so than any entry that's left.
 proof fn first_is_best<K: Owned + Copy, S: Owned, P: Owned>(frontier: Frontier<K, S, P>) {
   require frontier.is_ordered()
 
@@ -194,17 +192,5 @@ proof fn first_is_best<K: Owned + Copy, S: Owned, P: Owned>(frontier: Frontier<K
   claim if items.size > 0 { frontier.count(items[0].entry) > 0 }
   claim every entry: Entry<K, S, P> {
     if frontier.count(entry) > 0 { items.size > 0 and not order.prefers(entry, items[0].entry) }
-  } by {
-    candidates_can_be_sorted(order, items)
-    heap_root_is_minimum(items, (a, b) => order.prefers(a.entry, b.entry))
-    prove any candidate in items { candidate.count(order, entry) > 0 }
   }
-}
-
-proof fn candidates_can_be_sorted<K: Owned + Copy, S: Owned, P: Owned>(
-  order: Order<K, S>,
-  candidates: [Candidate<K, S, P>],
-) {
-  require order.is_lawful()
-  claim is_strict_weak_order(candidates, (a, b) => order.prefers(a.entry, b.entry))
 }
