@@ -37,7 +37,8 @@ fn rivals(tree: Tree, row: Row) -> List<read Row> {
 }
 
 fn has_a_next_page(tree: Tree, seen: Row, _row: Row) -> Bool {
-  claim if tree.is_valid() and tree.offers(KeyRange.all(), none, Place { score: seen.score, key: seen.key }, _row) {
+  claim if tree.is_valid()
+      and tree.offers(KeyRange.all(), none, Place { score: seen.score, key: seen.key }, _row) {
     result
   }
 
