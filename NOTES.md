@@ -1,7 +1,7 @@
 # Notes
 
 ## Open questions about the spec
-None.
+- **May a walk's step now and then pay for its working memory to grow?** Here it may. The walk's heap is an ordinary list, so a rare step moves it, in time that grows with the entries taken so far. That's constant for each entry on average, and makes no comparisons. The alternative is a heap in fixed-size blocks, which would slow every step.
 
 ## Rules that must always hold
 1. The best entry in a range is the one that I'd find by scanning every entry.
