@@ -1,7 +1,7 @@
 # Notes
 
 ## Open questions about the spec
-- **May a walk's step now and then pay for its working memory to grow?** Here it may. The walk's heap is an ordinary list, so a rare step moves it, in time that grows with the entries taken so far. That's constant for each entry on average, and makes no comparisons. The alternative is a heap in fixed-size blocks, which would slow every step.
+- **What if an entry is moved to a key that another entry has?** The ticket doesn't say. Here the move fails with `DuplicateKey`, as `add` does, and both entries stay as they were. Replacing the other entry would break rule 4, and keys are unique. To replace it, `remove` it first.
 
 ## Rules that must always hold
 1. The best entry in a range is the one that I'd find by scanning every entry.
@@ -11,8 +11,10 @@
 5. If I add a new entry and then remove it, every answer is as it was.
 6. No order of keys or scores makes it slow. Each update and each search for the best takes logarithmic time, and a threshold query takes that plus the size of its output.
 7. A list or a walk of a range's best entries gives exactly what I'd get by scanning the range, filtering, sorting by score and then key, and keeping the first so many, however the tree was built.
-8. Paging to the end gives me each qualifying entry once, provided that it stayed untouched, whatever else was added, removed or rescored between pages.
-9. No order of keys or scores makes the first few entries of a wide range slow to get. Starting takes logarithmic time, and so, at most, does each entry that's taken or that comes before the place. Working memory grows with those entries, and not with the range's size.
+8. Paging to the end gives me each qualifying entry once, provided that it stayed untouched, whatever else was added, removed, rescored or moved between pages.
+9. No order of keys or scores makes the first few entries of a wide range slow to get. Starting takes logarithmic time, and so, at most, does each entry that's taken or that comes before the place. Working memory grows with those entries, and not with the range's size. A step may now and then also pay for that memory to grow, so long as that's constant for each entry on average.
+10. A moved entry keeps its score and its payload.
+11. Every query finds a moved entry at its new key, and only there.
 
 ## Other rules that a user would notice
 - A score that ties with a threshold doesn't beat it.
@@ -22,8 +24,9 @@
 - A list of the best so many has all that qualify if there are fewer, and none if the count is zero or negative. A huge count costs no more than the entries that qualify.
 - A walk may be dropped at any point, and one that has ended stays ended. Walks don't disturb each other, or the tree.
 - A place keeps only the entries that come strictly after it, by score and then by key. It needn't be an entry's, or lie in the range. The entries that a place or a threshold leaves out don't use up the count.
-- An entry that's rescored between pages comes where its new score puts it, so it may be seen twice or not at all.
-- Two keys are the same if neither comes before the other, even if they aren't `==`. `put` then keeps the new key.
+- An entry that's rescored or moved between pages comes where its new score or key puts it, so it may be seen twice or not at all.
+- A move from a key that no entry has moves nothing and changes nothing. That isn't a failure, even if the new key is taken.
+- Two keys are the same if neither comes before the other, even if they aren't `==`. `put` then keeps the new key. So does a move from one to the other, which counts as moved.
 - A range's bounds, and the "first" key of a tie, follow the tree's own key order. With `descending` keys, a range starts at its larger key.
 - A refused `add` drops the score and the payload that it was given. Ask `has` first if a payload can't be made again.
-- A copy of a removed key may stay in the tree as a signpost. There are never more signposts than entries.
+- A copy of a key that was removed, or moved from, may stay in the tree as a signpost. There are never more signposts than entries.
