@@ -64,7 +64,7 @@ pub fn descending<T: Ordered>(a: T, b: T) -> Bool { a == a and (b < a or b != b)
 // Makes an empty tree. `key_order(a, b)` says whether key a comes before b, and `score_order(a, b)`
 // whether score a is better than b. Each has to be a strict order that you could sort by, as `<` is
 // and `<=` isn't. Different values may tie. Adding an entry panics if a comparison puts its key
-// or its score ahead of itself.
+// or its score ahead of itself, and so does moving one to such a key.
 pub fn PriorityTree.new(
   take key_order: fn(K, K) -> Bool,
   take score_order: fn(S, S) -> Bool,
@@ -327,6 +327,21 @@ pub fn PriorityTree.remove(edit self, key: K) -> Entry<K, S, P>? {
   removed
 }
 
+// Moves the entry that has this key to a new key, with its score and payload. Returns false if
+// there's no such entry, and otherwise fails if another entry has the new key. Either way, nothing
+// changes. If the two keys count as the same, the entry is moved, and so carries the new one.
+pub fn PriorityTree.move(edit self, key: K, take new_key: K) -> Bool fails DuplicateKey {
+  if @order.is_before(new_key, new_key) { panic(not_strict) }
+
+  match @root.move(@order, key, new_key) {
+    :moved => true
+    :no_entry => false
+    :key_taken => fail DuplicateKey {}
+  }
+}
+
+const not_strict = "a comparison has to be strict: it put a value ahead of itself"
+
 // Adds an entry. If its key is taken, this returns the entry that was refused or replaced.
 fn PriorityTree.insert(
   edit self,
@@ -335,7 +350,7 @@ fn PriorityTree.insert(
 ) -> Entry<K, S, P>? {
   // Writing <= for < is the likeliest mistake, and would otherwise give wrong answers silently.
   if @order.is_before(entry.key, entry.key) or @order.beats(entry.score, entry.score) {
-    panic("a comparison has to be strict: it put a value ahead of itself")
+    panic(not_strict)
   }
 
   left_out = @root.insert(@order, entry, on_duplicate)

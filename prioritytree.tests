@@ -28,6 +28,13 @@ test "a key that's taken is refused, and nothing changes" {
   check_identical(tree, towns())
 }
 
+test "a move that's refused, or finds no entry, changes nothing" {
+  var tree = towns()
+  expect tree.move(30, 40) fails DuplicateKey {}
+  expect not tree.move(35, each(35, 36, 40))
+  check_identical(tree, towns())
+}
+
 test "the best entry is looked for only in the range" {
   tree = towns()
   expect tree.best(KeyRange.all())?.payload == "Dunmore"

@@ -119,6 +119,64 @@ test "NaN scores come last, and paging gets through them" {
   expect tree.walk(all, after: Place { score: nan, key: 0 }).map(entry => entry.key) == [2]
 }
 
+test "a move to a key that counts as the same changes how it's spelled" {
+  var tree = PriorityTree<Text, Int, ()>.new(ignoring_case, descending)
+  tree.add("ashby", 3, ())
+  expect tree.move("ASHBY", "Ashby") and tree.size == 1
+  expect tree.get("ashby") is some(town) and town.key == "Ashby" and town.score == 3
+
+  tree.add("Brill", 4, ())
+  expect tree.move("Ashby", "BRILL") fails DuplicateKey {}
+  expect tree.walk(KeyRange.all()).map(entry => copy entry.key) == ["Brill", "Ashby"]
+}
+
+test "an entry can be moved by keys that are borrowed from the tree" {
+  var tree = PriorityTree<Text, Int, Text>.new(ignoring_case, descending)
+  tree.add("Colne", 3, "Coln")
+  town = try tree.best(KeyRange.all())
+  (key, new_key) = (town.key, town.payload)
+  expect tree.move(key, new_key) and tree.has("Coln") and not tree.has("Colne")
+}
+
+test "a moved entry keeps a score and a payload that can't be copied" {
+  var tree = PriorityTree<Int, Bid, Ticket>.new(ascending, is_higher)
+  for number in 0..2000 { tree.add(number, Bid { cents: number }, Ticket { number }) }
+  expect tree.move(7, 8) fails DuplicateKey {}
+  for number in 0..2000 { expect tree.move(number, -1 - number) }
+  for number in 0..2000 {
+    entry = try tree.get(-1 - number)
+    expect entry.score.cents == number and entry.payload.number == number
+  }
+
+  expect tree.size == 2000
+}
+
+test "an entry can be moved to NaN and back, and only one can be there" {
+  nan = 0.0 / 0.0
+  var tree = PriorityTree<F64, Int, ()>.new(ascending, descending)
+  for score, key in [1.0, 2.0] { tree.add(key, score, ()) }
+  expect tree.move(1.0, nan) and tree.move(nan, nan)
+  expect tree.move(2.0, nan) fails DuplicateKey {}
+  expect tree.move(nan, 3.0) and tree.get(3.0)?.score == 0 and not tree.has(nan)
+}
+
+// By the first of these, NaN is the same as every key. By the second, it's ahead of itself.
+fn is_below(a: F64, b: F64) -> Bool { a < b }
+fn is_not_at_least(a: F64, b: F64) -> Bool { not (a >= b) }
+
+fn move_to_nan(take key_order: fn(F64, F64) -> Bool) {
+  var tree = PriorityTree<F64, Int, ()>.new(key_order, descending)
+  for key in [1.0, 2.0] { tree.add(key, 0, ()) }
+  _ = tree.move(1.0, 0.0 / 0.0)
+}
+
+test "a move panics rather than lose an entry to a comparison that mishandles NaN" {
+  sim.allow_panics(2)
+  expect tasks.isolated(() => move_to_nan(ascending)) succeeds
+  expect tasks.isolated(() => move_to_nan(is_below)) fails tasks.StopReport { .. }
+  expect tasks.isolated(() => move_to_nan(is_not_at_least)) fails tasks.StopReport { .. }
+}
+
 fn is_rated_higher(a: Int?, b: Int?) -> Bool { (a else -1) > (b else -1) }
 
 test "a score that is none can be a threshold" {

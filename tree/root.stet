@@ -207,6 +207,26 @@ fn Root.remove_anywhere(edit self, order: Order<K, S>, key: K) -> Entry<K, S, P>
   removed
 }
 
+pub type MoveOutcome = moved | no_entry | key_taken
+
+// Gives the entry that has this key a new one, unless another entry has that.
+pub fn Root.move(edit self, order: Order<K, S>, key: K, take new_key: K) -> MoveOutcome {
+  if @find(order, new_key) is not none and not order.is_same_key(key, new_key) {
+    return if @find(order, key) is none { :no_entry } else { :key_taken }
+  }
+
+  var entry = @remove(order, key) else return :no_entry
+  entry.key = new_key
+  refused = @insert(order, entry, :refuse)
+
+  // The key is free by now, unless the comparison is faulty, as a plain `<` is for NaN.
+  if refused is not none {
+    panic("the comparison of keys contradicted itself during a move")
+  }
+
+  :moved
+}
+
 // Adds a level above a branch that's too large, or drops one that has a single branch below it.
 fn Root.mend(edit self, order: Order<K, S>) {
   claim if (old self).can_mend(order) { @has_mended(order, old self) }

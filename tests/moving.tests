@@ -1,0 +1,70 @@
+// Examples of moving an entry to another key. tests/types.tests has those with other types of key.
+import prioritytree { DuplicateKey, Entry, KeyRange, Place, PriorityTree, ascending, descending }
+
+type Towns = PriorityTree<Int, Int, Text>
+type Town = Entry<Int, Int, Text>
+
+fn towns() -> Towns {
+  var tree = Towns.new(ascending, descending)
+  tree.add(10, 50, "Ashby")
+  tree.add(20, 90, "Brill")
+  tree.add(30, 50, "Colne")
+  tree.add(40, 70, "Dunmore")
+  tree.add(50, 90, "Elton")
+  tree
+}
+
+fn keys(entries: [read Town]) -> List<Int> { entries.map(entry => entry.key) }
+
+fn is_as_it_was(tree: Towns) -> Bool {
+  tree.size == 5 and tree.best_few(KeyRange.all(), 9) == towns().best_few(KeyRange.all(), 9)
+}
+
+test "a moved entry is at its new key, and its old key is free" {
+  var tree = towns()
+  expect tree.move(20, 45)
+  expect tree.get(45) == Town { key: 45, score: 90, payload: "Brill" }
+  expect tree.get(20) is none and tree.size == 5
+  expect tree.best(KeyRange.closed(10, 30))?.key == 10
+  expect tree.best(KeyRange.closed(40, 50))?.key == 45
+  expect tree.add(20, 1, "Frome") succeeds
+}
+
+test "ranges and ties go by the new key" {
+  var tree = towns()
+  all = KeyRange<Int>.all()
+  expect tree.move(20, 60)
+  expect tree.best(all)?.key == 50
+  expect keys(tree.best_few(all, 5)) == [50, 60, 40, 10, 30]
+  expect keys(tree.beating(KeyRange.closed(0, 55), 60)).sorted() == [40, 50]
+  expect tree.move(60, 20)
+  expect keys(tree.best_few(all, 5)) == [20, 50, 40, 10, 30]
+}
+
+test "nothing is moved from a key that no entry has" {
+  var tree = towns(), empty = Towns.new(ascending, descending)
+  expect not tree.move(25, 35)
+  expect tree.get(35) is none and is_as_it_was(tree)
+  expect not empty.move(25, 35) and empty.is_empty()
+}
+
+test "a move to the same key counts as moved" {
+  var tree = towns()
+  expect tree.move(30, 30)
+  expect is_as_it_was(tree)
+}
+
+test "a move to another entry's key is refused, and both entries stay" {
+  var tree = towns()
+  expect tree.move(20, each(10, 50)) fails DuplicateKey {}
+  expect is_as_it_was(tree)
+}
+
+test "an entry that's moved between pages comes where its new key puts it" {
+  var tree = towns()
+  all = KeyRange<Int>.all()
+  expect keys(tree.best_few(all, 2)) == [20, 50]
+  expect tree.move(20, 55) and tree.move(40, 5)
+  expect keys(tree.best_few(all, 3, after: Place { score: 90, key: 50 })) == [55, 5, 10]
+  expect keys(tree.best_few(all, 3, after: Place { score: 50, key: 10 })) == [30]
+}
