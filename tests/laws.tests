@@ -88,6 +88,10 @@ test "paging to the end gives each untouched sample once, whatever happens betwe
       touched.add(key)
       _ = if rng.chance(0.5) { monitor.remove(key) } else { monitor.put(key, rng.below(20), ()) }
     }
+
+    // A move that's refused touches neither sample.
+    (moved, new_key) = (rng.below(time_limit), rng.below(time_limit))
+    if monitor.move(moved, new_key) catch _ { false } { touched.extend([moved, new_key]) }
   }
 
   for sample in samples.filter(sample => not touched.has(sample.key)) {

@@ -11,7 +11,11 @@ type Row = Entry<Int, Int, Int>
 type SmallKey = Int where 0 <= it < 12
 type SmallScore = Int where 0 <= it < 4
 
-type Step = add(SmallKey, SmallScore) | put(SmallKey, SmallScore) | remove(SmallKey)
+type Step =
+  | add(SmallKey, SmallScore)
+  | put(SmallKey, SmallScore)
+  | remove(SmallKey)
+  | move(SmallKey, SmallKey)
 
 type Pair { tree: PriorityTree<Int, Int, Int>, rows: List<Row> = [], steps_taken: Int = 0 }
 
@@ -40,6 +44,19 @@ fn Pair.put(edit self, key: Int, score: Int) {
 fn Pair.remove(edit self, key: Int) {
   expect @tree.remove(key) == @row(key)
   @rows.retain(row => row.key != key)
+}
+
+fn Pair.move(edit self, key: Int, new_key: Int) {
+  if @row(key) is none {
+    expect not @tree.move(key, new_key)
+  } else if new_key != key and @row(new_key) is not none {
+    expect @tree.move(key, new_key) fails DuplicateKey {}
+  } else {
+    expect @tree.move(key, new_key)
+    for edit row in @rows {
+      if row.key == key { row.key = new_key }
+    }
+  }
 }
 
 fn is_inside(key: Int, range: KeyRange<Int>) -> Bool {
@@ -103,6 +120,7 @@ test "it agrees with a list after any steps" (steps: List<Step>) {
       :add(key, score) => pair.add(key, score)
       :put(key, score) => pair.put(key, score)
       :remove(key) => pair.remove(key)
+      :move(key, new_key) => pair.move(key, new_key)
     }
 
     expect pair.tree.size == pair.rows.size
@@ -164,6 +182,27 @@ test "it agrees with a list as it grows to hundreds of entries and shrinks again
     pair.check_queries(range, [score - 1])
     pair.check_page(range, step % 20, score - step % 5, Place { score, key })
   }
+}
+
+test "it agrees with a list as hundreds of entries drift to other keys" (seed: u64) {
+  set_time_limit(120s)
+  var pair = Pair(), rng = random.new(seed)
+  score_count = [1, 5, 1000][rng.below(3)]
+  for _ in 0..200 { pair.put(rng.below(400), rng.below(score_count)) }
+  for step in 0..400 {
+    row = pair.rows[rng.below(pair.rows.size)]
+    (key, new_key) = (row.key + Int(rng.chance(0.1)), row.key + rng.between(-step / 4, step))
+    pair.move(key, new_key)
+    expect pair.tree.size == pair.rows.size
+    for near in [key, new_key] {
+      expect pair.tree.get(near) == pair.row(near)
+      pair.check_queries(KeyRange.closed(near - rng.below(50), near + rng.below(50)), [
+        row.score - 1,
+      ])
+    }
+  }
+
+  pair.check_queries(KeyRange.all(), [-1])
 }
 
 // The put once merged away the leaf that its key belonged to. The full leaf beside it then had no
