@@ -120,6 +120,34 @@ test "no call goes over its limit in a small tree, whichever entry it names" {
   }
 }
 
+// Returns none if the move was refused.
+fn counted_move(edit tree: Tree, key: Int, new_key: Int) -> Bool? {
+  bits = size_bits(tree)
+  var was_moved: Bool? = none
+  used = comparisons_in(() => was_moved = some(tree.move(key, new_key)) catch _ { none })
+  expect 1 <= used <= 90 * bits
+  was_moved
+}
+
+test "no move in a small tree goes over its limit, whichever keys it names" {
+  set_time_limit(120s)
+  rows = rows_in(each(Sequence.all))
+  var tree = Tree.new(is_less, is_less)
+  expect counted_move(edit tree, 0, 1) == false
+  for last, row in rows[..33] {
+    tree.add(2 * row.key, row.score, ())
+    for a in rows[..=last] {
+      for b in rows[..=last] {
+        var trial = copy tree
+        expect counted_move(edit trial, 2 * a.key + 1, 2 * b.key) == false
+        expect counted_move(edit trial, 2 * a.key, 2 * b.key)
+          == if a == b { some(true) } else { none }
+        expect counted_move(edit trial, 2 * a.key, 2 * b.key + 1) == true
+      }
+    }
+  }
+}
+
 type Scores = tied | rising | falling | zigzag | shuffled
 
 fn tree_with(scores: Scores, take is_before: fn(Int, Int) -> Bool) -> Tree {
@@ -144,6 +172,15 @@ test "no step of a long walk goes over its limit, even if every score ties" {
   tree = tree_with(each(Scores.all), is_less)
   range = KeyRange.half_open(1234, entry_count - 1234)
   for count in [0, 10, entry_count] { check_best_first(tree, range, count, none) }
+}
+
+// Nodes merge where the entries leave, and split where they arrive.
+test "no move goes over its limit, however far the entry goes" {
+  set_time_limit(120s)
+  var tree = tree_with(each(Scores.tied, Scores.rising, Scores.shuffled), is_less)
+  for row in rows_in(each(Sequence.all)) {
+    expect counted_move(edit tree, row.key, 2 * entry_count - 1 - row.key) == true
+  }
 }
 
 // Just listing this range's entries would take over 100,000 bytes.

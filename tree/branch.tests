@@ -21,7 +21,7 @@ fn Pair.new(key_count: Size, seed: u64) -> Pair {
 
 spec fn Pair.size_bits(self) -> Int { u64(max(@size, 1)).bit_width() }
 
-// These five keep each call to README.md's limit on its comparisons.
+// These six keep each call to README.md's limit on its comparisons.
 fn Pair.counted_insert(edit self, row: Row, on_duplicate: OnDuplicate) -> Row? {
   // `add` and `put` make two more, to see that both comparisons are strict.
   tested claim comparisons() + 2
@@ -37,6 +37,13 @@ fn Pair.counted_remove(edit self, key: Int) -> Row? {
   tested claim comparisons() <= 38 * old @size_bits()
 
   @root.remove(lowest_wins(), key)
+}
+
+fn Pair.counted_move(edit self, key: Int, new_key: Int) -> MoveOutcome {
+  // `move` makes one more, to see that the comparison of keys is strict.
+  tested claim comparisons() + 1 <= 90 * old @size_bits()
+
+  @root.move(lowest_wins(), key, new_key)
 }
 
 fn Pair.counted_beating(self, low: Bound<Int>, high: Bound<Int>, threshold: Int) -> List<Row> {
@@ -78,6 +85,21 @@ fn Pair.remove(edit self, key: Int) {
   taken = @rows[key].take()
   expect @counted_remove(key) == taken
   @size -= Int(taken is not none)
+  @end_step()
+}
+
+fn Pair.move(edit self, key: Int, new_key: Int) {
+  outcome = @counted_move(key, new_key)
+  match @rows[key] {
+    none => expect outcome is :no_entry
+    some(_) if new_key != key and @rows[new_key] is not none => expect outcome is :key_taken
+    some(row) => {
+      expect outcome is :moved
+      @rows[key] = none
+      @rows[new_key] = Row { ..row, key: new_key }
+    }
+  }
+
   @end_step()
 }
 
@@ -370,7 +392,57 @@ test "a tree of four levels is sound after every step" {
   for _ in 0..10 { pair.disturb(8, scores) }
 }
 
-// A move takes an entry up or down one level.
+// Moves entries between two groups of leaves, and checks the whole tree after each step.
+fn Pair.move_around(edit self, steps: Int) {
+  leaf_count = @rows.size / keys_per_leaf
+  first_leaves = [
+    @rng.below(leaf_count),
+    if @rng.chance(0.25) { leaf_count - 1 } else { @rng.below(leaf_count) },
+  ]
+  for _ in 0..steps {
+    source = (first_leaves[@rng.below(2)] + @rng.below(4)) % leaf_count
+    target = (first_leaves[@rng.below(2)] + @rng.below(4)) % leaf_count
+    key = source * keys_per_leaf + @rng.below(2)
+    new_key = target * keys_per_leaf + if @rng.chance(0.25) { 0 } else { capacity + @rng.below(8) }
+    @move(key, new_key)
+    @check_structure()
+    for near in [key, new_key] {
+      @check_queries(max(near - 50, 0), min(near + 50, @rows.size), Int.max_value())
+    }
+  }
+}
+
+test "a tree whose nodes are at their limits is sound after every move" (
+  seed: u64,
+  scores: Scores,
+) {
+  set_time_limit(120s)
+  for (height, width, crowding) in [
+    (1, 1, 0.0),
+    (1, 2, 0.5),
+    (1, 31, 0.5),
+    (2, 2, 0.5),
+    (3, 2, 0.05),
+  ] {
+    var pair = Pair.strained(height, width, crowding, scores, seed)
+    pair.move_around(8)
+  }
+}
+
+test "an entry can be moved across a tall tree, merging nodes on every level as it leaves" {
+  set_time_limit(120s)
+  height = each(2..=5)
+  var pair = Pair.strained(height, 2, 0.0, :varied, 5)
+  first = each(0, pair.rows.size / 2, pair.rows.size - keys_per_leaf)
+  for key in [first, first + 1] {
+    pair.move(key, (key + pair.rows.size / 2 + capacity) % pair.rows.size)
+    pair.check()
+  }
+
+  expect pair.root.height == height - 1
+}
+
+// These moves each take an entry up or down one level.
 fn Pair.remove_within(edit self, key: Int, _moves: Int) {
   tested claim Children.pop.calls.size + Children.demote.calls.size <= _moves
 
