@@ -1,7 +1,7 @@
 // Runs every call on a tree of a million entries, checks answers against a scan, and prints the
 // times. The orders that would unbalance a plain tree are among them, and would take it hours.
 import random
-import local/prioritytree { KeyRange, Place, PriorityTree, ascending, descending }
+import local/prioritytree { Entry, KeyRange, Place, PriorityTree, ascending, descending }
 
 const entry_count = 1_000_000
 const query_count = 100_000
@@ -74,6 +74,31 @@ fn take_best_first(tree: Tree, scores: [Int]) {
   })
 }
 
+// Moves each key, in the order given, to its mirror image beyond the last one.
+fn move_all(keys: [Int], scores: [Int]) {
+  var tree = Tree.new(ascending, descending)
+  for key in keys { tree.add(key, scores[key], key) }
+
+  mirror = 2 * entry_count - 1
+  start = Clock.monotonic()
+  timed("move", entry_count, () => for key in keys {
+    ensure(tree.move(key, mirror - key) catch _ { false }, "move")
+  })
+
+  // In rising order it has to take a few seconds at most. Shuffled keys mostly wait for memory.
+  if keys.is_sorted() and Clock.monotonic() - start > 5s { panic("move is too slow") }
+  ensure(tree.size == entry_count, "size")
+  ensure(tree.best(KeyRange.half_open(0, entry_count)) is none, "best")
+  for key, score in scores {
+    ensure(tree.get(mirror - key) == Entry { key: mirror - key, score, payload: key }, "get")
+  }
+
+  // The keys are now in reverse, so the last of the old ones wins a tie.
+  best_score = scores.max()
+  best = scores.find_last_where(score => score == best_score) else panic("there are no scores")
+  ensure(tree.best(KeyRange.all())?.key == mirror - best, "best")
+}
+
 fn run(workload: Workload) {
   Console.print(workload.name)
   var rng = random.new(1), tree = Tree.new(ascending, descending)
@@ -122,6 +147,7 @@ fn run(workload: Workload) {
   )
 
   ensure(tree.is_empty(), "is_empty")
+  move_all(keys, scores)
 }
 
 fn main() {
