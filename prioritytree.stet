@@ -331,6 +331,27 @@ pub fn PriorityTree.remove(edit self, key: K) -> Entry<K, S, P>? {
 // there's no such entry, and otherwise fails if another entry has the new key. Either way, nothing
 // changes. If the two keys count as the same, the entry is moved, and so carries the new one.
 pub fn PriorityTree.move(edit self, key: K, take new_key: K) -> Bool fails DuplicateKey {
+  spec is_taken = (old self).uses_key(old new_key) and not (old @order).matches(key, old new_key)
+
+  claim if (old self).is_valid() {
+    if not (old self).uses_key(key) {
+      succeeds and not result and identical(self, old self)
+    } else if is_taken {
+      fails and identical(self, old self)
+    } else {
+      succeeds and result
+    }
+  }
+
+  // The entry keeps its score and its payload, and no other entry is touched.
+  claim if (old self).is_valid() and succeeds {
+    every entry: Entry<K, S, P> {
+      if (old self).holds(entry) and @order.matches(entry.key, key) {
+        @differs_by(old self, entry, Entry { ..entry, key: old new_key })
+      }
+    }
+  }
+
   if @order.is_before(new_key, new_key) { panic(not_strict) }
 
   match @root.move(@order, key, new_key) {

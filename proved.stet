@@ -40,7 +40,8 @@ pub fn rank(tree: Tree, range: KeyRange<AnyKey>, threshold: AnyScore, row: Row) 
   walk.next() is none and tree.best_few(range, 1, threshold, place).is_empty()
 }
 
-pub fn update(edit tree: Tree, row: Row) {
+pub fn update(edit tree: Tree, row: Row, key: AnyKey) {
+  _ = tree.move(key, row.key)
   _ = tree.put(row.key, row.score, row.payload)
   tree.add(row.key, row.score, row.payload)
 }
@@ -51,6 +52,7 @@ pub fn use_without_payloads(key: Int, score: Int) -> Bool {
   var tree = PriorityTree<Int, Int, ()>.new(ascending, descending)
   tree.add(key, score, ())
   _ = tree.put(key, score, ())
+  _ = tree.move(key, score)
   _ = tree.remove(key)
   range = KeyRange.closed(key, key)
   var walk = tree.walk(range)

@@ -166,6 +166,7 @@ fn Root.insert_anywhere(
 pub inline fn Root.remove(edit self, order: Order<K, S>, key: K) -> Entry<K, S, P>? {
   spec is_ready = (old self).is_sound(order)
 
+  claim if is_ready and result is none { identical(self, old self) }
   claim if is_ready {
     @is_sound(order)
       and (old self).answers(order, key, result)
@@ -185,6 +186,7 @@ pub inline fn Root.remove(edit self, order: Order<K, S>, key: K) -> Entry<K, S, 
 fn Root.remove_anywhere(edit self, order: Order<K, S>, key: K) -> Entry<K, S, P>? {
   spec is_ready = (old self).is_sound(order) and old @ceiling is not none
 
+  claim if is_ready and result is none { identical(self, old self) }
   claim if is_ready {
     @is_sound(order)
       and (old self).answers(order, key, result)
@@ -211,15 +213,35 @@ pub type MoveOutcome = moved | no_entry | key_taken
 
 // Gives the entry that has this key a new one, unless another entry has that.
 pub fn Root.move(edit self, order: Order<K, S>, key: K, take new_key: K) -> MoveOutcome {
+  spec is_ready = (old self).is_sound(order)
+  spec is_taken =
+    not ((old self).answers(order, old new_key, none) or order.matches(key, old new_key))
+
+  claim if is_ready {
+    (result is :no_entry) == (old self).answers(order, key, none)
+  }
+
+  claim if is_ready and result is not :no_entry { (result is :key_taken) == is_taken }
+  claim if is_ready and result is not :moved { identical(self, old self) }
+  claim if is_ready and result is :moved {
+    @is_sound(order) and every found: Entry<K, S, P> {
+      if (old self).answers(order, key, found) {
+        @differs_by(order, old self, found, Entry { ..found, key: old new_key })
+      }
+    }
+  }
+
   if @find(order, new_key) is not none and not order.is_same_key(key, new_key) {
     return if @find(order, key) is none { :no_entry } else { :key_taken }
   }
 
   var entry = @remove(order, key) else return :no_entry
+  proof if is_ready { answer_is_unique(order, old self, key, entry) }
   entry.key = new_key
   refused = @insert(order, entry, :refuse)
 
   // The key is free by now, unless the comparison is faulty, as a plain `<` is for NaN.
+  prove if is_ready { refused is none }
   if refused is not none {
     panic("the comparison of keys contradicted itself during a move")
   }
