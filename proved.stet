@@ -95,6 +95,15 @@ pub fn add_then_remove(edit tree: Tree, row: Row) -> Row? {
   tree.remove(row.key)
 }
 
+// A move to a free key can be undone, which brings back the contents and so every answer.
+pub fn move_and_move_back(edit tree: Tree, row: Row, new_key: AnyKey) -> Bool {
+  claim if (old tree).is_valid() and (old tree).holds(row) and not (old tree).uses_key(new_key) {
+    succeeds and result and tree.size == old tree.size and tree.has_same_contents(old tree)
+  }
+
+  tree.move(row.key, new_key) and tree.move(new_key, row.key)
+}
+
 // The widest range leaves nothing out, so it has a best entry unless the tree is empty.
 pub proof fn all_leaves_nothing_out(tree: Tree, row: Row) {
   require tree.is_valid()
@@ -291,6 +300,48 @@ pub proof fn page_hides_no_spike(
     times_listed(page, spike) > 0
       or (page.size >= count and every i in 0..page.size { is_milder(spike, page[i]) })
   }
+}
+
+// Correcting a sample's time never costs another sample, even one at the new time, nor makes one
+// up.
+pub fn correction_loses_nothing(edit monitor: Monitor, time: Int, new_time: Int) {
+  spec is_ready = (old monitor).is_valid() and (old monitor).has_same_order(new_monitor())
+
+  claim if is_ready {
+    monitor.size == old monitor.size and every sample: Sample {
+      (if (old monitor).holds(sample) and sample.key != time { monitor.holds(sample) })
+        and if monitor.holds(sample) and not (old monitor).holds(sample) {
+          sample.key == new_time and (old monitor).holds(Sample { ..sample, key: time })
+        }
+    }
+  }
+
+  _ = monitor.move(time, new_time)
+}
+
+// A corrected spike is reported at its new time, just as bad, and no longer at its old one.
+pub fn corrected_spike_is_at_its_new_time(
+  edit monitor: Monitor,
+  spike: Sample,
+  new_time: Int,
+) -> Bool {
+  spec is_ready = (old monitor).is_valid()
+    and (old monitor).has_same_order(new_monitor())
+    and (old monitor).holds(spike)
+  spec corrected = Sample { ..spike, key: new_time }
+
+  claim if is_ready and succeeds {
+    result
+      and (if monitor.get(new_time) returns found { found == corrected })
+      and if monitor.best(KeyRange.closed(new_time, new_time)) returns best { best == corrected }
+  }
+
+  claim if is_ready and succeeds and new_time != spike.key {
+    (if monitor.get(spike.key) returns found { found is none })
+      and if monitor.best(KeyRange.closed(spike.key, spike.key)) returns best { best is none }
+  }
+
+  monitor.move(spike.key, new_time)
 }
 
 spec fn is_milder(a: Sample, b: Sample) -> Bool {

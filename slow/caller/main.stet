@@ -21,6 +21,14 @@ fn put_then_remove(edit tree: Tree, row: Row) {
   _ = tree.remove(row.key)
 }
 
+fn is_held_once_moved(edit tree: Tree, row: Row, new_key: Key) -> Bool {
+  claim if (old tree).is_valid() and (old tree).holds(row) and succeeds {
+    result and tree.is_valid() and tree.holds(Row { ..row, key: new_key })
+  }
+
+  tree.move(row.key, new_key)
+}
+
 fn has_a_best(tree: Tree, range: KeyRange<Key>, _row: Row) -> Bool {
   claim if tree.is_valid() and tree.holds_in(range, _row) { result }
 
@@ -51,6 +59,7 @@ fn main() {
   var tree = Tree.new(ascending, descending)
   row = sample()
   put_then_remove(edit tree, row)
+  Console.print("{is_held_once_moved(edit tree, row, row.key)}")
   Console.print("{is_found_once_added(row)} {has_a_best(tree, KeyRange.all(), row)}")
   Console.print("{rivals(tree, row).size} {has_a_next_page(tree, row, row)}")
 }
