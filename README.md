@@ -32,6 +32,10 @@ fn main() {
 
   _ = towns.remove(31)
   for town in towns.beating(in_view, 5_000) { Console.print(town.payload) }  // Colne
+
+  // The route is measured again. This would fail if another town were at kilometre 14.
+  if not towns.move(12, 14) { Console.print("No town is at kilometre 12.") }
+  if towns.get(14) is some(town) { Console.print(town.payload) }  // Ashby
 }
 ```
 
@@ -44,6 +48,7 @@ demo/main.stet is a longer one, which finds the worst latencies in a window of t
 | `add(key, score, payload)` | Adds an entry, or fails with `DuplicateKey` if the key is taken. | log n |
 | `put(key, score, payload)` | Adds an entry, and returns any that it replaced. | log n |
 | `remove(key)` | Takes an entry out and returns it, if there is one. | log n |
+| `move(key, new_key)` | Gives an entry a new key, and returns whether there was one to move. Fails with `DuplicateKey` if another entry has the new key. | log n |
 | `get(key)`, `has(key)` | Looks an entry up. | log n |
 | `best(range)` | Returns the entry with the best score in the range, if there is one. | log n |
 | `beating(range, threshold)` | Lists, unsorted, the entries in the range that score better than the threshold. | log n + output |
@@ -51,16 +56,17 @@ demo/main.stet is a longer one, which finds the worst latencies in a window of t
 | `walk(range)` | Returns a `Walk`, which hands out the range's entries best first, to a `for` loop or by `next()`. | log n, and log n for each entry |
 | `size`, `is_empty()` | Counts the entries. | constant |
 
-- **Comparisons.** `key_order(a, b)` says whether a comes before b, and `score_order(a, b)` whether a is better. Pass `ascending`, `descending` or a named function of your own. It has to be a strict order that you could sort by, like `<`. Adding an entry panics if it's like `<=`, but other faults in a comparison can give wrong answers. For floats, use `ascending` or `descending`, which put NaN last. They treat a pair or a record with a NaN in it as a NaN, whatever its other parts are, so `(1, NaN)` and `(2, NaN)` are the same key. If that matters, write a comparison that calls them on each part.
+- **Comparisons.** `key_order(a, b)` says whether a comes before b, and `score_order(a, b)` whether a is better. Pass `ascending`, `descending` or a named function of your own. It has to be a strict order that you could sort by, like `<`. Adding or moving an entry panics if it's like `<=`, but other faults in a comparison can give wrong answers. For floats, use `ascending` or `descending`, which put NaN last. They treat a pair or a record with a NaN in it as a NaN, whatever its other parts are, so `(1, NaN)` and `(2, NaN)` are the same key. If that matters, write a comparison that calls them on each part.
 - **Ties.** Of entries whose scores tie, the one whose key comes first is the best. A score that ties with a threshold doesn't beat it.
 - **Narrowing.** `best_few` and `walk` take two more arguments, alone or together. `threshold: score` keeps only the entries that beat it. `after: Place { score, key }` keeps only those that come strictly after that place, by score and then by key. The place needn't be an entry's, or lie in the range. Entries that are left out don't use up the count.
-- **Paging.** For the next page, pass the last score and key that you saw as the place. The tree may have changed since, and an entry that was rescored comes where its new score puts it. A `Place` borrows its score and key, so if they're not plain values such as numbers, make it from copies of your own. **Entries in the range that come before the place cost as much as if they had been taken,** in time and in memory, so page 100 costs as much as the first 100 together. To go far through a tree that isn't changing, keep one walk.
+- **Paging.** For the next page, pass the last score and key that you saw as the place. The tree may have changed since, and an entry that was rescored or moved comes where its new score or key puts it. A `Place` borrows its score and key, so if they're not plain values such as numbers, make it from copies of your own. **Entries in the range that come before the place cost as much as if they had been taken,** in time and in memory, so page 100 costs as much as the first 100 together. To go far through a tree that isn't changing, keep one walk.
 - **Walks** can be dropped at any point, and stay ended once they've ended. Any number can be under way at once, beside other queries, but the tree can't change until the last use of each. A list's or a walk's working memory grows with the entries taken, and not with the range or the count. It's one list, so now and then a step also pays for that to grow.
 - **Keys are unique.** If yours can repeat, use a pair such as `(time, id)`, as the demo does.
+- **Moving** keeps an entry's score and payload, and frees its old key. A move that returns false or fails changes nothing. If no entry has the first key, it returns false, whether or not the new key is taken. If the two keys are the same by the tree's comparison, it counts as moved, and the entry carries the key as you newly gave it, as in `move("ASHBY", "Ashby")` where keys ignore case.
 - **Ranges** are `KeyRange.closed(a, b)`, `KeyRange.half_open(a, b)`, `KeyRange.all()`, or any two bounds, as in `KeyRange { low: :exclusive(a), high: :unbounded }`. One that ends before it starts is empty.
-- **Copies.** The tree keeps each key once, and a copy of about one in twenty. Scores and payloads are never copied, and queries lend their entries, so finish with an answer before you change the tree. An update may move a few dozen entries, so put a very large payload in a `Box`.
+- **Copies.** The tree keeps each key once, and a copy of about one in twenty. Scores and payloads are never copied, and queries lend their entries, so finish with an answer before you change the tree. An update may shift a few dozen entries in memory, so put a very large payload in a `Box`.
 
-With a million entries, the tree takes 10 to 13 bytes an entry beyond the entries themselves. An update takes up to 1 µs, or under 0.1 µs if keys arrive in order and leave oldest first with scores that don't trend. `best` takes up to 0.7 µs. The best 3 of 500,000 take about 0.5 µs, and so at most does each entry of a long walk. bench/scale.stet and bench/load.stet print these times.
+With a million entries, the tree takes 10 to 13 bytes an entry beyond the entries themselves. An update takes up to 1 µs, or under 0.1 µs if keys arrive in order and leave oldest first with scores that don't trend. A `move` is two updates and a lookup, and takes 0.3 to 1.6 µs. `best` takes up to 0.7 µs. The best 3 of 500,000 take about 0.5 µs, and so at most does each entry of a long walk. bench/scale.stet and bench/load.stet print these times.
 
 ## What's proved
 These hold for calls that return, if both comparisons are strict weak orders. prioritytree.stet and proved.stet have the claims, and tree/proofs/ has the lemmas.
@@ -72,25 +78,26 @@ These hold for calls that return, if both comparisons are strict weak orders. pr
 - Paging loses and repeats nothing, however the tree changes between pages. An untouched entry that's still to come is either on this page, once, or still to come after it. One that has been passed stays passed, and no page of one or more is empty while an entry is still to come.
 - `get` and `has` find an entry exactly when one has the key. `is_empty` is true exactly when there are no entries, and `KeyRange.all()` leaves none out.
 - A new tree is empty. `add`, `put` and `remove` change only the entry that they name, and `size` goes up or down to match. `add` fails exactly when the key is taken, and then changes nothing.
+- `move` returns false exactly when no entry has the key. Otherwise it fails exactly when another entry has the new key. Neither changes anything. If it succeeds, the entry has the new key as it was given, with the same score and payload, and all other entries and the size are as they were. So every query finds it at its new key, and only there. Moving it to a free key and back restores the same entries.
 - Two trees with the same comparisons and entries give the same answers to `get`, `best`, `best_few` and `beating`, apart from the order of `beating`'s list. Adding a new entry and then removing it brings back the same entries, and so the same answers.
-- With Int keys `ascending` and Int scores `descending`, the spikes listed for a half-open window are exactly its samples that are over the limit. The worst that's reported for a closed window did happen there, and no sample there is worse, or as bad and earlier. A page of a half-open window has only its samples that are over the limit and milder than the last one seen (or as bad and later), worst first, and passes over none of them.
+- With Int keys `ascending` and Int scores `descending`, the spikes listed for a half-open window are exactly its samples that are over the limit. The worst that's reported for a closed window did happen there, and no sample there is worse, or as bad and earlier. A page of a half-open window has only its samples that are over the limit and milder than the last one seen (or as bad and later), worst first, and passes over none of them. A move loses no other sample and makes none up. Once a sample is moved, `get` and `best` report it when asked about just its new time, and nothing for just the time that it left.
 - The tree stays balanced, and never has more signposts than entries. If its size has b binary digits (1 if it's empty), `get` makes at most 6b comparisons, and `best` 20b. The work between comparisons isn't counted.
 
 The proofs are made for keys and scores that are 64-bit ids, compared by any table of ranks, with Int payloads. The code can't tell other types from those. If you rely on these claims in a proof of your own, Stet proves them again for your types. So each call is also proved with a `()` payload, and `sh slow/callers.sh` proves a user's program with floats, Text, tuples and optionals.
 
 ## What's only tested
-- The other limits on comparisons. `remove` makes at most 38b, `add` 46b (6b if it's refused) and `put` 78b. `beating` makes at most 16b, and 2 more for each entry that it lists. Starting a walk makes at most 20b, and each `next` 12b. `best_few` makes at most 20b, and 12b more for each entry that it lists. With a place, both make 12b more at the start for each entry in the range that doesn't come after it. tests/cost.tests counts them in trees of up to 16,000 entries, and tree/branch.tests counts a sample of calls in trees of up to five levels whose nodes are about to split or merge.
+- The other limits on comparisons. `remove` makes at most 38b, `add` 46b (6b if it's refused), `put` 78b and `move` 90b, however far the entry goes. `beating` makes at most 16b, and 2 more for each entry that it lists. Starting a walk makes at most 20b, and each `next` 12b. `best_few` makes at most 20b, and 12b more for each entry that it lists. With a place, both make 12b more at the start for each entry in the range that doesn't come after it. tests/cost.tests counts them in trees of up to 16,000 entries, and tree/branch.tests counts a sample of calls in trees of up to five levels whose nodes are about to split or merge.
 - The working memory of `best_few` and `walk`, in tests/cost.tests.
-- A removal that merges nodes on every level makes at most 3b moves, in trees of up to five levels.
+- A removal that merges nodes on every level takes an entry up or down a level at most 3b times, in trees of up to five levels.
 - The calls return, without a panic, and quickly. tree/branch.tests checks the whole structure after every step, in trees of up to five levels whose nodes are about to split or merge. bench/scale.stet runs a million entries in sorted, tied and shuffled orders, and bench/load.stet checks millions of answers against those of an earlier tree. `sh bench/run.sh load` runs one of those.
 - `ascending` and `descending` on types other than Int, such as floats.
 - Text keys, and scores and payloads that can't be copied.
 
-Two things are checked as it runs, and panic: that a comparison doesn't put a new key or score ahead of itself, and that the tree doesn't outgrow 16 levels, which would take 2^50 entries.
+Three things are checked as it runs, and panic: that a comparison doesn't put a new key or score ahead of itself, that a faulty one doesn't make a move lose its entry to a key that had seemed free, and that the tree doesn't outgrow 16 levels, which would take 2^50 entries.
 
 ## How it works
 It's McCreight's tree, which is a search tree by key and a heap by score at once, in the shape of a B-tree with nodes up to 32 wide. A branch holds the best remaining entry of each child, and each node ranks its entries by score in one vector of bytes, so a query reads little besides what it reports. tree/branch.stet is the place to start reading.
 
-An update follows one path, and now and then splits or merges nodes on it. Each of those moves entries along one more path, so the rare update that does it on all h levels makes about h²/2 moves. A tree has at most 16 levels, and that's then about 3b at most. A merge may have to split a neighbor first, but that leaves its parent as wide as it was, so it's the last.
+An update follows one path, and now and then splits or merges nodes on it. Each of those shifts entries along one more path, so the rare update that does it on all h levels makes about h²/2 shifts. A tree has at most 16 levels, and that's then about 3b at most. A merge may have to split a neighbor first, but that leaves its parent as wide as it was, so it's the last. `move` looks up the new key, and then removes the entry and adds it again.
 
 A walk keeps a heap of candidates, each the best of some entries in one node and below it. It starts with a few from each level of the paths to the range's two ends, and taking one adds at most two more (tree/walk.stet).

@@ -63,4 +63,8 @@ fn main() {
   while requests.best(window(0, 60))?.key is some(key) { _ = requests.remove(key) }
   Console.print("After forgetting the first minute, {requests.size} requests are left.")
   report(requests, 0, 60)
+
+  // The clock turns out to have been ten seconds fast for one request.
+  if requests.move((64, 4), (54, 4)) { Console.print("The request at 64s really came at 54s.") }
+  report(requests, 0, 60)
 }

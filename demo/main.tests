@@ -1,6 +1,6 @@
 import system { FakeLog, FakeStdout }
 
-test "the monitor reports each window, pages through one, and forgets the first minute" {
+test "the monitor reports each window, pages through one, forgets a minute and corrects a time" {
   var stdout = FakeStdout.new()
   code = with Console = edit stdout, Log = FakeLog.new() { main() }
   expect code == 0
@@ -19,5 +19,8 @@ test "the monitor reports each window, pages through one, and forgets the first 
     "  /home at 2s, 35 ms",
     "After forgetting the first minute, 2 requests are left.",
     "0s to 60s: no requests",
+    "The request at 64s really came at 54s.",
+    "0s to 60s: the worst was /checkout, at 410 ms",
+    "  over 200 ms: /checkout at 54s, 410 ms",
   ]
 }

@@ -442,7 +442,7 @@ test "an entry can be moved across a tall tree, merging nodes on every level as 
   expect pair.root.height == height - 1
 }
 
-// These moves each take an entry up or down one level.
+// A move here takes an entry up or down one level, and isn't a change of key.
 fn Pair.remove_within(edit self, key: Int, _moves: Int) {
   tested claim Children.pop.calls.size + Children.demote.calls.size <= _moves
 
