@@ -81,9 +81,13 @@ fn move_all(keys: [Int], scores: [Int]) {
 
   mirror = 2 * entry_count - 1
   start = Clock.monotonic()
-  timed("move", entry_count, () => for key in keys {
-    ensure(tree.move(key, mirror - key) catch _ { false }, "move")
-  })
+  timed(
+    "move",
+    entry_count,
+    () => for key in keys {
+      ensure(tree.move(key, mirror - key) catch _ { false }, "move")
+    },
+  )
 
   // In rising order it has to take a few seconds at most. Shuffled keys mostly wait for memory.
   if keys.is_sorted() and Clock.monotonic() - start > 5s { panic("move is too slow") }
