@@ -69,21 +69,36 @@ demo/main.stet is a longer one, which finds the worst latencies in a window of t
 With a million entries, the tree takes 10 to 13 bytes an entry beyond the entries themselves. An update takes up to 1 µs, or under 0.1 µs if keys arrive in order and leave oldest first with scores that don't trend. A `move` is two updates and a lookup, and takes 0.3 to 1.6 µs. `best` takes up to 0.7 µs. The best 3 of 500,000 take about 0.5 µs, and so at most does each entry of a long walk. bench/scale.stet and bench/load.stet print these times.
 
 ## What's proved
-These hold for calls that return, if both comparisons are strict weak orders. prioritytree.stet and proved.stet have the claims, and tree/proofs/ has the lemmas.
-- `best` returns an entry in the range that wins against every other one there, by score and then by key. It returns none only if the range has no entries.
-- `beating` lists each entry in the range that beats the threshold, once, and nothing else.
-- `best_few` lists only entries that are in the range, beat any threshold and come after any place. Each wins against all that follow it, by score and then by key. It lists no more than the count, and leaves out an entry that qualifies only if it's full of better ones.
-- A walk starts with just the entries that qualify. Each `next` takes out the best that's left, and returns none only if there are none, which changes nothing. So a walk gives them in the same order as the list, and stays ended.
-- With no threshold or place, a list starts with what `best` gives. With a threshold and room to spare, it has the entries that `beating` lists.
-- Paging loses and repeats nothing, however the tree changes between pages. An untouched entry that's still to come is either on this page, once, or still to come after it. One that has been passed stays passed, and no page of one or more is empty while an entry is still to come.
-- `get` and `has` find an entry exactly when one has the key. `is_empty` is true exactly when there are no entries, and `KeyRange.all()` leaves none out.
-- A new tree is empty. `add`, `put` and `remove` change only the entry that they name, and `size` goes up or down to match. `add` fails exactly when the key is taken, and then changes nothing.
-- `move` returns false exactly when no entry has the key. Otherwise it fails exactly when another entry has the new key. Neither changes anything. If it succeeds, the entry has the new key as it was given, with the same score and payload, and all other entries and the size are as they were. So every query finds it at its new key, and only there. Moving it to a free key and back restores the same entries.
-- Two trees with the same comparisons and entries give the same answers to `get`, `best`, `best_few` and `beating`, apart from the order of `beating`'s list. Adding a new entry and then removing it brings back the same entries, and so the same answers.
-- With Int keys `ascending` and Int scores `descending`, the spikes listed for a half-open window are exactly its samples that are over the limit. The worst that's reported for a closed window did happen there, and no sample there is worse, or as bad and earlier. A page of a half-open window has only its samples that are over the limit and milder than the last one seen (or as bad and later), worst first, and passes over none of them. A move loses no other sample and makes none up. Once a sample is moved, `get` and `best` report it when asked about just its new time, and nothing for just the time that it left.
-- The tree stays balanced, and never has more signposts than entries. If its size has b binary digits (1 if it's empty), `get` makes at most 6b comparisons, and `best` 20b. The work between comparisons isn't counted.
+These rules hold if both comparisons are strict orders that you could sort by (strict weak orders). A plain `<` isn't one if a float can be NaN. The rules say what a call does when it returns. That it returns, without a panic, is only tested.
 
-The proofs are made for keys and scores that are 64-bit ids, compared by any table of ranks, with Int payloads. The code can't tell other types from those. If you rely on these claims in a proof of your own, Stet proves them again for your types. So each call is also proved with a `()` payload, and `sh slow/callers.sh` proves a user's program with floats, Text, tuples and optionals.
+Below, one entry *wins* against another if it has the better score, or ties and has the first key. An entry *qualifies* if it's in the range, beats any threshold and comes after any place.
+
+**Queries**
+- `get` and `has` find an entry exactly when one has the key. `is_empty` is true exactly when there are no entries, and `KeyRange.all()` leaves none out.
+- `best` returns the entry in the range that wins against every other one there. It returns none only if the range has no entries.
+- `beating` lists each entry in the range that beats the threshold, once, and nothing else.
+- `best_few` lists the best `count` entries that qualify, best first, or all of them if there are fewer. With no threshold or place, it starts with what `best` gives. With just a threshold and room to spare, it has the entries that `beating` lists.
+- A walk hands out each entry that qualifies, once, in the same order as `best_few`. Then it ends, and stays ended.
+- Paging to the end gives you each qualifying entry once, provided that it stayed untouched, whatever happened to the others between pages. No page is empty while such an entry is still to come, unless the count is below 1. An entry that's rescored or moved between pages may be seen twice, or not at all.
+- The order in which a tree was built doesn't change the answers of `get`, `best`, `best_few` or `beating`, apart from the order of `beating`'s list.
+
+**Updates**
+- A new tree is empty. `add`, `put` and `remove` change only the entry that they name, and `size` goes up or down to match. `add` fails exactly when the key is taken, and then changes nothing.
+- `move` returns false exactly when no entry has the key. Otherwise it fails exactly when another entry has the new key. In both cases nothing changes.
+- A moved entry has the new key as you gave it, with the same score and payload. The other entries and the size are as they were. So every query finds it at its new key, and only there.
+- Adding a new entry and then removing it brings back the same entries, and so the same answers. So does moving an entry to a free key and back.
+
+**Costs**
+- The tree stays balanced. If its size has b binary digits (1 if it's empty), `get` makes at most 6b comparisons, and `best` 20b. The work between comparisons isn't counted.
+- The copies of keys that the tree keeps to divide its nodes never outnumber its entries.
+
+**In plain numbers.** As a check on those rules, these are also proved for a monitor whose keys are Int times, `ascending`, and whose scores are Int latencies, `descending`.
+- `beating` lists exactly the samples of a half-open window that are over the limit.
+- The sample that `best` reports for a closed window did happen there. No sample there is worse, or as bad and earlier.
+- A page of a half-open window has only samples that are over the limit, and milder than the last one seen or as bad and later. They come worst first, and none is skipped.
+- A move loses no other sample, and makes none up. Asked about just the new time, `get` and `best` report the moved sample. Asked about just the time that it left, they report nothing.
+
+prioritytree.stet and proved.stet have the claims, and tree/proofs/ has the lemmas. The proofs use stand-in types, which the code can't tell from yours: keys and scores that are 64-bit ids ranked in any order, and Int or `()` payloads. If you rely on these claims in a proof of your own, Stet proves them again for your types. `sh slow/callers.sh` does that for a program with floats, Text, tuples and optionals.
 
 ## What's only tested
 - The other limits on comparisons. `remove` makes at most 38b, `add` 46b (6b if it's refused), `put` 78b and `move` 90b, however far the entry goes. `beating` makes at most 16b, and 2 more for each entry that it lists. Starting a walk makes at most 20b, and each `next` 12b. `best_few` makes at most 20b, and 12b more for each entry that it lists. With a place, both make 12b more at the start for each entry in the range that doesn't come after it. tests/cost.tests counts them in trees of up to 16,000 entries, and tree/branch.tests counts a sample of calls in trees of up to five levels whose nodes are about to split or merge.
