@@ -15,6 +15,7 @@
 9. No order of keys or scores makes the first few entries of a wide range slow to get. Starting takes logarithmic time, and so, at most, does each entry that's taken or that comes before the place. Working memory grows with those entries, and not with the range's size. A step may now and then also pay for that memory to grow, so long as that's constant for each entry on average.
 10. A moved entry keeps its score and its payload.
 11. Every query finds a moved entry at its new key, and only there.
+12. A tree's memory follows the entries that it holds now, whatever was removed or moved before. README.md gives the figure.
 
 ## Other rules that a user would notice
 - A score that ties with a threshold doesn't beat it.

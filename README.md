@@ -64,9 +64,18 @@ demo/main.stet is a longer one, which finds the worst latencies in a window of t
 - **Keys are unique.** If yours can repeat, use a pair such as `(time, id)`, as the demo does.
 - **Moving** keeps an entry's score and payload, and frees its old key. A move that returns false or fails changes nothing. If no entry has the first key, it returns false, whether or not the new key is taken. If the two keys are the same by the tree's comparison, it counts as moved, and the entry carries the key as you newly gave it, as in `move("ASHBY", "Ashby")` where keys ignore case.
 - **Ranges** are `KeyRange.closed(a, b)`, `KeyRange.half_open(a, b)`, `KeyRange.all()`, or any two bounds, as in `KeyRange { low: :exclusive(a), high: :unbounded }`. One that ends before it starts is empty.
-- **Copies.** The tree keeps each key once, and a copy of about one in twenty. Scores and payloads are never copied, and queries lend their entries, so finish with an answer before you change the tree. An update may shift a few dozen entries in memory, so put a very large payload in a `Box`.
+- **Copies.** The tree keeps each key once, and a copy of some (see Memory). Scores and payloads are never copied, and queries lend their entries, so finish with an answer before you change the tree. An update may shift a few dozen entries in memory, so put a very large payload in a `Box`.
 
-With a million entries, the tree takes 10 to 13 bytes an entry beyond the entries themselves. An update takes up to 1 µs, or under 0.1 µs if keys arrive in order and leave oldest first with scores that don't trend. A `move` is two updates and a lookup, and takes 0.3 to 1.6 µs. `best` takes up to 0.7 µs. The best 3 of 500,000 take about 0.5 µs, and so at most does each entry of a long walk. bench/scale.stet and bench/load.stet print these times.
+With a million entries, an update takes up to 1 µs, or under 0.1 µs if keys arrive in order and leave oldest first with scores that don't trend. A `move` is two updates and a lookup, and takes 0.3 to 1.6 µs. `best` takes up to 0.7 µs. The best 3 of 500,000 take about 0.5 µs, and so at most does each entry of a long walk. bench/scale.stet and bench/load.stet print these times.
+
+## Memory
+**Allow one and a half times the entries' own size, plus 10 bytes for each,** whatever was removed or moved before. For a million entries, that's 46 MB if each takes 24 bytes, and 394 MB if each takes 256. A monitor that keeps one old sample in three peaks at about 39 and 345 MB. A tree that's only added to takes less, from 29 to 35 and from 267 to 302 MB.
+
+The figure is measured, in native builds with Int keys, and has these conditions:
+- Count about a hundred entries more than the tree has, since its first and last nodes keep spare room.
+- Add whatever your keys, scores and payloads own elsewhere, such as a Text's bytes.
+- If your keys are larger than an Int, add their copies. There's about one for every twenty entries, or up to one for every five in a tree that's been thinned.
+- It's what the tree holds. The allocator may keep memory that the tree has freed, so size a machine by the most entries that you'll have at once.
 
 ## What's proved
 These rules hold if both comparisons are strict orders that you could sort by (strict weak orders). A plain `<` isn't one if a float can be NaN. The rules say what a call does when it returns. That it returns, without a panic, is only tested.
@@ -102,6 +111,7 @@ prioritytree.stet and proved.stet have the claims, and tree/proofs/ has the lemm
 
 ## What's only tested
 - The other limits on comparisons. `remove` makes at most 38b, `add` 46b (6b if it's refused), `put` 78b and `move` 90b, however far the entry goes. `beating` makes at most 16b, and 2 more for each entry that it lists. Starting a walk makes at most 20b, and each `next` 12b. `best_few` makes at most 20b, and 12b more for each entry that it lists. With a place, both make 12b more at the start for each entry in the range that doesn't come after it. tests/cost.tests counts them in trees of up to 16,000 entries, and tree/branch.tests counts a sample of calls in trees of up to five levels whose nodes are about to split or merge.
+- The memory that a tree holds, over drawn removals and moves in tests/memory.tests. bench/memory.stet checks the peak of a whole program with a million entries.
 - The working memory of `best_few` and `walk`, in tests/cost.tests.
 - A removal that merges nodes on every level takes an entry up or down a level at most 3b times, in trees of up to five levels.
 - The calls return, without a panic, and quickly. tree/branch.tests checks the whole structure after every step, in trees of up to five levels whose nodes are about to split or merge. bench/scale.stet runs a million entries in sorted, tied and shuffled orders, and bench/load.stet checks millions of answers against those of an earlier tree. `sh bench/run.sh load` runs one of those.

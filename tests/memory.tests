@@ -109,7 +109,7 @@ fn check_history<P: Owned + Copy>(
     for change in changes {
       monitor.apply(change)
       (held, size) = (start - bytes_left(), monitor.tree.size)
-      expect size * entry_bytes <= held <= (size + 100) * (entry_bytes * 3 / 2 + 20)
+      expect size * entry_bytes <= held <= (size + 100) * (entry_bytes * 3 / 2 + 10)
     }
   })
 }
@@ -131,4 +131,9 @@ test "a tree's memory follows its entries, however evenly it's thinned" {
   changes = [Change.keep_in_turn(each(30, 31, 60), 3 * each(0..=20))]
   check_history(24, 0, :rising, :tied, changes, 1)
   check_history(256, [0; 30], :rising, :tied, changes, 1)
+}
+
+test "a leaf that lost entries as it filled keeps little room once it's full" {
+  changes = [Change.remove_oldest(100), :add_and_retract(10 * each(1..=9))]
+  check_history(256, [0; 30], :rising, :varied, changes, 1)
 }

@@ -189,7 +189,8 @@ fn Branch.try_remove_first(edit self, order: Order<K, S>, key: K) -> Entry<K, S,
         return top
       }
 
-      leaves[0].remove_at(0)
+      // The tree's first leaf is usually on its way to being empty, so shrinking it wastes time.
+      leaves[0].remove_at(0, keeps_room: true)
     }
   }
 

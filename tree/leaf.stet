@@ -6,7 +6,7 @@ import ./order { Bound, Entry, Order, Span, comparisons, per_bound, times_listed
 import ./probe { Probe }
 import ./proofs/ranked { is_ranked }
 import ./ranking as rankings { Ranking, Ranks, capacity }
-import ./room { append_snugly, insert_snugly, split_snugly }
+import ./room { append_snugly, insert_snugly, remove_snugly, split_snugly }
 
 pub type Leaf<K: Owned + Copy, S: Owned, P: Owned> {
   pub readonly entries: List<Entry<K, S, P>> = [],
@@ -34,6 +34,8 @@ pub fn Leaf.start_next(edit self, _first: K, room: Int) -> Leaf<K, S, P> {
     entries_are_held(order, old self)
   }
 
+  // `push` may have doubled the list, which only the tree's last leaf can afford.
+  @entries.shrink_to_fit()
   var next = Leaf<K, S, P> { span: proof_only(Span { low: _first, high: @span.high }) }
   next.entries.reserve_exact(room)
   @span = proof_only(Span { low: @span.low, high: _first })
@@ -305,7 +307,7 @@ pub fn Leaf.remove(edit self, order: Order<K, S>, key: K) -> Entry<K, S, P>? {
   if @has_at(order, index, key) { @remove_at(index) } else { none }
 }
 
-pub fn Leaf.remove_at(edit self, index: Int) -> Entry<K, S, P> {
+pub fn Leaf.remove_at(edit self, index: Int, keeps_room: Bool = false) -> Entry<K, S, P> {
   claim 0 <= index < old @entries.size
     and identical(result, (old @entries)[index])
     and identical(@entries, (old @entries).without(index))
@@ -316,7 +318,7 @@ pub fn Leaf.remove_at(edit self, index: Int) -> Entry<K, S, P> {
   }
 
   @ranking.remove(index)
-  @entries.remove(index)
+  if keeps_room { @entries.remove(index) } else { remove_snugly(edit @entries, index) }
 }
 
 // Moves the entries from this index on to a new leaf.

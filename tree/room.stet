@@ -1,12 +1,23 @@
-// A node's lists grow a few items at a time. If they doubled, over a third of the tree's memory
-// would be spare capacity. They hold at most 32 items, so the extra moves cost little.
+// A node's lists grow and shrink a few items at a time. If they doubled, over a third of the tree's
+// memory would be spare capacity, and if they never shrank, nearly all of it could be. They hold at
+// most 32 items, so the extra moves cost little.
 
-const step = 4
+// A short list takes smaller steps, so that its spare capacity stays a small part of it.
+fn step(size: Size) -> Int {
+  if size < 12 { 2 } else { 4 }
+}
 
 // Inserts an item, and leaves the list with little spare capacity.
 pub inline fn insert_snugly<T>(edit items: List<T>, index: Int, take item: T) {
-  items.reserve_exact(step - items.size % step)
+  items.reserve_exact(step(items.size) - items.size % step(items.size))
   items.insert(index, item)
+}
+
+// Removes an item, and leaves the list with little spare capacity. It shrinks first, which keeps
+// the item's room. Otherwise adding and removing one item could move the whole list each time.
+pub inline fn remove_snugly<T>(edit items: List<T>, index: Int) -> T {
+  if items.size % step(items.size) == 0 { items.shrink_to_fit() }
+  items.remove(index)
 }
 
 // Cuts a list in two, and frees the capacity that the first part no longer needs.

@@ -220,11 +220,11 @@ fn Branch.merge(edit self, order: Order<K, S>, index: Int) {
   _ = @unrank(loser)
   spec unranked = self
   proof if is_ready { loser_can_come_down(order, old self, index, loser) }
-  if @tops.remove(loser) is some(top) { @children.demote(order, loser, top) }
+  if remove_snugly(edit @tops, loser) is some(top) { @children.demote(order, loser, top) }
   spec halves = @children
   proof if is_ready { halves_can_join(order, old self, halves, index, loser) }
 
-  @children.join(order, index, @splits.remove(index))
+  @children.join(order, index, remove_snugly(edit @splits, index))
   proof if is_ready {
     merge_is_laid_out(order, old self, halves, self, index, loser)
     merge_is_ranked(order, old self, unranked, self, index, loser)
@@ -242,11 +242,11 @@ fn Children.join(edit self, order: Order<K, S>, index: Int, take split: K) {
 
   match edit self {
     :leaves(leaves) => {
-      next = leaves.remove(index + 1)
+      next = remove_snugly(edit leaves, index + 1)
       leaves[index].append(order, next)
     }
     :branches(branches) => {
-      next = branches.remove(index + 1)
+      next = remove_snugly(edit branches, index + 1)
       branches[index].append(order, split, next)
     }
   }
