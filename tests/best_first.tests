@@ -100,3 +100,32 @@ test "a place needn't be in the range or be an entry's, and works with a thresho
   expect walked(walk) == [50, 40, 30, 70]
   expect keys(tree.best_few(KeyRange.all(), 2, after: Place { score: 60, key: 999 })) == [10, 30]
 }
+
+fn large_tree(score_of: fn(Int) -> Int) -> Tree {
+  var tree = Tree.new(ascending, descending)
+  for key in 0..200_000 { _ = tree.put(key, score_of(key), ()) }
+  tree
+}
+
+// bench/paging.stet reads every page of this tree and the next, and times that.
+test "a page far into a large tree has the right entries" {
+  set_time_limit(120s)
+  (tree, all) = (large_tree(key => key * 7919 % 200_000), KeyRange<Int>.all())
+  for (number, first, last) in [(1, 182_321, 32_100), (1000, 50_221, 100_000), (2000, 150_221, 0)] {
+    place = Place { score: 200_000 - 100 * (number - 1), key: 200_000 }
+    page = keys(tree.best_few(all, 100, after: place))
+    expect page.size == 100 and page[0] == first and page[99] == last
+  }
+
+  expect tree.best_few(all, 100, after: Place { score: 0, key: 0 }).is_empty()
+  middle = KeyRange.half_open(50_000, 150_000)
+  walk = tree.walk(middle, threshold: 99_990, after: Place { score: 100_000, key: 100_000 })
+  expect walked(walk) == [82_321, 64_642, 140_889]
+}
+
+test "a page far into a run of ties has the next keys" {
+  set_time_limit(120s)
+  tree = large_tree(_ => 7)
+  page = tree.best_few(KeyRange.all(), 100, after: Place { score: 7, key: 99_999 })
+  expect keys(page) == List.filled_by(100, i => 100_000 + i)
+}
