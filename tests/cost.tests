@@ -73,7 +73,7 @@ fn check_best_first(tree: Tree, range: KeyRange<Int>, count: Int, threshold: Int
 
   limit = 20 * bits + 12 * bits * taken
   expect comparisons_in(() => expect tree.best_few(range, count, threshold).size == taken) <= limit
-  expect comparisons_in(() => _ = tree.walk(range, threshold, place)) <= limit
+  expect comparisons_in(() => _ = tree.walk(range, threshold, place)) <= 20 * bits + 12 * taken
 }
 
 fn check_duplicates(edit tree: Tree, row: Row) {
@@ -172,6 +172,50 @@ test "no step of a long walk goes over its limit, even if every score ties" {
   tree = tree_with(each(Scores.all), is_less)
   range = KeyRange.half_open(1234, entry_count - 1234)
   for count in [0, 10, entry_count] { check_best_first(tree, range, count, none) }
+}
+
+// Only the entries that beat any threshold may cost anything.
+fn check_place(tree: Tree, range: KeyRange<Int>, threshold: Int?, place: Place<Int, Int>) {
+  bits = size_bits(tree)
+  passed_over = tree.beating(range, threshold else Int.max_value())
+    .count(row => (row.score, row.key) <= (place.score, place.key))
+  limit = 20 * bits + 12 * passed_over
+  expect comparisons_in(() => _ = tree.walk(range, threshold, place)) <= limit
+  expect comparisons_in(() => _ = tree.best_few(range, 3, threshold, place))
+    <= limit + 3 * 12 * bits
+}
+
+test "an entry before the place costs a few comparisons, however many there are" {
+  set_time_limit(120s)
+  tree = tree_with(each(Scores.all), is_less)
+  rows = tree.best_few(KeyRange.all(), entry_count)
+  var rng = random.new(4)
+  for scale in 0..60 {
+    (a, b) = (rng.below(entry_count), rng.below(entry_count))
+    range = if rng.chance(0.5) {
+      KeyRange<Int>.all()
+    } else {
+      KeyRange.closed(min(a, b), max(a, b))
+    }
+
+    last = rows[rng.below(entry_count >> (scale % 12))]
+    place = Place { score: last.score, key: last.key + rng.between(-1, 1) }
+    check_place(tree, range, none, place)
+    check_place(tree, range, rows[rng.below(entry_count >> rng.below(12))].score, place)
+  }
+}
+
+test "a place that comes before every entry costs no more than starting a walk may" {
+  set_time_limit(120s)
+  rows = rows_in(each(Sequence.all))
+  is_tied = each(false, true)
+  var tree = Tree.new(is_less, is_less), rng = random.new(5)
+  for size, row in rows[..2000] {
+    tree.add(row.key, if is_tied { 7 } else { row.score }, ())
+    (a, b) = (rows[rng.between(0, size)].key, rows[rng.between(0, size)].key)
+    place = Place { score: try tree.best(KeyRange.all())?.score, key: -1 }
+    check_place(tree, KeyRange.closed(min(a, b), max(a, b)), 8, place)
+  }
 }
 
 // Nodes merge where the entries leave, and split where they arrive.
