@@ -12,10 +12,11 @@
 6. No order of keys or scores makes it slow. Each update and each search for the best takes logarithmic time, and a threshold query takes that plus the size of its output.
 7. A list or a walk of a range's best entries gives exactly what I'd get by scanning the range, filtering, sorting by score and then key, and keeping the first so many, however the tree was built.
 8. Paging to the end gives me each qualifying entry once, provided that it stayed untouched, whatever else was added, removed, rescored or moved between pages.
-9. No order of keys or scores makes the first few entries of a wide range slow to get. Starting takes logarithmic time, and so, at most, does each entry that's taken or that comes before the place. Working memory grows with those entries, and not with the range's size. A step may now and then also pay for that memory to grow, so long as that's constant for each entry on average.
+9. No order of keys or scores makes the first few entries of a wide range slow to get. Starting takes logarithmic time, and so, at most, does each entry that's taken. Working memory grows with those entries and any before the place, and not with the range's size. A step may now and then also pay for that memory to grow, so long as that's constant for each entry on average.
 10. A moved entry keeps its score and its payload.
 11. Every query finds a moved entry at its new key, and only there.
 12. A tree's memory follows the entries that it holds now, whatever was removed or moved before. README.md gives the figure.
+13. A page costs about as much as its own entries, and a threshold query for those before its place. That goes for lists and walks alike, even if scores tie.
 
 ## Other rules that a user would notice
 - A score that ties with a threshold doesn't beat it.

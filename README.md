@@ -59,14 +59,14 @@ demo/main.stet is a longer one, which finds the worst latencies in a window of t
 - **Comparisons.** `key_order(a, b)` says whether a comes before b, and `score_order(a, b)` whether a is better. Pass `ascending`, `descending` or a named function of your own. It has to be a strict order that you could sort by, like `<`. Adding or moving an entry panics if it's like `<=`, but other faults in a comparison can give wrong answers. For floats, use `ascending` or `descending`, which put NaN last. They treat a pair or a record with a NaN in it as a NaN, whatever its other parts are, so `(1, NaN)` and `(2, NaN)` are the same key. If that matters, write a comparison that calls them on each part.
 - **Ties.** Of entries whose scores tie, the one whose key comes first is the best. A score that ties with a threshold doesn't beat it.
 - **Narrowing.** `best_few` and `walk` take two more arguments, alone or together. `threshold: score` keeps only the entries that beat it. `after: Place { score, key }` keeps only those that come strictly after that place, by score and then by key. The place needn't be an entry's, or lie in the range. Entries that are left out don't use up the count.
-- **Paging.** For the next page, pass the last score and key that you saw as the place. The tree may have changed since, and an entry that was rescored or moved comes where its new score or key puts it. A `Place` borrows its score and key, so if they're not plain values such as numbers, make it from copies of your own. **Entries in the range that come before the place cost as much as if they had been taken,** in time and in memory, so page 100 costs as much as the first 100 together. To go far through a tree that isn't changing, keep one walk.
-- **Walks** can be dropped at any point, and stay ended once they've ended. Any number can be under way at once, beside other queries, but the tree can't change until the last use of each. A list's or a walk's working memory grows with the entries taken, and not with the range or the count. It's one list, so now and then a step also pays for that to grow.
+- **Paging.** For the next page, pass the last score and key that you saw as the place. The tree may have changed since, and an entry that was rescored or moved comes where its new score or key puts it. A `Place` borrows its score and key, so if they're not plain values such as numbers, make it from copies of your own. **Entries in the range that come before the place cost about as much as `beating` would take to list them,** even if scores tie, so later pages cost more. Reading 200,000 entries in pages of 100 takes about 1.5 s, and twice as many take four times as long. To go far through a tree that isn't changing, keep one walk.
+- **Walks** can be dropped at any point, and stay ended once they've ended. Any number can be under way at once, beside other queries, but the tree can't change until the last use of each. A list's or a walk's working memory grows with the entries taken and those before any place, and not with the range or the count. It's one list, so now and then a step also pays for that to grow.
 - **Keys are unique.** If yours can repeat, use a pair such as `(time, id)`, as the demo does.
 - **Moving** keeps an entry's score and payload, and frees its old key. A move that returns false or fails changes nothing. If no entry has the first key, it returns false, whether or not the new key is taken. If the two keys are the same by the tree's comparison, it counts as moved, and the entry carries the key as you newly gave it, as in `move("ASHBY", "Ashby")` where keys ignore case.
 - **Ranges** are `KeyRange.closed(a, b)`, `KeyRange.half_open(a, b)`, `KeyRange.all()`, or any two bounds, as in `KeyRange { low: :exclusive(a), high: :unbounded }`. One that ends before it starts is empty.
 - **Copies.** The tree keeps each key once, and a copy of some (see Memory). Scores and payloads are never copied, and queries lend their entries, so finish with an answer before you change the tree. An update may shift a few dozen entries in memory, so put a very large payload in a `Box`.
 
-With a million entries, an update takes up to 1 µs, or under 0.1 µs if keys arrive in order and leave oldest first with scores that don't trend. A `move` is two updates and a lookup, and takes 0.3 to 1.6 µs. `best` takes up to 0.7 µs. The best 3 of 500,000 take about 0.5 µs, and so at most does each entry of a long walk. bench/scale.stet and bench/load.stet print these times.
+With a million entries, an update takes up to 1 µs, or under 0.1 µs if keys arrive in order and leave oldest first with scores that don't trend. A `move` is two updates and a lookup, and takes 0.3 to 1.6 µs. `best` takes up to 0.7 µs. The best 3 of 500,000 take about 0.5 µs, and so at most does each entry of a long walk. Passing over the entries before a place takes about as long as `beating` if they're a tenth of the range or more. If they're fewer and scattered, it takes two to five times as long. bench/scale.stet, bench/load.stet and bench/paging.stet print these times, apart from the last.
 
 ## Memory
 **Allow one and a half times the entries' own size, plus 10 bytes for each,** whatever was removed or moved before. For a million entries, that's 46 MB if each takes 24 bytes, and 394 MB if each takes 256. A monitor that keeps one old sample in three peaks at about 39 and 345 MB. A tree that's only added to takes less, from 29 to 35 and from 267 to 302 MB.
@@ -110,8 +110,9 @@ Below, one entry *wins* against another if it has the better score, or ties and 
 prioritytree.stet and proved.stet have the claims, and tree/proofs/ has the lemmas. The proofs use stand-in types, which the code can't tell from yours: keys and scores that are 64-bit ids ranked in any order, and Int or `()` payloads. If you rely on these claims in a proof of your own, Stet proves them again for your types. `sh slow/callers.sh` does that for a program with floats, Text, tuples and optionals.
 
 ## What's only tested
-- The other limits on comparisons. `remove` makes at most 38b, `add` 46b (6b if it's refused), `put` 78b and `move` 90b, however far the entry goes. `beating` makes at most 16b, and 2 more for each entry that it lists. Starting a walk makes at most 20b, and each `next` 12b. `best_few` makes at most 20b, and 12b more for each entry that it lists. With a place, both make 12b more at the start for each entry in the range that doesn't come after it. tests/cost.tests counts them in trees of up to 16,000 entries, and tree/branch.tests counts a sample of calls in trees of up to five levels whose nodes are about to split or merge.
+- The other limits on comparisons. `remove` makes at most 38b, `add` 46b (6b if it's refused), `put` 78b and `move` 90b, however far the entry goes. `beating` makes at most 16b, and 2 more for each entry that it lists. Starting a walk makes at most 20b, and each `next` 12b. `best_few` makes at most 20b, and 12b more for each entry that it lists. With a place, both make 12 more at the start for each entry in the range that doesn't come after it. tests/cost.tests counts them in trees of up to 16,000 entries, and tree/branch.tests counts a sample of calls in trees of up to five levels whose nodes are about to split or merge.
 - The memory that a tree holds, over drawn removals and moves in tests/memory.tests. bench/memory.stet checks the peak of a whole program with a million entries.
+- That paging takes about as long as threshold queries, in bench/paging.stet.
 - The working memory of `best_few` and `walk`, in tests/cost.tests.
 - A removal that merges nodes on every level takes an entry up or down a level at most 3b times, in trees of up to five levels.
 - The calls return, without a panic, and quickly. tree/branch.tests checks the whole structure after every step, in trees of up to five levels whose nodes are about to split or merge. bench/scale.stet runs a million entries in sorted, tied and shuffled orders, and bench/load.stet checks millions of answers against those of an earlier tree. `sh bench/run.sh load` runs one of those.
@@ -125,4 +126,4 @@ It's McCreight's tree, which is a search tree by key and a heap by score at once
 
 An update follows one path, and now and then splits or merges nodes on it. Each of those shifts entries along one more path, so the rare update that does it on all h levels makes about h²/2 shifts. A tree has at most 16 levels, and that's then about 3b at most. A merge may have to split a neighbor first, but that leaves its parent as wide as it was, so it's the last. `move` looks up the new key, and then removes the entry and adds it again.
 
-A walk keeps a heap of candidates, each the best of some entries in one node and below it. It starts with a few from each level of the paths to the range's two ends, and taking one adds at most two more (tree/walk.stet).
+A walk keeps a heap of candidates, each the best of some entries in one node and below it. It starts with a few from each level of the paths to the range's two ends, and taking one adds at most two more (tree/walk.stet). Given a place, it first opens every candidate that doesn't come after it, in no order, and only then makes a heap of what's left.

@@ -155,7 +155,8 @@ pub fn PriorityTree.beating(self, range: KeyRange<K>, threshold: S) -> List<read
 // those whose scores tie, the first key comes first. The list borrows the entries.
 //
 // `threshold` keeps only the entries whose scores are better than it, and `after` only those that
-// come strictly after that place. Each entry that `after` leaves out costs as much as a listed one.
+// come strictly after that place. The entries before it cost about as much as `beating` would
+// take to list them.
 pub fn PriorityTree.best_few(
   self,
   range: KeyRange<K>,
@@ -253,9 +254,12 @@ fn PriorityTree.frontier(
     }
   }
 
-  var frontier = @root.frontier(@order, range.low, range.high)
-  if after is some(place) { frontier.skip_past(place, threshold) }
-  frontier
+  // Nothing after such a place could beat the threshold, however many entries come before it.
+  if after is some(place) and threshold is some(limit) and not @order.beats(place.score, limit) {
+    return Frontier.empty(@order)
+  }
+
+  @root.frontier(@order, range.low, range.high, after)
 }
 
 // Loop over one with `for`, or call `next`. It may be dropped at any point.

@@ -57,15 +57,17 @@ fn Pair.counted_frontier(
   order: Order<Int, Int>,
   low: Bound<Int>,
   high: Bound<Int>,
+  after: Place<Int, Int>?,
+  _passed_over: Int,
 ) -> Frontier<Int, Int, Int> {
-  // A threshold and a place make four more, for the first entry that's kept.
-  tested claim comparisons() + 4 <= 20 * @size_bits()
+  // A threshold makes one more if there's a place.
+  tested claim comparisons() + 1 <= 20 * @size_bits() + 12 * _passed_over
 
-  @root.frontier(order, low, high)
+  @root.frontier(order, low, high, after)
 }
 
 fn Pair.counted_take(self, edit frontier: Frontier<Int, Int, Int>) -> Row? {
-  // Those four are made for each entry that a place leaves out, too.
+  // This leaves room for a threshold's comparison.
   tested claim comparisons() + 4 <= 12 * @size_bits()
 
   Row { ..(try frontier.take_best(none)) }
@@ -208,8 +210,17 @@ fn Pair.check_queries(self, first: Int, end: Int, threshold: Int) {
   expect found.sorted_by(row => row.key) == expected
 
   order = lowest_wins()
-  var frontier = @counted_frontier(order, :inclusive(first), :exclusive(end))
-  in_order = inside.sorted_by(row => (row.score, row.key))
+  after: Place<Int, Int>? = if first % 2 == 0 {
+    none
+  } else {
+    Place { score: threshold, key: first }
+  }
+
+  in_order = inside
+    .filter(row => after is none or (row.score, row.key) > (threshold, first))
+    .sorted_by(row => (row.score, row.key))
+  var frontier =
+    @counted_frontier(order, :inclusive(first), :exclusive(end), after, inside.size - in_order.size)
 
   // Counting every step would leave fewer of the updates counted.
   counted = min(in_order.size, 3)

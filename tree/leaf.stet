@@ -2,7 +2,7 @@
 part proofs/leaf
 
 import ./bisection { bisect, halvings }
-import ./order { Bound, Entry, Order, Span, comparisons, per_bound, times_listed }
+import ./order { Bound, Entry, Order, Place, Span, comparisons, per_bound, times_listed }
 import ./probe { Probe }
 import ./proofs/ranked { is_ranked }
 import ./ranking as rankings { Ranking, Ranks, capacity }
@@ -108,6 +108,44 @@ pub fn Leaf.ranks_in(self, order: Order<K, S>, low: Bound<K>, high: Bound<K>) ->
   }
 
   @ranking.ranks_in(first, end)
+}
+
+// Those of these ranks whose entries come after a place.
+pub inline fn Leaf.ranks_after(
+  self,
+  order: Order<K, S>,
+  ranks: Ranks,
+  place: Place<K, S>,
+) -> Ranks {
+  spec is_ready = @is_sound(order) and ranks.is_within(@entries.size)
+
+  claim if is_ready {
+    result.is_within(@entries.size) and every entry: Entry<K, S, P> {
+      @holds_among(order, result, entry)
+        == (@holds_among(order, ranks, entry) and order.follows(entry, place))
+    }
+  }
+
+  var later = ranks, untried = ranks
+  proof if is_ready { entries_have_ranks(order, self) }
+  while untried.take_best() is some(rank) {
+    invariant identical(later, untried)
+    invariant if is_ready {
+      every r in 0..capacity {
+        if later.has(r) {
+          ranks.has(r)
+        } else {
+          not (ranks.has(r) and order.follows(@entries[@ranking.item(r)], place))
+        }
+      }
+    }
+
+    proof if is_ready { rest_are_no_better(order, self, rank) }
+    if order.is_past(@ranked(rank), place) { break }
+    later = untried
+  }
+
+  later
 }
 
 // The best entry in a range of keys.

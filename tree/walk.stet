@@ -2,7 +2,8 @@
 //
 // A heap holds a few candidates, each of which stands for entries that it outranks. Taking one adds
 // at most two more: the next best item of its node, and the best of the child below it. So no node
-// is read before it's needed, apart from those on the paths to the range's two ends.
+// is read before it's needed, apart from those on the paths to the range's two ends, and those that
+// hold entries before a place.
 part of branch
 
 // The entries of a range that are still to be handed out.
@@ -24,17 +25,37 @@ type Followers<K: Owned + Copy, S: Owned, P: Owned> =
   // The child at this index, whose top is the candidate, and each top and child with these ranks.
   | in_branch(read Branch<K, S, P>, Int, Ranks)
 
-pub fn Root.frontier(self, order: Order<K, S>, low: Bound<K>, high: Bound<K>) -> Frontier<K, S, P> {
+pub fn Frontier.empty(order: Order<K, S>) -> Frontier<K, S, P> {
+  from order
+  claim identical(result.order, order)
+  claim if order.is_lawful() {
+    result.is_sound() and every entry: Entry<K, S, P> { not result.holds(entry) }
+  }
+
+  Frontier { order, candidates: Heap() }
+}
+
+pub fn Root.frontier(
+  self,
+  order: Order<K, S>,
+  low: Bound<K>,
+  high: Bound<K>,
+  after: Place<K, S>?,
+) -> Frontier<K, S, P> {
   from self, order
   claim identical(result.order, order)
   claim if @is_sound(order) {
     result.is_sound() and every entry: Entry<K, S, P> {
-      result.holds(entry) == (@holds(order, entry) and order.admits(entry.key, low, high))
+      result.holds(entry)
+        == (@holds(order, entry)
+          and order.admits(entry.key, low, high)
+          and order.follows(entry, after))
     }
   }
 
   var found = List<Candidate<K, S, P>>()
   if not @is_empty() { @branch.gather(order, low, high, edit found) }
+  if after is some(place) { found = skip_past(order, found, place) }
   frontier = Frontier {
     order,
     candidates: Heap.of(found, (a, b) => order.outranks(a.entry, b.entry)),
@@ -46,7 +67,9 @@ pub fn Root.frontier(self, order: Order<K, S>, low: Bound<K>, high: Bound<K>) ->
 
     // Each entry in the range is counted once, and the tree's keys are unique.
     prove every entry: Entry<K, S, P> {
-      frontier.count(entry) == Int(@holds(order, entry) and order.admits(entry.key, low, high))
+      frontier.count(entry) == Int(
+        @holds(order, entry) and order.admits(entry.key, low, high) and order.follows(entry, after)
+      )
     }
 
     prove every a: Entry<K, S, P> {
@@ -162,6 +185,54 @@ fn Branch.gather_child(
       if leaf_candidate(order, leaf, ranks) is some(candidate) { found.push(candidate) }
     }
   }
+}
+
+// Returns candidates that stand for just those of the entries that come after a place. The others
+// needn't be dropped in order, so there's no heap yet, and each costs only a few comparisons.
+fn skip_past<K: Owned + Copy, S: Owned, P: Owned>(
+  order: Order<K, S>,
+  take pending: List<Candidate<K, S, P>>,
+  place: Place<K, S>,
+) -> List<Candidate<K, S, P>> {
+  from pending
+  spec is_ready = order.is_lawful() and are_sound(order, old pending)
+
+  claim if is_ready {
+    are_sound(order, result) and every entry: Entry<K, S, P> {
+      count_among(order, result, entry) == count_after(order, old pending, place, entry)
+    }
+  }
+
+  var kept = List<Candidate<K, S, P>>()
+  while pending.pop() is some(candidate) {
+    invariant if is_ready { are_sound(order, pending) and are_sound(order, kept) }
+    invariant if is_ready {
+      every entry: Entry<K, S, P> {
+        count_among(order, kept, entry) + count_after(order, pending, place, entry)
+          == count_after(order, old pending, place, entry)
+      }
+    }
+
+    if order.is_past(candidate.entry, place) {
+      kept.push(candidate)
+      continue
+    }
+
+    match candidate.followers {
+      :nobody => {}
+      :in_leaf(leaf, ranks) => {
+        later = leaf.ranks_after(order, ranks, place)
+        if leaf_candidate(order, leaf, later) is some(next) { kept.push(next) }
+      }
+      :in_branch(branch, index, ranks) => {
+        proof if is_ready { child_is_sound(order, branch, index) }
+        if branch.candidate(order, ranks) is some(next) { pending.push(next) }
+        if branch.children.candidate(order, index) is some(next) { pending.push(next) }
+      }
+    }
+  }
+
+  kept
 }
 
 // The candidate for the tops that have these ranks, and their children, unless they hold nothing.
@@ -324,36 +395,4 @@ fn Frontier.add(edit self, take candidate: Candidate<K, S, P>?) {
   if candidate is some(added) {
     @candidates.push(added, (a, b) => order.outranks(a.entry, b.entry))
   }
-}
-
-// Drops the entries that don't come after a place. It stops early at one that fails the threshold,
-// since all that are left then do.
-pub fn Frontier.skip_past(edit self, place: Place<K, S>, threshold: read S?) {
-  spec is_ready = (old self).is_sound()
-
-  claim identical(@order, old @order)
-  claim if is_ready {
-    @is_sound() and every entry: Entry<K, S, P> {
-      if @order.clears(entry.score, threshold) {
-        @holds(entry) == ((old self).holds(entry) and @order.follows(entry, place))
-      }
-    }
-  }
-
-  while @candidates.peek() is some(best) and not @order.is_past(best.entry, place) {
-    invariant if is_ready {
-      @is_sound() and every entry: Entry<K, S, P> {
-        if @holds(entry) {
-          (old self).holds(entry)
-        } else {
-          not ((old self).holds(entry) and @order.follows(entry, place))
-        }
-      }
-    }
-
-    proof if is_ready { first_is_best(self) }
-    if @take_best(threshold) is none { return }
-  }
-
-  proof if is_ready { first_is_best(self) }
 }

@@ -59,6 +59,16 @@ spec fn count_among<K: Owned + Copy, S: Owned, P: Owned>(
   candidates.sum(candidate => candidate.count(order, entry))
 }
 
+// The same, but 0 unless the entry comes after the place.
+spec fn count_after<K: Owned + Copy, S: Owned, P: Owned>(
+  order: Order<K, S>,
+  candidates: [Candidate<K, S, P>],
+  place: Place<K, S>,
+  entry: Entry<K, S, P>,
+) -> Int {
+  if order.follows(entry, place) { count_among(order, candidates, entry) } else { 0 }
+}
+
 spec fn are_sound<K: Owned + Copy, S: Owned, P: Owned>(
   order: Order<K, S>,
   candidates: [Candidate<K, S, P>],
