@@ -1,5 +1,6 @@
 // Tries the tree with types and comparisons of a user's own.
 import prioritytree { DuplicateKey, KeyRange, Place, PriorityTree, ascending, descending }
+import runtime
 import sim
 import tasks
 
@@ -64,6 +65,49 @@ test "a comparison that isn't strict is caught at the first entry" {
   expect tasks.isolated(() => add_one(ascending, descending)) succeeds
   expect tasks.isolated(() => add_one(is_at_most, descending)) fails tasks.StopReport { .. }
   expect tasks.isolated(() => add_one(ascending, is_at_most)) fails tasks.StopReport { .. }
+}
+
+type Pair = (Int, Int)
+
+// It puts each of (1, 9) and (2, 3) ahead of the other.
+fn has_a_smaller_part(a: Pair, b: Pair) -> Bool { a.0 < b.0 or a.1 < b.1 }
+
+test "two keys can't each come ahead of the other" {
+  sim.allow_panics(1)
+  call = each("add", "put", "move")
+  var tree = PriorityTree<Pair, Int, ()>.new(has_a_smaller_part, descending)
+  tree.add((1, 9), 10, ())
+  if call == "move" { tree.add((0, 0), 20, ()) }
+  expect tasks.isolated(() => {
+    var trial = copy tree
+    match call {
+      "add" => trial.add((2, 3), 20, ())
+      "put" => _ = trial.put((2, 3), 20, ())
+      else => _ = trial.move((0, 0), (2, 3))
+    }
+  }) fails tasks.StopReport { .. }
+
+  expect runtime.last_stop()?.message
+    == "a comparison has to be strict: it put each of two keys ahead of the other"
+}
+
+test "nor can two scores" {
+  sim.allow_panics(1)
+  expect tasks.isolated(() => {
+    var tree = PriorityTree<Int, Pair, ()>.new(ascending, has_a_smaller_part)
+    tree.add(1, (1, 9), ())
+    tree.add(2, (2, 3), ())
+  }) fails tasks.StopReport { .. }
+
+  expect runtime.last_stop()?.message
+    == "a comparison has to be strict: it put each of two scores ahead of the other"
+}
+
+test "the supplied comparison takes those pairs" {
+  keys = [(1, 9), (2, 3), (3, 1)]
+  var tree = PriorityTree<Pair, Pair, ()>.new(ascending, ascending)
+  for key in keys { tree.add(key, key, ()) }
+  for key in keys { expect tree.get(key)?.score == key }
 }
 
 unique type Bid { cents: Int }
