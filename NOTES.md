@@ -17,6 +17,7 @@
 11. Every query finds a moved entry at its new key, and only there.
 12. A tree's memory follows the entries that it holds now, whatever was removed or moved before. README.md gives the figure.
 13. A page costs about as much as its own entries, and a threshold query for those before its place. That goes for lists and walks alike, even if scores tie.
+14. No check refuses a comparison that I could sort by.
 
 ## Other rules that a user would notice
 - A score that ties with a threshold doesn't beat it.

@@ -56,7 +56,7 @@ demo/main.stet is a longer one, which finds the worst latencies in a window of t
 | `walk(range)` | Returns a `Walk`, which hands out the range's entries best first, to a `for` loop or by `next()`. | log n, and log n for each entry |
 | `size`, `is_empty()` | Counts the entries. | constant |
 
-- **Comparisons.** `key_order(a, b)` says whether a comes before b, and `score_order(a, b)` whether a is better. Pass `ascending`, `descending` or a named function of your own. It has to be a strict order that you could sort by, like `<`. Adding or moving an entry panics if it's like `<=`, but other faults in a comparison can give wrong answers. For floats, use `ascending` or `descending`, which put NaN last. They treat a pair or a record with a NaN in it as a NaN, whatever its other parts are, so `(1, NaN)` and `(2, NaN)` are the same key. If that matters, write a comparison that calls them on each part.
+- **Comparisons.** `key_order(a, b)` says whether a comes before b, and `score_order(a, b)` whether a is better. Pass `ascending`, `descending` or a named function of your own. It has to be a strict order that you could sort by, like `<`. Only some faults are caught (see Faulty comparisons). For floats, use `ascending` or `descending`, which put NaN last. They treat a pair or a record with a NaN in it as a NaN, whatever its other parts are, so `(1, NaN)` and `(2, NaN)` are the same key. If that matters, write a comparison that calls them on each part.
 - **Ties.** Of entries whose scores tie, the one whose key comes first is the best. A score that ties with a threshold doesn't beat it.
 - **Narrowing.** `best_few` and `walk` take two more arguments, alone or together. `threshold: score` keeps only the entries that beat it. `after: Place { score, key }` keeps only those that come strictly after that place, by score and then by key. The place needn't be an entry's, or lie in the range. Entries that are left out don't use up the count.
 - **Paging.** For the next page, pass the last score and key that you saw as the place. The tree may have changed since, and an entry that was rescored or moved comes where its new score or key puts it. A `Place` borrows its score and key, so if they're not plain values such as numbers, make it from copies of your own. **Entries in the range that come before the place cost about as much as `beating` would take to list them,** even if scores tie, so later pages cost more. Reading 200,000 entries in pages of 100 takes about 1.5 s, and twice as many take four times as long. To go far through a tree that isn't changing, keep one walk.
@@ -67,6 +67,16 @@ demo/main.stet is a longer one, which finds the worst latencies in a window of t
 - **Copies.** The tree keeps each key once, and a copy of some (see Memory). Scores and payloads are never copied, and queries lend their entries, so finish with an answer before you change the tree. An update may shift a few dozen entries in memory, so put a very large payload in a `Box`.
 
 With a million entries, an update takes up to 1 µs, or under 0.1 µs if keys arrive in order and leave oldest first with scores that don't trend. A `move` is two updates and a lookup, and takes 0.3 to 1.6 µs. `best` takes up to 0.7 µs. The best 3 of 500,000 take about 0.5 µs, and so at most does each entry of a long walk. Passing over the entries before a place takes about as long as `beating` if they're a tenth of the range or more. If they're fewer and scattered, it takes two to five times as long. bench/scale.stet, bench/load.stet and bench/paging.stet print these times, apart from the last.
+
+## Faulty comparisons
+One rule is checked, for keys and scores alike: **two values can't each come ahead of the other.** `add`, `put` and `move` try the entry's key and score against themselves, and against a few others that they meet on their way into the tree. If the rule is broken, they panic and say so.
+
+- That catches `<=` at the first entry.
+- It always catches a clash between a tree's first two entries. For example, `a.0 < b.0 or a.1 < b.1` puts each of `(1, 9)` and `(2, 3)` ahead of the other.
+- After that, it only tries a few pairs for each entry, so a rare clash can get through.
+- It can't catch a comparison that goes round in a circle, or has a value that ties with two others that don't tie. A plain `<` or `>` has one if a float is NaN.
+
+A fault that gets through can hide entries and give wrong answers.
 
 ## Memory
 **Allow one and a half times the entries' own size, plus 10 bytes for each,** whatever was removed or moved before. For a million entries, that's 46 MB if each takes 24 bytes, and 394 MB if each takes 256. A monitor that keeps one old sample in three peaks at about 39 and 345 MB. A tree that's only added to takes less, from 29 to 35 and from 267 to 302 MB.
@@ -119,7 +129,7 @@ prioritytree.stet and proved.stet have the claims, and tree/proofs/ has the lemm
 - `ascending` and `descending` on types other than Int, such as floats.
 - Text keys, and scores and payloads that can't be copied.
 
-Three things are checked as it runs, and panic: that a comparison doesn't put a new key or score ahead of itself, that a faulty one doesn't make a move lose its entry to a key that had seemed free, and that the tree doesn't outgrow 16 levels, which would take 2^50 entries.
+Three things are checked as it runs, and panic: that a comparison doesn't put a new key or score ahead of itself, or both ahead of and behind one of the few that it's tried against, that a faulty one doesn't make a move lose its entry to a key that had seemed free, and that the tree doesn't outgrow 16 levels, which would take 2^50 entries.
 
 ## How it works
 It's McCreight's tree, which is a search tree by key and a heap by score at once, in the shape of a B-tree with nodes up to 32 wide. A branch holds the best remaining entry of each child, and each node ranks its entries by score in one vector of bytes, so a query reads little besides what it reports. tree/branch.stet is the place to start reading.

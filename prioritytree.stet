@@ -63,8 +63,8 @@ pub fn descending<T: Ordered>(a: T, b: T) -> Bool { a == a and (b < a or b != b)
 
 // Makes an empty tree. `key_order(a, b)` says whether key a comes before b, and `score_order(a, b)`
 // whether score a is better than b. Each has to be a strict order that you could sort by, as `<` is
-// and `<=` isn't. Different values may tie. Adding an entry panics if a comparison puts its key
-// or its score ahead of itself, and so does moving one to such a key.
+// and `<=` isn't. Different values may tie. Adding or moving an entry panics if it finds that a
+// comparison puts a value ahead of itself, or each of two values ahead of the other.
 pub fn PriorityTree.new(
   take key_order: fn(K, K) -> Bool,
   take score_order: fn(S, S) -> Bool,

@@ -49,7 +49,8 @@ fn Branch.try_append_to_leaf(
     }
     :leaves(leaves) => {
       top = @tops[last] else return entry
-      if order.beats(entry.score, top.score) or leaves[last].entries.size >= most_entries(height) {
+      if order.strictly_beats(entry.score, top.score)
+          or leaves[last].entries.size >= most_entries(height) {
         return entry
       }
 

@@ -72,10 +72,10 @@ inline fn Branch.placing(self, order: Order<K, S>, index: Int, entry: Entry<K, S
     }
 
   top = @tops[index] else return :above
-  if order.is_before(top.key, entry.key) {
-    if order.beats(entry.score, top.score) { :above } else { :below }
+  if order.is_strictly_before(top.key, entry.key) {
+    if order.strictly_beats(entry.score, top.score) { :above } else { :below }
   } else if order.is_before(entry.key, top.key) {
-    if order.beats(top.score, entry.score) { :below } else { :above }
+    if order.strictly_beats(top.score, entry.score) { :below } else { :above }
   } else {
     :same_key
   }

@@ -18,6 +18,29 @@ pub fn Order.is_before(self, a: K, b: K) -> Bool { @keys(a, b) }
 
 pub fn Order.beats(self, a: S, b: S) -> Bool { @scores(a, b) }
 
+// These two are for comparing an entry that's on its way in with one that's there. They also ask
+// the other way round, and panic if each comes first. That costs nothing if the answer is no, so
+// even a refused `add` stays within its limit on comparisons.
+pub inline fn Order.is_strictly_before(self, a: K, b: K) -> Bool {
+  if not @is_before(a, b) { return false }
+  if @is_before(b, a) {
+    prove not @is_lawful()  // A comparison that you could sort by is never refused.
+    panic("a comparison has to be strict: it put each of two keys ahead of the other")
+  }
+
+  true
+}
+
+pub inline fn Order.strictly_beats(self, a: S, b: S) -> Bool {
+  if not @beats(a, b) { return false }
+  if @beats(b, a) {
+    prove not @is_lawful()  // The same goes for scores.
+    panic("a comparison has to be strict: it put each of two scores ahead of the other")
+  }
+
+  true
+}
+
 pub fn Order.is_same_key(self, a: K, b: K) -> Bool { not @is_before(a, b) and not @is_before(b, a) }
 
 // The better score wins, and the first key settles a tie. No two entries of a tree have the same

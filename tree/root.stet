@@ -89,7 +89,7 @@ pub inline fn Root.insert(
   }
 
   if @ceiling is some(ceiling) {
-    if not order.is_before(ceiling, entry.key) {
+    if not order.is_strictly_before(ceiling, entry.key) {
       left_out = @insert_anywhere(order, entry, on_duplicate)
       proof if is_ready and (left_out is none or on_duplicate is :replace) {
         only_its_entry_changed(order, old self, self, key, left_out, old entry)
