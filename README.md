@@ -56,12 +56,12 @@ demo/main.stet is a longer one, which finds the worst latencies in a window of t
 | `walk(range)` | Returns a `Walk`, which hands out the range's entries best first, to a `for` loop or by `next()`. | log n, and log n for each entry |
 | `size`, `is_empty()` | Counts the entries. | constant |
 
-- **Comparisons.** `key_order(a, b)` says whether a comes before b, and `score_order(a, b)` whether a is better. Pass `ascending`, `descending` or a named function of your own. It has to be a strict order that you could sort by, like `<`. Only some faults are caught (see Faulty comparisons). For floats, use `ascending` or `descending`, which put NaN last. They treat a pair or a record with a NaN in it as a NaN, whatever its other parts are, so `(1, NaN)` and `(2, NaN)` are the same key. If that matters, write a comparison that calls them on each part.
+- **Comparisons.** `key_order(a, b)` says whether a comes before b, and `score_order(a, b)` whether a is better. Pass `ascending`, `descending` or a named function of your own. It has to be a strict order that you could sort by, like `<`. Only some faults are caught (see Faulty comparisons). **Never compare floats by a plain `<` or `>`** (see Floats).
 - **Ties.** Of entries whose scores tie, the one whose key comes first is the best. A score that ties with a threshold doesn't beat it.
 - **Narrowing.** `best_few` and `walk` take two more arguments, alone or together. `threshold: score` keeps only the entries that beat it. `after: Place { score, key }` keeps only those that come strictly after that place, by score and then by key. The place needn't be an entry's, or lie in the range. Entries that are left out don't use up the count.
 - **Paging.** For the next page, pass the last score and key that you saw as the place. The tree may have changed since, and an entry that was rescored or moved comes where its new score or key puts it. A `Place` borrows its score and key, so if they're not plain values such as numbers, make it from copies of your own. **Entries in the range that come before the place cost about as much as `beating` would take to list them,** even if scores tie, so later pages cost more. Reading 200,000 entries in pages of 100 takes about 1.5 s, and twice as many take four times as long. To go far through a tree that isn't changing, keep one walk.
 - **Walks** can be dropped at any point, and stay ended once they've ended. Any number can be under way at once, beside other queries, but the tree can't change until the last use of each. A list's or a walk's working memory grows with the entries taken and those before any place, and not with the range or the count. It's one list, so now and then a step also pays for that to grow.
-- **Keys are unique.** If yours can repeat, use a pair such as `(time, id)`, as the demo does.
+- **Keys are unique.** If yours can repeat, use a pair such as `(time, id)`, as the demo does. If the time is a float, compare the pairs as Floats shows.
 - **Moving** keeps an entry's score and payload, and frees its old key. A move that returns false or fails changes nothing. If no entry has the first key, it returns false, whether or not the new key is taken. If the two keys are the same by the tree's comparison, it counts as moved, and the entry carries the key as you newly gave it, as in `move("ASHBY", "Ashby")` where keys ignore case.
 - **Ranges** are `KeyRange.closed(a, b)`, `KeyRange.half_open(a, b)`, `KeyRange.all()`, or any two bounds, as in `KeyRange { low: :exclusive(a), high: :unbounded }`. One that ends before it starts is empty.
 - **Copies.** The tree keeps each key once, and a copy of some (see Memory). Scores and payloads are never copied, and queries lend their entries, so finish with an answer before you change the tree. An update may shift a few dozen entries in memory, so put a very large payload in a `Box`.
@@ -77,6 +77,42 @@ One rule is checked, for keys and scores alike: **two values can't each come ahe
 - It can't catch a comparison that goes round in a circle, or has a value that ties with two others that don't tie. A plain `<` or `>` has one if a float is NaN.
 
 A fault that gets through can hide entries and give wrong answers.
+
+## Floats
+**With a plain `<` or `>`, one NaN can silence your alarms.** Compare the scores NaN, 1.5 and 900 by `>`, and the best may be the NaN, and nothing may beat 100. No check can catch that, since the NaN looks like a tie. A NaN key would match any other.
+
+For a float by itself, pass `ascending` or `descending`, which put NaN last. Don't pass them for a pair or a record that has a float in it. They treat the whole value as a NaN if any part is, so `(NaN, 1)` and `(NaN, 2)` would be one key. Call them on each part instead:
+
+```stet
+import local/prioritytree { KeyRange, PriorityTree, ascending, descending }
+
+data Request { latency: F64, path: Text }
+
+// Compares records by one float part.
+fn is_slower(a: Request, b: Request) -> Bool { descending(a.latency, b.latency) }
+
+// Compares pairs by their first parts, and by their second only if the first tie.
+fn is_earlier(a: (F64, Int), b: (F64, Int)) -> Bool {
+  ascending(a.0, b.0) or (not ascending(b.0, a.0) and ascending(a.1, b.1))
+}
+
+fn main() {
+  nan = 0.0 / 0.0
+  var requests = PriorityTree<Int, Request, ()>.new(ascending, is_slower)
+  for id, latency in [nan, 1.5, 900.0] { requests.add(id, Request { latency, path: "/home" }, ()) }
+  if requests.best(KeyRange.all()) is some(worst) { Console.print("{worst.key}") }  // 2
+
+  limit = Request { latency: 100.0, path: "" }
+  for slow in requests.beating(KeyRange.all(), limit) { Console.print("{slow.key}") }  // 2
+
+  // The keys are a time and an id.
+  var samples = PriorityTree<(F64, Int), Int, ()>.new(is_earlier, descending)
+  _ = samples.put((nan, 1), 10, ())
+  _ = samples.put((nan, 2), 20, ())
+  _ = samples.remove((nan, 99))
+  Console.print("{samples.size}")  // 2
+}
+```
 
 ## Memory
 **Allow one and a half times the entries' own size, plus 10 bytes for each,** whatever was removed or moved before. For a million entries, that's 46 MB if each takes 24 bytes, and 394 MB if each takes 256. A monitor that keeps one old sample in three peaks at about 39 and 345 MB. A tree that's only added to takes less, from 29 to 35 and from 267 to 302 MB.
@@ -126,7 +162,7 @@ prioritytree.stet and proved.stet have the claims, and tree/proofs/ has the lemm
 - The working memory of `best_few` and `walk`, in tests/cost.tests.
 - A removal that merges nodes on every level takes an entry up or down a level at most 3b times, in trees of up to five levels.
 - The calls return, without a panic, and quickly. tree/branch.tests checks the whole structure after every step, in trees of up to five levels whose nodes are about to split or merge. bench/scale.stet runs a million entries in sorted, tied and shuffled orders, and bench/load.stet checks millions of answers against those of an earlier tree. `sh bench/run.sh load` runs one of those.
-- `ascending` and `descending` on types other than Int, such as floats.
+- `ascending` and `descending` on types other than Int, such as floats, and the comparisons that this page builds from them. test/readme.sh runs this page's programs.
 - Text keys, and scores and payloads that can't be copied.
 
 Three things are checked as it runs, and panic: that a comparison doesn't put a new key or score ahead of itself, or both ahead of and behind one of the few that it's tried against, that a faulty one doesn't make a move lose its entry to a key that had seemed free, and that the tree doesn't outgrow 16 levels, which would take 2^50 entries.

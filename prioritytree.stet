@@ -55,7 +55,8 @@ DuplicateKey is Shown {
 }
 
 // A comparison that puts smaller values first. Unlike a plain `<`, it's also safe for floats: a
-// value that doesn't equal itself, such as NaN, goes last.
+// value that doesn't equal itself, such as NaN, goes last. So do all pairs and records that have a
+// NaN in them, and they all tie, so call this on each of their parts instead.
 pub fn ascending<T: Ordered>(a: T, b: T) -> Bool { a == a and (a < b or b != b) }
 
 // A comparison that puts larger values first. NaN goes last here too.

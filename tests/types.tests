@@ -44,6 +44,33 @@ test "pairs with a NaN anywhere in them go last, and tie" {
   expect tree.add((3, nan), (0, 0.0), "another") fails DuplicateKey {}
 }
 
+// README.md shows these two.
+data Request { latency: F64, path: Text }
+
+fn is_slower(a: Request, b: Request) -> Bool { descending(a.latency, b.latency) }
+
+fn is_earlier(a: (F64, Int), b: (F64, Int)) -> Bool {
+  ascending(a.0, b.0) or (not ascending(b.0, a.0) and ascending(a.1, b.1))
+}
+
+// Two values can't each come first, and if a is ahead of c, then b is behind a or ahead of c.
+fn check_sortable<T>(a: T, b: T, c: T, is_ahead: fn(T, T) -> Bool) {
+  expect not (is_ahead(a, b) and is_ahead(b, a))
+  expect not is_ahead(a, c) or is_ahead(a, b) or is_ahead(b, c)
+}
+
+fn each_float() -> F64 {
+  each(0.0 / 0.0, -F64.infinity(), -0.0, 0.0, 1.5, F64.infinity())
+}
+
+test "comparisons that call the supplied ones on each part can be sorted by, whatever the floats" {
+  (x, y, z) = (each_float(), each_float(), each_float())
+  requests = [x, y, z].map(latency => Request { latency, path: "" })
+  check_sortable(requests[0], requests[1], requests[2], is_slower)
+  check_sortable((x, 1), (y, each(0..=2)), (z, each(0..=2)), is_earlier)
+  expect is_earlier((x, 1), (x, 2))
+}
+
 unique type Ticket { number: Int }
 
 test "a payload needn't be copyable" {
