@@ -1,7 +1,7 @@
 # Notes
 
 ## Open questions about the spec
-- **What if an entry is moved to a key that another entry has?** The ticket doesn't say. Here the move fails with `DuplicateKey`, as `add` does, and both entries stay as they were. Replacing the other entry would break rule 4, and keys are unique. To replace it, `remove` it first.
+None.
 
 ## Rules that must always hold
 1. The best entry in a range is the one that I'd find by scanning every entry.
@@ -18,6 +18,7 @@
 12. A tree's memory follows the entries that it holds now, whatever was removed or moved before. README.md gives the figure.
 13. A page costs about as much as its own entries, and a threshold query for those before its place. That goes for lists and walks alike, even if scores tie.
 14. No check refuses a comparison that I could sort by.
+15. A move onto another entry's key fails with `DuplicateKey`, as an add does, and changes nothing.
 
 ## Other rules that a user would notice
 - A score that ties with a threshold doesn't beat it.

@@ -63,6 +63,7 @@ demo/main.stet is a longer one, which finds the worst latencies in a window of t
 - **Walks** can be dropped at any point, and stay ended once they've ended. Any number can be under way at once, beside other queries, but the tree can't change until the last use of each. A list's or a walk's working memory grows with the entries taken and those before any place, and not with the range or the count. It's one list, so now and then a step also pays for that to grow.
 - **Keys are unique.** If yours can repeat, use a pair such as `(time, id)`, as the demo does. If the time is a float, compare the pairs as Floats shows.
 - **Moving** keeps an entry's score and payload, and frees its old key. A move that returns false or fails changes nothing. If no entry has the first key, it returns false, whether or not the new key is taken. If the two keys are the same by the tree's comparison, it counts as moved, and the entry carries the key as you newly gave it, as in `move("ASHBY", "Ashby")` where keys ignore case.
+- **Moving a run** of entries takes the right order, since a move onto another entry's key fails even if that one is about to move too. **To move them later, start with the last. To move them earlier, start with the first.** So to move 10, 20 and 30 each 10 later, move 30, then 20, then 10. Later and last go by the tree's own order of keys. An entry outside the run can still be in the way, and a failure doesn't undo the moves before it, so ask `has` first if one might be.
 - **Ranges** are `KeyRange.closed(a, b)`, `KeyRange.half_open(a, b)`, `KeyRange.all()`, or any two bounds, as in `KeyRange { low: :exclusive(a), high: :unbounded }`. One that ends before it starts is empty.
 - **Copies.** The tree keeps each key once, and a copy of some (see Memory). Scores and payloads are never copied, and queries lend their entries, so finish with an answer before you change the tree. An update may shift a few dozen entries in memory, so put a very large payload in a `Box`.
 

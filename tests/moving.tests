@@ -68,3 +68,42 @@ test "an entry that's moved between pages comes where its new key puts it" {
   expect keys(tree.best_few(all, 3, after: Place { score: 90, key: 50 })) == [55, 5, 10]
   expect keys(tree.best_few(all, 3, after: Place { score: 50, key: 10 })) == [30]
 }
+
+type Samples = PriorityTree<Int, Int, ()>
+
+fn pairs(tree: Samples) -> List<(Int, Int)> {
+  tree.walk(KeyRange.all()).map(sample => (sample.key, sample.score)).sorted()
+}
+
+// Moves every entry, in README.md's order.
+fn shift(edit tree: Samples, offset: Int) {
+  var times = tree.walk(KeyRange.all()).map(sample => sample.key).sorted()
+  if offset > 0 { times.reverse() }
+  for time in times { expect tree.move(time, time + offset) }
+}
+
+test "a run can be moved later from its last entry, and earlier from its first" {
+  var tree = Samples.new(ascending, descending)
+  for score in 1..=3 { tree.add(10 * score, score, ()) }
+  expect tree.move(10, 20) fails DuplicateKey {}
+  expect pairs(tree) == [(10, 1), (20, 2), (30, 3)]
+
+  shift(edit tree, 10)
+  expect pairs(tree) == [(20, 1), (30, 2), (40, 3)]
+  shift(edit tree, -10)
+  expect pairs(tree) == [(10, 1), (20, 2), (30, 3)]
+}
+
+type SmallTime = Int where 0 <= it < 20
+type Offset = Int where -20 <= it <= 20
+
+test "in that order, no entry of a run is in another's way" (
+  times: List<SmallTime>,
+  offset: Offset,
+) {
+  var tree = Samples.new(ascending, descending)
+  for score, time in times { _ = tree.put(time, score, ()) }
+  expected = pairs(tree).map(((time, score)) => (time + offset, score))
+  shift(edit tree, offset)
+  expect pairs(tree) == expected
+}
