@@ -22,6 +22,8 @@ pub fn Order.beats(self, a: S, b: S) -> Bool { @scores(a, b) }
 // the other way round, and panic if each comes first. That costs nothing if the answer is no, so
 // even a refused `add` stays within its limit on comparisons.
 pub inline fn Order.is_strictly_before(self, a: K, b: K) -> Bool {
+  claim result == @keys(a, b) and not (result and @keys(b, a))
+
   if not @is_before(a, b) { return false }
   if @is_before(b, a) {
     prove not @is_lawful()  // A comparison that you could sort by is never refused.
@@ -32,6 +34,8 @@ pub inline fn Order.is_strictly_before(self, a: K, b: K) -> Bool {
 }
 
 pub inline fn Order.strictly_beats(self, a: S, b: S) -> Bool {
+  claim result == @scores(a, b) and not (result and @scores(b, a))
+
   if not @beats(a, b) { return false }
   if @beats(b, a) {
     prove not @is_lawful()  // The same goes for scores.
