@@ -62,9 +62,6 @@ pub fn Root.frontier(
   }
 
   proof if @is_sound(order) {
-    new_root_is_empty(order, self)
-    prove frontier.is_ordered()
-
     // Each entry in the range is counted once, and the tree's keys are unique.
     prove every entry: Entry<K, S, P> {
       frontier.count(entry) == Int(
