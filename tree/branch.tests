@@ -316,7 +316,7 @@ fn Pair.strained_leaf(edit self, first: Int, is_full: Bool, scores: Scores) -> L
   size = if is_full { capacity - @rng.below(3) } else { 1 + Int(@rng.chance(0.2)) }
   for key in first..first + size {
     row = Row { key, score: @next_score(scores), payload: -1 }
-    leaf.push(lowest_wins(), row)
+    leaf.push(lowest_wins(), row, capacity)
     @rows[key] = row
   }
 

@@ -55,7 +55,7 @@ fn Branch.try_append_to_leaf(
       }
 
       @leads.set(last, 0)
-      leaves[last].push(order, entry)
+      leaves[last].push(order, entry, most_entries(height))
     }
   }
 

@@ -6,7 +6,7 @@ import ./order { Bound, Entry, Order, Place, Span, comparisons, per_bound, times
 import ./probe { Probe }
 import ./proofs/ranked { is_ranked }
 import ./ranking as rankings { Ranking, Ranks, capacity }
-import ./room { append_snugly, insert_snugly, remove_snugly, split_snugly }
+import ./room { append_snugly, insert_snugly, push_snugly, remove_snugly, split_snugly }
 
 pub type Leaf<K: Owned + Copy, S: Owned, P: Owned> {
   pub readonly entries: List<Entry<K, S, P>> = [],
@@ -34,8 +34,6 @@ pub fn Leaf.start_next(edit self, _first: K, room: Int) -> Leaf<K, S, P> {
     entries_are_held(order, old self)
   }
 
-  // `push` may have doubled the list, which only the tree's last leaf can afford.
-  @entries.shrink_to_fit()
   var next = Leaf<K, S, P> { span: proof_only(Span { low: _first, high: @span.high }) }
   next.entries.reserve_exact(room)
   @span = proof_only(Span { low: @span.low, high: _first })
@@ -271,8 +269,8 @@ pub fn Leaf.insert(
   replaced
 }
 
-// Adds an entry whose key comes after all that are here.
-pub fn Leaf.push(edit self, order: Order<K, S>, take entry: Entry<K, S, P>) {
+// Adds an entry whose key comes after all that are here. The leaf is full at `room` entries.
+pub fn Leaf.push(edit self, order: Order<K, S>, take entry: Entry<K, S, P>, room: Int) {
   spec is_ready = (old self).has_room_for(order, (old entry).key)
     and (old self).ends_before(order, (old entry).key)
 
@@ -281,7 +279,7 @@ pub fn Leaf.push(edit self, order: Order<K, S>, take entry: Entry<K, S, P>) {
   index = @entries.size
   rank = @rank_for(order, entry.score, index, index)
   @ranking.insert(index, rank)
-  @entries.push(entry)
+  push_snugly(edit @entries, entry, room)
   proof if is_ready {
     entries_are_held(order, old self)
     counted_rank_fits(order, old self, old entry, index, rank)

@@ -7,14 +7,22 @@ fn step(size: Size) -> Int {
   if size < 12 { 2 } else { 4 }
 }
 
+fn to_next_step(size: Size) -> Int { step(size) - size % step(size) }
+
 // Inserts an item, and leaves the list with little spare capacity.
 pub inline fn insert_snugly<T>(edit items: List<T>, index: Int, take item: T) {
-  items.reserve_exact(step(items.size) - items.size % step(items.size))
+  items.reserve_exact(to_next_step(items.size))
   items.insert(index, item)
 }
 
+// The same at the end of a list that isn't meant to outgrow `room`. If it has that, it isn't moved.
+pub inline fn push_snugly<T>(edit items: List<T>, take item: T, room: Int) {
+  items.reserve_exact(min(to_next_step(items.size), room - items.size))
+  items.push(item)
+}
+
 // Removes an item, and leaves the list with little spare capacity. It shrinks first, which keeps
-// the item's room. Otherwise adding and removing one item could move the whole list each time.
+// the item's room, so that the next insertion doesn't have to move the list again.
 pub inline fn remove_snugly<T>(edit items: List<T>, index: Int) -> T {
   if items.size % step(items.size) == 0 { items.shrink_to_fit() }
   items.remove(index)
