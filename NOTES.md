@@ -1,7 +1,7 @@
 # Notes
 
 ## Open questions about the spec
-None.
+- **Is two to five times a threshold query "about as much" for an early page (rule 13)?** It's taken to be. That's the cost when the entries before the place are few and scattered, since a page opens the leaf under each of them and a threshold query needn't. Leaving those leaves for later would take `next` over its limit on comparisons. Paging to the end costs the same as the threshold queries.
 
 ## Rules that must always hold
 1. The best entry in a range is the one that I'd find by scanning every entry.
@@ -12,7 +12,7 @@ None.
 6. No order of keys or scores makes it slow. Each update and each search for the best takes logarithmic time, and a threshold query takes that plus the size of its output.
 7. A list or a walk of a range's best entries gives exactly what I'd get by scanning the range, filtering, sorting by score and then key, and keeping the first so many, however the tree was built.
 8. Paging to the end gives me each qualifying entry once, provided that it stayed untouched, whatever else was added, removed, rescored or moved between pages.
-9. No order of keys or scores makes the first few entries of a wide range slow to get. Starting takes logarithmic time, and so, at most, does each entry that's taken. Working memory grows with those entries and any before the place, and not with the range's size. A step may now and then also pay for that memory to grow, so long as that's constant for each entry on average.
+9. No order of keys or scores makes the first few entries of a wide range slow to get. Starting takes logarithmic time, apart from a place's cost in rule 13, and so, at most, does each entry that's taken. Working memory grows with those entries and any before the place, and not with the range's size. A step may now and then also pay for that memory to grow, so long as that's constant for each entry on average.
 10. A moved entry keeps its score and its payload.
 11. Every query finds a moved entry at its new key, and only there.
 12. A tree's memory follows the entries that it holds now, whatever was removed or moved before. README.md gives the figure.

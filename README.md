@@ -67,7 +67,7 @@ demo/main.stet is a longer one, which finds the worst latencies in a window of t
 - **Ranges** are `KeyRange.closed(a, b)`, `KeyRange.half_open(a, b)`, `KeyRange.all()`, or any two bounds, as in `KeyRange { low: :exclusive(a), high: :unbounded }`. One that ends before it starts is empty.
 - **Copies.** The tree keeps each key once, and a copy of some (see Memory). Scores and payloads are never copied, and queries lend their entries, so finish with an answer before you change the tree. An update may shift a few dozen entries in memory, so put a very large payload in a `Box`.
 
-With a million entries, an update takes up to 1 µs, or under 0.1 µs if keys arrive in order and leave oldest first with scores that don't trend. A `move` is two updates and a lookup, and takes 0.3 to 1.6 µs. `best` takes up to 0.7 µs. The best 3 of 500,000 take about 0.5 µs, and so at most does each entry of a long walk. Passing over the entries before a place takes about as long as `beating` if they're a tenth of the range or more. If they're fewer and scattered, it takes two to five times as long. bench/scale.stet, bench/load.stet and bench/paging.stet print these times, apart from the last.
+With a million entries, an update takes up to 1 µs, or under 0.1 µs if keys arrive in order and leave oldest first with scores that don't trend. A `move` is two updates and a lookup, and takes 0.3 to 1.6 µs. `best` takes up to 0.7 µs. The best 3 of 500,000 take about 0.5 µs, and so at most does each entry of a long walk. Passing over the entries before a place takes about as long as `beating` if they're a tenth of the range or more. If they're fewer and scattered, it takes two to five times as long. bench/scale.stet, bench/load.stet and bench/paging.stet print most of these times.
 
 ## Faulty comparisons
 One rule is checked, for keys and scores alike: **two values can't each come ahead of the other.** `add`, `put` and `move` try the entry's key and score against themselves, and against a few others that they meet on their way into the tree. If the rule is broken, they panic and say so.
