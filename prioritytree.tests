@@ -1,17 +1,9 @@
-fn towns() -> PriorityTree<Int, Int, Text> {
-  var tree = PriorityTree<Int, Int, Text>.new(ascending, descending)
-  tree.add(40, 900, "Dunmore")
-  tree.add(10, 300, "Ashby")
-  tree.add(30, 700, "Colne")
-  tree.add(50, 100, "Elham")
-  tree.add(20, 700, "Brill")
-  tree
-}
+import ./tests/helpers { towns }
 
 test "an entry is found by its key" {
   tree = towns()
   expect tree.size == 5 and not tree.is_empty()
-  expect tree.get(30) == Entry { key: 30, score: 700, payload: "Colne" }
+  expect tree.get(30) == Entry { key: 30, score: 50, payload: "Colne" }
   expect tree.get(35) is none and not tree.has(35)
 }
 
@@ -37,14 +29,14 @@ test "a move that's refused, or finds no entry, changes nothing" {
 
 test "the best entry is looked for only in the range" {
   tree = towns()
-  expect tree.best(KeyRange.all())?.payload == "Dunmore"
+  expect tree.best(KeyRange.all())?.payload == "Brill"
   expect tree.best(KeyRange.closed(30, 40))?.payload == "Dunmore"
   expect tree.best(KeyRange.half_open(30, 40))?.payload == "Colne"
-  expect tree.best(KeyRange { low: :exclusive(40) })?.payload == "Elham"
+  expect tree.best(KeyRange { low: :exclusive(20) })?.payload == "Elton"
 }
 
 test "the first key wins a tie" {
-  expect towns().best(KeyRange.closed(10, 30))?.payload == "Brill"
+  expect towns().best(KeyRange.closed(20, 50))?.payload == "Brill"
 }
 
 test "a range that's vacant, empty or backward has no best entry" {
@@ -54,23 +46,23 @@ test "a range that's vacant, empty or backward has no best entry" {
 
 test "a score has to do better than tie with the threshold" {
   tree = towns()
-  expect tree.beating(KeyRange.all(), 700).map(town => town.key) == [40]
-  expect tree.beating(KeyRange.closed(10, 30), 699).map(town => town.key).sorted() == [20, 30]
+  expect tree.beating(KeyRange.all(), 70).map(town => town.key).sorted() == [20, 50]
+  expect tree.beating(KeyRange.closed(20, 40), 69).map(town => town.key).sorted() == [20, 40]
   expect tree.beating(KeyRange.closed(40, 20), 0).is_empty()
 }
 
 test "removing the best entry uncovers the next" {
   var tree = towns(), names = List<Text>()
   while tree.best(KeyRange.all())?.key is some(key) { names.push((try tree.remove(key)).payload) }
-  expect names == ["Dunmore", "Brill", "Colne", "Ashby", "Elham"]
+  expect names == ["Brill", "Elton", "Dunmore", "Ashby", "Colne"]
   expect tree.is_empty() and tree.remove(40) is none
 }
 
 test "put hands back the entry that it replaces" {
   var tree = towns()
-  expect tree.put(40, 5, "Derelict") == Entry { key: 40, score: 900, payload: "Dunmore" }
+  expect tree.put(20, 5, "Derelict") == Entry { key: 20, score: 90, payload: "Brill" }
   expect tree.put(60, 6, "Frome") is none
-  expect tree.size == 6 and tree.best(KeyRange.all())?.payload == "Brill"
+  expect tree.size == 6 and tree.best(KeyRange.all())?.payload == "Elton"
 }
 
 test "NaN goes last in both directions, and ties with itself" {

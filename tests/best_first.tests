@@ -1,5 +1,6 @@
 // Examples of taking a range's entries best first.
 import prioritytree { Entry, KeyRange, Place, PriorityTree, Walk, ascending, descending }
+import ./helpers { keys }
 
 type Tree = PriorityTree<Int, Int, ()>
 
@@ -13,7 +14,6 @@ fn filled(take tree: Tree) -> Tree {
 
 fn sample() -> Tree { filled(Tree.new(ascending, descending)) }
 
-fn keys(entries: [read Entry<Int, Int, ()>]) -> List<Int> { entries.map(entry => entry.key) }
 fn walked(take walk: Walk<Int, Int, ()>) -> List<Int> { (take walk).map(entry => entry.key) }
 
 test "a list has the best so many, or all if there are fewer" {

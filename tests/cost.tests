@@ -3,6 +3,7 @@
 import prioritytree { DuplicateKey, Entry, KeyRange, Place, PriorityTree, ascending }
 import random
 import sim
+import ./helpers { Scores, Sequence }
 
 const entry_count = 16_000
 
@@ -24,17 +25,10 @@ fn comparisons_in(call: fn()) -> Int { sim.bytes_allocated(() => call()) / bytes
 // The number of binary digits in a tree's size, or 1 if it's empty.
 fn size_bits(tree: Tree) -> Int { max(u64(tree.size).bit_width(), 1) }
 
-type Sequence = rising | falling | shuffled
-
-// The rows in the order that they arrive. Sorted ones each have the best score so far.
+// The rows in the order that they arrive. Unless they're shuffled, each has the best score so far.
 fn rows_in(sequence: Sequence) -> List<Row> {
-  var keys = List.filled_by(entry_count, i => i), rng = random.new(1)
-  match sequence {
-    :rising => {}
-    :falling => keys.reverse()
-    :shuffled => rng.shuffle(edit keys)
-  }
-
+  var rng = random.new(1)
+  keys = sequence.keys(entry_count, edit rng)
   List.filled_by(entry_count, i => {
     Row {
       key: keys[i],
@@ -148,22 +142,9 @@ test "no move in a small tree goes over its limit, whichever keys it names" {
   }
 }
 
-type Scores = tied | rising | falling | zigzag | shuffled
-
 fn tree_with(scores: Scores, take is_before: fn(Int, Int) -> Bool) -> Tree {
   var tree = Tree.new(is_before, is_before), rng = random.new(3)
-  for key in 0..entry_count {
-    score = match scores {
-      :tied => 7
-      :rising => key
-      :falling => -key
-      :zigzag => key % 100
-      :shuffled => rng.below(entry_count)
-    }
-
-    _ = tree.put(key, score, ())
-  }
-
+  for key in 0..entry_count { _ = tree.put(key, scores.at(key, entry_count, edit rng), ()) }
   tree
 }
 
@@ -221,7 +202,7 @@ test "a place that comes before every entry costs no more than starting a walk m
 // Nodes merge where the entries leave, and split where they arrive.
 test "no move goes over its limit, however far the entry goes" {
   set_time_limit(120s)
-  var tree = tree_with(each(Scores.tied, Scores.rising, Scores.shuffled), is_less)
+  var tree = tree_with(each(Scores.tied, Scores.rising, Scores.varied), is_less)
   for row in rows_in(each(Sequence.all)) {
     expect counted_move(edit tree, row.key, 2 * entry_count - 1 - row.key) == true
   }

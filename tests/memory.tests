@@ -4,6 +4,7 @@ import prioritytree { KeyRange, PriorityTree, ascending, descending }
 import random
 import runtime
 import tasks
+import ./helpers { Scores, Sequence }
 
 const sample_count = 6000
 
@@ -12,9 +13,6 @@ const spacing = 4
 
 type Percent = Int where 0 <= it <= 100
 type Period = Int where 1 <= it <= 60
-
-type Arrivals = rising | falling | shuffled
-type Scores = tied | rising | falling | varied
 
 type Change =
   // Of each run of `Period` keys, keeps the first so many percent.
@@ -37,21 +35,12 @@ type Monitor<P: Owned + Copy> {
 }
 
 fn Monitor.put(edit self, key: Int) {
-  score = match @scores {
-    :tied => 7
-    :rising => key
-    :falling => -key
-    :varied => @rng.below(1000)
-  }
-
+  score = @scores.at(key, 1000, edit @rng)
   _ = @tree.put(key, score, @payload)
 }
 
-fn Monitor.fill(edit self, arrivals: Arrivals) {
-  var keys = List.filled_by(sample_count, i => i * spacing)
-  if arrivals is :falling { keys.reverse() }
-  if arrivals is :shuffled { @rng.shuffle(edit keys) }
-  for key in keys { @put(key) }
+fn Monitor.fill(edit self, arrivals: Sequence) {
+  for i in arrivals.keys(sample_count, edit @rng) { @put(i * spacing) }
 }
 
 fn Monitor.next_key(edit self) -> Int {
@@ -95,7 +84,7 @@ fn bytes_left() -> Int {
 fn check_history<P: Owned + Copy>(
   entry_bytes: Int,
   payload: P,
-  arrivals: Arrivals,
+  arrivals: Sequence,
   scores: Scores,
   changes: [Change],
   seed: u64,
@@ -116,7 +105,7 @@ fn check_history<P: Owned + Copy>(
 
 test "a tree's memory follows its entries, whatever was removed or moved" (
   seed: u64,
-  arrivals: Arrivals,
+  arrivals: Sequence,
   scores: Scores,
   changes: [Change; 3],
 ) {

@@ -1,20 +1,8 @@
 // Examples of moving an entry to another key. tests/types.tests has those with other types of key.
 import prioritytree { DuplicateKey, Entry, KeyRange, Place, PriorityTree, ascending, descending }
+import ./helpers { Towns, keys, towns }
 
-type Towns = PriorityTree<Int, Int, Text>
 type Town = Entry<Int, Int, Text>
-
-fn towns() -> Towns {
-  var tree = Towns.new(ascending, descending)
-  tree.add(10, 50, "Ashby")
-  tree.add(20, 90, "Brill")
-  tree.add(30, 50, "Colne")
-  tree.add(40, 70, "Dunmore")
-  tree.add(50, 90, "Elton")
-  tree
-}
-
-fn keys(entries: [read Town]) -> List<Int> { entries.map(entry => entry.key) }
 
 fn is_as_it_was(tree: Towns) -> Bool {
   tree.size == 5 and tree.best_few(KeyRange.all(), 9) == towns().best_few(KeyRange.all(), 9)

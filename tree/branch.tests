@@ -1,5 +1,7 @@
 // Updates trees of up to five levels beside a plain table of entries, and checks their structure.
 import random
+import /tests/helpers as patterns { Scores, Sequence }
+import ./helpers { lowest_wins }
 
 type Row = Entry<Int, Int, Int>
 
@@ -11,9 +13,6 @@ type Pair {
   size: Int = 0,
   steps_taken: Int = 0,
 }
-
-fn is_less(a: Int, b: Int) -> Bool { a < b }
-fn lowest_wins() -> Order<Int, Int> { Order { keys: is_less, scores: is_less } }
 
 fn Pair.new(key_count: Size, seed: u64) -> Pair {
   Pair { root: Root(), rows: List.filled(key_count, none), rng: random.new(seed) }
@@ -229,35 +228,14 @@ fn Pair.check_queries(self, first: Int, end: Int, threshold: Int) {
   expect frontier.take_best(none) is none
 }
 
-type Sequence = rising | falling | outside_in | shuffled
-
-fn Pair.keys_in(edit self, sequence: Sequence) -> List<Int> {
-  count = @rows.size
-  var keys = List.filled_by(count, i => i)
-  match sequence {
-    :rising => {}
-    :falling => keys.reverse()
-    :outside_in => keys.sort_by(key => min(key, count - 1 - key))
-    :shuffled => @rng.shuffle(edit keys)
-  }
-
-  keys
-}
-
-type Scores = tied | few | varied | improving
-
+// The lowest score wins here, so each falling one is the best so far.
 fn Pair.next_score(edit self, scores: Scores) -> Int {
-  match scores {
-    :tied => 0
-    :few => @rng.below(5)
-    :varied => @rng.below(1_000_000)
-    :improving => -@steps_taken
-  }
+  scores.at(@steps_taken, 1_000_000, edit @rng)
 }
 
 // One step in four also makes a random update. Returns the tree's height when it was full.
 fn Pair.fill_and_empty(edit self, arrivals: Sequence, departures: Sequence, scores: Scores) -> Int {
-  for key in @keys_in(arrivals) {
+  for key in arrivals.keys(@rows.size, edit @rng) {
     @insert(key, @next_score(scores), :refuse)
     if @rng.chance(0.25) and @rows[@rng.below(@rows.size)]?.key is some(other) {
       @insert(other, @next_score(scores), if @rng.chance(0.5) { :refuse } else { :replace })
@@ -265,7 +243,7 @@ fn Pair.fill_and_empty(edit self, arrivals: Sequence, departures: Sequence, scor
   }
 
   full_height = @root.height
-  for key in @keys_in(departures) {
+  for key in departures.keys(@rows.size, edit @rng) {
     @remove(key)
     other = @rng.below(@rows.size)
     if @rng.chance(0.25) and @rows[other] is none {
@@ -284,7 +262,8 @@ test "the tree stays sound in whatever order keys come and go" {
   set_time_limit(120s)
   set_max_claim_steps(1_000_000_000)
   var pair = Pair(1500, 1)
-  expect pair.fill_and_empty(each(Sequence.all), each(Sequence.all), each(Scores.all)) == 2
+  scores = each(Scores.tied, Scores.few, Scores.varied, Scores.falling)
+  expect pair.fill_and_empty(each(Sequence.all), each(Sequence.all), scores) == 2
 }
 
 test "a tree of three levels stays sound" {
@@ -292,7 +271,7 @@ test "a tree of three levels stays sound" {
   set_max_claim_steps(1_000_000_000)
   var pair = Pair(24_000, 2)
   sequence = each(Sequence.all)
-  expect pair.fill_and_empty(sequence, sequence, each(Scores.few, Scores.improving)) == 3
+  expect pair.fill_and_empty(sequence, sequence, each(Scores.few, Scores.falling)) == 3
 }
 
 test "the tree stays sound through generated updates" (
@@ -373,7 +352,7 @@ fn Pair.disturb(edit self, steps: Int, scores: Scores) {
   for _ in 0..steps {
     leaf = (first_leaf + @rng.below(4)) % leaf_count
     key = leaf * keys_per_leaf + [0, 0, 1, capacity + @rng.below(8)][@rng.below(4)]
-    score = @next_score(if @rng.chance(0.5) { :improving } else { scores })
+    score = @next_score(if @rng.chance(0.5) { :falling } else { scores })
     match @rng.below(3) {
       0 => @insert(key, score, :refuse)
       1 => @insert(key, score, :replace)

@@ -1,3 +1,5 @@
+import ./helpers { lowest_wins }
+
 type Row = Entry<Int, Int, Int>
 type TestLeaf = Leaf<Int, Int, Int>
 type SmallKey = Int where 0 <= it < 12
@@ -8,9 +10,6 @@ type Step =
   | remove(SmallKey)
   | pop_and_demote
   | split_and_append(SmallKey)
-
-fn is_less(a: Int, b: Int) -> Bool { a < b }
-fn lowest_wins() -> Order<Int, Int> { Order { keys: is_less, scores: is_less } }
 
 fn best_first(rows: [Row]) -> List<Row> { rows.sorted_by(row => (row.score, row.key)) }
 
