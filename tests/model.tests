@@ -17,14 +17,16 @@ type Step =
   | remove(SmallKey)
   | move(SmallKey, SmallKey)
 
-type Pair { tree: PriorityTree<Int, Int, Int>, rows: List<Row> = [], steps_taken: Int = 0 }
+type TreeAndList { tree: PriorityTree<Int, Int, Int>, rows: List<Row> = [], steps_taken: Int = 0 }
 
-fn Pair.new() -> Pair { Pair { tree: PriorityTree.new(ascending, descending) } }
+fn TreeAndList.new() -> TreeAndList {
+  TreeAndList { tree: PriorityTree.new(ascending, descending) }
+}
 
-fn Pair.row(self, key: Int) -> Row? { @rows.first_where(row => row.key == key) }
+fn TreeAndList.row(self, key: Int) -> Row? { @rows.first_where(row => row.key == key) }
 
 // The step's number is the payload, so an entry can't pass for an older one with the same key.
-fn Pair.add(edit self, key: Int, score: Int) {
+fn TreeAndList.add(edit self, key: Int, score: Int) {
   @steps_taken += 1
   if @row(key) is none {
     @tree.add(key, score, @steps_taken)
@@ -34,19 +36,19 @@ fn Pair.add(edit self, key: Int, score: Int) {
   }
 }
 
-fn Pair.put(edit self, key: Int, score: Int) {
+fn TreeAndList.put(edit self, key: Int, score: Int) {
   @steps_taken += 1
   expect @tree.put(key, score, @steps_taken) == @row(key)
   @rows.retain(row => row.key != key)
   @rows.push(Row { key, score, payload: @steps_taken })
 }
 
-fn Pair.remove(edit self, key: Int) {
+fn TreeAndList.remove(edit self, key: Int) {
   expect @tree.remove(key) == @row(key)
   @rows.retain(row => row.key != key)
 }
 
-fn Pair.move(edit self, key: Int, new_key: Int) {
+fn TreeAndList.move(edit self, key: Int, new_key: Int) {
   if @row(key) is none {
     expect not @tree.move(key, new_key)
   } else if new_key != key and @row(new_key) is not none {
@@ -66,7 +68,7 @@ fn is_inside(key: Int, range: KeyRange<Int>) -> Bool {
   not (range.high is :exclusive(end) and key >= end)
 }
 
-fn Pair.check_queries(self, range: KeyRange<Int>, thresholds: [Int]) {
+fn TreeAndList.check_queries(self, range: KeyRange<Int>, thresholds: [Int]) {
   inside = @rows.filter(row => is_inside(row.key, range))
   expect @tree.best(range) == inside.min_by(row => (-row.score, row.key))
   in_order = inside.sorted_by(row => (-row.score, row.key))
@@ -83,7 +85,7 @@ fn Pair.check_queries(self, range: KeyRange<Int>, thresholds: [Int]) {
   }
 }
 
-fn Pair.check_page(
+fn TreeAndList.check_page(
   self,
   range: KeyRange<Int>,
   count: Int,
@@ -105,7 +107,7 @@ fn every_bound(key_count: Int) -> List<Bound<Int>> {
   bounds
 }
 
-fn Pair.check_every_range(self, key_count: Int) {
+fn TreeAndList.check_every_range(self, key_count: Int) {
   bounds = every_bound(key_count)
   for low in bounds {
     for high in bounds { @check_queries(KeyRange { low, high }, [-1, 0, 1, 2, 3]) }
@@ -114,20 +116,20 @@ fn Pair.check_every_range(self, key_count: Int) {
 
 test "it agrees with a list after any steps" (steps: List<Step>) {
   set_time_limit(120s)
-  var pair = Pair()
+  var both = TreeAndList()
   for step in steps {
     match step {
-      :add(key, score) => pair.add(key, score)
-      :put(key, score) => pair.put(key, score)
-      :remove(key) => pair.remove(key)
-      :move(key, new_key) => pair.move(key, new_key)
+      :add(key, score) => both.add(key, score)
+      :put(key, score) => both.put(key, score)
+      :remove(key) => both.remove(key)
+      :move(key, new_key) => both.move(key, new_key)
     }
 
-    expect pair.tree.size == pair.rows.size
-    for key in 0..12 { expect pair.tree.get(key) == pair.row(key) }
+    expect both.tree.size == both.rows.size
+    for key in 0..12 { expect both.tree.get(key) == both.row(key) }
   }
 
-  pair.check_every_range(12)
+  both.check_every_range(12)
 }
 
 test "a page agrees with a list, after any place" (
@@ -137,12 +139,12 @@ test "a page agrees with a list, after any place" (
   count: SmallKey,
   threshold: SmallScore?,
 ) {
-  var pair = Pair()
-  for (key, score) in entries { pair.put(key, score) }
+  var both = TreeAndList()
+  for (key, score) in entries { both.put(key, score) }
   for score in -1..=4 {
     for key in -1..=12 {
-      pair.check_page(KeyRange.all(), count, threshold, Place { score, key })
-      pair.check_page(KeyRange.closed(first, last), count, threshold, Place { score, key })
+      both.check_page(KeyRange.all(), count, threshold, Place { score, key })
+      both.check_page(KeyRange.closed(first, last), count, threshold, Place { score, key })
     }
   }
 }
@@ -153,69 +155,69 @@ test "adding a new entry and removing it leaves every answer as it was" (
   new_score: SmallScore,
 ) {
   set_time_limit(120s)
-  var pair = Pair()
+  var both = TreeAndList()
   for (key, score) in entries {
-    if key != new_key { pair.put(key, score) }
+    if key != new_key { both.put(key, score) }
   }
 
   // The list hears of neither step.
-  pair.tree.add(new_key, new_score, -1)
-  expect pair.tree.remove(new_key) == Row { key: new_key, score: new_score, payload: -1 }
-  pair.check_every_range(12)
+  both.tree.add(new_key, new_score, -1)
+  expect both.tree.remove(new_key) == Row { key: new_key, score: new_score, payload: -1 }
+  both.check_every_range(12)
 }
 
 test "it agrees with a list as it grows to hundreds of entries and shrinks again" (seed: u64) {
   set_time_limit(120s)
-  var pair = Pair(), rng = random.new(seed)
+  var both = TreeAndList(), rng = random.new(seed)
   score_count = [1, 5, 1000][rng.below(3)]
   for step in 0..1200 {
     (key, score) = (rng.below(400), rng.below(score_count))
-    if step >= 600 and pair.rows.size > 0 {
-      pair.remove(pair.rows[rng.below(pair.rows.size)].key)
+    if step >= 600 and both.rows.size > 0 {
+      both.remove(both.rows[rng.below(both.rows.size)].key)
     } else if rng.below(4) == 0 {
-      pair.remove(key)
+      both.remove(key)
     } else {
-      pair.put(key, score)
+      both.put(key, score)
     }
 
     range = KeyRange.half_open(key - rng.below(99), key + rng.below(99))
-    pair.check_queries(range, [score - 1])
-    pair.check_page(range, step % 20, score - step % 5, Place { score, key })
+    both.check_queries(range, [score - 1])
+    both.check_page(range, step % 20, score - step % 5, Place { score, key })
   }
 }
 
 test "it agrees with a list as hundreds of entries drift to other keys" (seed: u64) {
   set_time_limit(120s)
-  var pair = Pair(), rng = random.new(seed)
+  var both = TreeAndList(), rng = random.new(seed)
   score_count = [1, 5, 1000][rng.below(3)]
-  for _ in 0..200 { pair.put(rng.below(400), rng.below(score_count)) }
+  for _ in 0..200 { both.put(rng.below(400), rng.below(score_count)) }
   for step in 0..400 {
-    row = pair.rows[rng.below(pair.rows.size)]
+    row = both.rows[rng.below(both.rows.size)]
     (key, new_key) = (row.key + Int(rng.chance(0.1)), row.key + rng.between(-step / 4, step))
-    pair.move(key, new_key)
-    expect pair.tree.size == pair.rows.size
+    both.move(key, new_key)
+    expect both.tree.size == both.rows.size
     for near in [key, new_key] {
-      expect pair.tree.get(near) == pair.row(near)
-      pair.check_queries(KeyRange.closed(near - rng.below(50), near + rng.below(50)), [
+      expect both.tree.get(near) == both.row(near)
+      both.check_queries(KeyRange.closed(near - rng.below(50), near + rng.below(50)), [
         row.score - 1,
       ])
     }
   }
 
-  pair.check_queries(KeyRange.all(), [-1])
+  both.check_queries(KeyRange.all(), [-1])
 }
 
 // The put once merged away the leaf that its key belonged to. The full leaf beside it then had no
 // room for that entry when it came back down, and both queries missed 10985.
 test "an entry that's put back with a better score still has room in its leaf" {
-  var pair = Pair()
-  for key in 0..13_000 by 10 { pair.add(key, 0) }
-  pair.add(10_995, 100)
-  for key in 11_020..=11_310 by 10 { pair.remove(key) }
-  pair.put(11_010, 200)
-  pair.add(12_505, 300)
-  pair.add(10_985, -1)
-  pair.check_queries(KeyRange.closed(10_985, 10_985), [-5])
-  pair.check_queries(KeyRange.closed(10_980, 10_990), [-5])
-  pair.check_queries(KeyRange.all(), [-5, 0])
+  var both = TreeAndList()
+  for key in 0..13_000 by 10 { both.add(key, 0) }
+  both.add(10_995, 100)
+  for key in 11_020..=11_310 by 10 { both.remove(key) }
+  both.put(11_010, 200)
+  both.add(12_505, 300)
+  both.add(10_985, -1)
+  both.check_queries(KeyRange.closed(10_985, 10_985), [-5])
+  both.check_queries(KeyRange.closed(10_980, 10_990), [-5])
+  both.check_queries(KeyRange.all(), [-5, 0])
 }

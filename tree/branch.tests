@@ -6,7 +6,7 @@ import ./helpers { lowest_wins }
 type Row = Entry<Int, Int, Int>
 
 // `rows` is indexed by key.
-type Pair {
+type TreeAndTable {
   root: Root<Int, Int, Int>,
   rows: List<Row?>,
   rng: random.Rng,
@@ -14,14 +14,14 @@ type Pair {
   steps_taken: Int = 0,
 }
 
-fn Pair.new(key_count: Size, seed: u64) -> Pair {
-  Pair { root: Root(), rows: List.filled(key_count, none), rng: random.new(seed) }
+fn TreeAndTable.new(key_count: Size, seed: u64) -> TreeAndTable {
+  TreeAndTable { root: Root(), rows: List.filled(key_count, none), rng: random.new(seed) }
 }
 
-spec fn Pair.size_bits(self) -> Int { u64(max(@size, 1)).bit_width() }
+spec fn TreeAndTable.size_bits(self) -> Int { u64(max(@size, 1)).bit_width() }
 
 // These six keep each call to README.md's limit on its comparisons.
-fn Pair.counted_insert(edit self, row: Row, on_duplicate: OnDuplicate) -> Row? {
+fn TreeAndTable.counted_insert(edit self, row: Row, on_duplicate: OnDuplicate) -> Row? {
   // `add` and `put` make two more, to see that both comparisons are strict.
   tested claim comparisons() + 2
     <= old @size_bits() * match on_duplicate {
@@ -32,26 +32,31 @@ fn Pair.counted_insert(edit self, row: Row, on_duplicate: OnDuplicate) -> Row? {
   @root.insert(lowest_wins(), row, on_duplicate)
 }
 
-fn Pair.counted_remove(edit self, key: Int) -> Row? {
+fn TreeAndTable.counted_remove(edit self, key: Int) -> Row? {
   tested claim comparisons() <= 38 * old @size_bits()
 
   @root.remove(lowest_wins(), key)
 }
 
-fn Pair.counted_move(edit self, key: Int, new_key: Int) -> MoveOutcome {
+fn TreeAndTable.counted_move(edit self, key: Int, new_key: Int) -> MoveOutcome {
   // `move` makes one more, to see that the comparison of keys is strict.
   tested claim comparisons() + 1 <= 90 * old @size_bits()
 
   @root.move(lowest_wins(), key, new_key)
 }
 
-fn Pair.counted_beating(self, low: Bound<Int>, high: Bound<Int>, threshold: Int) -> List<Row> {
+fn TreeAndTable.counted_beating(
+  self,
+  low: Bound<Int>,
+  high: Bound<Int>,
+  threshold: Int,
+) -> List<Row> {
   tested claim comparisons() <= 16 * @size_bits() + 2 * result.size
 
   @root.beating(lowest_wins(), low, high, threshold).map(row => Row { ..row })
 }
 
-fn Pair.counted_frontier(
+fn TreeAndTable.counted_frontier(
   self,
   order: Order<Int, Int>,
   low: Bound<Int>,
@@ -65,14 +70,14 @@ fn Pair.counted_frontier(
   @root.frontier(order, low, high, after)
 }
 
-fn Pair.counted_take(self, edit frontier: Frontier<Int, Int, Int>) -> Row? {
+fn TreeAndTable.counted_take(self, edit frontier: Frontier<Int, Int, Int>) -> Row? {
   // This leaves room for a threshold's comparison.
   tested claim comparisons() + 4 <= 12 * @size_bits()
 
   Row { ..(try frontier.take_best(none)) }
 }
 
-fn Pair.insert(edit self, key: Int, score: Int, on_duplicate: OnDuplicate) {
+fn TreeAndTable.insert(edit self, key: Int, score: Int, on_duplicate: OnDuplicate) {
   (row, taken) = (Row { key, score, payload: @steps_taken }, @rows[key])
   is_refused = taken is not none and on_duplicate is :refuse
   left_out = @counted_insert(row, on_duplicate)
@@ -82,14 +87,14 @@ fn Pair.insert(edit self, key: Int, score: Int, on_duplicate: OnDuplicate) {
   @end_step()
 }
 
-fn Pair.remove(edit self, key: Int) {
+fn TreeAndTable.remove(edit self, key: Int) {
   taken = @rows[key].take()
   expect @counted_remove(key) == taken
   @size -= Int(taken is not none)
   @end_step()
 }
 
-fn Pair.move(edit self, key: Int, new_key: Int) {
+fn TreeAndTable.move(edit self, key: Int, new_key: Int) {
   outcome = @counted_move(key, new_key)
   match @rows[key] {
     none => expect outcome is :no_entry
@@ -104,7 +109,7 @@ fn Pair.move(edit self, key: Int, new_key: Int) {
   @end_step()
 }
 
-fn Pair.end_step(edit self) {
+fn TreeAndTable.end_step(edit self) {
   @steps_taken += 1
   if @steps_taken % (@rows.size / 10) == 0 { @check() }
 }
@@ -176,7 +181,7 @@ fn Survey.check_branch(edit self, branch: Branch<Int, Int, Int>, first: Int, end
   check_ranking(branch.ranking, branch.tops)
 }
 
-fn Pair.check_structure(self) {
+fn TreeAndTable.check_structure(self) {
   ceiling = @root.ceiling else {
     branch = @root.branch
     expect @size == 0 and @root.height == 1 and branch.children is :leaves([])
@@ -190,7 +195,7 @@ fn Pair.check_structure(self) {
   expect survey.splits < survey.entries == @size
 }
 
-fn Pair.check(edit self) {
+fn TreeAndTable.check(edit self) {
   @check_structure()
   for scale in 0..8 {
     first = @rng.below(@rows.size)
@@ -199,7 +204,7 @@ fn Pair.check(edit self) {
   }
 }
 
-fn Pair.check_queries(self, first: Int, end: Int, threshold: Int) {
+fn TreeAndTable.check_queries(self, first: Int, end: Int, threshold: Int) {
   expect @root.find(lowest_wins(), first) == @rows[first]
   inside = @rows[first..end].filter_map(row => row)
   best = @root.best(lowest_wins(), :inclusive(first), :exclusive(end))
@@ -229,12 +234,17 @@ fn Pair.check_queries(self, first: Int, end: Int, threshold: Int) {
 }
 
 // The lowest score wins here, so each falling one is the best so far.
-fn Pair.next_score(edit self, scores: Scores) -> Int {
+fn TreeAndTable.next_score(edit self, scores: Scores) -> Int {
   scores.at(@steps_taken, 1_000_000, edit @rng)
 }
 
 // One step in four also makes a random update. Returns the tree's height when it was full.
-fn Pair.fill_and_empty(edit self, arrivals: Sequence, departures: Sequence, scores: Scores) -> Int {
+fn TreeAndTable.fill_and_empty(
+  edit self,
+  arrivals: Sequence,
+  departures: Sequence,
+  scores: Scores,
+) -> Int {
   for key in arrivals.keys(@rows.size, edit @rng) {
     @insert(key, @next_score(scores), :refuse)
     if @rng.chance(0.25) and @rows[@rng.below(@rows.size)]?.key is some(other) {
@@ -261,17 +271,17 @@ fn Pair.fill_and_empty(edit self, arrivals: Sequence, departures: Sequence, scor
 test "the tree stays sound in whatever order keys come and go" {
   set_time_limit(120s)
   set_max_claim_steps(1_000_000_000)
-  var pair = Pair(1500, 1)
+  var both = TreeAndTable(1500, 1)
   scores = each(Scores.tied, Scores.few, Scores.varied, Scores.falling)
-  expect pair.fill_and_empty(each(Sequence.all), each(Sequence.all), scores) == 2
+  expect both.fill_and_empty(each(Sequence.all), each(Sequence.all), scores) == 2
 }
 
 test "a tree of three levels stays sound" {
   set_time_limit(120s)
   set_max_claim_steps(1_000_000_000)
-  var pair = Pair(24_000, 2)
+  var both = TreeAndTable(24_000, 2)
   sequence = each(Sequence.all)
-  expect pair.fill_and_empty(sequence, sequence, each(Scores.few, Scores.falling)) == 3
+  expect both.fill_and_empty(sequence, sequence, each(Scores.few, Scores.falling)) == 3
 }
 
 test "the tree stays sound through generated updates" (
@@ -280,8 +290,8 @@ test "the tree stays sound through generated updates" (
   departures: Sequence,
   scores: Scores,
 ) {
-  var pair = Pair(100 + Int(seed % 900), seed)
-  expect pair.fill_and_empty(arrivals, departures, scores) <= 2
+  var both = TreeAndTable(100 + Int(seed % 900), seed)
+  expect both.fill_and_empty(arrivals, departures, scores) <= 2
 }
 
 // The rest start from trees whose nodes are nearly all about to split or merge. It would take
@@ -290,7 +300,12 @@ test "the tree stays sound through generated updates" (
 const keys_per_leaf = 40
 
 // Makes the leaf whose keys start at `first`. It has one or two entries, unless it's about full.
-fn Pair.strained_leaf(edit self, first: Int, is_full: Bool, scores: Scores) -> Leaf<Int, Int, Int> {
+fn TreeAndTable.strained_leaf(
+  edit self,
+  first: Int,
+  is_full: Bool,
+  scores: Scores,
+) -> Leaf<Int, Int, Int> {
   var leaf = Leaf<Int, Int, Int>.new()
   size = if is_full { capacity - @rng.below(3) } else { 1 + Int(@rng.chance(0.2)) }
   for key in first..first + size {
@@ -305,7 +320,7 @@ fn Pair.strained_leaf(edit self, first: Int, is_full: Bool, scores: Scores) -> L
 
 // Makes a branch, and adds its keys to the end of `rows`. `crowding` is the chance that a node
 // below it is as large as it may be, and not as small.
-fn Pair.strained_branch(
+fn TreeAndTable.strained_branch(
   edit self,
   level: Int,
   width: Int,
@@ -336,17 +351,23 @@ fn Pair.strained_branch(
   branch
 }
 
-fn Pair.strained(height: Int, width: Int, crowding: F64, scores: Scores, seed: u64) -> Pair {
-  var pair = Pair(0, seed)
-  branch = pair.strained_branch(height, width, crowding, scores)
-  pair.root = Root { branch, height, ceiling: pair.rows.size - keys_per_leaf + capacity - 1 }
-  pair.check()
-  pair
+fn TreeAndTable.strained(
+  height: Int,
+  width: Int,
+  crowding: F64,
+  scores: Scores,
+  seed: u64,
+) -> TreeAndTable {
+  var both = TreeAndTable(0, seed)
+  branch = both.strained_branch(height, width, crowding, scores)
+  both.root = Root { branch, height, ceiling: both.rows.size - keys_per_leaf + capacity - 1 }
+  both.check()
+  both
 }
 
 // Updates a few leaves side by side, and checks the whole tree after each step. Half of the scores
 // are the best so far, so that tops keep coming down.
-fn Pair.disturb(edit self, steps: Int, scores: Scores) {
+fn TreeAndTable.disturb(edit self, steps: Int, scores: Scores) {
   leaf_count = @rows.size / keys_per_leaf
   first_leaf = if @rng.chance(0.25) { leaf_count - 1 } else { @rng.below(leaf_count) }
   for _ in 0..steps {
@@ -370,20 +391,20 @@ test "a tree whose nodes are at their limits is sound after every step" (
 ) {
   set_time_limit(120s)
   for (height, width, crowding) in [(1, 2, 0.5), (1, 31, 0.5), (2, 2, 0.5), (3, 2, 0.05)] {
-    var pair = Pair.strained(height, width, crowding, scores, seed)
-    pair.disturb(12, scores)
+    var both = TreeAndTable.strained(height, width, crowding, scores, seed)
+    both.disturb(12, scores)
   }
 }
 
 test "a tree of four levels is sound after every step" {
   set_time_limit(120s)
   scores = each(Scores.few, Scores.varied)
-  var pair = Pair.strained(4, 3, 0.1, scores, 4)
-  for _ in 0..10 { pair.disturb(8, scores) }
+  var both = TreeAndTable.strained(4, 3, 0.1, scores, 4)
+  for _ in 0..10 { both.disturb(8, scores) }
 }
 
 // Moves entries between two groups of leaves, and checks the whole tree after each step.
-fn Pair.move_around(edit self, steps: Int) {
+fn TreeAndTable.move_around(edit self, steps: Int) {
   leaf_count = @rows.size / keys_per_leaf
   first_leaves = [
     @rng.below(leaf_count),
@@ -414,26 +435,26 @@ test "a tree whose nodes are at their limits is sound after every move" (
     (2, 2, 0.5),
     (3, 2, 0.05),
   ] {
-    var pair = Pair.strained(height, width, crowding, scores, seed)
-    pair.move_around(8)
+    var both = TreeAndTable.strained(height, width, crowding, scores, seed)
+    both.move_around(8)
   }
 }
 
 test "an entry can be moved across a tall tree, merging nodes on every level as it leaves" {
   set_time_limit(120s)
   height = each(2..=5)
-  var pair = Pair.strained(height, 2, 0.0, :varied, 5)
-  first = each(0, pair.rows.size / 2, pair.rows.size - keys_per_leaf)
+  var both = TreeAndTable.strained(height, 2, 0.0, :varied, 5)
+  first = each(0, both.rows.size / 2, both.rows.size - keys_per_leaf)
   for key in [first, first + 1] {
-    pair.move(key, (key + pair.rows.size / 2 + capacity) % pair.rows.size)
-    pair.check()
+    both.move(key, (key + both.rows.size / 2 + capacity) % both.rows.size)
+    both.check()
   }
 
-  expect pair.root.height == height - 1
+  expect both.root.height == height - 1
 }
 
 // A move here takes an entry up or down one level, and isn't a change of key.
-fn Pair.remove_within(edit self, key: Int, _moves: Int) {
+fn TreeAndTable.remove_within(edit self, key: Int, _moves: Int) {
   tested claim Children.pop.calls.size + Children.demote.calls.size <= _moves
 
   @remove(key)
@@ -442,24 +463,24 @@ fn Pair.remove_within(edit self, key: Int, _moves: Int) {
 test "a removal can merge nodes on every level, within its limit on moves" {
   set_time_limit(120s)
   height = each(2..=5)
-  var pair = Pair.strained(height, 2, 0.0, :varied, 5)
-  first = each(0, pair.rows.size / 2, pair.rows.size - keys_per_leaf)
+  var both = TreeAndTable.strained(height, 2, 0.0, :varied, 5)
+  first = each(0, both.rows.size / 2, both.rows.size - keys_per_leaf)
   for key in [first, first + 1] {
-    pair.remove_within(key, 3 * u64(pair.size).bit_width())
-    pair.check()
+    both.remove_within(key, 3 * u64(both.size).bit_width())
+    both.check()
   }
 
-  expect pair.root.height == height - 1
+  expect both.root.height == height - 1
 }
 
 test "a tree is sound as it gains its fourth level" {
   set_time_limit(120s)
-  var pair = Pair.strained(3, most_children, 0.0, :varied, 6)
-  while pair.root.height == 3 {
-    pair.rows.push(none)
-    pair.insert(pair.rows.size - 1, pair.next_score(:varied), :refuse)
+  var both = TreeAndTable.strained(3, most_children, 0.0, :varied, 6)
+  while both.root.height == 3 {
+    both.rows.push(none)
+    both.insert(both.rows.size - 1, both.next_score(:varied), :refuse)
   }
 
-  pair.check()
-  pair.disturb(20, :varied)
+  both.check()
+  both.disturb(20, :varied)
 }
