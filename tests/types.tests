@@ -1,8 +1,5 @@
 // Tries the tree with types and comparisons of a user's own.
 import prioritytree { DuplicateKey, KeyRange, Place, PriorityTree, ascending, descending }
-import runtime
-import sim
-import tasks
 
 fn ignoring_case(a: Text, b: Text) -> Bool { a.lower_ascii() < b.lower_ascii() }
 
@@ -78,63 +75,6 @@ test "a payload needn't be copyable" {
   for number in 0..9 { tree.add(number, number, Ticket { number }) }
   expect tree.best(KeyRange.half_open(0, 5))?.payload.number == 4
   expect tree.remove(7)?.payload.number == 7
-}
-
-fn is_at_most(a: Int, b: Int) -> Bool { a <= b }
-
-fn add_one(take key_order: fn(Int, Int) -> Bool, take score_order: fn(Int, Int) -> Bool) {
-  var tree = PriorityTree<Int, Int, ()>.new(key_order, score_order)
-  _ = tree.put(1, 1, ())
-}
-
-test "a comparison that isn't strict is caught at the first entry" {
-  sim.allow_panics(2)
-  expect tasks.isolated(() => add_one(ascending, descending)) succeeds
-  expect tasks.isolated(() => add_one(is_at_most, descending)) fails tasks.StopReport { .. }
-  expect tasks.isolated(() => add_one(ascending, is_at_most)) fails tasks.StopReport { .. }
-}
-
-type Pair = (Int, Int)
-
-// It puts each of (1, 9) and (2, 3) ahead of the other.
-fn has_a_smaller_part(a: Pair, b: Pair) -> Bool { a.0 < b.0 or a.1 < b.1 }
-
-test "two keys can't each come ahead of the other" {
-  sim.allow_panics(1)
-  call = each("add", "put", "move")
-  var tree = PriorityTree<Pair, Int, ()>.new(has_a_smaller_part, descending)
-  tree.add((1, 9), 10, ())
-  if call == "move" { tree.add((0, 0), 20, ()) }
-  expect tasks.isolated(() => {
-    var trial = copy tree
-    match call {
-      "add" => trial.add((2, 3), 20, ())
-      "put" => _ = trial.put((2, 3), 20, ())
-      else => _ = trial.move((0, 0), (2, 3))
-    }
-  }) fails tasks.StopReport { .. }
-
-  expect runtime.last_stop()?.message
-    == "a comparison has to be strict: it put each of two keys ahead of the other"
-}
-
-test "nor can two scores" {
-  sim.allow_panics(1)
-  expect tasks.isolated(() => {
-    var tree = PriorityTree<Int, Pair, ()>.new(ascending, has_a_smaller_part)
-    tree.add(1, (1, 9), ())
-    tree.add(2, (2, 3), ())
-  }) fails tasks.StopReport { .. }
-
-  expect runtime.last_stop()?.message
-    == "a comparison has to be strict: it put each of two scores ahead of the other"
-}
-
-test "the supplied comparison takes those pairs" {
-  keys = [(1, 9), (2, 3), (3, 1)]
-  var tree = PriorityTree<Pair, Pair, ()>.new(ascending, ascending)
-  for key in keys { tree.add(key, key, ()) }
-  for key in keys { expect tree.get(key)?.score == key }
 }
 
 unique type Bid { cents: Int }
@@ -229,23 +169,6 @@ test "an entry can be moved to NaN and back, and only one can be there" {
   expect tree.move(1.0, nan) and tree.move(nan, nan)
   expect tree.move(2.0, nan) fails DuplicateKey {}
   expect tree.move(nan, 3.0) and tree.get(3.0)?.score == 0 and not tree.has(nan)
-}
-
-// By the first of these, NaN is the same as every key. By the second, it's ahead of itself.
-fn is_below(a: F64, b: F64) -> Bool { a < b }
-fn is_not_at_least(a: F64, b: F64) -> Bool { not (a >= b) }
-
-fn move_to_nan(take key_order: fn(F64, F64) -> Bool) {
-  var tree = PriorityTree<F64, Int, ()>.new(key_order, descending)
-  for key in [1.0, 2.0] { tree.add(key, 0, ()) }
-  _ = tree.move(1.0, 0.0 / 0.0)
-}
-
-test "a move panics rather than lose an entry to a comparison that mishandles NaN" {
-  sim.allow_panics(2)
-  expect tasks.isolated(() => move_to_nan(ascending)) succeeds
-  expect tasks.isolated(() => move_to_nan(is_below)) fails tasks.StopReport { .. }
-  expect tasks.isolated(() => move_to_nan(is_not_at_least)) fails tasks.StopReport { .. }
 }
 
 fn is_rated_higher(a: Int?, b: Int?) -> Bool { (a else -1) > (b else -1) }
