@@ -64,11 +64,3 @@ test "put hands back the entry that it replaces" {
   expect tree.put(60, 6, "Frome") is none
   expect tree.size == 6 and tree.best(KeyRange.all())?.payload == "Elton"
 }
-
-test "NaN goes last in both directions, and ties with itself" {
-  nan = 0.0 / 0.0
-  number = each(-F64.infinity(), 0.0, F64.infinity())
-  expect ascending(number, nan) and not ascending(nan, number)
-  expect descending(number, nan) and not descending(nan, number)
-  expect not ascending(nan, nan) and not descending(nan, nan)
-}

@@ -1,4 +1,4 @@
-// Examples of moving an entry to another key. tests/types.tests has those with other types of key.
+// Examples of moving an entry to another key.
 import prioritytree { DuplicateKey, Entry, KeyRange, Place, PriorityTree, ascending, descending }
 import ./helpers { Towns, keys, towns }
 
