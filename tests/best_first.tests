@@ -101,6 +101,33 @@ test "a place needn't be in the range or be an entry's, and works with a thresho
   expect keys(tree.best_few(KeyRange.all(), 2, after: Place { score: 60, key: 999 })) == [10, 30]
 }
 
+test "a threshold and a place both apply, whichever leaves out more" {
+  var tree = Tree.new(ascending, descending)
+  for (key, score) in [(10, 50), (20, 90), (30, 50), (40, 70)] { tree.add(key, score, ()) }
+  cases: List<(Int, Int, Int, List<Int>)> = [
+    (50, 5, 50, []),
+    (50, 5, 49, [10, 30]),
+    (90, 20, 50, [40]),
+    (20, 0, 70, []),
+  ]
+  for (score, key, threshold, expected) in cases {
+    expect keys(tree.best_few(KeyRange.all(), 9, threshold, Place { score, key })) == expected
+    expect walked(tree.walk(KeyRange.all(), threshold, Place { score, key })) == expected
+  }
+}
+
+test "keys can come back after the last ones have left, and after all have" {
+  var tree = Tree.new(ascending, descending)
+  for key in 0..2000 { tree.add(key, 0, ()) }
+  for key in reverse 1000..2000 { expect tree.remove(key) is not none }
+  for (key, score) in [(1999, 2), (1500, 3), (2500, 2)] { tree.add(key, score, ()) }
+  expect walked(tree.walk(KeyRange { low: :inclusive(999) })) == [1500, 1999, 2500, 999]
+
+  for key in walked(tree.walk(KeyRange.all())) { expect tree.remove(key) is not none }
+  tree.add(-5, 7, ())
+  expect tree.size == 1 and tree.best(KeyRange.all())?.key == -5
+}
+
 fn large_tree(score_of: fn(Int) -> Int) -> Tree {
   var tree = Tree.new(ascending, descending)
   for key in 0..200_000 { _ = tree.put(key, score_of(key), ()) }

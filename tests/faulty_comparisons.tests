@@ -27,7 +27,7 @@ fn is_at_most(a: Int, b: Int) -> Bool { a <= b }
 
 fn add_one(take key_order: fn(Int, Int) -> Bool, take score_order: fn(Int, Int) -> Bool) {
   var tree = Tree.new(key_order, score_order)
-  _ = tree.put(1, 1, ())
+  if each(false, true) { tree.add(1, 1, ()) } else { _ = tree.put(1, 1, ()) }
 }
 
 test "a comparison that isn't strict is caught at the first entry" {

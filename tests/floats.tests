@@ -1,5 +1,6 @@
 // Tries floats as keys and scores, NaN included.
 import prioritytree { DuplicateKey, KeyRange, Place, PriorityTree, ascending, descending }
+import ./helpers { keys }
 
 test "NaN goes last in both directions, and ties with itself" {
   nan = 0.0 / 0.0
@@ -14,6 +15,24 @@ test "a NaN score hides no other entry" {
   for key, score in [0.0 / 0.0, 1.5, 0.0 / 0.0, 2.5] { tree.add(key, score, ()) }
   expect tree.best(KeyRange.all())?.key == 3
   expect tree.beating(KeyRange.all(), 0.0).map(entry => entry.key).sorted() == [1, 3]
+}
+
+test "infinities are ordinary scores, the two zeros tie, and every number beats NaN" {
+  (nan, all) = (0.0 / 0.0, KeyRange<Int>.all())
+  var tree = PriorityTree<Int, F64, ()>.new(ascending, descending)
+  for key, score in [nan, -F64.infinity(), F64.infinity(), -0.0, 0.0] { tree.add(key, score, ()) }
+  expect keys(tree.walk(all).list()) == [2, 3, 4, 1, 0]
+  expect keys(tree.beating(all, -0.0)) == [2]
+  expect keys(tree.beating(all, nan)).sorted() == [1, 2, 3, 4]
+}
+
+test "the two zeros are one key, and put keeps the one that it's given" {
+  var tree = PriorityTree<F64, Int, ()>.new(ascending, descending), refusal = ""
+  tree.add(0.0, 1, ())
+  tree.add(-0.0, 2, ()) catch failure { refusal = "{failure}" }
+  expect refusal == "the tree already has an entry with this key"
+  expect tree.put(-0.0, 3, ())?.score == 1 and tree.size == 1
+  expect tree.get(0.0) is some(entry) and entry.score == 3 and 1.0 / entry.key == -F64.infinity()
 }
 
 test "NaN scores come last, and paging gets through them" {

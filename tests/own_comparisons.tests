@@ -1,5 +1,6 @@
 // Tries sound comparisons of a user's own. faulty_comparisons.tests has the others.
 import prioritytree { DuplicateKey, KeyRange, Place, PriorityTree, ascending, descending }
+import ./helpers { keys }
 
 fn ignoring_case(a: Text, b: Text) -> Bool { a.lower_ascii() < b.lower_ascii() }
 
@@ -22,6 +23,20 @@ test "ranges and ties follow the tree's own order of keys" {
   expect tree.best(KeyRange.all())?.key == Int.max_value()
   expect tree.best(KeyRange.closed(2, Int.min_value()))?.key == 2
   expect tree.best(KeyRange.closed(1, 2)) is none
+}
+
+test "with descending keys, a range starts at its larger key" {
+  var tree = PriorityTree<Int, Int, ()>.new(descending, descending)
+  for (key, score) in [(10, 9), (20, 5), (30, 5), (40, 9)] { tree.add(key, score, ()) }
+  inner = KeyRange { low: :exclusive(40), high: :exclusive(10) }
+  expect tree.best(inner)?.key == 30 and keys(tree.walk(inner).list()) == [30, 20]
+  expect keys(tree.beating(inner, 4)).sorted() == [20, 30]
+
+  for (start, end) in [(30, 20), (10, 40)] {
+    vacant = KeyRange { low: :exclusive(start), high: :exclusive(end) }
+    expect tree.best(vacant) is none and tree.walk(vacant).first() is none
+    expect tree.beating(vacant, 4).is_empty()
+  }
 }
 
 test "a place is matched by the comparisons, and can be kept while the tree changes" {

@@ -1,4 +1,4 @@
-// Tries scores and payloads that can't be copied, and values that are borrowed from the tree.
+// Tries values that can't be copied, that are borrowed from the tree or that have a cleanup.
 import prioritytree { DuplicateKey, KeyRange, Place, PriorityTree, ascending, descending }
 
 unique type Ticket { number: Int }
@@ -62,4 +62,40 @@ test "an entry can be moved by keys that are borrowed from the tree" {
   town = try tree.best(KeyRange.all())
   (key, new_key) = (town.key, town.payload)
   expect tree.move(key, new_key) and tree.has("Coln") and not tree.has("Colne")
+}
+
+test "a copy of a tree changes without the original" {
+  var original = PriorityTree<Int, Int, ()>.new(ascending, descending)
+  for key in 0..2000 { original.add(key, key % 100, ()) }
+  var changed = copy original
+  for key in 0..1000 { expect changed.remove(key) is not none }
+  _ = changed.put(1500, 500, ())
+
+  expect changed.size == 1000 and changed.best(KeyRange.all())?.key == 1500
+  expect original.size == 2000 and original.best(KeyRange.all())?.key == 99
+  expect original.get(1500)?.score == 0
+}
+
+port Bin {
+  discard(name: Char)
+}
+
+unique type Parcel { name: Char } cleanup Bin.discard(name)
+
+fn discarded() -> List<Char> { Bin.discard.calls.map(call => call.args.name) }
+
+test "each payload is cleaned up once, when nothing holds it any more" {
+  var tree = PriorityTree<Int, Int, Parcel>.new(ascending, descending)
+  tree.add(1, 0, Parcel { name: 'A' })
+  expect tree.add(1, 0, Parcel { name: 'B' }) fails DuplicateKey {}
+  expect discarded() == ['B']
+
+  replaced = try tree.put(1, 0, Parcel { name: 'C' })
+  expect replaced.payload.name == 'A' and discarded() == ['B']
+  _ = take replaced
+  expect discarded() == ['B', 'A']
+
+  expect tree.move(1, 2) and discarded() == ['B', 'A']
+  _ = take tree
+  expect discarded() == ['B', 'A', 'C']
 }
