@@ -2,6 +2,7 @@
 // an unusual one. It checks a digest of each one's answers. Pass names to run only those.
 import random
 import local/prioritytree { DuplicateKey, KeyRange, PriorityTree, ascending, descending }
+import ./helpers { time_of }
 
 const request_count = 5_000_000
 const requests_kept = 1_000_000
@@ -107,9 +108,9 @@ fn unusual() -> Int {
 fn run(name: Str, expected: Int, work: fn() -> Int fails DuplicateKey) {
   chosen = Env.args()
   if not (chosen.is_empty() or chosen.any(arg => arg == name)) { return }
-  start = Clock.monotonic()
-  digest = work()
-  Log.line("{name}: {(Clock.monotonic() - start).ms()} ms")
+  var digest = 0
+  elapsed = time_of(() => digest = work())
+  Log.line("{name}: {elapsed.ms()} ms")
   if digest != expected { panic("the answers have changed: their digest is {digest}") }
 }
 

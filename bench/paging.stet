@@ -2,6 +2,7 @@
 // query for the entries before it.
 import random
 import local/prioritytree { KeyRange, Place, PriorityTree, ascending, descending }
+import ./helpers { ensure, time_of }
 
 const entry_count = 200_000
 const page_size = 100
@@ -25,16 +26,6 @@ fn tree_of(scores: [Int]) -> Tree {
   var tree = Tree.new(ascending, descending)
   for key, score in scores { _ = tree.put(key, score, key) }
   tree
-}
-
-fn time_of(work: fn()) -> Duration {
-  start = Clock.monotonic()
-  work()
-  Clock.monotonic() - start
-}
-
-fn ensure(holds: Bool, what: Str) {
-  if not holds { panic("wrong answer from {what}") }
 }
 
 // `in_order` has every key, best first.

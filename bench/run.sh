@@ -11,7 +11,7 @@ shift
 project=$(mktemp -d)
 trap 'rm -rf "$project"' EXIT
 cd "$project"
-cp "$package/bench/package.stet" "$package/bench/$program.stet" .
+cp "$package/bench/package.stet" "$package/bench/helpers.stet" "$package/bench/$program.stet" .
 stet add "$package" local/prioritytree
 stet build "$program.stet" -o program
 ./program "$@"

@@ -2,6 +2,7 @@
 // times. The orders that would unbalance a plain tree are among them, and would take it hours.
 import random
 import local/prioritytree { Entry, KeyRange, Place, PriorityTree, ascending, descending }
+import ./helpers { ensure, time_of }
 
 const entry_count = 1_000_000
 const query_count = 100_000
@@ -9,14 +10,11 @@ const query_count = 100_000
 type Tree = PriorityTree<Int, Int, Int>
 type Workload = rising | falling | all_tied | shuffled
 
-fn timed(label: Str, calls: Int, work: fn()) {
-  start = Clock.monotonic()
-  work()
-  Console.print("  {label}: {(Clock.monotonic() - start).micros() * 1000 / calls} ns each")
-}
-
-fn ensure(holds: Bool, what: Str) {
-  if not holds { panic("wrong answer from {what}") }
+// Prints the time for each call, and panics if they take longer than `limit` in all.
+fn timed(label: Str, calls: Int, work: fn(), limit: Duration? = none) {
+  elapsed = time_of(() => work())
+  Console.print("  {label}: {elapsed.micros() * 1000 / calls} ns each")
+  if limit is some(longest) and elapsed > longest { panic("{label} is too slow") }
 }
 
 fn random_range(edit rng: random.Rng) -> (Int, Int) {
@@ -44,9 +42,7 @@ fn compare_with_scan(tree: Tree, scores: [Int], edit rng: random.Rng) {
 }
 
 fn ensure_prompt(label: Str, work: fn()) {
-  start = Clock.monotonic()
-  timed(label, query_count, () => for _ in 0..query_count { work() })
-  if Clock.monotonic() - start > 5s { panic("{label} is too slow") }
+  timed(label, query_count, () => for _ in 0..query_count { work() }, limit: 5s)
 }
 
 fn take_best_first(tree: Tree, scores: [Int]) {
@@ -80,17 +76,17 @@ fn move_all(keys: [Int], scores: [Int]) {
   for key in keys { tree.add(key, scores[key], key) }
 
   mirror = 2 * entry_count - 1
-  start = Clock.monotonic()
+
+  // In rising order it has to take a few seconds at most. Shuffled keys mostly wait for memory.
   timed(
     "move",
     entry_count,
     () => for key in keys {
       ensure(tree.move(key, mirror - key) catch _ { false }, "move")
     },
+    limit: if keys.is_sorted() { 5s } else { none },
   )
 
-  // In rising order it has to take a few seconds at most. Shuffled keys mostly wait for memory.
-  if keys.is_sorted() and Clock.monotonic() - start > 5s { panic("move is too slow") }
   ensure(tree.size == entry_count, "size")
   ensure(tree.best(KeyRange.half_open(0, entry_count)) is none, "best")
   for key, score in scores {
