@@ -114,10 +114,10 @@ fn TreeAndTable.end_step(edit self) {
   if @steps_taken % (@rows.size / 10) == 0 { @check() }
 }
 
-// What a walk has counted so far, and the tops on its path.
+// What a check of the structure has counted so far, and the tops on its path.
 type Survey { height: Int, above: List<Row?> = [], entries: Int = 0, splits: Int = 0 }
 
-// A row's place in the order of scores. Having no row is the worst.
+// Where a row stands in the order of scores. Having no row is the worst.
 fn standing(row: Row?) -> (Int, Int) {
   if row is some(held) { (held.score, held.key) } else { (Int.max_value(), 0) }
 }

@@ -27,9 +27,9 @@ fn Branch.insert(
   proof if is_ready { key_is_local(order, self, index, key) }
   @tops.prefetch(index)
   @children.prefetch_keys(index)
-  placing = @placing(order, index, entry)
-  if placing is not :below {
-    if placing is :same_key and on_duplicate is :refuse { return entry }
+  relation = @relation_to_top(order, index, entry)
+  if relation is not :below {
+    if relation is :same_key and on_duplicate is :refuse { return entry }
 
     // allow(may-not-terminate): insert_at_top only calls back for a child, which is a level lower.
     return @insert_at_top(order, height, index, entry, on_duplicate)
@@ -58,10 +58,15 @@ fn Branch.insert(
 }
 
 // How an entry stands to a child's top.
-type Placing = below | above | same_key
+type Relation = below | above | same_key
 
 // The keys are compared first. That says who'd win a tie, so one comparison of scores is enough.
-inline fn Branch.placing(self, order: Order<K, S>, index: Int, entry: Entry<K, S, P>) -> Placing {
+inline fn Branch.relation_to_top(
+  self,
+  order: Order<K, S>,
+  index: Int,
+  entry: Entry<K, S, P>,
+) -> Relation {
   claim 0 <= index < @tops.size
     and if order.is_lawful() {
       match result {
@@ -137,7 +142,7 @@ fn Branch.insert_at_top(
     key_is_vacated(order, height, old self, self, entry, replaced)
   }
 
-  if @placing(order, index, entry) is :below {
+  if @relation_to_top(order, index, entry) is :below {
     proof if is_ready {
       child_can_update(order, height, self, index, key, entry)
       key_is_local(order, self, index, key)

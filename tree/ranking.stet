@@ -35,7 +35,7 @@ pub fn Ranking.new() -> Ranking {
 pub fn Ranking.at(self, rank: Int) -> Int { @indexes[rank] }
 
 pub inline fn Ranking.rank_of(self, index: Int) -> Int {
-  claim result == @place(index)
+  claim result == @rank(index)
 
   wanted = u8(index)
   masks.bitmask_x32(rank => @indexes[rank] == wanted).trailing_zeros()
@@ -178,13 +178,13 @@ pub fn Ranking.slice(self, first: Int, end: Int) -> Ranking {
     // An item's new rank is the number of the slice's items that ranked ahead of it.
     invariant if is_ready {
       every r in 0..size {
-        part.item(r) < end - first and @leaders(first, end, @place(part.item(r) + first)) == r
+        part.item(r) < end - first and @leaders(first, end, @rank(part.item(r) + first)) == r
       }
     }
 
     invariant if is_ready {
       every i in first..end {
-        if @place(i) < done { part.item(@leaders(first, end, @place(i))) == i - first }
+        if @rank(i) < done { part.item(@leaders(first, end, @rank(i))) == i - first }
       }
     }
 
@@ -298,7 +298,7 @@ pub spec fn Ranking.item(self, rank: Int) -> Int {
 }
 
 // The rank of the item that has this index.
-pub spec fn Ranking.place(self, index: Int) -> Int {
+pub spec fn Ranking.rank(self, index: Int) -> Int {
   opaque
 
   claim 0 <= result <= capacity
@@ -309,8 +309,8 @@ pub spec fn Ranking.place(self, index: Int) -> Int {
 // It gives each of this many items a rank of its own.
 pub spec fn Ranking.is_for(self, size: Int) -> Bool {
   0 <= size <= capacity
-    and (every rank in 0..size { @item(rank) < size and @place(@item(rank)) == rank })
-    and (every index in 0..size { @place(index) < size and @item(@place(index)) == index })
+    and (every rank in 0..size { @item(rank) < size and @rank(@item(rank)) == rank })
+    and (every index in 0..size { @rank(index) < size and @item(@rank(index)) == index })
     and every rank in size..capacity { @item(rank) == rank }
 }
 
@@ -320,14 +320,14 @@ pub spec fn Ranking.item_after_insert(self, index: Int, rank: Int, k: Int) -> In
 }
 
 pub spec fn Ranking.item_after_remove(self, index: Int, k: Int) -> Int {
-  from = k + Int(k >= @place(index))
+  from = k + Int(k >= @rank(index))
   if from == capacity { capacity - 1 } else { @item(from) - Int(@item(from) > index) }
 }
 
 // It ranks the `size` items of `smaller` in the same order, and one more at this index.
 pub spec fn Ranking.extends(self, smaller: Ranking, size: Int, index: Int) -> Bool {
   @is_for(size + 1) and smaller.is_for(size) and 0 <= index <= size and every i in 0..size {
-    @place(i + Int(i >= index)) == smaller.place(i) + Int(smaller.place(i) >= @place(index))
+    @rank(i + Int(i >= index)) == smaller.rank(i) + Int(smaller.rank(i) >= @rank(index))
   }
 }
 
@@ -343,16 +343,16 @@ pub spec fn Ranking.leaders(self, first: Int, end: Int, rank: Int) -> Int {
 }
 
 pub spec fn Ranking.is_slice_of(self, whole: Ranking, first: Int, end: Int) -> Bool {
-  @is_for(end - first) and whole.follows(self, first, end - first) and every i in 0..end - first {
-    @place(i) == whole.leaders(first, end, whole.place(first + i))
-  }
+  @is_for(end - first)
+    and whole.follows(self, first, end - first)
+    and every i in 0..end - first { @rank(i) == whole.leaders(first, end, whole.rank(first + i)) }
 }
 
 // It has the `size` items of `part`, from index `first` on, in the same order.
 pub spec fn Ranking.follows(self, part: Ranking, first: Int, size: Int) -> Bool {
   every i in 0..size {
     every j in 0..size {
-      (@place(first + i) < @place(first + j)) == (part.place(i) < part.place(j))
+      (@rank(first + i) < @rank(first + j)) == (part.rank(i) < part.rank(j))
     }
   }
 }

@@ -273,7 +273,7 @@ fn Root.add_level(edit self, order: Order<K, S>) {
   @branch.tops = [@branch.children.pop(order, 0)]
   spec narrow = @branch
   proof if is_ready {
-    prove narrow.has_placed(order, 0)
+    prove narrow.has_laid_out(order, 0)
     prove narrow.is_laid_out(order), is_ranked(order, narrow.ranking, narrow.tops)
     only_child_has_all(order, narrow)
   }

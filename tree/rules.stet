@@ -224,7 +224,7 @@ spec fn Node.trails(
   claim if lead == 0 { result }
 
   lead <= tops.size and every i in 0..tops.size {
-    if ranking.place(i) < lead { @is_below(order, tops[i]) }
+    if ranking.rank(i) < lead { @is_below(order, tops[i]) }
   }
 }
 

@@ -95,7 +95,7 @@ fn Branch.find_best(
   @children.prefetch(last)
   var ranks = @ranking.ranks_in(first, last + 1), opens_first = false, opens_last = false
 
-  // The rank of the top that ended the walk. Nothing that it outranks is of any use.
+  // The rank of the top that ended the scan. Nothing that it outranks is of any use.
   var cutoff = capacity
   spec var done = 0
   while ranks.take_best() is some(rank) {
@@ -108,8 +108,8 @@ fn Branch.find_best(
     invariant (not opens_first or low is not :unbounded)
       and (not opens_last or high is not :unbounded)
     invariant if is_ready {
-      (not opens_first or @ranking.place(first) < done)
-        and (not opens_last or @ranking.place(last) < done)
+      (not opens_first or @ranking.rank(first) < done)
+        and (not opens_last or @ranking.rank(last) < done)
     }
 
     invariant if is_ready and opens_first and opens_last { first < last }
@@ -122,7 +122,7 @@ fn Branch.find_best(
 
     invariant if is_ready {
       every i in first..last + 1 {
-        if @ranking.place(i) < done {
+        if @ranking.rank(i) < done {
           ((i == first and opens_first) or (i == last and opens_last))
             and @has_top_outside(order, low, high, i)
         }
@@ -132,7 +132,7 @@ fn Branch.find_best(
     index = @ranking.at(rank)
     spec done = rank
     proof if is_ready and @tops[index] is some(held) {
-      child_is_placed(order, self, index)
+      child_is_laid_out(order, self, index)
       range_is_bracketed(order, self, low, high, first, last, index, held.key)
     }
 
@@ -174,7 +174,7 @@ fn Branch.find_best(
           or (i == last and opens_last)
           or @children.at(i).yields_to(order, low, high, best))
     } by {
-      walk_settles(order, self, low, high, i, done, cutoff, best)
+      scan_settles(order, self, low, high, i, done, cutoff, best)
     }
 
     child_is_sound(order, self, first)

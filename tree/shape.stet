@@ -64,7 +64,7 @@ inline fn Branch.mend(edit self, order: Order<K, S>, height: Int, index: Int) {
 
   claim if is_ready { @has_mended(order, capacity - height, old self, index) }
 
-  proof if is_ready { child_is_placed(order, self, index) }
+  proof if is_ready { child_is_laid_out(order, self, index) }
   size = @children.size_of(index)
   has_leaves = @children is :leaves(_)
   most = if has_leaves { most_entries(height) } else { most_children }
@@ -88,7 +88,7 @@ fn Branch.merge_with_neighbor(edit self, order: Order<K, S>, index: Int, most: I
 
   // A leaf only has to go once it's empty. Until then, a merge shouldn't lead straight to a split.
   proof if is_ready {
-    child_is_placed(order, self, neighbor)
+    child_is_laid_out(order, self, neighbor)
     vacant_leaf_is_empty(order, self, index)
   }
 

@@ -3,7 +3,7 @@ part of branch
 
 // Takes a child out of the ranking and the leads, and returns the rank that its top had.
 fn Branch.unrank(edit self, index: Int) -> Int {
-  claim result == (old @ranking).place(index)
+  claim result == (old @ranking).rank(index)
   claim if (old @ranking).is_for(@tops.size) and 0 <= index < @tops.size {
     @has_unranked(old self, index)
   }
@@ -22,7 +22,7 @@ fn Branch.rank_at(edit self, index: Int, rank: Int) {
   spec is_ready = (old self).awaits(index) and 0 <= rank < old @tops.size
 
   claim if is_ready {
-    @has_ranked(old self, index) and @ranking.place(index) == rank
+    @has_ranked(old self, index) and @ranking.rank(index) == rank
   }
 
   @ranking.insert(index, rank)
@@ -46,7 +46,7 @@ fn Branch.rank_between(edit self, order: Order<K, S>, index: Int, least: Int, mo
   spec is_ready = (old self).can_rank(order, index, least, most)
 
   claim if is_ready {
-    @has_sorted_in(order, old self, index) and @ranking.place(index) <= most
+    @has_sorted_in(order, old self, index) and @ranking.rank(index) <= most
   }
 
   rank = @ranking.count_leading(

@@ -136,7 +136,7 @@ inline fn Sweep.take_tops(
 ) {
   from visit
   spec query = Query { order, low, high, threshold }
-  spec is_ready = query.can_walk(visit) and (old self).is_sound(query)
+  spec is_ready = query.can_scan(visit) and (old self).is_sound(query)
 
   claim @extends(old self)
   claim if is_ready {
@@ -161,7 +161,7 @@ inline fn report_tops<K: Owned + Copy, S: Owned, P: Owned>(
 ) -> u32 {
   from visit
   spec query = Query { order, low, high, threshold }
-  spec is_ready = query.can_walk(visit)
+  spec is_ready = query.can_scan(visit)
 
   claim if is_ready {
     every i in 0..capacity {
@@ -201,7 +201,7 @@ inline fn report_tops<K: Owned + Copy, S: Owned, P: Owned>(
     top = branch.top_beating(order, index, threshold) else {
       promising = branch.leads.may_outrank(rank)
       proof if is_ready {
-        walk_misses_nothing(query, visit, passed, passed & promising, rank)
+        scan_misses_nothing(query, visit, passed, passed & promising, rank)
       }
 
       return passed & promising
@@ -215,7 +215,7 @@ inline fn report_tops<K: Owned + Copy, S: Owned, P: Owned>(
     spec done = rank + 1
   }
 
-  proof if is_ready { walk_misses_nothing(query, visit, passed, passed, capacity) }
+  proof if is_ready { scan_misses_nothing(query, visit, passed, passed, capacity) }
   passed
 }
 
@@ -240,7 +240,7 @@ inline fn Sweep.queue_children(
   query: ProofOnly<Query<K, S>>,
 ) {
   from visit
-  spec is_ready = query.can_walk(visit) and (old self).is_sound(query) and every i in 0..capacity {
+  spec is_ready = query.can_scan(visit) and (old self).is_sound(query) and every i in 0..capacity {
     if has_bit32(chosen, i) { visit.first <= i <= visit.last }
   }
 

@@ -99,8 +99,8 @@ proof fn merging_mends<K: Owned + Copy, S: Owned, P: Owned>(
   require before.load(index) + before.load(neighbor) <= most + Int(before.level == 1)
   claim after.has_mended(order, most, before, index)
 
-  child_is_placed(order, before, index)
-  child_is_placed(order, before, neighbor)
+  child_is_laid_out(order, before, index)
+  child_is_laid_out(order, before, neighbor)
   prove after.is_sound(order)
 }
 
@@ -133,7 +133,7 @@ proof fn borrowing_mends<K: Owned + Copy, S: Owned, P: Owned>(
     if before.level == 1 { before.load(index) == 0 }
   claim after.has_mended(order, most, before, index)
 
-  child_is_placed(order, before, neighbor)
+  child_is_laid_out(order, before, neighbor)
   prove wide.load(index + Int(neighbor < index)) == before.load(index)
   prove fewest_children <= after.load(neighbor) <= capacity / 2 + Int(before.level == 1)
   prove fewest_children
@@ -516,7 +516,7 @@ proof fn child_was_updated<K: Owned + Copy, S: Owned, P: Owned>(
   prove before.has_safe_lead(order, index, before.children.at(index))
   prove after.has_safe_lead(order, index, after.children.at(index))
   if before.level > 1 {
-    child_is_placed(order, before, index)
+    child_is_laid_out(order, before, index)
     mending_rises(order, height, before, after, index, key)
     prove every span: Span<K> {
       if after.node().has_leaf(order, span) {

@@ -141,7 +141,7 @@ proof fn first_children_have_entries<K: Owned + Copy, S: Owned, P: Owned>(
 
   if last > 0 {
     first_children_have_entries(order, tree, branch, last - 1)
-    child_is_placed(order, branch, last)
+    child_is_laid_out(order, branch, last)
     span_is_enclosed(order, branch, last)
     earlier = Span { low: branch.span.low, high: branch.span_of(last - 1).high }
     counts_add(
@@ -245,7 +245,7 @@ proof fn lone_branch_is_narrow<K: Owned + Copy, S: Owned, P: Owned>(
   prove branch.tops.sum(top => all.hits(order, top)) == branch.tops.size
   below = branch.children.nodes().sum(node => node.count(order, all))
   prove every i in 0..branch.tops.size { branch.children.at(i).width() <= below } by {
-    child_is_placed(order, branch, i)
+    child_is_laid_out(order, branch, i)
     prove branch.children.at(i).count(order, all) == branch.children.at(i).width()
   }
 

@@ -207,9 +207,9 @@ proof fn new_leaf_is_laid_out<K: Owned + Copy, S: Owned, P: Owned>(
   child_is_sound(order, before, last)
   prove after.children.at(last).is_under(order, after.tops[last])
   prove after.children.at(last + 1).is_under(order, after.tops[last + 1])
-  prove after.has_placed(order, last), after.has_placed(order, last + 1)
-  prove every i in 0..after.tops.size { after.has_placed(order, i) } by {
-    child_is_placed(order, before, min(i, last))
+  prove after.has_laid_out(order, last), after.has_laid_out(order, last + 1)
+  prove every i in 0..after.tops.size { after.has_laid_out(order, i) } by {
+    child_is_laid_out(order, before, min(i, last))
   }
 
   other_children_count_alike(order, after, before, last)

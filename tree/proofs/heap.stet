@@ -254,12 +254,12 @@ proof fn better_top_can_rank<K: Owned + Copy, S: Owned, P: Owned>(
   require identical(unranked.tops, before.tops),
     swapped.is_laid_out(order),
     order.is_above(swapped.tops[index], before.tops[index])
-  claim swapped.can_rank(order, index, 0, before.ranking.place(index))
+  claim swapped.can_rank(order, index, 0, before.ranking.rank(index))
 
   unranking_stays_ranked(order, before, unranked, index)
   prove identical(swapped.tops.without(index), unranked.tops.without(index))
   prove every i in 0..before.tops.size - 1 {
-    if swapped.ranking.place(i) >= before.ranking.place(index) {
+    if swapped.ranking.rank(i) >= before.ranking.rank(index) {
       order.is_above(swapped.tops[index], swapped.tops.without(index)[i])
     }
   }
@@ -278,15 +278,15 @@ proof fn worse_top_can_rank<K: Owned + Copy, S: Owned, P: Owned>(
     swapped.has_other_top(unranked, index)
   require identical(unranked.tops, before.tops), swapped.is_laid_out(order)
   require if swapped.tops[index] is some(top) { before.children.at(index).holds(order, top) }
-  require 0 <= least <= max(before.ranking.place(index), before.leads.count(index) - 1)
+  require 0 <= least <= max(before.ranking.rank(index), before.leads.count(index) - 1)
   claim swapped.can_rank(order, index, least, swapped.tops.size - 1)
 
   prove every i in 0..before.tops.size - 1 {
-    if swapped.ranking.place(i) < least {
+    if swapped.ranking.rank(i) < least {
       order.is_above(swapped.tops.without(index)[i], swapped.tops[index])
     }
   } by {
-    rank_hides(order, before, index, before.ranking.place(i + Int(i >= index)))
+    rank_hides(order, before, index, before.ranking.rank(i + Int(i >= index)))
   }
 }
 
@@ -308,13 +308,13 @@ proof fn displacing_is_sound<K: Owned + Copy, S: Owned, P: Owned>(
   require reranked.has_sorted_in(order, swapped, index)
   require identical(after, Branch { ..swapped, ranking: reranked.ranking, leads: after.leads })
 
-  spec lead = before.ranking.place(index) + 1
+  spec lead = before.ranking.rank(index) + 1
 
   require every i in 0..capacity {
     after.leads.count(i) == if i == index { lead } else { reranked.leads.count(i) }
   }
 
-  require reranked.ranking.place(index) < lead
+  require reranked.ranking.rank(index) < lead
 
   claim after.node().differs_by(order, before.node(), none, entry)
 
@@ -323,7 +323,7 @@ proof fn displacing_is_sound<K: Owned + Copy, S: Owned, P: Owned>(
   prove after.has_safe_lead(order, index, after.children.at(index)) by {
     if before.tops[index] is some(loser) {
       prove every i in 0..after.tops.size {
-        if i != index and after.ranking.place(i) < lead {
+        if i != index and after.ranking.rank(i) < lead {
           order.is_above(after.tops[i], some(loser))
         }
       }

@@ -53,7 +53,7 @@ proof fn child_is_counted<K: Owned + Copy, S: Owned, P: Owned>(
   }
 }
 
-proof fn child_is_placed<K: Owned + Copy, S: Owned, P: Owned>(
+proof fn child_is_laid_out<K: Owned + Copy, S: Owned, P: Owned>(
   order: Order<K, S>,
   branch: Branch<K, S, P>,
   index: Int,
@@ -95,7 +95,7 @@ proof fn spans_are_in_order<K: Owned + Copy, S: Owned, P: Owned>(
 
   if i + 1 < j {
     spans_are_in_order(order, branch, i, j - 1)
-    child_is_placed(order, branch, j - 1)
+    child_is_laid_out(order, branch, j - 1)
   }
 }
 
@@ -108,8 +108,8 @@ proof fn span_is_enclosed<K: Owned + Copy, S: Owned, P: Owned>(
   claim order.encloses(branch.span, branch.span_of(index))
 
   last = branch.splits.size
-  child_is_placed(order, branch, 0)
-  child_is_placed(order, branch, last)
+  child_is_laid_out(order, branch, 0)
+  child_is_laid_out(order, branch, last)
   if index > 0 { spans_are_in_order(order, branch, 0, index) }
   if index < last { spans_are_in_order(order, branch, index, last) }
 }

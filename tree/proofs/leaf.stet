@@ -116,7 +116,7 @@ proof fn counted_rank_fits<K: Owned + Copy, S: Owned, P: Owned>(
   wins = leaf.entries.map(held => order.prefers(held, entry))
   prove every i in 0..wins.size {
     every j in 0..wins.size {
-      if leaf.ranking.place(i) < leaf.ranking.place(j) and wins[j] { wins[i] }
+      if leaf.ranking.rank(i) < leaf.ranking.rank(j) and wins[j] { wins[i] }
     }
   } by {
     ranked.above_chains(order, leaf.items()[i], leaf.items()[j], some(entry))
@@ -167,7 +167,7 @@ pub proof fn keys_are_unique<K: Owned + Copy, S: Owned, P: Owned>(
 
 spec fn Leaf.rank_of(self, entry: Entry<K, S, P>) -> Int {
   opaque
-  @ranking.place(@entries.find_where(held => identical(held, entry)) else 0)
+  @ranking.rank(@entries.find_where(held => identical(held, entry)) else 0)
 }
 
 proof fn entries_have_ranks<K: Owned + Copy, S: Owned, P: Owned>(

@@ -14,7 +14,7 @@ pub spec fn is_ranked<K: Owned + Copy, S: Owned, P: Owned>(
 
   ranking.is_for(items.size) and every i in 0..items.size {
     every j in 0..items.size {
-      if ranking.place(i) < ranking.place(j) { order.is_above(items[i], items[j]) }
+      if ranking.rank(i) < ranking.rank(j) { order.is_above(items[i], items[j]) }
     }
   }
 }
@@ -59,7 +59,7 @@ pub spec fn fits_at<K: Owned + Copy, S: Owned, P: Owned>(
   rank: Int,
 ) -> Bool {
   0 <= rank <= items.size and every i in 0..items.size {
-    if ranking.place(i) < rank {
+    if ranking.rank(i) < rank {
       order.is_above(items[i], item)
     } else {
       order.is_above(item, items[i])
@@ -77,23 +77,23 @@ pub proof fn insertion_stays_ranked<K: Owned + Copy, S: Owned, P: Owned>(
 ) {
   require is_ranked(order, before, fewer), after.extends(before, fewer.size, index)
   require has_one_more(more, fewer, index),
-    fits_at(order, before, fewer, more[index], after.place(index))
+    fits_at(order, before, fewer, more[index], after.rank(index))
   claim is_ranked(order, after, more)
 
   prove every i in 0..more.size {
     every j in 0..more.size {
-      if after.place(i) < after.place(j) { order.is_above(more[i], more[j]) }
+      if after.rank(i) < after.rank(j) { order.is_above(more[i], more[j]) }
     }
   } by {
     (a, b) = (i - Int(i > index), j - Int(j > index))
     if i != index {
       prove identical(more[i], fewer[a])
-        and after.place(i) == before.place(a) + Int(before.place(a) >= after.place(index))
+        and after.rank(i) == before.rank(a) + Int(before.rank(a) >= after.rank(index))
     }
 
     if j != index {
       prove identical(more[j], fewer[b])
-        and after.place(j) == before.place(b) + Int(before.place(b) >= after.place(index))
+        and after.rank(j) == before.rank(b) + Int(before.rank(b) >= after.rank(index))
     }
   }
 }
@@ -120,7 +120,7 @@ pub spec fn is_stepwise<K: Owned + Copy, S: Owned, P: Owned>(
 ) -> Bool {
   ranking.is_for(items.size) and every i in 0..items.size {
     every j in 0..items.size {
-      if ranking.place(i) + 1 == ranking.place(j) { order.is_above(items[i], items[j]) }
+      if ranking.rank(i) + 1 == ranking.rank(j) { order.is_above(items[i], items[j]) }
     }
   }
 }
@@ -133,12 +133,12 @@ proof fn steps_chain<K: Owned + Copy, S: Owned, P: Owned>(
   j: Int,
 ) {
   require order.is_lawful(), is_stepwise(order, ranking, items)
-  require 0 <= i < items.size, 0 <= j < items.size, ranking.place(i) < ranking.place(j)
-  decreases ranking.place(j)
+  require 0 <= i < items.size, 0 <= j < items.size, ranking.rank(i) < ranking.rank(j)
+  decreases ranking.rank(j)
   claim order.is_above(items[i], items[j])
 
-  if ranking.place(i) + 1 < ranking.place(j) {
-    between = ranking.item(ranking.place(j) - 1)
+  if ranking.rank(i) + 1 < ranking.rank(j) {
+    between = ranking.item(ranking.rank(j) - 1)
     steps_chain(order, ranking, items, i, between)
   }
 }
@@ -153,7 +153,7 @@ pub proof fn stepwise_is_ranked<K: Owned + Copy, S: Owned, P: Owned>(
 
   prove every i in 0..items.size {
     every j in 0..items.size {
-      if ranking.place(i) < ranking.place(j) { order.is_above(items[i], items[j]) }
+      if ranking.rank(i) < ranking.rank(j) { order.is_above(items[i], items[j]) }
     }
   } by {
     steps_chain(order, ranking, items, i, j)

@@ -1,9 +1,9 @@
 // Lemmas about rankings.
 part of ranking
 
-proof fn place_is_first(ranking: Ranking, index: Int, rank: Int) {
+proof fn rank_is_first_match(ranking: Ranking, index: Int, rank: Int) {
   require 0 <= rank < capacity, ranking.item(rank) == index
-  claim ranking.place(index) <= rank and ranking.item(ranking.place(index)) == index
+  claim ranking.rank(index) <= rank and ranking.item(ranking.rank(index)) == index
 }
 
 pub proof fn unused_ranks_are_filled(ranking: Ranking, size: Int) {
@@ -14,17 +14,17 @@ pub proof fn unused_ranks_are_filled(ranking: Ranking, size: Int) {
 pub proof fn insertion_extends(before: Ranking, after: Ranking, size: Int, index: Int, rank: Int) {
   require before.is_for(size), size < capacity, 0 <= index <= size, 0 <= rank <= size
   require every k in 0..capacity { after.item(k) == before.item_after_insert(index, rank, k) }
-  claim after.extends(before, size, index) and after.place(index) == rank
+  claim after.extends(before, size, index) and after.rank(index) == rank
 
-  prove after.place(index) == rank
+  prove after.rank(index) == rank
   prove every i in 0..size {
-    after.place(i + Int(i >= index)) == before.place(i) + Int(before.place(i) >= rank)
+    after.rank(i + Int(i >= index)) == before.rank(i) + Int(before.rank(i) >= rank)
   } by {
-    place_is_first(after, i + Int(i >= index), before.place(i) + Int(before.place(i) >= rank))
+    rank_is_first_match(after, i + Int(i >= index), before.rank(i) + Int(before.rank(i) >= rank))
   }
 
-  prove every i in 0..size + 1 { after.place(i) <= size and after.item(after.place(i)) == i } by {
-    if i != index { prove before.place(i - Int(i > index)) < size }
+  prove every i in 0..size + 1 { after.rank(i) <= size and after.item(after.rank(i)) == i } by {
+    if i != index { prove before.rank(i - Int(i > index)) < size }
   }
 }
 
@@ -33,13 +33,13 @@ pub proof fn removal_shrinks(before: Ranking, after: Ranking, size: Int, index: 
   require every k in 0..capacity { after.item(k) == before.item_after_remove(index, k) }
   claim before.extends(after, size, index)
 
-  rank = before.place(index)
+  rank = before.rank(index)
   prove every i in 0..size {
-    place = before.place(i + Int(i >= index))
-    after.place(i) == place - Int(place > rank) and after.item(after.place(i)) == i
+    own_rank = before.rank(i + Int(i >= index))
+    after.rank(i) == own_rank - Int(own_rank > rank) and after.item(after.rank(i)) == i
   } by {
-    former = before.place(i + Int(i >= index))
-    place_is_first(after, i, former - Int(former > rank))
+    former = before.rank(i + Int(i >= index))
+    rank_is_first_match(after, i, former - Int(former > rank))
   }
 }
 
@@ -56,7 +56,7 @@ proof fn leaders_widen(ranking: Ranking, first: Int, end: Int, rank: Int) {
     == if first == end {
       0
     } else {
-      ranking.leaders(first, end - 1, rank) + Int(ranking.place(end - 1) < rank)
+      ranking.leaders(first, end - 1, rank) + Int(ranking.rank(end - 1) < rank)
     }
 
   if rank > 0 { leaders_widen(ranking, first, end, rank - 1) }
@@ -77,8 +77,8 @@ pub proof fn leaders_are_counted(ranking: Ranking, first: Int, end: Int) {
   claim every rank in 0..=capacity { ranking.leaders(first, end, rank) <= end - first }
   claim every i in first..end {
     every rank in 0..=capacity {
-      (ranking.leaders(first, end, ranking.place(i)) < ranking.leaders(first, end, rank))
-        == (ranking.place(i) < rank)
+      (ranking.leaders(first, end, ranking.rank(i)) < ranking.leaders(first, end, rank))
+        == (ranking.rank(i) < rank)
     }
   }
 
@@ -89,20 +89,20 @@ proof fn slice_is_complete(whole: Ranking, part: Ranking, first: Int, end: Int) 
   require whole.is_for(capacity), 0 <= first <= end <= capacity
   require every r in end - first..capacity { part.item(r) == r }
   require every r in 0..end - first {
-    part.item(r) < end - first and whole.leaders(first, end, whole.place(part.item(r) + first)) == r
+    part.item(r) < end - first and whole.leaders(first, end, whole.rank(part.item(r) + first)) == r
   }
 
   require every i in first..end {
-    part.item(whole.leaders(first, end, whole.place(i))) == i - first
+    part.item(whole.leaders(first, end, whole.rank(i))) == i - first
   }
 
   claim part.is_slice_of(whole, first, end)
 
   leaders_are_counted(whole, first, end)
   prove every i in 0..end - first {
-    part.place(i) == whole.leaders(first, end, whole.place(first + i)) < end - first
+    part.rank(i) == whole.leaders(first, end, whole.rank(first + i)) < end - first
   } by {
-    place_is_first(part, i, whole.leaders(first, end, whole.place(first + i)))
+    rank_is_first_match(part, i, whole.leaders(first, end, whole.rank(first + i)))
   }
 }
 
@@ -145,9 +145,9 @@ spec fn Ranking.interleaves(
   (every rank in a + b..capacity { @item(rank) == rank })
     and (every rank in 0..a + b {
       x = @item(rank)
-      @place(x) == rank
+      @rank(x) == rank
         and x < size + next_size
-        and if x < size { first.place(x) < a } else { next.place(x - size) < b }
+        and if x < size { first.rank(x) < a } else { next.rank(x - size) < b }
     })
     and @has_best_of(first, 0, size, a, a + b)
     and @has_best_of(next, size, next_size, b, a + b)
@@ -163,9 +163,9 @@ spec fn Ranking.has_best_of(
   end: Int,
 ) -> Bool {
   every i in 0..size {
-    if part.place(i) < count {
-      @place(first + i) < end and @item(@place(first + i)) == first + i and every j in 0..size {
-        if part.place(j) < part.place(i) { @place(first + j) < @place(first + i) }
+    if part.rank(i) < count {
+      @rank(first + i) < end and @item(@rank(first + i)) == first + i and every j in 0..size {
+        if part.rank(j) < part.rank(i) { @rank(first + j) < @rank(first + i) }
       }
     }
   }
@@ -189,25 +189,25 @@ proof fn one_more_is_joined(
   require every r in 0..capacity { r == a + b or after.item(r) == before.item(r) }
   claim after.interleaves(first, size, next, next_size, a + Int(not is_next), b + Int(is_next))
 
-  prove every r in 0..a + b { after.place(before.item(r)) == r }
+  prove every r in 0..a + b { after.rank(before.item(r)) == r }
 }
 
 // If whatever outranks a winner wins too, then counting the winners tells which ranks they have.
 pub proof fn winners_come_first(ranking: Ranking, wins: [Bool], end: Int) {
   require ranking.is_for(wins.size), 0 <= end <= wins.size
   require every i in 0..wins.size {
-    if wins[i] { ranking.place(i) < end }
+    if wins[i] { ranking.rank(i) < end }
   }
 
   require every i in 0..wins.size {
     every j in 0..wins.size {
-      if ranking.place(i) < ranking.place(j) and wins[j] { wins[i] }
+      if ranking.rank(i) < ranking.rank(j) and wins[j] { wins[i] }
     }
   }
 
   decreases end
   claim every i in 0..wins.size {
-    wins[i] == (ranking.place(i) < wins.count(has_won => has_won))
+    wins[i] == (ranking.rank(i) < wins.count(has_won => has_won))
   }
 
   claim wins.count(has_won => has_won) <= end

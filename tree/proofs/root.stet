@@ -60,7 +60,7 @@ proof fn first_branch_is_sound<K: Owned + Copy, S: Owned, P: Owned>(
   claim after.is_update_of(order, before, none, none)
   claim every key: K { after.branch.node().ends_before(order, key) }
 
-  prove after.branch.has_placed(order, 0)
+  prove after.branch.has_laid_out(order, 0)
 
   prove every probe: Probe<K, S, P> {
     before.branch.count(order, probe) == 0

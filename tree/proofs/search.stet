@@ -110,9 +110,9 @@ spec fn Branch.top_yields_to(
   }
 }
 
-// The walk stopped at rank `done`: at the last rank, at a vacant top, or at one that's no better
+// The scan stopped at rank `done`: at the last rank, at a vacant top, or at one that's no better
 // than `best`.
-proof fn walk_settles<K: Owned + Copy, S: Owned, P: Owned>(
+proof fn scan_settles<K: Owned + Copy, S: Owned, P: Owned>(
   order: Order<K, S>,
   branch: Branch<K, S, P>,
   low: Bound<K>,
@@ -125,7 +125,7 @@ proof fn walk_settles<K: Owned + Copy, S: Owned, P: Owned>(
   spec stop = branch.ranking.item(done)
 
   require branch.is_sound(order), 0 <= index < branch.tops.size, 0 <= done
-  require if branch.ranking.place(index) >= done and cutoff == capacity {
+  require if branch.ranking.rank(index) >= done and cutoff == capacity {
     branch.tops.get(stop) is some(none)
   }
 
@@ -135,11 +135,11 @@ proof fn walk_settles<K: Owned + Copy, S: Owned, P: Owned>(
       and branch.tops[stop] is some(top)
       and order.is_no_worse(best, top))
 
-  claim if branch.ranking.place(index) >= done or branch.has_top_outside(order, low, high, index) {
+  claim if branch.ranking.rank(index) >= done or branch.has_top_outside(order, low, high, index) {
     branch.top_yields_to(order, low, high, index, best)
   }
 
-  claim if branch.ranking.place(index) >= done or branch.leads.count(index) > cutoff {
+  claim if branch.ranking.rank(index) >= done or branch.leads.count(index) > cutoff {
     branch.children.at(index).yields_to(order, low, high, best)
   }
 
@@ -157,8 +157,8 @@ proof fn rank_hides<K: Owned + Copy, S: Owned, P: Owned>(
 
   spec top = branch.tops[branch.ranking.item(rank)]
 
-  claim if rank < branch.ranking.place(index) { order.is_above(top, branch.tops[index]) }
-  claim if rank <= branch.ranking.place(index) or rank < branch.leads.count(index) {
+  claim if rank < branch.ranking.rank(index) { order.is_above(top, branch.tops[index]) }
+  claim if rank <= branch.ranking.rank(index) or rank < branch.leads.count(index) {
     branch.children.at(index).is_below(order, top)
   }
 }
@@ -200,7 +200,7 @@ proof fn child_improves<K: Owned + Copy, S: Owned, P: Owned>(
   }
 }
 
-// The best so far was `leader` after the walk, and `runner_up` after the first child's search.
+// The best so far was `leader` after the scan, and `runner_up` after the first child's search.
 proof fn search_is_complete<K: Owned + Copy, S: Owned, P: Owned>(
   order: Order<K, S>,
   branch: Branch<K, S, P>,

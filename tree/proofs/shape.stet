@@ -93,13 +93,13 @@ proof fn part_is_laid_out<K: Owned + Copy, S: Owned, P: Owned>(
   claim part.is_laid_out(order)
 
   last = first + part.splits.size
-  child_is_placed(order, whole, first)
-  child_is_placed(order, whole, last)
+  child_is_laid_out(order, whole, first)
+  child_is_laid_out(order, whole, last)
   if first < last { spans_are_in_order(order, whole, first, last) }
-  prove every i in 0..part.tops.size { part.has_placed(order, i) }
+  prove every i in 0..part.tops.size { part.has_laid_out(order, i) }
 }
 
-spec fn Branch.has_placed(self, order: Order<K, S>, index: Int) -> Bool {
+spec fn Branch.has_laid_out(self, order: Order<K, S>, index: Int) -> Bool {
   require @has_matching_lists(), 0 <= index < @tops.size
 
   child = @children.at(index)
@@ -211,7 +211,7 @@ proof fn carried_lead_is_safe<K: Owned + Copy, S: Owned, P: Owned>(
   spec lead = part.leads.count(index)
   spec last = first + part.ranking.item(lead - 1)
   claim if lead > 0 {
-    part.children.at(index).trails(order, whole.ranking, whole.tops, whole.ranking.place(last) + 1)
+    part.children.at(index).trails(order, whole.ranking, whole.tops, whole.ranking.rank(last) + 1)
   }
 
   if lead > 0 { rank_hides(order, part, index, lead - 1) }
@@ -239,8 +239,12 @@ proof fn whole_is_sound<K: Owned + Copy, S: Owned, P: Owned>(
   prove every i in 0..whole.tops.size { whole.children.at(i).is_fit() }
   prove left.is_part_of(whole, 0), right.is_part_of(whole, at)
   prove whole.is_laid_out(order) by {
-    prove every i in 0..whole.tops.size { whole.has_placed(order, i) } by {
-      if i < at { child_is_placed(order, left, i) } else { child_is_placed(order, right, i - at) }
+    prove every i in 0..whole.tops.size { whole.has_laid_out(order, i) } by {
+      if i < at {
+        child_is_laid_out(order, left, i)
+      } else {
+        child_is_laid_out(order, right, i - at)
+      }
     }
   }
 
@@ -316,11 +320,11 @@ proof fn split_is_laid_out<K: Owned + Copy, S: Owned, P: Owned>(
   child_is_sound(order, before, index)
   kept = 2 * index + 1 - vacant
   prove identical(after.tops[kept], before.tops[index])
-  prove after.has_placed(order, vacant)
+  prove after.has_laid_out(order, vacant)
   prove after.children.at(kept).is_under(order, after.tops[kept])
-  prove after.has_placed(order, kept)
-  prove every i in 0..after.tops.size { after.has_placed(order, i) } by {
-    child_is_placed(order, before, i - Int(i > index))
+  prove after.has_laid_out(order, kept)
+  prove every i in 0..after.tops.size { after.has_laid_out(order, i) } by {
+    child_is_laid_out(order, before, i - Int(i > index))
   }
 
   other_children_count_alike(order, after, before, index)
@@ -402,12 +406,12 @@ proof fn winner_tops_loser<K: Owned + Copy, S: Owned, P: Owned>(
   entry: Entry<K, S, P>,
 ) {
   require branch.is_ordered(order), 0 <= winner < branch.tops.size, 0 <= loser < branch.tops.size
-  require branch.ranking.place(winner) < branch.ranking.place(loser)
+  require branch.ranking.rank(winner) < branch.ranking.rank(loser)
   claim if branch.count_at(order, loser, :entry(entry)) > 0 {
     order.tops(branch.tops[winner], entry)
   }
 
-  child_is_placed(order, branch, winner)
+  child_is_laid_out(order, branch, winner)
   child_is_sound(order, branch, loser)
   nothing_strays(order, branch.children.at(loser), :entry(entry))
   spans_are_in_order(order, branch, min(winner, loser), max(winner, loser))
@@ -430,7 +434,7 @@ proof fn merge_is_laid_out<K: Owned + Copy, S: Owned, P: Owned>(
     identical(before.tops.without(loser), after.tops)
   require after.children.at(index)
     .is_cut_at(order, before.splits[index], halves.at(index), halves.at(index + 1))
-  require before.ranking.place(winner) < before.ranking.place(loser)
+  require before.ranking.rank(winner) < before.ranking.rank(loser)
 
   claim after.is_laid_out(order), before.is_split_of(order, after, index)
 
@@ -442,10 +446,10 @@ proof fn merge_is_laid_out<K: Owned + Copy, S: Owned, P: Owned>(
     winner_tops_loser(order, before, winner, loser, entry)
   }
 
-  child_is_placed(order, before, loser)
-  prove after.has_placed(order, index)
-  prove every i in 0..after.tops.size { after.has_placed(order, i) } by {
-    child_is_placed(order, before, i + Int(i > index))
+  child_is_laid_out(order, before, loser)
+  prove after.has_laid_out(order, index)
+  prove every i in 0..after.tops.size { after.has_laid_out(order, i) } by {
+    child_is_laid_out(order, before, i + Int(i > index))
   }
 
   other_children_count_alike(order, before, after, index)

@@ -10,13 +10,13 @@ spec fn Branch.awaits(self, index: Int) -> Bool {
 spec fn Branch.has_unranked(self, earlier: Branch<K, S, P>, index: Int) -> Bool {
   opaque
 
-  claim if result { @awaits(index) and earlier.ranking.place(index) < @tops.size }
+  claim if result { @awaits(index) and earlier.ranking.rank(index) < @tops.size }
 
   identical(@tops, earlier.tops)
     and earlier.ranking.extends(@ranking, @tops.size - 1, index)
     and every i in 0..@tops.size - 1 {
       lead = earlier.leads.count(i + Int(i >= index))
-      @leads.count(i) == lead - Int(lead > earlier.ranking.place(index))
+      @leads.count(i) == lead - Int(lead > earlier.ranking.rank(index))
     }
 }
 
@@ -31,7 +31,7 @@ spec fn Branch.has_ranked(self, earlier: Branch<K, S, P>, index: Int) -> Bool {
     and @leads.count(index) == 0
     and every i in 0..@tops.size - 1 {
       lead = earlier.leads.count(i)
-      @leads.count(i + Int(i >= index)) <= lead + Int(lead > @ranking.place(index))
+      @leads.count(i + Int(i >= index)) <= lead + Int(lead > @ranking.rank(index))
     }
 }
 
@@ -48,7 +48,7 @@ spec fn Branch.has_sorted_in(
       earlier.ranking,
       @tops.without(index),
       @tops[index],
-      @ranking.place(index),
+      @ranking.rank(index),
     )
 }
 
@@ -60,8 +60,8 @@ spec fn Branch.can_rank(self, order: Order<K, S>, index: Int, least: Int, most: 
     and 0 <= least <= most < @tops.size
     and every i in 0..@tops.size - 1 {
       other = @tops.without(index)[i]
-      (if @ranking.place(i) < least { order.is_above(other, @tops[index]) })
-        and if @ranking.place(i) >= most { order.is_above(@tops[index], other) }
+      (if @ranking.rank(i) < least { order.is_above(other, @tops[index]) })
+        and if @ranking.rank(i) >= most { order.is_above(@tops[index], other) }
     }
 }
 
@@ -161,7 +161,7 @@ proof fn ranking_keeps_lead<K: Owned + Copy, S: Owned, P: Owned>(
   require before.has_safe_lead_without(order, index, other, child)
   claim after.has_safe_lead(order, other, child)
 
-  (others, rank) = (before.tops.without(index), after.ranking.place(index))
+  (others, rank) = (before.tops.without(index), after.ranking.rank(index))
   lead = before.leads.count(other - Int(other > index))
 
   // The new top only counts if it's above one that already did.
@@ -220,7 +220,7 @@ spec fn Branch.is_leader(self, order: Order<K, S>, index: Int, child: Int, score
 // The best `lead` of the tops outrank the entry.
 spec fn Branch.is_behind(self, order: Order<K, S>, entry: Entry<K, S, P>, lead: Int) -> Bool {
   every i in 0..@tops.size {
-    if @ranking.place(i) < lead { order.is_above(@tops[i], some(entry)) }
+    if @ranking.rank(i) < lead { order.is_above(@tops[i], some(entry)) }
   }
 }
 
@@ -303,6 +303,6 @@ spec fn Branch.has_carried(self, whole: Ranking, first: Int, before: Leads, afte
     after.count(i) == before.count(i)
       or (first <= i < first + @tops.size
         and lead > 0
-        and after.count(i) == whole.place(first + @ranking.item(lead - 1)) + 1)
+        and after.count(i) == whole.rank(first + @ranking.item(lead - 1)) + 1)
   }
 }

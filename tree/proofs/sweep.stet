@@ -121,7 +121,7 @@ spec fn Query.is_aimed<K: Owned + Copy, S: Owned, P: Owned>(
     and visit.node.ends_at(@order, @high_for(visit), visit.last)
 }
 
-spec fn Query.can_walk<K: Owned + Copy, S: Owned, P: Owned>(
+spec fn Query.can_scan<K: Owned + Copy, S: Owned, P: Owned>(
   self,
   visit: Visit<Branch<K, S, P>>,
 ) -> Bool {
@@ -183,7 +183,7 @@ spec fn has_passed<K: Owned + Copy, S: Owned, P: Owned>(
   done: Int,
 ) -> Bool {
   every i in 0..capacity {
-    has_bit32(passed, i) == (visit.first <= i <= visit.last and visit.node.ranking.place(i) < done)
+    has_bit32(passed, i) == (visit.first <= i <= visit.last and visit.node.ranking.rank(i) < done)
   }
 }
 
@@ -196,7 +196,7 @@ proof fn entry_is_bracketed<K: Owned + Copy, S: Owned, P: Owned>(
 ) {
   spec order = query.order
 
-  require query.can_walk(visit),
+  require query.can_scan(visit),
     visit.node.has_matching_lists(),
     0 <= index < visit.node.tops.size,
     visit.node.count_at(order, index, :entry(entry)) > 0
@@ -238,7 +238,7 @@ proof fn top_is_passed<K: Owned + Copy, S: Owned, P: Owned>(
   index: Int,
   top: Entry<K, S, P>,
 ) {
-  require query.can_walk(visit),
+  require query.can_scan(visit),
     visit.node.has_matching_lists(),
     visit.first <= index <= visit.last,
     not has_bit32(passed, index)
@@ -267,7 +267,7 @@ proof fn child_is_queued<K: Owned + Copy, S: Owned, P: Owned>(
   after: u32,
   index: Int,
 ) {
-  require query.can_walk(visit),
+  require query.can_scan(visit),
     visit.node.has_matching_lists(),
     visit.first <= index <= visit.last,
     has_bit32(before, index)
@@ -299,8 +299,8 @@ proof fn child_is_queued<K: Owned + Copy, S: Owned, P: Owned>(
   }
 }
 
-// The walk stopped at rank `done`, which is past the last or has a top that failed.
-proof fn walk_misses_nothing<K: Owned + Copy, S: Owned, P: Owned>(
+// The scan stopped at rank `done`, which is past the last or has a top that failed.
+proof fn scan_misses_nothing<K: Owned + Copy, S: Owned, P: Owned>(
   query: Query<K, S>,
   visit: Visit<Branch<K, S, P>>,
   passed: u32,
@@ -310,7 +310,7 @@ proof fn walk_misses_nothing<K: Owned + Copy, S: Owned, P: Owned>(
   spec branch = visit.node
   spec stop = branch.ranking.item(done)
 
-  require query.can_walk(visit), has_passed(visit, passed, done)
+  require query.can_scan(visit), has_passed(visit, passed, done)
   require every i in 0..branch.tops.size {
     has_bit32(chosen, i)
       == (has_bit32(passed, i) and (done == capacity or branch.leads.count(i) <= done))

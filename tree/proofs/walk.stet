@@ -5,7 +5,7 @@ part of branch
 // The entry is a top that has one of these ranks, or is in such a top's child.
 spec fn Branch.holds_under(self, order: Order<K, S>, ranks: Ranks, entry: Entry<K, S, P>) -> Bool {
   opaque
-  @node().holds(order, entry) and ranks.has(@ranking.place(@source_of(order, :entry(entry))))
+  @node().holds(order, entry) and ranks.has(@ranking.rank(@source_of(order, :entry(entry))))
 }
 
 spec fn Followers.count(self, order: Order<K, S>, entry: Entry<K, S, P>) -> Int {
