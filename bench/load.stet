@@ -91,7 +91,7 @@ fn tiny() -> Int {
 }
 
 // The keys are slow to compare, each new entry has the best score so far, and the best of a range
-// is removed. So every update moves entries along a whole path.
+// is removed. So every update shifts entries along a whole path.
 fn unusual() -> Int {
   var tree = PriorityTree<Text, Int, ()>.new(ascending, descending)
   var rng = random.new(4), digest = 0

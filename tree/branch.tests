@@ -71,7 +71,7 @@ fn TreeAndTable.counted_frontier(
 }
 
 fn TreeAndTable.counted_take(self, edit frontier: Frontier<Int, Int, Int>) -> Row? {
-  // This leaves room for a threshold's comparison.
+  // This allows for a threshold's comparison.
   tested claim comparisons() + 4 <= 12 * @size_bits()
 
   Row { ..(try frontier.take_best(none)) }
@@ -453,14 +453,14 @@ test "an entry can be moved across a tall tree, merging nodes on every level as 
   expect both.root.height == height - 1
 }
 
-// A move here takes an entry up or down one level, and isn't a change of key.
-fn TreeAndTable.remove_within(edit self, key: Int, _moves: Int) {
-  tested claim Children.pop.calls.size + Children.demote.calls.size <= _moves
+// A shift takes an entry up or down one level.
+fn TreeAndTable.remove_within(edit self, key: Int, _shifts: Int) {
+  tested claim Children.pop.calls.size + Children.demote.calls.size <= _shifts
 
   @remove(key)
 }
 
-test "a removal can merge nodes on every level, within its limit on moves" {
+test "a removal can merge nodes on every level, within its limit on shifts" {
   set_time_limit(120s)
   height = each(2..=5)
   var both = TreeAndTable.strained(height, 2, 0.0, :varied, 5)

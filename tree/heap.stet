@@ -1,4 +1,4 @@
-// Moves entries in and out of the tree, and up and down it. Each call follows one path.
+// Adds and removes entries, and shifts them up and down the tree. Each call follows one path.
 //
 // An update is told the tree's `height`, which is its number of levels of branches, since that
 // decides how full a leaf may get.
@@ -337,7 +337,7 @@ fn Branch.remove_top(
   removed
 }
 
-// Makes an entry a child's top. It has to outrank the present one, which moves down.
+// Makes an entry a child's top. It has to outrank the present one, which goes down.
 fn Branch.displace_top(edit self, order: Order<K, S>, index: Int, take entry: Entry<K, S, P>) {
   spec is_ready = (old self).can_displace(order, index, old entry)
 
@@ -378,7 +378,7 @@ inline fn Branch.swap_top(edit self, order: Order<K, S>, index: Int, take entry:
   }
 }
 
-// Removes a child's top, and moves the child's best entry up in its place.
+// Removes a child's top, and the child's best entry takes over.
 fn Branch.take_top(edit self, order: Order<K, S>, index: Int) -> Entry<K, S, P>? {
   spec is_ready = (old self).is_sound(order) and 0 <= index < old @tops.size
 
@@ -448,7 +448,7 @@ fn Children.pop(edit self, order: Order<K, S>, index: Int) -> Entry<K, S, P>? {
   popped
 }
 
-// Moves a child's former top into it. That outranks all that's there, and so does each top that it
+// Shifts a child's former top into it. That outranks all that's there, and so does each top that it
 // displaces on the way down, so no scores are compared.
 fn Children.demote(edit self, order: Order<K, S>, index: Int, take entry: Entry<K, S, P>) {
   spec is_ready =

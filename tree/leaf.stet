@@ -6,7 +6,7 @@ import ./order { Bound, Entry, Order, Place, Span, comparisons, per_bound, times
 import ./probe { Probe }
 import ./proofs/ranked { is_ranked }
 import ./ranking as rankings { Ranking, Ranks, capacity }
-import ./room { append_snugly, insert_snugly, push_snugly, remove_snugly, split_snugly }
+import ./room { absorb_snugly, insert_snugly, push_snugly, remove_snugly, split_snugly }
 
 pub type Leaf<K: Owned + Copy, S: Owned, P: Owned> {
   pub readonly entries: List<Entry<K, S, P>> = [],
@@ -357,7 +357,7 @@ pub fn Leaf.remove_at(edit self, index: Int, keeps_room: Bool = false) -> Entry<
   if keeps_room { @entries.remove(index) } else { remove_snugly(edit @entries, index) }
 }
 
-// Moves the entries from this index on to a new leaf.
+// Hands the entries from this index on to a new leaf.
 pub fn Leaf.split_off(edit self, at: Int) -> Leaf<K, S, P> {
   claim @entries.size == at and result.entries.size == old @entries.size - at
   claim if result.entries.size > 0 { identical(result.span.low, some(result.entries[0].key)) }
@@ -381,7 +381,7 @@ pub fn Leaf.split_off(edit self, at: Int) -> Leaf<K, S, P> {
 }
 
 // Takes over the entries of the next leaf in order of key.
-pub fn Leaf.append(edit self, order: Order<K, S>, take next: Leaf<K, S, P>) {
+pub fn Leaf.absorb(edit self, order: Order<K, S>, take next: Leaf<K, S, P>) {
   spec is_ready = (old self).is_beside(order, old next)
     and old @entries.size + (old next).entries.size <= capacity
 
@@ -395,7 +395,7 @@ pub fn Leaf.append(edit self, order: Order<K, S>, take next: Leaf<K, S, P>) {
       order.beats(next.entries[later].score, @entries[earlier].score)
     })
 
-    append_snugly(edit @entries, take next.entries)
+    absorb_snugly(edit @entries, take next.entries)
     proof if is_ready {
       ranked.join_is_ranked(
         order,

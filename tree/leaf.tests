@@ -9,7 +9,7 @@ type Step =
   | insert(SmallKey, SmallScore, OnDuplicate)
   | remove(SmallKey)
   | pop_and_demote
-  | split_and_append(SmallKey)
+  | split_and_absorb(SmallKey)
 
 fn best_first(rows: [Row]) -> List<Row> { rows.sorted_by(row => (row.score, row.key)) }
 
@@ -39,9 +39,9 @@ test "a leaf agrees with a list after any steps" (steps: List<Step>, a: SmallKey
         expect best == best_first(rows).first()
         if best is some(row) { leaf.demote(order, row) }
       }
-      :split_and_append(at) => {
+      :split_and_absorb(at) => {
         next = leaf.split_off(min(at, rows.size))
-        leaf.append(order, next)
+        leaf.absorb(order, next)
       }
     }
 

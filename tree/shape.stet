@@ -108,7 +108,7 @@ fn Branch.merge_with_neighbor(edit self, order: Order<K, S>, index: Int, most: I
   }
 }
 
-// Cuts a child in two. Its top stays with one part, and the other's best entry moves up.
+// Cuts a child in two. Its top stays with one part, and the other's best entry goes up.
 fn Branch.split(edit self, order: Order<K, S>, index: Int) {
   spec is_ready = (old self).can_split(order, index)
 
@@ -145,7 +145,7 @@ fn Branch.split(edit self, order: Order<K, S>, index: Int) {
   proof standings_are_ignored(order, unranked, self)
 }
 
-// Moves a child's items from `at` on to a new child, and returns the key that divides the two.
+// Hands a child's items from `at` on to a new child, and returns the key that divides the two.
 fn Children.split(edit self, index: Int, at: Int) -> K {
   claim has_two_for_one(@nodes(), (old self).nodes(), index)
   claim every order: Order<K, S> {
@@ -169,7 +169,7 @@ fn Children.split(edit self, index: Int, at: Int) -> K {
   }
 }
 
-// Moves the children from this index on to a new branch, and returns it with the split before it.
+// Hands the children from this index on to a new branch, and returns it with the split before it.
 fn Branch.split_off(edit self, at: Int) -> (K, Branch<K, S, P>) {
   claim every order: Order<K, S> {
     if (old self).is_sound(order) and 0 < at < old @tops.size {
@@ -208,7 +208,7 @@ fn Children.split_off(edit self, at: Int) -> Children<K, S, P> {
   }
 }
 
-// Joins a child and the next one. The better of their tops stays, and the other moves down.
+// Joins a child and the next one. The better of their tops stays, and the other goes down.
 fn Branch.merge(edit self, order: Order<K, S>, index: Int) {
   spec is_ready = (old self).can_merge(order, index)
 
@@ -243,17 +243,17 @@ fn Children.join(edit self, order: Order<K, S>, index: Int, take split: K) {
   match edit self {
     :leaves(leaves) => {
       next = remove_snugly(edit leaves, index + 1)
-      leaves[index].append(order, next)
+      leaves[index].absorb(order, next)
     }
     :branches(branches) => {
       next = remove_snugly(edit branches, index + 1)
-      branches[index].append(order, split, next)
+      branches[index].absorb(order, split, next)
     }
   }
 }
 
 // Takes over the children of the next branch in order of key.
-fn Branch.append(edit self, order: Order<K, S>, take split: K, take next: Branch<K, S, P>) {
+fn Branch.absorb(edit self, order: Order<K, S>, take split: K, take next: Branch<K, S, P>) {
   spec is_ready = (old self).node().can_join(order, old split, (old next).node())
 
   claim if is_ready {
@@ -286,20 +286,20 @@ fn Branch.append(edit self, order: Order<K, S>, take split: K, take next: Branch
 
   Branch { splits, tops, children, .. } = take next
   insert_snugly(edit @splits, @splits.size, split)
-  append_snugly(edit @splits, splits)
-  append_snugly(edit @tops, tops)
-  @children.append(children)
+  absorb_snugly(edit @splits, splits)
+  absorb_snugly(edit @tops, tops)
+  @children.absorb(children)
   proof if is_ready {
     whole_is_sound(order, self, old split, old self, old next, first_leads)
   }
 }
 
-fn Children.append(edit self, take next: Children<K, S, P>) {
+fn Children.absorb(edit self, take next: Children<K, S, P>) {
   claim identical(@nodes(), (old self).nodes() + (old next).nodes())
 
   match take next {
-    :leaves(more) if edit self is :leaves(leaves) => append_snugly(edit leaves, more)
-    :branches(more) if edit self is :branches(branches) => append_snugly(edit branches, more)
+    :leaves(more) if edit self is :leaves(leaves) => absorb_snugly(edit leaves, more)
+    :branches(more) if edit self is :branches(branches) => absorb_snugly(edit branches, more)
     else => panic("siblings have to be of the same height")
   }
 }

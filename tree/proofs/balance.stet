@@ -596,20 +596,20 @@ proof fn mending_completes<K: Owned + Copy, S: Owned, P: Owned>(
   }
 }
 
-// An update may begin by moving entries, since that leaves the same leaves.
+// An update may begin by shifting entries, since that leaves the same leaves.
 proof fn updates_compose<K: Owned + Copy, S: Owned, P: Owned>(
   order: Order<K, S>,
   height: Int,
   before: Node<K, S, P>,
-  moved: Node<K, S, P>,
+  shifted: Node<K, S, P>,
   after: Node<K, S, P>,
   key: K,
 ) {
   require every span: Span<K> {
-    if moved.has_leaf(order, span) { before.has_leaf(order, span) }
+    if shifted.has_leaf(order, span) { before.has_leaf(order, span) }
   }
 
-  require after.is_mended(order, height, moved, key)
+  require after.is_mended(order, height, shifted, key)
   claim after.is_mended(order, height, before, key)
 }
 

@@ -1,4 +1,4 @@
-// Why moving entries up and down leaves a branch sound.
+// Why shifting entries up and down leaves a branch sound.
 part of branch
 
 spec fn Children.is_sound_at(self, order: Order<K, S>, index: Int) -> Bool {
@@ -38,7 +38,7 @@ spec fn Node.has_room(self, order: Order<K, S>, added: Entry<K, S, P>?, limit: I
   }
 }
 
-// The entry can move down into this node. In a branch, one of each leaf's entries stays out of the
+// The entry can go down into this node. In a branch, one of each leaf's entries stays out of the
 // leaf, as its top.
 spec fn Node.can_take(self, order: Order<K, S>, entry: Entry<K, S, P>) -> Bool {
   @is_under(order, entry)

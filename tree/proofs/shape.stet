@@ -369,7 +369,7 @@ proof fn loser_can_come_down<K: Owned + Copy, S: Owned, P: Owned>(
   leaves_are_local(order, branch, loser)
 }
 
-// `lowered` are its children, once this one's top has moved down.
+// `lowered` are its children, once this one's top has gone down.
 spec fn Branch.has_lowered(
   self,
   order: Order<K, S>,
