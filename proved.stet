@@ -279,7 +279,7 @@ pub proof fn page_shows_nothing_false(
   }
 }
 
-// Nor does it pass over such a sample to show a milder one, or leave it out when there's room.
+// Nor does it pass over such a sample to show a milder one, or leave it off a short page.
 pub proof fn page_hides_no_spike(
   monitor: Monitor,
   start: Int,

@@ -8,7 +8,7 @@ import ./helpers { Scores, Sequence }
 
 const sample_count = 6000
 
-// The keys start this far apart, which leaves room to move entries between them.
+// The keys start this far apart, so that entries can be moved between them.
 const spacing = 4
 
 type Percent = Int where 0 <= it <= 100
@@ -122,7 +122,7 @@ test "a tree's memory follows its entries, however evenly it's thinned" {
   check_history(256, [0; 30], :rising, :tied, changes, 1)
 }
 
-test "a leaf that lost entries as it filled keeps little room once it's full" {
+test "a leaf that lost entries as it filled keeps little spare capacity once it's full" {
   changes = [Change.remove_oldest(100), :add_and_retract(10 * each(1..=9))]
   check_history(256, [0; 30], :rising, :varied, changes, 1)
 }

@@ -15,7 +15,7 @@ import ./order { Bound, Entry, Order, Place, Span, comparisons, per_bound, times
 import ./probe { Probe }
 import ./proofs/ranked as sorting { is_ranked }
 import ./ranking as rankings { Ranking, Ranks, capacity }
-import ./room { absorb_snugly, insert_snugly, remove_snugly, split_snugly }
+import ./spare { absorb_snugly, insert_snugly, push_to_last_branch, remove_snugly, split_snugly }
 
 type Branch<K: Owned + Copy, S: Owned, P: Owned> {
   // Child i has the keys from split i - 1 up to split i, which is left out. A split may be the key

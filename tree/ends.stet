@@ -133,11 +133,11 @@ fn Branch.start_leaf(edit self, order: Order<K, S>, height: Int, take entry: Ent
   last = @splits.size
   if edit @children is :leaves(leaves) {
     next = leaves[last].start_next(entry.key, most_entries(height))
-    leaves.push(next)
+    push_to_last_branch(edit leaves, next)
   }
 
-  @splits.push(entry.key)
-  @tops.push(entry)
+  push_to_last_branch(edit @splits, entry.key)
+  push_to_last_branch(edit @tops, entry)
   spec unranked = self
   proof if is_ready {
     last_child_can_append(order, height, old self, old entry)
@@ -190,8 +190,7 @@ fn Branch.try_remove_first(edit self, order: Order<K, S>, key: K) -> Entry<K, S,
         return top
       }
 
-      // The tree's first leaf is usually on its way to being empty, so shrinking it wastes time.
-      leaves[0].remove_at(0, keeps_room: true)
+      leaves[0].remove_first()
     }
   }
 

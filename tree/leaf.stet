@@ -6,7 +6,10 @@ import ./order { Bound, Entry, Order, Place, Span, comparisons, per_bound, times
 import ./probe { Probe }
 import ./proofs/ranked { is_ranked }
 import ./ranking as rankings { Ranking, Ranks, capacity }
-import ./room { absorb_snugly, insert_snugly, push_snugly, remove_snugly, split_snugly }
+import ./spare {
+  absorb_snugly, insert_snugly, pop_from_first_leaf, push_snugly, remove_snugly,
+  reserve_for_last_leaf, split_snugly,
+}
 
 pub type Leaf<K: Owned + Copy, S: Owned, P: Owned> {
   pub readonly entries: List<Entry<K, S, P>> = [],
@@ -20,7 +23,7 @@ pub type OnDuplicate = refuse | replace
 pub fn Leaf.new() -> Leaf<K, S, P> { Leaf {} }
 
 // Makes an empty leaf, for the keys from `_first` on. They have to come after all that are here.
-pub fn Leaf.start_next(edit self, _first: K, room: Int) -> Leaf<K, S, P> {
+pub fn Leaf.start_next(edit self, _first: K, full_size: Int) -> Leaf<K, S, P> {
   claim result.entries.size == 0
   claim identical(result.span.low, some(_first))
   claim every order: Order<K, S> {
@@ -35,7 +38,7 @@ pub fn Leaf.start_next(edit self, _first: K, room: Int) -> Leaf<K, S, P> {
   }
 
   var next = Leaf<K, S, P> { span: proof_only(Span { low: _first, high: @span.high }) }
-  next.entries.reserve_exact(room)
+  reserve_for_last_leaf(edit next.entries, full_size)
   @span = proof_only(Span { low: @span.low, high: _first })
   next
 }
@@ -269,8 +272,8 @@ pub fn Leaf.insert(
   replaced
 }
 
-// Adds an entry whose key comes after all that are here. The leaf is full at `room` entries.
-pub fn Leaf.push(edit self, order: Order<K, S>, take entry: Entry<K, S, P>, room: Int) {
+// Adds an entry whose key comes after all that are here. The leaf is full at `full_size` entries.
+pub fn Leaf.push(edit self, order: Order<K, S>, take entry: Entry<K, S, P>, full_size: Int) {
   spec is_ready = (old self).has_room_for(order, (old entry).key)
     and (old self).ends_before(order, (old entry).key)
 
@@ -279,7 +282,7 @@ pub fn Leaf.push(edit self, order: Order<K, S>, take entry: Entry<K, S, P>, room
   index = @entries.size
   rank = @rank_for(order, entry.score, index, index)
   @ranking.insert(index, rank)
-  push_snugly(edit @entries, entry, room)
+  push_snugly(edit @entries, entry, full_size)
   proof if is_ready {
     entries_are_held(order, old self)
     counted_rank_fits(order, old self, old entry, index, rank)
@@ -343,7 +346,7 @@ pub fn Leaf.remove(edit self, order: Order<K, S>, key: K) -> Entry<K, S, P>? {
   if @has_at(order, index, key) { @remove_at(index) } else { none }
 }
 
-pub fn Leaf.remove_at(edit self, index: Int, keeps_room: Bool = false) -> Entry<K, S, P> {
+fn Leaf.remove_at(edit self, index: Int) -> Entry<K, S, P> {
   claim 0 <= index < old @entries.size
     and identical(result, (old @entries)[index])
     and identical(@entries, (old @entries).without(index))
@@ -354,7 +357,22 @@ pub fn Leaf.remove_at(edit self, index: Int, keeps_room: Bool = false) -> Entry<
   }
 
   @ranking.remove(index)
-  if keeps_room { @entries.remove(index) } else { remove_snugly(edit @entries, index) }
+  remove_snugly(edit @entries, index)
+}
+
+// Removes the entry with the first key, from the tree's first leaf.
+pub fn Leaf.remove_first(edit self) -> Entry<K, S, P> {
+  claim old @entries.size > 0
+    and identical(result, (old @entries)[0])
+    and identical(@entries, (old @entries).without(0))
+  claim every order: Order<K, S> {
+    if (old self).is_sound(order) { @differs_by(order, old self, result, none) }
+  } by {
+    removal_is_sound(order, old self, self, 0)
+  }
+
+  @ranking.remove(0)
+  pop_from_first_leaf(edit @entries)
 }
 
 // Hands the entries from this index on to a new leaf.

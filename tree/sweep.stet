@@ -8,8 +8,8 @@ part of branch
 // How many of a node's best items to ask for ahead of time.
 const lookahead = 3
 
-// Each list starts with this much room, so that a typical query never has to grow one.
-const starting_room = 32
+// Each list starts with this much capacity, so that a typical query never has to grow one.
+const starting_capacity = 32
 
 type Sweep<K: Owned + Copy, S: Owned, P: Owned> {
   found: List<read Entry<K, S, P>> = [],
@@ -45,9 +45,9 @@ fn Branch.beating(
   }
 
   var sweep = Sweep<K, S, P> {}, done = 0
-  sweep.found.reserve(starting_room)
-  sweep.branches.reserve(starting_room)
-  sweep.leaves.reserve(starting_room)
+  sweep.found.reserve(starting_capacity)
+  sweep.branches.reserve(starting_capacity)
+  sweep.leaves.reserve(starting_capacity)
   sweep.branches.push(Visit { node: self, crosses_low: true, crosses_high: true })
   while done < sweep.branches.size {
     invariant if is_ready { sweep.is_on_course(query, @node(), done) }
