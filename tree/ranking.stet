@@ -265,13 +265,6 @@ pub fn Ranking.joined(
   whole
 }
 
-// Whether this ranks `size` items in the order that `outranks` puts their indexes in.
-pub spec fn Ranking.sorts(self, size: Int, outranks: fn(Int, Int) -> Bool) -> Bool {
-  (every rank in 0..size { @indexes[rank] < size })
-    and (every rank in 1..size { outranks(@indexes[rank - 1], @indexes[rank]) })
-    and every rank in size..capacity { @indexes[rank] == rank }
-}
-
 // The rest is only for claims.
 
 pub spec fn Ranks.has(self, rank: Int) -> Bool {

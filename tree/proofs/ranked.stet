@@ -178,19 +178,6 @@ pub spec fn are_in_order<K: Owned + Copy, S: Owned, P: Owned>(
   if earlier is some(a) and later is some(b) { order.keys(a.key, b.key) }
 }
 
-pub proof fn overtaking_decides<K: Owned + Copy, S: Owned, P: Owned>(
-  order: Order<K, S>,
-  later: Entry<K, S, P>?,
-  earlier: Entry<K, S, P>?,
-) {
-  require order.is_lawful(), are_in_order(order, earlier, later)
-  claim if is_overtaking(order, later, earlier) {
-    order.is_above(later, earlier)
-  } else {
-    order.is_above(earlier, later)
-  }
-}
-
 pub proof fn join_is_ranked<K: Owned + Copy, S: Owned, P: Owned>(
   order: Order<K, S>,
   first: Ranking,
