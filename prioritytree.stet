@@ -357,8 +357,7 @@ pub fn PriorityTree.move(edit self, key: K, take new_key: K) -> Bool fails Dupli
     }
   }
 
-  if @order.is_before(new_key, new_key) { panic(not_strict) }
-
+  @order.panic_if_key_precedes_itself(new_key)
   match @root.move(@order, key, new_key) {
     :moved => true
     :no_entry => false
@@ -366,19 +365,14 @@ pub fn PriorityTree.move(edit self, key: K, take new_key: K) -> Bool fails Dupli
   }
 }
 
-const not_strict = "a comparison has to be strict: it put a value ahead of itself"
-
 // Adds an entry. If its key is taken, this returns the entry that was refused or replaced.
 fn PriorityTree.insert(
   edit self,
   take entry: Entry<K, S, P>,
   on_duplicate: OnDuplicate,
 ) -> Entry<K, S, P>? {
-  // Writing <= for < is the likeliest mistake, and would otherwise give wrong answers silently.
-  if @order.is_before(entry.key, entry.key) or @order.beats(entry.score, entry.score) {
-    panic(not_strict)
-  }
-
+  @order.panic_if_key_precedes_itself(entry.key)
+  @order.panic_if_score_beats_itself(entry.score)
   left_out = @root.insert(@order, entry, on_duplicate)
   if left_out is none { @size += 1 }
   left_out

@@ -11,7 +11,10 @@ part proofs/ends, proofs/root, proofs/sweep, proofs/walk, proofs/cost
 import ./bisection { bisect, halvings }
 import ./leads { Leads }
 import ./leaf as leaf_nodes { Leaf, OnDuplicate }
-import ./order { Bound, Entry, Order, Place, Span, comparisons, per_bound, times_listed }
+import ./order {
+  Bound, Entry, Order, Place, Span, comparisons, panic_over_contradicted_move, per_bound,
+  times_listed,
+}
 import ./probe { Probe }
 import ./proofs/ranked as sorting { is_ranked }
 import ./ranking as rankings { Ranking, Ranks, capacity }

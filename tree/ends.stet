@@ -49,7 +49,7 @@ fn Branch.try_append_to_leaf(
     }
     :leaves(leaves) => {
       top = @tops[last] else return entry
-      if order.strictly_beats(entry.score, top.score)
+      if order.beats_or_panic(entry.score, top.score)
           or leaves[last].entries.size >= most_entries(height) {
         return entry
       }

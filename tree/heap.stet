@@ -61,6 +61,7 @@ fn Branch.insert(
 type Relation = below | above | same_key
 
 // The keys are compared first. That says who'd win a tie, so one comparison of scores is enough.
+// The second comparison of keys needs no check, since the first has just said no to its reverse.
 inline fn Branch.relation_to_top(
   self,
   order: Order<K, S>,
@@ -77,10 +78,10 @@ inline fn Branch.relation_to_top(
     }
 
   top = @tops[index] else return :above
-  if order.is_strictly_before(top.key, entry.key) {
-    if order.strictly_beats(entry.score, top.score) { :above } else { :below }
+  if order.is_before_or_panic(top.key, entry.key) {
+    if order.beats_or_panic(entry.score, top.score) { :above } else { :below }
   } else if order.is_before(entry.key, top.key) {
-    if order.strictly_beats(top.score, entry.score) { :below } else { :above }
+    if order.beats_or_panic(top.score, entry.score) { :below } else { :above }
   } else {
     :same_key
   }

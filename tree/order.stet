@@ -1,5 +1,5 @@
 // Entries, key ranges, and the only code that calls the user's two comparisons.
-part proofs/order
+part strictness, proofs/order
 
 pub data Entry<K: Owned + Copy, S: Owned, P: Owned> { key: K, score: S, payload: P }
 
@@ -17,33 +17,6 @@ pub data Order<K: Owned + Copy, S: Owned> { keys: fn(K, K) -> Bool, scores: fn(S
 pub fn Order.is_before(self, a: K, b: K) -> Bool { @keys(a, b) }
 
 pub fn Order.beats(self, a: S, b: S) -> Bool { @scores(a, b) }
-
-// These two are for comparing an entry that's on its way in with one that's there. They also ask
-// the other way round, and panic if each comes first. That costs nothing if the answer is no, so
-// even a refused `add` stays within its limit on comparisons.
-pub inline fn Order.is_strictly_before(self, a: K, b: K) -> Bool {
-  claim result == @keys(a, b) and not (result and @keys(b, a))
-
-  if not @is_before(a, b) { return false }
-  if @is_before(b, a) {
-    prove not @is_lawful()  // A comparison that you could sort by is never refused.
-    panic("a comparison has to be strict: it put each of two keys ahead of the other")
-  }
-
-  true
-}
-
-pub inline fn Order.strictly_beats(self, a: S, b: S) -> Bool {
-  claim result == @scores(a, b) and not (result and @scores(b, a))
-
-  if not @beats(a, b) { return false }
-  if @beats(b, a) {
-    prove not @is_lawful()  // The same goes for scores.
-    panic("a comparison has to be strict: it put each of two scores ahead of the other")
-  }
-
-  true
-}
 
 pub fn Order.is_same_key(self, a: K, b: K) -> Bool { not @is_before(a, b) and not @is_before(b, a) }
 

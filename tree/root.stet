@@ -89,7 +89,7 @@ pub inline fn Root.insert(
   }
 
   if @ceiling is some(ceiling) {
-    if not order.is_strictly_before(ceiling, entry.key) {
+    if not order.is_before_or_panic(ceiling, entry.key) {
       left_out = @insert_anywhere(order, entry, on_duplicate)
       proof if is_ready and (left_out is none or on_duplicate is :replace) {
         only_its_entry_changed(order, old self, self, key, left_out, old entry)
@@ -240,11 +240,9 @@ pub fn Root.move(edit self, order: Order<K, S>, key: K, take new_key: K) -> Move
   entry.key = new_key
   refused = @insert(order, entry, :refuse)
 
-  // The key is free by now, unless the comparison is faulty, as a plain `<` is for NaN.
+  // The key is free by now, unless the comparison is faulty.
   prove if is_ready { refused is none }
-  if refused is not none {
-    panic("the comparison of keys contradicted itself during a move")
-  }
+  if refused is not none { panic_over_contradicted_move() }
 
   :moved
 }
