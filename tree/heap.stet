@@ -44,15 +44,12 @@ fn Branch.insert(
   }
 
   if cuts_lead { @measure_lead(order, index) }
-  spec unmended = self
-  proof if is_ready {
-    child_was_updated(order, height, old self, self, index, key, left_out, old entry)
-  }
-
-  @mend(order, height, index)
-  proof if is_ready {
-    mending_completes(order, height, old self, unmended, self, index, key, left_out, old entry)
-  }
+  @finish_update(
+    order,
+    height,
+    index,
+    proof_only(Update { earlier: old self, key, removed: left_out, added: old entry }),
+  )
 
   left_out
 }
@@ -155,15 +152,12 @@ fn Branch.insert_at_top(
     }
 
     @measure_lead(order, index)
-    spec unmended = self
-    proof if is_ready {
-      child_was_updated(order, height, vacated, self, index, key, none, old entry)
-    }
-
-    @mend(order, height, index)
-    proof if is_ready {
-      mending_completes(order, height, vacated, unmended, self, index, key, none, old entry)
-    }
+    @finish_update(
+      order,
+      height,
+      index,
+      proof_only(Update { earlier: vacated, key, added: old entry }),
+    )
   } else {
     proof if is_ready { key_is_local(order, self, index, key) }
     @add_top(order, height, index, entry)
@@ -196,14 +190,8 @@ inline fn Branch.add_top(
   spec displaced = self
   proof if is_ready { child_can_update(order, height, self, index, key, none) }
   if @tops[index] is some(top) { @children.mend_path(order, height, index, top.key) }
-  spec unmended = self
+  @finish_update(order, height, index, proof_only(Update { earlier: displaced, key }))
   proof if is_ready {
-    child_was_updated(order, height, displaced, self, index, key, none, none)
-  }
-
-  @mend(order, height, index)
-  proof if is_ready {
-    mending_completes(order, height, displaced, unmended, self, index, key, none, none)
     updates_compose(order, height, (old self).node(), displaced.node(), @node(), key)
   }
 }
@@ -271,15 +259,7 @@ fn Branch.remove(edit self, order: Order<K, S>, height: Int, key: K) -> Entry<K,
 
   proof if is_ready { child_can_update(order, height, self, index, key, none) }
   removed = try @children.remove(order, height, index, key)
-  spec unmended = self
-  proof if is_ready {
-    child_was_updated(order, height, old self, self, index, key, removed, none)
-  }
-
-  @mend(order, height, index)
-  proof if is_ready {
-    mending_completes(order, height, old self, unmended, self, index, key, removed, none)
-  }
+  @finish_update(order, height, index, proof_only(Update { earlier: old self, key, removed }))
 
   removed
 }
@@ -324,14 +304,8 @@ fn Branch.remove_top(
   spec vacated = self
   proof if is_ready { child_can_update(order, height, self, index, key, none) }
   @children.mend_path(order, height, index, key)
-  spec unmended = self
+  @finish_update(order, height, index, proof_only(Update { earlier: vacated, key }))
   proof if is_ready {
-    child_was_updated(order, height, vacated, self, index, key, none, none)
-  }
-
-  @mend(order, height, index)
-  proof if is_ready {
-    mending_completes(order, height, vacated, unmended, self, index, key, none, none)
     updates_compose(order, height, (old self).node(), vacated.node(), @node(), key)
   }
 

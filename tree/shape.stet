@@ -47,14 +47,26 @@ fn Branch.mend_path(edit self, order: Order<K, S>, height: Int, key: K) {
   index = @child_for(order, key)
   proof if is_ready { child_can_update(order, height, self, index, key, none) }
   @children.mend_path(order, height, index, key)
-  spec unmended = self
-  proof if is_ready {
-    child_was_updated(order, height, old self, self, index, key, none, none)
-  }
+  @finish_update(order, height, index, proof_only(Update { earlier: old self, key }))
+}
 
+// The last step of every update in a branch, once the child on its path has been updated and mended
+// below. It mends that child, which makes the update whole for this branch too.
+inline fn Branch.finish_update(
+  edit self,
+  order: Order<K, S>,
+  height: Int,
+  index: Int,
+  update: ProofOnly<Update<K, S, P>>,
+) {
+  spec is_ready = (old self).can_finish(order, height, index, update)
+
+  claim if is_ready { @has_finished(order, height, update) }
+
+  proof if is_ready { child_was_updated(order, height, self, index, update) }
   @mend(order, height, index)
   proof if is_ready {
-    mending_completes(order, height, old self, unmended, self, index, key, none, none)
+    mending_completes(order, height, old self, self, index, update)
   }
 }
 

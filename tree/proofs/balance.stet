@@ -477,6 +477,42 @@ spec fn Branch.has_updated_child(
     and if added is some(entry) { order.tops(@tops[index], entry) }
 }
 
+// What an update has done to a branch since it was `earlier`, on the path to a key.
+spec data Update<K: Owned + Copy, S: Owned, P: Owned> {
+  earlier: Branch<K, S, P>,
+  key: K,
+  removed: Entry<K, S, P>? = none,
+  added: Entry<K, S, P>? = none,
+}
+
+// The update has been made in this child, and the leads are still safe.
+spec fn Branch.can_finish(
+  self,
+  order: Order<K, S>,
+  height: Int,
+  index: Int,
+  update: Update<K, S, P>,
+) -> Bool {
+  earlier = update.earlier
+  @has_updated_child(order, height, earlier, index, update.key, update.removed, update.added)
+    and (every i in 0..capacity { i == index or @leads.count(i) == earlier.leads.count(i) })
+    and (@has_safe_lead(order, index, @children.at(index))
+      or (identical(@leads, earlier.leads)
+        and if update.added is some(entry) {
+          earlier.is_behind(order, entry, earlier.leads.count(index))
+        }))
+}
+
+spec fn Branch.has_finished(
+  self,
+  order: Order<K, S>,
+  height: Int,
+  update: Update<K, S, P>,
+) -> Bool {
+  @node()
+    .is_update_of(order, height, update.earlier.node(), update.key, update.removed, update.added)
+}
+
 proof fn update_is_laid_out<K: Owned + Copy, S: Owned, P: Owned>(
   order: Order<K, S>,
   height: Int,
@@ -497,18 +533,14 @@ proof fn update_is_laid_out<K: Owned + Copy, S: Owned, P: Owned>(
 proof fn child_was_updated<K: Owned + Copy, S: Owned, P: Owned>(
   order: Order<K, S>,
   height: Int,
-  before: Branch<K, S, P>,
   after: Branch<K, S, P>,
   index: Int,
-  key: K,
-  removed: Entry<K, S, P>?,
-  added: Entry<K, S, P>?,
+  update: Update<K, S, P>,
 ) {
-  require after.has_updated_child(order, height, before, index, key, removed, added)
-  require every i in 0..capacity { i == index or after.leads.count(i) == before.leads.count(i) }
-  require after.has_safe_lead(order, index, after.children.at(index))
-    or (identical(after.leads, before.leads)
-      and if added is some(entry) { before.is_behind(order, entry, before.leads.count(index)) })
+  spec (before, key, removed, added) = (update.earlier, update.key, update.removed, update.added)
+
+  require after.can_finish(order, height, index, update)
+
   claim after.can_mend(order, height, index),
     after.awaits_mending(order, height, before, index, key, removed, added)
 
@@ -558,17 +590,17 @@ proof fn other_leaf_is_witness<K: Owned + Copy, S: Owned, P: Owned>(
 proof fn mending_completes<K: Owned + Copy, S: Owned, P: Owned>(
   order: Order<K, S>,
   height: Int,
-  before: Branch<K, S, P>,
   unmended: Branch<K, S, P>,
   after: Branch<K, S, P>,
   index: Int,
-  key: K,
-  removed: Entry<K, S, P>?,
-  added: Entry<K, S, P>?,
+  update: Update<K, S, P>,
 ) {
-  require unmended.awaits_mending(order, height, before, index, key, removed, added)
+  spec (before, key) = (update.earlier, update.key)
+
+  require unmended.awaits_mending(order, height, before, index, key, update.removed, update.added)
   require after.has_mended(order, capacity - height, unmended, index)
-  claim after.node().is_update_of(order, height, before.node(), key, removed, added)
+
+  claim after.has_finished(order, height, update)
 
   prove every span: Span<K> {
     if after.node().has_leaf(order, span) {

@@ -119,13 +119,14 @@ proof fn child_has_appended<K: Owned + Copy, S: Owned, P: Owned>(
   claim after.has_appended(order, height, before, entry),
     before.node().has_better_than(order, entry)
 
-  child_was_updated(order, height, before, after, last, entry.key, none, entry)
+  update = Update { earlier: before, key: entry.key, added: entry }
+  child_was_updated(order, height, after, last, update)
   prove if before.level == 1 { after.load(last) == before.load(last) + 1 } by {
     load_is_counted(order, before, last)
     load_is_counted(order, after, last)
   }
 
-  mending_completes(order, height, before, after, after, last, entry.key, none, entry)
+  mending_completes(order, height, after, after, last, update)
   if before.tops[last] is some(top) {
     prove before.node().holds(order, top) by { tops_are_held(order, before) }
   }
