@@ -12,46 +12,25 @@ fn Branch.insert(
   take entry: Entry<K, S, P>,
   on_duplicate: OnDuplicate,
 ) -> Entry<K, S, P>? {
-  spec key = (old entry).key
-  spec is_ready = (old self).can_update(order, height, key, old entry)
-  spec is_refused = on_duplicate is :refuse and result is not none
+  spec is_ready = (old self).can_update(order, height, (old entry).key, old entry)
 
-  claim if is_refused { identical(self, old self) }
-  claim if is_ready and is_refused { not (old self).node().lacks(order, key) }
-  claim if is_ready and not is_refused {
-    (old self).node().answers(order, key, result)
-      and @node().is_update_of(order, height, (old self).node(), key, result, old entry)
+  claim if on_duplicate is :refuse and result is not none { identical(self, old self) }
+  claim if is_ready {
+    @has_inserted(order, height, old self, old entry, on_duplicate, result)
   }
 
   index = @child_for(order, entry.key)
-  proof if is_ready { key_is_local(order, self, index, key) }
+  proof if is_ready { key_is_local(order, self, index, entry.key) }
   @tops.prefetch(index)
   @children.prefetch_keys(index)
-  relation = @relation_to_top(order, index, entry)
-  if relation is not :below {
-    if relation is :same_key and on_duplicate is :refuse { return entry }
 
-    // allow(may-not-terminate): insert_at_top only calls back for a child, which is a level lower.
-    return @insert_at_top(order, height, index, entry, on_duplicate)
+  // All three are inline. A real call to one would have the entry copied on every level.
+  match @relation_to_top(order, index, entry) {
+    :below => @insert_below_top(order, height, index, entry, on_duplicate)
+    :above => @insert_above_top(order, height, index, entry, on_duplicate)
+    :same_key if on_duplicate is :refuse => entry
+    :same_key => @replace_top(order, height, index, entry)
   }
-
-  cuts_lead = @cuts_lead(order, index, entry)
-  proof if is_ready { child_can_update(order, height, self, index, key, entry) }
-  left_out = @children.insert(order, height, index, entry, on_duplicate)
-  if left_out is not none and on_duplicate is :refuse { return left_out }
-  proof if is_ready {
-    update_is_laid_out(order, height, old self, self, index, key, left_out, old entry)
-  }
-
-  if cuts_lead { @measure_lead(order, index) }
-  @finish_update(
-    order,
-    height,
-    index,
-    proof_only(Update { earlier: old self, key, removed: left_out, added: old entry }),
-  )
-
-  left_out
 }
 
 // How an entry stands to a child's top.
@@ -84,6 +63,42 @@ inline fn Branch.relation_to_top(
   }
 }
 
+// Inserts an entry that a child's top outranks.
+inline fn Branch.insert_below_top(
+  edit self,
+  order: Order<K, S>,
+  height: Int,
+  index: Int,
+  take entry: Entry<K, S, P>,
+  on_duplicate: OnDuplicate,
+) -> Entry<K, S, P>? {
+  spec key = (old entry).key
+  spec is_ready = (old self).can_insert_at(order, height, index, old entry)
+    and order.tops((old @tops)[index], old entry)
+
+  claim if on_duplicate is :refuse and result is not none { identical(self, old self) }
+  claim if is_ready {
+    @has_inserted(order, height, old self, old entry, on_duplicate, result)
+  }
+
+  cuts_lead = @cuts_lead(order, index, entry)
+  proof if is_ready {
+    key_is_local(order, self, index, key)
+    child_can_update(order, height, self, index, key, entry)
+  }
+
+  left_out = @children.insert(order, height, index, entry, on_duplicate)
+  if left_out is not none and on_duplicate is :refuse { return left_out }
+  spec update = Update { earlier: old self, key, removed: left_out, added: old entry }
+  proof if is_ready {
+    update_is_laid_out(order, height, old self, self, index, key, left_out, old entry)
+  }
+
+  if cuts_lead { @measure_lead(order, index) }
+  @finish_update(order, height, index, proof_only(update))
+  left_out
+}
+
 inline fn Children.insert(
   edit self,
   order: Order<K, S>,
@@ -105,12 +120,13 @@ inline fn Children.insert(
 
   match edit self {
     :leaves(leaves) => leaves[index].insert(order, entry, on_duplicate)
+    // allow(may-not-terminate): each call is for a child, which is a level lower.
     :branches(branches) => branches[index].insert(order, height, entry, on_duplicate)
   }
 }
 
-// Inserts an entry that has the same key as a child's top, or else outranks it.
-fn Branch.insert_at_top(
+// Inserts an entry that outranks a child's top, and has another key. The child may hold that key.
+inline fn Branch.insert_above_top(
   edit self,
   order: Order<K, S>,
   height: Int,
@@ -119,15 +135,12 @@ fn Branch.insert_at_top(
   on_duplicate: OnDuplicate,
 ) -> Entry<K, S, P>? {
   spec key = (old entry).key
-  spec is_ready =
-    (old self).can_update(order, height, key, old entry) and (old self).routes(order, key, index)
-  spec is_refused = on_duplicate is :refuse and result is not none
+  spec is_ready = (old self).can_insert_at(order, height, index, old entry)
+    and if (old @tops)[index] is some(top) { order.tops(some(old entry), top) }
 
-  claim if is_refused { identical(self, old self) }
-  claim if is_ready and is_refused { not (old self).node().lacks(order, key) }
-  claim if is_ready and not is_refused {
-    (old self).node().answers(order, key, result)
-      and @node().is_update_of(order, height, (old self).node(), key, result, old entry)
+  claim if on_duplicate is :refuse and result is not none { identical(self, old self) }
+  claim if is_ready {
+    @has_inserted(order, height, old self, old entry, on_duplicate, result)
   }
 
   if on_duplicate is :refuse and @find_in_child(order, index, entry.key) is not none {
@@ -138,28 +151,46 @@ fn Branch.insert_at_top(
   spec vacated = self
   proof if is_ready {
     key_is_vacated(order, height, old self, self, entry, replaced)
+    key_is_local(order, self, index, key)
+  }
+
+  @add_top(order, height, index, entry)
+  proof if is_ready {
+    updates_compose(order, height, (old self).node(), vacated.node(), @node(), key)
+  }
+
+  replaced
+}
+
+// Takes out a child's top and returns it, and inserts an entry that has the same key. That goes
+// below the next top if its score is too poor.
+inline fn Branch.replace_top(
+  edit self,
+  order: Order<K, S>,
+  height: Int,
+  index: Int,
+  take entry: Entry<K, S, P>,
+) -> Entry<K, S, P>? {
+  spec key = (old entry).key
+  spec is_ready = (old self).can_insert_at(order, height, index, old entry)
+    and (old @tops)[index] is some(top)
+    and order.matches(top.key, key)
+
+  claim if is_ready {
+    @has_inserted(order, height, old self, old entry, :replace, result)
+  }
+
+  proof if is_ready { key_is_local(order, self, index, key) }
+  replaced = @take_top(order, index)
+  spec vacated = self
+  proof if is_ready {
+    key_is_vacated(order, height, old self, self, entry, replaced)
+    key_is_local(order, self, index, key)
   }
 
   if @relation_to_top(order, index, entry) is :below {
-    proof if is_ready {
-      child_can_update(order, height, self, index, key, entry)
-      key_is_local(order, self, index, key)
-    }
-
-    _ = @children.insert(order, height, index, entry, :refuse)
-    proof if is_ready {
-      update_is_laid_out(order, height, vacated, self, index, key, none, old entry)
-    }
-
-    @measure_lead(order, index)
-    @finish_update(
-      order,
-      height,
-      index,
-      proof_only(Update { earlier: vacated, key, added: old entry }),
-    )
+    _ = @insert_below_top(order, height, index, entry, :refuse)
   } else {
-    proof if is_ready { key_is_local(order, self, index, key) }
     @add_top(order, height, index, entry)
   }
 
@@ -203,6 +234,9 @@ fn Branch.withdraw(edit self, order: Order<K, S>, index: Int, key: K) -> Entry<K
 
   claim if is_ready { (old self).node().answers(order, key, result) }
   claim if is_ready { @node().differs_by(order, (old self).node(), result, none) }
+  claim if is_ready {
+    identical(@tops, old @tops) or (result is not none and identical(result, (old @tops)[index]))
+  }
 
   proof if is_ready {
     child_is_sound(order, self, index)

@@ -164,6 +164,36 @@ spec fn Branch.can_update(
     and @node().has_room(order, added, capacity + 1)
 }
 
+// It's ready for the entry, whose key belongs to this child.
+spec fn Branch.can_insert_at(
+  self,
+  order: Order<K, S>,
+  height: Int,
+  index: Int,
+  entry: Entry<K, S, P>,
+) -> Bool {
+  @can_update(order, height, entry.key, entry) and @routes(order, entry.key, index)
+}
+
+// Either the entry was refused since an earlier branch had its key, or it's here in place of
+// `left_out`, which is whatever had that key.
+spec fn Branch.has_inserted(
+  self,
+  order: Order<K, S>,
+  height: Int,
+  earlier: Branch<K, S, P>,
+  entry: Entry<K, S, P>,
+  on_duplicate: OnDuplicate,
+  left_out: Entry<K, S, P>?,
+) -> Bool {
+  if on_duplicate is :refuse and left_out is not none {
+    not earlier.node().lacks(order, entry.key)
+  } else {
+    earlier.node().answers(order, entry.key, left_out)
+      and @node().is_update_of(order, height, earlier.node(), entry.key, left_out, entry)
+  }
+}
+
 spec fn Children.can_update(
   self,
   order: Order<K, S>,
