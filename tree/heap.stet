@@ -346,9 +346,17 @@ fn Branch.remove_top(
   removed
 }
 
-// Makes an entry a child's top. It has to outrank the present one, which goes down.
-fn Branch.displace_top(edit self, order: Order<K, S>, index: Int, take entry: Entry<K, S, P>) {
+// Makes an entry a child's top. It has to outrank the present one, which goes down. If it's known
+// to outrank all the tops, no scores are compared.
+inline fn Branch.displace_top(
+  edit self,
+  order: Order<K, S>,
+  index: Int,
+  take entry: Entry<K, S, P>,
+  outranks_all: Bool = false,
+) {
   spec is_ready = (old self).can_displace(order, index, old entry)
+    and if outranks_all { (old self).node().is_under(order, old entry) }
 
   claim identical(@tops.get(index), some(some(old entry)))
   claim if is_ready {
@@ -364,10 +372,11 @@ fn Branch.displace_top(edit self, order: Order<K, S>, index: Int, take entry: En
     better_top_can_rank(order, old self, unranked, self, index)
   }
 
-  @rank_between(order, index, 0, former_rank)
+  if outranks_all { @rank_at(index, 0) } else { @rank_between(order, index, 0, former_rank) }
   spec reranked = self
   @leads.set(index, former_rank + 1)
   proof if is_ready {
+    tops_are_held(order, old self)
     displacing_is_sound(order, old self, unranked, swapped, reranked, self, index, old entry)
   }
 }
@@ -482,20 +491,6 @@ fn Branch.demote(edit self, order: Order<K, S>, take entry: Entry<K, S, P>) {
   }
 
   index = @child_for(order, entry.key)
-  former_rank = @unrank(index)
-  spec unranked = self
-  proof if is_ready {
-    child_is_counted(order, old self, index)
-    standings_are_ignored(order, old self, self)
-  }
-
-  @swap_top(order, index, entry)
-  spec swapped = self
-  @rank_at(index, 0)
-  spec reranked = self
-  @leads.set(index, former_rank + 1)
-  proof if is_ready {
-    tops_are_held(order, old self)
-    displacing_is_sound(order, old self, unranked, swapped, reranked, self, index, old entry)
-  }
+  proof if is_ready { child_is_counted(order, self, index) }
+  @displace_top(order, index, entry, outranks_all: true)
 }
