@@ -93,108 +93,132 @@ fn Branch.find_best(
   (first, last) = (@first_child(order, low), @last_child(order, high))
   @children.prefetch(first)
   @children.prefetch(last)
-  var ranks = @ranking.ranks_in(first, last + 1), opens_first = false, opens_last = false
+  cutoff = @scan_tops(order, low, high, first, last, edit best)
+  spec leader = best
+  @search_ends(order, low, high, first, last, cutoff, edit best)
+  proof if is_ready {
+    improvements_add_up(order, @node(), low, high, old best, leader, best)
+  }
+}
 
-  // The rank of the top that ended the scan. Nothing that it outranks is of any use.
-  var cutoff = capacity
+// Tries the tops of the children from `first` to `last`, best first, and passes over any that are
+// outside the range. It stops at the first that improves on `best` or can't, and returns its rank.
+// Nothing that this top outranks is of any use.
+inline fn Branch.scan_tops(
+  self,
+  order: Order<K, S>,
+  low: Bound<K>,
+  high: Bound<K>,
+  first: Int,
+  last: Int,
+  edit best: read Entry<K, S, P>?,
+) -> Int {
+  from self
+  spec is_ready = @is_sound(order) and @starts_at(order, low, first) and @ends_at(order, high, last)
+
+  claim if is_ready and succeeds { comparisons() <= per_bound(low, high, 4) + 3 }
+  claim if is_ready { @node().improves(order, low, high, old best, best) }
+  claim if is_ready { @has_scanned(order, low, high, first, last, result, best) }
+
+  var ranks = @ranking.ranks_in(first, last + 1)
   spec var done = 0
   while ranks.take_best() is some(rank) {
-    invariant 0 <= done <= capacity and cutoff == capacity and identical(best, old best)
+    invariant 0 <= done <= capacity and identical(best, old best)
     invariant every r in 0..capacity {
       ranks.has(r) == (r >= done and first <= @ranking.item(r) <= last)
     }
 
-    invariant if opens_first or opens_last { first <= last }
-    invariant (not opens_first or low is not :unbounded)
-      and (not opens_last or high is not :unbounded)
-    invariant if is_ready {
-      (not opens_first or @ranking.rank(first) < done)
-        and (not opens_last or @ranking.rank(last) < done)
-    }
-
-    invariant if is_ready and opens_first and opens_last { first < last }
+    invariant if is_ready { @has_passed_over(order, low, high, first, last, done) }
     invariant if is_ready {
       comparisons()
-        <= per_bound(low, high, halvings(@splits.size))
-          + 4 * (Int(opens_first) + Int(opens_last))
-          + Int(opens_last and first == last and low is not :unbounded)
-    }
-
-    invariant if is_ready {
-      every i in first..last + 1 {
-        if @ranking.rank(i) < done {
-          ((i == first and opens_first) or (i == last and opens_last))
-            and @has_top_outside(order, low, high, i)
-        }
-      }
+        <= 4 * Int(low is not :unbounded and @ranking.rank(first) < done)
+          + 4 * Int(high is not :unbounded and @ranking.rank(last) < done)
     }
 
     index = @ranking.at(rank)
-    spec done = rank
-    proof if is_ready and @tops[index] is some(held) {
+    top = @tops[index] else return rank
+    if best is some(rival) and not order.outranks(top, rival) { return rank }
+    proof if is_ready {
       child_is_laid_out(order, self, index)
-      range_is_bracketed(order, self, low, high, first, last, index, held.key)
+      child_is_counted(order, self, index)
+      range_is_bracketed(order, self, low, high, first, last, index, top.key)
     }
 
-    top = @tops[index] else break
-    if best is not some(rival) or order.outranks(top, rival) {
-      if index == first and not order.meets_low(top.key, low) {
-        opens_first = true
-        spec done = rank + 1
-        continue
-      }
-
-      if index == last and not order.meets_high(top.key, high) {
-        opens_last = true
-        spec done = rank + 1
-        continue
-      }
-
+    is_outside = (index == first and not order.meets_low(top.key, low))
+      or (index == last and not order.meets_high(top.key, high))
+    if not is_outside {
       best = top
+      return rank
     }
 
-    cutoff = rank
-    break
+    spec done = rank + 1
   }
 
-  prove if is_ready {
-    comparisons() <= per_bound(low, high, halvings(@splits.size) + 5) + 3
+  capacity
+}
+
+// Whether a child may hold something better than the top with this rank.
+inline fn Branch.may_outrank(self, index: Int, rank: Int) -> Bool {
+  claim result == (@ranking.rank(index) < rank and @leads.count(index) <= rank)
+
+  @leads.of(index) <= rank and @ranking.rank_of(index) < rank
+}
+
+// Goes down into the first and the last child, unless the scan's `cutoff` rules them out.
+inline fn Branch.search_ends(
+  self,
+  order: Order<K, S>,
+  low: Bound<K>,
+  high: Bound<K>,
+  first: Int,
+  last: Int,
+  cutoff: Int,
+  edit best: read Entry<K, S, P>?,
+) {
+  from self
+  spec is_ready = @is_sound(order)
+    and @starts_at(order, low, first)
+    and @ends_at(order, high, last)
+    and @has_scanned(order, low, high, first, last, cutoff, old best)
+
+  claim if is_ready and succeeds {
+    comparisons() <= per_bound(low, high, @node().descent_cost(8) - halvings(@splits.size) - 4)
   }
 
-  opens_first = opens_first and @leads.of(first) <= cutoff
-  opens_last = opens_last and @leads.of(last) <= cutoff
-  prove (not opens_first or low is not :unbounded) and (not opens_last or high is not :unbounded)
-  spec leader = best
+  claim if is_ready { @node().improves(order, low, high, old best, best) }
+  claim if is_ready { @node().yields_to(order, low, high, best) }
+
   proof if is_ready {
-    child_is_counted(order, self, @ranking.item(done))
-    prove @node().improves(order, low, high, old best, best)
-    prove every i in first..last + 1 {
-      @top_yields_to(order, low, high, i, best)
-        and ((i == first and opens_first)
-          or (i == last and opens_last)
-          or @children.at(i).yields_to(order, low, high, best))
-    } by {
-      scan_settles(order, self, low, high, i, done, cutoff, best)
-    }
-
+    scan_settles(order, self, low, high, first, last, cutoff, best)
     child_is_sound(order, self, first)
     child_is_sound(order, self, last)
     path_cost_falls(order, self, first)
     path_cost_falls(order, self, last)
   }
 
-  if opens_first { @children.prefetch_keys(first) }
-  if opens_last { @children.prefetch_keys(last) }
-  if first == last {
-    if opens_first or opens_last { @children.find_best(order, first, low, high, edit best) }
+  // Nothing outranks the best top of all, and a range that ends before it starts has no children.
+  if cutoff == 0 or first > last {
     proof if is_ready {
-      child_improves(order, self, low, high, first, last, first, old best, leader, best)
-      search_is_complete(order, self, low, high, first, last, leader, best, best)
+      search_is_complete(order, self, low, high, first, last, best, best, best)
     }
 
     return
   }
 
+  opens_first = @may_outrank(first, cutoff)
+  if opens_first { @children.prefetch_keys(first) }
+  if first == last {
+    if opens_first { @children.find_best(order, first, low, high, edit best) }
+    proof if is_ready {
+      child_improves(order, self, low, high, first, last, first, old best, old best, best)
+      search_is_complete(order, self, low, high, first, last, old best, best, best)
+    }
+
+    return
+  }
+
+  opens_last = @may_outrank(last, cutoff)
+  if opens_last { @children.prefetch_keys(last) }
   if opens_first {
     @children.find_best(order, first, low, :unbounded, edit best)
   }
@@ -205,12 +229,9 @@ fn Branch.find_best(
   }
 
   proof if is_ready {
-    if first < last {
-      child_improves(order, self, low, high, first, last, first, old best, leader, runner_up)
-      child_improves(order, self, low, high, first, last, last, old best, runner_up, best)
-    }
-
-    search_is_complete(order, self, low, high, first, last, leader, runner_up, best)
+    child_improves(order, self, low, high, first, last, first, old best, old best, runner_up)
+    child_improves(order, self, low, high, first, last, last, old best, runner_up, best)
+    search_is_complete(order, self, low, high, first, last, old best, runner_up, best)
   }
 }
 

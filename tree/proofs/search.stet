@@ -110,40 +110,79 @@ spec fn Branch.top_yields_to(
   }
 }
 
-// The scan stopped at rank `done`: at the last rank, at a vacant top, or at one that's no better
-// than `best`.
+// Each top from `first` to `last` with a better rank than `done` is beyond one of the range's ends.
+spec fn Branch.has_passed_over(
+  self,
+  order: Order<K, S>,
+  low: Bound<K>,
+  high: Bound<K>,
+  first: Int,
+  last: Int,
+  done: Int,
+) -> Bool {
+  every i in first..last + 1 {
+    if @ranking.rank(i) < done {
+      ((i == first and low is not :unbounded) or (i == last and high is not :unbounded))
+        and @has_top_outside(order, low, high, i)
+    }
+  }
+}
+
+// The scan stopped at rank `cutoff`: past the last rank, at a vacant top, or at one that's no
+// better than `best`.
+spec fn Branch.has_scanned(
+  self,
+  order: Order<K, S>,
+  low: Bound<K>,
+  high: Bound<K>,
+  first: Int,
+  last: Int,
+  cutoff: Int,
+  best: Entry<K, S, P>?,
+) -> Bool {
+  stop = @ranking.item(cutoff)
+  @has_passed_over(order, low, high, first, last, cutoff)
+    and (cutoff == capacity
+      or (0 <= cutoff < capacity
+        and stop < @tops.size
+        and if @tops[stop] is some(top) { order.is_no_worse(best, top) }))
+}
+
+// After a scan, only a child that may outrank the cutoff can hold anything better than `best`.
 proof fn scan_settles<K: Owned + Copy, S: Owned, P: Owned>(
   order: Order<K, S>,
   branch: Branch<K, S, P>,
   low: Bound<K>,
   high: Bound<K>,
-  index: Int,
-  done: Int,
+  first: Int,
+  last: Int,
   cutoff: Int,
   best: Entry<K, S, P>?,
 ) {
-  spec stop = branch.ranking.item(done)
-
-  require branch.is_sound(order), 0 <= index < branch.tops.size, 0 <= done
-  require if branch.ranking.rank(index) >= done and cutoff == capacity {
-    branch.tops.get(stop) is some(none)
+  require branch.is_sound(order), 0 <= first, last < branch.tops.size
+  require branch.has_scanned(order, low, high, first, last, cutoff, best)
+  claim every i in first..last + 1 {
+    branch.top_yields_to(order, low, high, i, best)
+      and ((branch.ranking.rank(i) < cutoff and branch.leads.count(i) <= cutoff)
+        or branch.children.at(i).yields_to(order, low, high, best))
+  } by {
+    if cutoff < branch.tops.size { rank_hides(order, branch, i, cutoff) }
   }
+}
 
-  require cutoff == capacity
-    or (cutoff == done < capacity
-      and stop < branch.tops.size
-      and branch.tops[stop] is some(top)
-      and order.is_no_worse(best, top))
-
-  claim if branch.ranking.rank(index) >= done or branch.has_top_outside(order, low, high, index) {
-    branch.top_yields_to(order, low, high, index, best)
-  }
-
-  claim if branch.ranking.rank(index) >= done or branch.leads.count(index) > cutoff {
-    branch.children.at(index).yields_to(order, low, high, best)
-  }
-
-  if done < branch.tops.size { rank_hides(order, branch, index, done) }
+proof fn improvements_add_up<K: Owned + Copy, S: Owned, P: Owned>(
+  order: Order<K, S>,
+  node: Node<K, S, P>,
+  low: Bound<K>,
+  high: Bound<K>,
+  start: Entry<K, S, P>?,
+  middle: Entry<K, S, P>?,
+  end: Entry<K, S, P>?,
+) {
+  require order.is_lawful()
+  require node.improves(order, low, high, start, middle),
+    node.improves(order, low, high, middle, end)
+  claim node.improves(order, low, high, start, end)
 }
 
 // What the top with this rank is known to be above.
