@@ -25,6 +25,11 @@ type Followers<K: Owned + Copy, S: Owned, P: Owned> =
   // The child at this index, whose top is the candidate, and each top and child with these ranks.
   | in_branch(read Branch<K, S, P>, Int, Ranks)
 
+// The order of the heap.
+inline fn Candidate.comes_before(self, order: Order<K, S>, other: Candidate<K, S, P>) -> Bool {
+  order.outranks(@entry, other.entry)
+}
+
 pub fn Frontier.empty(order: Order<K, S>) -> Frontier<K, S, P> {
   from order
   claim identical(result.order, order)
@@ -56,10 +61,7 @@ pub fn Root.frontier(
   var found = List<Candidate<K, S, P>>()
   if not @is_empty() { @branch.gather(order, low, high, edit found) }
   if after is some(place) { found = skip_past(order, found, place) }
-  frontier = Frontier {
-    order,
-    candidates: Heap.of(found, (a, b) => order.outranks(a.entry, b.entry)),
-  }
+  frontier = Frontier { order, candidates: Heap.of(found, (a, b) => a.comes_before(order, b)) }
 
   proof if @is_sound(order) {
     // Each entry in the range is counted once, and the tree's keys are unique.
@@ -215,21 +217,41 @@ fn skip_past<K: Owned + Copy, S: Owned, P: Owned>(
       continue
     }
 
-    match candidate.followers {
-      :nobody => {}
-      :in_leaf(leaf, ranks) => {
-        later = leaf.ranks_after(order, ranks, place)
-        if leaf_candidate(order, leaf, later) is some(next) { kept.push(next) }
-      }
-      :in_branch(branch, index, ranks) => {
-        proof if is_ready { child_is_sound(order, branch, index) }
-        if branch.candidate(order, ranks) is some(next) { pending.push(next) }
-        if branch.children.candidate(order, index) is some(next) { pending.push(next) }
-      }
+    // A leaf's entries are all at hand, so they're passed over in one go.
+    if candidate.followers is :in_leaf(leaf, ranks) {
+      later = leaf.ranks_after(order, ranks, place)
+      if leaf_candidate(order, leaf, later) is some(next) { kept.push(next) }
+      continue
     }
+
+    candidate.followers.open(order, edit pending, (edit list, take next) => list.push(next))
   }
 
   kept
+}
+
+// Adds to a queue the candidates that succeed one that has gone: the next best item of its node,
+// and the best of the child below it. Returning them as a pair would cost a page about a tenth
+// more.
+inline fn Followers.open<K: Owned + Copy, S: Owned, P: Owned, T>(
+  self,
+  order: Order<K, S>,
+  edit queue: T,
+  add: fn(edit T, take Candidate<K, S, P>),
+) {
+  from self, add
+
+  match self {
+    :nobody => {}
+    :in_leaf(leaf, ranks) => if leaf_candidate(order, leaf, ranks) is some(next) {
+      add(edit queue, next)
+    }
+    :in_branch(branch, index, ranks) => {
+      proof if @is_sound(order) { child_is_sound(order, branch, index) }
+      if branch.candidate(order, ranks) is some(next) { add(edit queue, next) }
+      if branch.children.candidate(order, index) is some(next) { add(edit queue, next) }
+    }
+  }
 }
 
 // The candidate for the tops that have these ranks, and their children, unless they hold nothing.
@@ -357,39 +379,27 @@ fn Frontier.pop(edit self) -> read Entry<K, S, P>? {
   }
 
   order = @order
-  best = try @candidates.pop((a, b) => order.outranks(a.entry, b.entry))
+  best = try @candidates.pop((a, b) => a.comes_before(order, b))
   prove if is_ready {
     best.is_sound(order) and @is_ordered() and every entry: Entry<K, S, P> {
       @count(entry) == (old self).count(entry) - best.count(order, entry)
     }
   }
 
-  match best.followers {
-    :nobody => {}
-    :in_leaf(leaf, ranks) => @add(leaf_candidate(order, leaf, ranks))
-    :in_branch(branch, index, ranks) => {
-      proof if is_ready { child_is_sound(order, branch, index) }
-      @add(branch.candidate(order, ranks))
-      @add(branch.children.candidate(order, index))
-    }
-  }
-
+  best.followers.open(order, edit self, (edit frontier, take next) => frontier.add(next))
   best.entry
 }
 
-fn Frontier.add(edit self, take candidate: Candidate<K, S, P>?) {
-  spec is_ready = (old self).is_ordered()
-    and if old candidate is some(added) { added.is_sound(old @order) }
+fn Frontier.add(edit self, take candidate: Candidate<K, S, P>) {
+  spec is_ready = (old self).is_ordered() and (old candidate).is_sound(old @order)
 
   claim identical(@order, old @order)
   claim if is_ready {
     @is_ordered() and every entry: Entry<K, S, P> {
-      @count(entry) == (old self).count(entry) + count_for(@order, old candidate, entry)
+      @count(entry) == (old self).count(entry) + (old candidate).count(@order, entry)
     }
   }
 
   order = @order
-  if candidate is some(added) {
-    @candidates.push(added, (a, b) => order.outranks(a.entry, b.entry))
-  }
+  @candidates.push(candidate, (a, b) => a.comes_before(order, b))
 }
