@@ -224,7 +224,14 @@ fn skip_past<K: Owned + Copy, S: Owned, P: Owned>(
       continue
     }
 
+    spec waiting = pending
     candidate.followers.open(order, edit pending, (edit list, take next) => list.push(next))
+    prove if is_ready {
+      every entry: Entry<K, S, P> {
+        count_among(order, pending, entry)
+          == count_among(order, waiting, entry) + candidate.followers.count(order, entry)
+      }
+    }
   }
 
   kept
