@@ -12,6 +12,8 @@ pub inline fn bisect(size: Size, passes: fn(Int) -> Bool) -> Int {
   for _step in 0..u64(u8(size)).bit_width() {
     invariant 0 <= low <= high <= size
     invariant high - low <= Int(u8(size)) >> _step
+
+    // The answer lies between the last index that passed and the first that failed.
     invariant if low > 0 { passes(low - 1) }
     invariant if high < size { not passes(high) }
 
@@ -20,7 +22,6 @@ pub inline fn bisect(size: Size, passes: fn(Int) -> Bool) -> Int {
     if passes(middle) { low = middle + 1 } else { high = middle }
   }
 
-  prove low == high
   low
 }
 

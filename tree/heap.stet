@@ -180,7 +180,6 @@ inline fn Branch.replace_top(
     @has_inserted(order, height, old self, old entry, :replace, result)
   }
 
-  proof if is_ready { key_is_local(order, self, index, key) }
   replaced = @take_top(order, index)
   spec vacated = self
   proof if is_ready {

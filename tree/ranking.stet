@@ -170,21 +170,13 @@ pub fn Ranking.slice(self, first: Int, end: Int) -> Ranking {
   spec var done = 0
   proof if is_ready { leaders_are_counted(self, first, end) }
   while ranks.take_best() is some(rank) {
-    invariant 0 <= done <= capacity
     invariant every r in 0..capacity { ranks.has(r) == (r >= done and first <= @item(r) < end) }
     invariant size == @leaders(first, end, done)
-    invariant every r in size..capacity { part.item(r) == r }
 
     // An item's new rank is the number of the slice's items that ranked ahead of it.
     invariant if is_ready {
       every r in 0..size {
         part.item(r) < end - first and @leaders(first, end, @rank(part.item(r) + first)) == r
-      }
-    }
-
-    invariant if is_ready {
-      every i in first..end {
-        if @rank(i) < done { part.item(@leaders(first, end, @rank(i))) == i - first }
       }
     }
 

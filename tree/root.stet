@@ -19,7 +19,6 @@ pub fn Root.find(self, order: Order<K, S>, key: K) -> read Entry<K, S, P>? {
   claim if @is_sound(order) and succeeds { comparisons() <= @descent_cost(2) + 1 }
   claim if result is not none or @is_sound(order) { @answers(order, key, result) }
 
-  proof new_root_is_empty(order, self)
   if @is_empty() { none } else { @branch.find(order, key) }
 }
 
@@ -176,7 +175,6 @@ pub inline fn Root.remove(edit self, order: Order<K, S>, key: K) -> Entry<K, S, 
   if @is_empty() { return none }
   removed = @branch.try_remove_first(order, key) else return @remove_anywhere(order, key)
   proof if is_ready {
-    node_has_a_leaf_for(order, @branch.node(), removed.key)
     only_its_entry_changed(order, old self, self, key, removed, none)
   }
 

@@ -94,11 +94,7 @@ fn Branch.find_best(
   @children.prefetch(first)
   @children.prefetch(last)
   cutoff = @scan_tops(order, low, high, first, last, edit best)
-  spec leader = best
   @search_ends(order, low, high, first, last, cutoff, edit best)
-  proof if is_ready {
-    improvements_add_up(order, @node(), low, high, old best, leader, best)
-  }
 }
 
 // Tries the tops of the children from `first` to `last`, best first, and passes over any that are
@@ -190,7 +186,6 @@ inline fn Branch.search_ends(
 
   proof if is_ready {
     scan_settles(order, self, low, high, first, last, cutoff, best)
-    child_is_sound(order, self, first)
     child_is_sound(order, self, last)
     path_cost_falls(order, self, first)
     path_cost_falls(order, self, last)

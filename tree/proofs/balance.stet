@@ -134,7 +134,6 @@ proof fn borrowing_mends<K: Owned + Copy, S: Owned, P: Owned>(
   claim after.has_mended(order, most, before, index)
 
   child_is_laid_out(order, before, neighbor)
-  prove wide.load(index + Int(neighbor < index)) == before.load(index)
   prove fewest_children <= after.load(neighbor) <= capacity / 2 + Int(before.level == 1)
   prove fewest_children
     <= after.load(index)
@@ -466,7 +465,6 @@ proof fn mending_rises<K: Owned + Copy, S: Owned, P: Owned>(
       witnesses_carry_over(order, before.children.at(index), before.node(), span, key)
     } else {
       key_has_one_route(order, before, key, index, source)
-      leaf_is_witness(order, before.node(), span, span, key)
     }
   }
 }

@@ -94,9 +94,6 @@ proof fn better_entry_shields<K: Owned + Copy, S: Owned, P: Owned>(
     branch.children.at(index).has_better_than(order, entry)
   claim order.is_above(branch.tops[index], some(entry)),
     branch.is_behind(order, entry, branch.leads.count(index))
-
-  unfold branch.children.at(index)
-    .trails(order, branch.ranking, branch.tops, branch.leads.count(index))
 }
 
 proof fn child_has_appended<K: Owned + Copy, S: Owned, P: Owned>(

@@ -219,7 +219,6 @@ proof fn load_is_counted<K: Owned + Copy, S: Owned, P: Owned>(
   claim branch.node().has_leaf(order, branch.span_of(index))
   claim branch.count(order, :entries_in(branch.span_of(index))) == branch.load(index)
 
-  child_is_sound(order, branch, index)
   leaf_counts_itself(order, branch.children.at(index))
   leaves_are_local(order, branch, index)
 }
@@ -258,11 +257,6 @@ proof fn better_top_can_rank<K: Owned + Copy, S: Owned, P: Owned>(
 
   unranking_stays_ranked(order, before, unranked, index)
   prove identical(swapped.tops.without(index), unranked.tops.without(index))
-  prove every i in 0..before.tops.size - 1 {
-    if swapped.ranking.rank(i) >= before.ranking.rank(index) {
-      order.is_above(swapped.tops[index], swapped.tops.without(index)[i])
-    }
-  }
 }
 
 proof fn worse_top_can_rank<K: Owned + Copy, S: Owned, P: Owned>(

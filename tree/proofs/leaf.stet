@@ -149,7 +149,6 @@ proof fn split_is_sound<K: Owned + Copy, S: Owned, P: Owned>(
   ranked.slice_stays_ranked(order, whole.ranking, whole.items(), left.ranking, 0, at)
   prove identical(left.items(), whole.items()[0..at]),
     identical(right.items(), whole.items()[at..size])
-  prove left.is_sound(order)
 }
 
 pub proof fn keys_are_unique<K: Owned + Copy, S: Owned, P: Owned>(

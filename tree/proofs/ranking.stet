@@ -188,8 +188,6 @@ proof fn one_more_is_joined(
   require after.item(a + b) == if is_next { size + next.item(b) } else { first.item(a) }
   require every r in 0..capacity { r == a + b or after.item(r) == before.item(r) }
   claim after.interleaves(first, size, next, next_size, a + Int(not is_next), b + Int(is_next))
-
-  prove every r in 0..a + b { after.rank(before.item(r)) == r }
 }
 
 // If whatever outranks a winner wins too, then counting the winners tells which ranks they have.

@@ -110,23 +110,6 @@ proof fn nothing_passes_ceiling<K: Owned + Copy, S: Owned, P: Owned>(
   }
 }
 
-proof fn node_has_a_leaf_for<K: Owned + Copy, S: Owned, P: Owned>(
-  order: Order<K, S>,
-  node: Node<K, S, P>,
-  key: K,
-) {
-  require node.is_sound(order), order.spans(node.span(), key)
-  decreases max(node.level(), 0)
-  claim any span: Span<K> { node.has_leaf(order, span) and order.spans(span, key) }
-
-  if node is :branch(branch) {
-    index = branch.splits.find_where(split => order.keys(key, split)) else branch.splits.size
-    child_is_sound(order, branch, index)
-    child_is_counted(order, branch, index)
-    node_has_a_leaf_for(order, branch.children.at(index), key)
-  }
-}
-
 proof fn size_bounds_counts<K: Owned + Copy, S: Owned, P: Owned>(
   order: Order<K, S>,
   node: Node<K, S, P>,

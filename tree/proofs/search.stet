@@ -170,21 +170,6 @@ proof fn scan_settles<K: Owned + Copy, S: Owned, P: Owned>(
   }
 }
 
-proof fn improvements_add_up<K: Owned + Copy, S: Owned, P: Owned>(
-  order: Order<K, S>,
-  node: Node<K, S, P>,
-  low: Bound<K>,
-  high: Bound<K>,
-  start: Entry<K, S, P>?,
-  middle: Entry<K, S, P>?,
-  end: Entry<K, S, P>?,
-) {
-  require order.is_lawful()
-  require node.improves(order, low, high, start, middle),
-    node.improves(order, low, high, middle, end)
-  claim node.improves(order, low, high, start, end)
-}
-
 // What the top with this rank is known to be above.
 proof fn rank_hides<K: Owned + Copy, S: Owned, P: Owned>(
   order: Order<K, S>,

@@ -275,8 +275,6 @@ proof fn first_rank_is_best<K: Owned + Copy, S: Owned, P: Owned>(
   require node.is_sound(order)
   claim node.has_best(order, node.first_ranked())
 
-  if node is :leaf(leaf) { leaf_nodes.entries_are_held(order, leaf) }
-
   if node is :branch(branch) {
     prove every entry: Entry<K, S, P> {
       if node.holds(order, entry) { order.is_no_worse(node.first_ranked(), entry) }

@@ -211,7 +211,7 @@ proof fn entry_is_bracketed<K: Owned + Copy, S: Owned, P: Owned>(
   }
 
   branch = visit.node
-  prove branch.node().holds(order, entry) by { child_is_counted(order, branch, index) }
+  prove branch.node().holds(order, entry)
   prove branch.routes(order, entry.key, index) by {
     child_is_sound(order, branch, index)
     nothing_strays(order, branch.children.at(index), :entry(entry))
