@@ -26,7 +26,10 @@ fn Branch.insert(
 
   // All three are inline. A real call to one would have the entry copied on every level.
   match @relation_to_top(order, index, entry) {
-    :below => @insert_below_top(order, height, index, entry, on_duplicate)
+    :below => {
+      cuts_lead = @cuts_lead(order, index, entry)
+      @insert_below_top(order, height, index, entry, on_duplicate, may_cut_lead: cuts_lead)
+    }
     :above => @insert_above_top(order, height, index, entry, on_duplicate)
     :same_key if on_duplicate is :refuse => entry
     :same_key => @replace_top(order, height, index, entry)
@@ -63,7 +66,8 @@ inline fn Branch.relation_to_top(
   }
 }
 
-// Inserts an entry that a child's top outranks.
+// Inserts an entry that a child's top outranks. If that may cut the child's lead, the lead is
+// measured again.
 inline fn Branch.insert_below_top(
   edit self,
   order: Order<K, S>,
@@ -71,17 +75,18 @@ inline fn Branch.insert_below_top(
   index: Int,
   take entry: Entry<K, S, P>,
   on_duplicate: OnDuplicate,
+  may_cut_lead: Bool,
 ) -> Entry<K, S, P>? {
   spec key = (old entry).key
   spec is_ready = (old self).can_insert_at(order, height, index, old entry)
     and order.tops((old @tops)[index], old entry)
+    and (may_cut_lead or (old self).is_behind(order, old entry, (old @leads).count(index)))
 
   claim if on_duplicate is :refuse and result is not none { identical(self, old self) }
   claim if is_ready {
     @has_inserted(order, height, old self, old entry, on_duplicate, result)
   }
 
-  cuts_lead = @cuts_lead(order, index, entry)
   proof if is_ready {
     key_is_local(order, self, index, key)
     child_can_update(order, height, self, index, key, entry)
@@ -94,7 +99,7 @@ inline fn Branch.insert_below_top(
     update_is_laid_out(order, height, old self, self, index, key, left_out, old entry)
   }
 
-  if cuts_lead { @measure_lead(order, index) }
+  if may_cut_lead { @measure_lead(order, index) }
   @finish_update(order, height, index, proof_only(update))
   left_out
 }
@@ -188,7 +193,7 @@ inline fn Branch.replace_top(
   }
 
   if @relation_to_top(order, index, entry) is :below {
-    _ = @insert_below_top(order, height, index, entry, :refuse)
+    _ = @insert_below_top(order, height, index, entry, :refuse, may_cut_lead: true)
   } else {
     @add_top(order, height, index, entry)
   }
