@@ -1,6 +1,10 @@
 // Splits and merges nodes, and keeps each entry on the path to its leaf.
 //
 // Every leaf is at the same depth, and every branch but the root has 8 to 31 children.
+//
+// Each split or merge shifts entries along one more path, so the rare update that does it on all h
+// levels makes about h²/2 shifts. A merge may have to split a neighbor first, but that leaves its
+// parent as wide as it was, so it's the last.
 part of branch
 
 const fewest_children = 8
